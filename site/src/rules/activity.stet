@@ -1,0 +1,127 @@
+// The trades and company events that change a holding, and the rule that each counts only once.
+import time { Date }
+import ./figures { Money, Quantity, Ratio }
+import ./statement { Party }
+
+// The same split is often reported under different dates by different people. Two with the same
+// terms that are no more than this many days apart are taken to be one.
+pub const repeat_days = 14
+
+// A sale has a negative quantity. `amount` is the cost or the proceeds, and is 0 if it isn't known.
+pub data Trade {
+  reference: Text,
+  code: Text,
+  quantity: Quantity,
+  amount: Money = 0,
+  dealt: Date,
+  settles: Date,
+} where quantity != 0 and amount >= 0 and dealt <= settles
+
+// A split turns shares into more or fewer of the same, so its `new_code` is its `code`. A merger
+// turns them into another company's. `date` is the first day of dealing in the new shares.
+pub data Event { code: Text, new_code: Text, ratio: Ratio, date: Date }
+
+pub fn Event.is_split(self) -> Bool { @code == @new_code }
+
+pub type Movement = trade(Trade) | event(Event)
+
+// The day on which a party's list starts to show the movement. The manager counts a trade once
+// it's dealt, and the custodian once it has settled.
+pub fn Movement.booked_on(self, party: Party) -> Date {
+  match self {
+    :trade(trade) => if party == :manager { trade.dealt } else { trade.settles }
+    :event(event) => event.date
+  }
+}
+
+// Movements are applied by day. On any one day the events go first, since that day's trades are
+// already in the new shares, and a split goes before a merger.
+pub fn Movement.turn(self, party: Party) -> Int {
+  within_day = match self {
+    :event(event) => if event.is_split() { 0 } else { 1 }
+    :trade(_) => 2
+  }
+
+  3 * Int(@booked_on(party).day_number()) + within_day
+}
+
+// Whether two records are of one and the same trade or event, even if their details disagree.
+pub fn are_same(a: Movement, b: Movement) -> Bool {
+  match (a, b) {
+    (:trade(first), :trade(second)) => first.reference == second.reference
+    (:event(first), :event(second)) => are_same_event(first, second)
+    else => false
+  }
+}
+
+fn are_same_event(a: Event, b: Event) -> Bool {
+  if a.code != b.code or a.is_split() != b.is_split() { return false }
+  days_apart = (Int(a.date.day_number()) - b.date.day_number()).abs()
+  has_same_terms = a.ratio.gets * b.ratio.gives == b.ratio.gets * a.ratio.gives
+  days_apart == 0 or (has_same_terms and days_apart <= repeat_days)
+}
+
+pub spec fn has_no_repeats(movements: [Movement]) -> Bool {
+  every later in 0..movements.size {
+    every earlier in 0..later { not are_same(movements[earlier], movements[later]) }
+  }
+}
+
+// Everything that has been recorded. Nothing is in it twice, however often a file is loaded.
+pub type Activity { pub readonly movements: List<Movement> }
+  claim has_no_repeats(@movements)
+
+pub fn Activity.new() -> Activity { Activity { movements: [] } }
+
+// Returns false, and changes nothing, if the movement has been recorded already.
+pub fn Activity.record(edit self, movement: Movement) -> Bool {
+  claim result == not (old @movements).any(other => are_same(other, movement))
+  claim @movements == if result { old @movements + [movement] } else { old @movements }
+
+  if @movements.any(other => are_same(other, movement)) { return false }
+  @movements.push(movement)
+  true
+}
+
+pub fn Activity.remove(edit self, movement: Movement) {
+  position = @movements.find(movement) else return
+  _ = @movements.remove(position)
+}
+
+pub fn Activity.trades(self) -> List<Trade> {
+  @movements.filter_map(movement => if movement is :trade(trade) { some(trade) } else { none })
+}
+
+// Returns the events in the order in which they're applied.
+pub fn Activity.events(self) -> List<Event> {
+  @movements
+    .filter_map(movement => if movement is :event(event) { some(event) } else { none })
+    .sorted_by(event => Movement.event(event).turn(:manager))
+}
+
+// Returns what a party's list of one date needs in order to reach a later one.
+pub fn Activity.due(self, party: Party, from: Date, to: Date) -> List<Movement> {
+  claim is_permutation(result, @movements.filter(it => from < it.booked_on(party) <= to))
+  claim has_no_repeats(result)
+  claim every i in 1..result.size { result[i - 1].turn(party) <= result[i].turn(party) }
+  claim every i in 1..result.size { result[i - 1].booked_on(party) <= result[i].booked_on(party) }
+
+  var found = @movements.filter(it => from < it.booked_on(party) <= to)
+  found.sort_by(movement => movement.turn(party))
+  found
+}
+
+// The activity is saved as its list. Loading records each in turn, so a list with a repeat is
+// refused.
+pub Activity is StandIn {
+  fn stand_in(self) -> List<Movement> { @movements }
+
+  fn from_stand_in(take movements: List<Movement>) -> Activity? {
+    var activity = Activity()
+    for movement in movements {
+      if not activity.record(movement) { return none }
+    }
+
+    activity
+  }
+}

@@ -1,0 +1,80 @@
+// The numbers on a statement, and the few sums that are done with them. All of them are exact
+// decimals, and this is the only file that rounds.
+
+// An amount in the fund's own currency.
+pub type Money = Decimal(2)
+
+// A number of shares or units. Pooled funds count theirs in fractions.
+pub type Quantity = Decimal(4)
+
+pub type Price = Decimal(8)
+
+// How much of the fund's currency one unit of another currency is worth.
+pub type Rate = Decimal(10)
+
+// No holding comes near these limits, and they leave room to add up thousands that do.
+pub const max_money: Money = 1_000_000_000_000
+pub const max_quantity: Quantity = 1_000_000_000_000
+
+// A figure has passed one of the limits above.
+pub data TooLarge {}
+
+// What one share is worth, according to one list.
+pub data Quote { currency: Text, price: Price, rate: Rate }
+
+// Returns quantity × price × rate, to the nearest penny.
+pub fn worth(quantity: Quantity, quote: Quote) -> Money {
+  claim if succeeds { -max_money <= result <= max_money }
+  claim if quantity == 0 { succeeds and result == 0 }
+
+  in_own_currency = quantity.mul(quote.price, :half_up) else fail TooLarge {}
+  pennies = in_own_currency.units.mul_div(quote.rate.units, 1_000_000_000_000, :half_up)
+    else fail TooLarge {}
+  if pennies < -max_money.units or pennies > max_money.units { fail TooLarge {} }
+  Money.units(pennies)
+}
+
+pub fn add_quantities(a: Quantity, b: Quantity) -> Quantity {
+  claim if succeeds { result == a + b }
+
+  within_limit(a.checked_add(b))
+}
+
+fn within_limit(quantity: Quantity?) -> Quantity {
+  found = quantity else fail TooLarge {}
+  if found < -max_quantity or found > max_quantity { fail TooLarge {} }
+  found
+}
+
+pub type Term = Int where 1 <= it <= 1_000_000, "Enter a whole number from 1 to 1,000,000."
+
+// The terms of a split or a merger: `gets` new shares for every `gives` old ones.
+pub data Ratio { gets: Term, gives: Term }
+
+pub fn Ratio.inverse(self) -> Ratio { Ratio { gets: @gives, gives: @gets } }
+
+// Fractions of a share are kept, since what is done with them varies from one event to the next.
+pub fn Ratio.new_quantity(self, quantity: Quantity) -> Quantity {
+  within_limit(quantity.mul_div(@gets, @gives, :half_up))
+}
+
+pub fn Ratio.new_quote(self, quote: Quote) -> Quote {
+  Quote { ..quote, price: quote.price.mul_div(@gives, @gets, :half_up) else fail TooLarge {} }
+}
+
+test "a holding is worth its quantity times its price times its rate" {
+  expect worth(1_200, Quote { currency: "USD", price: 41.25, rate: 0.7874 }) == 38_976.30
+  expect worth(-3, Quote { currency: "GBP", price: 0.335, rate: 1 }) == -1.01
+}
+
+test "a figure beyond the limits is refused" {
+  expect worth(max_quantity, Quote { currency: "GBP", price: 1.01, rate: 1 }) fails TooLarge {}
+  expect add_quantities(max_quantity, 1) fails TooLarge {}
+  expect Ratio { gets: 2, gives: 1 }.new_quantity(max_quantity) fails TooLarge {}
+}
+
+test "a split raises the quantity and lowers the price" {
+  ratio = Ratio { gets: 3, gives: 2 }
+  expect ratio.new_quantity(1_001) == 1_501.5
+  expect ratio.new_quote(Quote { currency: "GBP", price: 10, rate: 1 }).price == 6.66666667
+}
