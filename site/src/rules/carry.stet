@@ -1,0 +1,174 @@
+// Carries one party's list forward to a later date, a trade or an event at a time.
+import time { Date }
+import ./activity { Activity, Event, Movement, Trade, has_no_repeats }
+import ./figures { Money, Price, Quantity, Quote, TooLarge, add_quantities, worth }
+import ./statement { Line, Party, Statement }
+
+// `is_priced` is false for shares that the list gained while it was carried and gives no price for.
+// Their quote is then only what the trade cost.
+pub data Position { quantity: Quantity, quote: Quote, value: Money, is_priced: Bool = true }
+
+// The part of the stated value that isn't quantity × price × rate, such as accrued interest.
+pub fn Position.extra(self) -> Money { @value - worth(@quantity, @quote) }
+
+pub fn Position.revalued(self, quantity: Quantity, quote: Quote) -> Position {
+  claim if succeeds { result.quantity == quantity and result.quote == quote }
+
+  Position { ..self, quantity, quote, value: worth(quantity, quote) + @extra() }
+}
+
+// Some shares in one security.
+pub data Lot { code: Text, quantity: Quantity }
+
+// Returns what a trade's shares have become by a date. A trade that's dealt before a split and
+// settles after it delivers the new shares. `events` have to be in date order.
+pub fn shares_of(trade: Trade, events: [Event], by: Date) -> Lot {
+  var lot = Lot { code: trade.code, quantity: trade.quantity }
+  for event in events {
+    if event.code == lot.code and trade.dealt < event.date <= by {
+      lot = Lot { code: event.new_code, quantity: event.ratio.new_quantity(lot.quantity) }
+    }
+  }
+
+  lot
+}
+
+// What one movement did to one holding's quantity.
+pub data Change { code: Text, before: Quantity, after: Quantity }
+
+pub data Step { movement: Movement, changes: List<Change> }
+
+// A list after it has been carried, with the steps that took it there.
+pub data Ledger { positions: Map<Text, Position>, steps: List<Step> }
+
+pub fn carry(statement: Statement, party: Party, activity: Activity, to: Date) -> Ledger {
+  spec applied = result.steps.map(step => step.movement)
+
+  // Everything that the party books after its list's date is applied, and nothing else is.
+  claim if succeeds {
+    is_permutation(
+      applied,
+      activity.movements.filter(it => statement.date < it.booked_on(party) <= to),
+    )
+  }
+
+  // Nothing is applied twice, and nothing is applied before something with an earlier date.
+  claim if succeeds { has_no_repeats(applied) }
+  claim if succeeds {
+    every i in 1..applied.size {
+      applied[i - 1].booked_on(party) <= applied[i].booked_on(party)
+    }
+  }
+
+  // Nothing is applied without leaving a step to show for it.
+  claim if succeeds { apply.calls.size == result.steps.size }
+
+  var positions = opening_positions(statement.lines), steps = List<Step>()
+  events = activity.events()
+  due = activity.due(party, statement.date, to)
+  for at, movement in due {
+    invariant steps.map(step => step.movement) == due[..at]
+
+    steps.push(apply(edit positions, movement, party, events))
+  }
+
+  Ledger { positions, steps }
+}
+
+// A list may have several lines for one security, as when it's held in two accounts.
+fn opening_positions(lines: [Line]) -> Map<Text, Position> {
+  var positions = Map<Text, Position>()
+  for line in lines {
+    edit position = positions.get_or_insert(line.code, nothing_at(line.quote))
+    position.quantity = add_quantities(position.quantity, line.quantity)
+    position.value += line.value
+  }
+
+  positions
+}
+
+pub fn nothing_at(quote: Quote, is_priced: Bool = true) -> Position {
+  Position { quantity: 0, quote, value: 0, is_priced }
+}
+
+fn apply(
+  edit positions: Map<Text, Position>,
+  movement: Movement,
+  party: Party,
+  events: [Event],
+) -> Step {
+  claim if succeeds { result.movement == movement }
+
+  changes: List<Change> = match movement {
+    :trade(trade) => {
+      lot = shares_of(trade, events, movement.booked_on(party))
+      [add_shares(edit positions, lot, cost_per_share(trade, lot))]
+    }
+    :event(event) if event.is_split() => apply_split(edit positions, event)
+    :event(event) => apply_merger(edit positions, event)
+  }
+
+  Step { movement, changes }
+}
+
+fn cost_per_share(trade: Trade, lot: Lot) -> Quote {
+  if lot.quantity == 0 { return Quote { currency: "", price: 0, rate: 1 } }
+  units = trade.amount.units.mul_div(10_000_000_000, lot.quantity.abs().units, :half_up)
+    else fail TooLarge {}
+  Quote { currency: "", price: Price.units(units), rate: 1 }
+}
+
+spec fn quantity_of(positions: Map<Text, Position>, code: Str) -> Quantity {
+  positions.get(code)?.quantity else 0
+}
+
+// The shares are valued at the list's own price, or at `cost` if it has none.
+fn add_shares(edit positions: Map<Text, Position>, lot: Lot, cost: Quote) -> Change {
+  claim if succeeds {
+    quantity_of(positions, lot.code) == quantity_of(old positions, lot.code) + lot.quantity
+  }
+
+  claim every code: Text {
+    code == lot.code or positions.get(code) == (old positions).get(code)
+  }
+
+  before = positions.get(lot.code) else nothing_at(cost, is_priced: false)
+  after = before.revalued(add_quantities(before.quantity, lot.quantity), before.quote)
+  change = Change { code: lot.code, before: before.quantity, after: after.quantity }
+  positions[lot.code] = after
+  change
+}
+
+fn apply_split(edit positions: Map<Text, Position>, event: Event) -> List<Change> {
+  // A split never makes the fund richer or poorer.
+  claim every code: Text {
+    positions.get(code)?.value == (old positions).get(code)?.value
+  }
+
+  before = positions.get(event.code) else return []
+  quantity = event.ratio.new_quantity(before.quantity)
+  change = Change { code: event.code, before: before.quantity, after: quantity }
+  positions[event.code] = Position {
+    ..before,
+    quantity,
+    quote: event.ratio.new_quote(before.quote),
+  }
+
+  [change]
+}
+
+// The new shares are valued at the list's price for them. If it has none, they're together worth
+// what the old ones were.
+fn apply_merger(edit positions: Map<Text, Position>, event: Event) -> List<Change> {
+  given = positions.swap_remove(event.code) else return []
+  implied = nothing_at(event.ratio.new_quote(given.quote), is_priced: given.is_priced)
+  held = copy positions.get(event.new_code) else implied
+  quantity = add_quantities(held.quantity, event.ratio.new_quantity(given.quantity))
+  priced = if held.is_priced { held } else { implied }
+  value = worth(quantity, priced.quote) + held.extra() + given.extra()
+  positions[event.new_code] = Position { ..priced, quantity, value }
+  [
+    Change { code: event.code, before: given.quantity, after: 0 },
+    Change { code: event.new_code, before: held.quantity, after: quantity },
+  ]
+}

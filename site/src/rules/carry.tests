@@ -1,0 +1,117 @@
+import ./helpers { day, line, listed, merger, pounds, recorded, split, trade }
+
+fn carried(lines: [Line], party: Party, movements: [Movement]) -> Map<Text, Position> {
+  carry(listed(10, lines), party, recorded(movements), day(20)).positions
+}
+
+fn held(quantity: Quantity, price: Price, value: Money) -> Position? {
+  Position { quantity, quote: pounds(price), value }
+}
+
+test "trades and splits are applied in date order, whatever order they were recorded in" {
+  movements = [trade("T2", "A", 10, 16, 18), split("A", 2, 1, 15), trade("T1", "A", 50, 11, 13)]
+  for party in Party.all {
+    expect carried([line("A", 100, 8)], party, movements).get("A") == held(310, 4, 1_240)
+  }
+}
+
+test "what a list already shows isn't applied again" {
+  movements = [split("A", 2, 1, 10), trade("T1", "A", 50, 10, 12)]
+  expect carried([line("A", 100, 8)], :manager, movements).get("A") == held(100, 8, 800)
+  expect carried([line("A", 100, 8)], :custodian, movements).get("A") == held(150, 8, 1_200)
+}
+
+test "a trade that settles across a split delivers the new shares" {
+  movements = [trade("T1", "A", 50, 8, 12), split("A", 3, 1, 9)]
+  expect carried([line("A", 300, 2)], :custodian, movements).get("A") == held(450, 2, 900)
+}
+
+test "a trade on the day of a split is already in the new shares" {
+  movements = [trade("T1", "A", 50, 15, 15), split("A", 2, 1, 15)]
+  expect carried([line("A", 100, 8)], :manager, movements).get("A") == held(250, 4, 1_000)
+}
+
+test "a merger moves the shares into the new company" {
+  takeover = [merger("A", "B", 1, 4, 15)]
+  alone = carried([line("A", 100, 8)], :manager, takeover)
+  expect alone.get("A") is none and alone.get("B") == held(25, 32, 800)
+  expect carried([line("A", 100, 8), line("B", 5, 30)], :manager, takeover).get("B")
+    == held(30, 30, 900)
+}
+
+test "shares that a list has no price for are valued at what they cost" {
+  bought = Trade {
+    reference: "T1",
+    code: "A",
+    quantity: 40,
+    amount: 130,
+    dealt: day(11),
+    settles: day(13),
+  }
+
+  position = carried([], :manager, [:trade(bought)]).get("A") else panic("it was bought")
+  expect (position.quote.price, position.value, position.is_priced) == (3.25, 130, false)
+}
+
+test "two lines for one security are added up, and keep their accrued interest" {
+  lines = [line("A", 100, 8), Line { ..line("A", 50, 8), value: 412 }]
+  expect carried(lines, :manager, [trade("T1", "A", -30, 11, 13)]).get("A") == held(120, 8, 972)
+}
+
+type Few = Int where 0 <= it <= 2
+type Soon = Int where 1 <= it <= 12
+
+type Happening =
+  | buy(company: Few, shares: i8, on: Soon, takes: Few)
+  | exchange(from: Few, to: Few, gets: Few, on: Soon)
+
+fn activity_of(happenings: [Happening]) -> Activity {
+  var activity = Activity()
+  for number, happening in happenings {
+    _ = activity.record(match happening {
+      :buy(_, 0, _, _) => continue
+      :buy(company, shares, on, takes) =>
+        trade("T{number}", "{company}", Quantity(shares), on, on + takes)
+      :exchange(from, to, gets, on) => merger("{from}", "{to}", gets + 1, 1, on)
+    })
+  }
+
+  activity
+}
+
+// This goes through the calendar, and keeps each unsettled trade beside the settled shares.
+fn live_through(activity: Activity, last_day: Int, party: Party) -> List<Quantity> {
+  var lots: List<(Text, Quantity, Date)> = [("0", 100, day(0)), ("1", 100, day(0))]
+  for today in 1..=last_day {
+    for splits_now in [true, false] {
+      for movement in activity.movements {
+        :event(event) = movement else continue
+        if event.date != day(today) or (event.code == event.new_code) != splits_now { continue }
+        for edit lot in lots {
+          if lot.0 == event.code { lot = (event.new_code, lot.1 * event.ratio.gets, lot.2) }
+        }
+      }
+    }
+
+    for deal in activity.trades() {
+      if deal.dealt == day(today) { lots.push((deal.code, deal.quantity, deal.settles)) }
+    }
+  }
+
+  lots.retain(lot => party == :manager or lot.2 <= day(last_day))
+  ["0", "1", "2"].map(code => lots.filter(lot => lot.0 == code).sum(lot => lot.1))
+}
+
+test "carrying a true list gives the true list of the later day" (
+  happenings: [Happening; 8],
+  party: Party,
+  from: Soon,
+  days: Soon,
+) {
+  activity = activity_of(happenings)
+  opening = live_through(activity, from, party)
+  statement = listed(from, [0, 1, 2].map(company => line("{company}", opening[company], 1)))
+  positions = carry(statement, party, activity, day(from + days)).positions
+  expect ["0", "1", "2"].map(code => positions.get(code)?.quantity else 0)
+    == live_through(activity, from + days, party)
+}
