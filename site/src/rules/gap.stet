@@ -1,0 +1,110 @@
+// Divides the gap between the two sides of one holding, once by effect and once by cause.
+//
+// Both walk from the custodian's figures to the manager's, changing one thing at a time, and note
+// what each change does to the value. Each stop is rounded and no step is, so the steps add up
+// exactly. A gap is always the manager's value less the custodian's.
+import ./activity { Event, Trade }
+import ./carry { Position }
+import ./figures { Money, Quantity, Quote, add_quantities, worth }
+import ./statement { Party }
+
+// `other` is whatever the stated values have beyond quantity × price × rate.
+pub data Effects { quantity: Money, price: Money, currency: Money, other: Money }
+
+pub fn effects(manager: Position, custodian: Position) -> Effects {
+  claim if succeeds {
+    result.quantity + result.price + result.currency + result.other
+      == manager.value - custodian.value
+  }
+
+  // Nothing is blamed on a figure that both sides agree about.
+  claim if succeeds and manager.quantity == custodian.quantity { result.quantity == 0 }
+  claim if succeeds and manager.quote.rate == custodian.quote.rate { result.currency == 0 }
+  claim if succeeds
+      and manager.quote.price == custodian.quote.price
+      and manager.quote.currency == custodian.quote.currency {
+    result.price == 0
+  }
+
+  at_start = worth(custodian.quantity, custodian.quote)
+  after_quantity = worth(manager.quantity, custodian.quote)
+  after_price = worth(manager.quantity, repriced(custodian.quote, manager.quote))
+  after_currency = worth(manager.quantity, manager.quote)
+  Effects {
+    quantity: after_quantity - at_start,
+    price: after_price - after_quantity,
+    currency: after_currency - after_price,
+    other: manager.extra() - custodian.extra(),
+  }
+}
+
+// Takes the manager's price and keeps the custodian's rate. Rates for two different currencies
+// can't be compared, so then the whole change counts as one of price.
+fn repriced(custodian: Quote, manager: Quote) -> Quote {
+  if custodian.currency == manager.currency {
+    Quote { ..manager, rate: custodian.rate }
+  } else {
+    manager
+  }
+}
+
+pub type Cause =
+  | unsettled(trade: Trade)
+  | unbooked(event: Event, by: Party)
+  | missing
+  | price
+  | currency
+  | valuation
+
+// A reason for some of the gap in quantity. A split that one side has overlooked may account for
+// its price as well, and `quote` is then the price with that put right.
+pub data Clue { cause: Cause, quantity: Quantity, quote: Quote? = none }
+
+// How much of the gap, in shares and in money, has one cause.
+pub data Part { cause: Cause, quantity: Quantity, amount: Money }
+
+// The parts add up whatever the clues say, so a poor clue can't make shares or money disappear.
+pub fn divide(manager: Position, custodian: Position, clues: [Clue]) -> List<Part> {
+  claim if succeeds {
+    result.sum(part => part.amount) == manager.value - custodian.value
+  }
+
+  claim if succeeds {
+    result.sum(part => part.quantity) == manager.quantity - custodian.quantity
+  }
+
+  // Shares that no clue accounts for are called missing, and never put down to price or currency.
+  claim if succeeds { result.all(part => is_accounted_for(part, clues)) }
+
+  var parts = List<Part>(), quantity = custodian.quantity, quote = custodian.quote
+  var value = worth(quantity, quote)
+  for clue in clues {
+    invariant parts.sum(part => part.amount) == value - worth(custodian.quantity, custodian.quote)
+    invariant parts.sum(part => part.quantity) == quantity - custodian.quantity
+    invariant parts.all(part => is_accounted_for(part, clues))
+
+    quantity = add_quantities(quantity, clue.quantity)
+    quote = clue.quote else quote
+    reached = worth(quantity, quote)
+    note(edit parts, clue.cause, clue.quantity, reached - value)
+    value = reached
+  }
+
+  after_quantity = worth(manager.quantity, quote)
+  after_price = worth(manager.quantity, repriced(quote, manager.quote))
+  after_currency = worth(manager.quantity, manager.quote)
+  note(edit parts, :missing, manager.quantity - quantity, after_quantity - value)
+  note(edit parts, :price, 0, after_price - after_quantity)
+  note(edit parts, :currency, 0, after_currency - after_price)
+  note(edit parts, :valuation, 0, manager.extra() - custodian.extra())
+  parts
+}
+
+spec fn is_accounted_for(part: Part, clues: [Clue]) -> Bool {
+  has_clue = clues.any(clue => clue.cause == part.cause and clue.quantity == part.quantity)
+  part.quantity == 0 or part.cause == :missing or has_clue
+}
+
+fn note(edit parts: List<Part>, cause: Cause, quantity: Quantity, amount: Money) {
+  if quantity != 0 or amount != 0 { parts.push(Part { cause, quantity, amount }) }
+}
