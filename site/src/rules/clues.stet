@@ -1,0 +1,131 @@
+// Looks through the trades and events for reasons why two carried lists differ in quantity. It only
+// makes suggestions. gap.stet does the accounting, and the secretary decides what to accept.
+import time { Date }
+import ./activity { Activity, Event, Trade }
+import ./carry { Ledger, shares_of }
+import ./figures { Quantity, Quote, Ratio, add_quantities }
+import ./gap { Clue }
+import ./statement { Party }
+
+// An event that's older than this isn't suggested. Otherwise a two-for-one split of years ago could
+// be blamed when half of a holding had really gone.
+pub const max_days_unbooked = 45
+
+// A carried list, and the date of the statement that it began as.
+pub data Side { party: Party, listed_on: Date, ledger: Ledger }
+
+fn Side.quantity(self, code: Str) -> Quantity { @ledger.positions.get(code)?.quantity else 0 }
+
+// Whether the statement should already have shown the event, in which case carrying left it out.
+fn Side.may_have_overlooked(self, event: Event) -> Bool {
+  0 <= time.days_between(event.date, @listed_on) <= max_days_unbooked
+}
+
+// What some shares on this side add to the gap.
+fn Side.towards_gap(self, quantity: Quantity) -> Quantity {
+  if @party == :manager { quantity } else { -quantity }
+}
+
+pub type Evidence {
+  manager: Side,
+  custodian: Side,
+  events: List<Event>,
+
+  // These have the trades by the code that their shares now have. An unsettled one settles after
+  // the common date, and the custodian's statement should already show a past one.
+  unsettled: Map<Text, List<Clue>>,
+  past: Map<Text, List<Clue>>,
+
+  // The trades that were accepted as unsettled last month.
+  watched: List<Trade>,
+}
+
+pub fn Evidence.new(
+  manager: Side,
+  custodian: Side,
+  activity: Activity,
+  date: Date,
+  watched: [Trade],
+) -> Evidence {
+  events = activity.events()
+  var unsettled = Map<Text, List<Clue>>(), past = Map<Text, List<Clue>>()
+  for trade in activity.trades().sorted_by(trade => trade.dealt) {
+    lot = shares_of(trade, events, date)
+    clue = Clue { cause: :unsettled(trade), quantity: lot.quantity }
+    if trade.dealt <= date < trade.settles { unsettled.get_or_insert(lot.code, []).push(clue) }
+    if trade.settles <= custodian.listed_on { past.get_or_insert(lot.code, []).push(clue) }
+  }
+
+  Evidence { manager, custodian, events, unsettled, past, watched }
+}
+
+pub fn Evidence.clues_for(self, code: Str) -> List<Clue> {
+  if @manager.quantity(code) == @custodian.quantity(code) { return [] }
+  unsettled = copy @unsettled.get(code) else []
+  if @left_over(code) == 0 { return unsettled }
+
+  // The order keeps each trade valued at the price of the shares that it's counted in.
+  if @overlooked_by(@custodian, code) is some(clue) { return [clue] + unsettled }
+  if @overlooked_by(@manager, code) is some(clue) { return unsettled + [clue] }
+  @failed_trades(code) + unsettled
+}
+
+// The gap in quantity that unsettled trades don't account for.
+fn Evidence.left_over(self, code: Str) -> Quantity {
+  unsettled = total(@unsettled.get(code) else [])
+  add_quantities(@manager.quantity(code) - @custodian.quantity(code), -unsettled)
+}
+
+fn total(clues: [Clue]) -> Quantity {
+  var sum: Quantity = 0
+  for clue in clues { sum = add_quantities(sum, clue.quantity) }
+  sum
+}
+
+// Finds an event that would close the gap exactly if this side booked it.
+fn Evidence.overlooked_by(self, side: Side, code: Str) -> Clue? {
+  for event in reverse @events {
+    if code != event.code and code != event.new_code { continue }
+    if not side.may_have_overlooked(event) or not @fits(side, event) { continue }
+    quote = if event.is_split() { @quote_after_split(side, event) } else { none }
+    return Clue { cause: :unbooked(event, side.party), quantity: @left_over(code), quote }
+  }
+
+  none
+}
+
+fn Evidence.fits(self, side: Side, event: Event) -> Bool {
+  old_shares = side.towards_gap(side.quantity(event.code))
+  new_shares = event.ratio.new_quantity(old_shares)
+  if event.is_split() { return @left_over(event.code) == old_shares - new_shares }
+  old_shares != 0
+    and @left_over(event.code) == old_shares
+    and @left_over(event.new_code) == -new_shares
+}
+
+// A side that has overlooked a split may or may not have kept the old price. This returns the
+// custodian's price in the manager's shares, if that brings the two prices closer.
+fn Evidence.quote_after_split(self, late: Side, event: Event) -> Quote? {
+  target = (try @manager.ledger.positions.get(event.code)).quote
+  quote = (try @custodian.ledger.positions.get(event.code)).quote
+  ratio = if late.party == :custodian { event.ratio } else { event.ratio.inverse() }
+  restated = ratio.new_quote(quote)
+  if distance(restated, target) < distance(quote, target) { restated } else { none }
+}
+
+// This only chooses between two prices, so it needn't be exact.
+fn distance(a: Quote, b: Quote) -> F64 {
+  (F64(a.price) * F64(a.rate) - F64(b.price) * F64(b.rate)).abs()
+}
+
+// Finds trades that should have settled, and whose shares are exactly the ones that are lacking.
+fn Evidence.failed_trades(self, code: Str) -> List<Clue> {
+  past = @past.get(code) else return []
+  lacking = @left_over(code)
+  watched = past.filter(clue => clue.cause is :unsettled(trade) and @watched.has(trade))
+  if total(watched) == lacking { return watched }
+  likeliest = watched.last_where(clue => clue.quantity == lacking)
+    else past.last_where(clue => clue.quantity == lacking)
+    else return []
+  [likeliest]
+}

@@ -1,0 +1,113 @@
+import ./activity { Movement }
+import ./figures { Quantity }
+import ./helpers { day, line, listed, merger, recorded, split, trade }
+import ./statement { Line }
+
+// Describes each part of each holding, when both lists are of day 60.
+fn parts(
+  manager: [Line],
+  custodian: [Line],
+  movements: [Movement],
+  watched: [Movement] = [],
+) -> List<Text> {
+  found = reconcile(
+    listed(60, manager),
+    listed(60, custodian),
+    recorded(movements),
+    recorded(watched).trades(),
+  )
+  found.holdings.flat_map(holding => holding.parts.map(part => "{holding.code} {describe(part)}"))
+}
+
+fn describe(part: Part) -> Text {
+  cause = match part.cause {
+    :unsettled(deal) => deal.reference
+    :unbooked(_, party) => "late {party.name}"
+    :missing => "missing"
+    :price => "price"
+    :currency => "currency"
+    :valuation => "valuation"
+  }
+
+  "{cause} {part.quantity.to_int(:down)} {part.amount}"
+}
+
+test "lists of different dates agree once they're carried" {
+  activity = recorded([trade("T1", "A", 50, 9, 11), split("A", 2, 1, 12)])
+  found = reconcile(listed(14, [line("A", 300, 4)]), listed(10, [line("A", 100, 8)]), activity)
+  expect found.date == day(14) and found.holdings[0].parts.is_empty()
+  backwards = reconcile(listed(8, [line("A", 100, 8)]), listed(14, [line("A", 300, 4)]), activity)
+  expect backwards.date == day(14) and backwards.holdings[0].parts.is_empty()
+}
+
+test "an unsettled trade is told apart from shares that are missing" {
+  expect parts([line("A", 170, 2)], [line("A", 100, 2)], [trade("T1", "A", 50, 60, 61)])
+    == ["A T1 50 100.00", "A missing 20 40.00"]
+}
+
+test "a trade that's dealt after the common date explains nothing" {
+  expect parts([line("A", 150, 2)], [line("A", 100, 2)], [trade("T1", "A", 50, 61, 63)])
+    == ["A missing 50 100.00"]
+}
+
+test "an unsettled trade isn't mentioned if the quantities agree" {
+  expect parts([line("A", 100, 2)], [line("A", 100, 2)], [trade("T1", "A", 50, 60, 61)]).is_empty()
+}
+
+test "a holding on just one list is valued at that list's price" {
+  expect parts([line("A", 10, 3)], [line("B", 5, 7)], [])
+    == ["A missing 10 30.00", "B missing -5 -35.00"]
+  expect parts([line("A", 10, 3)], [line("A", 0, 9)], []) == ["A missing 10 30.00"]
+  expect parts([], [line("B", 5, 7)], [trade("T1", "B", -5, 59, 61)]) == ["B T1 -5 -35.00"]
+}
+
+test "a split that one side overlooked accounts for its quantity and for an old price" {
+  events = [split("A", 2, 1, 50)]
+  expect parts([line("A", 200, 5.1)], [line("A", 100, 10)], events)
+    == ["A late custodian 100 0.00", "A price 0 20.00"]
+  expect parts([line("A", 200, 5)], [line("A", 100, 5)], events) == ["A late custodian 100 500.00"]
+  expect parts([line("A", 100, 10)], [line("A", 200, 5)], events) == ["A late manager -100 0.00"]
+}
+
+test "an overlooked split and an unsettled trade are found together" {
+  movements = [split("A", 2, 1, 58), trade("T1", "A", 10, 57, 61)]
+  expect parts([line("A", 220, 5)], [line("A", 100, 10)], movements)
+    == ["A late custodian 100 0.00", "A T1 20 100.00"]
+}
+
+test "a split isn't blamed if it's old, or doesn't fit exactly" {
+  expect parts([line("A", 200, 5)], [line("A", 100, 5)], [split("A", 2, 1, 15)])
+    == ["A late custodian 100 500.00"]
+  expect parts([line("A", 200, 5)], [line("A", 100, 5)], [split("A", 2, 1, 14)])
+    == ["A missing 100 500.00"]
+  expect parts([line("A", 201, 5)], [line("A", 100, 5)], [split("A", 2, 1, 50)])
+    == ["A missing 101 505.00"]
+}
+
+test "a split that carrying has applied isn't suggested a second time" {
+  found = reconcile(
+    listed(14, [line("A", 400, 4)]),
+    listed(10, [line("A", 100, 8)]),
+    recorded([split("A", 2, 1, 12)]),
+  )
+  expect found.holdings[0].parts.map(describe) == ["missing 200 800.00"]
+}
+
+test "an overlooked merger accounts for both companies, but only if both fit" {
+  events = [merger("A", "B", 1, 4, 50)]
+  expect parts([line("B", 25, 33)], [line("A", 100, 8)], events)
+    == ["B late custodian 25 825.00", "A late custodian -100 -800.00"]
+  expect parts([line("B", 20, 33)], [line("A", 100, 8)], events)
+    == ["B missing 20 660.00", "A missing -100 -800.00"]
+}
+
+test "a trade that failed to settle is recognised, and last month's are suspected first" {
+  trades = [
+    trade("T1", "A", 30, 30, 32), trade("T2", "A", 20, 31, 33), trade("T3", "A", 30, 40, 42),
+  ]
+  expect parts([line("A", 130, 1)], [line("A", 100, 1)], trades) == ["A T3 30 30.00"]
+  expect parts([line("A", 130, 1)], [line("A", 100, 1)], trades, watched: trades[..2])
+    == ["A T1 30 30.00"]
+  expect parts([line("A", 150, 1)], [line("A", 100, 1)], trades, watched: trades[..2])
+    == ["A T1 30 30.00", "A T2 20 20.00"]
+}
