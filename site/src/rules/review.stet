@@ -1,0 +1,122 @@
+// The explanations that the secretary has accepted, and whether each still stands.
+import time { Date }
+import ./figures { Money }
+import ./gap { Cause, Part }
+import ./reconcile { Holding }
+
+// A percentage of a holding's value.
+pub type Percent = Decimal(2)
+pub type Tolerance = Percent where 0 <= it <= 10, "Enter a percentage from 0 to 10."
+
+// `is_confirmed` marks a trade that was accepted after its settlement date, on her word that it has
+// since settled. Any other acceptance of a trade is a timing explanation, and expires.
+pub data Acceptance { code: Text, part: Part, note: Text, is_confirmed: Bool = false }
+
+// A trade stays the same trade as its price moves. Anything else was accepted for exactly the
+// figures that she saw, so a corrected statement that changes them opens it again.
+fn Acceptance.covers(self, code: Str, part: Part) -> Bool {
+  if part.cause is :unsettled(_) {
+    @part.cause == part.cause
+  } else {
+    @code == code and @part == part
+  }
+}
+
+pub fn is_overdue(cause: Cause, today: Date) -> Bool {
+  cause is :unsettled(trade) and trade.settles < today
+}
+
+// Whether a part may be accepted as it's suggested. Any other needs a reason in writing.
+pub fn is_routine(holding: Holding, part: Part, tolerance: Tolerance, today: Date) -> Bool {
+  claim if part.cause == :missing { not result }
+  claim if part.cause is :unsettled(trade) { result == (today <= trade.settles) }
+
+  match part.cause {
+    :unsettled(_) => not is_overdue(part.cause, today)
+    :unbooked(_, _) => true
+    :missing => false
+    :price | :currency | :valuation => i128(part.amount.abs().units) * 10_000
+      <= i128(holding.manager.value.abs().units) * tolerance.units
+  }
+}
+
+pub type Standing = open | explained | confirmed | reopened
+
+pub data Verdict { part: Part, standing: Standing, note: Text = "" }
+
+pub fn Verdict.is_explained(self) -> Bool { @standing is :explained | :confirmed }
+
+pub data NeedsReason {}
+
+pub data Review { acceptances: List<Acceptance> = [] }
+
+pub fn Review.accept(
+  edit self,
+  holding: Holding,
+  part: Part,
+  note: Str,
+  tolerance: Tolerance,
+  today: Date,
+) {
+  claim fails == (note.is_blank() and not is_routine(holding, part, tolerance, today))
+  claim if fails { identical(self, old self) }
+  claim if succeeds { @verdict(holding.code, part, today).is_explained() }
+
+  // A trade that's accepted in time is never taken as confirmed, so it will expire.
+  claim if succeeds and part.cause is :unsettled(trade) and today <= trade.settles {
+    every later: Date {
+      later <= trade.settles or @verdict(holding.code, part, later).standing == :reopened
+    }
+  }
+
+  if note.is_blank() and not is_routine(holding, part, tolerance, today) { fail NeedsReason {} }
+  @withdraw(holding.code, part)
+  is_confirmed = is_overdue(part.cause, today)
+  @acceptances.push(Acceptance { code: holding.code, part, note: note.trim(), is_confirmed })
+}
+
+pub fn Review.withdraw(edit self, code: Str, part: Part) {
+  claim not @acceptances.any(acceptance => acceptance.covers(code, part))
+
+  @acceptances.retain(acceptance => not acceptance.covers(code, part))
+}
+
+pub fn Review.verdict(self, code: Str, part: Part, today: Date) -> Verdict {
+  claim result.part == part
+
+  // Nothing counts as explained until she has accepted it.
+  claim (result.standing == :open) == not @acceptances.any(it => it.covers(code, part))
+
+  // A timing explanation holds up to its settlement date, and never after it.
+  claim if part.cause is :unsettled(trade) and trade.settles < today {
+    result.standing != :explained
+  }
+
+  claim if result.standing == :reopened {
+    part.cause is :unsettled(trade) and trade.settles < today
+  }
+
+  found = @acceptances.last_where(it => it.covers(code, part))
+    else return Verdict { part, standing: :open }
+  if found.is_confirmed {
+    return Verdict { part, standing: :confirmed, note: found.note }
+  }
+
+  if is_overdue(part.cause, today) { return Verdict { part, standing: :reopened } }
+  Verdict { part, standing: :explained, note: found.note }
+}
+
+pub fn explained(verdicts: [Verdict]) -> Money {
+  verdicts.sum(verdict => if verdict.is_explained() { verdict.part.amount } else { 0 })
+}
+
+pub fn remainder(verdicts: [Verdict]) -> Money {
+  verdicts.sum(verdict => if verdict.is_explained() { 0 } else { verdict.part.amount })
+}
+
+pub fn Review.verdicts(self, holding: Holding, today: Date) -> List<Verdict> {
+  claim result == holding.parts.map(part => @verdict(holding.code, part, today))
+  claim explained(result) + remainder(result) == holding.manager.value - holding.custodian.value
+
+  holding.parts.map(part => @verdict(holding.code, part, today))
+}
