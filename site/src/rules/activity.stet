@@ -88,6 +88,8 @@ pub fn Activity.remove(edit self, movement: Movement) {
   _ = @movements.remove(position)
 }
 
+pub fn Activity.retain(edit self, keeps: fn(Movement) -> Bool) { @movements.retain(keeps) }
+
 pub fn Activity.trades(self) -> List<Trade> {
   @movements.filter_map(movement => if movement is :trade(trade) { some(trade) } else { none })
 }

@@ -115,8 +115,5 @@ pub fn remainder(verdicts: [Verdict]) -> Money {
 }
 
 pub fn Review.verdicts(self, holding: Holding, today: Date) -> List<Verdict> {
-  claim result == holding.parts.map(part => @verdict(holding.code, part, today))
-  claim explained(result) + remainder(result) == holding.manager.value - holding.custodian.value
-
   holding.parts.map(part => @verdict(holding.code, part, today))
 }

@@ -1,0 +1,174 @@
+// Everything that's saved about a fund: the month in hand, and those that have been closed.
+import json { Json }
+import time { Date }
+import ./activity { Activity, Movement }
+import ./clues { max_days_unbooked }
+import ./figures { Money }
+import ./gap { Part }
+import ./reconcile { Holding, Reconciliation, reconcile }
+import ./review { Acceptance, Review, Tolerance, is_routine }
+import ./statement { Party, Statement }
+import ./summary { Finding, Summary, Totals, judge }
+
+// `review_date` is the day on which explanations are judged. If it's none, that's today.
+pub data Month {
+  manager: Statement? = none,
+  custodian: Statement? = none,
+  review: Review = Review {},
+  follow_ups: Map<Text, Text> = Map(),
+  review_date: Date? = none,
+}
+
+pub data Fund {
+  name: Text,
+  currency: Text,
+  tolerance: Tolerance = 0.5,
+  is_example: Bool = false,
+  activity: Activity = Activity(),
+  month: Month = Month {},
+  closed: List<Summary> = [],
+}
+
+pub Fund is Json
+
+pub fn Fund.statement(self, party: Party) -> read Statement? {
+  if party == :manager { @month.manager } else { @month.custodian }
+}
+
+// A statement belongs to a month that has been closed.
+pub data AlreadyClosed { up_to: Date }
+
+pub fn Fund.load(edit self, party: Party, take statement: Statement) {
+  claim fails == ((old @closed).last() is some(last) and statement.date <= last.date)
+  claim if fails { identical(self, old self) }
+
+  if @closed.last() is some(last) and statement.date <= last.date {
+    fail AlreadyClosed { up_to: last.date }
+  }
+
+  if party == :manager { @month.manager = statement } else { @month.custodian = statement }
+}
+
+pub fn Fund.unload(edit self, party: Party) {
+  if party == :manager { @month.manager = none } else { @month.custodian = none }
+}
+
+// Returns none until both statements have been loaded.
+pub fn Fund.reconciliation(self) -> Reconciliation? {
+  watched = @closed.last()?.unsettled_trades() else []
+  reconcile(try @month.manager, try @month.custodian, @activity, watched)
+}
+
+// Explanations can't be judged on a day before the one that the lists are carried to.
+pub fn Fund.review_date(self, found: Reconciliation, today: Date) -> Date {
+  chosen = @month.review_date else today
+  if chosen < found.date { found.date } else { chosen }
+}
+
+pub fn Fund.brought_forward(self) -> List<Finding> { @closed.last()?.carried_forward() else [] }
+
+// Returns what was brought forward under the codes that its shares have now, so that a merger can't
+// make an open difference look cleared.
+fn Fund.brought_to(self, found: Reconciliation) -> List<Finding> {
+  closed_on = @closed.last()?.date else return []
+  var brought = @brought_forward()
+  for event in @activity.events() {
+    if not (closed_on < event.date <= found.date) { continue }
+    if found.holdings.any(holding => holding.code == event.code) { continue }
+    for edit finding in brought {
+      if finding.code == event.code { finding.code = event.new_code }
+    }
+  }
+
+  brought
+}
+
+pub fn Fund.summary(self, found: Reconciliation, today: Date) -> Summary {
+  // The fund's own difference is divided as exactly as each holding's.
+  claim result.explained + result.remainder == result.manager.carried - result.custodian.carried
+
+  // Every holding that differs is reported.
+  claim result.findings.map(it => it.code)
+    == found.holdings.filter(it => not it.parts.is_empty()).map(it => it.code)
+
+  // What was brought forward is either still open or listed as cleared.
+  claim every brought in @brought_to(found) {
+    result.cleared.has(brought)
+      != result.findings.any(it => it.code == brought.code and it.is_open())
+  }
+
+  reviewed_on = @review_date(found, today)
+  brought = @brought_to(found)
+  var findings = List<Finding>()
+  for at, holding in found.holdings {
+    invariant findings.sum(it => it.explained) + findings.sum(it => it.remainder)
+      == found.holdings[..at].sum(it => it.manager.value)
+        - found.holdings[..at].sum(it => it.custodian.value)
+
+    if holding.parts.is_empty() { continue }
+    earlier: read Finding? = brought.first_where(finding => finding.code == holding.code)
+    findings.push(
+      judge(holding, @month.review, reviewed_on, earlier, @month.follow_ups.get(holding.code))
+    )
+  }
+
+  Summary {
+    date: found.date,
+    reviewed_on,
+    manager: @totals(:manager, found.holdings.sum(holding => holding.manager.value)),
+    custodian: @totals(:custodian, found.holdings.sum(holding => holding.custodian.value)),
+    explained: findings.sum(finding => finding.explained),
+    remainder: findings.sum(finding => finding.remainder),
+    holding_count: found.holdings.size,
+    cleared: brought.filter(was => not findings.any(it => it.code == was.code and it.is_open())),
+    findings,
+  }
+}
+
+fn Fund.totals(self, party: Party, carried: Money) -> Totals {
+  listed = @statement(party) else panic("a reconciliation has both statements")
+  Totals { listed_on: listed.date, stated: listed.total(), carried }
+}
+
+// Returns the parts that are waiting to be accepted and need no written reason.
+pub fn Fund.routine_parts(self, found: Reconciliation, today: Date) -> List<(Holding, Part)> {
+  on = @review_date(found, today)
+  found.holdings.flat_map(
+    holding => holding.parts
+      .filter(part => not @month.review.verdict(holding.code, part, on).is_explained())
+      .filter(part => is_routine(holding, part, @tolerance, on))
+      .map(part => (holding, part))
+  )
+}
+
+// Files the summary and starts an empty month.
+pub fn Fund.close(edit self, summary: Summary) {
+  claim @closed == old @closed + [summary]
+  claim @brought_forward() == summary.carried_forward()
+
+  // Only timing explanations go into the next month, where they can still expire.
+  claim @month.review.acceptances.all(it => it.part.cause is :unsettled(_) and not it.is_confirmed)
+
+  @month = Month { review: Review { acceptances: timing_explanations(summary) } }
+  @closed.push(summary)
+  unsettled = summary.unsettled_trades()
+  @activity.retain(
+    movement => is_recent(movement, summary.date)
+      or (movement is :trade(trade) and unsettled.has(trade))
+  )
+}
+
+// Her word that a trade has settled lasts only until the custodian's next statement can show it.
+fn timing_explanations(summary: Summary) -> List<Acceptance> {
+  summary.findings.flat_map(
+    finding => finding.verdicts
+      .filter(verdict => verdict.part.cause is :unsettled(_) and verdict.standing != :open)
+      .map(verdict => Acceptance { code: finding.code, part: verdict.part, note: verdict.note })
+  )
+}
+
+// Anything older is on both statements by now. If it's loaded again, its date keeps it from being
+// applied again.
+fn is_recent(movement: Movement, date: Date) -> Bool {
+  time.days_between(movement.booked_on(:custodian), date) <= max_days_unbooked
+}

@@ -1,0 +1,110 @@
+import ./helpers { day, line, listed, merger, recorded, split, trade }
+import ./statement { Line }
+
+fn load_both(edit fund: Fund, on: Int, manager: [Line], custodian: [Line]) {
+  fund.load(:manager, listed(on, manager))
+  fund.load(:custodian, listed(on, custodian))
+}
+
+fn compared(fund: Fund) -> Reconciliation { fund.reconciliation() else panic("both are loaded") }
+
+fn summary_on(fund: Fund, today: Int) -> Summary { fund.summary(compared(fund), day(today)) }
+
+fn statuses(summary: Summary) -> List<Text> {
+  summary.findings.map(finding => "{finding.code} {finding.status().name}")
+}
+
+// At the end of March, A has a trade that settles on April 2, B is 5 short, and C agrees.
+fn march() -> Fund {
+  var fund = Fund {
+    name: "Test",
+    currency: "GBP",
+    activity: recorded([trade("T1", "A", 50, 31, 33)]),
+  }
+
+  manager = [line("A", 150, 2), line("B", 15, 3), line("C", 1, 1)]
+  load_both(edit fund, 31, manager, [line("A", 100, 2), line("B", 10, 3), line("C", 1, 1)])
+  for (holding, part) in fund.routine_parts(compared(fund), day(31)) {
+    fund.month.review.accept(holding, part, "", fund.tolerance, day(31))
+  }
+
+  fund.month.follow_ups["B"] = "Asked the bank."
+  fund
+}
+
+fn april(manager: [Line], custodian: [Line]) -> Fund {
+  var fund = march()
+  fund.close(summary_on(fund, 31))
+  load_both(edit fund, 61, manager, custodian)
+  fund
+}
+
+test "the summary separates what's explained from what's open" {
+  summary = summary_on(march(), 31)
+  expect (summary.difference(), summary.explained, summary.remainder) == (115, 100, 15)
+  expect statuses(summary) == ["A explained", "B open"] and summary.agreed_count() == 1
+  expect statuses(summary_on(march(), 34)) == ["A reopened", "B open"]
+}
+
+test "a chosen review date is used in place of today, but never one before the lists" {
+  var fund = march()
+  fund.month.review_date = day(2)
+  expect summary_on(fund, 90).reviewed_on == day(31)
+}
+
+test "differences that cancel out are still open" {
+  var fund = Fund { name: "Test", currency: "GBP" }
+  load_both(edit fund, 31, [line("A", 200, 5)], [line("A", 100, 10)])
+  summary = summary_on(fund, 31)
+  expect (summary.remainder, summary.at_stake(), summary.open().size) == (0, 2_000, 1)
+}
+
+test "an open difference keeps its age and its note from month to month" {
+  var fund = april([line("B", 15, 4)], [line("B", 10, 4)])
+  fund.close(summary_on(fund, 61))
+  load_both(edit fund, 92, [line("B", 15, 4)], [line("B", 10, 4)])
+  finding = summary_on(fund, 92).open()[0]
+  expect (finding.open_since, finding.follow_up) == (some(day(31)), "Asked the bank.")
+}
+
+test "a difference that has gone is listed as cleared" {
+  summary = summary_on(april([line("A", 150, 2)], [line("A", 150, 2)]), 61)
+  expect summary.findings.is_empty() and summary.cleared.map(finding => finding.code) == ["B"]
+}
+
+test "a trade that never settled reopens in the next month, and the one after" {
+  var fund = april([line("A", 150, 3)], [line("A", 100, 3)])
+  expect statuses(summary_on(fund, 61)) == ["A reopened"]
+  for month_end in [92, 122] {
+    fund.close(summary_on(fund, 0))
+    load_both(edit fund, month_end, [line("A", 150, 3)], [line("A", 100, 3)])
+    expect statuses(summary_on(fund, month_end)) == ["A reopened"]
+  }
+}
+
+test "a confirmed trade reopens too, if the next statement still lacks it" {
+  var fund = march()
+  holding = compared(fund).holdings[0]
+  fund.month.review.accept(holding, holding.parts[0], "They say it settled.", 0, day(40))
+  fund.close(summary_on(fund, 40))
+  load_both(edit fund, 61, [line("A", 150, 2)], [line("A", 100, 2)])
+  expect statuses(summary_on(fund, 61)) == ["A reopened"]
+}
+
+test "an open difference follows its shares through a merger" {
+  var fund = april([line("D", 30, 2)], [line("D", 20, 2)])
+  _ = fund.activity.record(merger("B", "D", 2, 1, 45))
+  summary = summary_on(fund, 61)
+  expect summary.cleared.is_empty() and summary.open()[0].open_since == day(31)
+}
+
+test "a closed month's statement can't be loaded again" {
+  var fund = april([], [])
+  expect fund.load(:manager, listed(31, [])) fails AlreadyClosed { .. }
+}
+
+test "a fund reads back as it was saved" {
+  var fund = april([line("A", 150, 3)], [line("A", 100, 3)])
+  _ = fund.activity.record(split("A", 2, 1, 70))
+  expect json.decode<Fund>(json.encode(fund)) == fund
+}

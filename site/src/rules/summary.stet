@@ -1,0 +1,137 @@
+// What the trustees are told about one month. The page's totals come from here too, and it's kept
+// as it stands when the month is closed.
+import time { Date }
+import ./activity { Trade }
+import ./figures { Money }
+import ./gap { Cause }
+import ./reconcile { Holding }
+import ./review { Review, Verdict, explained, remainder }
+
+pub table Kind | label: Str {
+  trades       | "Unsettled trades"
+  events       | "Splits and mergers"
+  prices       | "Prices"
+  rates        | "Exchange rates"
+  valuation    | "Accruals and rounding"
+  missing      | "Missing holdings"
+}
+
+pub table kind_of(cause: Cause) -> Kind {
+  :unsettled(_)   => :trades
+  :unbooked(_, _) => :events
+  :price          => :prices
+  :currency       => :rates
+  :valuation      => :valuation
+  :missing        => :missing
+}
+
+pub table Status | label: Str {
+  reopened       | "Reopened"
+  open           | "Open"
+  explained      | "Explained"
+  agreed         | "Agreed"
+}
+
+// What has been decided about one holding. `open_since` is the date of the month in which it was
+// first left open, if that was an earlier one. `follow_up` says what's being done about it.
+pub data Finding {
+  key code: Text,
+  name: Text,
+  difference: Money,
+  explained: Money,
+  remainder: Money,
+  verdicts: List<Verdict>,
+  open_since: Date? = none,
+  follow_up: Text = "",
+}
+
+// A holding stays open while any part does, even if its open parts cancel out in money.
+pub fn Finding.is_open(self) -> Bool { @verdicts.any(verdict => not verdict.is_explained()) }
+
+pub fn Finding.status(self) -> Status {
+  if @verdicts.any(verdict => verdict.standing == :reopened) { return :reopened }
+  if @is_open() { return :open }
+  if @verdicts.is_empty() { :agreed } else { :explained }
+}
+
+// The open parts added up without their signs, so that one can't hide another.
+pub fn Finding.at_stake(self) -> Money {
+  @verdicts.sum(verdict => if verdict.is_explained() { 0 } else { verdict.part.amount.abs() })
+}
+
+// `brought` is what last month left open about this holding, and `follow_up` is none until she has
+// written one this month.
+pub fn judge(
+  holding: Holding,
+  review: Review,
+  today: Date,
+  brought: read Finding?,
+  follow_up: Str?,
+) -> Finding {
+  claim result.code == holding.code
+  claim result.difference == holding.manager.value - holding.custodian.value
+  claim result.verdicts == holding.parts.map(part => review.verdict(holding.code, part, today))
+  claim result.explained
+    == result.verdicts.filter(it => it.is_explained()).sum(it => it.part.amount)
+  claim result.explained + result.remainder == result.difference
+
+  verdicts = review.verdicts(holding, today)
+  Finding {
+    code: holding.code,
+    name: holding.name,
+    difference: holding.difference(),
+    explained: explained(verdicts),
+    remainder: remainder(verdicts),
+    verdicts,
+    open_since: brought?.open_since,
+    follow_up: follow_up else brought?.follow_up else "",
+  }
+}
+
+// One party's total on its statement, and after carrying.
+pub data Totals { listed_on: Date, stated: Money, carried: Money }
+
+// `cleared` has what last month left open and this month doesn't.
+pub data Summary {
+  key date: Date,
+  reviewed_on: Date,
+  manager: Totals,
+  custodian: Totals,
+  explained: Money,
+  remainder: Money,
+  holding_count: Int,
+  findings: List<Finding>,
+  cleared: List<Finding>,
+}
+
+pub fn Summary.difference(self) -> Money { @manager.carried - @custodian.carried }
+
+pub fn Summary.verdicts(self) -> List<Verdict> { @findings.flat_map(finding => finding.verdicts) }
+
+pub fn Summary.verdicts_of(self, kind: Kind) -> List<Verdict> {
+  @verdicts().filter(verdict => kind_of(verdict.part.cause) == kind)
+}
+
+pub fn Summary.at_stake(self) -> Money { @findings.sum(finding => finding.at_stake()) }
+
+pub fn Summary.agreed_count(self) -> Int { @holding_count - @findings.size }
+
+// Returns the open findings, with the largest first.
+pub fn Summary.open(self) -> List<Finding> {
+  claim is_permutation(result, @findings.filter(finding => finding.is_open()))
+
+  @findings.filter(finding => finding.is_open()).sorted_by(finding => -finding.at_stake())
+}
+
+// Returns what's open as the next month gets it, with each finding's age filled in.
+pub fn Summary.carried_forward(self) -> List<Finding> {
+  claim result.map(finding => finding.code) == @open().map(finding => finding.code)
+  claim result.map(finding => finding.verdicts) == @open().map(finding => finding.verdicts)
+
+  @open().map(finding => Finding { ..finding, open_since: finding.open_since else @date })
+}
+
+// The trades that the custodian's list lacked.
+pub fn Summary.unsettled_trades(self) -> List<Trade> {
+  @verdicts().filter_map(it => if it.part.cause is :unsettled(trade) { some(trade) } else { none })
+}
