@@ -1,0 +1,182 @@
+// Turns a CSV file, or rows pasted from a spreadsheet, into cells that can be asked for by meaning.
+import csv
+import time { Date }
+import unicode
+import ./cells
+
+pub const max_rows = 5_000
+
+// `headings` lists what the column may be called, with the likeliest first.
+pub table Field | label: Str        | headings: Str {
+  code          | "Code"            | "isin,code,security code,sedol,cusip,ticker,security id,identifier"
+  name          | "Name"            | "name,security name,security description,description,security,investment,asset"
+  quantity      | "Quantity"        | "quantity,settled quantity,settled units,units,shares,nominal,qty,holding"
+  price         | "Price"           | "price,local price,price local,market price,unit price,bid price,mid price"
+  currency      | "Currency"        | "currency,ccy,price currency,local currency"
+  rate          | "Exchange rate"   | "exchange rate,fx rate,rate,fx"
+  value         | "Value"           | "base value,market value,value,valuation"
+  date          | "Date"            | "date,ex date,effective date,as at,as of,valuation date,statement date"
+  reference     | "Reference"       | "reference,ref,trade reference,trade id,deal number,id"
+  side          | "Buy or sell"     | "buy or sell,buy sell,side,direction,type"
+  dealt         | "Trade date"      | "trade date,dealt,deal date,date"
+  settles       | "Settlement date" | "settlement date,settle date,settles,settlement,value date"
+  amount        | "Amount"          | "base amount,amount,net amount,consideration"
+  event         | "Type"            | "type,event,event type"
+  gets          | "New shares"      | "new shares,new,receive"
+  gives         | "Old shares"      | "old shares,old,for every,for"
+  new_code      | "New code"        | "new code,new isin,into"
+}
+
+// Why a file or a row can't be used, as a whole sentence.
+pub data Problem { message: Text }
+
+pub data Row { line: Int, cells: List<Text> }
+
+// `titles` has the cells above the headings.
+pub data Sheet { titles: List<Text>, headings: List<Text>, rows: List<Row>, layout: Layout }
+
+// Which column holds each field. It starts as a guess, which the secretary can correct.
+pub data Layout { columns: Map<Field, Int>, has_decimal_comma: Bool = false }
+
+// `fields` are those to look for, and `currency` is the fund's.
+pub fn Sheet.new(text: Str, fields: [Field], currency: Str) -> Sheet {
+  separator = csv.guess_separator(text)
+  rows = rows_of(text, separator) catch e {
+    fail Problem { message: "That isn't a CSV file: {e}." }
+  }
+
+  if rows.size < 2 {
+    fail Problem { message: "There has to be a row of headings, and at least one row under it." }
+  }
+
+  if rows.size > max_rows {
+    fail Problem { message: "There are more than {max_rows.with_commas()} rows." }
+  }
+
+  // Statements often begin with a title, so the headings are the row that looks most like headings.
+  scores = rows[..min(20, rows.size - 1)].map(
+    row => (guess_columns(row.cells, fields, currency).size, filled(row))
+  )
+  top = scores.find(scores.max() else panic("there's a row")) else panic("it's one of them")
+  columns = guess_columns(rows[top].cells, fields, currency)
+  Sheet {
+    titles: rows[..top].flat_map(row => row.cells),
+    headings: rows[top].cells,
+    rows: rows[top + 1..],
+    layout: Layout { columns, has_decimal_comma: separator != ',' and has_decimal_commas(rows) },
+  }
+}
+
+fn rows_of(text: Str, separator: csv.Separator) -> List<Row> {
+  repaired = csv.repair(text, separator, csv.Leniency { quotes: :allow_bare })
+  var reader = csv.reader(repaired, separator), rows = List<Row>()
+  while rows.size <= max_rows and reader.next() {
+    row = Row { line: reader.line, cells: reader.row.map(cell => Text(unicode.trim(cell))) }
+    if filled(row) > 0 { rows.push(row) }
+  }
+
+  rows
+}
+
+pub fn filled(row: Row) -> Int { row.cells.count(cell => not cell.is_empty()) }
+
+// Whether some number can only be read with a decimal comma.
+fn has_decimal_commas(rows: [Row]) -> Bool {
+  rows.any(
+    row => row.cells.any(
+      cell => cell.has(',')
+        and cells.number<Sample>(cell) is none
+        and cells.number<Sample>(cell, has_decimal_comma: true) is not none
+    )
+  )
+}
+
+type Sample = Decimal(2)
+
+fn guess_columns(headings: [Text], fields: [Field], currency: Str) -> Map<Field, Int> {
+  var columns = Map<Field, Int>()
+  for field in fields {
+    if guess_column(headings, field, currency) is some(column) { columns[field] = column }
+  }
+
+  columns
+}
+
+// A file may give a sum both in its own currency and in the fund's, and the fund's is wanted.
+fn guess_column(headings: [Text], field: Field, currency: Str) -> Int? {
+  whole = headings.map(heading => letters(heading))
+  short = headings.map(heading => letters(heading.cut('(').0))
+  endings: List<Str> = if field is :value | :amount { [currency, "base", ""] } else { [""] }
+  for ending in endings {
+    for name in field.headings.split(',') {
+      if whole.find(letters("{name}{ending}")) is some(column) { return column }
+    }
+  }
+
+  for name in field.headings.split(',') {
+    if short.find(letters(name)) is some(column) { return column }
+  }
+
+  none
+}
+
+fn letters(heading: Str) -> Text {
+  heading.lower_ascii().bytes.filter(byte => byte is 'a'..='z').utf8_lossy()
+}
+
+// One row's cells by their meaning. A form that's filled in by hand makes one of these too.
+pub data Entry { texts: Map<Field, Text>, has_decimal_comma: Bool = false }
+
+fn Layout.entry(self, row: Row) -> Entry {
+  var texts = Map<Field, Text>()
+  for field, column in @columns { texts[field] = row.cells.get(column) else "" }
+  Entry { texts, has_decimal_comma: @has_decimal_comma }
+}
+
+pub fn Entry.text(self, field: Field) -> Text { unicode.trim(@texts.get(field) else "") }
+
+// Codes are compared between files, so their case and spacing mustn't matter.
+pub fn Entry.code(self, field: Field) -> Text { @text(field).replace(" ", "").upper_ascii() }
+
+pub fn Entry.required_code(self, field: Field) -> Text {
+  if @text(field).is_empty() { fail missing(field) }
+  @code(field)
+}
+
+// Returns none for an empty cell, and fails for one that isn't a number.
+pub fn Entry.number<D: Decimal>(self, field: Field) -> D? {
+  text = @text(field)
+  if text.is_empty() { return none }
+  found = cells.number<D>(text, @has_decimal_comma) else fail unreadable(field, text, "a number")
+  found
+}
+
+pub fn Entry.date(self, field: Field) -> Date {
+  text = @text(field)
+  if text.is_empty() { fail missing(field) }
+  cells.date(text) else fail unreadable(field, text, "a date such as 30/11/2026")
+}
+
+pub fn missing(field: Field) -> Problem { Problem { message: "“{field.label}” is empty." } }
+
+pub fn unreadable(field: Field, text: Str, wanted: Str) -> Problem {
+  Problem { message: "“{field.label}” is {text.first_bytes(40)}, which isn't {wanted}." }
+}
+
+// What a file's rows came to. It mustn't be used if there are problems, since a row that was
+// dropped would look like a missing holding. `notes` are things that she should know.
+pub data Reading<T> { items: List<T> = [], problems: List<Text> = [], notes: List<Text> = [] }
+
+pub fn Reading.refuse(edit self, row: Row, problem: Problem) {
+  @problems.push("Line {row.line}: {problem.message}")
+}
+
+// A row with more cells than headings usually has a number whose comma wasn't quoted.
+pub fn Sheet.entry(self, row: Row) -> Entry {
+  if row.cells.size > @headings.size
+      and row.cells[@headings.size..].any(cell => not cell.is_empty()) {
+    fail Problem { message: "It has more cells than there are headings." }
+  }
+
+  @layout.entry(row)
+}

@@ -1,0 +1,31 @@
+fn holdings(text: Str) -> Sheet { Sheet(text, [:code, :quantity, :price, :value], "GBP") }
+
+test "the headings are found under a title, whatever they're called" {
+  sheet = holdings(
+    "Bank plc\nAs at 30/11/2026\n\nUnits,ISIN,Price (local),Value (local),Value (GBP)\n5, gb 01 ,2,10,8\n"
+  )
+  expect sheet.titles == ["Bank plc", "As at 30/11/2026"] and sheet.rows[0].line == 5
+  entry = sheet.entry(sheet.rows[0])
+  expect (entry.code(:code), entry.text(:quantity), entry.text(:price), entry.text(:value))
+    == ("GB01", "5", "2", "8")
+}
+
+test "pasted rows and continental files are read" {
+  pasted = holdings("Code\tQuantity\nA\t1,200\n")
+  expect pasted.entry(pasted.rows[0]).number<Sample>(:quantity) == 1_200
+  continental = holdings("Code;Quantity;Price\nA;1.200;3,5\n")
+  expect continental.entry(continental.rows[0]).number<Sample>(:quantity) == 1_200
+}
+
+test "a comma that splits a number is noticed" {
+  sheet = holdings("Code,Quantity\nA,1,200\n")
+  expect sheet.entry(sheet.rows[0]) fails Problem {
+    message: "It has more cells than there are headings.",
+  }
+}
+
+test "a file that's empty, broken or too long is refused" {
+  for text in ["", "Code,Quantity\n", "Code,Quantity\n\"A,1\n", "A,1\n".repeat(max_rows + 1)] {
+    expect holdings(text) fails Problem { .. }
+  }
+}
