@@ -1,0 +1,73 @@
+const headings = "Code,Quantity,Price,Currency,Rate,Value\n"
+
+fn read_rows(rows: Str) -> Reading<Line> {
+  read_lines(Sheet("{headings}{rows}", fields, "GBP"), "GBP")
+}
+
+fn quote_of(row: Str) -> Quote { read_rows(row).items[0].quote }
+
+test "a value that isn't given is worked out, and one that is given is kept" {
+  expect read_rows("a,100,2.5,USD,0.8,\nB,10,3,,,30.02").items.map(line => (line.code, line.value))
+    == [("A", 200), ("B", 30.02)]
+}
+
+test "a price or a rate that isn't given is worked out" {
+  expect quote_of("A,40,,USD,,130") == Quote { currency: "GBP", price: 3.25, rate: 1 }
+  expect quote_of("A,100,2.5,USD,,200") == Quote { currency: "USD", price: 2.5, rate: 0.8 }
+}
+
+test "prices in pence or per 100, and rates that are upside down, are put right" {
+  expect quote_of("A,100,250,GBX,,") == Quote { currency: "GBP", price: 2.5, rate: 1 }
+  expect quote_of("A,1000,99.5,GBP,,1010").price == 0.995
+  expect quote_of("A,100,2.5,USD,1.25,200").rate == 0.8
+  expect read_rows("A,100,2.5,USD,1.25,200\nB,1,1,,,2\nC,1,1,,,3").notes == [
+    "The exchange rate is read the other way up, to fit the value: line 2.",
+    "The value is far from quantity × price × rate: lines 3, 4.",
+  ]
+}
+
+test "headings and totals are left out, and it says so" {
+  reading = read_rows("UK shares\nA,1,1,,,\nTotal,,,,,1")
+  expect reading.items.size == 1 and reading.problems.is_empty()
+  expect reading.notes == ["Left out as a heading or a total, with no quantity: lines 2, 4."]
+}
+
+test "each row that can't be read is named" {
+  expect read_rows(
+    "A,ten,1\n,5,1\nB,,1\nC,5\nD,5,1,USD\nE,5,-1\nF,900000000000,5\nG,5,1,,0.8"
+  ).problems
+    == [
+      "Line 2: “Quantity” is ten, which isn't a number.",
+      "Line 3: “Code” is empty.",
+      "Line 4: “Quantity” is empty.",
+      "Line 5: It needs a price or a value.",
+      "Line 6: It's in another currency, so it needs an exchange rate or a value.",
+      "Line 7: The price can't be negative.",
+      "Line 8: Its figures are too large.",
+      "Line 9: It has an exchange rate, but no currency.",
+    ]
+}
+
+test "any figures give a line or a problem" (
+  quantity: Quantity,
+  price: Price,
+  rate: Rate,
+  value: Money,
+) {
+  for row in [
+    "A,{quantity},{price},USD,{rate},{value}",
+    "A,{quantity},{price},USD,,{value}",
+    "A,{quantity},,,,{value}",
+  ] {
+    reading = read_rows(row)
+    expect reading.items.size + reading.problems.size == 1
+  }
+}
+
+test "a statement's date comes from its title or a column" {
+  expect stated_date(Sheet("As at 3 Nov 2026\n{headings}A,1,1", fields, "GBP"))
+    == Date.of(2026, 11, 3)
+  expect stated_date(Sheet("Date,Code\n4/11/26,A\n4/11/26,B", fields, "GBP"))
+    == Date.of(2026, 11, 4)
+  expect stated_date(Sheet("Date,Code\n4/11/26,A\n5/11/26,B", fields, "GBP")) is none
+}
