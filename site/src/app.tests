@@ -1,5 +1,29 @@
 import test_tabs { css, open_tab }
+import ./page_helpers { rows, sums }
 
-test "the page says what it is" with test_tabs {
-  expect open_tab("/").texts(css("h1")) == ["Manager and Custodian Holdings"]
+with test_tabs
+
+test "a first visit shows the example, with each gap divided into effects" {
+  tab = open_tab("/")
+  expect tab.is_visible("Differences at 30 November 2026")
+  expect tab.is_visible("Agreed: 6 of 15 holdings. Explained: 0. Open: 9.")
+  expect sums(tab) == ["£8,457,683.71", "£8,293,660.51", "+£164,023.20", "£0.00", "+£164,023.20"]
+  expect rows(tab, "#holdings")[..10] == [
+    "Brackley Foods BRCK · unsettled trade | Open | +£92,700.00 | – | – | – | +£92,700.00 | +£92,700.00",
+    "Ingleby Mining INGL · unsettled trade | Open | −£57,400.00 | – | – | – | −£57,400.00 | −£57,400.00",
+    "Dunmere Pharmaceuticals DUNM · event not booked | Open | +£56,400.00 | – | – | – | +£56,400.00 | +£56,400.00",
+    "Elsworth Software ELSW · unsettled trade, price, exchange rate | Open | +£28,907.38 | +£2,041.26 | +£2,207.82 | – | +£33,156.46 | +£33,156.46",
+    "Hartley Property Trust HART · price | Open | – | +£21,750.00 | – | – | +£21,750.00 | +£21,750.00",
+    "Fenwick Stores FENW · missing | Open | +£21,190.00 | – | – | – | +£21,190.00 | +£21,190.00",
+    "Netherby Brewery NETH · missing | Open | −£9,960.00 | – | – | – | −£9,960.00 | −£9,960.00",
+    "Treasury 4.25% 2032 TR32 · accrual or rounding | Open | – | – | – | +£4,762.50 | +£4,762.50 | +£4,762.50",
+    "Graubach Maschinen GRAU · exchange rate | Open | – | – | +£1,424.24 | – | +£1,424.24 | +£1,424.24",
+    "Aldwick Water ALDW | Agreed | – | – | – | – | – | –",
+  ]
+}
+
+test "an unknown address leads back" {
+  tab = open_tab("/nowhere")
+  tab.click("Go to the differences")
+  expect tab.count(css(".sums")) == 1
 }

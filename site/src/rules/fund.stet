@@ -10,6 +10,8 @@ import ./review { Acceptance, Review, Tolerance, is_routine }
 import ./statement { Party, Statement }
 import ./summary { Finding, Summary, Totals, judge }
 
+pub type Currency = Text where it.size == 3 and it.bytes.all(byte => byte is 'A'..='Z')
+
 // `review_date` is the day on which explanations are judged. If it's none, that's today.
 pub data Month {
   manager: Statement? = none,
@@ -21,7 +23,7 @@ pub data Month {
 
 pub data Fund {
   name: Text,
-  currency: Text,
+  currency: Currency,
   tolerance: Tolerance = 0.5,
   is_example: Bool = false,
   activity: Activity = Activity(),

@@ -1,5 +1,4 @@
 import ./activity { Movement }
-import ./figures { Quantity }
 import ./helpers { day, line, listed, merger, recorded, split, trade }
 import ./statement { Line }
 

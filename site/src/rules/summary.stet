@@ -7,13 +7,13 @@ import ./gap { Cause }
 import ./reconcile { Holding }
 import ./review { Review, Verdict, explained, remainder }
 
-pub table Kind | label: Str {
-  trades       | "Unsettled trades"
-  events       | "Splits and mergers"
-  prices       | "Prices"
-  rates        | "Exchange rates"
-  valuation    | "Accruals and rounding"
-  missing      | "Missing holdings"
+pub table Kind | label: Str              | brief: Str {
+  trades       | "Unsettled trades"      | "unsettled trade"
+  events       | "Splits and mergers"    | "event not booked"
+  prices       | "Prices"                | "price"
+  rates        | "Exchange rates"        | "exchange rate"
+  valuation    | "Accruals and rounding" | "accrual or rounding"
+  missing      | "Missing holdings"      | "missing"
 }
 
 pub table kind_of(cause: Cause) -> Kind {

@@ -1,0 +1,53 @@
+// The fund, which is saved in the browser, and all that follows from it. Other files can change it
+// only through `change`, so every change is saved and can be undone.
+import locale
+import storage
+import time { Date }
+import extra/undo
+import ./example/example
+import ./rules/fund { Fund }
+import ./rules/reconcile { Reconciliation }
+import ./rules/summary { Summary }
+
+var history = undo.History<Fund>.new(max_steps: 50)
+
+// Undo would otherwise erase what another tab has done.
+live saved = storage.slot("fund", example.november(), on.outside_change: @history.clear())
+
+pub var today = current_date()
+
+pub live fund = @saved.value
+pub live is_unreadable = @saved.is_unreadable
+pub live can_undo = @history.can_undo()
+pub live has_both_statements = @fund.month.manager is not none and @fund.month.custodian is not none
+
+// This is also none if carrying the lists takes a figure past its limit.
+pub live reconciliation: Reconciliation? = @fund.reconciliation() catch _ { none }
+
+pub live summary: Summary? = @reconciliation.map(found => @fund.summary(found, @today))
+
+fn current_date() -> Date { locale.local_date(Clock.now()) else time.date(Clock.now()) }
+
+// A timing explanation has to expire even if the page is left open overnight.
+task follow_the_calendar {
+  loop {
+    await sleep(1m)
+    @today = current_date()
+  }
+}
+
+// Nothing is changed if `make_change` fails.
+pub fn change<E>(make_change: pure fn(edit Fund) fails E) fails E {
+  before = @saved.change(it => {
+    was = copy it
+    make_change(edit it)
+    was
+  })
+
+  if before != @saved.value { @history.record(before) }
+}
+
+pub fn undo_change() {
+  var restored = copy @fund
+  if @history.undo(edit restored) { @saved.set(restored) }
+}
