@@ -51,3 +51,50 @@ h1, h2 { font-family: var(--font-heading); letter-spacing: 0 }
   .sums > div::before { display: none }
   .sums dd { margin-inline-start: auto; font-size: 1.1rem }
 }
+
+.dialog-header { display: flex; align-items: start; justify-content: space-between; gap: 1rem }
+.dialog-header h2 { margin: 0; font-size: 1.5rem }
+
+/* A few fixed rows of figures, with a total under them. */
+.figures { width: 100% }
+.figures :is(th, td):not(:first-child) {
+  text-align: end;
+  font-variant-numeric: tabular-nums;
+  white-space: nowrap;
+}
+.figures tbody th { color: var(--foreground); font-weight: normal; white-space: normal }
+.figures .total > * { border-top: 1px solid var(--foreground); font-weight: 600 }
+
+/* The sheet for one holding. */
+dialog.holding { width: min(38rem, 100vw); max-width: 100vw }
+.holding .sums { padding: 0.75rem 1rem }
+.holding .sums dd { font-size: 1.1rem }
+.holding section { display: grid; gap: 0.6rem; margin-top: 1.75rem }
+.holding h3 { margin: 0; font-size: 1rem }
+
+.explanations { display: grid; gap: 0.75rem; padding: 0; list-style: none }
+.explanation {
+  --tone: var(--open);
+  display: grid;
+  gap: 0.5rem;
+  margin: 0;
+  padding: 0.85rem 1rem;
+  border-radius: var(--radius);
+  background: color-mix(in oklab, var(--tone) 8%, var(--card));
+  outline: none;
+}
+.explanation:is(.is-explained, .is-confirmed) { --tone: var(--explained) }
+.explanation.is-reopened { --tone: var(--reopened) }
+.explanation > * { margin: 0 }
+.explanation h3 { display: flex; justify-content: space-between; gap: 1rem }
+.explanation h3 span { color: var(--tone); font-variant-numeric: tabular-nums }
+.explanation form { display: flex; flex-flow: row wrap; gap: 0.5rem }
+.explanation input { flex: 1 1 12rem; width: auto }
+.explanation blockquote { overflow-wrap: anywhere }
+.standing { display: flex; align-items: center; gap: 0.4rem; color: var(--tone); font-weight: 500 }
+
+.trail { margin: 0; padding: 0; list-style: none }
+.trail li { display: grid; grid-template-columns: 6.5rem 1fr auto; gap: 0.75rem; margin: 0.2rem 0 }
+.trail time { color: var(--muted-foreground) }
+.trail strong { font-weight: 500 }
+.trail li > :last-child { font-variant-numeric: tabular-nums }

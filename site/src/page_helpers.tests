@@ -1,7 +1,7 @@
 import test_tabs { BrowserTab, css }
 
 // The manager's total, the custodian's, the difference, and what is and isn't explained.
-pub fn sums(tab: BrowserTab) -> List<Text> { tab.texts(css(".sums dd")) }
+pub fn sums(tab: BrowserTab) -> List<Text> { tab.texts(css("main > .sums dd")) }
 
 // A table's rows, with a bar between cells.
 pub fn rows(tab: BrowserTab, table: Str) -> List<Text> {
@@ -9,3 +9,11 @@ pub fn rows(tab: BrowserTab, table: Str) -> List<Text> {
   cells = tab.texts(css("{table} tbody tr > *"))
   cells.chunks(width).map(row => row.join(" | "))
 }
+
+// Accepts the open holding's part of one kind, such as "missing".
+pub fn accept(tab: BrowserTab, kind: Str, reason: Str = "") {
+  tab.type(css(".kind-{kind} input"), reason)
+  tab.click(css(".kind-{kind} form button"))
+}
+
+pub fn sheet_sums(tab: BrowserTab) -> List<Text> { tab.texts(css(".holding .sums dd")) }

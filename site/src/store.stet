@@ -6,13 +6,15 @@ import time { Date }
 import extra/undo
 import ./example/example
 import ./rules/fund { Fund }
-import ./rules/reconcile { Reconciliation }
+import ./rules/gap { Part }
+import ./rules/reconcile { Holding, Reconciliation }
 import ./rules/summary { Summary }
 
 var history = undo.History<Fund>.new(max_steps: 50)
+var last_burst = ""
 
 // Undo would otherwise erase what another tab has done.
-live saved = storage.slot("fund", example.november(), on.outside_change: @history.clear())
+live saved = storage.slot("fund", example.november(), on.outside_change: forget_history())
 
 pub var today = current_date()
 
@@ -36,18 +38,45 @@ task follow_the_calendar {
   }
 }
 
-// Nothing is changed if `make_change` fails.
-pub fn change<E>(make_change: pure fn(edit Fund) fails E) fails E {
+// Nothing is changed if `make_change` fails. Changes in a row that name the same `burst`, such as
+// the keys of one note, are undone together.
+pub fn change<E>(make_change: pure fn(edit Fund) fails E, burst: Str = "") fails E {
   before = @saved.change(it => {
     was = copy it
     make_change(edit it)
     was
   })
 
-  if before != @saved.value { @history.record(before) }
+  if before == @saved.value { return }
+  if burst.is_empty() or burst != @last_burst { @history.record(before) }
+  @last_burst = burst
 }
 
 pub fn undo_change() {
   var restored = copy @fund
   if @history.undo(edit restored) { @saved.set(restored) }
+  @last_burst = ""
+}
+
+fn forget_history() {
+  @history.clear()
+  @last_burst = ""
+}
+
+pub fn accept(holding: Holding, part: Part, note: Str) {
+  on = @summary?.reviewed_on else return
+  change(it => it.month.review.accept(holding, part, note, it.tolerance, on))
+}
+
+pub fn accept_routine() {
+  now = @today
+  change(it => it.accept_routine(now)) catch _ {
+    panic("it was offered, so the lists can be compared")
+  }
+}
+
+pub fn withdraw(code: Str, part: Part) { change(it => it.month.review.withdraw(code, part)) }
+
+pub fn follow_up(code: Str, text: Str) {
+  change(it => it.month.follow_ups[code] = text, burst: "follow up {code}")
 }

@@ -143,6 +143,14 @@ pub fn Fund.routine_parts(self, found: Reconciliation, today: Date) -> List<(Hol
   )
 }
 
+pub fn Fund.accept_routine(edit self, today: Date) {
+  found = @reconciliation() else return
+  on = @review_date(found, today)
+  for (holding, part) in @routine_parts(found, today) {
+    @month.review.accept(holding, part, "", @tolerance, on) catch _ { panic("it's routine") }
+  }
+}
+
 // Files the summary and starts an empty month.
 pub fn Fund.close(edit self, summary: Summary) {
   claim @closed == old @closed + [summary]

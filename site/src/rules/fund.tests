@@ -24,10 +24,7 @@ fn march() -> Fund {
 
   manager = [line("A", 150, 2), line("B", 15, 3), line("C", 1, 1)]
   load_both(edit fund, 31, manager, [line("A", 100, 2), line("B", 10, 3), line("C", 1, 1)])
-  for (holding, part) in fund.routine_parts(compared(fund), day(31)) {
-    fund.month.review.accept(holding, part, "", fund.tolerance, day(31))
-  }
-
+  fund.accept_routine(day(31))
   fund.month.follow_ups["B"] = "Asked the bank."
   fund
 }

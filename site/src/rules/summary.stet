@@ -7,13 +7,14 @@ import ./gap { Cause }
 import ./reconcile { Holding }
 import ./review { Review, Verdict, explained, remainder }
 
-pub table Kind | label: Str              | brief: Str {
-  trades       | "Unsettled trades"      | "unsettled trade"
-  events       | "Splits and mergers"    | "event not booked"
-  prices       | "Prices"                | "price"
-  rates        | "Exchange rates"        | "exchange rate"
-  valuation    | "Accruals and rounding" | "accrual or rounding"
-  missing      | "Missing holdings"      | "missing"
+// `label` names the whole kind, and `title` one part of that kind.
+pub table Kind | label: Str              | title: Str {
+  trades       | "Unsettled trades"      | "Unsettled trade"
+  events       | "Splits and mergers"    | "Event not booked"
+  prices       | "Prices"                | "Price"
+  rates        | "Exchange rates"        | "Exchange rate"
+  valuation    | "Accruals and rounding" | "Accrual or rounding"
+  missing      | "Missing holdings"      | "Missing"
 }
 
 pub table kind_of(cause: Cause) -> Kind {

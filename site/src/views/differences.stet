@@ -1,11 +1,14 @@
 // The main screen: how far apart the two lists are, and why.
+import icons { Icon }
+import router
 import ../rules/summary { Summary }
 import ../store
+import ./holding { HoldingSheet }
 import ./holdings_table { HoldingsTable }
 import ./layout { Layout }
 import ./words
 
-view Differences() at "/" in Layout {
+view Differences(holding: Text = "") at "/" in Layout {
   <title>"Differences · {store.fund.name}"</title>
 
   found = store.reconciliation else return
@@ -16,9 +19,31 @@ view Differences() at "/" in Layout {
       <h1>"Differences at {words.long_day(summary.date)}"</h1>
       <p>{progress(summary)}</p>
     </hgroup>
+    <AcceptRoutine count={store.fund.routine_parts(found, store.today).size}/>
   </header>
   <Sums summary={summary}/>
   <HoldingsTable found={found} summary={summary}/>
+  if found.holdings.first_where(it => it.code == holding) is some(chosen) {
+    <HoldingSheet
+      key={holding}
+      holding={chosen}
+      found={found}
+      summary={summary}
+      on.close={router.return_to("/")}
+    />
+  }
+}
+
+view AcceptRoutine(count: Int) {
+  if count == 0 { return }
+  <button
+    class="primary"
+    data-tip="Unsettled trades, unbooked events, and other differences within {store.fund.tolerance}% of a holding's value"
+    on.click={store.accept_routine()}
+  >
+    <Icon name={icons.check_check}/>
+    "Accept {count.with_noun("routine explanation", "routine explanations")}"
+  </button>
 }
 
 fn progress(summary: Summary) -> Text {

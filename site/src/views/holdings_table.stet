@@ -47,7 +47,7 @@ fn rows_of(found: Reconciliation, summary: Summary) -> List<Row> {
 
 fn reasons(finding: Finding) -> Text {
   kinds = Kind.all.filter(kind => finding.verdicts.any(it => kind_of(it.part.cause) == kind))
-  listed = kinds.map(kind => kind.brief).join(", ")
+  listed = kinds.map(kind => kind.title.lower_ascii()).join(", ")
   since = finding.open_since else return listed
   if finding.is_open() { "{listed} · open since {words.day(since)}" } else { listed }
 }
@@ -70,7 +70,7 @@ pub view HoldingsTable(found: Reconciliation, summary: Summary) {
     view cell(row, field) {
       match field {
         "name" => <div class="titled">
-          <strong>{row.name}</strong>
+          <a class="row-link" href="/?holding={row.code}">{row.name}</a>
           <small>
             if row.reasons.is_empty() { {row.code} } else { "{row.code} · {row.reasons}" }
           </small>

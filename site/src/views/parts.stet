@@ -1,4 +1,5 @@
 // Small pieces that several screens use.
+import icons { Icon }
 import ../rules/figures { Money }
 import ../rules/summary { Status }
 import ./words
@@ -17,4 +18,14 @@ pub view StatusBadge(status: Status) {
   >
     {status.label}
   </span>
+}
+
+// The top of a dialog or a sheet.
+pub view DialogHeader(children: view(), on.close) {
+  <header class="dialog-header">
+    <hgroup>children()</hgroup>
+    <button type="button" class="ghost icon" aria-label="Close" on.click={on.close()}>
+      <Icon name={icons.x}/>
+    </button>
+  </header>
 }

@@ -1,7 +1,9 @@
 // How figures, dates and movements are written on the page.
 import locale
 import time { Date }
-import ../rules/figures { Money, Quantity }
+import ../rules/activity { Event, Movement, Trade }
+import ../rules/figures { Money, Price, Quantity, Quote }
+import ../rules/review { Verdict }
 import ../store
 
 pub fn money(amount: Money) -> Text {
@@ -24,3 +26,66 @@ pub fn day(date: Date) -> Text {
 pub fn long_day(date: Date) -> Text { "{date.day} {month(date)}" }
 
 pub fn month(date: Date) -> Text { "{locale.month_name(date.month)} {date.year}" }
+
+pub fn price(quote: Quote) -> Text {
+  currency = if quote.currency.is_empty() { Text(store.fund.currency) } else { quote.currency }
+  "{decimals(quote.price)} {currency}"
+}
+
+pub fn rate(quote: Quote) -> Text { locale.number(quote.rate, max_decimals: 10) }
+
+// Shows at least two places, and as many more as it takes.
+fn decimals(value: Price) -> Text {
+  if value.units % 1_000_000 == 0 {
+    locale.number(value, decimals: 2)
+  } else {
+    locale.number(value, max_decimals: 8)
+  }
+}
+
+pub fn trade(deal: Trade) -> Text {
+  "{if deal.quantity > 0 { "Purchase" } else { "Sale" }} of {shares(deal.quantity.abs())} ({deal.reference})"
+}
+
+pub fn event(change: Event) -> Text {
+  terms = "{change.ratio.gets.with_commas()} for {change.ratio.gives.with_commas()}"
+  if not change.is_split() {
+    return "Merger of {change.code} into {change.new_code}, {terms}"
+  }
+
+  if change.ratio.gets > change.ratio.gives {
+    "Split of {terms}"
+  } else {
+    "Consolidation of {terms}"
+  }
+}
+
+pub fn movement(what: Movement) -> Text {
+  match what {
+    :trade(deal) => trade(deal)
+    :event(change) => event(change)
+  }
+}
+
+// Says what one part of a difference is, in words that a trustee could follow.
+pub fn cause(verdict: Verdict, reviewed_on: Date) -> Text {
+  part = verdict.part
+  match part.cause {
+    :unsettled(deal) => if deal.settles < reviewed_on {
+      "{trade(deal)} was due to settle on {day(deal.settles)}, and isn't on the custodian's list."
+    } else {
+      "{trade(deal)} was dealt on {day(deal.dealt)}, and settles on {day(deal.settles)}."
+    }
+    :unbooked(change, party) =>
+      "{event(change)} on {day(change.date)} isn't on the {party.name}'s list."
+    :missing => if part.quantity > 0 {
+      "The custodian holds {shares(part.quantity)} fewer than the manager reports."
+    } else {
+      "The custodian holds {shares(-part.quantity)} more than the manager reports."
+    }
+    :price => "The manager's price differs from the custodian's."
+    :currency => "The manager's exchange rate differs from the custodian's."
+    :valuation =>
+      "A stated value isn't exactly quantity × price × rate, as with accrued interest or rounding."
+  }
+}

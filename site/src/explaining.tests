@@ -1,0 +1,83 @@
+import test_tabs { css, open_tab }
+import ./page_helpers { accept, rows, sheet_sums, sums }
+
+with test_tabs
+
+test "a holding shows its parts, and both lists' figures" {
+  tab = open_tab("/")
+  tab.click("Elsworth Software")
+  expect tab.texts(css(".explanation h3"))
+    == ["Unsettled trade +£28,907.38", "Price +£2,041.26", "Exchange rate +£2,207.82"]
+  expect tab.is_visible(
+    "Purchase of 200 (T-2044) was dealt on 30 Nov 2026, and settles on 1 Dec 2026."
+  )
+  expect rows(tab, "#side-by-side") == [
+    "Quantity | 5,200 | 5,000 | +£28,907.38",
+    "Price | 184.60 USD | 184.10 USD | +£2,041.26",
+    "Exchange rate | 0.7874 | 0.7851 | +£2,207.82",
+    "Value | £755,841.01 | £722,684.55 | +£33,156.46",
+  ]
+}
+
+test "a holding that agrees shows how it was carried there" {
+  tab = open_tab("/?holding=KEST")
+  expect tab.is_visible("The two lists agree about this holding at 30 November 2026.")
+  expect tab.texts(css("#trail-manager li")) == ["30 Nov 2026 Manager's statement 35,000"]
+  expect tab.texts(css("#trail-custodian li")) == [
+    "27 Nov 2026 Custodian's statement 25,000",
+    "30 Nov 2026 Merger of JURA into KEST, 1 for 4 35,000",
+  ]
+}
+
+test "accepting a part moves just its amount, and withdrawing moves it back" {
+  tab = open_tab("/?holding=ELSW")
+  accept(tab, "trades")
+  expect tab.is_visible("Accepted until 1 Dec 2026")
+  expect sheet_sums(tab) == ["+£33,156.46", "+£28,907.38", "+£4,249.08"]
+  tab.click("Withdraw")
+  expect sheet_sums(tab) == ["+£33,156.46", "£0.00", "+£33,156.46"]
+}
+
+test "missing shares and a large difference in price need a reason" {
+  tab = open_tab("/?holding=FENW")
+  expect tab.is_visible("The custodian holds 6,500 fewer than the manager reports.")
+  accept(tab, "missing", " ")
+  expect tab.is_visible("No trade or event accounts for this, so it needs a reason in writing.")
+  accept(tab, "missing", "Out on loan.")
+  expect sheet_sums(tab) == ["+£21,190.00", "+£21,190.00", "£0.00"]
+  tab.click("Close")
+  tab.click("Hartley Property Trust")
+  accept(tab, "prices")
+  expect tab.is_visible(
+    "This is more than 0.50% of the holding's value, so it needs a reason in writing."
+  )
+}
+
+test "the routine explanations are accepted together, and undone together" {
+  tab = open_tab("/")
+  expect tab.is_disabled("Undo")
+  tab.click("Accept 8 routine explanations")
+  expect sums(tab)[2..] == ["+£164,023.20", "+£131,043.20", "+£32,980.00"]
+  expect tab.is_visible("Agreed: 6 of 15 holdings. Explained: 6. Open: 3.")
+  tab.click("Undo")
+  expect sums(tab)[3] == "£0.00" and tab.is_disabled("Undo")
+}
+
+test "a note is kept as it's typed, and is one step to undo" {
+  tab = open_tab("/?holding=FENW")
+  tab.type("What's being done", "Asked")
+  tab.type("What's being done", "Asked the bank.")
+  expect open_tab("/?holding=FENW").value("What's being done") == "Asked the bank."
+  tab.press("escape")
+  tab.click("Undo")
+  tab.click("Fenwick Stores")
+  expect tab.value("What's being done") == ""
+}
+
+test "two tabs share one fund, and neither can undo the other's work" {
+  (first, second) = (open_tab("/?holding=BRCK"), open_tab("/?holding=INGL"))
+  accept(first, "trades")
+  accept(second, "trades")
+  first.click("Close")
+  expect sums(first)[3] == "+£35,300.00" and first.is_disabled("Undo")
+}
