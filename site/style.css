@@ -9,7 +9,10 @@
   --reopened: light-dark(#b3302a, #f58a80);
 }
 
-main.flow { max-width: 78rem }
+.is-open { --tone: var(--open) }
+.is-explained, .is-confirmed { --tone: var(--explained) }
+.is-reopened { --tone: var(--reopened) }
+
 h1, h2 { font-family: var(--font-heading); letter-spacing: 0 }
 .brand span { overflow: hidden; text-overflow: ellipsis; white-space: nowrap }
 
@@ -21,7 +24,6 @@ h1, h2 { font-family: var(--font-heading); letter-spacing: 0 }
 .sums {
   display: flex;
   justify-content: space-between;
-  margin-bottom: 0;
   padding: 1.1rem 1.5rem;
   border: 1px solid var(--border);
   border-radius: var(--radius);
@@ -42,8 +44,7 @@ h1, h2 { font-family: var(--font-heading); letter-spacing: 0 }
 .sums .plus::before { content: "+" }
 .sums dt { color: var(--muted-foreground); font-size: 0.875rem }
 .sums dd { margin: 0; font-size: 1.4rem; font-weight: 600; font-variant-numeric: tabular-nums }
-.sums .is-explained dd { color: var(--explained) }
-.sums .is-open dd { color: var(--open) }
+.sums dd { color: var(--tone, inherit) }
 
 @media screen and (width < 62rem) {
   .sums { flex-direction: column; gap: 0.4rem; padding: 1rem }
@@ -74,7 +75,6 @@ dialog.holding { width: min(38rem, 100vw); max-width: 100vw }
 
 .explanations { display: grid; gap: 0.75rem; padding: 0; list-style: none }
 .explanation {
-  --tone: var(--open);
   display: grid;
   gap: 0.5rem;
   margin: 0;
@@ -83,8 +83,6 @@ dialog.holding { width: min(38rem, 100vw); max-width: 100vw }
   background: color-mix(in oklab, var(--tone) 8%, var(--card));
   outline: none;
 }
-.explanation:is(.is-explained, .is-confirmed) { --tone: var(--explained) }
-.explanation.is-reopened { --tone: var(--reopened) }
 .explanation > * { margin: 0 }
 .explanation h3 { display: flex; justify-content: space-between; gap: 1rem }
 .explanation h3 span { color: var(--tone); font-variant-numeric: tabular-nums }
@@ -98,3 +96,113 @@ dialog.holding { width: min(38rem, 100vw); max-width: 100vw }
 .trail time { color: var(--muted-foreground) }
 .trail strong { font-weight: 500 }
 .trail li > :last-child { font-variant-numeric: tabular-nums }
+
+/* The chart and the dates, above the table of holdings. */
+.overview { display: grid; grid-template-columns: minmax(0, 1fr) 23rem; gap: 1.25rem }
+.overview .card { display: flex; flex-direction: column; gap: 0.85rem }
+.overview h2 { margin: 0; font-size: 1.15rem }
+
+.causes { display: grid; flex: 1; grid-template-columns: auto 1fr auto; column-gap: 1rem }
+.cause { display: grid; grid-column: 1 / -1; grid-template-columns: subgrid; align-items: center }
+.cause .net { text-align: end; font-variant-numeric: tabular-nums }
+.track { position: relative; align-self: stretch; min-height: 2.1rem }
+.track::after {
+  content: "";
+  position: absolute;
+  inset-block: 0;
+  left: var(--zero);
+  border-left: 1px solid var(--muted-foreground);
+}
+.block {
+  position: absolute;
+  top: calc(50% - 0.75rem);
+  min-width: 2px;
+  height: 1.5rem;
+  overflow: hidden;
+  border-radius: 3px;
+  outline: 1px solid var(--card);
+  background: var(--tone);
+  color: var(--card);
+  font-size: 0.75rem;
+  font-weight: 600;
+  line-height: 1.5rem;
+  text-align: center;
+  text-decoration: none;
+  print-color-adjust: exact;
+}
+.block:hover { filter: brightness(1.15) }
+
+/* Stripes tell open blocks from explained ones without relying on color. */
+.block:is(.is-open, .is-reopened), .legend :is(.is-open, .is-reopened)::before {
+  background-image: repeating-linear-gradient(135deg, #fff2 0 4px, transparent 4px 8px);
+}
+@media (prefers-reduced-motion: no-preference) {
+  .block { transition: left 0.3s, width 0.3s, background-color 0.3s }
+}
+
+.legend {
+  display: flex;
+  flex-wrap: wrap;
+  gap: 0.25rem 1rem;
+  margin: 0;
+  padding: 0;
+  color: var(--muted-foreground);
+  font-size: 0.8rem;
+  list-style: none;
+}
+.legend li { display: flex; align-items: center; gap: 0.35rem; margin-block: 0 }
+.legend .end { margin-inline-start: auto }
+.legend li:not(.end)::before {
+  content: "";
+  width: 0.75rem;
+  height: 0.75rem;
+  border-radius: 2px;
+  background-color: var(--tone);
+  print-color-adjust: exact;
+}
+
+.milestones { flex: 1; max-height: 14rem; margin: 0; padding: 0; overflow: auto; list-style: none }
+.milestones li {
+  position: relative;
+  display: grid;
+  grid-template-columns: 6rem 1fr;
+  margin: 0;
+  padding: 0 0 0.55rem 1.4rem;
+}
+.milestones li::before {
+  content: "";
+  position: absolute;
+  top: 0.35em;
+  left: 0;
+  z-index: 1;
+  box-sizing: border-box;
+  width: 0.75rem;
+  height: 0.75rem;
+  border: 2px solid var(--primary-text);
+  border-radius: 50%;
+  background: var(--card);
+}
+.milestones li:not(:last-child)::after {
+  content: "";
+  position: absolute;
+  top: 0.6em;
+  left: calc(0.375rem - 1px);
+  height: 100%;
+  border-left: 2px solid var(--border);
+}
+.milestones .is-past::before { background: var(--primary-text) }
+.milestones .is-overdue { color: var(--reopened) }
+.milestones .is-overdue::before { border-color: currentColor; background: currentColor }
+.milestones time { font-weight: 600 }
+.review-date { display: grid; gap: 0.35rem }
+.review-date .row { flex-wrap: nowrap; gap: 0.35rem }
+.review-date input { flex: 1; min-width: 0 }
+
+@media screen and (width < 62rem) {
+  .overview { grid-template-columns: minmax(0, 1fr) }
+}
+@media screen and (width < 40rem) {
+  .causes { grid-template-columns: 1fr auto }
+  .cause .track { grid-row: 2; grid-column: 1 / -1 }
+  .block span { display: none }
+}

@@ -80,3 +80,8 @@ pub fn withdraw(code: Str, part: Part) { change(it => it.month.review.withdraw(c
 pub fn follow_up(code: Str, text: Str) {
   change(it => it.month.follow_ups[code] = text, burst: "follow up {code}")
 }
+
+// With none, the review date follows the calendar.
+pub fn review_on(date: Date?) {
+  change(it => it.month.review_date = date, burst: "review date")
+}

@@ -3,6 +3,8 @@ import icons { Icon }
 import router
 import ../rules/summary { Summary }
 import ../store
+import ./causes { Causes }
+import ./dates { Dates }
 import ./holding { HoldingSheet }
 import ./holdings_table { HoldingsTable }
 import ./layout { Layout }
@@ -22,6 +24,10 @@ view Differences(holding: Text = "") at "/" in Layout {
     <AcceptRoutine count={store.fund.routine_parts(found, store.today).size}/>
   </header>
   <Sums summary={summary}/>
+  <div class="overview">
+    <div class="card"><h2>"What the difference is made of"</h2><Causes summary={summary}/></div>
+    <div class="card"><h2>"Dates"</h2><Dates summary={summary}/></div>
+  </div>
   <HoldingsTable found={found} summary={summary}/>
   if found.holdings.first_where(it => it.code == holding) is some(chosen) {
     <HoldingSheet

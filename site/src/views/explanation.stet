@@ -32,7 +32,7 @@ view Accepted(verdict: Verdict, on.withdraw) {
         else => "Accepted"
       }
     </span>
-    <button class="ghost small end" on.click={on.withdraw()}>"Withdraw"</button>
+    <button class="link" on.click={on.withdraw()}>"Withdraw"</button>
   </div>
 }
 
