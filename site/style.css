@@ -206,3 +206,24 @@ dialog.holding { width: min(38rem, 100vw); max-width: 100vw }
   .cause .track { grid-row: 2; grid-column: 1 / -1 }
   .block span { display: none }
 }
+
+/* Loading statements, trades and events. */
+.statement { --gap: 0.4rem }
+.statement h2 { display: flex; align-items: center; gap: 0.5rem; font-size: 1.25rem }
+.statement p { overflow-wrap: anywhere }
+.statement .total { margin-top: 0.6rem; font-size: 1.6rem; font-weight: 600 }
+.statement .row { margin-top: 0.6rem }
+
+dialog.loader { width: min(56rem, 100vw - 2rem); max-width: none }
+.loader .pasted { max-height: 12rem; font-family: ui-monospace, monospace; white-space: pre }
+.loader #preview { max-height: 15rem }
+.column-choices {
+  display: grid;
+  grid-template-columns: repeat(auto-fill, minmax(min(11rem, 45%), 1fr));
+  gap: 0.6rem 0.75rem;
+}
+.column-choices label { margin: 0 }
+.column-choices select { width: 100%; min-width: 0 }
+.problems { margin: 0.4rem 0 0; overflow-wrap: anywhere }
+form.load { display: flex; flex-flow: row wrap; align-items: end; justify-content: end; gap: 1rem }
+form.load p { flex: 1 1 14rem; margin: 0 0 0.45rem; text-align: end }

@@ -3,6 +3,7 @@
 import calls { CallError }
 import ./views/differences
 import ./views/layout { Layout }
+import ./views/statements
 
 view NotFound(error: CallError) at else in Layout {
   <title>"Not found"</title>

@@ -8,6 +8,7 @@ import ./example/example
 import ./rules/fund { Fund }
 import ./rules/gap { Part }
 import ./rules/reconcile { Holding, Reconciliation }
+import ./rules/statement { Party, Statement }
 import ./rules/summary { Summary }
 
 var history = undo.History<Fund>.new(max_steps: 50)
@@ -85,3 +86,5 @@ pub fn follow_up(code: Str, text: Str) {
 pub fn review_on(date: Date?) {
   change(it => it.month.review_date = date, burst: "review date")
 }
+
+pub fn load(party: Party, statement: Statement) { change(it => it.load(party, statement)) }

@@ -8,10 +8,13 @@ import ./dates { Dates }
 import ./holding { HoldingSheet }
 import ./holdings_table { HoldingsTable }
 import ./layout { Layout }
+import ./parts { NothingToCompare }
 import ./words
 
 view Differences(holding: Text = "") at "/" in Layout {
   <title>"Differences · {store.fund.name}"</title>
+
+  if store.summary is none { <NothingToCompare/> }
 
   found = store.reconciliation else return
   summary = store.summary else return

@@ -1,5 +1,6 @@
 // The frame around every screen.
 import icons { Icon }
+import router
 import widgets/tooltips
 import ../store
 
@@ -7,6 +8,12 @@ pub view Layout(children: view()) {
   <div class="shell">
     <header>
       <a class="brand" href="/"><Icon name={icons.scale}/><span>{store.fund.name}</span></a>
+      <nav>
+        <a href="/statements" aria-current={current("statements")}>
+          <Icon name={icons.files}/>"Statements"
+        </a>
+        <a href="/" aria-current={current("")}><Icon name={icons.diff}/>"Differences"</a>
+      </nav>
       <div class="row">
         <button class="ghost" disabled={not store.can_undo} on.click={store.undo_change()}>
           <Icon name={icons.undo_2}/>"Undo"
@@ -16,4 +23,8 @@ pub view Layout(children: view()) {
     <main class="flow">children()</main>
     <tooltips.Tooltips/>
   </div>
+}
+
+fn current(screen: Str) -> Literal? {
+  if (router.segments().first() else "") == screen { "page" } else { none }
 }

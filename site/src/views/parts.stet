@@ -2,6 +2,7 @@
 import icons { Icon }
 import ../rules/figures { Money }
 import ../rules/summary { Status }
+import ../store
 import ./words
 
 // A difference in a table, where a dash is easier to pass over than a zero.
@@ -28,4 +29,21 @@ pub view DialogHeader(children: view(), on.close) {
       <Icon name={icons.x}/>
     </button>
   </header>
+}
+
+pub view NothingToCompare() {
+  <div class="empty">
+    <Icon name={icons.scale}/>
+    if store.has_both_statements {
+      <h1>"These lists can't be compared"</h1>
+      <p>
+        "Carrying them takes a holding past a trillion, in shares or in value. A price, a trade or a split is probably wrong."
+      </p>
+      <a class="button" href="/activity">"Check the trades and events"</a>
+    } else {
+      <h1>"There's nothing to compare yet"</h1>
+      <p>"This needs a statement from the manager, and one from the custodian."</p>
+      <a class="button primary" href="/statements">"Load the statements"</a>
+    }
+  </div>
 }

@@ -1,0 +1,76 @@
+import test_tabs { BrowserTab, css, open_tab }
+import ./page_helpers { paste_rows, rows, sums }
+
+with test_tabs
+
+fn replacing_custodian() -> BrowserTab {
+  tab = open_tab("/statements")
+  tab.click("Replace the custodian's statement")
+  tab
+}
+
+fn drop(tab: BrowserTab, name: Str, bytes: [u8]) {
+  tab.add_file(name, "text/csv", bytes)
+  tab.drop_files(css(".drop-zone"), [name])
+}
+
+test "each statement is shown as it was sent" {
+  tab = open_tab("/statements")
+  expect tab.texts(css(".statement .total")) == ["£8,457,683.71", "£8,237,260.51"]
+  expect rows(tab, "#lines")[4]
+    == "ELSW | Elsworth Software | 5,200 | 184.60 USD | 0.7874 | £755,841.01"
+  tab.click("Custodian's list")
+  expect rows(tab, "#lines")[15]
+    == "TR32 | Treasury 4.25% 2032 | 1,500,000 | 0.9912 GBP | 1 | £1,486,800.00"
+}
+
+test "a dropped file is previewed, loaded and kept" {
+  tab = replacing_custodian()
+  drop(tab, "bank.csv", concat([
+    "As at 30/11/2026\nISIN,Name,Units,Price\nALDW,Caf",
+    [0xe9],
+    ",100,",
+    [0xa3],
+    "2.50",
+  ]))
+  expect rows(tab, "#preview") == ["ALDW | Café | 100 | 2.50 GBP | 1 | £250.00"]
+  expect tab.texts(css("#preview-total")) == ["These come to £250.00."]
+  tab.click("Load 1 line")
+  tab.reload()
+  expect tab.is_visible("1 line at 30 November 2026, from bank.csv")
+  tab.click("Differences")
+  expect sums(tab)[1] == "£250.00"
+}
+
+test "a column with an unknown heading can be chosen, and a missing date is asked for" {
+  tab = replacing_custodian()
+  paste_rows(tab, "Code\tHow many\tPrice\nA\t10\t3")
+  expect tab.texts(css(".problems li")) == ["Line 2: “Quantity” is empty."]
+  expect tab.count(css("form.load")) == 0
+  tab.type(css(".column-choices label:nth-of-type(3) select"), "How many")
+  tab.click("Load 1 line")
+  expect tab.is_visible("Enter the date that the statement is as at.")
+  tab.type("Statement date", "2026-11-29")
+  tab.click("Load 1 line")
+  expect rows(tab, "#lines") == ["A |  | 10 | 3.00 GBP | 1 | £30.00"]
+}
+
+test "a workbook is turned away, and giving up changes nothing" {
+  tab = replacing_custodian()
+  drop(tab, "bank.xlsx", [0x50, 0x4b, 3, 4, 0, 0])
+  expect tab.is_visible(
+    "That isn't a text file. Save it as CSV first, or copy its rows and paste them here."
+  )
+  paste_rows(tab, "Code,Quantity,Price\nA,10,3")
+  tab.press("escape")
+  expect tab.texts(css(".statement .total"))[1] == "£8,237,260.51" and tab.is_disabled("Undo")
+}
+
+test "with a statement removed there's nothing to compare, until that's undone" {
+  tab = open_tab("/statements")
+  tab.click("Remove the manager's statement")
+  tab.click("Differences")
+  expect tab.is_visible("There's nothing to compare yet")
+  tab.click("Undo")
+  expect sums(tab)[0] == "£8,457,683.71"
+}
