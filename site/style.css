@@ -227,3 +227,7 @@ dialog.loader { width: min(56rem, 100vw - 2rem); max-width: none }
 .problems { margin: 0.4rem 0 0; overflow-wrap: anywhere }
 form.load { display: flex; flex-flow: row wrap; align-items: end; justify-content: end; gap: 1rem }
 form.load p { flex: 1 1 14rem; margin: 0 0 0.45rem; text-align: end }
+.loader .trail { overflow: auto }
+.pairs { display: grid; grid-template-columns: 1fr 1fr; gap: 0.85rem }
+.pairs label { min-width: 0; margin: 0 }
+.pairs :is(input, select) { width: 100%; min-width: 0 }

@@ -1,6 +1,7 @@
 // Reconciles a pension fund's two lists of investments. Each screen is in views/, the saved fund is
 // in store.stet, and the accounting is in rules/.
 import calls { CallError }
+import ./views/activity
 import ./views/differences
 import ./views/layout { Layout }
 import ./views/statements

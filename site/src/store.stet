@@ -5,9 +5,10 @@ import storage
 import time { Date }
 import extra/undo
 import ./example/example
+import ./rules/activity { Movement }
 import ./rules/fund { Fund }
 import ./rules/gap { Part }
-import ./rules/reconcile { Holding, Reconciliation }
+import ./rules/reconcile { Holding, Reconciliation, names_of }
 import ./rules/statement { Party, Statement }
 import ./rules/summary { Summary }
 
@@ -28,6 +29,10 @@ pub live has_both_statements = @fund.month.manager is not none and @fund.month.c
 pub live reconciliation: Reconciliation? = @fund.reconciliation() catch _ { none }
 
 pub live summary: Summary? = @reconciliation.map(found => @fund.summary(found, @today))
+
+// Each security's name by its code, from whichever statements have been loaded.
+pub live names =
+  names_of((@fund.month.custodian?.lines else []) + (@fund.month.manager?.lines else []))
 
 fn current_date() -> Date { locale.local_date(Clock.now()) else time.date(Clock.now()) }
 
@@ -88,3 +93,9 @@ pub fn review_on(date: Date?) {
 }
 
 pub fn load(party: Party, statement: Statement) { change(it => it.load(party, statement)) }
+
+pub fn record(movements: [Movement]) {
+  change(it => for movement in movements { _ = it.activity.record(movement) })
+}
+
+pub fn remove(movement: Movement) { change(it => it.activity.remove(movement)) }

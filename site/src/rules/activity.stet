@@ -25,6 +25,13 @@ pub fn Event.is_split(self) -> Bool { @code == @new_code }
 
 pub type Movement = trade(Trade) | event(Event)
 
+pub fn Movement.code(self) -> Str {
+  match self {
+    :trade(trade) => trade.code
+    :event(event) => event.code
+  }
+}
+
 // The day on which a party's list starts to show the movement. The manager counts a trade once
 // it's dealt, and the custodian once it has settled.
 pub fn Movement.booked_on(self, party: Party) -> Date {
@@ -57,8 +64,11 @@ pub fn are_same(a: Movement, b: Movement) -> Bool {
 fn are_same_event(a: Event, b: Event) -> Bool {
   if a.code != b.code or a.is_split() != b.is_split() { return false }
   days_apart = (Int(a.date.day_number()) - b.date.day_number()).abs()
-  has_same_terms = a.ratio.gets * b.ratio.gives == b.ratio.gets * a.ratio.gives
-  days_apart == 0 or (has_same_terms and days_apart <= repeat_days)
+  days_apart == 0 or (have_same_terms(a, b) and days_apart <= repeat_days)
+}
+
+fn have_same_terms(a: Event, b: Event) -> Bool {
+  a.new_code == b.new_code and a.ratio.gets * b.ratio.gives == b.ratio.gets * a.ratio.gives
 }
 
 pub spec fn has_no_repeats(movements: [Movement]) -> Bool {
@@ -81,6 +91,26 @@ pub fn Activity.record(edit self, movement: Movement) -> Bool {
   if @movements.any(other => are_same(other, movement)) { return false }
   @movements.push(movement)
   true
+}
+
+// What recording some movements would do. A conflict is a recorded movement that one of them
+// repeats with different details, so that one of the two has to be wrong.
+pub data Tally { added: List<Movement> = [], repeats: Int = 0, conflicts: List<Movement> = [] }
+
+pub fn Activity.tally(self, offered: [Movement]) -> Tally {
+  var tally = Tally {}
+  for movement in offered {
+    known = copy @movements.first_where(other => are_same(other, movement))
+      else tally.added.first_where(other => are_same(other, movement))
+    match (known, movement) {
+      (none, _) => tally.added.push(movement)
+      (some(:event(a)), :event(b)) if have_same_terms(a, b) => tally.repeats += 1
+      (some(other), _) if other == movement => tally.repeats += 1
+      (some(other), _) => tally.conflicts.push(other)
+    }
+  }
+
+  tally
 }
 
 pub fn Activity.remove(edit self, movement: Movement) {

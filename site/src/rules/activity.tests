@@ -36,3 +36,18 @@ test "each party gets what it books after its list's date, in date order" {
 test "a saved list with a repeat isn't loaded" {
   expect Activity.from_stand_in([split("A", 2, 1, 3), split("A", 2, 1, 3)]) is none
 }
+
+test "a tally tells a harmless repeat from a conflict" {
+  first = trade("T1", "A", 100, 2, 4)
+  fresh = trade("T2", "A", 5, 2, 4)
+  offered = [
+    first,
+    fresh,
+    fresh,
+    split("A", 2, 1, 22),
+    trade("T1", "A", 90, 2, 4),
+    trade("T2", "B", 5, 2, 4),
+  ]
+  expect recorded([first, split("A", 2, 1, 20)]).tally(offered)
+    == Tally { added: [fresh], repeats: 3, conflicts: [first, fresh] }
+}

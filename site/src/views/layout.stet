@@ -1,6 +1,7 @@
 // The frame around every screen.
 import icons { Icon }
 import router
+import widgets/toasts
 import widgets/tooltips
 import ../store
 
@@ -12,6 +13,9 @@ pub view Layout(children: view()) {
         <a href="/statements" aria-current={current("statements")}>
           <Icon name={icons.files}/>"Statements"
         </a>
+        <a href="/activity" aria-current={current("activity")}>
+          <Icon name={icons.arrow_left_right}/>"Trades and events"
+        </a>
         <a href="/" aria-current={current("")}><Icon name={icons.diff}/>"Differences"</a>
       </nav>
       <div class="row">
@@ -22,6 +26,7 @@ pub view Layout(children: view()) {
     </header>
     <main class="flow">children()</main>
     <tooltips.Tooltips/>
+    <toasts.ToastList/>
   </div>
 }
 

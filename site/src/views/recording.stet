@@ -1,0 +1,171 @@
+// The dialogs that add trades and events, from a file or by hand.
+import text_search
+import widgets/combobox
+import widgets/dialog
+import widgets/toasts
+import ../example/example
+import ../reading/movements { Sort, read_movement, read_movements }
+import ../reading/sheet { Entry, Field, Sheet }
+import ../rules/activity { Movement }
+import ../store
+import ./loader { Loader, Problems }
+import ./parts { DialogHeader }
+import ./words
+
+pub view MovementLoader(sort: Sort, on.close) {
+  <Loader
+    title={if sort == :trades { "Trades" } else { "Splits and mergers" }}
+    fields={sort.fields()}
+    sample={if sort == :trades { example.trades_november } else { example.events }}
+    on.close={on.close()}
+  >
+    view preview(sheet, _) {
+      <Preview sort={sort} sheet={sheet} on.load={on.close()}/>
+    }
+  </Loader>
+}
+
+view Preview(sort: Sort, sheet: Sheet, on.load) {
+  live reading = read_movements(sheet, sort)
+  live tally = store.fund.activity.tally(@reading.items)
+  live problems = @reading.problems + @tally.conflicts.map(known => conflict(known))
+  live counted = if sort == :trades {
+    @tally.added.size.with_noun("trade", "trades")
+  } else {
+    @tally.added.size.with_noun("event", "events")
+  }
+
+  fn load() {
+    toasts.show("Added {@counted}.", kind: :success)
+    store.record(copy @tally.added)
+    on.load()
+  }
+
+  <Problems problems={@problems}/>
+  if not @problems.is_empty() { return }
+  if @tally.repeats > 0 {
+    <p class="alert">
+      "{@tally.repeats.with_noun("row repeats", "rows repeat")} what has been recorded, and won't be counted again."
+    </p>
+  }
+  <ul class="trail" id="preview">
+    for position, movement in @tally.added key position {
+      <li>
+        <time>{words.day(movement.booked_on(:manager))}</time>
+        <span>{words.movement(movement)}</span>
+        <span>{movement.code()}</span>
+      </li>
+    }
+  </ul>
+  <form class="load" on.submit={load()}>
+    <button class="primary" disabled={@tally.added.is_empty()}>"Add {@counted}"</button>
+  </form>
+}
+
+fn conflict(known: Movement) -> Text {
+  "This clashes with {known.code()}: {words.movement(known)}, on {words.day(known.booked_on(:manager))}. Remove whichever is wrong."
+}
+
+// The form's text goes through the same reader as a file's rows.
+pub view MovementForm(sort: Sort, on.close) {
+  var texts: Map<Field, Text> =
+    Map.of([(Field.side, "Buy"), (Field.event, "Split")], pair => (pair.0, Text(pair.1)))
+  var problem = ""
+
+  live title = if sort == :trades { "Enter a trade" } else { "Enter a split or merger" }
+  live is_merger = @texts.get(:event) == "Merger"
+
+  fn add() {
+    var entry = Entry { texts: @texts }
+    if not @is_merger { entry.texts[:new_code] = "" }
+    movement = read_movement(entry, sort) catch e {
+      @problem = e.message
+      return
+    }
+
+    tally = store.fund.activity.tally([movement])
+    if tally.added.is_empty() {
+      @problem = if tally.conflicts.first() is some(known) {
+        conflict(known)
+      } else {
+        "That has been recorded already."
+      }
+
+      return
+    }
+
+    store.record([movement])
+    on.close()
+  }
+
+  <dialog.AlertDialog aria-label={@title} on.close={on.close()}>
+    <DialogHeader on.close={on.close()}><h2>{@title}</h2></DialogHeader>
+    <form on.submit={add()} on.input={@problem = ""}>
+      <div class="pairs">
+        <CodeField field={:code} texts={edit @texts}/>
+        if sort == :trades {
+          <TextField field={:reference} texts={edit @texts}/>
+          <Choice field={:side} options={["Buy", "Sell"]} texts={edit @texts}/>
+          <TextField field={:quantity} inputmode="decimal" texts={edit @texts}/>
+          <TextField field={:dealt} type="date" texts={edit @texts}/>
+          <TextField field={:settles} type="date" texts={edit @texts}/>
+          <TextField
+            field={:amount}
+            inputmode="decimal"
+            placeholder="Optional, in {store.fund.currency}"
+            texts={edit @texts}
+          />
+        } else {
+          <Choice field={:event} options={["Split", "Merger"]} texts={edit @texts}/>
+          <TextField field={:gets} inputmode="decimal" placeholder="2" texts={edit @texts}/>
+          <TextField field={:gives} inputmode="decimal" placeholder="1" texts={edit @texts}/>
+          <TextField field={:date} type="date" texts={edit @texts}/>
+          if @is_merger { <CodeField field={:new_code} texts={edit @texts}/> }
+        }
+      </div>
+      if sort == :events {
+        <small class="muted">"The date is the first day of dealing in the new shares."</small>
+      }
+      if not @problem.is_empty() { <p class="alert danger" role="alert">{@problem}</p> }
+      <footer><button class="primary">"Add"</button></footer>
+    </form>
+  </dialog.AlertDialog>
+}
+
+view TextField(field: Field, edit texts: Map<Field, Text>, ...input) {
+  <label>
+    {field.label} <input value={@texts.get(field) else ""} on.input={@texts[field] = value} .../>
+  </label>
+}
+
+view Choice(field: Field, options: List<Text>, edit texts: Map<Field, Text>) {
+  <label>
+    {field.label}
+    <select value={@texts.get(field) else ""} on.change={@texts[field] = value}>
+      for option in options { <option value={option}>{option}</option> }
+    </select>
+  </label>
+}
+
+// Suggests the holdings on the statements, but takes any code, since a purchase may be a new one.
+view CodeField(field: Field, edit texts: Map<Field, Text>) {
+  live typed = Text(@texts.get(field) else "")
+  live matches =
+    store.names.keys().filter(code => text_search.contains("{code} {name_of(code)}", @typed))
+
+  <label>
+    {field.label}
+    <combobox.Combobox
+      text={@typed}
+      options={@matches[..min(50, @matches.size)]}
+      no_options=""
+      autofocus={field == :code}
+      on.input={@texts[field] = value}
+      on.pick={@texts[field] = value}
+    >
+      view row(code) { "{code} · {name_of(code)}" }
+    </combobox.Combobox>
+  </label>
+}
+
+fn name_of(code: Str) -> Text { store.names.get(code) else "" }
