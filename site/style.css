@@ -231,3 +231,48 @@ form.load p { flex: 1 1 14rem; margin: 0 0 0.45rem; text-align: end }
 .pairs { display: grid; grid-template-columns: 1fr 1fr; gap: 0.85rem }
 .pairs label { min-width: 0; margin: 0 }
 .pairs :is(input, select) { width: 100%; min-width: 0 }
+
+/* The trustees' summary, which is laid out as a sheet of paper. */
+.report {
+  box-sizing: border-box;
+  width: 100%;
+  max-width: 52rem;
+  margin-inline: auto;
+  padding: clamp(1rem, 5vw, 3.5rem);
+  border: 1px solid var(--border);
+  background: var(--card);
+  box-shadow: 0 1px 2px #0001, 0 10px 30px #0000000d;
+}
+.report > header { padding-bottom: 1rem; border-bottom: 3px double var(--foreground) }
+.report > header p { margin: 0; color: var(--muted-foreground) }
+.report h2 { margin: 0.25rem 0; font-size: 1.7rem }
+.report h3 { margin: 2rem 0 0.4rem; font: 600 1.2rem var(--font-heading); break-after: avoid }
+.conclusion { margin: 1.5rem 0 0; font: 1.2rem / 1.5 var(--font-heading) }
+.scrolls { overflow-x: auto }
+.report footer { display: flex; gap: 2rem; margin-top: 4.5rem; break-inside: avoid }
+.report footer span {
+  flex: 1;
+  padding-top: 0.3rem;
+  border-top: 1px solid var(--muted-foreground);
+  color: var(--muted-foreground);
+}
+
+.findings { margin: 0; padding: 0; list-style: none }
+.findings li { margin: 0; padding: 0.6rem 0; border-top: 1px solid var(--border); break-inside: avoid }
+.findings :is(h4, p) {
+  display: flex;
+  justify-content: space-between;
+  gap: 1.5rem;
+  max-width: none;
+  margin: 0.1rem 0;
+  overflow-wrap: anywhere;
+}
+.findings h4 { font: 600 1em var(--font-sans) }
+.findings p:not(.danger) { color: var(--muted-foreground) }
+.findings span { flex: none; font-variant-numeric: tabular-nums }
+.findings .follow-up { font-style: italic; white-space: pre-line }
+
+@media print {
+  .off-paper, .shell > header { display: none }
+  .report { max-width: none; padding: 0; border: 0; box-shadow: none }
+}

@@ -5,6 +5,7 @@ import ./views/activity
 import ./views/differences
 import ./views/layout { Layout }
 import ./views/statements
+import ./views/trustees
 
 view NotFound(error: CallError) at else in Layout {
   <title>"Not found"</title>

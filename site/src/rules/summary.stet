@@ -92,6 +92,8 @@ pub fn judge(
 // One party's total on its statement, and after carrying.
 pub data Totals { listed_on: Date, stated: Money, carried: Money }
 
+pub fn Totals.movement(self) -> Money { @carried - @stated }
+
 // `cleared` has what last month left open and this month doesn't.
 pub data Summary {
   key date: Date,

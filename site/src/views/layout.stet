@@ -17,6 +17,9 @@ pub view Layout(children: view()) {
           <Icon name={icons.arrow_left_right}/>"Trades and events"
         </a>
         <a href="/" aria-current={current("")}><Icon name={icons.diff}/>"Differences"</a>
+        <a href="/summary" aria-current={current("summary")}>
+          <Icon name={icons.scroll_text}/>"Summary"
+        </a>
       </nav>
       <div class="row">
         <button class="ghost" disabled={not store.can_undo} on.click={store.undo_change()}>
