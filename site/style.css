@@ -276,3 +276,9 @@ form.load p { flex: 1 1 14rem; margin: 0 0 0.45rem; text-align: end }
   .off-paper, .shell > header { display: none }
   .report { max-width: none; padding: 0; border: 0; box-shadow: none }
 }
+
+.months { display: flex; flex-wrap: wrap; gap: 0.4rem }
+.months a { padding: 0.25rem 0.8rem; border-radius: 1rem; background: var(--muted); text-decoration: none }
+.months [aria-current] { background: var(--primary); color: var(--primary-foreground) }
+.brought > p { margin: 0 }
+.brought h3 { margin: 1rem 0 0.4rem }

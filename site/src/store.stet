@@ -99,3 +99,12 @@ pub fn record(movements: [Movement]) {
 }
 
 pub fn remove(movement: Movement) { change(it => it.activity.remove(movement)) }
+
+// Does nothing if that month has gone, as when another tab has just closed it.
+pub fn close_month(date: Date) {
+  now = @today
+  change(it => {
+    found = (it.reconciliation() catch _ { none }) else return
+    if found.date == date { it.close(it.summary(found, now)) }
+  })
+}

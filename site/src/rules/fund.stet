@@ -29,6 +29,9 @@ pub data Fund {
   activity: Activity = Activity(),
   month: Month = Month {},
   closed: List<Summary> = [],
+
+  // The working papers of the month that was closed last, in case it has to be reopened.
+  last_month: Month? = none,
 }
 
 pub Fund is Json
@@ -159,13 +162,26 @@ pub fn Fund.close(edit self, summary: Summary) {
   // Only timing explanations go into the next month, where they can still expire.
   claim @month.review.acceptances.all(it => it.part.cause is :unsettled(_) and not it.is_confirmed)
 
-  @month = Month { review: Review { acceptances: timing_explanations(summary) } }
+  next = Month { review: Review { acceptances: timing_explanations(summary) } }
+  @last_month = replace(edit @month, next)
   @closed.push(summary)
   unsettled = summary.unsettled_trades()
+  earliest = min(summary.manager.listed_on, summary.custodian.listed_on)
   @activity.retain(
-    movement => is_recent(movement, summary.date)
+    movement => is_recent(movement, earliest)
       or (movement is :trade(trade) and unsettled.has(trade))
   )
+}
+
+// A month can be reopened until a statement is loaded for the next one.
+pub fn Fund.can_reopen(self) -> Bool {
+  @last_month is not none and @month.manager is none and @month.custodian is none
+}
+
+pub fn Fund.reopen(edit self) {
+  if not @can_reopen() { return }
+  @month = @last_month.take() else return
+  _ = @closed.pop()
 }
 
 // Her word that a trade has settled lasts only until the custodian's next statement can show it.

@@ -105,3 +105,21 @@ test "a fund reads back as it was saved" {
   _ = fund.activity.record(split("A", 2, 1, 70))
   expect json.decode<Fund>(json.encode(fund)) == fund
 }
+
+test "a month that's reopened is as it was, but it's too late once the next has begun" {
+  var fund = march()
+  fund.close(summary_on(fund, 31))
+  fund.reopen()
+  expect fund == march()
+  expect not april([], []).can_reopen()
+}
+
+test "closing forgets old trades, and loading one again doesn't apply it again" {
+  var fund = april([line("A", 150, 2)], [line("A", 150, 2)])
+  fund.close(summary_on(fund, 61))
+  load_both(edit fund, 92, [line("A", 150, 2)], [line("A", 150, 2)])
+  fund.close(summary_on(fund, 92))
+  expect fund.activity.record(trade("T1", "A", 50, 31, 33))
+  load_both(edit fund, 122, [line("A", 150, 2)], [line("A", 150, 2)])
+  expect summary_on(fund, 122).findings.is_empty()
+}

@@ -100,6 +100,7 @@ view ReviewDateField(date: Date, earliest: Date) {
 
   <input
     id="review-date"
+    aria-label="Review date"
     type="date"
     min={earliest}
     value={edit @typed}

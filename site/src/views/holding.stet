@@ -45,6 +45,9 @@ view Parts(holding: Holding, finding: Finding, summary: Summary) {
     </div>
     <div class="plus is-open"><dt>"Unexplained"</dt><dd>{words.signed(finding.remainder)}</dd></div>
   </dl>
+  if finding.is_open() and finding.open_since is some(since) {
+    <p class="alert warning">"This has been open since {words.long_day(since)}."</p>
+  }
   <ul class="explanations">
     for verdict in finding.verdicts key verdict.part.cause {
       <Explanation holding={holding} verdict={verdict} reviewed_on={summary.reviewed_on}/>

@@ -1,6 +1,7 @@
 // The screen where the two statements are loaded.
 import fields
 import icons { Icon }
+import router
 import time { Date }
 import extra/data_table
 import widgets/tabs
@@ -9,9 +10,11 @@ import ../reading/holdings
 import ../reading/sheet { Sheet }
 import ../rules/figures { Money, Price, Quantity, Rate }
 import ../rules/statement { Line, Party, Statement }
+import ../rules/summary { Summary }
 import ../store
 import ./layout { Layout }
 import ./loader { Loader, Problems }
+import ./report { Findings }
 import ./words
 
 view Statements() at "/statements" in Layout {
@@ -23,7 +26,17 @@ view Statements() at "/statements" in Layout {
       <h1>"Statements"</h1>
       <p>"The two needn't have the same date. The earlier one is carried forward to the later."</p>
     </hgroup>
-    if store.has_both_statements {
+    if example.awaits_december(store.fund) {
+      <button
+        class="primary"
+        on.click={
+          store.change(example.load_december)
+          router.push("/")
+        }
+      >
+        "Load the example's December"
+      </button>
+    } else if store.has_both_statements {
       <a class="button" href="/activity">
         "Next: trades and events"<Icon name={icons.arrow_right}/>
       </a>
@@ -32,6 +45,9 @@ view Statements() at "/statements" in Layout {
   <div class="columns">
     for party in Party.all { <StatementCard party={party} on.load={@shown = party}/> }
   </div>
+  if not store.has_both_statements and store.fund.closed.last() is some(last) {
+    <BroughtForward last={last}/>
+  }
   if Party.all.any(party => store.fund.statement(party) is not none) {
     <tabs.Tabs
       id="lists"
@@ -46,6 +62,22 @@ view Statements() at "/statements" in Layout {
       <Lines key={@shown} lines={store.fund.statement(@shown)?.lines else []}/>
     </tabs.Panel>
   }
+}
+
+view BroughtForward(last: Summary) {
+  <div class="card brought">
+    <p>
+      "The fund is closed up to {words.long_day(last.date)}. "
+      <a href="/summary/{last.date}">"Read that summary"</a>
+    </p>
+    <Findings
+      id="brought"
+      title="Brought forward"
+      findings={last.carried_forward()}
+      is_open
+      reviewed_on={last.reviewed_on}
+    />
+  </div>
 }
 
 view StatementCard(party: Party, on.load) {

@@ -1,7 +1,10 @@
-// The screen for the trustees' summary, where it's printed or downloaded.
+// The screen for the trustees' summary, where it's printed or downloaded, and the month is closed.
 import browser
 import csv
 import icons { Icon }
+import router
+import time { Date }
+import widgets/dialog
 import ../rules/summary { Summary, kind_of }
 import ../store
 import ./layout { Layout }
@@ -16,11 +19,82 @@ view TrusteesSummary() at "/summary" in Layout {
       <hgroup>
         <h1>"Trustees' summary"</h1><p>"This is a draft until the month is closed."</p>
       </hgroup>
-      <div class="row"><Exports summary={summary}/></div>
+      <div class="row">
+        <Exports summary={summary}/>
+        <button class="primary" on.click={close_month(summary)}>
+          <Icon name={icons.lock}/>"Close the month"
+        </button>
+      </div>
     </header>
+    <Months shown={none}/>
     <Report summary={summary}/>
   } else {
+    <Months shown={none}/>
     <NothingToCompare/>
+  }
+}
+
+view ClosedSummary(date: Date) at "/summary/{date}" in Layout {
+  <title>"Summary at {words.day(date)} · {store.fund.name}"</title>
+  if store.fund.closed.first_where(it => it.date == date) is some(summary) {
+    <header class="off-paper">
+      <hgroup><h1>"Trustees' summary"</h1><p>"This month is closed."</p></hgroup>
+      <div class="row">
+        if store.fund.can_reopen() and store.fund.closed.last()?.date == date {
+          <button
+            class="ghost"
+            on.click={
+              store.change(it => it.reopen())
+              router.replace("/summary")
+            }
+          >
+            "Reopen the month"
+          </button>
+        }
+        <Exports summary={summary}/>
+      </div>
+    </header>
+    <Months shown={date}/>
+    <Report summary={summary}/>
+  } else {
+    <h1>"No month was closed at {words.long_day(date)}"</h1>
+    <Months shown={date}/>
+  }
+}
+
+// `shown` is none for the month in hand.
+view Months(shown: Date?) {
+  if store.fund.closed.is_empty() { return }
+  <nav class="months off-paper" aria-label="Months">
+    <a href="/summary" aria-current={if shown is none { "page" }}>
+      "This month"
+    </a>
+    for summary in reverse store.fund.closed {
+      <a href="/summary/{summary.date}" aria-current={if shown == summary.date { "page" }}>
+        {words.day(summary.date)}
+      </a>
+    }
+  </nav>
+}
+
+action close_month(summary: Summary) {
+  skip if running
+
+  open = summary.open().size
+  carried = if open == 0 {
+    Text("No differences are open.")
+  } else {
+    "{open.with_noun("open difference goes", "open differences go")} into next month."
+  }
+
+  detail = "The summary is filed as it stands. {carried}"
+  if await dialog.confirm(
+    "Close the month at {words.long_day(summary.date)}?",
+    detail: detail,
+    accept: "Close and carry forward",
+  ) {
+    store.close_month(summary.date)
+    router.push("/statements")
   }
 }
 
