@@ -282,3 +282,16 @@ form.load p { flex: 1 1 14rem; margin: 0 0 0.45rem; text-align: end }
 .months [aria-current] { background: var(--primary); color: var(--primary-foreground) }
 .brought > p { margin: 0 }
 .brought h3 { margin: 1rem 0 0.4rem }
+
+.example {
+  display: flex;
+  flex-wrap: wrap;
+  align-items: center;
+  justify-content: space-between;
+  gap: 0.5rem 1rem;
+  padding: 0.55rem 0.6rem 0.55rem 1rem;
+  border-radius: var(--radius);
+  background: color-mix(in oklab, var(--primary) 10%, var(--background));
+}
+.example p { flex: 1 1 20rem; max-width: none; margin: 0 }
+.example button { background: var(--card) }

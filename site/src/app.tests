@@ -27,3 +27,22 @@ test "an unknown address leads back" {
   tab.click("Go to the differences")
   expect tab.count(css(".sums")) == 1
 }
+
+test "nothing that's clicked or typed makes the page panic" {
+  set_time_limit(120s)
+  for address in ["/", "/?holding=ELSW", "/statements", "/activity", "/summary"] {
+    tab = open_tab(address, browser: address)
+    tab.run_random_steps(60)
+    tab.close()
+  }
+}
+
+test "every screen fits a phone" {
+  set_time_limit(120s)
+  tab = open_tab("/")
+  tab.resize(390, 800)
+  for address in ["/", "/statements", "/activity", "/summary"] {
+    tab.visit(address)
+    expect not tab.overflows_horizontally(css("html"))
+  }
+}

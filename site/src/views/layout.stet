@@ -5,6 +5,7 @@ import widgets/dialog
 import widgets/toasts
 import widgets/tooltips
 import ../store
+import ./fund_menu { FundDialogs, FundMenu, start_new_fund }
 
 pub view Layout(children: view()) {
   <div class="shell">
@@ -26,13 +27,31 @@ pub view Layout(children: view()) {
         <button class="ghost" disabled={not store.can_undo} on.click={store.undo_change()}>
           <Icon name={icons.undo_2}/>"Undo"
         </button>
+        <FundMenu/>
       </div>
     </header>
-    <main class="flow">children()</main>
+    <main class="flow"><Notice/>children()</main>
+    <FundDialogs/>
     <dialog.ConfirmDialog/>
     <tooltips.Tooltips/>
     <toasts.ToastList/>
   </div>
+}
+
+view Notice() {
+  if store.is_unreadable {
+    <p class="alert danger" role="alert">
+      "The fund that was saved in this browser can't be read, so this is the example. If you have a backup, restore it from the menu."
+    </p>
+  } else if store.fund.is_example {
+    <div class="example off-paper">
+      <p>
+        <strong>"This fund is invented. "</strong>
+        "Its manager and its custodian each list what it owns, and this page finds out why the lists differ."
+      </p>
+      <button class="small" on.click={start_new_fund()}>"Start your own fund"</button>
+    </div>
+  }
 }
 
 fn current(screen: Str) -> Literal? {

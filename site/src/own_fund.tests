@@ -1,0 +1,113 @@
+import test_tabs { BrowserTab, css, open_tab, wait }
+import time { Date }
+import ./page_helpers { paste_rows, sums }
+
+with test_tabs
+
+fn choose(tab: BrowserTab, item: Str) {
+  tab.click("Fund")
+  tab.click(item)
+}
+
+fn new_fund() -> BrowserTab {
+  tab = open_tab("/")
+  tab.click("Start your own fund")
+  tab.type("Name of the fund", "Bakers' Scheme")
+  tab.type("Currency", "eur")
+  tab.click("Start")
+  tab
+}
+
+fn load(tab: BrowserTab, party: Str, date: Date, row: Str) {
+  tab.click("Load the {party}'s statement")
+  paste_rows(tab, "As at {date}\nCode,Quantity,Price\n{row}")
+  tab.click("Load 1 line")
+}
+
+fn record(tab: BrowserTab, button: Str, rows: Str) {
+  tab.click("Trades and events")
+  tab.click(button)
+  paste_rows(tab, rows)
+  tab.click(css("form.load button"))
+  tab.click("Differences")
+}
+
+test "a new fund needs a name and a currency, and starts empty" {
+  tab = open_tab("/")
+  tab.click("Start your own fund")
+  tab.click("Start")
+  expect tab.is_visible("Give the fund a name.")
+  tab.type("Name of the fund", "Bakers' Scheme")
+  tab.type("Currency", "€")
+  tab.click("Start")
+  expect tab.is_visible("A currency is three letters, such as GBP.")
+  tab.type("Currency", "eur")
+  tab.click("Start")
+  expect tab.address() == "/statements" and tab.count(css(".example, .statement .total")) == 0
+  tab.click("Summary")
+  expect tab.is_visible("There's nothing to compare yet")
+}
+
+test "in a real fund, a timing explanation expires by itself overnight" {
+  today = time.date(Clock.now())
+  tab = new_fund()
+  load(tab, "manager", today, "A,150,2")
+  load(tab, "custodian", today, "A,100,2")
+  record(
+    tab,
+    "Load trades",
+    "Ref,Code,Quantity,Dealt,Settles\nT1,A,50,{today},{time.date(Clock.now() + 24h)}",
+  )
+  tab.click("Accept 1 routine explanation")
+  wait(24h)
+  expect sums(tab) == ["€300.00", "€200.00", "+€100.00", "+€100.00", "€0.00"]
+  wait(24h)
+  expect sums(tab)[3..] == ["€0.00", "+€100.00"] and tab.is_visible("Reopened")
+}
+
+test "a split that takes a holding past the limits is reported, and can be taken back" {
+  tab = new_fund()
+  load(tab, "manager", Date { year: 2026, month: 3, day: 31 }, "A,5000000,2")
+  load(tab, "custodian", Date { year: 2026, month: 3, day: 20 }, "A,5000000,2")
+  record(tab, "Load events", "Code,Date,New,Old\nA,25/3/26,1000000,1")
+  expect tab.is_visible("These lists can't be compared")
+  tab.click("Undo")
+  tab.click("Summary")
+  expect tab.is_visible("The manager and the custodian agree about every holding.")
+}
+
+test "a wider tolerance makes more explanations routine" {
+  tab = open_tab("/")
+  choose(tab, "Settings")
+  tab.type("Tolerance, in %", "5")
+  tab.click("Save")
+  expect tab.is_visible("Accept 9 routine explanations")
+}
+
+test "a real fund isn't replaced without asking, and its backup brings it back" {
+  tab = new_fund()
+  load(tab, "manager", Date { year: 2026, month: 3, day: 31 }, "A,150,2")
+  choose(tab, "Save a backup")
+  backup = tab.downloads()[0].text()
+  choose(tab, "Start the example afresh")
+  tab.press("escape")
+  expect tab.texts(css(".brand")) == ["Bakers' Scheme"]
+  choose(tab, "Start the example afresh")
+  tab.click("Replace it")
+  expect sums(tab)[2] == "+£164,023.20"
+
+  choose(tab, "Restore a backup")
+  tab.add_file("wrong.json", "application/json", "[1]")
+  tab.drop_files(css(".drop-zone p"), ["wrong.json"])
+  expect tab.is_visible("That isn't a backup from this page.")
+  tab.add_file("backup.json", "application/json", backup)
+  tab.drop_files(css(".drop-zone p"), ["backup.json"])
+  expect tab.texts(css(".statement .total")) == ["€300.00"]
+}
+
+test "a save that can't be read is reported" {
+  tab = open_tab("/")
+  tab.store(:local, "fund", "damaged")
+  tab.reload()
+  expect tab.has_text(css("[role=alert].alert"), "can't be read")
+}
