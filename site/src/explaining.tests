@@ -11,6 +11,7 @@ test "a holding shows its parts, and both lists' figures" {
   expect tab.is_visible(
     "Purchase of 200 (T-2044) was dealt on 30 Nov 2026, and settles on 1 Dec 2026."
   )
+  expect tab.is_visible("The manager converts USD at 0.7874, and the custodian at 0.7851.")
   expect rows(tab, "#side-by-side") == [
     "Quantity | 5,200 | 5,000 | +£28,907.38",
     "Price | 184.60 USD | 184.10 USD | +£2,041.26",

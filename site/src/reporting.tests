@@ -45,7 +45,7 @@ test "the summary lists each difference with her words about it" {
   ]
   expect tab.count(css("#explained li")) == 7
   expect tab.is_visible(
-    "The manager's price differs from the custodian's. The bank's price is a month old."
+    "The manager's price is 2.148 GBP, and the custodian's is 2.061 GBP. The bank's price is a month old."
   )
 }
 

@@ -52,8 +52,8 @@ pub type Cause =
   | unsettled(trade: Trade)
   | unbooked(event: Event, by: Party)
   | missing
-  | price
-  | currency
+  | price(manager: Quote, custodian: Quote)
+  | currency(manager: Quote, custodian: Quote)
   | valuation
 
 // A reason for some of the gap in quantity. A split that one side has overlooked may account for
@@ -94,8 +94,8 @@ pub fn divide(manager: Position, custodian: Position, clues: [Clue]) -> List<Par
   after_price = worth(manager.quantity, repriced(quote, manager.quote))
   after_currency = worth(manager.quantity, manager.quote)
   note(edit parts, :missing, manager.quantity - quantity, after_quantity - value)
-  note(edit parts, :price, 0, after_price - after_quantity)
-  note(edit parts, :currency, 0, after_currency - after_price)
+  note(edit parts, :price(manager.quote, quote), 0, after_price - after_quantity)
+  note(edit parts, :currency(manager.quote, quote), 0, after_currency - after_price)
   note(edit parts, :valuation, 0, manager.extra() - custodian.extra())
   parts
 }

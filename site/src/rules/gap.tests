@@ -12,8 +12,8 @@ test "quantity is valued at the custodian's price, and price at the custodian's 
     == Effects { quantity: 1_600, price: 880, currency: 462, other: 0 }
   expect divide(manager, custodian, []) == [
     Part { cause: :missing, quantity: 100, amount: 1_600 },
-    Part { cause: :price, quantity: 0, amount: 880 },
-    Part { cause: :currency, quantity: 0, amount: 462 },
+    Part { cause: :price(manager.quote, custodian.quote), quantity: 0, amount: 880 },
+    Part { cause: :currency(manager.quote, custodian.quote), quantity: 0, amount: 462 },
   ]
 }
 

@@ -23,8 +23,8 @@ fn describe(part: Part) -> Text {
     :unsettled(deal) => deal.reference
     :unbooked(_, party) => "late {party.name}"
     :missing => "missing"
-    :price => "price"
-    :currency => "currency"
+    :price(_, _) => "price"
+    :currency(_, _) => "currency"
     :valuation => "valuation"
   }
 

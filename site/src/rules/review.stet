@@ -35,7 +35,7 @@ pub fn is_routine(holding: Holding, part: Part, tolerance: Tolerance, today: Dat
     :unsettled(_) => not is_overdue(part.cause, today)
     :unbooked(_, _) => true
     :missing => false
-    :price | :currency | :valuation => i128(part.amount.abs().units) * 10_000
+    :price(_, _) | :currency(_, _) | :valuation => i128(part.amount.abs().units) * 10_000
       <= i128(holding.manager.value.abs().units) * tolerance.units
   }
 }

@@ -20,8 +20,8 @@ pub table Kind | label: Str              | title: Str {
 pub table kind_of(cause: Cause) -> Kind {
   :unsettled(_)   => :trades
   :unbooked(_, _) => :events
-  :price          => :prices
-  :currency       => :rates
+  :price(_, _)    => :prices
+  :currency(_, _) => :rates
   :valuation      => :valuation
   :missing        => :missing
 }

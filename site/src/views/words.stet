@@ -83,8 +83,9 @@ pub fn cause(verdict: Verdict, reviewed_on: Date) -> Text {
     } else {
       "The custodian holds {shares(-part.quantity)} more than the manager reports."
     }
-    :price => "The manager's price differs from the custodian's."
-    :currency => "The manager's exchange rate differs from the custodian's."
+    :price(manager, custodian) =>
+      "The manager's price is {price(manager)}, and the custodian's is {price(custodian)}."
+    :currency(manager, custodian) => "The manager converts {manager.currency} at {rate(manager)}, and the custodian at {rate(custodian)}."
     :valuation =>
       "A stated value isn't exactly quantity × price × rate, as with accrued interest or rounding."
   }
