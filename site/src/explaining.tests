@@ -82,3 +82,10 @@ test "two tabs share one fund, and neither can undo the other's work" {
   first.click("Close")
   expect sums(first)[3] == "+£35,300.00" and first.is_disabled("Undo")
 }
+
+test "a double click on Accept doesn't withdraw it again" {
+  tab = open_tab("/?holding=BRCK")
+  _ = tab.bounding_box(css(".holding"))
+  tab.double_click("Accept")
+  expect tab.is_visible("Accepted until 1 Dec 2026")
+}

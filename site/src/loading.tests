@@ -45,7 +45,7 @@ test "a dropped file is previewed, loaded and kept" {
 test "a column with an unknown heading can be chosen, and a missing date is asked for" {
   tab = replacing_custodian()
   paste_rows(tab, "Code\tHow many\tPrice\nA\t10\t3")
-  expect tab.texts(css(".problems li")) == ["Line 2: “Quantity” is empty."]
+  expect tab.texts(css(".problems li")) == ["Choose the column for “Quantity”."]
   expect tab.count(css("form.load")) == 0
   tab.type(css(".column-choices label:nth-of-type(3) select"), "How many")
   tab.click("Load 1 line")

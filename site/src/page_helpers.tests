@@ -19,6 +19,6 @@ pub fn accept(tab: BrowserTab, kind: Str, reason: Str = "") {
 pub fn sheet_sums(tab: BrowserTab) -> List<Text> { tab.texts(css(".holding .sums dd")) }
 
 pub fn paste_rows(tab: BrowserTab, text: Str) {
-  tab.type("Or paste rows from a spreadsheet", text)
+  tab.type("Or paste rows from a spreadsheet, with their headings", text)
   tab.click("Read these rows")
 }

@@ -85,3 +85,11 @@ test "removing a split leaves its shares looking missing" {
   tab.visit("/?holding=CALD")
   expect tab.texts(css(".explanation h3")) == ["Missing +£681,000.00", "Price −£681,000.00"]
 }
+
+test "a double click on Remove takes one row" {
+  tab = open_tab("/activity")
+  tab.resize(1280, 900)
+  _ = tab.bounding_box(css("#movements"))
+  tab.double_click("Remove Split of 3 for 2 in DUNM")
+  expect tab.count(css("#movements tbody tr")) == 7
+}

@@ -24,6 +24,12 @@ table Convention | is_per_hundred: Bool | is_inverted: Bool | remark: Str {
 
 // `currency` is the fund's.
 pub fn read_lines(sheet: Sheet, currency: Str) -> Reading<Line> {
+  for field in [Field.code, :quantity] {
+    if not sheet.layout.columns.has(field) {
+      return Reading { problems: ["Choose the column for “{field.label}”."] }
+    }
+  }
+
   var reading = Reading<Line> {}, remarks = Map<Text, List<Text>>()
   for row in sheet.rows {
     {

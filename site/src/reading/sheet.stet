@@ -59,6 +59,10 @@ pub fn Sheet.new(text: Str, fields: [Field], currency: Str) -> Sheet {
   )
   top = scores.find(scores.max() else panic("there's a row")) else panic("it's one of them")
   columns = guess_columns(rows[top].cells, fields, currency)
+  if columns.is_empty() and rows[top].cells.any(cell => cells.number<Sample>(cell) is not none) {
+    fail Problem { message: "The rows need their headings above them." }
+  }
+
   Sheet {
     titles: rows[..top].flat_map(row => row.cells),
     headings: rows[top].cells,

@@ -24,8 +24,19 @@ test "a comma that splits a number is noticed" {
   }
 }
 
+test "a first holding isn't mistaken for the headings" {
+  expect holdings("A,100,2\nB,50,3") fails Problem {
+    message: "The rows need their headings above them.",
+  }
+}
+
 test "a file that's empty, broken or too long is refused" {
-  for text in ["", "Code,Quantity\n", "Code,Quantity\n\"A,1\n", "A,1\n".repeat(max_rows + 1)] {
+  for text in [
+    "",
+    "Code,Quantity\n",
+    "Code,Quantity\n\"A,1\n",
+    "Code,Quantity\n{"A,1\n".repeat(max_rows)}",
+  ] {
     expect holdings(text) fails Problem { .. }
   }
 }

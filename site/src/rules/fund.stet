@@ -85,7 +85,8 @@ fn Fund.brought_to(self, found: Reconciliation) -> List<Finding> {
     }
   }
 
-  brought
+  // If two have become one, the older is found first and gives its age.
+  brought.sorted_by(finding => finding.open_since else closed_on)
 }
 
 pub fn Fund.summary(self, found: Reconciliation, today: Date) -> Summary {

@@ -74,7 +74,7 @@ pub view Loader(
       if not @problem.is_empty() { <p class="alert danger" role="alert">{@problem}</p> }
       <form on.submit={open_text(@pasted, "pasted rows")}>
         <label>
-          "Or paste rows from a spreadsheet"
+          "Or paste rows from a spreadsheet, with their headings"
           <textarea
             class="pasted"
             placeholder={fields.map(field => field.label).join(", ")}
@@ -114,7 +114,7 @@ view Columns(headings: List<Text>, fields: List<Field>, edit layout: Layout) {
   }
 
   <fieldset class="column-choices">
-    <legend>"Which column is which"</legend>
+    <legend>"Which column is which. Dates are read with the day first."</legend>
     for field in fields {
       <label>
         {field.label}
