@@ -24,21 +24,18 @@ h1, h2 { font-family: var(--font-heading); letter-spacing: 0 }
 .sums {
   display: flex;
   justify-content: space-between;
-  padding: 1.1rem 1.5rem;
+  padding: 1.1rem 1.25rem;
   border: 1px solid var(--border);
   border-radius: var(--radius);
   background: var(--card);
 }
-.sums > div { display: grid; grid-template-columns: auto auto; flex: auto; justify-content: start }
+.sums > div:not(:first-child) { display: grid; flex: auto; grid-template-columns: 1fr auto }
 .sums > div::before {
   grid-row: 1 / 3;
-  align-self: center;
+  place-self: center;
   color: var(--muted-foreground);
   font-size: 1.3rem;
 }
-.sums > div:not(:first-child) { grid-template-columns: 1fr auto; justify-content: stretch }
-.sums > div:first-child { flex: none; grid-template-columns: auto }
-.sums > div::before { text-align: center }
 .sums .less::before { content: "−" }
 .sums .equals::before { content: "=" }
 .sums .plus::before { content: "+" }
@@ -65,6 +62,16 @@ h1, h2 { font-family: var(--font-heading); letter-spacing: 0 }
 }
 .figures tbody th { color: var(--foreground); font-weight: normal; white-space: normal }
 .figures .total > * { border-top: 1px solid var(--foreground); font-weight: 600 }
+
+/* On a phone, each row's name goes above its figures. */
+@media screen and (width < 40rem) {
+  .figures tr { display: grid; grid-template-columns: repeat(3, 1fr); border-bottom: 1px solid var(--border) }
+  .figures tr > * { height: auto; padding: 0.2rem 0; border: 0; font-size: 0.85rem }
+  .figures tr > :first-child { grid-column: 1 / -1; font-weight: 600 }
+  .figures thead th:first-child { display: none }
+  .figures thead th:not(:first-child) { align-self: end; white-space: normal }
+  .figures .total > :not(:first-child) { border-top: 0 }
+}
 
 /* The sheet for one holding. */
 dialog.holding { width: min(38rem, 100vw); max-width: 100vw }
@@ -98,7 +105,12 @@ dialog.holding { width: min(38rem, 100vw); max-width: 100vw }
 .trail li > :last-child { font-variant-numeric: tabular-nums }
 
 /* The chart and the dates, above the table of holdings. */
-.overview { display: grid; grid-template-columns: minmax(0, 1fr) 23rem; gap: 1.25rem }
+.overview {
+  display: grid;
+  grid-template-columns: minmax(0, 1fr) 23rem;
+  gap: 1rem;
+  margin-block: 1rem 1.75rem;
+}
 .overview .card { display: flex; flex-direction: column; gap: 0.85rem }
 .overview h2 { margin: 0; font-size: 1.15rem }
 
@@ -221,14 +233,34 @@ dialog.loader { width: min(56rem, 100vw - 2rem); max-width: none }
   display: grid;
   grid-template-columns: repeat(auto-fill, minmax(min(11rem, 45%), 1fr));
   gap: 0.6rem 0.75rem;
+  margin-bottom: 0.75rem;
 }
+.alert { max-width: none }
+.loader .alert { margin-block: 0.6rem }
 .column-choices label { margin: 0 }
 .column-choices select { width: 100%; min-width: 0 }
 .problems { margin: 0.4rem 0 0; overflow-wrap: anywhere }
-form.load { display: flex; flex-flow: row wrap; align-items: end; justify-content: end; gap: 1rem }
-form.load p { flex: 1 1 14rem; margin: 0 0 0.45rem; text-align: end }
+
+/* The button stays in view under a long preview. */
+form.load {
+  position: sticky;
+  bottom: -1.5rem;
+  z-index: 2;
+  display: flex;
+  flex-flow: row wrap;
+  align-items: end;
+  justify-content: end;
+  gap: 0.5rem 1rem;
+  margin-bottom: -1.5rem;
+  padding-block: 0.75rem 1.25rem;
+  background: var(--popover);
+}
+form.load button { align-self: end }
+form.load #preview-total { flex: 1 1 14rem; margin: 0 0 0.45rem; text-align: end }
+form.load .alert { flex-basis: 100%; margin: 0 }
+
 .loader .trail { overflow: auto }
-.pairs { display: grid; grid-template-columns: 1fr 1fr; gap: 0.85rem }
+.pairs { display: grid; align-items: start; grid-template-columns: 1fr 1fr; gap: 0.85rem }
 .pairs label { min-width: 0; margin: 0 }
 .pairs :is(input, select) { width: 100%; min-width: 0 }
 
@@ -248,7 +280,6 @@ form.load p { flex: 1 1 14rem; margin: 0 0 0.45rem; text-align: end }
 .report h2 { margin: 0.25rem 0; font-size: 1.7rem }
 .report h3 { margin: 2rem 0 0.4rem; font: 600 1.2rem var(--font-heading); break-after: avoid }
 .conclusion { margin: 1.5rem 0 0; font: 1.2rem / 1.5 var(--font-heading) }
-.scrolls { overflow-x: auto }
 .report footer { display: flex; gap: 2rem; margin-top: 4.5rem; break-inside: avoid }
 .report footer span {
   flex: 1;
@@ -289,9 +320,10 @@ form.load p { flex: 1 1 14rem; margin: 0 0 0.45rem; text-align: end }
   align-items: center;
   justify-content: space-between;
   gap: 0.5rem 1rem;
+  margin-block: -0.75rem 1.5rem;
   padding: 0.55rem 0.6rem 0.55rem 1rem;
   border-radius: var(--radius);
   background: color-mix(in oklab, var(--primary) 10%, var(--background));
 }
 .example p { flex: 1 1 20rem; max-width: none; margin: 0 }
-.example button { background: var(--card) }
+.example button { border: 1px solid var(--border); background: var(--card) }

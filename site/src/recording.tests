@@ -9,7 +9,7 @@ test "each trade and event says what it did to each list" {
   expect rows(open_tab("/activity"), "#movements") == [
     "16 Nov 2026 | Dunmere Pharmaceuticals DUNM | Split of 3 for 2 |  | Already on it | Should be on it | ",
     "17 Nov 2026 | Osprey Global Bond Fund OSPR | Purchase of 50,000 (T-2035) | 19 Nov 2026 | Already on it | Already on it | ",
-    "26 Nov 2026 | Lowther Insurance LOWT | Purchase of 8,000 (T-2038) | 30 Nov 2026 | Already on it | Applied | ",
+    "26 Nov 2026 | Lowther Insurance LOWT | Purchase of 9,000 (T-2038) | 30 Nov 2026 | Already on it | Applied | ",
     "27 Nov 2026 | Brackley Foods BRCK | Purchase of 15,000 (T-2041) | 1 Dec 2026 | Already on it | Not yet settled | ",
     "30 Nov 2026 | Caldmore Engineering CALD | Split of 2 for 1 |  | Already on it | Applied | ",
     "30 Nov 2026 | Jura Telecom JURA | Merger of JURA into KEST, 1 for 4 |  | Already on it | Applied | ",

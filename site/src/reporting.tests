@@ -23,8 +23,8 @@ test "the summary's figures lead from the two statements to what's unexplained" 
   ]
   expect rows(tab, "#totals") == [
     "Manager, 30 Nov 2026 | £8,457,683.71 | – | £8,457,683.71",
-    "Custodian, 27 Nov 2026 | £8,237,260.51 | +£56,400.00 | £8,293,660.51",
-    "Difference | +£220,423.20 | −£56,400.00 | +£164,023.20",
+    "Custodian, 27 Nov 2026 | £8,230,210.51 | +£63,450.00 | £8,293,660.51",
+    "Difference | +£227,473.20 | −£63,450.00 | +£164,023.20",
   ]
   expect rows(tab, "#kinds") == [
     "Unsettled trades | +£64,207.38 | – | +£64,207.38",

@@ -10,7 +10,7 @@ As at,Security ID,Security description,Settled units,Ccy,Local price,FX rate,Val
 27/11/2026,INGL,Ingleby Mining,"32,000",GBP,5.74,1,"183,680.00"
 27/11/2026,JURA,Jura Telecom,"40,000",GBP,3.05,1,"122,000.00"
 27/11/2026,KEST,Kestrel Networks,"25,000",GBP,12.20,1,"305,000.00"
-27/11/2026,LOWT,Lowther Insurance,"52,000",GBP,7.05,1,"366,600.00"
+27/11/2026,LOWT,Lowther Insurance,"51,000",GBP,7.05,1,"359,550.00"
 27/11/2026,MORI,Morioka Robotics,"30,000",JPY,4120,0.005138,"635,056.80"
 27/11/2026,NETH,Netherby Brewery,"2,400",GBP,4.15,1,"9,960.00"
 27/11/2026,OSPR,Osprey Global Bond Fund,"900,000",GBP,1.0432,1,"938,880.00"

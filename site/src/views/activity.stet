@@ -37,6 +37,9 @@ view TradesAndEvents() at "/activity" in Layout {
     </div>
   </header>
   <MovementsTable/>
+  if store.has_both_statements {
+    <p><a class="button" href="/">"Next: the differences"<Icon name={icons.arrow_right}/></a></p>
+  }
   match @adding {
     some(:form(sort)) => <MovementForm sort={sort} on.close={@adding = none}/>
     some(:file(sort)) => <MovementLoader sort={sort} on.close={@adding = none}/>

@@ -83,7 +83,12 @@ pub view Dates(summary: Summary) {
       </button>
     </div>
     <small class="muted">
-      "A timing explanation expires once this passes its settlement date."
+      "A timing explanation expires once this passes its settlement date. "
+      if store.fund.month.review_date is none {
+        "It follows the calendar."
+      } else {
+        "It stays here until you move it."
+      }
     </small>
   </div>
 }

@@ -43,8 +43,15 @@ view Differences(holding: Text = "") at "/" in Layout {
   }
 }
 
+// Once nothing routine is left, this points to the next step.
 view AcceptRoutine(count: Int) {
-  if count == 0 { return }
+  if count == 0 {
+    <a class="button" href="/summary">
+      "Next: the trustees' summary"<Icon name={icons.arrow_right}/>
+    </a>
+    return
+  }
+
   <button
     class="primary"
     data-tip="Unsettled trades, unbooked events, and other differences within {store.fund.tolerance}% of a holding's value"

@@ -57,10 +57,10 @@ pub view HoldingsTable(found: Reconciliation, summary: Summary) {
   live columns = [
     data_table.column("name", "Holding", cell_class: "wrap", also_shows: ["code", "reasons"]),
     data_table.column("status", "Status", options: @statuses, cell_class: "card-top"),
-    data_table.column("quantity", "Quantity effect"),
-    data_table.column("price", "Price effect"),
-    data_table.column("currency", "Currency effect"),
-    data_table.column("other", "Other"),
+    data_table.column("quantity", "Quantity effect", cell_class: "wide-only"),
+    data_table.column("price", "Price effect", cell_class: "wide-only"),
+    data_table.column("currency", "Currency effect", cell_class: "wide-only"),
+    data_table.column("other", "Other", cell_class: "wide-only"),
     data_table.column("difference", "Difference"),
     data_table.column("remainder", "Unexplained"),
   ]

@@ -73,28 +73,26 @@ fn conclusion(summary: Summary) -> Text {
 }
 
 view TotalsTable(summary: Summary) {
-  <div class="scrolls">
-    <table class="figures" id="totals">
-      <thead>
-        <tr>
-          <th>"List"</th>
-          <th>"As stated"</th>
-          <th>"Later trades and events"</th>
-          <th>"At {words.day(summary.date)}"</th>
-        </tr>
-      </thead>
-      <tbody>
-        <TotalsRow label="Manager" totals={summary.manager}/>
-        <TotalsRow label="Custodian" totals={summary.custodian}/>
-        <SumRow
-          class="total"
-          label="Difference"
-          first={summary.manager.stated - summary.custodian.stated}
-          second={summary.manager.movement() - summary.custodian.movement()}
-        />
-      </tbody>
-    </table>
-  </div>
+  <table class="figures" id="totals">
+    <thead>
+      <tr>
+        <th>"List"</th>
+        <th>"As stated"</th>
+        <th>"Later trades and events"</th>
+        <th>"At {words.day(summary.date)}"</th>
+      </tr>
+    </thead>
+    <tbody>
+      <TotalsRow label="Manager" totals={summary.manager}/>
+      <TotalsRow label="Custodian" totals={summary.custodian}/>
+      <SumRow
+        class="total"
+        label="Difference"
+        first={summary.manager.stated - summary.custodian.stated}
+        second={summary.manager.movement() - summary.custodian.movement()}
+      />
+    </tbody>
+  </table>
 }
 
 view TotalsRow(label: Str, totals: Totals) {
@@ -107,21 +105,19 @@ view TotalsRow(label: Str, totals: Totals) {
 }
 
 view KindsTable(summary: Summary) {
-  <div class="scrolls">
-    <table class="figures" id="kinds">
-      <thead>
-        <tr><th>"Cause"</th><th>"Explained"</th><th>"Unexplained"</th><th>"Difference"</th></tr>
-      </thead>
-      <tbody>
-        for kind in Kind.all {
-          verdicts = summary.verdicts_of(kind)
-          if verdicts.is_empty() { continue }
-          <SumRow label={kind.label} first={explained(verdicts)} second={remainder(verdicts)}/>
-        }
-        <SumRow class="total" label="In all" first={summary.explained} second={summary.remainder}/>
-      </tbody>
-    </table>
-  </div>
+  <table class="figures" id="kinds">
+    <thead>
+      <tr><th>"Cause"</th><th>"Explained"</th><th>"Unexplained"</th><th>"Difference"</th></tr>
+    </thead>
+    <tbody>
+      for kind in Kind.all {
+        verdicts = summary.verdicts_of(kind)
+        if verdicts.is_empty() { continue }
+        <SumRow label={kind.label} first={explained(verdicts)} second={remainder(verdicts)}/>
+      }
+      <SumRow class="total" label="In all" first={summary.explained} second={summary.remainder}/>
+    </tbody>
+  </table>
 }
 
 view SumRow(label: Str, first: Money, second: Money, ...tr) {

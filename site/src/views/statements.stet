@@ -110,7 +110,10 @@ view StatementCard(party: Party, on.load) {
       </div>
     } else {
       <div class="row">
-        <button class="primary" on.click={@is_loading = true}>
+        <button
+          class.primary={not example.awaits_december(store.fund)}
+          on.click={@is_loading = true}
+        >
           <Icon name={icons.upload}/>"Load the {party.name}'s statement"
         </button>
       </div>
@@ -172,8 +175,8 @@ view Preview(party: Party, sheet: Sheet, source: Text, on.load) {
     <button class="primary" disabled={@reading.items.is_empty()}>
       "Load {@reading.items.size.with_noun("line", "lines")}"
     </button>
+    if not @problem.is_empty() { <p class="alert danger" role="alert">{@problem}</p> }
   </form>
-  if not @problem.is_empty() { <p class="alert danger" role="alert">{@problem}</p> }
 }
 
 data Row {
