@@ -253,6 +253,7 @@ form.load {
   gap: 0.5rem 1rem;
   margin-bottom: -1.5rem;
   padding-block: 0.75rem 1.25rem;
+  border-top: 1px solid var(--border);
   background: var(--popover);
 }
 form.load button { align-self: end }

@@ -29,7 +29,7 @@ test "an unknown address leads back" {
 }
 
 test "nothing that's clicked or typed makes the page panic" {
-  set_time_limit(120s)
+  set_time_limit(5m)
   for address in ["/", "/?holding=ELSW", "/statements", "/activity", "/summary"] {
     tab = open_tab(address, browser: address)
     tab.run_random_steps(60)

@@ -1,4 +1,4 @@
-import test_tabs { css, open_tab }
+import test_tabs { css, open_tab, wait }
 import ./page_helpers { accept, rows, sheet_sums, sums }
 
 with test_tabs
@@ -64,12 +64,14 @@ test "the routine explanations are accepted together, and undone together" {
   expect sums(tab)[3] == "£0.00" and tab.is_disabled("Undo")
 }
 
-test "a note is kept as it's typed, and is one step to undo" {
+test "a note is kept even if the sheet is closed at once, and is one step to undo" {
   tab = open_tab("/?holding=FENW")
   tab.type("What's being done", "Asked")
+  wait(1s)
   tab.type("What's being done", "Asked the bank.")
-  expect open_tab("/?holding=FENW").value("What's being done") == "Asked the bank."
   tab.press("escape")
+  wait(1s)
+  expect open_tab("/?holding=FENW").value("What's being done") == "Asked the bank."
   tab.click("Undo")
   tab.click("Fenwick Stores")
   expect tab.value("What's being done") == ""

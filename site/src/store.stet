@@ -83,7 +83,12 @@ pub fn accept_routine() {
 
 pub fn withdraw(code: Str, part: Part) { change(it => it.month.review.withdraw(code, part)) }
 
-pub fn follow_up(code: Str, text: Str) {
+// Waits for a pause in the typing, since each save reconciles the whole fund again. It's here, and
+// not in the field's view, so that it finishes even if the field has gone.
+pub action follow_up(code: Text, text: Text, after: Duration) {
+  restart if running for code
+
+  if after > 0s { await sleep(after) }
   change(it => it.month.follow_ups[code] = text, burst: "follow up {code}")
 }
 

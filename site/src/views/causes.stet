@@ -5,23 +5,38 @@ import ../rules/review { Standing }
 import ../rules/summary { Kind, Summary, kind_of }
 import ./words
 
-// `from` is where the block's left edge is, as an amount.
-data Block { code: Text, name: Text, amount: Money, standing: Standing, from: Money }
+// Any more blocks of one color than this, side by side, would be too thin to see.
+const max_blocks = 6
 
-// Explained blocks go next to the line and open ones outside them, each with the largest first.
+// `from` is where the block's left edge is, as an amount. One that stands for several holdings has
+// no code.
+data Block { code: Text, name: Text, amount: Money, standing: Standing, from: Money = 0 }
+
+// Returns the parts that have one color and go one way, with the largest first.
+fn run_of(summary: Summary, kind: Kind, standing: Standing, is_negative: Bool) -> List<Block> {
+  var blocks = List<Block>()
+  for finding in summary.findings {
+    for verdict in finding.verdicts {
+      amount = verdict.part.amount
+      if kind_of(verdict.part.cause) != kind or verdict.standing != standing { continue }
+      if amount == 0 or (amount < 0) != is_negative { continue }
+      blocks.push(Block { code: finding.code, name: finding.name, amount, standing })
+    }
+  }
+
+  blocks.sort_by(block => -block.amount.abs())
+  if blocks.size <= max_blocks { return blocks }
+  rest = blocks[max_blocks - 1..]
+  name = rest.size.with_noun("other", "others")
+  blocks[..max_blocks - 1] + [Block { code: "", name, amount: rest.sum(it => it.amount), standing }]
+}
+
+// Explained blocks go next to the line, and open ones outside them.
 fn blocks_of(summary: Summary, kind: Kind) -> List<Block> {
-  var blocks = summary.findings.flat_map(
-    finding => finding.verdicts
-      .filter(it => kind_of(it.part.cause) == kind and it.part.amount != 0)
-      .map(it => Block {
-        code: finding.code,
-        name: finding.name,
-        amount: it.part.amount,
-        standing: it.standing,
-        from: 0,
-      })
+  var blocks = [Standing.explained, :confirmed, :reopened, :open].flat_map(
+    standing => run_of(summary, kind, standing, is_negative: true)
+      + run_of(summary, kind, standing, is_negative: false)
   )
-  blocks.sort_by(block => (block.standing is :open | :reopened, -block.amount.abs()))
   var left: Money = 0, right: Money = 0
   for edit block in blocks {
     if block.amount < 0 {
@@ -80,15 +95,17 @@ pub view Causes(summary: Summary) {
 view BlockLink(block: Block, scale: Scale) {
   label = "{block.name}, {words.signed(block.amount)}"
 
+  caption = if block.code.is_empty() { block.name } else { block.code }
+
   <a
     class="block is-{block.standing.name}"
-    href="/?holding={block.code}"
+    href={if block.code.is_empty() { "#holdings" } else { "/?holding={block.code}" }}
     tabindex="-1"
     aria-label={label}
     data-tip={label}
     style.left="{scale.place(block.from)}%"
     style.width="{scale.width(block.amount)}%"
   >
-    if scale.width(block.amount) >= 2.0 * F64(block.code.size) + 1.0 { <span>{block.code}</span> }
+    if scale.width(block.amount) >= 2.0 * F64(caption.size) + 1.0 { <span>{caption}</span> }
   </a>
 }

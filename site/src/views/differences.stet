@@ -64,8 +64,8 @@ view AcceptRoutine(count: Int) {
 
 fn progress(summary: Summary) -> Text {
   open = summary.open().size
-  agreed = "{summary.agreed_count()} of {summary.holding_count.with_noun("holding", "holdings")}"
-  "Agreed: {agreed}. Explained: {summary.findings.size - open}. Open: {open}."
+  agreed = "{summary.agreed_count().with_commas()} of {summary.holding_count.with_noun("holding", "holdings")}"
+  "Agreed: {agreed}. Explained: {(summary.findings.size - open).with_commas()}. Open: {open.with_commas()}."
 }
 
 // Reads from left to right as one sum.

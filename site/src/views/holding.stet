@@ -54,17 +54,24 @@ view Parts(holding: Holding, finding: Finding, summary: Summary) {
     }
   </ul>
   if finding.is_open() {
-    <label>
-      "What's being done"
-      <textarea
-        value={finding.follow_up}
-        on.input={store.follow_up(holding.code, value)}
-      ></textarea>
-    </label>
-    <small class="muted">
-      "The trustees see this, and it's carried into next month with the difference."
-    </small>
+    <FollowUp code={finding.code} saved={finding.follow_up}/>
   }
+}
+
+view FollowUp(code: Text, saved: Text) {
+  var text = saved
+
+  <label>
+    "What's being done"
+    <textarea
+      value={edit @text}
+      on.input={store.follow_up(code, @text, 400ms)}
+      on.change={store.follow_up(code, @text, 0s)}
+    ></textarea>
+  </label>
+  <small class="muted">
+    "The trustees see this, and it's carried into next month with the difference."
+  </small>
 }
 
 view SideBySide(holding: Holding) {
