@@ -97,6 +97,10 @@ pub fn Fund.summary(self, found: Reconciliation, today: Date) -> Summary {
   claim result.findings.map(it => it.code)
     == found.holdings.filter(it => not it.parts.is_empty()).map(it => it.code)
 
+  // The trustees are never told that a trade is merely unsettled once it should have settled.
+  claim @month.review_date is not none or result.reviewed_on >= today
+  claim every finding in result.findings { has_no_expired_timing(finding, result.reviewed_on) }
+
   // What was brought forward is either still open or listed as cleared.
   claim every brought in @brought_to(found) {
     result.cleared.has(brought)
@@ -128,6 +132,14 @@ pub fn Fund.summary(self, found: Reconciliation, today: Date) -> Summary {
     holding_count: found.holdings.size,
     cleared: brought.filter(was => not findings.any(it => it.code == was.code and it.is_open())),
     findings,
+  }
+}
+
+spec fn has_no_expired_timing(finding: Finding, on: Date) -> Bool {
+  every verdict in finding.verdicts {
+    if verdict.standing == :explained and verdict.part.cause is :unsettled(trade) {
+      on <= trade.settles
+    }
   }
 }
 

@@ -41,6 +41,8 @@ pub fn reconcile(
   activity: Activity,
   watched: [Trade] = [],
 ) -> Reconciliation {
+  claim if succeeds { result.date == max(manager.date, custodian.date) }
+
   // No security on either carried list is left out.
   claim if succeeds {
     result.holdings.map(holding => holding.code)
