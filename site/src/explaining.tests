@@ -91,3 +91,23 @@ test "a double click on Accept doesn't withdraw it again" {
   tab.double_click("Accept")
   expect tab.is_visible("Accepted until 1 Dec 2026")
 }
+
+test "accrued interest shows on the side that has it" {
+  expect rows(open_tab("/?holding=TR32"), "#side-by-side")[2..] == [
+    "Other | £4,762.50 | £0.00 | +£4,762.50",
+    "Value | £1,491,562.50 | £1,486,800.00 | +£4,762.50",
+  ]
+}
+
+test "a trade reaches the custodian's list on the day that it settles" {
+  expect open_tab("/?holding=LOWT").texts(css("#trail-custodian li"))
+    == ["27 Nov 2026 Custodian's statement 51,000", "30 Nov 2026 Purchase of 9,000 (T-2038) 60,000"]
+}
+
+test "the table shows what's left of a difference that's partly explained" {
+  tab = open_tab("/?holding=ELSW")
+  accept(tab, "trades")
+  tab.click("Close")
+  expect rows(tab, "#holdings")
+    .any(row => row.starts_with("Elsworth") and row.ends_with("+£33,156.46 | +£4,249.08"))
+}

@@ -111,3 +111,24 @@ test "a save that can't be read is reported" {
   tab.reload()
   expect tab.has_text(css("[role=alert].alert"), "can't be read")
 }
+
+test "Today lets go of a review date that was set by hand" {
+  today = time.date(Clock.now())
+  tab = new_fund()
+  for party in ["manager", "custodian"] { load(tab, party, time.date(Clock.now() - 240h), "A,1,2") }
+  tab.click("Differences")
+  tab.click("A day earlier")
+  expect tab.value("Review date") == "{time.date(Clock.now() - 24h)}"
+  tab.click("Today")
+  expect tab.value("Review date") == "{today}" and tab.is_disabled("Today")
+}
+
+test "the summary says which way the totals differ" {
+  tab = new_fund()
+  load(tab, "manager", Date { year: 2026, month: 3, day: 31 }, "A,100,2")
+  load(tab, "custodian", Date { year: 2026, month: 3, day: 31 }, "A,150,2")
+  tab.click("Summary")
+  expect tab.texts(css(".conclusion")) == [
+    "The manager's total is €100.00 below the custodian's. Of 1 holding, 1 has a difference that isn't explained, worth €100.00 in all.",
+  ]
+}

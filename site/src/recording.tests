@@ -93,3 +93,28 @@ test "a double click on Remove takes one row" {
   tab.double_click("Remove Split of 3 for 2 in DUNM")
   expect tab.count(css("#movements tbody tr")) == 7
 }
+
+test "a merger that's entered by hand says so if it touches nothing" {
+  tab = open_tab("/activity")
+  for (code, date) in [("NONE", "2026-11-29"), ("ALDW", "2026-12-05")] {
+    tab.click("Enter one")
+    tab.click("A split or merger")
+    for (label, text) in [
+      ("Type", "Merger"),
+      ("Code", code),
+      ("New shares", "0.5"),
+      ("Old shares", "1"),
+      ("Date", date),
+      ("New code", "NEW"),
+    ] {
+      tab.type(label, text)
+    }
+
+    tab.click("Add")
+  }
+
+  expect rows(tab, "#movements").filter(row => row.contains("NEW")) == [
+    "29 Nov 2026 | NONE | Merger of NONE into NEW, 1 for 2 |  | Already on it | Not held | ",
+    "5 Dec 2026 | Aldwick Water ALDW | Merger of ALDW into NEW, 1 for 2 |  | Too recent | Too recent | ",
+  ]
+}
