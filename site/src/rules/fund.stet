@@ -75,6 +75,8 @@ pub fn Fund.brought_forward(self) -> List<Finding> { @closed.last()?.carried_for
 // Returns what was brought forward under the codes that its shares have now, so that a merger can't
 // make an open difference look cleared.
 fn Fund.brought_to(self, found: Reconciliation) -> List<Finding> {
+  claim result.size == @brought_forward().size
+
   closed_on = @closed.last()?.date else return []
   var brought = @brought_forward()
   for event in @activity.events() {
