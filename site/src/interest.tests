@@ -1,0 +1,74 @@
+// What a stated value has beyond quantity × price × rate goes with the shares.
+import test_tabs { BrowserTab, css, open_tab }
+import ./page_helpers { paste_rows, rows, sums }
+
+with test_tabs
+
+// A list of a day in October 2026. Each also has 100 X at £1, which agrees.
+data Listed { on: Int = 31, row: Text = "" }
+
+fn gilt(quantity: Int, value: Int) -> Text { "G,{quantity},99,GBP,1,{value}" }
+
+fn dollar_shares() -> Text { "U,10000,184.10,USD,0.7851,1445430" }
+
+fn trade(code: Str, quantity: Int, dealt: Str, settles: Str) -> Text {
+  "Ref,Code,Quantity,Dealt,Settles\nT1,{code},{quantity},{dealt}/2026,{settles}/2026"
+}
+
+fn load(tab: BrowserTab, button: Str, text: Str) {
+  tab.click(button)
+  paste_rows(tab, text)
+  tab.click(css("form.load button"))
+}
+
+// Opens the differences of a new fund in GBP, with a review date of 31 October.
+fn compared(manager: Listed, custodian: Listed, trades: Str = "") -> BrowserTab {
+  tab = open_tab("/")
+  tab.click("Start your own fund")
+  tab.type("Name of the fund", "Bakers' Scheme")
+  tab.type("Currency", "GBP")
+  tab.click("Start")
+  for (party, list) in [("manager", manager), ("custodian", custodian)] {
+    top = "As at {list.on}/10/2026\nCode,Quantity,Price,Currency,Exchange rate,Value"
+    load(tab, "Load the {party}'s statement", "{top}\nX,100,1,GBP,1,100\n{list.row}")
+  }
+
+  tab.click("Trades and events")
+  if not trades.is_empty() { load(tab, "Load trades", trades) }
+  tab.click("Differences")
+  tab.type("Review date", "2026-10-31")
+  tab
+}
+
+fn expect_agreed_at(tab: BrowserTab, total: Str) {
+  expect sums(tab) == [total, total, "£0.00", "£0.00", "£0.00"]
+  expect tab.is_visible("Agreed: 2 of 2 holdings. Explained: 0. Open: 0.")
+}
+
+test "a gilt that has been sold in full is worth nothing" {
+  custodian = Listed { on: 28, row: gilt(1_000_000, 1_005_000) }
+  tab = compared(Listed {}, custodian, trade("G", -1_000_000, "27/10", "29/10"))
+  expect_agreed_at(tab, "£100.00")
+  tab.click("Summary")
+  expect rows(tab, "#totals")[1]
+    == "Custodian, 28 Oct 2026 | £1,005,100.00 | −£1,005,000.00 | £100.00"
+}
+
+test "selling part of a gilt takes that part of its interest" {
+  manager = Listed { row: gilt(100_000, 100_500) }
+  custodian = Listed { on: 28, row: gilt(1_000_000, 1_005_000) }
+  tab = compared(manager, custodian, trade("G", -900_000, "27/10", "29/10"))
+  expect_agreed_at(tab, "£100,600.00")
+}
+
+test "a list that borrows a gilt's price borrows its interest too" {
+  manager = Listed { row: gilt(1_000_000, 1_005_000) }
+  tab = compared(manager, Listed { on: 28 }, trade("G", 1_000_000, "27/10", "29/10"))
+  expect_agreed_at(tab, "£1,005,100.00")
+}
+
+test "foreign shares that have been sold leave nothing of their rounded rate behind" {
+  custodian = Listed { on: 28, row: dollar_shares() }
+  tab = compared(Listed {}, custodian, trade("U", -10_000, "27/10", "29/10"))
+  expect_agreed_at(tab, "£100.00")
+}
