@@ -128,6 +128,11 @@ fn add_shares(edit positions: Map<Text, Position>, lot: Lot, cost: Quote) -> Cha
     quantity_of(positions, lot.code) == quantity_of(old positions, lot.code) + lot.quantity
   }
 
+  // A holding that has been sold in full is worth nothing.
+  claim if succeeds and quantity_of(positions, lot.code) == 0 {
+    positions.get(lot.code)?.value == 0
+  }
+
   claim every code: Text {
     code == lot.code or positions.get(code) == (old positions).get(code)
   }

@@ -115,3 +115,25 @@ test "carrying a true list gives the true list of the later day" (
   expect ["0", "1", "2"].map(code => positions.get(code)?.quantity else 0)
     == live_through(activity, from + days, party)
 }
+
+test "however a list trades, its shares keep their portion of its interest, to the nearest penny" (
+  listed_shares: i8,
+  interest: i16,
+  trades: [i8; 4],
+  sells_out_at: Few,
+) {
+  if listed_shares == 0 { return }
+  var shares = Int(listed_shares), movements = List<Movement>()
+  for at, drawn in trades {
+    traded = if at == sells_out_at { -shares } else { Int(drawn) }
+    if traded == 0 { continue }
+    shares += traded
+    movements.push(trade("T{at}", "A", Quantity(traded), 11 + at, 11 + at))
+  }
+
+  opening = line("A", Quantity(listed_shares), 1)
+  stated = Line { ..opening, value: opening.value + Money.units(interest) }
+  position = carried([stated], :manager, movements).get("A") else panic("it was listed")
+  pennies = position.value.units - 100 * shares
+  expect 2 * (pennies * listed_shares - Int(interest) * shares).abs() <= Int(listed_shares).abs()
+}

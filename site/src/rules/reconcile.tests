@@ -1,4 +1,5 @@
 import ./activity { Movement }
+import ./figures { Price, Quantity }
 import ./helpers { day, line, listed, merger, recorded, split, trade }
 import ./statement { Line }
 
@@ -109,4 +110,62 @@ test "a trade that failed to settle is recognised, and last month's are suspecte
     == ["A T1 30 30.00"]
   expect parts([line("A", 150, 1)], [line("A", 100, 1)], trades, watched: trades[..2])
     == ["A T1 30 30.00", "A T2 20 20.00"]
+}
+
+type Few = Int where 0 <= it <= 2
+type Soon = Int where 1 <= it <= 8
+type Lots = Int where -2 <= it <= 2
+
+data Deal { lots: Lots, on: Soon, takes: Few }
+
+// What happens to one gilt, which is split once. It's counted here in the shares that it has after
+// that, each of which is priced at £1. They're traded in lots of 600, so it's often sold in full.
+data History { opening: Few, deals: [Deal; 3], split_on: Soon, gets: Few }
+
+// How many of the last shares one share of this day becomes.
+fn History.size_on(self, on: Int) -> Int {
+  if on < @split_on { @gets + 1 } else { 1 }
+}
+
+fn History.activity(self) -> Activity {
+  var movements: List<Movement> = [split("G", @gets + 1, 1, @split_on)]
+  for at, deal in @deals {
+    shares = Quantity(600 * deal.lots / @size_on(deal.on))
+    if shares != 0 {
+      movements.push(trade("T{at}", "G", shares, deal.on, deal.on + deal.takes))
+    }
+  }
+
+  recorded(movements)
+}
+
+fn History.shares(self, party: Party, on: Int) -> Int {
+  booked = @deals.filter(deal => deal.on + (if party == :manager { 0 } else { deal.takes }) <= on)
+  600 * (@opening + booked.sum(deal => deal.lots))
+}
+
+// `interest` is the pennies that each share has beyond its price.
+fn gilt_lines(shares: Int, size: Int, interest: Int) -> List<Line> {
+  if shares == 0 { return [] }
+  priced = line("G", Quantity(shares / size), Price(size))
+  [Line { ..priced, value: Money.units(shares * (100 + interest)) }]
+}
+
+test "true lists of any two days are carried to the true value of their shares" (
+  history: History,
+  interest: i8,
+  manager_on: Soon,
+  custodian_on: Soon,
+) {
+  (ours, theirs) = (history.shares(:manager, manager_on), history.shares(:custodian, custodian_on))
+  if ours == 0 and theirs == 0 { return }
+  holding = reconcile(
+    listed(manager_on, gilt_lines(ours, history.size_on(manager_on), interest)),
+    listed(custodian_on, gilt_lines(theirs, history.size_on(custodian_on), interest)),
+    history.activity(),
+  ).holdings[0]
+  on = max(manager_on, custodian_on)
+  each_worth = 100 + Int(interest)
+  expect holding.manager.value.units == history.shares(:manager, on) * each_worth
+  expect holding.custodian.value.units == history.shares(:custodian, on) * each_worth
 }
