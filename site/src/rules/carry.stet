@@ -1,20 +1,57 @@
 // Carries one party's list forward to a later date, a trade or an event at a time.
 import time { Date }
 import ./activity { Activity, Event, Movement, Trade, has_no_repeats }
-import ./figures { Money, Price, Quantity, Quote, TooLarge, add_quantities, worth }
+import ./figures { Money, PerShare, Price, Quantity, Quote, TooLarge, add_quantities, worth }
 import ./statement { Line, Party, Statement }
 
 // `is_priced` is false for shares that the list gained while it was carried and gives no price for.
 // Their quote is then only what the trade cost.
-pub data Position { quantity: Quantity, quote: Quote, value: Money, is_priced: Bool = true }
+pub data Position {
+  quantity: Quantity,
+  quote: Quote,
+  value: Money,
+  is_priced: Bool = true,
+
+  // The `extra` that each share had before any trades. They all start from this, so that one's
+  // rounding isn't multiplied by the next.
+  per_share: PerShare = PerShare {},
+}
 
 // The part of the stated value that isn't quantity × price × rate, such as accrued interest.
 pub fn Position.extra(self) -> Money { @value - worth(@quantity, @quote) }
 
-pub fn Position.revalued(self, quantity: Quantity, quote: Quote) -> Position {
-  claim if succeeds { result.quantity == quantity and result.quote == quote }
+// Gives the whole of the extra to the shares that are now held. A holding that has been sold keeps
+// its amount for each share, for any that are bought back.
+fn Position.shared_out(self) -> Position {
+  if @quantity == 0 and @value == 0 { return self }
+  Position { ..self, per_share: PerShare { amount: @extra(), shares: @quantity } }
+}
 
-  Position { ..self, quantity, quote, value: worth(quantity, quote) + @extra() }
+// A value that was stated for no shares can't grow in proportion, so it stays as it is until the
+// holding is sold in full.
+fn Position.traded_to(self, quantity: Quantity) -> Position {
+  extra = if @per_share.shares == 0 and quantity != 0 {
+    @extra()
+  } else {
+    @per_share.portion(quantity)
+  }
+
+  Position { ..self, quantity, value: worth(quantity, @quote) + extra }
+}
+
+// Values the shares at another list's price, and with its extra for each share.
+pub fn Position.priced_like(self, lender: Position) -> Position {
+  claim if succeeds {
+    result.quantity == @quantity and result.quote == lender.quote
+  }
+
+  value = if @quantity == 0 {
+    @value
+  } else {
+    worth(@quantity, lender.quote) + lender.per_share.portion(@quantity)
+  }
+
+  Position { ..lender, quantity: @quantity, value, is_priced: false }
 }
 
 // Some shares in one security.
@@ -84,6 +121,7 @@ fn opening_positions(lines: [Line]) -> Map<Text, Position> {
     position.value += line.value
   }
 
+  for _, edit position in positions { position = position.shared_out() }
   positions
 }
 
@@ -138,7 +176,7 @@ fn add_shares(edit positions: Map<Text, Position>, lot: Lot, cost: Quote) -> Cha
   }
 
   before = positions.get(lot.code) else nothing_at(cost, is_priced: false)
-  after = before.revalued(add_quantities(before.quantity, lot.quantity), before.quote)
+  after = before.traded_to(add_quantities(before.quantity, lot.quantity))
   change = Change { code: lot.code, before: before.quantity, after: after.quantity }
   positions[lot.code] = after
   change
@@ -157,7 +195,8 @@ fn apply_split(edit positions: Map<Text, Position>, event: Event) -> List<Change
     ..before,
     quantity,
     quote: event.ratio.new_quote(before.quote),
-  }
+    per_share: event.ratio.new_per_share(before.per_share),
+  }.shared_out()
 
   [change]
 }
@@ -166,12 +205,16 @@ fn apply_split(edit positions: Map<Text, Position>, event: Event) -> List<Change
 // what the old ones were.
 fn apply_merger(edit positions: Map<Text, Position>, event: Event) -> List<Change> {
   given = positions.swap_remove(event.code) else return []
-  implied = nothing_at(event.ratio.new_quote(given.quote), is_priced: given.is_priced)
+  implied = Position {
+    ..nothing_at(event.ratio.new_quote(given.quote), is_priced: given.is_priced),
+    per_share: event.ratio.new_per_share(given.per_share),
+  }
+
   held = copy positions.get(event.new_code) else implied
   quantity = add_quantities(held.quantity, event.ratio.new_quantity(given.quantity))
   priced = if held.is_priced { held } else { implied }
   value = worth(quantity, priced.quote) + held.extra() + given.extra()
-  positions[event.new_code] = Position { ..priced, quantity, value }
+  positions[event.new_code] = Position { ..priced, quantity, value }.shared_out()
   [
     Change { code: event.code, before: given.quantity, after: 0 },
     Change { code: event.new_code, before: held.quantity, after: quantity },

@@ -1,7 +1,11 @@
 import ./helpers { day, line, listed, merger, pounds, recorded, split, trade }
 
 fn carried(lines: [Line], party: Party, movements: [Movement]) -> Map<Text, Position> {
-  carry(listed(10, lines), party, recorded(movements), day(20)).positions
+  var positions = carry(listed(10, lines), party, recorded(movements), day(20)).positions
+
+  // This is only working, and many fractions give one amount. It shows in the values.
+  for _, edit position in positions { position.per_share = PerShare {} }
+  positions
 }
 
 fn held(quantity: Quantity, price: Price, value: Money) -> Position? {
@@ -55,7 +59,46 @@ test "shares that a list has no price for are valued at what they cost" {
 
 test "two lines for one security are added up, and keep their accrued interest" {
   lines = [line("A", 100, 8), Line { ..line("A", 50, 8), value: 412 }]
-  expect carried(lines, :manager, [trade("T1", "A", -30, 11, 13)]).get("A") == held(120, 8, 972)
+  expect carried(lines, :manager, [trade("T1", "A", -30, 11, 13)]).get("A") == held(120, 8, 969.60)
+}
+
+fn with_interest(plain: Line, interest: Money) -> Line {
+  Line { ..plain, value: plain.value + interest }
+}
+
+test "a merger moves the interest to the new shares, and a sale of those takes its portion" {
+  lines = [with_interest(line("A", 100, 8), 12), with_interest(line("B", 5, 30), 3)]
+  takeover = merger("A", "B", 1, 4, 15)
+  expect carried(lines, :manager, [takeover]).get("B") == held(30, 30, 915)
+  expect carried(lines, :manager, [takeover, trade("T1", "B", -10, 16, 18)]).get("B")
+    == held(20, 30, 610)
+}
+
+test "shares that are bought back after a split or a merger have their interest again" {
+  lines = [with_interest(line("A", 100, 8), 12)]
+  for code in ["A", "B"] {
+    movements = [
+      trade("T1", "A", -100, 11, 11),
+      merger("A", code, 2, 1, 12),
+      trade("T2", code, 50, 13, 13),
+    ]
+    expect carried(lines, :manager, movements).get(code) == held(50, 4, 203)
+  }
+}
+
+test "what a split rounds off the price goes with the shares" {
+  movements = [split("A", 3, 1, 11), trade("T1", "A", -3_000_000, 12, 12)]
+  expect carried([line("A", 3_000_000, 10)], :manager, movements).get("A")
+    == held(6_000_000, 3.33333333, 20_000_000)
+}
+
+test "a value that's stated for no shares isn't multiplied by purchases, and goes with a full sale" {
+  lines = [with_interest(line("A", 0, 8), 50)]
+  trades = [
+    trade("T1", "A", 1, 11, 11), trade("T2", "A", 99, 12, 12), trade("T3", "A", -100, 13, 13),
+  ]
+  expect carried(lines, :manager, trades[..2]).get("A") == held(100, 8, 850)
+  expect carried(lines, :manager, trades).get("A") == held(0, 8, 0)
 }
 
 type Few = Int where 0 <= it <= 2
@@ -131,8 +174,7 @@ test "however a list trades, its shares keep their portion of its interest, to t
     movements.push(trade("T{at}", "A", Quantity(traded), 11 + at, 11 + at))
   }
 
-  opening = line("A", Quantity(listed_shares), 1)
-  stated = Line { ..opening, value: opening.value + Money.units(interest) }
+  stated = with_interest(line("A", Quantity(listed_shares), 1), Money.units(interest))
   position = carried([stated], :manager, movements).get("A") else panic("it was listed")
   pennies = position.value.units - 100 * shares
   expect 2 * (pennies * listed_shares - Int(interest) * shares).abs() <= Int(listed_shares).abs()

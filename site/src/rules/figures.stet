@@ -34,6 +34,21 @@ pub fn worth(quantity: Quantity, quote: Quote) -> Money {
   Money.units(pennies)
 }
 
+// So much money for each share. It's kept as `amount` for every `shares`, so that only a total is
+// ever rounded.
+pub data PerShare { amount: Money = 0, shares: Quantity = 0 }
+
+// Returns the portion of this many shares, to the nearest penny. An amount that's for no shares
+// gives them nothing.
+pub fn PerShare.portion(self, quantity: Quantity) -> Money {
+  claim if quantity == 0 { succeeds and result == 0 }
+
+  if quantity == 0 or @shares == 0 { return 0 }
+  found = @amount.mul_div_decimal(quantity, @shares, :half_up) else fail TooLarge {}
+  if found < -max_money or found > max_money { fail TooLarge {} }
+  found
+}
+
 pub fn add_quantities(a: Quantity, b: Quantity) -> Quantity {
   claim if succeeds { result == a + b }
 
@@ -58,6 +73,10 @@ pub fn Ratio.new_quantity(self, quantity: Quantity) -> Quantity {
   within_limit(quantity.mul_div(@gets, @gives, :half_up))
 }
 
+pub fn Ratio.new_per_share(self, per_share: PerShare) -> PerShare {
+  PerShare { ..per_share, shares: @new_quantity(per_share.shares) }
+}
+
 pub fn Ratio.new_quote(self, quote: Quote) -> Quote {
   Quote { ..quote, price: quote.price.mul_div(@gives, @gets, :half_up) else fail TooLarge {} }
 }
@@ -67,7 +86,14 @@ test "a holding is worth its quantity times its price times its rate" {
   expect worth(-3, Quote { currency: "GBP", price: 0.335, rate: 1 }) == -1.01
 }
 
+test "a portion is rounded once, to the nearest penny" {
+  third = PerShare { amount: 1, shares: 3 }
+  expect (third.portion(1), third.portion(-2), third.portion(3_000_000)) == (0.33, -0.67, 1_000_000)
+  expect PerShare { amount: 0.01, shares: -2 }.portion(-1) == 0.01
+}
+
 test "a figure beyond the limits is refused" {
+  expect PerShare { amount: 1.01, shares: 1 }.portion(max_quantity) fails TooLarge {}
   expect worth(max_quantity, Quote { currency: "GBP", price: 1.01, rate: 1 }) fails TooLarge {}
   expect add_quantities(max_quantity, 1) fails TooLarge {}
   expect Ratio { gets: 2, gives: 1 }.new_quantity(max_quantity) fails TooLarge {}

@@ -93,18 +93,26 @@ fn codes_on_either(a: Ledger, b: Ledger) -> List<Text> {
 fn compare(code: Str, name: Str, ours: Ledger, theirs: Ledger, evidence: Evidence) -> Holding {
   claim if succeeds { result.code == code }
 
+  // Borrowing a price gives no value to a holding that has been sold.
+  claim if succeeds and is_sold(ours, code) { result.manager.value == 0 }
+  claim if succeeds and is_sold(theirs, code) { result.custodian.value == 0 }
+
   manager = priced(ours.positions.get(code), theirs.positions.get(code))
   custodian = priced(theirs.positions.get(code), ours.positions.get(code))
   parts = gap.divide(manager, custodian, evidence.clues_for(code))
   Holding { code, name, manager, custodian, effects: gap.effects(manager, custodian), parts }
 }
 
-// A list that has no price for a security, or none of its shares, borrows the other list's price.
-// Its whole gap is then one of quantity.
+spec fn is_sold(ledger: Ledger, code: Str) -> Bool {
+  ledger.positions.get(code) is some(position) and position.quantity == 0 and position.value == 0
+}
+
+// A list that has no price for a security, or none of its shares, borrows the other list's price,
+// and its extra for each share. Its whole gap is then one of quantity.
 fn priced(own: read Position?, other: read Position?) -> Position {
   lender = other else return own else panic("the code came from one of the lists")
   borrower = own else return nothing_at(lender.quote, is_priced: false)
   if borrower.is_priced and (borrower.quantity != 0 or lender.quantity == 0) { return borrower }
   if not lender.is_priced { return borrower }
-  Position { ..borrower.revalued(borrower.quantity, lender.quote), is_priced: false }
+  borrower.priced_like(lender)
 }
