@@ -22,7 +22,7 @@ fn load(tab: BrowserTab, button: Str, text: Str) {
 }
 
 // Opens the differences of a new fund in GBP, with a review date of 31 October.
-fn compared(manager: Listed, custodian: Listed, trades: Str = "") -> BrowserTab {
+fn compared(manager: Listed, custodian: Listed, trades: Str = "", events: Str = "") -> BrowserTab {
   tab = open_tab("/")
   tab.click("Start your own fund")
   tab.type("Name of the fund", "Bakers' Scheme")
@@ -35,6 +35,7 @@ fn compared(manager: Listed, custodian: Listed, trades: Str = "") -> BrowserTab 
 
   tab.click("Trades and events")
   if not trades.is_empty() { load(tab, "Load trades", trades) }
+  if not events.is_empty() { load(tab, "Load events", events) }
   tab.click("Differences")
   tab.type("Review date", "2026-10-31")
   tab
@@ -43,6 +44,13 @@ fn compared(manager: Listed, custodian: Listed, trades: Str = "") -> BrowserTab 
 fn expect_agreed_at(tab: BrowserTab, total: Str) {
   expect sums(tab) == [total, total, "£0.00", "£0.00", "£0.00"]
   expect tab.is_visible("Agreed: 2 of 2 holdings. Explained: 0. Open: 0.")
+}
+
+fn parts(tab: BrowserTab, code: Str) -> List<Text> {
+  tab.click(code)
+  found = tab.texts(css(".explanation h3"))
+  tab.click("Close")
+  found
 }
 
 test "a gilt that has been sold in full is worth nothing" {
@@ -71,4 +79,49 @@ test "foreign shares that have been sold leave nothing of their rounded rate beh
   custodian = Listed { on: 28, row: dollar_shares() }
   tab = compared(Listed {}, custodian, trade("U", -10_000, "27/10", "29/10"))
   expect_agreed_at(tab, "£100.00")
+}
+
+test "an unsettled sale of a gilt is one part, with its interest" {
+  row = gilt(1_000_000, 1_005_000)
+  tab = compared(Listed { on: 28, row }, Listed { row }, trade("G", -1_000_000, "30/10", "2/11"))
+  expect sums(tab)[0] == "£100.00"
+  expect parts(tab, "G") == ["Unsettled trade −£1,005,000.00"]
+}
+
+test "all of a missing gilt is missing, and none of it is routine" {
+  tab = compared(Listed { row: gilt(1_000_000, 994_000) }, Listed {})
+  expect parts(tab, "G") == ["Missing +£994,000.00"]
+  expect tab.count(css("main > header button")) == 0
+  expect rows(tab, "#holdings")[0]
+    == "G G · missing | Open | +£990,000.00 | – | – | +£4,000.00 | +£994,000.00 | +£994,000.00"
+  tab.click("Summary")
+  expect rows(tab, "#kinds")[0] == "Missing holdings | – | +£994,000.00 | +£994,000.00"
+}
+
+test "a trade's interest expires with it, and only the accrual on the rest stays explained" {
+  manager = Listed { row: gilt(500_000, 502_600) }
+  custodian = Listed { row: gilt(1_000_000, 1_005_000) }
+  tab = compared(manager, custodian, trade("G", -500_000, "30/10", "2/11"))
+  expect parts(tab, "G") == ["Unsettled trade −£502,500.00", "Accrual or rounding +£100.00"]
+  tab.click("Accept 2 routine explanations")
+  tab.type("Review date", "2026-11-03")
+  expect sums(tab)[3..] == ["+£100.00", "−£502,500.00"] and tab.is_visible("Reopened")
+}
+
+test "an unsettled sale of foreign shares takes the rounding of their rate with it" {
+  tab = compared(Listed {}, Listed { row: dollar_shares() }, trade("U", -10_000, "30/10", "2/11"))
+  expect parts(tab, "U") == ["Unsettled trade −£1,445,430.00"]
+  tab.click("Accept 1 routine explanation")
+  expect sums(tab)[4] == "£0.00"
+}
+
+test "a split that isn't booked leaves the interest as it is" {
+  tab = compared(
+    Listed { row: "A,2000,5,GBP,1,10030" },
+    Listed { row: "A,1000,10,GBP,1,10030" },
+    events: "Code,Date,New,Old\nA,20/10/2026,2,1",
+  )
+  expect parts(tab, "A") == ["Event not booked £0.00"]
+  tab.click("A")
+  expect tab.is_visible("Split of 2 for 1 on 20 Oct 2026 isn't on the custodian's list.")
 }
