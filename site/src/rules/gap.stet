@@ -76,6 +76,11 @@ pub fn divide(manager: Position, custodian: Position, clues: [Clue]) -> List<Par
   // Shares that no clue accounts for are called missing, and never put down to price or currency.
   claim if succeeds { result.all(part => is_accounted_for(part, clues)) }
 
+  // Lists can't disagree about the accrual on shares that only one of them has.
+  claim if succeeds and is_one_sided(manager, custodian) {
+    result.all(part => part.cause != :valuation or clues.any(clue => clue.cause == :valuation))
+  }
+
   var parts = List<Part>(), quantity = custodian.quantity, quote = custodian.quote
   var value = worth(quantity, quote)
   for clue in clues {
@@ -98,6 +103,12 @@ pub fn divide(manager: Position, custodian: Position, clues: [Clue]) -> List<Par
   note(edit parts, :currency(manager.quote, quote), 0, after_currency - after_price)
   note(edit parts, :valuation, 0, manager.extra() - custodian.extra())
   parts
+}
+
+// Whether just one list has any shares, and the other states no value for them.
+pub spec fn is_one_sided(a: Position, b: Position) -> Bool {
+  (a.quantity != 0 and b.quantity == 0 and b.value == 0)
+    or (b.quantity != 0 and a.quantity == 0 and a.value == 0)
 }
 
 spec fn is_accounted_for(part: Part, clues: [Clue]) -> Bool {

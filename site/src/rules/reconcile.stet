@@ -97,6 +97,14 @@ fn compare(code: Str, name: Str, ours: Ledger, theirs: Ledger, evidence: Evidenc
   claim if succeeds and is_sold(ours, code) { result.manager.value == 0 }
   claim if succeeds and is_sold(theirs, code) { result.custodian.value == 0 }
 
+  // If a holding is on just one list, with nothing to suggest why, every penny of it is missing.
+  claim if succeeds
+      and ours.positions.has(code) != theirs.positions.has(code)
+      and result.manager.quantity != result.custodian.quantity
+      and evidence.clues_for(code).is_empty() {
+    result.parts.all(part => part.cause == :missing)
+  }
+
   manager = priced(ours.positions.get(code), theirs.positions.get(code))
   custodian = priced(theirs.positions.get(code), ours.positions.get(code))
   parts = gap.divide(manager, custodian, evidence.clues_for(code))

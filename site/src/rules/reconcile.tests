@@ -169,3 +169,58 @@ test "true lists of any two days are carried to the true value of their shares" 
   expect holding.manager.value.units == history.shares(:manager, on) * each_worth
   expect holding.custodian.value.units == history.shares(:custodian, on) * each_worth
 }
+
+fn pennies_of(holding: Holding, is_wanted: fn(Part) -> Bool) -> Int {
+  holding.parts.filter(is_wanted).sum(part => part.amount.units)
+}
+
+test "unsettled and missing shares have their interest, and an accrual is only on the manager's" (
+  drawn: History,
+  ours: i8,
+  theirs: i8,
+  lost: Lots,
+  on: Soon,
+) {
+  // A split would sometimes fit the lost shares exactly, and be suggested for them.
+  history = History { ..drawn, gets: 0 }
+  manager = history.shares(:manager, on)
+  custodian = history.shares(:custodian, on) - 600 * lost
+  if manager == 0 and custodian == 0 { return }
+  holding = reconcile(
+    listed(on, gilt_lines(manager, 1, ours)),
+    listed(on, gilt_lines(custodian, 1, theirs)),
+    history.activity(),
+  ).holdings[0]
+  interest = Int(if custodian == 0 { ours } else { theirs })
+  for part in holding.parts.filter(part => part.cause != :valuation) {
+    expect part.amount.units == part.quantity.to_int(:down) * (100 + interest)
+  }
+
+  expect pennies_of(holding, part => part.cause == :valuation) == manager * (ours - interest)
+}
+
+test "whichever list overlooks a split, the interest stays with the shares" (
+  history: History,
+  interest: i8,
+  late: Party,
+  days_after: Few,
+) {
+  on = history.split_on + days_after
+  if history.shares(late, on) == 0 { return }
+  found = [0, Int(interest)].map(pennies => {
+    lists = Party.all.map(party => {
+      size = if party == late { history.gets + 1 } else { 1 }
+      listed(on, gilt_lines(history.shares(party, on), size, pennies))
+    })
+
+    reconcile(lists[0], lists[1], history.activity()).holdings[0]
+  })
+
+  // No clue is looked for if the quantities happen to agree.
+  if found[0].manager.quantity == found[0].custodian.quantity { return }
+  expect found[1].parts.map(part => part.cause) == found[0].parts.map(part => part.cause)
+  for at, part in found[1].parts {
+    shares = if part.cause is :unsettled(_) { part.quantity.to_int(:down) } else { 0 }
+    expect (part.amount - found[0].parts[at].amount).units == shares * interest
+  }
+}
