@@ -20,6 +20,11 @@ pub data Position {
 // The part of the stated value that isn't quantity × price × rate, such as accrued interest.
 pub fn Position.extra(self) -> Money { @value - worth(@quantity, @quote) }
 
+// Shares that were gained beside a value that was stated for none have that value among them.
+pub fn Position.extra_per_share(self) -> PerShare {
+  if @per_share.shares == 0 { @shared_out().per_share } else { @per_share }
+}
+
 // Gives the whole of the extra to the shares that are now held. A holding that has been sold keeps
 // its amount for each share, for any that are bought back.
 fn Position.shared_out(self) -> Position {

@@ -5,7 +5,7 @@
 // exactly. A gap is always the manager's value less the custodian's.
 import ./activity { Event, Trade }
 import ./carry { Position }
-import ./figures { Money, Quantity, Quote, add_quantities, worth }
+import ./figures { Money, PerShare, Quantity, Quote, add_quantities, worth }
 import ./statement { Party }
 
 // `other` is whatever the stated values have beyond quantity × price × rate.
@@ -60,10 +60,13 @@ pub type Cause =
 // its price as well, and `quote` is then the price with that put right.
 pub data Clue { cause: Cause, quantity: Quantity, quote: Quote? = none }
 
+fn Clue.is_split(self) -> Bool { @cause is :unbooked(event, _) and event.is_split() }
+
 // How much of the gap, in shares and in money, has one cause.
 pub data Part { cause: Cause, quantity: Quantity, amount: Money }
 
 // The parts add up whatever the clues say, so a poor clue can't make shares or money disappear.
+// Shares take their portion of the extra with them, and only what's left of it is a part by itself.
 pub fn divide(manager: Position, custodian: Position, clues: [Clue]) -> List<Part> {
   claim if succeeds {
     result.sum(part => part.amount) == manager.value - custodian.value
@@ -81,32 +84,69 @@ pub fn divide(manager: Position, custodian: Position, clues: [Clue]) -> List<Par
     result.all(part => part.cause != :valuation or clues.any(clue => clue.cause == :valuation))
   }
 
+  // Without a clue, and at one price, the whole value of such shares is missing.
+  claim if succeeds
+      and is_one_sided(manager, custodian)
+      and clues.is_empty()
+      and manager.quote == custodian.quote {
+    result.all(part => part.cause == :missing)
+  }
+
   var parts = List<Part>(), quantity = custodian.quantity, quote = custodian.quote
-  var value = worth(quantity, quote)
+  var per_share = opening_per_share(manager, custodian, clues), portion = portion_held(custodian)
+  at_start = worth(quantity, quote) + portion
+  var value = at_start
   for clue in clues {
-    invariant parts.sum(part => part.amount) == value - worth(custodian.quantity, custodian.quote)
+    invariant parts.sum(part => part.amount) == value - at_start
     invariant parts.sum(part => part.quantity) == quantity - custodian.quantity
     invariant parts.all(part => is_accounted_for(part, clues))
 
     quantity = add_quantities(quantity, clue.quantity)
     quote = clue.quote else quote
-    reached = worth(quantity, quote)
+    if clue.is_split() {
+      per_share = PerShare { amount: portion, shares: quantity }
+    } else {
+      portion = per_share.portion(quantity)
+    }
+
+    reached = worth(quantity, quote) + portion
     note(edit parts, clue.cause, clue.quantity, reached - value)
     value = reached
   }
 
-  after_quantity = worth(manager.quantity, quote)
-  after_price = worth(manager.quantity, repriced(quote, manager.quote))
-  after_currency = worth(manager.quantity, manager.quote)
+  portion = if custodian.quantity == 0 {
+    portion_held(manager)
+  } else {
+    per_share.portion(manager.quantity)
+  }
+
+  after_quantity = worth(manager.quantity, quote) + portion
+  after_price = worth(manager.quantity, repriced(quote, manager.quote)) + portion
+  after_currency = worth(manager.quantity, manager.quote) + portion
+  without_shares = custodian.value - at_start
   note(edit parts, :missing, manager.quantity - quantity, after_quantity - value)
   note(edit parts, :price(manager.quote, quote), 0, after_price - after_quantity)
   note(edit parts, :currency(manager.quote, quote), 0, after_currency - after_price)
-  note(edit parts, :valuation, 0, manager.extra() - custodian.extra())
+  note(edit parts, :valuation, 0, manager.value - after_currency - without_shares)
   parts
 }
 
+// A value that's stated for no shares isn't the portion of any.
+fn portion_held(position: Position) -> Money {
+  if position.quantity == 0 { 0 } else { position.extra() }
+}
+
+// Returns the custodian's extra for each share, or the manager's if the custodian has none. The
+// walk starts in the custodian's shares, so the manager's is taken back across a split that's on
+// the way.
+fn opening_per_share(manager: Position, custodian: Position, clues: [Clue]) -> PerShare {
+  if custodian.quantity != 0 { return custodian.extra_per_share() }
+  split = clues.first_where(clue => clue.is_split()) else return manager.extra_per_share()
+  PerShare { amount: manager.extra(), shares: manager.quantity - split.quantity }
+}
+
 // Whether just one list has any shares, and the other states no value for them.
-pub spec fn is_one_sided(a: Position, b: Position) -> Bool {
+spec fn is_one_sided(a: Position, b: Position) -> Bool {
   (a.quantity != 0 and b.quantity == 0 and b.value == 0)
     or (b.quantity != 0 and a.quantity == 0 and a.value == 0)
 }

@@ -101,6 +101,28 @@ test "an overlooked merger accounts for both companies, but only if both fit" {
     == ["B missing 20 660.00", "A missing -100 -800.00"]
 }
 
+test "a merger that one list hasn't booked takes each company's interest with it" {
+  (ours, theirs) =
+    (Line { ..line("B", 25, 33), value: 830 }, Line { ..line("A", 100, 8), value: 804 })
+  expect parts([ours], [theirs], [merger("A", "B", 1, 4, 50)])
+    == ["B late custodian 25 830.00", "A late custodian -100 -804.00"]
+}
+
+test "a value that's stated for no shares is an accrual, and no part of what's missing" {
+  (gilt, none_held) =
+    (Line { ..line("G", 100, 1), value: 104 }, Line { ..line("G", 0, 1), value: 3 })
+  expect parts([gilt], [none_held], []) == ["G missing 100 104.00", "G valuation 0 -3.00"]
+  expect parts([none_held], [gilt], []) == ["G missing -100 -104.00", "G valuation 0 3.00"]
+  expect parts([none_held], [], []) == ["G valuation 0 3.00"]
+}
+
+test "rounding a carried value doesn't change what the missing shares are worth" {
+  gilt = Line { ..line("G", 1_000_000, 0.99), value: 1_005_000 }
+  activity = recorded([trade("T1", "G", -999_999, 11, 12)])
+  found = reconcile(listed(14, [gilt]), listed(10, [gilt]), activity)
+  expect found.holdings[0].parts.map(describe) == ["missing 999999 1004998.99"]
+}
+
 test "a trade that failed to settle is recognised, and last month's are suspected first" {
   trades = [
     trade("T1", "A", 30, 30, 32), trade("T2", "A", 20, 31, 33), trade("T3", "A", 30, 40, 42),
@@ -223,4 +245,21 @@ test "whichever list overlooks a split, the interest stays with the shares" (
     shares = if part.cause is :unsettled(_) { part.quantity.to_int(:down) } else { 0 }
     expect (part.amount - found[0].parts[at].amount).units == shares * interest
   }
+}
+
+test "whatever values are stated, no money is called missing unless shares are" (
+  history: History,
+  extras: [i16; 2],
+  days: [Soon; 2],
+  lost: Lots,
+) {
+  lists = Party.all.map(party => {
+    on = days[Int(party)]
+    shares = history.shares(party, on) - 600 * lost * Int(party)
+    priced = line("G", Quantity(shares / history.size_on(on)), 10.00001)
+    listed(on, [Line { ..priced, value: priced.value + Money.units(extras[Int(party)]) }])
+  })
+
+  holding = reconcile(lists[0], lists[1], history.activity()).holdings[0]
+  expect holding.parts.all(part => part.cause != :missing or part.quantity != 0)
 }
