@@ -4,6 +4,9 @@ import ./page_helpers { paste_rows, rows, sums }
 
 with test_tabs
 
+// This fund's October was filed with a missing gilt's interest as an explained accrual.
+const filed_fund: Str = embed "saved_funds/missing-gilt.json"
+
 // A list of a day in October 2026. Each also has 100 X at £1, which agrees.
 data Listed { on: Int = 31, row: Text = "" }
 
@@ -124,4 +127,20 @@ test "a split that isn't booked leaves the interest as it is" {
   expect parts(tab, "A") == ["Event not booked £0.00"]
   tab.click("A")
   expect tab.is_visible("Split of 2 for 1 on 20 Oct 2026 isn't on the custodian's list.")
+}
+
+test "a month stays as it was filed, and is worked out afresh only if it's reopened" {
+  tab = open_tab("/")
+  tab.store(:local, "fund", filed_fund)
+  tab.visit("/summary/2026-10-31")
+  expect rows(tab, "#kinds") == [
+    "Accruals and rounding | +£4,000.00 | – | +£4,000.00",
+    "Missing holdings | – | +£990,000.00 | +£990,000.00",
+    "In all | +£4,000.00 | +£990,000.00 | +£994,000.00",
+  ]
+  tab.click("Reopen the month")
+  expect rows(tab, "#kinds") == [
+    "Missing holdings | – | +£994,000.00 | +£994,000.00",
+    "In all | – | +£994,000.00 | +£994,000.00",
+  ]
 }
