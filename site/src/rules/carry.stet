@@ -35,6 +35,8 @@ fn Position.shared_out(self) -> Position {
 // A value that was stated for no shares can't grow in proportion, so it stays as it is until the
 // holding is sold in full.
 fn Position.traded_to(self, quantity: Quantity) -> Position {
+  claim if succeeds { result.quantity == quantity and result.quote == @quote }
+
   extra = if @per_share.shares == 0 and quantity != 0 {
     @extra()
   } else {
