@@ -64,10 +64,12 @@ pub fn Evidence.clues_for(self, code: Str) -> List<Clue> {
   unsettled = copy @unsettled.get(code) else []
   if @left_over(code) == 0 { return unsettled }
 
+  Oversight { event, party } = @oversight(code) else return @failed_trades(code) + unsettled
+  quote = if event.is_split() { @quote_after_split(party, event) } else { none }
+  clue = Clue { cause: :unbooked(event, party), quantity: @left_over(code), quote }
+
   // The order keeps each trade valued at the price of the shares that it's counted in.
-  if @overlooked_by(@custodian, code) is some(clue) { return [clue] + unsettled }
-  if @overlooked_by(@manager, code) is some(clue) { return unsettled + [clue] }
-  @failed_trades(code) + unsettled
+  if party == :custodian { [clue] + unsettled } else { unsettled + [clue] }
 }
 
 // The gap in quantity that unsettled trades don't account for.
@@ -82,13 +84,30 @@ fn total(clues: [Clue]) -> Quantity {
   sum
 }
 
-// Finds an event that would close the gap exactly if this side booked it.
-fn Evidence.overlooked_by(self, side: Side, code: Str) -> Clue? {
+data Oversight { event: Event, party: Party }
+
+// A merger has to be the likeliest event for both of its companies. Otherwise the same new shares
+// could be counted for two events, and hide as many that are missing.
+fn Evidence.oversight(self, code: Str) -> Oversight? {
+  found = try @likeliest(code)
+  if @likeliest(found.event.code) != found or @likeliest(found.event.new_code) != found {
+    return none
+  }
+
+  found
+}
+
+fn Evidence.likeliest(self, code: Str) -> Oversight? {
+  @overlooked_by(@custodian, code) else @overlooked_by(@manager, code)
+}
+
+// Finds the latest event that would close the gap exactly if this side booked it.
+fn Evidence.overlooked_by(self, side: Side, code: Str) -> Oversight? {
   for event in reverse @events {
     if code != event.code and code != event.new_code { continue }
-    if not side.may_have_overlooked(event) or not @fits(side, event) { continue }
-    quote = if event.is_split() { @quote_after_split(side, event) } else { none }
-    return Clue { cause: :unbooked(event, side.party), quantity: @left_over(code), quote }
+    if side.may_have_overlooked(event) and @fits(side, event) {
+      return Oversight { event, party: side.party }
+    }
   }
 
   none
@@ -105,10 +124,10 @@ fn Evidence.fits(self, side: Side, event: Event) -> Bool {
 
 // A side that has overlooked a split may or may not have kept the old price. This returns the
 // custodian's price in the manager's shares, if that brings the two prices closer.
-fn Evidence.quote_after_split(self, late: Side, event: Event) -> Quote? {
+fn Evidence.quote_after_split(self, late: Party, event: Event) -> Quote? {
   target = (try @manager.ledger.positions.get(event.code)).quote
   quote = (try @custodian.ledger.positions.get(event.code)).quote
-  ratio = if late.party == :custodian { event.ratio } else { event.ratio.inverse() }
+  ratio = if late == :custodian { event.ratio } else { event.ratio.inverse() }
   restated = ratio.new_quote(quote)
   if distance(restated, target) < distance(quote, target) { restated } else { none }
 }

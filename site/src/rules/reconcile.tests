@@ -101,6 +101,16 @@ test "an overlooked merger accounts for both companies, but only if both fit" {
     == ["B missing 20 660.00", "A missing -100 -800.00"]
 }
 
+test "the same new shares aren't counted for two events" {
+  first = merger("A", "C", 1, 1, 50)
+  old_shares = [line("A", 100, 8), line("B", 100, 8)]
+  expect parts([line("C", 100, 8)], old_shares, [first, merger("B", "C", 1, 1, 52)])
+    == ["C late custodian 100 800.00", "A missing -100 -800.00", "B late custodian -100 -800.00"]
+  with_both = [line("A", 100, 8), line("C", 100, 8)]
+  expect parts(with_both, [line("C", 200, 8)], [first, split("C", 2, 1, 52)])
+    == ["A missing 100 800.00", "C late manager -100 -800.00"]
+}
+
 test "a merger that one list hasn't booked takes each company's interest with it" {
   (ours, theirs) =
     (Line { ..line("B", 25, 33), value: 830 }, Line { ..line("A", 100, 8), value: 804 })
