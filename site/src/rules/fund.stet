@@ -179,12 +179,28 @@ pub fn Fund.close(edit self, summary: Summary) {
 
   next = Month { review: Review { acceptances: timing_explanations(summary) } }
   @last_month = replace(edit @month, next)
+  @forget_old_activity(summary)
   @closed.push(summary)
+}
+
+// An old trade is needed for as long as it's unsettled. An old event is needed to tell what a
+// trade's shares have become, and to follow what was brought forward if this month is reopened.
+fn Fund.forget_old_activity(edit self, summary: Summary) {
   unsettled = summary.unsettled_trades()
   earliest = min(summary.manager.listed_on, summary.custodian.listed_on)
   @activity.retain(
-    movement => is_recent(movement, earliest)
-      or (movement is :trade(trade) and unsettled.has(trade))
+    movement => movement is not :trade(trade)
+      or is_recent(movement, earliest)
+      or unsettled.has(trade)
+  )
+
+  trades = @activity.trades()
+  began = @closed.last()?.date else earliest
+  @activity.retain(
+    movement => movement is not :event(event)
+      or is_recent(movement, earliest)
+      or began < event.date
+      or trades.any(trade => trade.dealt < event.date)
   )
 }
 

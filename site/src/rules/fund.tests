@@ -123,3 +123,28 @@ test "closing forgets old trades, and loading one again doesn't apply it again" 
   load_both(edit fund, 122, [line("A", 150, 2)], [line("A", 150, 2)])
   expect summary_on(fund, 122).findings.is_empty()
 }
+
+test "closing keeps an old split for as long as a trade that was dealt before it is unsettled" {
+  var fund = april([line("A", 300, 1)], [line("A", 200, 1)])
+  _ = fund.activity.record(split("A", 2, 1, 40))
+  for month_end in [92, 122, 153] {
+    fund.close(summary_on(fund, 0))
+    load_both(edit fund, month_end, [line("A", 300, 1)], [line("A", 200, 1)])
+    expect statuses(summary_on(fund, 0)) == ["A reopened"]
+  }
+
+  load_both(edit fund, 153, [line("A", 300, 1)], [line("A", 300, 1)])
+  fund.close(summary_on(fund, 0))
+  expect fund.activity.movements.is_empty()
+}
+
+test "a quarter that's reopened still follows an open difference through a merger" {
+  var fund = march()
+  fund.close(summary_on(fund, 31))
+  load_both(edit fund, 122, [line("D", 30, 2)], [line("D", 20, 2)])
+  _ = fund.activity.record(merger("B", "D", 2, 1, 45))
+  filed = summary_on(fund, 122)
+  fund.close(filed)
+  fund.reopen()
+  expect summary_on(fund, 122) == filed and filed.cleared.is_empty()
+}
