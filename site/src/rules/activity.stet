@@ -35,6 +35,10 @@ pub fn Movement.code(self) -> Str {
 // The day on which a party's list starts to show the movement. The manager counts a trade once
 // it's dealt, and the custodian once it has settled.
 pub fn Movement.booked_on(self, party: Party) -> Date {
+  claim if self is :event(event) { result == event.date }
+  claim if self is :trade(trade) and party == :manager { result == trade.dealt }
+  claim if self is :trade(trade) and party == :custodian { result == trade.settles }
+
   match self {
     :trade(trade) => if party == :manager { trade.dealt } else { trade.settles }
     :event(event) => event.date
@@ -54,6 +58,12 @@ pub fn Movement.turn(self, party: Party) -> Int {
 
 // Whether two records are of one and the same trade or event, even if their details disagree.
 pub fn are_same(a: Movement, b: Movement) -> Bool {
+  // Loading a file again adds nothing, and no two trades are taken for one.
+  claim if a == b { result }
+  claim if a is :trade(first) {
+    result == (b is :trade(second) and first.reference == second.reference)
+  }
+
   match (a, b) {
     (:trade(first), :trade(second)) => first.reference == second.reference
     (:event(first), :event(second)) => are_same_event(first, second)
@@ -121,11 +131,18 @@ pub fn Activity.remove(edit self, movement: Movement) {
 pub fn Activity.retain(edit self, keeps: fn(Movement) -> Bool) { @movements.retain(keeps) }
 
 pub fn Activity.trades(self) -> List<Trade> {
+  claim every trade: Trade { result.has(trade) == @movements.has(:trade(trade)) }
+  claim result.all_distinct(trade => trade.reference)
+
   @movements.filter_map(movement => if movement is :trade(trade) { some(trade) } else { none })
 }
 
 // Returns the events in the order in which they're applied.
 pub fn Activity.events(self) -> List<Event> {
+  claim every event: Event { result.has(event) == @movements.has(:event(event)) }
+  claim result.all_distinct(event => event)
+  claim every i in 1..result.size { result[i - 1].date <= result[i].date }
+
   @movements
     .filter_map(movement => if movement is :event(event) { some(event) } else { none })
     .sorted_by(event => Movement.event(event).turn(:manager))
@@ -137,6 +154,13 @@ pub fn Activity.due(self, party: Party, from: Date, to: Date) -> List<Movement> 
   claim has_no_repeats(result)
   claim every i in 1..result.size { result[i - 1].turn(party) <= result[i].turn(party) }
   claim every i in 1..result.size { result[i - 1].booked_on(party) <= result[i].booked_on(party) }
+
+  // A day's trades are already in the new shares, so none goes before that day's events.
+  claim every i in 1..result.size {
+    if result[i - 1] is :trade(_) and result[i] is :event(event) {
+      result[i - 1].booked_on(party) < event.date
+    }
+  }
 
   var found = @movements.filter(it => from < it.booked_on(party) <= to)
   found.sort_by(movement => movement.turn(party))

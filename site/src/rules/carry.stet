@@ -1,7 +1,9 @@
 // Carries one party's list forward to a later date, a trade or an event at a time.
 import time { Date }
 import ./activity { Activity, Event, Movement, Trade, has_no_repeats }
-import ./figures { Money, PerShare, Price, Quantity, Quote, TooLarge, add_quantities, worth }
+import ./figures {
+  Money, PerShare, Price, Quantity, Quote, TooLarge, add_quantities, at_quote, worth,
+}
 import ./statement { Line, Party, Statement }
 
 // `is_priced` is false for shares that the list gained while it was carried and gives no price for.
@@ -37,6 +39,12 @@ fn Position.shared_out(self) -> Position {
 fn Position.traded_to(self, quantity: Quantity) -> Position {
   claim if succeeds { result.quantity == quantity and result.quote == @quote }
 
+  // The interest rises and falls with the quantity.
+  claim if succeeds { result.per_share == @per_share }
+  claim if succeeds and @per_share.shares != 0 {
+    result.value == at_quote(quantity, @quote) + @per_share.on(quantity)
+  }
+
   extra = if @per_share.shares == 0 and quantity != 0 {
     @extra()
   } else {
@@ -52,6 +60,10 @@ pub fn Position.priced_like(self, lender: Position) -> Position {
     result.quantity == @quantity and result.quote == lender.quote
   }
 
+  claim if succeeds and @quantity != 0 {
+    result.value == at_quote(@quantity, lender.quote) + lender.per_share.on(@quantity)
+  }
+
   value = if @quantity == 0 {
     @value
   } else {
@@ -64,11 +76,33 @@ pub fn Position.priced_like(self, lender: Position) -> Position {
 // Some shares in one security.
 pub data Lot { code: Text, quantity: Quantity }
 
+// A Lot as the claims work it out, with no limit on its quantity.
+pub spec data Shares { code: Text, quantity: Quantity }
+
+// A trade's shares go through each event in their security that comes after the day of dealing.
+pub spec fn delivered(trade: Trade, events: [Event], by: Date) -> Shares {
+  claim if by <= trade.dealt {
+    result == Shares { code: trade.code, quantity: trade.quantity }
+  }
+
+  event = events.last() else return Shares { code: trade.code, quantity: trade.quantity }
+  before = delivered(trade, events[..events.size - 1], by)
+  if before.code != event.code or event.date <= trade.dealt or by < event.date { return before }
+  Shares { code: event.new_code, quantity: event.ratio.exchanged(before.quantity) }
+}
+
 // Returns what a trade's shares have become by a date. A trade that's dealt before a split and
 // settles after it delivers the new shares. `events` have to be in date order.
 pub fn shares_of(trade: Trade, events: [Event], by: Date) -> Lot {
+  claim if succeeds {
+    delivered(trade, events, by) == Shares { code: result.code, quantity: result.quantity }
+  }
+
   var lot = Lot { code: trade.code, quantity: trade.quantity }
-  for event in events {
+  for at, event in events {
+    invariant delivered(trade, events[..at], by)
+      == Shares { code: lot.code, quantity: lot.quantity }
+
     if event.code == lot.code and trade.dealt < event.date <= by {
       lot = Lot { code: event.new_code, quantity: event.ratio.new_quantity(lot.quantity) }
     }
@@ -82,8 +116,55 @@ pub data Change { code: Text, before: Quantity, after: Quantity }
 
 pub data Step { movement: Movement, changes: List<Change> }
 
+pub spec fn Step.touches(self, code: Str) -> Bool { @changes.any(change => change.code == code) }
+
 // A list after it has been carried, with the steps that took it there.
 pub data Ledger { positions: Map<Text, Position>, steps: List<Step> }
+
+pub spec fn stated_quantity(lines: [Line], code: Str) -> Quantity {
+  lines.filter(line => line.code == code).sum(line => line.quantity)
+}
+
+pub spec fn stated_value(lines: [Line], code: Str) -> Money {
+  lines.filter(line => line.code == code).sum(line => line.value)
+}
+
+// How many of one security a list has once its party has booked these movements, in this order.
+pub spec fn held_after(
+  lines: [Line],
+  movements: [Movement],
+  party: Party,
+  events: [Event],
+  code: Str,
+) -> Quantity {
+  last = movements.last() else return stated_quantity(lines, code)
+  earlier = movements[..movements.size - 1]
+  held = held_after(lines, earlier, party, events, code)
+  held_in_moved = held_after(lines, earlier, party, events, last.code())
+  booked(last, party, events, code, held, held_in_moved)
+}
+
+// What one movement leaves of a security. `held` is how many of it there were, and `held_in_moved`
+// how many there were of the security that the movement is in.
+spec fn booked(
+  movement: Movement,
+  party: Party,
+  events: [Event],
+  code: Str,
+  held: Quantity,
+  held_in_moved: Quantity,
+) -> Quantity {
+  match movement {
+    :trade(trade) => {
+      shares = delivered(trade, events, if party == :manager { trade.dealt } else { trade.settles })
+      held + if shares.code == code { shares.quantity } else { 0 }
+    }
+    :event(event) => {
+      kept = if code == event.code { 0 } else { held }
+      kept + if code == event.new_code { event.ratio.exchanged(held_in_moved) } else { 0 }
+    }
+  }
+}
 
 pub fn carry(statement: Statement, party: Party, activity: Activity, to: Date) -> Ledger {
   spec applied = result.steps.map(step => step.movement)
@@ -107,11 +188,35 @@ pub fn carry(statement: Statement, party: Party, activity: Activity, to: Date) -
   // Nothing is applied without leaving a step to show for it.
   claim if succeeds { apply.calls.size == result.steps.size }
 
+  // Each quantity is the statement's, with each of those steps taken once and nothing else done.
+  claim if succeeds {
+    every code: Text {
+      quantity_of(result.positions, code)
+        == held_after(statement.lines, applied, party, activity.events(), code)
+    }
+  }
+
+  // A holding that no step changed is worth what the statement says.
+  claim if succeeds {
+    every code: Text {
+      result.steps.any(step => step.touches(code))
+        or value_of(result.positions, code) == stated_value(statement.lines, code)
+    }
+  }
+
   var positions = opening_positions(statement.lines), steps = List<Step>()
   events = activity.events()
   due = activity.due(party, statement.date, to)
   for at, movement in due {
     invariant steps.map(step => step.movement) == due[..at]
+    invariant every code: Text {
+      quantity_of(positions, code) == held_after(statement.lines, due[..at], party, events, code)
+    }
+
+    invariant every code: Text {
+      steps.any(step => step.touches(code))
+        or value_of(positions, code) == stated_value(statement.lines, code)
+    }
 
     steps.push(apply(edit positions, movement, party, events))
   }
@@ -121,8 +226,20 @@ pub fn carry(statement: Statement, party: Party, activity: Activity, to: Date) -
 
 // A list may have several lines for one security, as when it's held in two accounts.
 fn opening_positions(lines: [Line]) -> Map<Text, Position> {
+  claim if succeeds {
+    every code: Text {
+      quantity_of(result, code) == stated_quantity(lines, code)
+        and value_of(result, code) == stated_value(lines, code)
+    }
+  }
+
   var positions = Map<Text, Position>()
-  for line in lines {
+  for at, line in lines {
+    invariant every code: Text {
+      quantity_of(positions, code) == stated_quantity(lines[..at], code)
+        and value_of(positions, code) == stated_value(lines[..at], code)
+    }
+
     edit position = positions.get_or_insert(line.code, nothing_at(line.quote))
     position.quantity = add_quantities(position.quantity, line.quantity)
     position.value += line.value
@@ -143,6 +260,32 @@ fn apply(
   events: [Event],
 ) -> Step {
   claim if succeeds { result.movement == movement }
+  claim if succeeds {
+    every code: Text {
+      quantity_of(positions, code) == booked(
+        movement,
+        party,
+        events,
+        code,
+        quantity_of(old positions, code),
+        quantity_of(old positions, movement.code()),
+      )
+    }
+  }
+
+  // The step shows each holding that it changed, with its true quantities.
+  claim if succeeds {
+    every code: Text {
+      result.touches(code) or positions.get(code) == (old positions).get(code)
+    }
+  }
+
+  claim if succeeds {
+    every change in result.changes {
+      change.before == quantity_of(old positions, change.code)
+        and change.after == quantity_of(positions, change.code)
+    }
+  }
 
   changes: List<Change> = match movement {
     :trade(trade) => {
@@ -163,8 +306,17 @@ fn cost_per_share(trade: Trade, lot: Lot) -> Quote {
   Quote { currency: "", price: Price.units(units), rate: 1 }
 }
 
-spec fn quantity_of(positions: Map<Text, Position>, code: Str) -> Quantity {
+pub spec fn quantity_of(positions: Map<Text, Position>, code: Str) -> Quantity {
   positions.get(code)?.quantity else 0
+}
+
+pub spec fn value_of(positions: Map<Text, Position>, code: Str) -> Money {
+  positions.get(code)?.value else 0
+}
+
+spec fn extra_of(positions: Map<Text, Position>, code: Str) -> Money {
+  position = positions.get(code) else return 0
+  position.value - at_quote(position.quantity, position.quote)
 }
 
 // The shares are valued at the list's own price, or at `cost` if it has none.
@@ -195,6 +347,15 @@ fn apply_split(edit positions: Map<Text, Position>, event: Event) -> List<Change
     positions.get(code)?.value == (old positions).get(code)?.value
   }
 
+  claim if succeeds {
+    quantity_of(positions, event.code)
+      == event.ratio.exchanged(quantity_of(old positions, event.code))
+  }
+
+  claim every code: Text {
+    code == event.code or positions.get(code) == (old positions).get(code)
+  }
+
   before = positions.get(event.code) else return []
   quantity = event.ratio.new_quantity(before.quantity)
   change = Change { code: event.code, before: before.quantity, after: quantity }
@@ -211,6 +372,26 @@ fn apply_split(edit positions: Map<Text, Position>, event: Event) -> List<Change
 // The new shares are valued at the list's price for them. If it has none, they're together worth
 // what the old ones were.
 fn apply_merger(edit positions: Map<Text, Position>, event: Event) -> List<Change> {
+  proved require event.code != event.new_code
+
+  // All of the old shares go, and are exchanged once for new ones.
+  claim not positions.has(event.code)
+  claim if succeeds {
+    quantity_of(positions, event.new_code)
+      == quantity_of(old positions, event.new_code)
+        + event.ratio.exchanged(quantity_of(old positions, event.code))
+  }
+
+  claim every code: Text {
+    code == event.code or code == event.new_code or positions.get(code) == (old positions).get(code)
+  }
+
+  // The interest on both companies' shares is kept.
+  claim if succeeds {
+    extra_of(positions, event.new_code)
+      == extra_of(old positions, event.new_code) + extra_of(old positions, event.code)
+  }
+
   given = positions.swap_remove(event.code) else return []
   implied = Position {
     ..nothing_at(event.ratio.new_quote(given.quote), is_priced: given.is_priced),

@@ -19,11 +19,30 @@ pub const max_quantity: Quantity = 1_000_000_000_000
 // A figure has passed one of the limits above.
 pub data TooLarge {}
 
+// The whole number that's nearest to `top` ÷ `bottom`. A half goes away from zero.
+pub spec fn nearest(top: Int, bottom: Int) -> Int {
+  opaque
+
+  require bottom > 0
+  claim -bottom <= 2 * (result * bottom - top) <= bottom
+
+  if top < 0 { -((bottom - 2 * top) / (2 * bottom)) } else { (bottom + 2 * top) / (2 * bottom) }
+}
+
 // What one share is worth, according to one list.
 pub data Quote { currency: Text, price: Price, rate: Rate }
 
+// Quantity × price is taken to four places, and that × the rate to the nearest penny.
+pub spec fn at_quote(quantity: Quantity, quote: Quote) -> Money {
+  opaque
+
+  in_own_currency = nearest(quantity.units * quote.price.units, 100_000_000)
+  Money.units(nearest(in_own_currency * quote.rate.units, 1_000_000_000_000))
+}
+
 // Returns quantity × price × rate, to the nearest penny.
 pub fn worth(quantity: Quantity, quote: Quote) -> Money {
+  claim if succeeds { result == at_quote(quantity, quote) }
   claim if succeeds { -max_money <= result <= max_money }
   claim if quantity == 0 { succeeds and result == 0 }
 
@@ -38,13 +57,32 @@ pub fn worth(quantity: Quantity, quote: Quote) -> Money {
 // ever rounded.
 pub data PerShare { amount: Money = 0, shares: Quantity = 0 }
 
+// Amount × quantity ÷ shares, to the nearest penny.
+pub spec fn PerShare.on(self, quantity: Quantity) -> Money {
+  opaque
+
+  // All of the shares have all of the amount, and none of them have none of it.
+  claim if quantity == @shares and @shares != 0 { result == @amount }
+  claim if quantity == 0 { result == 0 }
+
+  if @shares == 0 { return 0 }
+  if @shares < 0 {
+    return Money.units(nearest(@amount.units * -quantity.units, -@shares.units))
+  }
+
+  Money.units(nearest(@amount.units * quantity.units, @shares.units))
+}
+
 // Returns the portion of this many shares, to the nearest penny. An amount that's for no shares
 // gives them nothing.
 pub fn PerShare.portion(self, quantity: Quantity) -> Money {
+  claim if succeeds { result == @on(quantity) }
+  claim succeeds == (-max_money <= @on(quantity) <= max_money)
   claim if quantity == 0 { succeeds and result == 0 }
 
   if quantity == 0 or @shares == 0 { return 0 }
-  found = @amount.mul_div_decimal(quantity, @shares, :half_up) else fail TooLarge {}
+  (top, bottom) = if @shares < 0 { (-quantity, -@shares) } else { (quantity, @shares) }
+  found = @amount.mul_div_decimal(top, bottom, :half_up) else fail TooLarge {}
   if found < -max_money or found > max_money { fail TooLarge {} }
   found
 }
@@ -68,8 +106,20 @@ pub data Ratio { gets: Term, gives: Term }
 
 pub fn Ratio.inverse(self) -> Ratio { Ratio { gets: @gives, gives: @gets } }
 
+// Quantity × gets ÷ gives, to four places.
+pub spec fn Ratio.exchanged(self, quantity: Quantity) -> Quantity {
+  opaque
+
+  claim if quantity == 0 { result == 0 }
+
+  Quantity.units(nearest(quantity.units * @gets, @gives))
+}
+
 // Fractions of a share are kept, since what is done with them varies from one event to the next.
 pub fn Ratio.new_quantity(self, quantity: Quantity) -> Quantity {
+  claim succeeds == (-max_quantity <= @exchanged(quantity) <= max_quantity)
+  claim if succeeds { result == @exchanged(quantity) }
+
   within_limit(quantity.mul_div(@gets, @gives, :half_up))
 }
 

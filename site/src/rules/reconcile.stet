@@ -1,7 +1,7 @@
 // Brings the two statements to one date, and compares them holding by holding.
 import time { Date }
 import ./activity { Activity, Trade }
-import ./carry { Ledger, Position, carry, nothing_at }
+import ./carry { Ledger, Position, carry, nothing_at, quantity_of, value_of }
 import ./clues { Evidence, Side }
 import ./figures { Money }
 import ./gap { Effects, Part }
@@ -49,6 +49,24 @@ pub fn reconcile(
       == codes_on_either(result.manager, result.custodian)
   }
 
+  claim if succeeds { result.holdings.all_distinct(holding => holding.code) }
+
+  // The quantities that are compared are those of each party's own list, carried to that date.
+  claim if succeeds {
+    result.manager == carry(manager, :manager, activity, result.date)
+  }
+
+  claim if succeeds {
+    result.custodian == carry(custodian, :custodian, activity, result.date)
+  }
+
+  claim if succeeds {
+    every holding in result.holdings {
+      is_from(holding.manager, result.manager, holding.code)
+        and is_from(holding.custodian, result.custodian, holding.code)
+    }
+  }
+
   date = common_date(manager, custodian)
   ours = Side {
     party: :manager,
@@ -72,6 +90,13 @@ pub fn reconcile(
   Reconciliation { date, manager: ours.ledger, custodian: theirs.ledger, holdings }
 }
 
+// The value is the ledger's too, unless it has no price for the shares.
+spec fn is_from(position: Position, ledger: Ledger, code: Str) -> Bool {
+  has_no_price = ledger.positions.get(code) is some(own) and not own.is_priced
+  position.quantity == quantity_of(ledger.positions, code)
+    and (has_no_price or position.value == value_of(ledger.positions, code))
+}
+
 // Where the lines disagree about a name, the last one that has a name wins.
 pub fn names_of(lines: [Line]) -> Map<Text, Text> {
   var names = Map<Text, Text>()
@@ -87,11 +112,16 @@ fn codes_on_either(a: Ledger, b: Ledger) -> List<Text> {
     result.has(code) == (a.positions.has(code) or b.positions.has(code))
   }
 
+  claim result.all_distinct(code => code)
+
   a.positions.keys() + b.positions.keys().filter(code => not a.positions.has(code))
 }
 
 fn compare(code: Str, name: Str, ours: Ledger, theirs: Ledger, evidence: Evidence) -> Holding {
   claim if succeeds { result.code == code }
+  claim if succeeds {
+    is_from(result.manager, ours, code) and is_from(result.custodian, theirs, code)
+  }
 
   // Borrowing a price gives no value to a holding that has been sold.
   claim if succeeds and is_sold(ours, code) { result.manager.value == 0 }
