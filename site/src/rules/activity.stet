@@ -23,6 +23,8 @@ pub data Event { code: Text, new_code: Text, ratio: Ratio, date: Date }
 
 pub fn Event.is_split(self) -> Bool { @code == @new_code }
 
+pub fn Event.involves(self, code: Str) -> Bool { code == @code or code == @new_code }
+
 pub type Movement = trade(Trade) | event(Event)
 
 pub fn Movement.code(self) -> Str {

@@ -2,9 +2,9 @@
 // makes suggestions. gap.stet does the accounting, and the secretary decides what to accept.
 import time { Date }
 import ./activity { Activity, Event, Trade }
-import ./carry { Ledger, shares_of }
-import ./figures { Quantity, Quote, Ratio, add_quantities }
-import ./gap { Clue }
+import ./carry { Ledger, Shares, delivered, quantity_of, shares_of }
+import ./figures { Quantity, Quote, Ratio, add_quantities, exchange_ignores_sign }
+import ./gap { Cause, Clue }
 import ./statement { Party }
 
 // An event that's older than this isn't suggested. Otherwise a two-for-one split of years ago could
@@ -26,6 +26,101 @@ fn Side.towards_gap(self, quantity: Quantity) -> Quantity {
   if @party == :manager { quantity } else { -quantity }
 }
 
+// What a clue has to be true to. `date` is the day that both lists have been carried to.
+pub spec data Facts { manager: Side, custodian: Side, trades: [Trade], events: [Event], date: Date }
+
+// Whether a cause really accounts for this many of one holding's shares.
+pub spec fn Facts.bear_out(self, cause: Cause, quantity: Quantity, code: Str) -> Bool {
+  match cause {
+    :unsettled(trade) => @is_lacking(trade) and @shares(trade) == Shares { code, quantity }
+    :unbooked(event, party) => @is_overlooked(event, party)
+      and event.involves(code)
+      and quantity == @unbooked(event, party, code)
+    else => false
+  }
+}
+
+pub spec fn Facts.shares(self, trade: Trade) -> Shares { delivered(trade, @events, @date) }
+
+// The trade is on the manager's carried list, and carrying hasn't put it on the custodian's.
+spec fn Facts.is_lacking(self, trade: Trade) -> Bool {
+  @trades.has(trade)
+    and trade.dealt <= @date
+    and not (@custodian.listed_on < trade.settles <= @date)
+}
+
+// The event is recent, and carrying hasn't put it on the party's list. Booking it there would leave
+// only the pending trades between the lists, in both of its companies.
+spec fn Facts.is_overlooked(self, event: Event, party: Party) -> Bool {
+  late = if party == :manager { @manager } else { @custodian }
+  @events.has(event)
+    and 0 <= late.listed_on.day_number() - event.date.day_number() <= 45
+    and @left_over(event.code) == @unbooked(event, party, event.code)
+    and @left_over(event.new_code) == @unbooked(event, party, event.new_code)
+}
+
+// What one holding's gap would fall by if the party booked the event.
+spec fn Facts.unbooked(self, event: Event, party: Party, code: Str) -> Quantity {
+  late = if party == :manager { @manager } else { @custodian }
+  held = quantity_of(late.ledger.positions, event.code)
+  lost = if code == event.code { held } else { 0 }
+  gained = if code == event.new_code { event.ratio.exchanged(held) } else { 0 }
+  if party == :manager { lost - gained } else { gained - lost }
+}
+
+spec fn Facts.left_over(self, code: Str) -> Quantity { @gap(code) - @pending_shares(@trades, code) }
+
+spec fn Facts.pending_shares(self, trades: [Trade], code: Str) -> Quantity {
+  trades.sum(trade => if @is_pending(:unsettled(trade)) and @shares(trade).code == code {
+    @shares(trade).quantity
+  } else {
+    0
+  })
+}
+
+// Whether the cause is a trade that isn't yet due. Any other is a guess at a list's mistake.
+pub spec fn Facts.is_pending(self, cause: Cause) -> Bool {
+  cause is :unsettled(trade) and trade.dealt <= @date < trade.settles
+}
+
+pub spec fn Facts.gap(self, code: Str) -> Quantity {
+  quantity_of(@manager.ledger.positions, code) - quantity_of(@custodian.ledger.positions, code)
+}
+
+// Each clue is a different trade in the holding, and they're all pending or all past.
+spec fn Facts.are_trades_in(self, clues: [Clue], code: Str, are_pending: Bool) -> Bool {
+  clues.all_distinct(clue => clue.cause) and every clue in clues {
+    clue.cause is :unsettled(_)
+      and clue.quote is none
+      and @bear_out(clue.cause, clue.quantity, code)
+      and @is_pending(clue.cause) == are_pending
+  }
+}
+
+spec fn Facts.is_listed(self, trade: Trade, by_code: Map<Text, List<Clue>>) -> Bool {
+  every code: Text {
+    if @shares(trade).code == code and trade.dealt <= @date < trade.settles {
+      by_code.get(code) is some(clues) and clues.any(clue => clue.cause == :unsettled(trade))
+    }
+  }
+}
+
+spec fn Facts.are_filed(
+  self,
+  unsettled: Map<Text, List<Clue>>,
+  past: Map<Text, List<Clue>>,
+) -> Bool {
+  (every code, clues in unsettled { @are_trades_in(clues, code, true) })
+    and (every code, clues in past { @are_trades_in(clues, code, false) })
+    and (every trade in @trades { @is_listed(trade, unsettled) })
+    and every code: Text { shares_in(unsettled, code) == @pending_shares(@trades, code) }
+}
+
+spec fn shares_in(by_code: Map<Text, List<Clue>>, code: Str) -> Quantity {
+  clues = by_code.get(code) else return 0
+  clues.sum(clue => clue.quantity)
+}
+
 pub type Evidence {
   manager: Side,
   custodian: Side,
@@ -38,6 +133,15 @@ pub type Evidence {
 
   // The trades that were accepted as unsettled last month.
   watched: List<Trade>,
+
+  trades: ProofOnly<List<Trade>>,
+  date: ProofOnly<Date>,
+}
+  claim @manager.party == :manager and @custodian.party == :custodian
+  claim @facts().are_filed(@unsettled, @past)
+
+pub spec fn Evidence.facts(self) -> Facts {
+  Facts { manager: @manager, custodian: @custodian, trades: @trades, events: @events, date: @date }
 }
 
 pub fn Evidence.new(
@@ -47,19 +151,92 @@ pub fn Evidence.new(
   date: Date,
   watched: [Trade],
 ) -> Evidence {
+  proved require manager.party == :manager and custodian.party == :custodian
+  proved require custodian.listed_on <= date
+  claim if succeeds {
+    result.facts()
+      == Facts { manager, custodian, trades: activity.trades(), events: activity.events(), date }
+  }
+
   events = activity.events()
+  var trades = activity.trades()
+  spec facts = Facts { manager, custodian, trades, events, date }
+  trades.sort_by(trade => trade.dealt)
   var unsettled = Map<Text, List<Clue>>(), past = Map<Text, List<Clue>>()
-  for trade in activity.trades().sorted_by(trade => trade.dealt) {
+  for at, trade in trades {
+    invariant every code, clues in unsettled { facts.are_trades_in(clues, code, true) }
+    invariant every code, clues in past { facts.are_trades_in(clues, code, false) }
+    invariant every _, clues in unsettled {
+      every clue in clues {
+        every later in trades[at..] { clue.cause != :unsettled(later) }
+      }
+    }
+
+    invariant every _, clues in past {
+      every clue in clues {
+        every later in trades[at..] { clue.cause != :unsettled(later) }
+      }
+    }
+
+    invariant every done in trades[..at] { facts.is_listed(done, unsettled) }
+    invariant every code: Text {
+      shares_in(unsettled, code) == facts.pending_shares(trades[..at], code)
+    }
+
     lot = shares_of(trade, events, date)
     clue = Clue { cause: :unsettled(trade), quantity: lot.quantity }
     if trade.dealt <= date < trade.settles { unsettled.get_or_insert(lot.code, []).push(clue) }
     if trade.settles <= custodian.listed_on { past.get_or_insert(lot.code, []).push(clue) }
   }
 
-  Evidence { manager, custodian, events, unsettled, past, watched }
+  Evidence {
+    manager,
+    custodian,
+    events,
+    unsettled,
+    past,
+    watched,
+    trades: proof_only(facts.trades),
+    date: proof_only(date),
+  }
 }
 
 pub fn Evidence.clues_for(self, code: Str) -> List<Clue> {
+  spec facts = @facts()
+
+  claim if succeeds {
+    every clue in result { facts.bear_out(clue.cause, clue.quantity, code) }
+  }
+
+  claim if succeeds { result.all_distinct(clue => clue.cause) }
+  claim if succeeds {
+    every clue in result { clue.quote is none or clue.is_split() }
+  }
+
+  // A list's mistake is only suggested if it leaves no shares unaccounted for.
+  claim if succeeds {
+    result.all(clue => facts.is_pending(clue.cause))
+      or result.sum(clue => clue.quantity) == facts.gap(code)
+  }
+
+  // No company's shares are put down to two events.
+  claim if succeeds {
+    every clue in result {
+      if clue.cause is :unbooked(event, _) {
+        @suspect(event.code) == clue.cause and @suspect(event.new_code) == clue.cause
+      }
+    }
+  }
+
+  // No trade that's waiting to settle is left out.
+  claim if succeeds and facts.gap(code) != 0 {
+    every trade in facts.trades {
+      if facts.is_pending(:unsettled(trade)) and facts.shares(trade).code == code {
+        result.any(clue => clue.cause == :unsettled(trade))
+      }
+    }
+  }
+
   if @manager.quantity(code) == @custodian.quantity(code) { return [] }
   unsettled = copy @unsettled.get(code) else []
   if @left_over(code) == 0 { return unsettled }
@@ -74,11 +251,15 @@ pub fn Evidence.clues_for(self, code: Str) -> List<Clue> {
 
 // The gap in quantity that unsettled trades don't account for.
 fn Evidence.left_over(self, code: Str) -> Quantity {
+  claim if succeeds { result == @facts().left_over(code) }
+
   unsettled = total(@unsettled.get(code) else [])
   add_quantities(@manager.quantity(code) - @custodian.quantity(code), -unsettled)
 }
 
 fn total(clues: [Clue]) -> Quantity {
+  claim if succeeds { result == clues.sum(clue => clue.quantity) }
+
   var sum: Quantity = 0
   for clue in clues { sum = add_quantities(sum, clue.quantity) }
   sum
@@ -97,14 +278,32 @@ fn Evidence.oversight(self, code: Str) -> Oversight? {
   found
 }
 
+// The one event that may be suggested for a company's shares.
+pub spec fn Evidence.suspect(self, code: Str) -> Cause? {
+  if @likeliest(code) returns some(found) {
+    some(Cause.unbooked(found.event, found.party))
+  } else {
+    none
+  }
+}
+
 fn Evidence.likeliest(self, code: Str) -> Oversight? {
+  claim if succeeds and result is some(found) {
+    found.event.involves(code) and @facts().is_overlooked(found.event, found.party)
+  }
+
   @overlooked_by(@custodian, code) else @overlooked_by(@manager, code)
 }
 
 // Finds the latest event that would close the gap exactly if this side booked it.
 fn Evidence.overlooked_by(self, side: Side, code: Str) -> Oversight? {
+  proved require identical(side, @manager) or identical(side, @custodian)
+  claim if succeeds and result is some(found) {
+    found.event.involves(code) and @facts().is_overlooked(found.event, found.party)
+  }
+
   for event in reverse @events {
-    if code != event.code and code != event.new_code { continue }
+    if not event.involves(code) { continue }
     if side.may_have_overlooked(event) and @fits(side, event) {
       return Oversight { event, party: side.party }
     }
@@ -116,6 +315,7 @@ fn Evidence.overlooked_by(self, side: Side, code: Str) -> Oversight? {
 fn Evidence.fits(self, side: Side, event: Event) -> Bool {
   old_shares = side.towards_gap(side.quantity(event.code))
   new_shares = event.ratio.new_quantity(old_shares)
+  proof exchange_ignores_sign(event.ratio, side.quantity(event.code), -side.quantity(event.code))
   if event.is_split() { return @left_over(event.code) == old_shares - new_shares }
   old_shares != 0
     and @left_over(event.code) == old_shares

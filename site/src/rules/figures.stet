@@ -115,6 +115,11 @@ pub spec fn Ratio.exchanged(self, quantity: Quantity) -> Quantity {
   Quantity.units(nearest(quantity.units * @gets, @gives))
 }
 
+pub proof fn exchange_ignores_sign(ratio: Ratio, quantity: Quantity, opposite: Quantity) {
+  require opposite == -quantity
+  claim ratio.exchanged(opposite) == -ratio.exchanged(quantity)
+}
+
 // Fractions of a share are kept, since what is done with them varies from one event to the next.
 pub fn Ratio.new_quantity(self, quantity: Quantity) -> Quantity {
   claim succeeds == (-max_quantity <= @exchanged(quantity) <= max_quantity)

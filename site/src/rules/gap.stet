@@ -56,11 +56,13 @@ pub type Cause =
   | currency(manager: Quote, custodian: Quote)
   | valuation
 
+pub spec fn Cause.is_movement(self) -> Bool { self is :unsettled(_) | :unbooked(_, _) }
+
 // A reason for some of the gap in quantity. A split that one side has overlooked may account for
 // its price as well, and `quote` is then the price with that put right.
 pub data Clue { cause: Cause, quantity: Quantity, quote: Quote? = none }
 
-fn Clue.is_split(self) -> Bool { @cause is :unbooked(event, _) and event.is_split() }
+pub fn Clue.is_split(self) -> Bool { @cause is :unbooked(event, _) and event.is_split() }
 
 // How much of the gap, in shares and in money, has one cause.
 pub data Part { cause: Cause, quantity: Quantity, amount: Money }
@@ -68,6 +70,11 @@ pub data Part { cause: Cause, quantity: Quantity, amount: Money }
 // The parts add up whatever the clues say, so a poor clue can't make shares or money disappear.
 // Shares take their portion of the extra with them, and only what's left of it is a part by itself.
 pub fn divide(manager: Position, custodian: Position, clues: [Clue]) -> List<Part> {
+  proved require clues.all_distinct(clue => clue.cause)
+  proved require every clue in clues {
+    clue.cause.is_movement() and (clue.quote is none or clue.is_split())
+  }
+
   claim if succeeds {
     result.sum(part => part.amount) == manager.value - custodian.value
   }
@@ -79,9 +86,23 @@ pub fn divide(manager: Position, custodian: Position, clues: [Clue]) -> List<Par
   // Shares that no clue accounts for are called missing, and never put down to price or currency.
   claim if succeeds { result.all(part => is_accounted_for(part, clues)) }
 
+  claim if succeeds {
+    every part in result {
+      part.cause != :missing
+        or part.quantity == manager.quantity - custodian.quantity - clues.sum(clue => clue.quantity)
+    }
+  }
+
+  // Each clue is used, and no cause is used twice.
+  claim if succeeds {
+    every clue in clues { is_used(clue, result) }
+  }
+
+  claim if succeeds { result.all_distinct(part => part.cause) }
+
   // Lists can't disagree about the accrual on shares that only one of them has.
   claim if succeeds and is_one_sided(manager, custodian) {
-    result.all(part => part.cause != :valuation or clues.any(clue => clue.cause == :valuation))
+    result.all(part => part.cause != :valuation)
   }
 
   // Without a clue, and at one price, the whole value of such shares is missing.
@@ -96,10 +117,13 @@ pub fn divide(manager: Position, custodian: Position, clues: [Clue]) -> List<Par
   var per_share = opening_per_share(manager, custodian, clues), portion = portion_held(custodian)
   at_start = worth(quantity, quote) + portion
   var value = at_start
-  for clue in clues {
+  for at, clue in clues {
     invariant parts.sum(part => part.amount) == value - at_start
     invariant parts.sum(part => part.quantity) == quantity - custodian.quantity
-    invariant parts.all(part => is_accounted_for(part, clues))
+    invariant quantity == custodian.quantity + clues[..at].sum(it => it.quantity)
+    invariant parts.all(part => part.cause.is_movement() and is_accounted_for(part, clues[..at]))
+    invariant parts.all_distinct(part => part.cause)
+    invariant every done in clues[..at] { is_used(done, parts) }
 
     quantity = add_quantities(quantity, clue.quantity)
     quote = clue.quote else quote
@@ -153,7 +177,11 @@ spec fn is_one_sided(a: Position, b: Position) -> Bool {
 
 spec fn is_accounted_for(part: Part, clues: [Clue]) -> Bool {
   has_clue = clues.any(clue => clue.cause == part.cause and clue.quantity == part.quantity)
-  part.quantity == 0 or part.cause == :missing or has_clue
+  if part.cause.is_movement() { has_clue } else { part.quantity == 0 or part.cause == :missing }
+}
+
+spec fn is_used(clue: Clue, parts: [Part]) -> Bool {
+  clue.quantity == 0 or parts.any(part => part.cause == clue.cause)
 }
 
 fn note(edit parts: List<Part>, cause: Cause, quantity: Quantity, amount: Money) {

@@ -2,9 +2,9 @@
 import time { Date }
 import ./activity { Activity, Trade }
 import ./carry { Ledger, Position, carry, nothing_at, quantity_of, value_of }
-import ./clues { Evidence, Side }
+import ./clues { Evidence, Facts, Side }
 import ./figures { Money }
-import ./gap { Effects, Part }
+import ./gap { Cause, Effects, Part }
 import ./statement { Line, Party, Statement }
 
 // One security on both carried lists. It has no parts if they agree.
@@ -20,6 +20,7 @@ pub type Holding {
     == @manager.value - @custodian.value
   claim @parts.sum(part => part.amount) == @manager.value - @custodian.value
   claim @parts.sum(part => part.quantity) == @manager.quantity - @custodian.quantity
+  claim @parts.all_distinct(part => part.cause)
 
 pub fn Holding.difference(self) -> Money { @manager.value - @custodian.value }
 
@@ -67,6 +68,32 @@ pub fn reconcile(
     }
   }
 
+  spec facts = Facts {
+    manager: Side { party: :manager, listed_on: manager.date, ledger: result.manager },
+    custodian: Side { party: :custodian, listed_on: custodian.date, ledger: result.custodian },
+    trades: activity.trades(),
+    events: activity.events(),
+    date: result.date,
+  }
+
+  claim if succeeds {
+    every holding in result.holdings { is_true_to(holding, facts) }
+  }
+
+  // Nothing is counted twice: not a trade in two holdings, nor one company's shares for two events,
+  // nor a trade or an event that carrying has already put on the list.
+  claim if succeeds {
+    every first in result.holdings {
+      every second in result.holdings { are_apart(first, second) }
+    }
+  }
+
+  claim if succeeds {
+    every holding in result.holdings {
+      every part in holding.parts { not result.has_applied(part.cause) }
+    }
+  }
+
   date = common_date(manager, custodian)
   ours = Side {
     party: :manager,
@@ -84,10 +111,85 @@ pub fn reconcile(
   names = names_of(custodian.lines + manager.lines)
   var holdings = List<Holding>()
   for code in codes_on_either(ours.ledger, theirs.ledger) {
+    invariant every holding in holdings {
+      is_true_to(holding, evidence.facts()) and has_only_suspects(holding, evidence)
+    }
+
     holdings.push(compare(code, names.get(code) else code, ours.ledger, theirs.ledger, evidence))
   }
 
+  prove every first in holdings {
+    every second in holdings { are_apart(first, second) }
+  } by {
+    true_holdings_are_apart(first, second, evidence)
+  }
+
+  prove every step in ours.ledger.steps { manager.date < step.movement.booked_on(:manager) }
+  prove every step in theirs.ledger.steps {
+    custodian.date < step.movement.booked_on(:custodian) <= date
+  }
+
   Reconciliation { date, manager: ours.ledger, custodian: theirs.ledger, holdings }
+}
+
+spec fn is_true_to(holding: Holding, facts: Facts) -> Bool {
+  // Each trade or event accounts for just its own shares.
+  are_true = every part in holding.parts {
+    if part.cause.is_movement() { facts.bear_out(part.cause, part.quantity, holding.code) }
+  }
+
+  // One that a list should already show is never blamed while shares are missing too.
+  fit_exactly = holding.parts.all(
+    part => not part.cause.is_movement() or facts.is_pending(part.cause)
+  ) or holding.parts.all(part => part.cause != :missing or part.quantity == 0)
+
+  // If the quantities differ, every trade that's waiting to settle is shown.
+  are_all_shown = facts.gap(holding.code) == 0 or every trade in facts.trades {
+    shares = facts.shares(trade)
+    if facts.is_pending(:unsettled(trade))
+        and shares.code == holding.code
+        and shares.quantity != 0 {
+      holding.parts.any(part => part.cause == :unsettled(trade))
+    }
+  }
+
+  are_true and fit_exactly and are_all_shown
+}
+
+spec fn are_apart(first: Holding, second: Holding) -> Bool {
+  every ours in first.parts {
+    every theirs in second.parts {
+      match (ours.cause, theirs.cause) {
+        (:unsettled(a), :unsettled(b)) => a != b or first.code == second.code
+        (:unbooked(a, _), :unbooked(b, _)) =>
+          ours.cause == theirs.cause or not (a.involves(b.code) or a.involves(b.new_code))
+        else => true
+      }
+    }
+  }
+}
+
+proof fn true_holdings_are_apart(first: Holding, second: Holding, evidence: Evidence) {
+  require is_true_to(first, evidence.facts()) and has_only_suspects(first, evidence)
+  require is_true_to(second, evidence.facts()) and has_only_suspects(second, evidence)
+  claim are_apart(first, second)
+}
+
+// Whether carrying applied the cause to the list that's said to lack it.
+spec fn Reconciliation.has_applied(self, cause: Cause) -> Bool {
+  match cause {
+    :unsettled(trade) => @custodian.steps.any(step => step.movement == :trade(trade))
+    :unbooked(event, party) => @ledger(party).steps.any(step => step.movement == :event(event))
+    else => false
+  }
+}
+
+spec fn has_only_suspects(holding: Holding, evidence: Evidence) -> Bool {
+  every part in holding.parts {
+    if part.cause is :unbooked(event, _) {
+      evidence.suspect(event.code) == part.cause and evidence.suspect(event.new_code) == part.cause
+    }
+  }
 }
 
 // The value is the ledger's too, unless it has no price for the shares.
@@ -118,7 +220,13 @@ fn codes_on_either(a: Ledger, b: Ledger) -> List<Text> {
 }
 
 fn compare(code: Str, name: Str, ours: Ledger, theirs: Ledger, evidence: Evidence) -> Holding {
+  proved require identical(ours, evidence.facts().manager.ledger)
+    and identical(theirs, evidence.facts().custodian.ledger)
   claim if succeeds { result.code == code }
+  claim if succeeds {
+    is_true_to(result, evidence.facts()) and has_only_suspects(result, evidence)
+  }
+
   claim if succeeds {
     is_from(result.manager, ours, code) and is_from(result.custodian, theirs, code)
   }
