@@ -2,21 +2,32 @@
 import time { Date }
 import ./activity { Activity, Event, Movement, Trade, has_no_repeats }
 import ./figures {
-  Money, PerShare, Price, Quantity, Quote, TooLarge, add_quantities, at_quote, worth,
+  Money, PerShare, Price, Quantity, Quote, Ratio, TooLarge, add_quantities, at_quote, pro_rata,
+  worth,
 }
 import ./statement { Line, Party, Statement }
 
 // `is_priced` is false for shares that the list gained while it was carried and gives no price for.
 // Their quote is then only what the trade cost.
-pub data Position {
-  quantity: Quantity,
-  quote: Quote,
-  value: Money,
-  is_priced: Bool = true,
+pub type Position {
+  pub readonly quantity: Quantity,
+  pub readonly quote: Quote,
+  pub readonly value: Money,
+  pub readonly is_priced: Bool = true,
 
   // The `extra` that each share had before any trades. They all start from this, so that one's
   // rounding isn't multiplied by the next.
   per_share: PerShare = PerShare {},
+}
+  // The extra goes with the shares.
+  claim if @quantity != 0 and @per_share.shares != 0 {
+    @value == at_quote(@quantity, @quote) + @per_share.on(@quantity)
+  }
+
+// The extra that any number of this list's shares would have.
+pub spec fn Position.extra_on(self, shares: Quantity) -> Money {
+  if @per_share.shares != 0 { return @per_share.on(shares) }
+  pro_rata(@value - at_quote(@quantity, @quote), @quantity, shares)
 }
 
 // The part of the stated value that isn't quantity × price × rate, such as accrued interest.
@@ -24,14 +35,27 @@ pub fn Position.extra(self) -> Money { @value - worth(@quantity, @quote) }
 
 // Shares that were gained beside a value that was stated for none have that value among them.
 pub fn Position.extra_per_share(self) -> PerShare {
-  if @per_share.shares == 0 { @shared_out().per_share } else { @per_share }
+  claim if succeeds {
+    every shares: Quantity { result.on(shares) == @extra_on(shares) }
+  }
+
+  if @per_share.shares == 0 { @holding(@quantity, @value).per_share } else { @per_share }
 }
 
 // Gives the whole of the extra to the shares that are now held. A holding that has been sold keeps
 // its amount for each share, for any that are bought back.
-fn Position.shared_out(self) -> Position {
-  if @quantity == 0 and @value == 0 { return self }
-  Position { ..self, per_share: PerShare { amount: @extra(), shares: @quantity } }
+pub fn Position.holding(self, quantity: Quantity, value: Money) -> Position {
+  if quantity == 0 and value == 0 { return Position { ..self, quantity, value } }
+  per_share = PerShare { amount: value - worth(quantity, @quote), shares: quantity }
+  Position { ..self, quantity, value, per_share }
+}
+
+// None of the shares that these are exchanged for, at the price that the terms imply.
+fn Position.implied_by(self, ratio: Ratio) -> Position {
+  Position {
+    ..nothing_at(ratio.new_quote(@quote), is_priced: @is_priced),
+    per_share: ratio.new_per_share(@per_share),
+  }
 }
 
 // A value that was stated for no shares can't grow in proportion, so it stays as it is until the
@@ -240,12 +264,17 @@ fn opening_positions(lines: [Line]) -> Map<Text, Position> {
         and value_of(positions, code) == stated_value(lines[..at], code)
     }
 
+    invariant every _, position in positions { position.per_share.shares == 0 }
+
     edit position = positions.get_or_insert(line.code, nothing_at(line.quote))
     position.quantity = add_quantities(position.quantity, line.quantity)
     position.value += line.value
   }
 
-  for _, edit position in positions { position = position.shared_out() }
+  for _, edit position in positions {
+    position = position.holding(position.quantity, position.value)
+  }
+
   positions
 }
 
@@ -359,13 +388,7 @@ fn apply_split(edit positions: Map<Text, Position>, event: Event) -> List<Change
   before = positions.get(event.code) else return []
   quantity = event.ratio.new_quantity(before.quantity)
   change = Change { code: event.code, before: before.quantity, after: quantity }
-  positions[event.code] = Position {
-    ..before,
-    quantity,
-    quote: event.ratio.new_quote(before.quote),
-    per_share: event.ratio.new_per_share(before.per_share),
-  }.shared_out()
-
+  positions[event.code] = before.implied_by(event.ratio).holding(quantity, before.value)
   [change]
 }
 
@@ -393,16 +416,12 @@ fn apply_merger(edit positions: Map<Text, Position>, event: Event) -> List<Chang
   }
 
   given = positions.swap_remove(event.code) else return []
-  implied = Position {
-    ..nothing_at(event.ratio.new_quote(given.quote), is_priced: given.is_priced),
-    per_share: event.ratio.new_per_share(given.per_share),
-  }
-
+  implied = given.implied_by(event.ratio)
   held = copy positions.get(event.new_code) else implied
   quantity = add_quantities(held.quantity, event.ratio.new_quantity(given.quantity))
   priced = if held.is_priced { held } else { implied }
   value = worth(quantity, priced.quote) + held.extra() + given.extra()
-  positions[event.new_code] = Position { ..priced, quantity, value }.shared_out()
+  positions[event.new_code] = priced.holding(quantity, value)
   [
     Change { code: event.code, before: given.quantity, after: 0 },
     Change { code: event.new_code, before: held.quantity, after: quantity },

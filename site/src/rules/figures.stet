@@ -36,6 +36,8 @@ pub data Quote { currency: Text, price: Price, rate: Rate }
 pub spec fn at_quote(quantity: Quantity, quote: Quote) -> Money {
   opaque
 
+  claim if quantity == 0 { result == 0 }
+
   in_own_currency = nearest(quantity.units * quote.price.units, 100_000_000)
   Money.units(nearest(in_own_currency * quote.rate.units, 1_000_000_000_000))
 }
@@ -58,20 +60,22 @@ pub fn worth(quantity: Quantity, quote: Quote) -> Money {
 pub data PerShare { amount: Money = 0, shares: Quantity = 0 }
 
 // Amount × quantity ÷ shares, to the nearest penny.
-pub spec fn PerShare.on(self, quantity: Quantity) -> Money {
+pub spec fn pro_rata(amount: Money, shares: Quantity, quantity: Quantity) -> Money {
   opaque
 
   // All of the shares have all of the amount, and none of them have none of it.
-  claim if quantity == @shares and @shares != 0 { result == @amount }
-  claim if quantity == 0 { result == 0 }
+  claim if quantity == shares and shares != 0 { result == amount }
+  claim if quantity == 0 or shares == 0 { result == 0 }
 
-  if @shares == 0 { return 0 }
-  if @shares < 0 {
-    return Money.units(nearest(@amount.units * -quantity.units, -@shares.units))
+  if shares == 0 { return 0 }
+  if shares < 0 {
+    return Money.units(nearest(amount.units * -quantity.units, -shares.units))
   }
 
-  Money.units(nearest(@amount.units * quantity.units, @shares.units))
+  Money.units(nearest(amount.units * quantity.units, shares.units))
 }
+
+pub spec fn PerShare.on(self, quantity: Quantity) -> Money { pro_rata(@amount, @shares, quantity) }
 
 // Returns the portion of this many shares, to the nearest penny. An amount that's for no shares
 // gives them nothing.

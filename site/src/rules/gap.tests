@@ -1,8 +1,9 @@
+import ./carry { nothing_at }
 import ./figures { Price, Rate }
 
 fn position(quantity: Quantity, price: Price, rate: Rate = 1, currency: Str = "USD") -> Position {
   quote = Quote { currency, price, rate }
-  Position { quantity, quote, value: worth(quantity, quote) }
+  nothing_at(quote).holding(quantity, worth(quantity, quote))
 }
 
 test "quantity is valued at the custodian's price, and price at the custodian's rate" {
@@ -22,7 +23,7 @@ test "a holding that agrees has no parts" {
 }
 
 test "a stated value that isn't quantity times price is a part of its own" {
-  manager = Position { ..position(10, 3), value: 30.07 }
+  manager = position(10, 3).holding(10, 30.07)
   expect divide(manager, position(10, 3), [])
     == [Part { cause: :valuation, quantity: 0, amount: 0.07 }]
 }
