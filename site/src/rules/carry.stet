@@ -17,7 +17,7 @@ pub type Position {
 
   // The `extra` that each share had before any trades. They all start from this, so that one's
   // rounding isn't multiplied by the next.
-  per_share: PerShare = PerShare {},
+  pub readonly per_share: PerShare = PerShare {},
 }
   // The extra goes with the shares.
   claim if @quantity != 0 and @per_share.shares != 0 {

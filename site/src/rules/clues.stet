@@ -210,7 +210,7 @@ pub fn Evidence.clues_for(self, code: Str) -> List<Clue> {
 
   claim if succeeds { result.all_distinct(clue => clue.cause) }
   claim if succeeds {
-    every clue in result { clue.quote is none or clue.is_split() }
+    every clue in result { clue.is_well_formed() }
   }
 
   // A list's mistake is only suggested if it leaves no shares unaccounted for.

@@ -5,7 +5,9 @@
 // exactly. A gap is always the manager's value less the custodian's.
 import ./activity { Event, Trade }
 import ./carry { Position }
-import ./figures { Money, PerShare, Quantity, Quote, add_quantities, worth }
+import ./figures {
+  Money, PerShare, Quantity, Quote, add_quantities, at_quote, lots_add_up, rounding_at, worth,
+}
 import ./statement { Party }
 
 // `other` is whatever the stated values have beyond quantity × price × rate.
@@ -56,13 +58,18 @@ pub type Cause =
   | currency(manager: Quote, custodian: Quote)
   | valuation
 
+pub fn Cause.is_split(self) -> Bool { self is :unbooked(event, _) and event.is_split() }
+
 pub spec fn Cause.is_movement(self) -> Bool { self is :unsettled(_) | :unbooked(_, _) }
 
 // A reason for some of the gap in quantity. A split that one side has overlooked may account for
 // its price as well, and `quote` is then the price with that put right.
 pub data Clue { cause: Cause, quantity: Quantity, quote: Quote? = none }
 
-pub fn Clue.is_split(self) -> Bool { @cause is :unbooked(event, _) and event.is_split() }
+// Only a split can change the price, and it has to change the quantity too.
+pub spec fn Clue.is_well_formed(self) -> Bool {
+  @cause.is_movement() and if @cause.is_split() { @quantity != 0 } else { @quote is none }
+}
 
 // How much of the gap, in shares and in money, has one cause.
 pub data Part { cause: Cause, quantity: Quantity, amount: Money }
@@ -71,9 +78,7 @@ pub data Part { cause: Cause, quantity: Quantity, amount: Money }
 // Shares take their portion of the extra with them, and only what's left of it is a part by itself.
 pub fn divide(manager: Position, custodian: Position, clues: [Clue]) -> List<Part> {
   proved require clues.all_distinct(clue => clue.cause)
-  proved require every clue in clues {
-    clue.cause.is_movement() and (clue.quote is none or clue.is_split())
-  }
+  proved require every clue in clues { clue.is_well_formed() }
 
   claim if succeeds {
     result.sum(part => part.amount) == manager.value - custodian.value
@@ -113,8 +118,15 @@ pub fn divide(manager: Position, custodian: Position, clues: [Clue]) -> List<Par
     result.all(part => part.cause == :missing)
   }
 
+  // Whatever else the holding has, each part is worth what it should be. So none of the value of
+  // missing shares can go to a trade or an accrual.
+  claim if succeeds and not clues.any(clue => clue.cause.is_split()) {
+    every part in result { is_fairly_valued(part, manager, custodian) }
+  }
+
   var parts = List<Part>(), quantity = custodian.quantity, quote = custodian.quote
   var per_share = opening_per_share(manager, custodian, clues), portion = portion_held(custodian)
+  spec opening = per_share
   at_start = worth(quantity, quote) + portion
   var value = at_start
   for at, clue in clues {
@@ -124,10 +136,18 @@ pub fn divide(manager: Position, custodian: Position, clues: [Clue]) -> List<Par
     invariant parts.all(part => part.cause.is_movement() and is_accounted_for(part, clues[..at]))
     invariant parts.all_distinct(part => part.cause)
     invariant every done in clues[..at] { is_used(done, parts) }
+    invariant if not clues.any(it => it.cause.is_split()) {
+      quote == custodian.quote
+        and per_share == opening
+        and value == value_of_shares(quantity, manager, custodian)
+        and every part in parts { is_fairly_valued(part, manager, custodian) }
+    }
+
+    proof steps_are_fair(quantity, clue.quantity, manager, custodian)
 
     quantity = add_quantities(quantity, clue.quantity)
     quote = clue.quote else quote
-    if clue.is_split() {
+    if clue.cause.is_split() {
       per_share = PerShare { amount: portion, shares: quantity }
     } else {
       portion = per_share.portion(quantity)
@@ -138,6 +158,7 @@ pub fn divide(manager: Position, custodian: Position, clues: [Clue]) -> List<Par
     value = reached
   }
 
+  proof steps_are_fair(quantity, manager.quantity - quantity, manager, custodian)
   portion = if custodian.quantity == 0 {
     portion_held(manager)
   } else {
@@ -155,6 +176,64 @@ pub fn divide(manager: Position, custodian: Position, clues: [Clue]) -> List<Par
   parts
 }
 
+// Shares are valued at the custodian's price and rate, with the custodian's extra for each share,
+// or the manager's if the custodian has none.
+spec fn value_of_shares(shares: Quantity, manager: Position, custodian: Position) -> Money {
+  holder = if custodian.quantity == 0 { manager } else { custodian }
+  at_quote(shares, custodian.quote) + holder.extra_on(shares)
+}
+
+pub spec fn is_fairly_valued(part: Part, manager: Position, custodian: Position) -> Bool {
+  opaque
+
+  (ours, theirs) = (manager.quote, custodian.quote)
+  between = if ours.currency == theirs.currency {
+    Quote { ..ours, rate: theirs.rate }
+  } else {
+    ours
+  }
+
+  match part.cause {
+    :price(_, _) =>
+      part.amount == at_quote(manager.quantity, between) - at_quote(manager.quantity, theirs)
+    :currency(_, _) =>
+      part.amount == at_quote(manager.quantity, ours) - at_quote(manager.quantity, between)
+    :valuation => {
+      extra = manager.value - at_quote(manager.quantity, ours)
+      part.amount
+        == if custodian.quantity != 0 {
+          extra - custodian.extra_on(manager.quantity)
+        } else if manager.quantity != 0 {
+          -custodian.value
+        } else {
+          manager.value - custodian.value
+        }
+    }
+    else => -rounding_at(theirs)
+      <= part.amount - value_of_shares(part.quantity, manager, custodian)
+      <= rounding_at(theirs)
+  }
+}
+
+// A step from one rounded value to the next is worth the shares between them, but for rounding.
+proof fn steps_are_fair(from: Quantity, shares: Quantity, manager: Position, custodian: Position) {
+  spec step =
+    value_of_shares(from + shares, manager, custodian) - value_of_shares(from, manager, custodian)
+  claim -rounding_at(custodian.quote)
+    <= step - value_of_shares(shares, manager, custodian)
+    <= rounding_at(custodian.quote)
+
+  spec holder = if custodian.quantity == 0 { manager } else { custodian }
+  lots_add_up(from, shares, custodian.quote, holder.per_share.amount, holder.per_share.shares)
+  lots_add_up(
+    from,
+    shares,
+    custodian.quote,
+    holder.value - at_quote(holder.quantity, holder.quote),
+    holder.quantity,
+  )
+}
+
 // A value that's stated for no shares isn't the portion of any.
 fn portion_held(position: Position) -> Money {
   if position.quantity == 0 { 0 } else { position.extra() }
@@ -165,7 +244,7 @@ fn portion_held(position: Position) -> Money {
 // the way.
 fn opening_per_share(manager: Position, custodian: Position, clues: [Clue]) -> PerShare {
   if custodian.quantity != 0 { return custodian.extra_per_share() }
-  split = clues.first_where(clue => clue.is_split()) else return manager.extra_per_share()
+  split = clues.first_where(clue => clue.cause.is_split()) else return manager.extra_per_share()
   PerShare { amount: manager.extra(), shares: manager.quantity - split.quantity }
 }
 

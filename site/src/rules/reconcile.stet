@@ -4,7 +4,7 @@ import ./activity { Activity, Trade }
 import ./carry { Ledger, Position, carry, nothing_at, quantity_of, value_of }
 import ./clues { Evidence, Facts, Side }
 import ./figures { Money }
-import ./gap { Cause, Effects, Part }
+import ./gap { Cause, Effects, Part, is_fairly_valued }
 import ./statement { Line, Party, Statement }
 
 // One security on both carried lists. It has no parts if they agree.
@@ -21,6 +21,13 @@ pub type Holding {
   claim @parts.sum(part => part.amount) == @manager.value - @custodian.value
   claim @parts.sum(part => part.quantity) == @manager.quantity - @custodian.quantity
   claim @parts.all_distinct(part => part.cause)
+
+  // Any shares that are missing have their whole value in the part that says so.
+  claim if @parts.any(part => part.cause.is_split()) {
+    every part in @parts { part.cause != :missing or part.quantity == 0 }
+  } else {
+    every part in @parts { is_fairly_valued(part, @manager, @custodian) }
+  }
 
 pub fn Holding.difference(self) -> Money { @manager.value - @custodian.value }
 
@@ -231,6 +238,16 @@ fn compare(code: Str, name: Str, ours: Ledger, theirs: Ledger, evidence: Evidenc
     is_from(result.manager, ours, code) and is_from(result.custodian, theirs, code)
   }
 
+  // A list keeps its own price for the shares that it has, and borrows one if it has none.
+  claim if succeeds and priced_shares(ours, code) is some(own) {
+    result.manager == own
+      and (result.custodian.quantity != 0 or result.custodian.quote == own.quote)
+  }
+
+  claim if succeeds and priced_shares(theirs, code) is some(own) {
+    result.custodian == own and (result.manager.quantity != 0 or result.manager.quote == own.quote)
+  }
+
   // Borrowing a price gives no value to a holding that has been sold.
   claim if succeeds and is_sold(ours, code) { result.manager.value == 0 }
   claim if succeeds and is_sold(theirs, code) { result.custodian.value == 0 }
@@ -247,6 +264,11 @@ fn compare(code: Str, name: Str, ours: Ledger, theirs: Ledger, evidence: Evidenc
   custodian = priced(theirs.positions.get(code), ours.positions.get(code))
   parts = gap.divide(manager, custodian, evidence.clues_for(code))
   Holding { code, name, manager, custodian, effects: gap.effects(manager, custodian), parts }
+}
+
+spec fn priced_shares(ledger: Ledger, code: Str) -> Position? {
+  position = try ledger.positions.get(code)
+  if position.is_priced and position.quantity != 0 { position } else { none }
 }
 
 spec fn is_sold(ledger: Ledger, code: Str) -> Bool {
