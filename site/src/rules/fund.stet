@@ -6,7 +6,7 @@ import ./clues { max_days_unbooked }
 import ./figures { Money }
 import ./gap { Part }
 import ./reconcile { Holding, Reconciliation, reconcile }
-import ./review { Acceptance, Review, Tolerance, is_routine }
+import ./review { Acceptance, Review, Tolerance, is_routine, is_same_part }
 import ./statement { Party, Statement }
 import ./summary { Finding, Summary, Totals, judge }
 
@@ -150,21 +150,74 @@ fn Fund.totals(self, party: Party, carried: Money) -> Totals {
   Totals { listed_on: listed.date, stated: listed.total(), carried }
 }
 
+spec fn Fund.is_waiting(self, holding: Holding, part: Part, on: Date) -> Bool {
+  is_routine(holding, part, @tolerance, on)
+    and not @month.review.verdict(holding.code, part, on).is_explained()
+}
+
 // Returns the parts that are waiting to be accepted and need no written reason.
 pub fn Fund.routine_parts(self, found: Reconciliation, today: Date) -> List<(Holding, Part)> {
+  spec day = @review_date(found, today)
+  claim every pair in result {
+    found.holdings.has(pair.0) and pair.0.parts.has(pair.1) and @is_waiting(pair.0, pair.1, day)
+  }
+
+  claim every holding in found.holdings {
+    every part in holding.parts {
+      if @is_waiting(holding, part, day) { result.has((holding, part)) }
+    }
+  }
+
   on = @review_date(found, today)
-  found.holdings.flat_map(
-    holding => holding.parts
-      .filter(part => not @month.review.verdict(holding.code, part, on).is_explained())
-      .filter(part => is_routine(holding, part, @tolerance, on))
-      .map(part => (holding, part))
-  )
+  var waiting = List<(Holding, Part)>()
+  for holding in found.holdings {
+    for part in holding.parts {
+      if @month.review.verdict(holding.code, part, on).is_explained() { continue }
+      if is_routine(holding, part, @tolerance, on) { waiting.push((holding, part)) }
+    }
+  }
+
+  waiting
 }
 
 pub fn Fund.accept_routine(edit self, today: Date) {
+  // Every routine part ends up explained, and every other stands just as it did.
+  claim if (old self).reconciliation() returns some(found) {
+    on = (old self).review_date(found, today)
+    every holding in found.holdings {
+      every part in holding.parts {
+        verdict = @month.review.verdict(holding.code, part, on)
+        if (old self).is_waiting(holding, part, on) {
+          verdict.standing == :explained
+        } else {
+          verdict == (old @month.review).verdict(holding.code, part, on)
+        }
+      }
+    }
+  }
+
+  claim identical(self, Fund { ..old self, month: Month { ..old @month, review: @month.review } })
+
   found = @reconciliation() else return
   on = @review_date(found, today)
-  for (holding, part) in @routine_parts(found, today) {
+  waiting = @routine_parts(found, today)
+  for at, (holding, part) in waiting {
+    invariant identical(self, Fund {
+      ..old self,
+      month: Month { ..old @month, review: @month.review },
+    })
+
+    invariant every code: Text {
+      every other: Part {
+        verdict = @month.review.verdict(code, other, on)
+        if waiting[..at].any(done => is_same_part(done.0.code, done.1, code, other)) {
+          verdict.standing == :explained
+        } else {
+          verdict == (old @month.review).verdict(code, other, on)
+        }
+      }
+    }
+
     @month.review.accept(holding, part, "", @tolerance, on) catch _ { panic("it's routine") }
   }
 }

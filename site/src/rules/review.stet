@@ -12,9 +12,22 @@ pub type Tolerance = Percent where 0 <= it <= 10, "Enter a percentage from 0 to 
 // since settled. Any other acceptance of a trade is a timing explanation, and expires.
 pub data Acceptance { code: Text, part: Part, note: Text, is_confirmed: Bool = false }
 
+// The page never makes such an acceptance, but a backup could have one. It counts for nothing.
+fn Acceptance.lacks_reason(self) -> Bool {
+  @note.is_blank() and (@part.cause == :missing or @is_confirmed)
+}
+
 // A trade stays the same trade as its price moves. Anything else was accepted for exactly the
 // figures that she saw, so a corrected statement that changes them opens it again.
+pub spec fn is_same_part(code: Str, part: Part, other_code: Str, other: Part) -> Bool {
+  part.cause == other.cause
+    and (part.cause is :unsettled(_) or (code == other_code and part == other))
+}
+
 fn Acceptance.covers(self, code: Str, part: Part) -> Bool {
+  claim result == (is_same_part(@code, @part, code, part) and not @lacks_reason())
+
+  if @lacks_reason() { return false }
   if part.cause is :unsettled(_) {
     @part.cause == part.cause
   } else {
@@ -26,10 +39,26 @@ pub fn is_overdue(cause: Cause, today: Date) -> Bool {
   cause is :unsettled(trade) and trade.settles < today
 }
 
+// Whether an amount is at most this percentage of a value, whatever their signs.
+spec fn is_within(amount: Money, percent: Percent, value: Money) -> Bool {
+  limit = max(value.units, -value.units) * percent.units
+  -limit <= 100 * 100 * amount.units <= limit
+}
+
 // Whether a part may be accepted as it's suggested. Any other needs a reason in writing.
 pub fn is_routine(holding: Holding, part: Part, tolerance: Tolerance, today: Date) -> Bool {
   claim if part.cause == :missing { not result }
   claim if part.cause is :unsettled(trade) { result == (today <= trade.settles) }
+  claim if part.cause is :unbooked(_, _) { result }
+  claim if part.cause is :price(_, _) | :currency(_, _) | :valuation {
+    result == is_within(part.amount, tolerance, holding.manager.value)
+  }
+
+  // Whatever the tolerance, over a tenth of a holding can't go without a trade, an event or a
+  // reason.
+  claim if result {
+    part.cause.is_movement() or is_within(part.amount, 10, holding.manager.value)
+  }
 
   match part.cause {
     :unsettled(_) => not is_overdue(part.cause, today)
@@ -69,6 +98,27 @@ pub fn Review.accept(
     }
   }
 
+  claim if succeeds {
+    every code: Text {
+      every same: Part {
+        if is_same_part(holding.code, part, code, same) {
+          @verdict(code, same, today).standing
+            == if is_overdue(part.cause, today) { :confirmed } else { :explained }
+        }
+      }
+    }
+  }
+
+  // No other part is explained by it, or stops being.
+  claim every code: Text {
+    every other: Part {
+      every day: Date {
+        is_same_part(holding.code, part, code, other)
+          or @verdict(code, other, day) == (old self).verdict(code, other, day)
+      }
+    }
+  }
+
   if note.is_blank() and not is_routine(holding, part, tolerance, today) { fail NeedsReason {} }
   @withdraw(holding.code, part)
   is_confirmed = is_overdue(part.cause, today)
@@ -77,6 +127,7 @@ pub fn Review.accept(
 
 pub fn Review.withdraw(edit self, code: Str, part: Part) {
   claim not @acceptances.any(acceptance => acceptance.covers(code, part))
+  claim @acceptances == (old @acceptances).filter(it => not it.covers(code, part))
 
   @acceptances.retain(acceptance => not acceptance.covers(code, part))
 }
@@ -86,6 +137,11 @@ pub fn Review.verdict(self, code: Str, part: Part, today: Date) -> Verdict {
 
   // Nothing counts as explained until she has accepted it.
   claim (result.standing == :open) == not @acceptances.any(it => it.covers(code, part))
+
+  // The trustees get her reason for anything that was missing, or that she confirmed.
+  claim if result.standing == :confirmed or (result.is_explained() and part.cause == :missing) {
+    not result.note.is_blank()
+  }
 
   // A timing explanation holds up to its settlement date, and never after it.
   claim if part.cause is :unsettled(trade) and trade.settles < today {

@@ -59,3 +59,14 @@ test "an acceptance doesn't cover figures that have changed" {
   for part in holding.parts { review.accept(holding, part, "Seen.", 1, day(10)) }
   expect standings(review, disputed(price: 2.5), 10) == [:explained, :explained, :open]
 }
+
+test "a backup can't have missing shares or an overdue trade accepted without a reason" {
+  holding = disputed()
+  for (note, expected) in [(" ", [Standing.open, :open]), ("Seen.", [:confirmed, :explained])] {
+    acceptances = [
+      Acceptance { code: "A", part: holding.parts[0], note, is_confirmed: true },
+      Acceptance { code: "A", part: holding.parts[1], note },
+    ]
+    expect standings(Review { acceptances }, holding, 13) == expected
+  }
+}
