@@ -1,7 +1,7 @@
 // Everything that's saved about a fund: the month in hand, and those that have been closed.
 import json { Json }
 import time { Date }
-import ./activity { Activity, Movement }
+import ./activity { Activity, Event, Movement, Trade }
 import ./clues { max_days_unbooked }
 import ./figures { Money }
 import ./gap { Part }
@@ -230,10 +230,67 @@ pub fn Fund.close(edit self, summary: Summary) {
   // Only timing explanations go into the next month, where they can still expire.
   claim @month.review.acceptances.all(it => it.part.cause is :unsettled(_) and not it.is_confirmed)
 
+  // A trade that was accepted still holds until it's due, whatever its figures become, and then
+  // reopens. One that wasn't accepted isn't accepted by closing.
+  claim every finding in summary.findings {
+    every verdict in finding.verdicts {
+      if verdict.part.cause is :unsettled(trade) and verdict.standing != :open {
+        holds_until_due(@month.review, trade)
+      }
+    }
+  }
+
+  claim every acceptance in @month.review.acceptances {
+    summary.findings.any(
+      finding => finding.verdicts.any(it => it.part == acceptance.part and it.standing != :open)
+    )
+  }
+
+  // Nothing that's still needed is forgotten, and nothing is added.
+  claim every movement in (old @activity).movements {
+    if is_needed(movement, summary, (old @closed).last()?.date, @activity) {
+      @activity.movements.has(movement)
+    }
+  }
+
+  claim every movement in @activity.movements { (old @activity).movements.has(movement) }
+  claim @can_reopen() and @last_month == old @month
+
   next = Month { review: Review { acceptances: timing_explanations(summary) } }
   @last_month = replace(edit @month, next)
   @forget_old_activity(summary)
   @closed.push(summary)
+}
+
+spec fn holds_until_due(review: Review, trade: Trade) -> Bool {
+  every code: Text {
+    every part: Part {
+      every day: Date {
+        if part.cause == :unsettled(trade) {
+          review.verdict(code, part, day).standing
+            == if day <= trade.settles { :explained } else { :reopened }
+        }
+      }
+    }
+  }
+}
+
+// `began` is the date of the month before. The next statements are later than these, so whatever
+// they can be carried through, or may have overlooked, counts as recent.
+spec fn is_needed(movement: Movement, summary: Summary, began: Date?, kept: Activity) -> Bool {
+  is_new = any listed_on in [summary.manager.listed_on, summary.custodian.listed_on] {
+    any party in Party.all {
+      listed_on.day_number() - movement.booked_on(party).day_number() <= 45
+    }
+  }
+
+  is_new or match movement {
+    :trade(trade) => summary.findings.any(
+      finding => finding.verdicts.any(it => it.part.cause == :unsettled(trade))
+    )
+    :event(event) => (began is some(date) and date < event.date)
+      or kept.movements.any(it => it is :trade(trade) and trade.dealt < event.date)
+  }
 }
 
 // An old trade is needed for as long as it's unsettled. An old event is needed to tell what a
@@ -263,6 +320,14 @@ pub fn Fund.can_reopen(self) -> Bool {
 }
 
 pub fn Fund.reopen(edit self) {
+  claim if (old self).can_reopen() {
+    old @last_month == @month and @closed == (old @closed)[..max(0, old @closed.size - 1)]
+  } else {
+    identical(self, old self)
+  }
+
+  claim identical(@activity, old @activity)
+
   if not @can_reopen() { return }
   @month = @last_month.take() else return
   _ = @closed.pop()

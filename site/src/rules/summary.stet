@@ -142,5 +142,11 @@ pub fn Summary.carried_forward(self) -> List<Finding> {
 
 // The trades that the custodian's list lacked.
 pub fn Summary.unsettled_trades(self) -> List<Trade> {
+  claim every finding in @findings {
+    every verdict in finding.verdicts {
+      if verdict.part.cause is :unsettled(trade) { result.has(trade) }
+    }
+  }
+
   @verdicts().filter_map(it => if it.part.cause is :unsettled(trade) { some(trade) } else { none })
 }
