@@ -72,14 +72,49 @@ pub fn Fund.review_date(self, found: Reconciliation, today: Date) -> Date {
 
 pub fn Fund.brought_forward(self) -> List<Finding> { @closed.last()?.carried_forward() else [] }
 
+// A security's code after each event since the last month that has taken it off both lists.
+spec fn code_after(code: Text, events: [Event], closed_on: Date, found: Reconciliation) -> Text {
+  // A holding that either list still has is never taken for another.
+  claim if found.holdings.any(holding => holding.code == code) { result == code }
+
+  event = events.last() else return code
+  before = code_after(code, events[..events.size - 1], closed_on, found)
+  has_gone = found.holdings.all(holding => holding.code != before)
+  if has_gone and event.code == before and closed_on < event.date <= found.date {
+    event.new_code
+  } else {
+    before
+  }
+}
+
+spec fn Fund.follows(self, was: Finding, now: Finding, found: Reconciliation) -> Bool {
+  @closed.last() is some(last)
+    and now == Finding { ..was, code: now.code }
+    and now.code == code_after(was.code, @activity.events(), last.date, found)
+}
+
 // Returns what was brought forward under the codes that its shares have now, so that a merger can't
 // make an open difference look cleared.
 fn Fund.brought_to(self, found: Reconciliation) -> List<Finding> {
   claim result.size == @brought_forward().size
+  claim every was in @brought_forward() { result.any(now => @follows(was, now, found)) }
+  claim every now in result { @brought_forward().any(was => @follows(was, now, found)) }
+  claim every now in result { now.open_since is not none }
+  claim every later in 0..result.size {
+    every earlier in 0..later { is_as_old(result[earlier], result[later]) }
+  }
 
   closed_on = @closed.last()?.date else return []
   var brought = @brought_forward()
-  for event in @activity.events() {
+  spec before = brought
+  events = @activity.events()
+  for at, event in events {
+    invariant brought.size == before.size
+    invariant every i in 0..brought.size {
+      brought[i] == Finding { ..before[i], code: brought[i].code }
+        and brought[i].code == code_after(before[i].code, events[..at], closed_on, found)
+    }
+
     if not (closed_on < event.date <= found.date) { continue }
     if found.holdings.any(holding => holding.code == event.code) { continue }
     for edit finding in brought {
@@ -89,6 +124,12 @@ fn Fund.brought_to(self, found: Reconciliation) -> List<Finding> {
 
   // If two have become one, the older is found first and gives its age.
   brought.sorted_by(finding => finding.open_since else closed_on)
+}
+
+spec fn is_as_old(finding: Finding, other: Finding) -> Bool {
+  finding.open_since is some(since)
+    and other.open_since is some(other_since)
+    and since <= other_since
 }
 
 pub fn Fund.summary(self, found: Reconciliation, today: Date) -> Summary {
@@ -109,6 +150,24 @@ pub fn Fund.summary(self, found: Reconciliation, today: Date) -> Summary {
       != result.findings.any(it => it.code == brought.code and it.is_open())
   }
 
+  claim every was in @brought_forward() {
+    any now in @brought_to(found) { @follows(was, now, found) }
+  }
+
+  // Nothing else is listed as cleared, and what's still open never gets younger.
+  claim every cleared in result.cleared { @brought_to(found).has(cleared) }
+  claim every finding in result.findings {
+    has_history(finding, @brought_to(found), @month.follow_ups)
+  }
+
+  // Each part stands as her acceptances say, on the day that she chose.
+  claim result.reviewed_on == max(found.date, @month.review_date else today)
+  claim every finding in result.findings {
+    found.holdings.any(holding => is_judged(finding, holding, @month.review, result.reviewed_on))
+  }
+
+  claim every finding in result.findings { has_reasons(finding) }
+
   reviewed_on = @review_date(found, today)
   brought = @brought_to(found)
   var findings = List<Finding>()
@@ -116,6 +175,7 @@ pub fn Fund.summary(self, found: Reconciliation, today: Date) -> Summary {
     invariant findings.sum(it => it.explained) + findings.sum(it => it.remainder)
       == found.holdings[..at].sum(it => it.manager.value)
         - found.holdings[..at].sum(it => it.custodian.value)
+    invariant every finding in findings { has_history(finding, brought, @month.follow_ups) }
 
     if holding.parts.is_empty() { continue }
     earlier: read Finding? = brought.first_where(finding => finding.code == holding.code)
@@ -134,6 +194,30 @@ pub fn Fund.summary(self, found: Reconciliation, today: Date) -> Summary {
     holding_count: found.holdings.size,
     cleared: brought.filter(was => not findings.any(it => it.code == was.code and it.is_open())),
     findings,
+  }
+}
+
+spec fn has_history(finding: Finding, brought: [Finding], follow_ups: Map<Text, Text>) -> Bool {
+  (every was in brought { was.code != finding.code or is_as_old(finding, was) })
+    and if follow_ups.get(finding.code) is some(written) {
+      finding.follow_up == written
+    } else {
+      brought.all(was => was.code != finding.code)
+        or brought.any(was => was.code == finding.code and was.follow_up == finding.follow_up)
+    }
+}
+
+spec fn is_judged(finding: Finding, holding: Holding, review: Review, on: Date) -> Bool {
+  finding.code == holding.code
+    and finding.verdicts == holding.parts.map(part => review.verdict(holding.code, part, on))
+}
+
+spec fn has_reasons(finding: Finding) -> Bool {
+  every verdict in finding.verdicts {
+    if verdict.is_explained()
+        and (verdict.part.cause == :missing or verdict.standing == :confirmed) {
+      not verdict.note.is_blank()
+    }
   }
 }
 

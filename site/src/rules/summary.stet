@@ -75,6 +75,12 @@ pub fn judge(
   claim result.explained
     == result.verdicts.filter(it => it.is_explained()).sum(it => it.part.amount)
   claim result.explained + result.remainder == result.difference
+  claim result.open_since == brought?.open_since
+  claim if follow_up is some(written) {
+    result.follow_up == written
+  } else {
+    result.follow_up == (brought?.follow_up else "")
+  }
 
   verdicts = review.verdicts(holding, today)
   Finding {
@@ -136,6 +142,13 @@ pub fn Summary.carried_forward(self) -> List<Finding> {
 
   claim result.map(finding => finding.code) == @open().map(finding => finding.code)
   claim result.map(finding => finding.verdicts) == @open().map(finding => finding.verdicts)
+
+  // Each keeps her note, and its age. If it had none, it has been open since this month.
+  claim every finding in @findings {
+    if finding.is_open() {
+      result.has(Finding { ..finding, open_since: finding.open_since else @date })
+    }
+  }
 
   @open().map(finding => Finding { ..finding, open_since: finding.open_since else @date })
 }
