@@ -75,11 +75,13 @@ pub fn Fund.brought_forward(self) -> List<Finding> { @closed.last()?.carried_for
 // A security's code after each event since the last month that has taken it off both lists.
 spec fn code_after(code: Text, events: [Event], closed_on: Date, found: Reconciliation) -> Text {
   // A holding that either list still has is never taken for another.
-  claim if found.holdings.any(holding => holding.code == code) { result == code }
+  claim if found.holdings.any(holding => holding.code == code and not holding.is_empty()) {
+    result == code
+  }
 
   event = events.last() else return code
   before = code_after(code, events[..events.size - 1], closed_on, found)
-  has_gone = found.holdings.all(holding => holding.code != before)
+  has_gone = found.holdings.all(holding => holding.code != before or holding.is_empty())
   if has_gone and event.code == before and closed_on < event.date <= found.date {
     event.new_code
   } else {
@@ -116,7 +118,10 @@ fn Fund.brought_to(self, found: Reconciliation) -> List<Finding> {
     }
 
     if not (closed_on < event.date <= found.date) { continue }
-    if found.holdings.any(holding => holding.code == event.code) { continue }
+    if found.holdings.any(holding => holding.code == event.code and not holding.is_empty()) {
+      continue
+    }
+
     for edit finding in brought {
       if finding.code == event.code { finding.code = event.new_code }
     }

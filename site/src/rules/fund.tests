@@ -95,6 +95,20 @@ test "an open difference follows its shares through a merger" {
   expect summary.cleared.is_empty() and summary.open()[0].open_since == day(31)
 }
 
+test "it follows them even if a list still has an empty line for the old company" {
+  var fund = april([line("D", 30, 2)], [line("B", 0, 3), line("D", 20, 2)])
+  _ = fund.activity.record(merger("B", "D", 2, 1, 45))
+  summary = summary_on(fund, 61)
+  expect summary.cleared.is_empty() and summary.open()[0].open_since == day(31)
+}
+
+test "a difference stays with the old company while a list still has its shares" {
+  var fund = april([line("D", 30, 2)], [line("B", 10, 3)])
+  _ = fund.activity.record(merger("B", "D", 2, 1, 45))
+  ages = summary_on(fund, 61).findings.map(finding => (finding.code, finding.open_since))
+  expect ages == [("D", none), ("B", day(31))]
+}
+
 test "a closed month's statement can't be loaded again" {
   var fund = april([], [])
   expect fund.load(:manager, listed(31, [])) fails AlreadyClosed { .. }

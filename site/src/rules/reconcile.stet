@@ -31,6 +31,13 @@ pub type Holding {
 
 pub fn Holding.difference(self) -> Money { @manager.value - @custodian.value }
 
+// A list may go on showing a line of no shares after they've gone.
+pub fn Holding.is_empty(self) -> Bool {
+  claim result == (@manager.quantity == 0 and @custodian.quantity == 0 and @parts.is_empty())
+
+  @manager.quantity == 0 and @parts.is_empty()
+}
+
 pub data Reconciliation { date: Date, manager: Ledger, custodian: Ledger, holdings: List<Holding> }
 
 pub fn Reconciliation.ledger(self, party: Party) -> read Ledger {
