@@ -277,7 +277,7 @@ form.load .alert { flex-basis: 100%; margin: 0 }
   box-shadow: 0 1px 2px #0001, 0 10px 30px #0000000d;
 }
 .report > header { padding-bottom: 1rem; border-bottom: 3px double var(--foreground) }
-.report > header p { margin: 0; color: var(--muted-foreground) }
+.report > header p { margin: 0; color: var(--muted-foreground); overflow-wrap: anywhere }
 .report h2 { margin: 0.25rem 0; font-size: 1.7rem }
 .report h3 { margin: 2rem 0 0.4rem; font: 600 1.2rem var(--font-heading); break-after: avoid }
 .conclusion { margin: 1.5rem 0 0; font: 1.2rem / 1.5 var(--font-heading) }
@@ -304,11 +304,6 @@ form.load .alert { flex-basis: 100%; margin: 0 }
 .findings span { flex: none; font-variant-numeric: tabular-nums }
 .findings .follow-up { font-style: italic; white-space: pre-line }
 
-@media print {
-  .off-paper, .shell > header { display: none }
-  .report { max-width: none; padding: 0; border: 0; box-shadow: none }
-}
-
 .months { display: flex; flex-wrap: wrap; gap: 0.4rem }
 .months a { padding: 0.25rem 0.8rem; border-radius: 1rem; background: var(--muted); text-decoration: none }
 .months [aria-current] { background: var(--primary); color: var(--primary-foreground) }
@@ -328,3 +323,9 @@ form.load .alert { flex-basis: 100%; margin: 0 }
 }
 .example p { flex: 1 1 20rem; max-width: none; margin: 0 }
 .example button { border: 1px solid var(--border); background: var(--card) }
+
+/* This comes last, so that no rule above can put something back on the paper. */
+@media print {
+  .off-paper, .shell > header { display: none }
+  .report { max-width: none; padding: 0; border: 0; box-shadow: none }
+}

@@ -1,0 +1,58 @@
+// The trustees' summary with its print styles. A test can't divide it into sheets.
+import test_tabs { BrowserTab, css, open_tab }
+import ./page_helpers { paste_rows }
+
+with test_tabs
+
+// This is A4, less a browser's usual margins.
+const paper_width = 718
+
+fn print(tab: BrowserTab) {
+  tab.resize(paper_width, 1_000)
+  tab.set_printing(true)
+}
+
+test "the summary is all that's printed, and none of it is left out" {
+  set_time_limit(120s)
+  tab = open_tab("/summary")
+  tab.click("Close the month")
+  tab.click("Close and carry forward")
+  tab.click("Load the example's December")
+  tab.click("Accept 3 routine explanations")
+  for address in ["/summary", "/summary/2026-11-30"] {
+    tab.visit(address)
+    on_screen = tab.texts(css(".report"))
+    expect on_screen.size == 1 and tab.texts(css("body")) != on_screen
+    print(tab)
+    expect tab.texts(css("body")) == on_screen
+    tab.set_printing(false)
+  }
+}
+
+test "long names and notes and the largest figures fit across the paper" {
+  set_time_limit(120s)
+  tab = open_tab("/statements")
+  long_word = "W".repeat(120)
+  for (party, quantity) in [("manager", 999_999_999), ("custodian", -999_999_999)] {
+    tab.click("Replace the {party}'s statement")
+    paste_rows(tab, "As at 30/11/2026\nCode,Name,Quantity,Price\nA,{long_word},{quantity},999.99")
+    tab.click(css("form.load button"))
+  }
+
+  tab.click("Fund")
+  tab.click("Settings")
+  tab.type("Name of the fund", long_word)
+  tab.click("Save")
+  tab.visit("/?holding=A")
+  tab.type("What's being done", long_word)
+  tab.click("Close")
+  tab.click("Summary")
+  print(tab)
+  expect tab.texts(css(".follow-up")) == [long_word]
+  expect tab.texts(css("#open h4 span")) == ["+£1,999,979,998,000.02"]
+  expect not tab.overflows_horizontally(css("html, .report, .report li, .report th, .report td"))
+
+  // Each row of figures stays on one line, and doesn't take the layout for a phone.
+  cells = tab.bounding_boxes(css("#totals .total > *"))
+  expect cells.size == 4 and cells.all(cell => cell.y == cells[0].y)
+}
