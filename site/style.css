@@ -324,6 +324,9 @@ form.load .alert { flex-basis: 100%; margin: 0 }
 .example p { flex: 1 1 20rem; max-width: none; margin: 0 }
 .example button { border: 1px solid var(--border); background: var(--card) }
 
+.unsaved { display: flex; flex-wrap: wrap; align-items: center; gap: 0.5rem 1rem; margin-bottom: 1.5rem }
+.unsaved p { flex: 1 1 20rem; max-width: none; margin: 0 }
+
 /* This comes last, so that no rule above can put something back on the paper. */
 @media print {
   .off-paper, .shell > header { display: none }

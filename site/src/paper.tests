@@ -29,6 +29,17 @@ test "the summary is all that's printed, and none of it is left out" {
   }
 }
 
+test "a warning that the fund isn't saved doesn't go to the trustees" {
+  set_time_limit(120s)
+  tab = open_tab("/")
+  tab.set_storage_full(true)
+  tab.click("Accept 8 routine explanations")
+  tab.click("Summary")
+  expect tab.is_visible("Save a backup now")
+  print(tab)
+  expect tab.texts(css("body")) == tab.texts(css(".report"))
+}
+
 test "long names and notes and the largest figures fit across the paper" {
   set_time_limit(120s)
   tab = open_tab("/statements")

@@ -22,6 +22,7 @@ pub var today = current_date()
 
 pub live fund = @saved.value
 pub live is_unreadable = @saved.is_unreadable
+pub live is_unsaved = @saved.has_failed
 pub live can_undo = @history.can_undo()
 pub live has_both_statements = @fund.month.manager is not none and @fund.month.custodian is not none
 

@@ -41,7 +41,7 @@ pub view FundDialogs() {
   }
 }
 
-fn save_backup() {
+pub fn save_backup() {
   Files.download(File([json.encode(store.fund)], "holdings-{store.today}.json"))
 }
 

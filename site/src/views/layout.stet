@@ -5,7 +5,7 @@ import widgets/dialog
 import widgets/toasts
 import widgets/tooltips
 import ../store
-import ./fund_menu { FundDialogs, FundMenu, start_new_fund }
+import ./fund_menu { FundDialogs, FundMenu, save_backup, start_new_fund }
 
 pub view Layout(children: view()) {
   <div class="shell">
@@ -39,6 +39,15 @@ pub view Layout(children: view()) {
 }
 
 view Notice() {
+  // The toast about a failed save can be dismissed, and doesn't come back for later ones.
+  if store.is_unsaved {
+    <div class="alert danger unsaved off-paper" role="alert">
+      <p>
+        "This browser has no room for your latest changes, and they'll be lost when the page is closed."
+      </p>
+      <button class="small" on.click={save_backup()}>"Save a backup now"</button>
+    </div>
+  }
   if store.is_unreadable {
     <p class="alert danger" role="alert">
       "The fund that was saved in this browser can't be read, so this is the example. If you have a backup, restore it from the menu."
