@@ -1,4 +1,4 @@
-import ./helpers { day, line, listed, merger, pounds, recorded, split, trade }
+import ./helpers { day, line, listed, live_through, merger, pounds, recorded, split, trade }
 
 fn carried(lines: [Line], party: Party, movements: [Movement]) -> Map<Text, Position> {
   var positions = carry(listed(10, lines), party, recorded(movements), day(20)).positions
@@ -120,29 +120,6 @@ fn activity_of(happenings: [Happening]) -> Activity {
   }
 
   activity
-}
-
-// This goes through the calendar, and keeps each unsettled trade beside the settled shares.
-fn live_through(activity: Activity, last_day: Int, party: Party) -> List<Quantity> {
-  var lots: List<(Text, Quantity, Date)> = [("0", 100, day(0)), ("1", 100, day(0))]
-  for today in 1..=last_day {
-    for splits_now in [true, false] {
-      for movement in activity.movements {
-        :event(event) = movement else continue
-        if event.date != day(today) or (event.code == event.new_code) != splits_now { continue }
-        for edit lot in lots {
-          if lot.0 == event.code { lot = (event.new_code, lot.1 * event.ratio.gets, lot.2) }
-        }
-      }
-    }
-
-    for deal in activity.trades() {
-      if deal.dealt == day(today) { lots.push((deal.code, deal.quantity, deal.settles)) }
-    }
-  }
-
-  lots.retain(lot => party == :manager or lot.2 <= day(last_day))
-  ["0", "1", "2"].map(code => lots.filter(lot => lot.0 == code).sum(lot => lot.1))
 }
 
 test "carrying a true list gives the true list of the later day" (

@@ -1,4 +1,5 @@
-import ./helpers { day, line, listed, merger, recorded, split, trade }
+import ./helpers { day, line, listed, live_through, merger, recorded, split, trade }
+import ./figures { Quantity }
 import ./statement { Line }
 
 fn load_both(edit fund: Fund, on: Int, manager: [Line], custodian: [Line]) {
@@ -161,4 +162,68 @@ test "a quarter that's reopened still follows an open difference through a merge
   fund.close(filed)
   fund.reopen()
   expect summary_on(fund, 122) == filed and filed.cleared.is_empty()
+}
+
+type Few = Int where 0 <= it <= 2
+type Fortnight = Int where 1 <= it <= 12
+
+// A trade may take months to settle, so that closing has to remember it and what it goes through.
+type Happening =
+  | deal(company: Few, shares: i8, on: Fortnight, takes: Fortnight)
+  | exchange(from: Few, to: Few, gets: Few, on: Fortnight)
+
+// One party's list is up to two weeks older than the other's, which may have half a share too many.
+data Period { extra_months: Few, earlier: Party, weeks_earlier: Few, is_wrong: Bool }
+
+fn history_of(happenings: [Happening]) -> Activity {
+  var activity = Activity()
+  for number, happening in happenings {
+    _ = activity.record(match happening {
+      :deal(_, 0, _, _) => continue
+      :deal(company, shares, on, takes) =>
+        trade("T{number}", "{company}", Quantity(shares), 14 * on, 14 * (on + takes - 1))
+      :exchange(from, to, gets, on) => merger("{from}", "{to}", gets + 1, 1, 14 * on)
+    })
+  }
+
+  activity
+}
+
+fn load_period(edit fund: Fund, history: Activity, period: Period, last_day: Int) {
+  for party in Party.all {
+    on = if party == period.earlier { last_day - 7 * period.weeks_earlier } else { last_day }
+    var shares = live_through(history, on, party)
+    if period.is_wrong and party != period.earlier { shares[0] += 0.5 }
+    fund.load(party, listed(on, [0, 1, 2].map(company => line("{company}", shares[company], 0))))
+  }
+}
+
+test "month after month, the only thing that's left open is what a list really has wrong" (
+  happenings: [Happening; 6],
+  periods: [Period; 4],
+) {
+  history = history_of(happenings)
+  var fund = Fund { name: "Test", currency: "GBP", activity: history }, today = 0
+  var was_wrong = false
+  for period in periods {
+    today += 28 * (1 + period.extra_months)
+    load_period(edit fund, history, period, today)
+    fund.accept_routine(day(today))
+    filed = summary_on(fund, today)
+    left_open = filed.open().map(finding => {
+      open = finding.verdicts.filter(verdict => not verdict.is_explained())
+      (finding.code, open.map(verdict => verdict.part))
+    })
+
+    half: Quantity = if period.earlier == :custodian { 0.5 } else { -0.5 }
+    missing = Part { cause: :missing, quantity: half, amount: 0 }
+    expect left_open == if period.is_wrong { [("0", [missing])] } else { [] }
+    expect filed.cleared.size == if was_wrong and not period.is_wrong { 1 } else { 0 }
+    was_wrong = period.is_wrong
+
+    fund.close(filed)
+    var reopened = copy fund
+    reopened.reopen()
+    expect summary_on(reopened, today) == filed
+  }
 }

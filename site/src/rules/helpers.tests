@@ -2,7 +2,7 @@
 import time { Date }
 import ./activity { Activity, Event, Movement, Trade }
 import ./figures { Price, Quantity, Quote, Ratio, Term, worth }
-import ./statement { Line, Statement }
+import ./statement { Line, Party, Statement }
 
 pub fn day(number: Int) -> Date {
   Date { year: 2026, month: 2, day: 28 }.plus_days(number) else panic("that's not a day")
@@ -33,4 +33,28 @@ pub fn merger(code: Str, new_code: Str, gets: Term, gives: Term, on: Int) -> Mov
 
 pub fn recorded(movements: [Movement]) -> Activity {
   Activity.from_stand_in(movements) else panic("one of these is a repeat")
+}
+
+// This goes through the calendar, and keeps each unsettled trade beside the settled shares. It
+// returns the party's shares in companies "0", "1" and "2".
+pub fn live_through(activity: Activity, last_day: Int, party: Party) -> List<Quantity> {
+  var lots: List<(Text, Quantity, Date)> = [("0", 100, day(0)), ("1", 100, day(0))]
+  for today in 1..=last_day {
+    for splits_now in [true, false] {
+      for movement in activity.movements {
+        :event(event) = movement else continue
+        if event.date != day(today) or (event.code == event.new_code) != splits_now { continue }
+        for edit lot in lots {
+          if lot.0 == event.code { lot = (event.new_code, lot.1 * event.ratio.gets, lot.2) }
+        }
+      }
+    }
+
+    for deal in activity.trades() {
+      if deal.dealt == day(today) { lots.push((deal.code, deal.quantity, deal.settles)) }
+    }
+  }
+
+  lots.retain(lot => party == :manager or lot.2 <= day(last_day))
+  ["0", "1", "2"].map(code => lots.filter(lot => lot.0 == code).sum(lot => lot.1))
 }
