@@ -46,6 +46,13 @@ pub data AlreadyClosed { up_to: Date }
 pub fn Fund.load(edit self, party: Party, take statement: Statement) {
   claim fails == ((old @closed).last() is some(last) and statement.date <= last.date)
   claim if fails { identical(self, old self) }
+  claim if succeeds and party == :manager {
+    self == Fund { ..old self, month: Month { ..old @month, manager: statement } }
+  }
+
+  claim if succeeds and party == :custodian {
+    self == Fund { ..old self, month: Month { ..old @month, custodian: statement } }
+  }
 
   if @closed.last() is some(last) and statement.date <= last.date {
     fail AlreadyClosed { up_to: last.date }
@@ -60,6 +67,14 @@ pub fn Fund.unload(edit self, party: Party) {
 
 // Returns none until both statements have been loaded.
 pub fn Fund.reconciliation(self) -> Reconciliation? {
+  claim if succeeds {
+    (result is none) == (@month.manager is none or @month.custodian is none)
+  }
+
+  claim if succeeds and @month.manager is some(manager) and @month.custodian is some(custodian) {
+    result == reconcile(manager, custodian, @activity, @closed.last()?.unsettled_trades() else [])
+  }
+
   watched = @closed.last()?.unsettled_trades() else []
   reconcile(try @month.manager, try @month.custodian, @activity, watched)
 }
@@ -141,6 +156,19 @@ pub fn Fund.summary(self, found: Reconciliation, today: Date) -> Summary {
   // The fund's own difference is divided as exactly as each holding's.
   claim result.explained + result.remainder == result.manager.carried - result.custodian.carried
 
+  // The totals are each party's own.
+  claim result.date == found.date
+  claim @month.manager is some(listed) and are_totals_of(result.manager, listed)
+  claim @month.custodian is some(listed) and are_totals_of(result.custodian, listed)
+  claim result.manager.carried == found.holdings.sum(it => it.manager.value)
+  claim result.custodian.carried == found.holdings.sum(it => it.custodian.value)
+
+  // What's called explained is just the parts that stand as explained.
+  claim result.explained == result.findings.sum(it => it.explained)
+  claim every finding in result.findings {
+    finding.explained == finding.verdicts.filter(it => it.is_explained()).sum(it => it.part.amount)
+  }
+
   // Every holding that differs is reported.
   claim result.findings.map(it => it.code)
     == found.holdings.filter(it => not it.parts.is_empty()).map(it => it.code)
@@ -200,6 +228,10 @@ pub fn Fund.summary(self, found: Reconciliation, today: Date) -> Summary {
     cleared: brought.filter(was => not findings.any(it => it.code == was.code and it.is_open())),
     findings,
   }
+}
+
+spec fn are_totals_of(totals: Totals, listed: Statement) -> Bool {
+  totals.listed_on == listed.date and totals.stated == listed.lines.sum(line => line.value)
 }
 
 spec fn has_history(finding: Finding, brought: [Finding], follow_ups: Map<Text, Text>) -> Bool {

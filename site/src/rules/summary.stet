@@ -47,7 +47,11 @@ pub data Finding {
 }
 
 // A holding stays open while any part does, even if its open parts cancel out in money.
-pub fn Finding.is_open(self) -> Bool { @verdicts.any(verdict => not verdict.is_explained()) }
+pub fn Finding.is_open(self) -> Bool {
+  claim result == @verdicts.any(verdict => verdict.standing is :open | :reopened)
+
+  @verdicts.any(verdict => not verdict.is_explained())
+}
 
 pub fn Finding.status(self) -> Status {
   if @verdicts.any(verdict => verdict.standing == :reopened) { return :reopened }
