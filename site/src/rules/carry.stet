@@ -123,10 +123,7 @@ pub fn shares_of(trade: Trade, events: [Event], by: Date) -> Lot {
   }
 
   var lot = Lot { code: trade.code, quantity: trade.quantity }
-  for at, event in events {
-    invariant delivered(trade, events[..at], by)
-      == Shares { code: lot.code, quantity: lot.quantity }
-
+  for event in events {
     if event.code == lot.code and trade.dealt < event.date <= by {
       lot = Lot { code: event.new_code, quantity: event.ratio.new_quantity(lot.quantity) }
     }

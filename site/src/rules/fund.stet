@@ -126,7 +126,6 @@ fn Fund.brought_to(self, found: Reconciliation) -> List<Finding> {
   spec before = brought
   events = @activity.events()
   for at, event in events {
-    invariant brought.size == before.size
     invariant every i in 0..brought.size {
       brought[i] == Finding { ..before[i], code: brought[i].code }
         and brought[i].code == code_after(before[i].code, events[..at], closed_on, found)

@@ -264,5 +264,8 @@ spec fn is_used(clue: Clue, parts: [Part]) -> Bool {
 }
 
 fn note(edit parts: List<Part>, cause: Cause, quantity: Quantity, amount: Money) {
+  claim parts.sum(part => part.amount) == (old parts).sum(part => part.amount) + amount
+  claim parts.sum(part => part.quantity) == (old parts).sum(part => part.quantity) + quantity
+
   if quantity != 0 or amount != 0 { parts.push(Part { cause, quantity, amount }) }
 }

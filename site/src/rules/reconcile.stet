@@ -147,6 +147,8 @@ pub fn reconcile(
 }
 
 spec fn is_true_to(holding: Holding, facts: Facts) -> Bool {
+  opaque
+
   // Each trade or event accounts for just its own shares.
   are_true = every part in holding.parts {
     if part.cause.is_movement() { facts.bear_out(part.cause, part.quantity, holding.code) }
@@ -171,6 +173,8 @@ spec fn is_true_to(holding: Holding, facts: Facts) -> Bool {
 }
 
 spec fn are_apart(first: Holding, second: Holding) -> Bool {
+  opaque
+
   every ours in first.parts {
     every theirs in second.parts {
       match (ours.cause, theirs.cause) {
@@ -199,6 +203,8 @@ spec fn Reconciliation.has_applied(self, cause: Cause) -> Bool {
 }
 
 spec fn has_only_suspects(holding: Holding, evidence: Evidence) -> Bool {
+  opaque
+
   every part in holding.parts {
     if part.cause is :unbooked(event, _) {
       evidence.suspect(event.code) == part.cause and evidence.suspect(event.new_code) == part.cause
