@@ -2,10 +2,13 @@
 // makes suggestions. gap.stet does the accounting, and the secretary decides what to accept.
 import time { Date }
 import ./activity { Activity, Event, Trade }
-import ./carry { Ledger, Shares, delivered, quantity_of, shares_of }
+import ./carry { Ledger, shares_of }
+import ./facts { Facts }
 import ./figures { Quantity, Quote, Ratio, add_quantities, exchange_ignores_sign }
 import ./gap { Cause, Clue }
 import ./statement { Party }
+
+part proofs/clues
 
 // An event that's older than this isn't suggested. Otherwise a two-for-one split of years ago could
 // be blamed when half of a holding had really gone.
@@ -26,101 +29,6 @@ fn Side.towards_gap(self, quantity: Quantity) -> Quantity {
   if @party == :manager { quantity } else { -quantity }
 }
 
-// What a clue has to be true to. `date` is the day that both lists have been carried to.
-pub spec data Facts { manager: Side, custodian: Side, trades: [Trade], events: [Event], date: Date }
-
-// Whether a cause really accounts for this many of one holding's shares.
-pub spec fn Facts.bear_out(self, cause: Cause, quantity: Quantity, code: Str) -> Bool {
-  match cause {
-    :unsettled(trade) => @is_lacking(trade) and @shares(trade) == Shares { code, quantity }
-    :unbooked(event, party) => @is_overlooked(event, party)
-      and event.involves(code)
-      and quantity == @unbooked(event, party, code)
-    else => false
-  }
-}
-
-pub spec fn Facts.shares(self, trade: Trade) -> Shares { delivered(trade, @events, @date) }
-
-// The trade is on the manager's carried list, and carrying hasn't put it on the custodian's.
-spec fn Facts.is_lacking(self, trade: Trade) -> Bool {
-  @trades.has(trade)
-    and trade.dealt <= @date
-    and not (@custodian.listed_on < trade.settles <= @date)
-}
-
-// The event is recent, and carrying hasn't put it on the party's list. Booking it there would leave
-// only the pending trades between the lists, in both of its companies.
-spec fn Facts.is_overlooked(self, event: Event, party: Party) -> Bool {
-  late = if party == :manager { @manager } else { @custodian }
-  @events.has(event)
-    and 0 <= late.listed_on.day_number() - event.date.day_number() <= 45
-    and @left_over(event.code) == @unbooked(event, party, event.code)
-    and @left_over(event.new_code) == @unbooked(event, party, event.new_code)
-}
-
-// What one holding's gap would fall by if the party booked the event.
-spec fn Facts.unbooked(self, event: Event, party: Party, code: Str) -> Quantity {
-  late = if party == :manager { @manager } else { @custodian }
-  held = quantity_of(late.ledger.positions, event.code)
-  lost = if code == event.code { held } else { 0 }
-  gained = if code == event.new_code { event.ratio.exchanged(held) } else { 0 }
-  if party == :manager { lost - gained } else { gained - lost }
-}
-
-spec fn Facts.left_over(self, code: Str) -> Quantity { @gap(code) - @pending_shares(@trades, code) }
-
-spec fn Facts.pending_shares(self, trades: [Trade], code: Str) -> Quantity {
-  trades.sum(trade => if @is_pending(:unsettled(trade)) and @shares(trade).code == code {
-    @shares(trade).quantity
-  } else {
-    0
-  })
-}
-
-// Whether the cause is a trade that isn't yet due. Any other is a guess at a list's mistake.
-pub spec fn Facts.is_pending(self, cause: Cause) -> Bool {
-  cause is :unsettled(trade) and trade.dealt <= @date < trade.settles
-}
-
-pub spec fn Facts.gap(self, code: Str) -> Quantity {
-  quantity_of(@manager.ledger.positions, code) - quantity_of(@custodian.ledger.positions, code)
-}
-
-// Each clue is a different trade in the holding, and they're all pending or all past.
-spec fn Facts.are_trades_in(self, clues: [Clue], code: Str, are_pending: Bool) -> Bool {
-  clues.all_distinct(clue => clue.cause) and every clue in clues {
-    clue.cause is :unsettled(_)
-      and clue.quote is none
-      and @bear_out(clue.cause, clue.quantity, code)
-      and @is_pending(clue.cause) == are_pending
-  }
-}
-
-spec fn Facts.is_listed(self, trade: Trade, by_code: Map<Text, List<Clue>>) -> Bool {
-  every code: Text {
-    if @shares(trade).code == code and trade.dealt <= @date < trade.settles {
-      by_code.get(code) is some(clues) and clues.any(clue => clue.cause == :unsettled(trade))
-    }
-  }
-}
-
-spec fn Facts.are_filed(
-  self,
-  unsettled: Map<Text, List<Clue>>,
-  past: Map<Text, List<Clue>>,
-) -> Bool {
-  (every code, clues in unsettled { @are_trades_in(clues, code, true) })
-    and (every code, clues in past { @are_trades_in(clues, code, false) })
-    and (every trade in @trades { @is_listed(trade, unsettled) })
-    and every code: Text { shares_in(unsettled, code) == @pending_shares(@trades, code) }
-}
-
-spec fn shares_in(by_code: Map<Text, List<Clue>>, code: Str) -> Quantity {
-  clues = by_code.get(code) else return 0
-  clues.sum(clue => clue.quantity)
-}
-
 pub type Evidence {
   manager: Side,
   custodian: Side,
@@ -134,11 +42,12 @@ pub type Evidence {
   // The trades that were accepted as unsettled last month.
   watched: List<Trade>,
 
+  // Only the claims need these.
   trades: ProofOnly<List<Trade>>,
   date: ProofOnly<Date>,
 }
   claim @manager.party == :manager and @custodian.party == :custodian
-  claim @facts().are_filed(@unsettled, @past)
+  claim are_filed(@facts(), @unsettled, @past)
 
 pub spec fn Evidence.facts(self) -> Facts {
   Facts { manager: @manager, custodian: @custodian, trades: @trades, events: @events, date: @date }
@@ -164,8 +73,8 @@ pub fn Evidence.new(
   trades.sort_by(trade => trade.dealt)
   var unsettled = Map<Text, List<Clue>>(), past = Map<Text, List<Clue>>()
   for at, trade in trades {
-    invariant every code, clues in unsettled { facts.are_trades_in(clues, code, true) }
-    invariant every code, clues in past { facts.are_trades_in(clues, code, false) }
+    invariant every code, clues in unsettled { are_trades_in(facts, clues, code, true) }
+    invariant every code, clues in past { are_trades_in(facts, clues, code, false) }
     invariant every _, clues in unsettled {
       every clue in clues {
         every later in trades[at..] { clue.cause != :unsettled(later) }
@@ -178,7 +87,7 @@ pub fn Evidence.new(
       }
     }
 
-    invariant every done in trades[..at] { facts.is_listed(done, unsettled) }
+    invariant every done in trades[..at] { is_listed(facts, done, unsettled) }
     invariant every code: Text {
       shares_in(unsettled, code) == facts.pending_shares(trades[..at], code)
     }

@@ -1,5 +1,6 @@
 // The numbers on a statement, and the few sums that are done with them. All of them are exact
 // decimals, and this is the only file that rounds.
+part proofs/figures
 
 // An amount in the fund's own currency.
 pub type Money = Decimal(2)
@@ -91,37 +92,10 @@ pub fn PerShare.portion(self, quantity: Quantity) -> Money {
   found
 }
 
-// Valuing two lots together or apart differs only by rounding.
-pub proof fn lots_add_up(a: Quantity, b: Quantity, quote: Quote, amount: Money, shares: Quantity) {
-  spec by_price = at_quote(a + b, quote) - at_quote(a, quote) - at_quote(b, quote)
-  spec by_portion =
-    pro_rata(amount, shares, a + b) - pro_rata(amount, shares, a) - pro_rata(amount, shares, b)
-  claim -rounding_at(quote) <= by_price + by_portion <= rounding_at(quote)
-
-  prices_add_up(a, b, quote)
-  portions_add_up(a, b, amount, shares)
-}
-
-// Threepence, and a penny more for each 100 of the exchange rate.
+// The most that rounding can add to a part's value: threepence, and a penny more for each 100 of
+// the exchange rate.
 pub spec fn rounding_at(quote: Quote) -> Money {
   Money.units(3 + max(quote.rate.units, -quote.rate.units) / 1_000_000_000_000)
-}
-
-proof fn prices_add_up(a: Quantity, b: Quantity, quote: Quote) {
-  spec off_by = at_quote(a + b, quote) - at_quote(a, quote) - at_quote(b, quote)
-  claim 0.01 - rounding_at(quote) <= off_by <= rounding_at(quote) - 0.01
-
-  spec price = quote.price.units
-  spec slip = nearest((a + b).units * price, 100_000_000)
-    - nearest(a.units * price, 100_000_000)
-    - nearest(b.units * price, 100_000_000)
-  prove slip == -1 or slip == 0 or slip == 1
-}
-
-proof fn portions_add_up(a: Quantity, b: Quantity, amount: Money, shares: Quantity) {
-  claim -0.01
-    <= pro_rata(amount, shares, a + b) - pro_rata(amount, shares, a) - pro_rata(amount, shares, b)
-    <= 0.01
 }
 
 pub fn add_quantities(a: Quantity, b: Quantity) -> Quantity {
@@ -150,11 +124,6 @@ pub spec fn Ratio.exchanged(self, quantity: Quantity) -> Quantity {
   claim if quantity == 0 { result == 0 }
 
   Quantity.units(nearest(quantity.units * @gets, @gives))
-}
-
-pub proof fn exchange_ignores_sign(ratio: Ratio, quantity: Quantity, opposite: Quantity) {
-  require opposite == -quantity
-  claim ratio.exchanged(opposite) == -ratio.exchanged(quantity)
 }
 
 // Fractions of a share are kept, since what is done with them varies from one event to the next.

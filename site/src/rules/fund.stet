@@ -182,6 +182,7 @@ pub fn Fund.summary(self, found: Reconciliation, today: Date) -> Summary {
       != result.findings.any(it => it.code == brought.code and it.is_open())
   }
 
+  // That covers all that last month left open, under the codes that the shares have now.
   claim every was in @brought_forward() {
     any now in @brought_to(found) { @follows(was, now, found) }
   }
@@ -198,6 +199,7 @@ pub fn Fund.summary(self, found: Reconciliation, today: Date) -> Summary {
     found.holdings.any(holding => is_judged(finding, holding, @month.review, result.reviewed_on))
   }
 
+  // Nothing that was missing or overdue is explained without her reason.
   claim every finding in result.findings { has_reasons(finding) }
 
   reviewed_on = @review_date(found, today)

@@ -10,6 +10,8 @@ import ./figures {
 }
 import ./statement { Party }
 
+part proofs/gap
+
 // `other` is whatever the stated values have beyond quantity × price × rate.
 pub data Effects { quantity: Money, price: Money, currency: Money, other: Money }
 
@@ -144,7 +146,6 @@ pub fn divide(manager: Position, custodian: Position, clues: [Clue]) -> List<Par
     }
 
     proof steps_are_fair(quantity, clue.quantity, manager, custodian)
-
     quantity = add_quantities(quantity, clue.quantity)
     quote = clue.quote else quote
     if clue.cause.is_split() {
@@ -183,6 +184,8 @@ spec fn value_of_shares(shares: Quantity, manager: Position, custodian: Position
   at_quote(shares, custodian.quote) + holder.extra_on(shares)
 }
 
+// A price, a rate or an accrual is exactly what the lists disagree about on the manager's shares.
+// Any other part is worth its own shares, but for rounding.
 pub spec fn is_fairly_valued(part: Part, manager: Position, custodian: Position) -> Bool {
   opaque
 
@@ -213,25 +216,6 @@ pub spec fn is_fairly_valued(part: Part, manager: Position, custodian: Position)
       <= part.amount - value_of_shares(part.quantity, manager, custodian)
       <= rounding_at(theirs)
   }
-}
-
-// A step from one rounded value to the next is worth the shares between them, but for rounding.
-proof fn steps_are_fair(from: Quantity, shares: Quantity, manager: Position, custodian: Position) {
-  spec step =
-    value_of_shares(from + shares, manager, custodian) - value_of_shares(from, manager, custodian)
-  claim -rounding_at(custodian.quote)
-    <= step - value_of_shares(shares, manager, custodian)
-    <= rounding_at(custodian.quote)
-
-  spec holder = if custodian.quantity == 0 { manager } else { custodian }
-  lots_add_up(from, shares, custodian.quote, holder.per_share.amount, holder.per_share.shares)
-  lots_add_up(
-    from,
-    shares,
-    custodian.quote,
-    holder.value - at_quote(holder.quantity, holder.quote),
-    holder.quantity,
-  )
 }
 
 // A value that's stated for no shares isn't the portion of any.

@@ -2,10 +2,13 @@
 import time { Date }
 import ./activity { Activity, Trade }
 import ./carry { Ledger, Position, carry, nothing_at, quantity_of, value_of }
-import ./clues { Evidence, Facts, Side }
+import ./clues { Evidence, Side }
+import ./facts { Facts }
 import ./figures { Money }
 import ./gap { Cause, Effects, Part, is_fairly_valued }
 import ./statement { Line, Party, Statement }
+
+part proofs/reconcile
 
 // One security on both carried lists. It has no parts if they agree.
 pub type Holding {
@@ -104,7 +107,7 @@ pub fn reconcile(
 
   claim if succeeds {
     every holding in result.holdings {
-      every part in holding.parts { not result.has_applied(part.cause) }
+      every part in holding.parts { not was_applied(part.cause, facts) }
     }
   }
 
@@ -132,17 +135,8 @@ pub fn reconcile(
     holdings.push(compare(code, names.get(code) else code, ours.ledger, theirs.ledger, evidence))
   }
 
-  prove every first in holdings {
-    every second in holdings { are_apart(first, second) }
-  } by {
-    true_holdings_are_apart(first, second, evidence)
-  }
-
-  prove every step in ours.ledger.steps { manager.date < step.movement.booked_on(:manager) }
-  prove every step in theirs.ledger.steps {
-    custodian.date < step.movement.booked_on(:custodian) <= date
-  }
-
+  proof are_all_apart(holdings, evidence)
+  proof none_is_applied(holdings, evidence.facts())
   Reconciliation { date, manager: ours.ledger, custodian: theirs.ledger, holdings }
 }
 
@@ -187,28 +181,16 @@ spec fn are_apart(first: Holding, second: Holding) -> Bool {
   }
 }
 
-proof fn true_holdings_are_apart(first: Holding, second: Holding, evidence: Evidence) {
-  require is_true_to(first, evidence.facts()) and has_only_suspects(first, evidence)
-  require is_true_to(second, evidence.facts()) and has_only_suspects(second, evidence)
-  claim are_apart(first, second)
-}
-
 // Whether carrying applied the cause to the list that's said to lack it.
-spec fn Reconciliation.has_applied(self, cause: Cause) -> Bool {
-  match cause {
-    :unsettled(trade) => @custodian.steps.any(step => step.movement == :trade(trade))
-    :unbooked(event, party) => @ledger(party).steps.any(step => step.movement == :event(event))
-    else => false
-  }
-}
-
-spec fn has_only_suspects(holding: Holding, evidence: Evidence) -> Bool {
+spec fn was_applied(cause: Cause, facts: Facts) -> Bool {
   opaque
 
-  every part in holding.parts {
-    if part.cause is :unbooked(event, _) {
-      evidence.suspect(event.code) == part.cause and evidence.suspect(event.new_code) == part.cause
-    }
+  (ours, theirs) = (facts.manager.ledger.steps, facts.custodian.ledger.steps)
+  match cause {
+    :unsettled(trade) => theirs.any(step => step.movement == :trade(trade))
+    :unbooked(event, :manager) => ours.any(step => step.movement == :event(event))
+    :unbooked(event, :custodian) => theirs.any(step => step.movement == :event(event))
+    else => false
   }
 }
 

@@ -1,0 +1,72 @@
+// What it takes for a clue to be true. Only claims use this, and it shares no code with the search
+// in clues.stet, so that one slip can't change both.
+import time { Date }
+import ./activity { Event, Trade }
+import ./carry { Shares, delivered, quantity_of }
+import ./clues { Side }
+import ./figures { Quantity }
+import ./gap { Cause }
+import ./statement { Party }
+
+// `date` is the day that both lists have been carried to.
+pub spec data Facts { manager: Side, custodian: Side, trades: [Trade], events: [Event], date: Date }
+
+// Whether a cause really accounts for this many of one holding's shares.
+pub spec fn Facts.bear_out(self, cause: Cause, quantity: Quantity, code: Str) -> Bool {
+  match cause {
+    :unsettled(trade) => @is_lacking(trade) and @shares(trade) == Shares { code, quantity }
+    :unbooked(event, party) => @is_overlooked(event, party)
+      and (code == event.code or code == event.new_code)
+      and quantity == @unbooked(event, party, code)
+    else => false
+  }
+}
+
+pub spec fn Facts.shares(self, trade: Trade) -> Shares { delivered(trade, @events, @date) }
+
+// The trade is on the manager's carried list, and carrying hasn't put it on the custodian's.
+spec fn Facts.is_lacking(self, trade: Trade) -> Bool {
+  @trades.has(trade)
+    and trade.dealt <= @date
+    and not (@custodian.listed_on < trade.settles <= @date)
+}
+
+// The event is recent, and carrying hasn't put it on the party's list. Booking it there would leave
+// only the pending trades between the lists, in both of its companies.
+pub spec fn Facts.is_overlooked(self, event: Event, party: Party) -> Bool {
+  late = if party == :manager { @manager } else { @custodian }
+  @events.has(event)
+    and 0 <= late.listed_on.day_number() - event.date.day_number() <= 45
+    and @left_over(event.code) == @unbooked(event, party, event.code)
+    and @left_over(event.new_code) == @unbooked(event, party, event.new_code)
+}
+
+// What one holding's gap would fall by if the party booked the event.
+spec fn Facts.unbooked(self, event: Event, party: Party, code: Str) -> Quantity {
+  late = if party == :manager { @manager } else { @custodian }
+  held = quantity_of(late.ledger.positions, event.code)
+  lost = if code == event.code { held } else { 0 }
+  gained = if code == event.new_code { event.ratio.exchanged(held) } else { 0 }
+  if party == :manager { lost - gained } else { gained - lost }
+}
+
+pub spec fn Facts.left_over(self, code: Str) -> Quantity {
+  @gap(code) - @pending_shares(@trades, code)
+}
+
+pub spec fn Facts.pending_shares(self, trades: [Trade], code: Str) -> Quantity {
+  trades.sum(trade => if @is_pending(:unsettled(trade)) and @shares(trade).code == code {
+    @shares(trade).quantity
+  } else {
+    0
+  })
+}
+
+// Whether the cause is a trade that isn't yet due. Any other is a guess at a list's mistake.
+pub spec fn Facts.is_pending(self, cause: Cause) -> Bool {
+  cause is :unsettled(trade) and trade.dealt <= @date < trade.settles
+}
+
+pub spec fn Facts.gap(self, code: Str) -> Quantity {
+  quantity_of(@manager.ledger.positions, code) - quantity_of(@custodian.ledger.positions, code)
+}

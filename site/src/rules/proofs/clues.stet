@@ -1,0 +1,38 @@
+// How Evidence files its trades, which the claims about its clues rest on.
+part of clues
+
+// Each clue is a different trade in the holding, and they're all pending or all past.
+spec fn are_trades_in(facts: Facts, clues: [Clue], code: Str, are_pending: Bool) -> Bool {
+  clues.all_distinct(clue => clue.cause) and every clue in clues {
+    clue.cause is :unsettled(_)
+      and clue.quote is none
+      and facts.bear_out(clue.cause, clue.quantity, code)
+      and facts.is_pending(clue.cause) == are_pending
+  }
+}
+
+spec fn is_listed(facts: Facts, trade: Trade, by_code: Map<Text, List<Clue>>) -> Bool {
+  every code: Text {
+    if facts.shares(trade).code == code and trade.dealt <= facts.date < trade.settles {
+      by_code.get(code) is some(clues) and clues.any(clue => clue.cause == :unsettled(trade))
+    }
+  }
+}
+
+spec fn are_filed(
+  facts: Facts,
+  unsettled: Map<Text, List<Clue>>,
+  past: Map<Text, List<Clue>>,
+) -> Bool {
+  (every code, clues in unsettled { are_trades_in(facts, clues, code, true) })
+    and (every code, clues in past { are_trades_in(facts, clues, code, false) })
+    and (every trade in facts.trades { is_listed(facts, trade, unsettled) })
+    and every code: Text {
+      shares_in(unsettled, code) == facts.pending_shares(facts.trades, code)
+    }
+}
+
+spec fn shares_in(by_code: Map<Text, List<Clue>>, code: Str) -> Quantity {
+  clues = by_code.get(code) else return 0
+  clues.sum(clue => clue.quantity)
+}
