@@ -351,6 +351,13 @@ fn add_shares(edit positions: Map<Text, Position>, lot: Lot, cost: Quote) -> Cha
     quantity_of(positions, lot.code) == quantity_of(old positions, lot.code) + lot.quantity
   }
 
+  // The price and the interest for each share stay as they were.
+  claim if succeeds and (old positions).get(lot.code) is some(was) {
+    positions.get(lot.code) is some(now)
+      and now.quote == was.quote
+      and now.per_share == was.per_share
+  }
+
   // A holding that has been sold in full is worth nothing.
   claim if succeeds and quantity_of(positions, lot.code) == 0 {
     positions.get(lot.code)?.value == 0
