@@ -222,8 +222,8 @@ fn codes_on_either(a: Ledger, b: Ledger) -> List<Text> {
 }
 
 fn compare(code: Str, name: Str, ours: Ledger, theirs: Ledger, evidence: Evidence) -> Holding {
-  proved require identical(ours, evidence.facts().manager.ledger)
-    and identical(theirs, evidence.facts().custodian.ledger)
+  proved require evidence.facts().gap(code)
+    == quantity_of(ours.positions, code) - quantity_of(theirs.positions, code)
   claim if succeeds { result.code == code }
   claim if succeeds {
     is_true_to(result, evidence.facts()) and has_only_suspects(result, evidence)
