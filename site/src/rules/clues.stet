@@ -63,8 +63,13 @@ pub fn Evidence.new(
   proved require manager.party == :manager and custodian.party == :custodian
   proved require custodian.listed_on <= date
   claim if succeeds {
-    result.facts()
-      == Facts { manager, custodian, trades: activity.trades(), events: activity.events(), date }
+    identical(result.facts(), Facts {
+      manager,
+      custodian,
+      trades: activity.trades(),
+      events: activity.events(),
+      date,
+    })
   }
 
   events = activity.events()
