@@ -70,6 +70,13 @@ test "a difference that has gone is listed as cleared" {
   expect summary.findings.is_empty() and summary.cleared.map(finding => finding.code) == ["B"]
 }
 
+test "selling as many shares as are missing doesn't clear the difference" {
+  var fund = april([line("B", 10, 3)], [line("B", 10, 3)])
+  _ = fund.activity.record(trade("T2", "B", -5, 61, 63))
+  summary = summary_on(fund, 61)
+  expect summary.cleared.is_empty() and summary.open()[0].open_since == day(31)
+}
+
 test "a trade that never settled reopens in the next month, and the one after" {
   var fund = april([line("A", 150, 3)], [line("A", 100, 3)])
   expect statuses(summary_on(fund, 61)) == ["A reopened"]

@@ -50,8 +50,19 @@ test "a trade that's dealt after the common date explains nothing" {
     == ["A missing 50 100.00"]
 }
 
-test "an unsettled trade isn't mentioned if the quantities agree" {
-  expect parts([line("A", 100, 2)], [line("A", 100, 2)], [trade("T1", "A", 50, 60, 61)]).is_empty()
+test "lists that agree while a sale has yet to settle are short of its shares" {
+  sale = Trade {
+    reference: "T1",
+    code: "A",
+    quantity: -50,
+    amount: 150,
+    dealt: day(60),
+    settles: day(61),
+  }
+
+  expect parts([line("A", 100, 2)], [line("A", 100, 2)], [:trade(sale)])
+    == ["A T1 -50 -100.00", "A missing 50 100.00"]
+  expect parts([], [], [:trade(sale)]) == ["A T1 -50 -150.00", "A missing 50 150.00"]
 }
 
 test "a holding on just one list is valued at that list's price" {
