@@ -97,6 +97,15 @@ pub fn reconcile(
     every holding in result.holdings { is_true_to(holding, facts) }
   }
 
+  // Every trade that's waiting to settle is shown, so that none can cancel out missing shares.
+  claim if succeeds {
+    every trade in facts.trades {
+      if facts.is_pending(:unsettled(trade)) and facts.shares(trade).quantity != 0 {
+        result.holdings.any(holding => holding.parts.any(part => part.cause == :unsettled(trade)))
+      }
+    }
+  }
+
   // Nothing is counted twice: not a trade in two holdings, nor one company's shares for two events,
   // nor a trade or an event that carrying has already put on the list.
   claim if succeeds {
