@@ -1,6 +1,6 @@
 // What a stated value has beyond quantity × price × rate goes with the shares.
 import test_tabs { BrowserTab, css, open_tab }
-import ./page_helpers { paste_rows, rows, sums }
+import ./page_helpers { paste_rows, rows, start_fund, sums }
 
 with test_tabs
 
@@ -27,10 +27,7 @@ fn load(tab: BrowserTab, button: Str, text: Str) {
 // Opens the differences of a new fund in GBP, with a review date of 31 October.
 fn compared(manager: Listed, custodian: Listed, trades: Str = "", events: Str = "") -> BrowserTab {
   tab = open_tab("/")
-  tab.click("Start your own fund")
-  tab.type("Name of the fund", "Bakers' Scheme")
-  tab.type("Currency", "GBP")
-  tab.click("Start")
+  start_fund(tab)
   for (party, list) in [("manager", manager), ("custodian", custodian)] {
     top = "As at {list.on}/10/2026\nCode,Quantity,Price,Currency,Exchange rate,Value"
     load(tab, "Load the {party}'s statement", "{top}\nX,100,1,GBP,1,100\n{list.row}")

@@ -1,5 +1,5 @@
 import test_tabs { BrowserTab, css, open_tab }
-import ./page_helpers { sums }
+import ./page_helpers { start_fund, sums }
 
 with test_tabs
 
@@ -15,10 +15,11 @@ fn load(tab: BrowserTab, button: Str, headings: Str, row: fn(Int) -> Text) {
 // Each holding has 10 unsettled shares at £5, and a penny's difference in price on 1,010 shares.
 test "a fund with a thousand holdings and as many trades is reconciled" {
   set_time_limit(5m)
-  tab = open_tab("/statements")
+  tab = open_tab("/")
+  start_fund(tab)
   columns = "Date,Code,Quantity,Price"
-  load(tab, "Replace the manager's statement", columns, n => "30/11/2026,S{n},1010,5.01")
-  load(tab, "Replace the custodian's statement", columns, n => "30/11/2026,S{n},1000,5")
+  load(tab, "Load the manager's statement", columns, n => "30/11/2026,S{n},1010,5.01")
+  load(tab, "Load the custodian's statement", columns, n => "30/11/2026,S{n},1000,5")
   tab.click("Trades and events")
   load(
     tab,
@@ -27,6 +28,7 @@ test "a fund with a thousand holdings and as many trades is reconciled" {
     n => "R{n},S{n},10,30/11/2026,2/12/2026",
   )
   tab.click("Differences")
+  tab.type("Review date", "2026-11-30")
   tab.click("Accept 2,000 routine explanations")
   expect sums(tab) == ["£5,060,100.00", "£5,000,000.00", "+£60,100.00", "+£60,100.00", "£0.00"]
   expect tab.count(css("#cause-trades .block")) == 6 and tab.is_visible("995 others, +£49,750.00")

@@ -1,5 +1,13 @@
 import test_tabs { BrowserTab, css }
 
+// Leaves the example for an empty fund in GBP, on the screen for its statements.
+pub fn start_fund(tab: BrowserTab, name: Str = "Bakers' Scheme") {
+  tab.click("Start your own fund")
+  tab.type("Name of the fund", name)
+  tab.type("Currency", "GBP")
+  tab.click("Start")
+}
+
 // The manager's total, the custodian's, the difference, and what is and isn't explained.
 pub fn sums(tab: BrowserTab) -> List<Text> { tab.texts(css("main > .sums dd")) }
 

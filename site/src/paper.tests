@@ -1,6 +1,6 @@
 // The trustees' summary with its print styles. A test can't divide it into sheets.
 import test_tabs { BrowserTab, css, open_tab }
-import ./page_helpers { paste_rows }
+import ./page_helpers { paste_rows, start_fund }
 
 with test_tabs
 
@@ -42,18 +42,15 @@ test "a warning that the fund isn't saved doesn't go to the trustees" {
 
 test "long names and notes and the largest figures fit across the paper" {
   set_time_limit(120s)
-  tab = open_tab("/statements")
+  tab = open_tab("/")
   long_word = "W".repeat(120)
+  start_fund(tab, name: long_word)
   for (party, quantity) in [("manager", 999_999_999), ("custodian", -999_999_999)] {
-    tab.click("Replace the {party}'s statement")
+    tab.click("Load the {party}'s statement")
     paste_rows(tab, "As at 30/11/2026\nCode,Name,Quantity,Price\nA,{long_word},{quantity},999.99")
     tab.click(css("form.load button"))
   }
 
-  tab.click("Fund")
-  tab.click("Settings")
-  tab.type("Name of the fund", long_word)
-  tab.click("Save")
   tab.visit("/?holding=A")
   tab.type("What's being done", long_word)
   tab.click("Close")

@@ -316,7 +316,7 @@ fn apply(
   changes: List<Change> = match movement {
     :trade(trade) => {
       lot = shares_of(trade, events, movement.booked_on(party))
-      [add_shares(edit positions, lot, cost_per_share(trade, lot))]
+      [add_shares(edit positions, lot, cost_per_share(trade, lot.quantity))]
     }
     :event(event) if event.is_split() => apply_split(edit positions, event)
     :event(event) => apply_merger(edit positions, event)
@@ -325,9 +325,10 @@ fn apply(
   Step { movement, changes }
 }
 
-fn cost_per_share(trade: Trade, lot: Lot) -> Quote {
-  if lot.quantity == 0 { return Quote { currency: "", price: 0, rate: 1 } }
-  units = trade.amount.units.mul_div(10_000_000_000, lot.quantity.abs().units, :half_up)
+// `shares` is how many the trade's shares have become.
+pub fn cost_per_share(trade: Trade, shares: Quantity) -> Quote {
+  if shares == 0 { return Quote { currency: "", price: 0, rate: 1 } }
+  units = trade.amount.units.mul_div(10_000_000_000, shares.abs().units, :half_up)
     else fail TooLarge {}
   Quote { currency: "", price: Price.units(units), rate: 1 }
 }

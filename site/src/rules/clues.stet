@@ -2,7 +2,7 @@
 // makes suggestions. gap.stet does the accounting, and the secretary decides what to accept.
 import time { Date }
 import ./activity { Activity, Event, Trade }
-import ./carry { Ledger, shares_of }
+import ./carry { Ledger, cost_per_share, shares_of }
 import ./facts { Facts }
 import ./figures { Quantity, Quote, Ratio, add_quantities, exchange_ignores_sign }
 import ./gap { Cause, Clue }
@@ -115,6 +115,21 @@ pub fn Evidence.new(
   }
 }
 
+// Returns the securities that have a trade waiting to settle.
+pub fn Evidence.awaited(self) -> List<Text> {
+  claim @facts().are_awaited_among(result)
+  claim result.all_distinct(code => code)
+
+  @unsettled.keys()
+}
+
+// What an awaited security's shares cost in the latest of those trades.
+pub fn Evidence.cost_of(self, code: Str) -> Quote {
+  some(Clue { cause: :unsettled(trade), quantity, .. }) =
+    @unsettled.get(code)?.last() else panic("the security is awaited")
+  cost_per_share(trade, quantity)
+}
+
 pub fn Evidence.clues_for(self, code: Str) -> List<Clue> {
   spec facts = @facts()
 
@@ -143,7 +158,7 @@ pub fn Evidence.clues_for(self, code: Str) -> List<Clue> {
   }
 
   // No trade that's waiting to settle is left out.
-  claim if succeeds and facts.gap(code) != 0 {
+  claim if succeeds {
     every trade in facts.trades {
       if facts.is_pending(:unsettled(trade)) and facts.shares(trade).code == code {
         result.any(clue => clue.cause == :unsettled(trade))
@@ -151,7 +166,6 @@ pub fn Evidence.clues_for(self, code: Str) -> List<Clue> {
     }
   }
 
-  if @manager.quantity(code) == @custodian.quantity(code) { return [] }
   unsettled = copy @unsettled.get(code) else []
   if @left_over(code) == 0 { return unsettled }
 

@@ -70,3 +70,10 @@ pub spec fn Facts.is_pending(self, cause: Cause) -> Bool {
 pub spec fn Facts.gap(self, code: Str) -> Quantity {
   quantity_of(@manager.ledger.positions, code) - quantity_of(@custodian.ledger.positions, code)
 }
+
+// Whether these include each security that has a trade waiting to settle.
+pub spec fn Facts.are_awaited_among(self, codes: [Text]) -> Bool {
+  every trade in @trades {
+    if @is_pending(:unsettled(trade)) { codes.any(code => @shares(trade).code == code) }
+  }
+}

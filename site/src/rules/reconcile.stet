@@ -10,7 +10,7 @@ import ./statement { Line, Party, Statement }
 
 part proofs/reconcile
 
-// One security on both carried lists. It has no parts if they agree.
+// One security, as each carried list has it. It has no parts if they agree.
 pub type Holding {
   pub readonly code: Text,
   pub readonly name: Text,
@@ -63,8 +63,11 @@ pub fn reconcile(
 
   // No security on either carried list is left out.
   claim if succeeds {
-    result.holdings.map(holding => holding.code)
-      == codes_on_either(result.manager, result.custodian)
+    every code: Text {
+      if result.manager.positions.has(code) or result.custodian.positions.has(code) {
+        result.holdings.any(holding => holding.code == code)
+      }
+    }
   }
 
   claim if succeeds { result.holdings.all_distinct(holding => holding.code) }
@@ -98,13 +101,7 @@ pub fn reconcile(
   }
 
   // Every trade that's waiting to settle is shown, so that none can cancel out missing shares.
-  claim if succeeds {
-    every trade in facts.trades {
-      if facts.is_pending(:unsettled(trade)) and facts.shares(trade).quantity != 0 {
-        result.holdings.any(holding => holding.parts.any(part => part.cause == :unsettled(trade)))
-      }
-    }
-  }
+  claim if succeeds { shows_pending_trades(result.holdings, facts) }
 
   // Nothing is counted twice: not a trade in two holdings, nor one company's shares for two events,
   // nor a trade or an event that carrying has already put on the list.
@@ -136,7 +133,9 @@ pub fn reconcile(
   evidence = Evidence(ours, theirs, activity, date, watched)
   names = names_of(custodian.lines + manager.lines)
   var holdings = List<Holding>()
-  for code in codes_on_either(ours.ledger, theirs.ledger) {
+  codes = codes_to_compare(ours.ledger, theirs.ledger, evidence.awaited())
+  for at, code in codes {
+    invariant holdings.map(holding => holding.code) == codes[..at]
     invariant every holding in holdings {
       is_true_to(holding, evidence.facts()) and has_only_suspects(holding, evidence)
     }
@@ -145,6 +144,7 @@ pub fn reconcile(
   }
 
   proof are_all_apart(holdings, evidence)
+  proof none_is_left_out(holdings, codes, evidence.facts())
   proof none_is_applied(holdings, evidence.facts())
   Reconciliation { date, manager: ours.ledger, custodian: theirs.ledger, holdings }
 }
@@ -162,8 +162,8 @@ spec fn is_true_to(holding: Holding, facts: Facts) -> Bool {
     part => not part.cause.is_movement() or facts.is_pending(part.cause)
   ) or holding.parts.all(part => part.cause != :missing or part.quantity == 0)
 
-  // If the quantities differ, every trade that's waiting to settle is shown.
-  are_all_shown = facts.gap(holding.code) == 0 or every trade in facts.trades {
+  // Every trade in it that's waiting to settle is shown.
+  are_all_shown = every trade in facts.trades {
     shares = facts.shares(trade)
     if facts.is_pending(:unsettled(trade))
         and shares.code == holding.code
@@ -173,6 +173,16 @@ spec fn is_true_to(holding: Holding, facts: Facts) -> Bool {
   }
 
   are_true and fit_exactly and are_all_shown
+}
+
+spec fn shows_pending_trades(holdings: [Holding], facts: Facts) -> Bool {
+  opaque
+
+  every trade in facts.trades {
+    if facts.is_pending(:unsettled(trade)) and facts.shares(trade).quantity != 0 {
+      holdings.any(holding => holding.parts.any(part => part.cause == :unsettled(trade)))
+    }
+  }
 }
 
 spec fn are_apart(first: Holding, second: Holding) -> Bool {
@@ -220,14 +230,18 @@ pub fn names_of(lines: [Line]) -> Map<Text, Text> {
   names
 }
 
-fn codes_on_either(a: Ledger, b: Ledger) -> List<Text> {
+// An awaited security belongs on one of the lists, so it's compared even if it's on neither.
+fn codes_to_compare(a: Ledger, b: Ledger, awaited: [Text]) -> List<Text> {
+  proved require awaited.all_distinct(code => code)
   claim every code: Text {
-    result.has(code) == (a.positions.has(code) or b.positions.has(code))
+    result.has(code) == (a.positions.has(code) or b.positions.has(code) or awaited.has(code))
   }
 
   claim result.all_distinct(code => code)
 
-  a.positions.keys() + b.positions.keys().filter(code => not a.positions.has(code))
+  a.positions.keys()
+    + b.positions.keys().filter(code => not a.positions.has(code))
+    + awaited.filter(code => not a.positions.has(code) and not b.positions.has(code))
 }
 
 fn compare(code: Str, name: Str, ours: Ledger, theirs: Ledger, evidence: Evidence) -> Holding {
@@ -265,7 +279,8 @@ fn compare(code: Str, name: Str, ours: Ledger, theirs: Ledger, evidence: Evidenc
   }
 
   manager = priced(ours.positions.get(code), theirs.positions.get(code))
-  custodian = priced(theirs.positions.get(code), ours.positions.get(code))
+    else nothing_at(evidence.cost_of(code), is_priced: false)
+  custodian = priced(theirs.positions.get(code), ours.positions.get(code)) else manager
   parts = gap.divide(manager, custodian, evidence.clues_for(code))
   Holding { code, name, manager, custodian, effects: gap.effects(manager, custodian), parts }
 }
@@ -280,9 +295,10 @@ spec fn is_sold(ledger: Ledger, code: Str) -> Bool {
 }
 
 // A list that has no price for a security, or none of its shares, borrows the other list's price,
-// and its extra for each share. Its whole gap is then one of quantity.
-fn priced(own: read Position?, other: read Position?) -> Position {
-  lender = other else return own else panic("the code came from one of the lists")
+// and its extra for each share. Its whole gap is then one of quantity. Returns none if the security
+// is on neither list.
+fn priced(own: read Position?, other: read Position?) -> Position? {
+  lender = other else return own
   borrower = own else return nothing_at(lender.quote, is_priced: false)
   if borrower.is_priced and (borrower.quantity != 0 or lender.quantity == 0) { return borrower }
   if not lender.is_priced { return borrower }

@@ -12,10 +12,8 @@ spec fn are_trades_in(facts: Facts, clues: [Clue], code: Str, are_pending: Bool)
 }
 
 spec fn is_listed(facts: Facts, trade: Trade, by_code: Map<Text, List<Clue>>) -> Bool {
-  every code: Text {
-    if facts.shares(trade).code == code and trade.dealt <= facts.date < trade.settles {
-      by_code.get(code) is some(clues) and clues.any(clue => clue.cause == :unsettled(trade))
-    }
+  not facts.is_pending(:unsettled(trade)) or any code, clues in by_code {
+    facts.shares(trade).code == code and clues.any(clue => clue.cause == :unsettled(trade))
   }
 }
 

@@ -46,3 +46,16 @@ proof fn none_is_applied(holdings: [Holding], facts: Facts) {
     every part in holding.parts { not was_applied(part.cause, facts) }
   }
 }
+
+proof fn none_is_left_out(holdings: [Holding], codes: [Text], facts: Facts) {
+  require every holding in holdings { is_true_to(holding, facts) }
+  require holdings.map(holding => holding.code) == codes
+  require facts.are_awaited_among(codes)
+  claim shows_pending_trades(holdings, facts)
+
+  prove every trade in facts.trades {
+    if facts.is_pending(:unsettled(trade)) {
+      holdings.any(holding => holding.code == facts.shares(trade).code)
+    }
+  }
+}
