@@ -202,6 +202,13 @@ pub fn Fund.summary(self, found: Reconciliation, today: Date) -> Summary {
   // Nothing that was missing or overdue is explained without her reason.
   claim every finding in result.findings { has_reasons(finding) }
 
+  // Nor is anything else that isn't routine now, whenever it was accepted.
+  claim every finding in result.findings {
+    found.holdings.any(
+      holding => is_routine_or_reasoned(finding, holding, @tolerance, result.reviewed_on)
+    )
+  }
+
   reviewed_on = @review_date(found, today)
   brought = @brought_to(found)
   var findings = List<Finding>()
@@ -255,6 +262,19 @@ spec fn has_reasons(finding: Finding) -> Bool {
     if verdict.is_explained()
         and (verdict.part.cause == :missing or verdict.standing == :confirmed) {
       not verdict.note.is_blank()
+    }
+  }
+}
+
+spec fn is_routine_or_reasoned(
+  finding: Finding,
+  holding: Holding,
+  tolerance: Tolerance,
+  on: Date,
+) -> Bool {
+  finding.code == holding.code and every verdict in finding.verdicts {
+    if verdict.is_explained() and verdict.note.is_blank() {
+      is_routine(holding, verdict.part, tolerance, on)
     }
   }
 }
