@@ -6,7 +6,7 @@ import ./clues { max_days_unbooked }
 import ./figures { Money }
 import ./gap { Part }
 import ./reconcile { Holding, Reconciliation, reconcile }
-import ./review { Acceptance, Review, Tolerance, is_routine, is_same_part }
+import ./review { Acceptance, Review, Tolerance, Verdict, allowance_of, is_routine, is_same_part }
 import ./statement { Party, Statement }
 import ./summary { Finding, Summary, Totals, judge }
 
@@ -196,7 +196,7 @@ pub fn Fund.summary(self, found: Reconciliation, today: Date) -> Summary {
   // Each part stands as her acceptances say, on the day that she chose.
   claim result.reviewed_on == max(found.date, @month.review_date else today)
   claim every finding in result.findings {
-    found.holdings.any(holding => is_judged(finding, holding, @month.review, result.reviewed_on))
+    found.holdings.any(holding => @has_judged(finding, holding, result.reviewed_on))
   }
 
   // Nothing that was missing or overdue is explained without her reason.
@@ -221,7 +221,14 @@ pub fn Fund.summary(self, found: Reconciliation, today: Date) -> Summary {
     if holding.parts.is_empty() { continue }
     earlier: read Finding? = brought.first_where(finding => finding.code == holding.code)
     findings.push(
-      judge(holding, @month.review, reviewed_on, earlier, @month.follow_ups.get(holding.code))
+      judge(
+        holding,
+        @month.review,
+        @tolerance,
+        reviewed_on,
+        earlier,
+        @month.follow_ups.get(holding.code),
+      )
     )
   }
 
@@ -252,9 +259,9 @@ spec fn has_history(finding: Finding, brought: [Finding], follow_ups: Map<Text, 
     }
 }
 
-spec fn is_judged(finding: Finding, holding: Holding, review: Review, on: Date) -> Bool {
+spec fn Fund.has_judged(self, finding: Finding, holding: Holding, on: Date) -> Bool {
   finding.code == holding.code
-    and finding.verdicts == holding.parts.map(part => review.verdict(holding.code, part, on))
+    and finding.verdicts == holding.parts.map(part => @verdict(holding, part, on))
 }
 
 spec fn has_reasons(finding: Finding) -> Bool {
@@ -292,9 +299,12 @@ fn Fund.totals(self, party: Party, carried: Money) -> Totals {
   Totals { listed_on: listed.date, stated: listed.total(), carried }
 }
 
+fn Fund.verdict(self, holding: Holding, part: Part, on: Date) -> Verdict {
+  @month.review.verdict(holding.code, part, allowance_of(holding, @tolerance), on)
+}
+
 spec fn Fund.is_waiting(self, holding: Holding, part: Part, on: Date) -> Bool {
-  is_routine(holding, part, @tolerance, on)
-    and not @month.review.verdict(holding.code, part, on).is_explained()
+  is_routine(holding, part, @tolerance, on) and not @verdict(holding, part, on).is_explained()
 }
 
 // Returns the parts that are waiting to be accepted and need no written reason.
@@ -314,7 +324,7 @@ pub fn Fund.routine_parts(self, found: Reconciliation, today: Date) -> List<(Hol
   var waiting = List<(Holding, Part)>()
   for holding in found.holdings {
     for part in holding.parts {
-      if @month.review.verdict(holding.code, part, on).is_explained() { continue }
+      if @verdict(holding, part, on).is_explained() { continue }
       if is_routine(holding, part, @tolerance, on) { waiting.push((holding, part)) }
     }
   }
@@ -328,11 +338,11 @@ pub fn Fund.accept_routine(edit self, today: Date) {
     on = (old self).review_date(found, today)
     every holding in found.holdings {
       every part in holding.parts {
-        verdict = @month.review.verdict(holding.code, part, on)
+        verdict = @verdict(holding, part, on)
         if (old self).is_waiting(holding, part, on) {
           verdict.standing == :explained
         } else {
-          verdict == (old @month.review).verdict(holding.code, part, on)
+          verdict == (old self).verdict(holding, part, on)
         }
       }
     }
@@ -343,19 +353,26 @@ pub fn Fund.accept_routine(edit self, today: Date) {
   found = @reconciliation() else return
   on = @review_date(found, today)
   waiting = @routine_parts(found, today)
+  prove every holding in found.holdings {
+    every part in holding.parts {
+      @is_waiting(holding, part, on)
+        == waiting.any(pair => is_same_part(pair.0.code, pair.1, holding.code, part))
+    }
+  }
+
   for at, (holding, part) in waiting {
     invariant identical(self, Fund {
       ..old self,
       month: Month { ..old @month, review: @month.review },
     })
 
-    invariant every code: Text {
-      every other: Part {
-        verdict = @month.review.verdict(code, other, on)
-        if waiting[..at].any(done => is_same_part(done.0.code, done.1, code, other)) {
+    invariant every within in found.holdings {
+      every other in within.parts {
+        verdict = @verdict(within, other, on)
+        if waiting[..at].any(done => is_same_part(done.0.code, done.1, within.code, other)) {
           verdict.standing == :explained
         } else {
-          verdict == (old @month.review).verdict(code, other, on)
+          verdict == (old self).verdict(within, other, on)
         }
       }
     }
@@ -407,10 +424,12 @@ pub fn Fund.close(edit self, summary: Summary) {
 spec fn holds_until_due(review: Review, trade: Trade) -> Bool {
   every code: Text {
     every part: Part {
-      every day: Date {
-        if part.cause == :unsettled(trade) {
-          review.verdict(code, part, day).standing
-            == if day <= trade.settles { :explained } else { :reopened }
+      every allowance: Money {
+        every day: Date {
+          if part.cause == :unsettled(trade) {
+            review.verdict(code, part, allowance, day).standing
+              == if day <= trade.settles { :explained } else { :reopened }
+          }
         }
       }
     }

@@ -12,9 +12,10 @@ pub type Tolerance = Percent where 0 <= it <= 10, "Enter a percentage from 0 to 
 // since settled. Any other acceptance of a trade is a timing explanation, and expires.
 pub data Acceptance { code: Text, part: Part, note: Text, is_confirmed: Bool = false }
 
-// The page never makes such an acceptance, but a backup could have one. It counts for nothing.
-fn Acceptance.lacks_reason(self) -> Bool {
-  @note.is_blank() and (@part.cause == :missing or @is_confirmed)
+// Such an acceptance counts for nothing. The tolerance may have been narrowed since it was made, or
+// it may have come from a backup that was edited.
+fn Acceptance.lacks_reason(self, allowance: Money) -> Bool {
+  @note.is_blank() and (@is_confirmed or always_needs_reason(@part, allowance))
 }
 
 // A trade stays the same trade as its price moves. Anything else was accepted for exactly the
@@ -25,9 +26,8 @@ pub spec fn is_same_part(code: Str, part: Part, other_code: Str, other: Part) ->
 }
 
 fn Acceptance.covers(self, code: Str, part: Part) -> Bool {
-  claim result == (is_same_part(@code, @part, code, part) and not @lacks_reason())
+  claim result == is_same_part(@code, @part, code, part)
 
-  if @lacks_reason() { return false }
   if part.cause is :unsettled(_) {
     @part.cause == part.cause
   } else {
@@ -45,6 +45,20 @@ spec fn is_within(amount: Money, percent: Percent, value: Money) -> Bool {
   -limit <= 100 * 100 * amount.units <= limit
 }
 
+// The most that a holding's tolerance allows, in whole pennies.
+pub fn allowance_of(holding: Holding, tolerance: Tolerance) -> Money {
+  Money.units(Int(i128(holding.manager.value.units).abs() * tolerance.units / 10_000))
+}
+
+// Whether a part needs a reason whatever the date.
+fn always_needs_reason(part: Part, allowance: Money) -> Bool {
+  match part.cause {
+    :unsettled(_) | :unbooked(_, _) => false
+    :missing => true
+    :price(_, _) | :currency(_, _) | :valuation => i128(part.amount.units).abs() > allowance.units
+  }
+}
+
 // Whether a part may be accepted as it's suggested. Any other needs a reason in writing.
 pub fn is_routine(holding: Holding, part: Part, tolerance: Tolerance, today: Date) -> Bool {
   claim if part.cause == :missing { not result }
@@ -60,13 +74,8 @@ pub fn is_routine(holding: Holding, part: Part, tolerance: Tolerance, today: Dat
     part.cause.is_movement() or is_within(part.amount, 10, holding.manager.value)
   }
 
-  match part.cause {
-    :unsettled(_) => not is_overdue(part.cause, today)
-    :unbooked(_, _) => true
-    :missing => false
-    :price(_, _) | :currency(_, _) | :valuation => i128(part.amount.abs().units) * 10_000
-      <= i128(holding.manager.value.abs().units) * tolerance.units
-  }
+  not is_overdue(part.cause, today)
+    and not always_needs_reason(part, allowance_of(holding, tolerance))
 }
 
 pub type Standing = open | explained | confirmed | reopened
@@ -87,23 +96,27 @@ pub fn Review.accept(
   tolerance: Tolerance,
   today: Date,
 ) {
+  spec own = allowance_of(holding, tolerance)
   claim fails == (note.is_blank() and not is_routine(holding, part, tolerance, today))
   claim if fails { identical(self, old self) }
-  claim if succeeds { @verdict(holding.code, part, today).is_explained() }
+  claim if succeeds { @verdict(holding.code, part, own, today).is_explained() }
 
   // A trade that's accepted in time is never taken as confirmed, so it will expire.
   claim if succeeds and part.cause is :unsettled(trade) and today <= trade.settles {
     every later: Date {
-      later <= trade.settles or @verdict(holding.code, part, later).standing == :reopened
+      later <= trade.settles or @verdict(holding.code, part, own, later).standing == :reopened
     }
   }
 
   claim if succeeds {
     every code: Text {
       every same: Part {
-        if is_same_part(holding.code, part, code, same) {
-          @verdict(code, same, today).standing
-            == if is_overdue(part.cause, today) { :confirmed } else { :explained }
+        every allowance: Money {
+          if is_same_part(holding.code, part, code, same)
+              and not (note.is_blank() and always_needs_reason(same, allowance)) {
+            @verdict(code, same, allowance, today).standing
+              == if is_overdue(part.cause, today) { :confirmed } else { :explained }
+          }
         }
       }
     }
@@ -112,9 +125,12 @@ pub fn Review.accept(
   // No other part is explained by it, or stops being.
   claim every code: Text {
     every other: Part {
-      every day: Date {
-        is_same_part(holding.code, part, code, other)
-          or @verdict(code, other, day) == (old self).verdict(code, other, day)
+      every allowance: Money {
+        every day: Date {
+          is_same_part(holding.code, part, code, other)
+            or @verdict(code, other, allowance, day)
+              == (old self).verdict(code, other, allowance, day)
+        }
       }
     }
   }
@@ -132,14 +148,16 @@ pub fn Review.withdraw(edit self, code: Str, part: Part) {
   @acceptances.retain(acceptance => not acceptance.covers(code, part))
 }
 
-pub fn Review.verdict(self, code: Str, part: Part, today: Date) -> Verdict {
+pub fn Review.verdict(self, code: Str, part: Part, allowance: Money, today: Date) -> Verdict {
   claim result.part == part
 
   // Nothing counts as explained until she has accepted it.
-  claim (result.standing == :open) == not @acceptances.any(it => it.covers(code, part))
+  claim (result.standing == :open)
+    == not @acceptances.any(it => it.covers(code, part) and not it.lacks_reason(allowance))
 
-  // The trustees get her reason for anything that was missing, or that she confirmed.
-  claim if result.standing == :confirmed or (result.is_explained() and part.cause == :missing) {
+  // The trustees get her reason for anything that needs one, or that she confirmed.
+  claim if result.standing == :confirmed
+      or (result.is_explained() and always_needs_reason(part, allowance)) {
     not result.note.is_blank()
   }
 
@@ -152,7 +170,7 @@ pub fn Review.verdict(self, code: Str, part: Part, today: Date) -> Verdict {
     part.cause is :unsettled(trade) and trade.settles < today
   }
 
-  found = @acceptances.last_where(it => it.covers(code, part))
+  found = @acceptances.last_where(it => it.covers(code, part) and not it.lacks_reason(allowance))
     else return Verdict { part, standing: :open }
   if found.is_confirmed {
     return Verdict { part, standing: :confirmed, note: found.note }
@@ -170,6 +188,6 @@ pub fn remainder(verdicts: [Verdict]) -> Money {
   verdicts.sum(verdict => if verdict.is_explained() { 0 } else { verdict.part.amount })
 }
 
-pub fn Review.verdicts(self, holding: Holding, today: Date) -> List<Verdict> {
-  holding.parts.map(part => @verdict(holding.code, part, today))
+pub fn Review.verdicts(self, holding: Holding, tolerance: Tolerance, today: Date) -> List<Verdict> {
+  holding.parts.map(part => @verdict(holding.code, part, allowance_of(holding, tolerance), today))
 }

@@ -9,7 +9,7 @@ fn disputed(price: Price = 2) -> Holding {
 }
 
 fn standings(review: Review, holding: Holding, today: Int) -> List<Standing> {
-  review.verdicts(holding, day(today)).map(verdict => verdict.standing)
+  review.verdicts(holding, 0, day(today)).map(verdict => verdict.standing)
 }
 
 test "a timing explanation holds on its settlement date, and has expired the day after" {
@@ -17,9 +17,9 @@ test "a timing explanation holds on its settlement date, and has expired the day
   holding = disputed()
   review.accept(holding, holding.parts[0], "", 0, day(10))
   expect standings(review, holding, 12) == [:explained, :open]
-  expect remainder(review.verdicts(holding, day(12))) == 40
+  expect remainder(review.verdicts(holding, 0, day(12))) == 40
   expect standings(review, holding, 13) == [:reopened, :open]
-  expect remainder(review.verdicts(holding, day(13))) == 140
+  expect remainder(review.verdicts(holding, 0, day(13))) == 140
 }
 
 test "after that, only a written confirmation closes it" {
@@ -38,7 +38,7 @@ test "missing shares need a reason, and accepting twice counts once" {
     review.accept(holding, holding.parts[1], "On loan.", 10, day(10))
   }
 
-  expect explained(review.verdicts(holding, day(10))) == 40
+  expect explained(review.verdicts(holding, 0, day(10))) == 40
   review.withdraw("A", holding.parts[1])
   expect standings(review, holding, 10) == [:open, :open]
 }
@@ -60,12 +60,16 @@ test "an acceptance doesn't cover figures that have changed" {
   expect standings(review, disputed(price: 2.5), 10) == [:explained, :explained, :open]
 }
 
-test "a backup can't have missing shares or an overdue trade accepted without a reason" {
-  holding = disputed()
-  for (note, expected) in [(" ", [Standing.open, :open]), ("Seen.", [:confirmed, :explained])] {
+test "a backup can't have anything but a routine part accepted without a reason" {
+  holding = disputed(price: 2.5)
+  for (note, expected) in [
+    (" ", [Standing.open, :open, :open]),
+    ("Seen.", [:confirmed, :explained, :explained]),
+  ] {
     acceptances = [
       Acceptance { code: "A", part: holding.parts[0], note, is_confirmed: true },
       Acceptance { code: "A", part: holding.parts[1], note },
+      Acceptance { code: "A", part: holding.parts[2], note },
     ]
     expect standings(Review { acceptances }, holding, 13) == expected
   }

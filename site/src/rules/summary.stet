@@ -5,7 +5,7 @@ import ./activity { Trade }
 import ./figures { Money }
 import ./gap { Cause }
 import ./reconcile { Holding }
-import ./review { Review, Verdict, explained, remainder }
+import ./review { Review, Tolerance, Verdict, allowance_of, explained, remainder }
 
 // `label` names the whole kind, and `title` one part of that kind.
 pub table Kind | label: Str              | title: Str {
@@ -69,13 +69,16 @@ pub fn Finding.at_stake(self) -> Money {
 pub fn judge(
   holding: Holding,
   review: Review,
+  tolerance: Tolerance,
   today: Date,
   brought: read Finding?,
   follow_up: Str?,
 ) -> Finding {
   claim result.code == holding.code
   claim result.difference == holding.manager.value - holding.custodian.value
-  claim result.verdicts == holding.parts.map(part => review.verdict(holding.code, part, today))
+  claim result.verdicts == holding.parts.map(
+    part => review.verdict(holding.code, part, allowance_of(holding, tolerance), today)
+  )
   claim result.explained
     == result.verdicts.filter(it => it.is_explained()).sum(it => it.part.amount)
   claim result.explained + result.remainder == result.difference
@@ -86,7 +89,7 @@ pub fn judge(
     result.follow_up == (brought?.follow_up else "")
   }
 
-  verdicts = review.verdicts(holding, today)
+  verdicts = review.verdicts(holding, tolerance, today)
   Finding {
     code: holding.code,
     name: holding.name,
