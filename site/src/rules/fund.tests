@@ -57,6 +57,23 @@ test "differences that cancel out are still open" {
   expect (summary.remainder, summary.at_stake(), summary.open().size) == (0, 2_000, 1)
 }
 
+fn open_after_routine(manager: [Line], custodian: [Line], event: Movement) -> Money {
+  var fund = Fund { name: "Test", currency: "GBP", activity: recorded([event]) }
+  load_both(edit fund, 31, manager, custodian)
+  fund.accept_routine(day(31))
+  summary_on(fund, 31).remainder
+}
+
+test "an event that isn't booked is only routine if it leaves the value much as it was" {
+  two_for_one = split("A", 2, 1, 20)
+  expect open_after_routine([line("A", 200, 5)], [line("A", 100, 5)], two_for_one) == 500
+  expect open_after_routine([line("A", 200, 5)], [line("A", 100, 10)], two_for_one) == 0
+
+  // The manager's price should be 32.
+  takeover = merger("A", "B", 1, 4, 20)
+  expect open_after_routine([line("B", 25, 320)], [line("A", 100, 8)], takeover) == 7_200
+}
+
 test "an open difference keeps its age and its note from month to month" {
   var fund = april([line("B", 15, 4)], [line("B", 10, 4)])
   fund.close(summary_on(fund, 61))
