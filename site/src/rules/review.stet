@@ -68,10 +68,10 @@ pub fn is_routine(holding: Holding, part: Part, tolerance: Tolerance, today: Dat
     result == is_within(part.amount, tolerance, holding.manager.value)
   }
 
-  // Whatever the tolerance, over a tenth of a holding can't go without a trade, an event or a
-  // reason.
+  // Whatever the tolerance, over a tenth of a holding can't go without a reason, unless it's a
+  // trade, whose explanation will expire.
   claim if result {
-    part.cause.is_movement() or is_within(part.amount, 10, holding.manager.value)
+    part.cause is :unsettled(_) or is_within(part.amount, 10, holding.manager.value)
   }
 
   not is_overdue(part.cause, today)
