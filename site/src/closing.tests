@@ -1,5 +1,5 @@
 import test_tabs { BrowserTab, css, open_tab }
-import ./page_helpers { paste_rows, rows, sums }
+import ./page_helpers { explain_november, paste_rows, rows, sums }
 
 with test_tabs
 
@@ -7,7 +7,7 @@ fn closed_november() -> BrowserTab {
   tab = open_tab("/?holding=FENW")
   tab.type("What's being done", "Asked the bank.")
   tab.click("Close")
-  tab.click("Accept 8 routine explanations")
+  explain_november(tab)
   tab.click("Summary")
   tab.click("Close the month")
   expect tab.is_visible("The summary is filed as it stands. 3 open differences go into next month.")

@@ -57,9 +57,9 @@ test "missing shares and a large difference in price need a reason" {
 test "the routine explanations are accepted together, and undone together" {
   tab = open_tab("/")
   expect tab.is_disabled("Undo")
-  tab.click("Accept 8 routine explanations")
-  expect sums(tab)[2..] == ["+£164,023.20", "+£131,043.20", "+£32,980.00"]
-  expect tab.is_visible("Agreed: 6 of 15 holdings. Explained: 6. Open: 3.")
+  tab.click("Accept 7 routine explanations")
+  expect sums(tab)[2..] == ["+£164,023.20", "+£74,643.20", "+£89,380.00"]
+  expect tab.is_visible("Agreed: 6 of 15 holdings. Explained: 5. Open: 4.")
   tab.click("Undo")
   expect sums(tab)[3] == "£0.00" and tab.is_disabled("Undo")
 }

@@ -85,18 +85,18 @@ fn set_tolerance(tab: BrowserTab, percent: Str) {
 test "a wider tolerance makes more explanations routine" {
   tab = open_tab("/")
   set_tolerance(tab, "5")
-  expect tab.is_visible("Accept 9 routine explanations")
+  expect tab.is_visible("Accept 8 routine explanations")
 }
 
 test "what a wider tolerance let through needs a reason once it's narrowed again" {
   tab = open_tab("/")
   set_tolerance(tab, "5")
-  tab.click("Accept 9 routine explanations")
-  expect sums(tab)[4] == "+£11,230.00"
+  tab.click("Accept 8 routine explanations")
+  expect sums(tab)[4] == "+£67,630.00"
 
   // Hartley's price is 4% of its value, and £21,750.00.
   set_tolerance(tab, "0.5")
-  expect sums(tab)[4] == "+£32,980.00"
+  expect sums(tab)[4] == "+£89,380.00"
 }
 
 test "a real fund isn't replaced without asking, and its backup brings it back" {

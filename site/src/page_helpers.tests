@@ -24,6 +24,14 @@ pub fn accept(tab: BrowserTab, kind: Str, reason: Str = "") {
   tab.click(css(".kind-{kind} form button"))
 }
 
+// Accepts the example's routine explanations, and Dunmere's split, which needs a reason.
+pub fn explain_november(tab: BrowserTab) {
+  tab.click("Accept 7 routine explanations")
+  tab.click("Dunmere Pharmaceuticals")
+  accept(tab, "events", "The bank is booking it.")
+  tab.click("Close")
+}
+
 pub fn sheet_sums(tab: BrowserTab) -> List<Text> { tab.texts(css(".holding .sums dd")) }
 
 pub fn paste_rows(tab: BrowserTab, text: Str) {

@@ -33,7 +33,7 @@ test "a warning that the fund isn't saved doesn't go to the trustees" {
   set_time_limit(120s)
   tab = open_tab("/")
   tab.set_storage_full(true)
-  tab.click("Accept 8 routine explanations")
+  tab.click("Accept 7 routine explanations")
   tab.click("Summary")
   expect tab.is_visible("Save a backup now")
   print(tab)

@@ -1,17 +1,17 @@
 import csv
 import test_tabs { BrowserTab, css, open_tab }
-import ./page_helpers { accept, rows }
+import ./page_helpers { accept, explain_november, rows }
 
 with test_tabs
 
-// The routine explanations and Hartley's price are accepted, which leaves Fenwick and Netherby.
+// Everything is accepted but Fenwick and Netherby.
 fn reviewed() -> BrowserTab {
   tab = open_tab("/?holding=HART")
   accept(tab, "prices", "The bank's price is a month old.")
   tab.visit("/?holding=FENW")
   tab.type("What's being done", "=Asked the bank.")
   tab.click("Close")
-  tab.click("Accept 8 routine explanations")
+  explain_november(tab)
   tab.click("Summary")
   tab
 }

@@ -14,13 +14,13 @@ fn after_failed_save() -> BrowserTab {
   tab.click("Close")
   expect not tab.has_text(css("body"), not_saved)
   tab.set_storage_full(true)
-  tab.click("Accept 7 routine explanations")
+  tab.click("Accept 6 routine explanations")
   tab
 }
 
 test "a full store is reported, and what was saved before is still there" {
   tab = after_failed_save()
-  expect tab.has_text(css("body"), not_saved) and sums(tab)[3] == "+£131,043.20"
+  expect tab.has_text(css("body"), not_saved) and sums(tab)[3] == "+£74,643.20"
   tab.reload()
   expect sums(tab)[3] == "+£92,700.00"
 }
@@ -48,7 +48,7 @@ test "a backup has the work that couldn't be saved, even a month that was closed
   other.add_file("backup.json", "application/json", tab.downloads()[0].body)
   other.drop_files(css(".drop-zone p"), ["backup.json"])
   other.visit("/summary/2026-11-30")
-  expect other.texts(css("#kinds .total td")) == ["+£131,043.20", "+£32,980.00", "+£164,023.20"]
+  expect other.texts(css("#kinds .total td")) == ["+£74,643.20", "+£89,380.00", "+£164,023.20"]
 }
 
 test "once there's room, the next change saves all of the work" {
@@ -57,7 +57,7 @@ test "once there's room, the next change saves all of the work" {
   tab.click("A day later")
   expect not tab.has_text(css("body"), not_saved) and not tab.has_text(css("body"), warning)
   tab.reload()
-  expect sums(tab)[3] == "+£131,043.20" and tab.value("Review date") == "2026-12-01"
+  expect sums(tab)[3] == "+£74,643.20" and tab.value("Review date") == "2026-12-01"
 }
 
 test "a change that wasn't saved can be undone" {

@@ -1,5 +1,5 @@
 import test_tabs { BrowserTab, css, open_tab }
-import ./page_helpers { accept, rows, sheet_sums, sums }
+import ./page_helpers { accept, explain_november, rows, sheet_sums, sums }
 
 with test_tabs
 
@@ -24,7 +24,7 @@ test "the chart has each kind's total, and draws each part to scale" {
 
 test "timing explanations expire one settlement date at a time" {
   tab = open_tab("/")
-  tab.click("Accept 8 routine explanations")
+  explain_november(tab)
   expect tab.is_disabled("A day earlier")
   tab.click("A day later")
   expect tab.value("Review date") == "2026-12-01" and sums(tab)[4] == "+£32,980.00"
@@ -46,7 +46,7 @@ test "timing explanations expire one settlement date at a time" {
 
 test "an expired explanation can't be accepted again without saying how the trade settled" {
   tab = open_tab("/")
-  tab.click("Accept 8 routine explanations")
+  explain_november(tab)
   tab.type("Review date", "2026-12-10")
   expect tab.count(css("main > header button")) == 0
   tab.click("Brackley Foods")

@@ -50,12 +50,14 @@ pub fn allowance_of(holding: Holding, tolerance: Tolerance) -> Money {
   Money.units(Int(i128(holding.manager.value.units).abs() * tolerance.units / 10_000))
 }
 
-// Whether a part needs a reason whatever the date.
+// Whether a part needs a reason whatever the date. An event that isn't booked is only a guess, and
+// shares that have really gone can look just the same.
 fn always_needs_reason(part: Part, allowance: Money) -> Bool {
   match part.cause {
-    :unsettled(_) | :unbooked(_, _) => false
+    :unsettled(_) => false
     :missing => true
-    :price(_, _) | :currency(_, _) | :valuation => i128(part.amount.units).abs() > allowance.units
+    :unbooked(_, _) | :price(_, _) | :currency(_, _) | :valuation =>
+      i128(part.amount.units).abs() > allowance.units
   }
 }
 
@@ -63,8 +65,7 @@ fn always_needs_reason(part: Part, allowance: Money) -> Bool {
 pub fn is_routine(holding: Holding, part: Part, tolerance: Tolerance, today: Date) -> Bool {
   claim if part.cause == :missing { not result }
   claim if part.cause is :unsettled(trade) { result == (today <= trade.settles) }
-  claim if part.cause is :unbooked(_, _) { result }
-  claim if part.cause is :price(_, _) | :currency(_, _) | :valuation {
+  claim if part.cause is :unbooked(_, _) | :price(_, _) | :currency(_, _) | :valuation {
     result == is_within(part.amount, tolerance, holding.manager.value)
   }
 

@@ -54,7 +54,7 @@ view AcceptRoutine(count: Int) {
 
   <button
     class="primary"
-    data-tip="Unsettled trades, unbooked events, and other differences within {store.fund.tolerance}% of a holding's value"
+    data-tip="Unsettled trades, and other differences within {store.fund.tolerance}% of a holding's value"
     on.click={store.accept_routine()}
   >
     <Icon name={icons.check_check}/>
