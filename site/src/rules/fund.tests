@@ -1,6 +1,7 @@
 import ./helpers { day, line, listed, live_through, merger, recorded, split, trade }
 import ./figures { Quantity }
 import ./statement { Line }
+import ./summary { kind_of }
 
 fn load_both(edit fund: Fund, on: Int, manager: [Line], custodian: [Line]) {
   fund.load(:manager, listed(on, manager))
@@ -111,6 +112,31 @@ test "a confirmed trade reopens too, if the next statement still lacks it" {
   fund.close(summary_on(fund, 40))
   load_both(edit fund, 61, [line("A", 150, 2)], [line("A", 100, 2)])
   expect statuses(summary_on(fund, 61)) == ["A reopened"]
+}
+
+// The manager has 200 of A each month, and the custodian has each of these in turn.
+fn last_causes(movement: Movement, held: [Quantity]) -> List<Text> {
+  var fund = Fund { name: "Test", currency: "GBP", activity: recorded([movement]) }
+  for month, shares in held {
+    load_both(edit fund, 31 + 30 * month, [line("A", 200, 5)], [line("A", shares, 5)])
+    fund.close(summary_on(fund, 0))
+  }
+
+  fund.closed[held.size - 1].verdicts().map(verdict => kind_of(verdict.part.cause).name)
+}
+
+test "shares that go aren't blamed on what the custodian was seen to have booked" {
+  for movement in [trade("T1", "A", 100, 18, 20), split("A", 2, 1, 20)] {
+    expect last_causes(movement, [200, 100]) == ["missing"]
+    expect last_causes(movement, [200, 100, 100]) == ["missing"]
+  }
+}
+
+test "they still are if the quantities have never agreed since" {
+  for first in [Quantity(100), 90] {
+    expect last_causes(trade("T1", "A", 100, 18, 20), [first, 100]) == ["trades"]
+    expect last_causes(split("A", 2, 1, 20), [first, 100]) == ["events"]
+  }
 }
 
 test "an open difference follows its shares through a merger" {
