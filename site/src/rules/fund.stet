@@ -75,6 +75,19 @@ pub fn Fund.reconciliation(self) -> Reconciliation? {
     result == reconcile(manager, custodian, @activity, @closed.last()?.unsettled_trades() else [])
   }
 
+  // A list is never said to have overlooked what a closed month showed that it had booked.
+  claim if succeeds and result is some(found) {
+    every holding in found.holdings {
+      every part in holding.parts {
+        every movement in @activity.movements {
+          if part.cause.blames(movement, found.date) {
+            not @closed.any(summary => summary.shows_booked(movement))
+          }
+        }
+      }
+    }
+  }
+
   watched = @closed.last()?.unsettled_trades() else []
   reconcile(try @month.manager, try @month.custodian, @activity, watched)
 }

@@ -3,7 +3,8 @@
 // Both walk from the custodian's figures to the manager's, changing one thing at a time, and note
 // what each change does to the value. Each stop is rounded and no step is, so the steps add up
 // exactly. A gap is always the manager's value less the custodian's.
-import ./activity { Event, Trade }
+import time { Date }
+import ./activity { Event, Movement, Trade }
 import ./carry { Position }
 import ./figures {
   Money, PerShare, Quantity, Quote, add_quantities, at_quote, lots_add_up, rounding_at, worth,
@@ -63,6 +64,15 @@ pub type Cause =
 pub fn Cause.is_split(self) -> Bool { self is :unbooked(event, _) and event.is_split() }
 
 pub spec fn Cause.is_movement(self) -> Bool { self is :unsettled(_) | :unbooked(_, _) }
+
+// Whether the cause is that a list of this date should show the movement, and doesn't.
+pub spec fn Cause.blames(self, movement: Movement, date: Date) -> Bool {
+  match self {
+    :unsettled(trade) => movement == :trade(trade) and trade.settles <= date
+    :unbooked(event, _) => movement == :event(event)
+    else => false
+  }
+}
 
 // A reason for some of the gap in quantity. A split that one side has overlooked may account for
 // its price as well, and `quote` is then the price with that put right.

@@ -1,7 +1,7 @@
 // What the trustees are told about one month. The page's totals come from here too, and it's kept
 // as it stands when the month is closed.
 import time { Date }
-import ./activity { Trade }
+import ./activity { Movement, Trade }
 import ./figures { Money }
 import ./gap { Cause }
 import ./reconcile { Holding }
@@ -169,4 +169,20 @@ pub fn Summary.unsettled_trades(self) -> List<Trade> {
   }
 
   @verdicts().filter_map(it => if it.part.cause is :unsettled(trade) { some(trade) } else { none })
+}
+
+// Whether both statements were late enough to have the movement, and nothing casts doubt on that.
+pub fn Summary.shows_booked(self, movement: Movement) -> Bool {
+  movement.booked_on(:manager) <= @manager.listed_on
+    and movement.booked_on(:custodian) <= @custodian.listed_on
+    and not @findings.any(finding => finding.casts_doubt_on(movement))
+}
+
+// A merger may have taken a trade's shares to another holding.
+fn Finding.casts_doubt_on(self, movement: Movement) -> Bool {
+  @verdicts.any(verdict => match verdict.part.cause {
+    :unsettled(trade) => movement == :trade(trade)
+    :unbooked(_, _) | :missing => @code == movement.code()
+    else => false
+  })
 }
