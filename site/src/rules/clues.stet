@@ -1,7 +1,7 @@
 // Looks through the trades and events for reasons why two carried lists differ in quantity. It only
 // makes suggestions. gap.stet does the accounting, and the secretary decides what to accept.
 import time { Date }
-import ./activity { Activity, Event, Trade }
+import ./activity { Activity, Event, Movement, Trade }
 import ./carry { Ledger, cost_per_share, shares_of }
 import ./facts { Facts }
 import ./figures { Quantity, Quote, Ratio, add_quantities, exchange_ignores_sign }
@@ -42,6 +42,9 @@ pub type Evidence {
   // The trades that were accepted as unsettled last month.
   watched: List<Trade>,
 
+  // What closed months showed on both lists, which can't be why they differ now.
+  booked: Set<Movement>,
+
   // Only the claims need these.
   trades: ProofOnly<List<Trade>>,
   date: ProofOnly<Date>,
@@ -50,7 +53,14 @@ pub type Evidence {
   claim are_filed(@facts(), @unsettled, @past)
 
 pub spec fn Evidence.facts(self) -> Facts {
-  Facts { manager: @manager, custodian: @custodian, trades: @trades, events: @events, date: @date }
+  Facts {
+    manager: @manager,
+    custodian: @custodian,
+    trades: @trades,
+    events: @events,
+    date: @date,
+    booked: @booked,
+  }
 }
 
 pub fn Evidence.new(
@@ -59,6 +69,7 @@ pub fn Evidence.new(
   activity: Activity,
   date: Date,
   watched: [Trade],
+  booked: Set<Movement>,
 ) -> Evidence {
   proved require manager.party == :manager and custodian.party == :custodian
   proved require custodian.listed_on <= date
@@ -69,12 +80,13 @@ pub fn Evidence.new(
       trades: activity.trades(),
       events: activity.events(),
       date,
+      booked,
     })
   }
 
   events = activity.events()
   var trades = activity.trades()
-  spec facts = Facts { manager, custodian, trades, events, date }
+  spec facts = Facts { manager, custodian, trades, events, date, booked }
   trades.sort_by(trade => trade.dealt)
   var unsettled = Map<Text, List<Clue>>(), past = Map<Text, List<Clue>>()
   for at, trade in trades {
@@ -100,7 +112,9 @@ pub fn Evidence.new(
     lot = shares_of(trade, events, date)
     clue = Clue { cause: :unsettled(trade), quantity: lot.quantity }
     if trade.dealt <= date < trade.settles { unsettled.get_or_insert(lot.code, []).push(clue) }
-    if trade.settles <= custodian.listed_on { past.get_or_insert(lot.code, []).push(clue) }
+    if trade.settles <= custodian.listed_on and not booked.has(:trade(trade)) {
+      past.get_or_insert(lot.code, []).push(clue)
+    }
   }
 
   Evidence {
@@ -110,6 +124,7 @@ pub fn Evidence.new(
     unsettled,
     past,
     watched,
+    booked,
     trades: proof_only(facts.trades),
     date: proof_only(date),
   }
@@ -231,7 +246,7 @@ fn Evidence.overlooked_by(self, side: Side, code: Str) -> Oversight? {
   }
 
   for event in reverse @events {
-    if not event.involves(code) { continue }
+    if not event.involves(code) or @booked.has(:event(event)) { continue }
     if side.may_have_overlooked(event) and @fits(side, event) {
       return Oversight { event, party: side.party }
     }

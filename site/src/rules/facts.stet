@@ -1,15 +1,23 @@
 // What it takes for a clue to be true. Only claims use this, and it shares no code with the search
 // in clues.stet, so that one slip can't change both.
 import time { Date }
-import ./activity { Event, Trade }
+import ./activity { Event, Movement, Trade }
 import ./carry { Shares, delivered, quantity_of }
 import ./clues { Side }
 import ./figures { Quantity }
 import ./gap { Cause }
 import ./statement { Party }
 
-// `date` is the day that both lists have been carried to.
-pub spec data Facts { manager: Side, custodian: Side, trades: [Trade], events: [Event], date: Date }
+// `date` is the day that both lists have been carried to. `booked` has what closed months showed
+// on both.
+pub spec data Facts {
+  manager: Side,
+  custodian: Side,
+  trades: [Trade],
+  events: [Event],
+  date: Date,
+  booked: Set<Movement>,
+}
 
 // Whether a cause really accounts for this many of one holding's shares.
 pub spec fn Facts.bear_out(self, cause: Cause, quantity: Quantity, code: Str) -> Bool {
@@ -24,11 +32,13 @@ pub spec fn Facts.bear_out(self, cause: Cause, quantity: Quantity, code: Str) ->
 
 pub spec fn Facts.shares(self, trade: Trade) -> Shares { delivered(trade, @events, @date) }
 
-// The trade is on the manager's carried list, and carrying hasn't put it on the custodian's.
+// The trade is on the manager's carried list, and neither carrying nor a closed month has put it on
+// the custodian's.
 spec fn Facts.is_lacking(self, trade: Trade) -> Bool {
   @trades.has(trade)
     and trade.dealt <= @date
     and not (@custodian.listed_on < trade.settles <= @date)
+    and not (trade.settles <= @date and @booked.has(:trade(trade)))
 }
 
 // The event is recent, and carrying hasn't put it on the party's list. Booking it there would leave
@@ -36,6 +46,7 @@ spec fn Facts.is_lacking(self, trade: Trade) -> Bool {
 pub spec fn Facts.is_overlooked(self, event: Event, party: Party) -> Bool {
   late = if party == :manager { @manager } else { @custodian }
   @events.has(event)
+    and not @booked.has(:event(event))
     and 0 <= late.listed_on.day_number() - event.date.day_number() <= 45
     and @left_over(event.code) == @unbooked(event, party, event.code)
     and @left_over(event.new_code) == @unbooked(event, party, event.new_code)

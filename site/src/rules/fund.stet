@@ -72,7 +72,7 @@ pub fn Fund.reconciliation(self) -> Reconciliation? {
   }
 
   claim if succeeds and @month.manager is some(manager) and @month.custodian is some(custodian) {
-    result == reconcile(manager, custodian, @activity, @closed.last()?.unsettled_trades() else [])
+    result == reconcile(manager, custodian, @activity, @watched(), @booked())
   }
 
   // A list is never said to have overlooked what a closed month showed that it had booked.
@@ -88,8 +88,13 @@ pub fn Fund.reconciliation(self) -> Reconciliation? {
     }
   }
 
-  watched = @closed.last()?.unsettled_trades() else []
-  reconcile(try @month.manager, try @month.custodian, @activity, watched)
+  reconcile(try @month.manager, try @month.custodian, @activity, @watched(), @booked())
+}
+
+fn Fund.watched(self) -> List<Trade> { @closed.last()?.unsettled_trades() else [] }
+
+fn Fund.booked(self) -> Set<Movement> {
+  Set.of(@activity.movements.filter(it => @closed.any(summary => summary.shows_booked(it))))
 }
 
 // Explanations can't be judged on a day before the one that the lists are carried to.

@@ -1,6 +1,6 @@
 // Brings the two statements to one date, and compares them holding by holding.
 import time { Date }
-import ./activity { Activity, Trade }
+import ./activity { Activity, Movement, Trade }
 import ./carry { Ledger, Position, carry, nothing_at, quantity_of, value_of }
 import ./clues { Evidence, Side }
 import ./facts { Facts }
@@ -52,12 +52,14 @@ pub fn common_date(manager: Statement, custodian: Statement) -> Date {
   if manager.date < custodian.date { custodian.date } else { manager.date }
 }
 
-// `watched` has the trades that were accepted as unsettled last month.
+// `watched` has the trades that were accepted as unsettled last month, and `booked` whatever closed
+// months showed on both lists.
 pub fn reconcile(
   manager: Statement,
   custodian: Statement,
   activity: Activity,
   watched: [Trade] = [],
+  booked: Set<Movement> = Set(),
 ) -> Reconciliation {
   claim if succeeds { result.date == max(manager.date, custodian.date) }
 
@@ -94,10 +96,16 @@ pub fn reconcile(
     trades: activity.trades(),
     events: activity.events(),
     date: result.date,
+    booked,
   }
 
   claim if succeeds {
     every holding in result.holdings { is_true_to(holding, facts) }
+  }
+
+  // Nothing is blamed that a closed month showed as booked.
+  claim if succeeds {
+    every holding in result.holdings { blames_none_of(holding, booked, result.date) }
   }
 
   // Every trade that's waiting to settle is shown, so that none can cancel out missing shares.
@@ -130,7 +138,7 @@ pub fn reconcile(
     ledger: carry(custodian, :custodian, activity, date),
   }
 
-  evidence = Evidence(ours, theirs, activity, date, watched)
+  evidence = Evidence(ours, theirs, activity, date, watched, booked)
   names = names_of(custodian.lines + manager.lines)
   var holdings = List<Holding>()
   codes = codes_to_compare(ours.ledger, theirs.ledger, evidence.awaited())
@@ -145,6 +153,7 @@ pub fn reconcile(
 
   proof are_all_apart(holdings, evidence)
   proof none_is_left_out(holdings, codes, evidence.facts())
+  proof none_is_booked(holdings, evidence.facts())
   proof none_is_applied(holdings, evidence.facts())
   Reconciliation { date, manager: ours.ledger, custodian: theirs.ledger, holdings }
 }
@@ -173,6 +182,12 @@ spec fn is_true_to(holding: Holding, facts: Facts) -> Bool {
   }
 
   are_true and fit_exactly and are_all_shown
+}
+
+spec fn blames_none_of(holding: Holding, movements: Set<Movement>, date: Date) -> Bool {
+  every part in holding.parts {
+    every movement in movements { not part.cause.blames(movement, date) }
+  }
 }
 
 spec fn shows_pending_trades(holdings: [Holding], facts: Facts) -> Bool {

@@ -59,3 +59,8 @@ proof fn none_is_left_out(holdings: [Holding], codes: [Text], facts: Facts) {
     }
   }
 }
+
+proof fn none_is_booked(holdings: [Holding], facts: Facts) {
+  require every holding in holdings { is_true_to(holding, facts) }
+  claim every holding in holdings { blames_none_of(holding, facts.booked, facts.date) }
+}
