@@ -72,6 +72,13 @@ test "a holding on just one list is valued at that list's price" {
   expect parts([], [line("B", 5, 7)], [trade("T1", "B", -5, 59, 61)]) == ["B T1 -5 -35.00"]
 }
 
+test "a line for no shares, with no price, doesn't price the holding at nothing" {
+  (empty, held) = (line("A", 0, 0), line("A", 100, 5))
+  expect parts([empty, held], [held], []).is_empty()
+  bought = recorded([trade("T1", "A", 100, 11, 13)])
+  expect reconcile(listed(14, [held]), listed(10, [empty]), bought).holdings[0].parts.is_empty()
+}
+
 test "a split that one side overlooked accounts for its quantity and for an old price" {
   events = [split("A", 2, 1, 50)]
   expect parts([line("A", 200, 5.1)], [line("A", 100, 10)], events)
