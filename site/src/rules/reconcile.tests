@@ -220,6 +220,28 @@ test "true lists of any two days are carried to the true value of their shares" 
   expect holding.custodian.value.units == history.shares(:custodian, on) * each_worth
 }
 
+data Account { shares: Lots, price: Few }
+
+test "two lists agree if they differ only in the order of their lines, and in an empty one" (
+  accounts: [Account; 3],
+  empty_at: Few,
+  bought: Lots,
+) {
+  ours = accounts.map(account => line("A", Quantity(account.shares), Price(account.price)))
+  var theirs = ours.reversed()
+  theirs.insert(empty_at, line("A", 0, 0))
+  movements: List<Movement> = if bought == 0 {
+    []
+  } else {
+    [trade("T1", "A", Quantity(bought), 11, 12)]
+  }
+
+  lists =
+    [ours, theirs].map(lines => carry(listed(10, lines), :manager, recorded(movements), day(14)))
+  expect lists[0].positions == lists[1].positions
+  expect parts(ours, theirs, []).is_empty()
+}
+
 fn pennies_of(holding: Holding, is_wanted: fn(Part) -> Bool) -> Int {
   holding.parts.filter(is_wanted).sum(part => part.amount.units)
 }
