@@ -254,6 +254,7 @@ fn opening_positions(lines: [Line]) -> Map<Text, Position> {
     }
   }
 
+  quotes = quotes_of(lines)
   var positions = Map<Text, Position>()
   for at, line in lines {
     invariant every code: Text {
@@ -263,7 +264,8 @@ fn opening_positions(lines: [Line]) -> Map<Text, Position> {
 
     invariant every _, position in positions { position.per_share.shares == 0 }
 
-    edit position = positions.get_or_insert(line.code, nothing_at(line.quote))
+    if is_blank(line) { continue }
+    edit position = positions.get_or_insert(line.code, nothing_at(quotes[line.code]))
     position.quantity = add_quantities(position.quantity, line.quantity)
     position.value += line.value
   }
@@ -273,6 +275,24 @@ fn opening_positions(lines: [Line]) -> Map<Text, Position> {
   }
 
   positions
+}
+
+// A line with no shares, no value and no price says nothing, and mustn't price what's bought later.
+fn is_blank(line: Line) -> Bool {
+  line.quantity == 0 and line.value == 0 and (line.quote.price == 0 or line.quote.rate == 0)
+}
+
+// Each security has the price of its largest line, whatever order they're in.
+fn quotes_of(lines: [Line]) -> Map<Text, Quote> {
+  var quotes = Map<Text, Quote>()
+  by_size = lines.sorted_by(
+    line => (line.quantity.abs(), line.quote.price, line.quote.rate, line.quote.currency[..])
+  )
+  for line in by_size {
+    if not is_blank(line) { quotes[line.code] = line.quote }
+  }
+
+  quotes
 }
 
 pub fn nothing_at(quote: Quote, is_priced: Bool = true) -> Position {
