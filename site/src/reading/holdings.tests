@@ -26,6 +26,11 @@ test "prices in pence or per 100, and rates that are upside down, are put right"
   ]
 }
 
+test "a bond's interest isn't taken for a rate that's upside down" {
+  expect quote_of("A,1000000,99.5,CHF,0.98,1004353")
+    == Quote { currency: "CHF", price: 0.995, rate: 0.98 }
+}
+
 test "headings and totals are left out, and it says so" {
   reading = read_rows("UK shares\nA,1,1,,,\nTotal,,,,,1")
   expect reading.items.size == 1 and reading.problems.is_empty()
