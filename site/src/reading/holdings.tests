@@ -31,6 +31,26 @@ test "a bond's interest isn't taken for a rate that's upside down" {
     == Quote { currency: "CHF", price: 0.995, rate: 0.98 }
 }
 
+type Hundredths = Int where 80 <= it <= 125
+type Interest = Int where 0 <= it <= 8
+
+test "a rate is kept beside any interest, and is turned over if that gives the value" (
+  hundredths: Hundredths,
+  percent: Interest,
+  is_per_hundred: Bool,
+) {
+  price = if is_per_hundred { "99.5" } else { "0.995" }
+  rate = Rate.units(hundredths * 100_000_000)
+  with_interest = Money.units(9_950 * hundredths * (100 + percent))
+  turned_over = Money.units(9_950_000_000 / hundredths)
+
+  // No reader could tell these two apart.
+  if (with_interest - turned_over).abs() < 110 { return }
+  expect quote_of("A,1000000,{price},CHF,{rate},{with_interest}").rate == rate
+  expect quote_of("A,1000000,{price},CHF,{rate},{turned_over}").rate
+    == Rate(1).mul_div_decimal(Rate(1), rate, :half_up)
+}
+
 test "headings and totals are left out, and it says so" {
   reading = read_rows("UK shares\nA,1,1,,,\nTotal,,,,,1")
   expect reading.items.size == 1 and reading.problems.is_empty()
