@@ -154,15 +154,21 @@ fn Convention.applied_to(self, quote: Quote) -> Quote? {
 }
 
 fn likeliest(quote: Quote, quantity: Quantity, value: Money) -> Convention {
-  var best = Convention.unknown, least_off = value.abs().div(100 / max_percent_off, :up) + 0.01
+  // This has how far off each convention is, for those that come near enough.
+  var fits = Map<Convention, Money>()
   for convention in [Convention.plain, :per_hundred, :inverted, :both] {
     expected = worth(quantity, convention.applied_to(quote) else continue) catch _ { continue }
-    if (expected - value).abs() < least_off {
-      (best, least_off) = (convention, (expected - value).abs())
-    }
+    off = (expected - value).abs()
+    if off <= value.abs().div(100 / max_percent_off, :up) { fits[convention] = off }
   }
 
-  best
+  best = fits.keys().min_by(convention => fits[convention]) else return :unknown
+
+  // Turning over a rate that's near 1 changes the value no more than interest does, so then it
+  // has to give the value but for rounding.
+  upright: Convention = if best.is_per_hundred { :per_hundred } else { :plain }
+  is_exact = fits[best] <= value.abs().div(10_000, :up)
+  if fits.has(upright) and not is_exact { upright } else { best }
 }
 
 // Returns the date that a sheet gives for itself, in a column or in its title.
