@@ -57,6 +57,12 @@ test "headings and totals are left out, and it says so" {
   expect reading.notes == ["Left out as a heading or a total, with no quantity: lines 2, 4."]
 }
 
+test "a total is left out even if it adds up the quantities too" {
+  reading = read_rows("A,10,5,,,50\nB,20,5,,,100\nTotal,30,,,,150")
+  expect reading.items.map(line => line.code) == ["A", "B"]
+  expect reading.notes == ["Left out as a heading or a total: line 4."]
+}
+
 test "each row that can't be read is named" {
   expect read_rows(
     "A,ten,1\n,5,1\nB,,1\nC,5\nD,5,1,USD\nE,5,-1\nF,900000000000,5\nG,5,1,,0.8"
