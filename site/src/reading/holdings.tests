@@ -63,6 +63,27 @@ test "a total is left out even if it adds up the quantities too" {
   expect reading.notes == ["Left out as a heading or a total: line 4."]
 }
 
+fn total_row(label: Str, shares: Int, adds_quantities: Bool) -> Text {
+  if adds_quantities { "{label},{shares},,,,{5 * shares}" } else { "{label},,,,,{5 * shares}" }
+}
+
+test "totals and subtotals add no holdings, and a holding isn't lost for being called Total" (
+  sections: [[u8; 2]; 2],
+  adds_quantities: Bool,
+) {
+  var plain = "TOTALENERGIES,7,,,,35\n", totalled = "TOTALENERGIES,7,,,,35\n", held = 7
+  for shares in sections {
+    rows = "A,{shares[0]},5\nB,{shares[1]},5\n"
+    plain += rows
+    totalled += "{rows}{total_row("Sub-total", Int(shares[0]) + shares[1], adds_quantities)}\n"
+    held += Int(shares[0]) + shares[1]
+  }
+
+  reading = read_rows("{totalled}{total_row("Grand total", held, adds_quantities)}")
+  expect reading.problems.is_empty() and reading.items.size == 5
+  expect reading.items == read_rows(plain).items
+}
+
 test "each row that can't be read is named" {
   expect read_rows(
     "A,ten,1\n,5,1\nB,,1\nC,5\nD,5,1,USD\nE,5,-1\nF,900000000000,5\nG,5,1,,0.8"
