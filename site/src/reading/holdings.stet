@@ -34,9 +34,8 @@ pub fn read_lines(sheet: Sheet, currency: Str) -> Reading<Line> {
   for row in sheet.rows {
     {
       entry = sheet.entry(row)
-      if is_caption(entry, filled(row)) {
-        remarks.get_or_insert("Left out as a heading or a total, with no quantity", [])
-          .push("{row.line}")
+      if is_caption(entry, filled(row)) or is_total(entry, reading.items) {
+        remarks.get_or_insert("Left out as a heading or a total", []).push("{row.line}")
         continue
       }
 
@@ -64,9 +63,21 @@ fn line_numbers(lines: [Text]) -> Text {
 }
 
 fn is_caption(entry: Entry, filled_cells: Int) -> Bool {
-  code = entry.code(:code)
-  entry.text(:quantity).is_empty()
-    and (code.is_empty() or code.starts_with("TOTAL") or filled_cells == 1)
+  entry.text(:quantity).is_empty() and (entry.code(:code).is_empty() or filled_cells == 1)
+}
+
+// A company may be called Total too, so a quantity has to be the sum of the lines just above.
+fn is_total(entry: Entry, above: [Line]) -> Bool {
+  if not entry.code(:code).contains("TOTAL") { return false }
+  quantity = entry.number<Quantity>(:quantity) else return true
+  if not entry.text(:price).is_empty() { return false }
+  var sum: i128 = 0
+  for _, line in reverse above {
+    sum += line.quantity.units
+    if sum == quantity.units { return true }
+  }
+
+  false
 }
 
 fn read_line(entry: Entry, currency: Str) -> (Line, Convention) {

@@ -54,7 +54,7 @@ test "a rate is kept beside any interest, and is turned over if that gives the v
 test "headings and totals are left out, and it says so" {
   reading = read_rows("UK shares\nA,1,1,,,\nTotal,,,,,1")
   expect reading.items.size == 1 and reading.problems.is_empty()
-  expect reading.notes == ["Left out as a heading or a total, with no quantity: lines 2, 4."]
+  expect reading.notes == ["Left out as a heading or a total: lines 2, 4."]
 }
 
 test "a total is left out even if it adds up the quantities too" {
