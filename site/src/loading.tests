@@ -55,6 +55,14 @@ test "a column with an unknown heading can be chosen, and a missing date is aske
   expect rows(tab, "#lines") == ["A |  | 10 | 3.00 GBP | 1 | £30.00"]
 }
 
+test "correcting the column for the date corrects the statement's date" {
+  tab = replacing_custodian()
+  paste_rows(tab, "Code,Quantity,Price,Date,Valued\nA,10,3,3/12/2026,30/11/2026")
+  tab.type(css(".column-choices label:nth-of-type(8) select"), "Valued")
+  tab.click("Load 1 line")
+  expect tab.is_visible("1 line at 30 November 2026, from pasted rows")
+}
+
 test "a workbook is turned away, and giving up changes nothing" {
   tab = replacing_custodian()
   drop(tab, "bank.xlsx", [0x50, 0x4b, 3, 4, 0, 0])

@@ -123,3 +123,8 @@ test "a statement's date comes from its title or a column" {
     == Date.of(2026, 11, 4)
   expect stated_date(Sheet("Date,Code\n4/11/26,A\n5/11/26,B", fields, "GBP")) is none
 }
+
+test "a title with two dates doesn't say which is the statement's" {
+  titles = "Printed 3 Dec 2026\nAs at 30 Nov 2026\n"
+  expect stated_date(Sheet("{titles}{headings}A,1,1", fields, "GBP")) is none
+}
