@@ -63,6 +63,19 @@ test "correcting the column for the date corrects the statement's date" {
   expect tab.is_visible("1 line at 30 November 2026, from pasted rows")
 }
 
+test "the date that's offered is the chosen column's, or else the only one in the title" {
+  (titles, column) = (each(0..=2), each("None", "Date", "Valued"))
+  tab = replacing_custodian()
+  top = ["As at 28/11/2026\n", "Printed 5/12/2026\n"][..titles].join("")
+  paste_rows(tab, "{top}Code,Quantity,Price,Date,Valued\nA,10,3,3/12/2026,30/11/2026")
+  tab.type(css(".column-choices label:nth-of-type(8) select"), column)
+  expect tab.value("Statement date") == match column {
+    "Date" => "2026-12-03"
+    "Valued" => "2026-11-30"
+    else => if titles == 1 { "2026-11-28" } else { "" }
+  }
+}
+
 test "a workbook is turned away, and giving up changes nothing" {
   tab = replacing_custodian()
   drop(tab, "bank.xlsx", [0x50, 0x4b, 3, 4, 0, 0])
