@@ -182,13 +182,18 @@ fn likeliest(quote: Quote, quantity: Quantity, value: Money) -> Convention {
   if fits.has(upright) and not is_exact { upright } else { best }
 }
 
-// Returns the date that a sheet gives for itself, in a column or in its title.
+// Returns the date that a sheet gives for itself, in a column or in its title. If it gives
+// several, she has to choose.
 pub fn stated_date(sheet: Sheet) -> Date? {
   if sheet.layout.columns.get(:date) is some(column) {
     dates = sheet.rows.filter_map(row => cells.date(try row.cells.get(column)))
-    if dates.first() is some(first) and dates.all(date => date == first) { return first }
+    if only_one(dates) is some(date) { return date }
   }
 
-  dates = sheet.titles.filter_map(title => cells.date_in(title))
-  dates.first()
+  only_one(sheet.titles.filter_map(title => cells.date_in(title)))
+}
+
+fn only_one(dates: [Date]) -> Date? {
+  first = try dates.first()
+  if dates.all(date => date == first) { first } else { none }
 }

@@ -143,10 +143,17 @@ view StatementCard(party: Party, on.load) {
 }
 
 view Preview(party: Party, sheet: Sheet, source: Text, on.load) {
-  var date: Date? = holdings.stated_date(sheet)
+  var date: Date? = none
   var problem = ""
 
   live reading = holdings.read_lines(sheet, store.fund.currency)
+  live stated_date = holdings.stated_date(sheet)
+
+  task follow_the_columns {
+    restart on @stated_date
+
+    @date = @stated_date
+  }
 
   fn load() {
     dated = @date else {
