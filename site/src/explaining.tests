@@ -77,6 +77,20 @@ test "a note is kept even if the sheet is closed at once, and is one step to und
   expect tab.value("What's being done") == ""
 }
 
+test "a note is kept even if the page is reloaded at once" {
+  tab = open_tab("/?holding=FENW")
+  tab.type("What's being done", "Asked the bank.")
+  tab.reload()
+  expect tab.value("What's being done") == "Asked the bank."
+}
+
+test "a note that's written in another tab shows here, so that it isn't written over unseen" {
+  (first, second) = (open_tab("/?holding=FENW"), open_tab("/?holding=FENW"))
+  first.type("What's being done", "Asked the bank.")
+  wait(1s)
+  expect second.value("What's being done") == "Asked the bank."
+}
+
 test "two tabs share one fund, and neither can undo the other's work" {
   (first, second) = (open_tab("/?holding=BRCK"), open_tab("/?holding=INGL"))
   accept(first, "trades")
