@@ -91,6 +91,27 @@ test "a note that's written in another tab shows here, so that it isn't written 
   expect second.value("What's being done") == "Asked the bank."
 }
 
+type Leaving = stay | close_sheet | reload | go_elsewhere | close_tab
+
+test "however and whenever she leaves a note, every tab has it" {
+  (tab, other) = (open_tab("/?holding=FENW"), open_tab("/?holding=FENW"))
+  tab.type("What's being done", "Asked")
+  wait(each(0ms, 399ms, 1s))
+  tab.type("What's being done", "Asked the bank.")
+  match each(Leaving.stay, :close_sheet, :reload, :go_elsewhere, :close_tab) {
+    :stay => {}
+    :close_sheet => tab.press("escape")
+    :reload => tab.reload()
+    :go_elsewhere => tab.visit("/summary")
+    :close_tab => tab.close()
+  }
+
+  wait(1s)
+  for reader in [other, open_tab("/?holding=FENW")] {
+    expect reader.value("What's being done") == "Asked the bank."
+  }
+}
+
 test "two tabs share one fund, and neither can undo the other's work" {
   (first, second) = (open_tab("/?holding=BRCK"), open_tab("/?holding=INGL"))
   accept(first, "trades")
