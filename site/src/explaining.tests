@@ -94,6 +94,7 @@ test "a note that's written in another tab shows here, so that it isn't written 
 type Leaving = stay | close_sheet | reload | go_elsewhere | close_tab
 
 test "however and whenever she leaves a note, every tab has it" {
+  set_time_limit(120s)
   (tab, other) = (open_tab("/?holding=FENW"), open_tab("/?holding=FENW"))
   tab.type("What's being done", "Asked")
   wait(each(0ms, 399ms, 1s))

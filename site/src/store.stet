@@ -84,13 +84,30 @@ pub fn accept_routine() {
 
 pub fn withdraw(code: Str, part: Part) { change(it => it.month.review.withdraw(code, part)) }
 
+// The notes that have been typed and not yet saved, by their holding's code.
+pub var drafts = Map<Text, Text>()
+
 // Waits for a pause in the typing, since each save reconciles the whole fund again. It's here, and
 // not in the field's view, so that it finishes even if the field has gone.
-pub action follow_up(code: Text, text: Text, after: Duration) {
-  restart if running for code
+pub action follow_up(code: Text, text: Text) {
+  restart if running
 
-  if after > 0s { await sleep(after) }
-  change(it => it.month.follow_ups[code] = text, burst: "follow up {code}")
+  @drafts[code] = text
+  await sleep(400ms)
+  save_drafts()
+}
+
+pub fn save_drafts() {
+  for code, text in replace(edit @drafts, Map()) {
+    change(it => it.month.follow_ups[code] = text, burst: "follow up {code}")
+  }
+}
+
+task save_before_leaving {
+  loop {
+    await Window.wait_for(["pagehide", "visibilitychange"])
+    save_drafts()
+  }
 }
 
 // With none, the review date follows the calendar.

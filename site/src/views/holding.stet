@@ -59,14 +59,12 @@ view Parts(holding: Holding, finding: Finding, summary: Summary) {
 }
 
 view FollowUp(code: Text, saved: Text) {
-  var text = saved
-
   <label>
     "What's being done"
     <textarea
-      value={edit @text}
-      on.input={store.follow_up(code, @text, 400ms)}
-      on.change={store.follow_up(code, @text, 0s)}
+      value={store.drafts.get(code) else saved}
+      on.input={store.follow_up(code, value)}
+      on.change={store.save_drafts()}
     ></textarea>
   </label>
   <small class="muted">
