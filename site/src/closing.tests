@@ -62,6 +62,29 @@ test "a month that was closed by mistake can be reopened, even after a reload" {
   expect sums(tab)[3] == "+£131,043.20"
 }
 
+// December has been begun, and its statements have been removed again.
+fn reopening_after(work: fn(BrowserTab)) -> BrowserTab {
+  tab = closed_november()
+  tab.click("Load the example's December")
+  tab.click("Fenwick Stores")
+  work(tab)
+  tab.visit("/statements")
+  for party in ["manager", "custodian"] { tab.click("Remove the {party}'s statement") }
+  tab.visit("/summary/2026-11-30")
+  tab.click("Reopen the month")
+  tab
+}
+
+test "reopening a month asks before it throws away a note from the next" {
+  tab = reopening_after(it => it.type("What's being done", "Asked again."))
+  expect tab.is_visible("Reopen it")
+  tab.press("escape")
+  tab.visit("/statements")
+  tab.click("Load the example's December")
+  tab.click("Fenwick Stores")
+  expect tab.value("What's being done") == "Asked again."
+}
+
 test "two tabs that close the same month close it once" {
   tabs = [open_tab("/summary"), open_tab("/summary")]
   for tab in tabs { tab.click("Close the month") }

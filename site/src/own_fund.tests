@@ -120,6 +120,14 @@ test "a real fund isn't replaced without asking, and its backup brings it back" 
   expect tab.texts(css(".statement .total")) == ["€300.00"]
 }
 
+test "her own statement isn't thrown away without asking because it was loaded into the example" {
+  tab = open_tab("/statements")
+  tab.click("Remove the manager's statement")
+  load(tab, "manager", Date { year: 2026, month: 11, day: 30 }, "A,150,2")
+  choose(tab, "Start the example afresh")
+  expect tab.is_visible("Replace it")
+}
+
 test "a save that can't be read is reported" {
   tab = open_tab("/")
   tab.store(:local, "fund", "damaged")
