@@ -1,5 +1,5 @@
 import test_tabs { BrowserTab, css, open_tab }
-import ./page_helpers { explain_november, paste_rows, rows, sums }
+import ./page_helpers { accept, explain_november, paste_rows, rows, sums }
 
 with test_tabs
 
@@ -83,6 +83,19 @@ test "reopening a month asks before it throws away a note from the next" {
   tab.click("Load the example's December")
   tab.click("Fenwick Stores")
   expect tab.value("What's being done") == "Asked again."
+}
+
+test "a month is reopened without asking only if the next has nothing to lose" {
+  set_time_limit(120s)
+  work = each("nothing", "a note", "a reason")
+  tab = reopening_after(it => {
+    if work == "a note" { it.type("What's being done", "Asked again.") }
+    if work == "a reason" { accept(it, "missing", "Out on loan.") }
+  })
+
+  if work != "nothing" { tab.click("Reopen it") }
+  expect tab.is_visible("Reconciliation of holdings at 30 November 2026")
+  expect tab.is_visible("This is a draft until the month is closed.")
 }
 
 test "two tabs that close the same month close it once" {

@@ -1,6 +1,6 @@
 import test_tabs { BrowserTab, css, open_tab, wait }
 import time { Date }
-import ./page_helpers { paste_rows, sums }
+import ./page_helpers { accept, paste_rows, sums }
 
 with test_tabs
 
@@ -126,6 +126,17 @@ test "her own statement isn't thrown away without asking because it was loaded i
   load(tab, "manager", Date { year: 2026, month: 11, day: 30 }, "A,150,2")
   choose(tab, "Start the example afresh")
   expect tab.is_visible("Replace it")
+}
+
+test "the example is replaced without asking only while nothing has been done to it" {
+  tab = open_tab("/?holding=FENW")
+  work = each("nothing", "a note", "a reason", "a setting")
+  if work == "a note" { tab.type("What's being done", "Asked the bank.") }
+  if work == "a reason" { accept(tab, "missing", "Out on loan.") }
+  tab.click("Close")
+  if work == "a setting" { set_tolerance(tab, "5") }
+  choose(tab, "Start the example afresh")
+  expect tab.is_visible("Replace it") == (work != "nothing")
 }
 
 test "a save that can't be read is reported" {
