@@ -493,9 +493,15 @@ fn Fund.forget_old_activity(edit self, summary: Summary) {
   )
 }
 
-// A month can be reopened until a statement is loaded for the next one.
+// A month can be reopened while the next one has no statement.
 pub fn Fund.can_reopen(self) -> Bool {
   @last_month is not none and @month.manager is none and @month.custodian is none
+}
+
+// Whether the month in hand has notes or acceptances of its own, which reopening would drop.
+pub fn Fund.has_new_work(self) -> Bool {
+  brought = @closed.last().map(last => timing_explanations(last)) else []
+  not @month.follow_ups.is_empty() or @month.review.acceptances != brought
 }
 
 pub fn Fund.reopen(edit self) {

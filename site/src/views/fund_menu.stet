@@ -45,12 +45,12 @@ pub fn save_backup() {
   Files.download(File([json.encode(store.fund)], "holdings-{store.today}.json"))
 }
 
-// The browser keeps one fund, so it asks before a real one is replaced.
+// The browser keeps one fund, so it asks before replacing any but the untouched example.
 action replace_fund(next: Fund) {
   skip if running
 
   @asking = none
-  if not store.fund.is_example {
+  if store.fund != example.november() {
     detail =
       "This browser keeps one fund. To keep this one and its closed months, save a backup first."
     if not await dialog.confirm(

@@ -41,15 +41,7 @@ view ClosedSummary(date: Date) at "/summary/{date}" in Layout {
       <hgroup><h1>"Trustees' summary"</h1><p>"This month is closed."</p></hgroup>
       <div class="row">
         if store.fund.can_reopen() and store.fund.closed.last()?.date == date {
-          <button
-            class="ghost"
-            on.click={
-              store.change(it => it.reopen())
-              router.replace("/summary")
-            }
-          >
-            "Reopen the month"
-          </button>
+          <button class="ghost" on.click={reopen_month()}>"Reopen the month"</button>
         }
         <Exports summary={summary}/>
       </div>
@@ -96,6 +88,24 @@ action close_month(summary: Summary) {
     store.close_month(summary.date)
     router.push("/statements")
   }
+}
+
+action reopen_month() {
+  skip if running
+
+  if store.fund.has_new_work() {
+    if not await dialog.confirm(
+      "Reopen the month?",
+      detail: "What you've noted or accepted since it was closed will be lost.",
+      accept: "Reopen it",
+      is_destructive: true,
+    ) {
+      return
+    }
+  }
+
+  store.change(it => it.reopen())
+  router.replace("/summary")
 }
 
 view Exports(summary: Summary) {
