@@ -153,6 +153,20 @@ test "it follows them even if a list still has an empty line for the old company
   expect summary.cleared.is_empty() and summary.open()[0].open_since == day(31)
 }
 
+test "when two differences become one, a note isn't lost to the one that has none" {
+  var fund = Fund {
+    name: "Test",
+    currency: "GBP",
+    activity: recorded([merger("A", "B", 1, 1, 45)]),
+  }
+
+  load_both(edit fund, 31, [line("A", 30, 1), line("B", 20, 1)], [])
+  fund.month.follow_ups[each("A", "B")] = "Asked the bank."
+  fund.close(summary_on(fund, 31))
+  load_both(edit fund, 61, [line("B", 50, 1)], [])
+  expect summary_on(fund, 61).open().map(finding => finding.follow_up) == ["Asked the bank."]
+}
+
 test "a difference stays with the old company while a list still has its shares" {
   var fund = april([line("D", 30, 2)], [line("B", 10, 3)])
   _ = fund.activity.record(merger("B", "D", 2, 1, 45))
