@@ -272,8 +272,8 @@ spec fn has_history(finding: Finding, brought: [Finding], follow_ups: Map<Text, 
     and if follow_ups.get(finding.code) is some(written) {
       finding.follow_up == written
     } else {
-      brought.all(was => was.code != finding.code)
-        or brought.any(was => was.code == finding.code and was.follow_up == finding.follow_up)
+      noted = brought.filter(was => was.code == finding.code and not was.follow_up.is_blank())
+      noted.is_empty() or noted.any(was => was.follow_up == finding.follow_up)
     }
 }
 
