@@ -238,16 +238,8 @@ pub fn Fund.summary(self, found: Reconciliation, today: Date) -> Summary {
 
     if holding.parts.is_empty() { continue }
     earlier: read Finding? = brought.first_where(finding => finding.code == holding.code)
-    findings.push(
-      judge(
-        holding,
-        @month.review,
-        @tolerance,
-        reviewed_on,
-        earlier,
-        @month.follow_ups.get(holding.code),
-      )
-    )
+    follow_up: Str = @month.follow_ups.get(holding.code) else note_on(holding.code, brought)
+    findings.push(judge(holding, @month.review, @tolerance, reviewed_on, earlier, follow_up))
   }
 
   Summary {
@@ -263,6 +255,11 @@ pub fn Fund.summary(self, found: Reconciliation, today: Date) -> Summary {
   }
 }
 
+// If a merger has made two differences one, the older may have no note.
+fn note_on(code: Str, brought: [Finding]) -> Str {
+  brought.first_where(was => was.code == code and not was.follow_up.is_blank())?.follow_up else ""
+}
+
 spec fn are_totals_of(totals: Totals, listed: Statement) -> Bool {
   totals.listed_on == listed.date and totals.stated == listed.lines.sum(line => line.value)
 }
@@ -273,7 +270,8 @@ spec fn has_history(finding: Finding, brought: [Finding], follow_ups: Map<Text, 
       finding.follow_up == written
     } else {
       noted = brought.filter(was => was.code == finding.code and not was.follow_up.is_blank())
-      noted.is_empty() or noted.any(was => was.follow_up == finding.follow_up)
+      (noted.is_empty() and finding.follow_up.is_empty())
+        or noted.any(was => was.follow_up == finding.follow_up)
     }
 }
 
@@ -500,8 +498,8 @@ pub fn Fund.can_reopen(self) -> Bool {
 
 // Whether the month in hand has notes or acceptances of its own, which reopening would drop.
 pub fn Fund.has_new_work(self) -> Bool {
-  brought = @closed.last().map(last => timing_explanations(last)) else []
-  not @month.follow_ups.is_empty() or @month.review.acceptances != brought
+  last = @closed.last() else return false
+  not @month.follow_ups.is_empty() or @month.review.acceptances != timing_explanations(last)
 }
 
 pub fn Fund.reopen(edit self) {

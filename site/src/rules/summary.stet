@@ -64,15 +64,14 @@ pub fn Finding.at_stake(self) -> Money {
   @verdicts.sum(verdict => if verdict.is_explained() { 0 } else { verdict.part.amount.abs() })
 }
 
-// `brought` is what last month left open about this holding, and `follow_up` is none until she has
-// written one this month.
+// `brought` is what last month left open about this holding.
 pub fn judge(
   holding: Holding,
   review: Review,
   tolerance: Tolerance,
   today: Date,
   brought: read Finding?,
-  follow_up: Str?,
+  follow_up: Str,
 ) -> Finding {
   claim result.code == holding.code
   claim result.difference == holding.manager.value - holding.custodian.value
@@ -83,11 +82,7 @@ pub fn judge(
     == result.verdicts.filter(it => it.is_explained()).sum(it => it.part.amount)
   claim result.explained + result.remainder == result.difference
   claim result.open_since == brought?.open_since
-  claim if follow_up is some(written) {
-    result.follow_up == written
-  } else {
-    result.follow_up == (brought?.follow_up else "")
-  }
+  claim result.follow_up == follow_up
 
   verdicts = review.verdicts(holding, tolerance, today)
   Finding {
@@ -98,7 +93,7 @@ pub fn judge(
     remainder: remainder(verdicts),
     verdicts,
     open_since: brought?.open_since,
-    follow_up: follow_up else brought?.follow_up else "",
+    follow_up,
   }
 }
 
