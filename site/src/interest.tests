@@ -88,6 +88,20 @@ test "an unsettled sale of a gilt is one part, with its interest" {
   expect parts(tab, "G") == ["Unsettled trade −£1,005,000.00"]
 }
 
+test "a gilt that has gone before its sale settles is missing, though neither list has it" {
+  tab = compared(
+    Listed {},
+    Listed {},
+    "Ref,Code,Quantity,Amount,Dealt,Settles\nT1,G,-1000,994,30/10/2026,2/11/2026",
+  )
+  expect parts(tab, "G") == ["Unsettled trade −£994.00", "Missing +£994.00"]
+  tab.click("Accept 1 routine explanation")
+  tab.click("Summary")
+  expect tab.texts(css("#open li")) == [
+    "G +£994.00 The custodian holds 1,000 fewer than the manager reports, once unsettled trades are allowed for.",
+  ]
+}
+
 test "all of a missing gilt is missing, and none of it is routine" {
   tab = compared(Listed { row: gilt(1_000_000, 994_000) }, Listed {})
   expect parts(tab, "G") == ["Missing +£994,000.00"]

@@ -3,16 +3,16 @@ import icons { Icon }
 import time { Date }
 import ../rules/reconcile { Holding }
 import ../rules/review { Verdict, is_overdue, is_routine }
-import ../rules/summary { kind_of }
+import ../rules/summary { Finding, kind_of }
 import ../store
 import ./words
 
-pub view Explanation(holding: Holding, verdict: Verdict, reviewed_on: Date) {
+pub view Explanation(holding: Holding, finding: Finding, verdict: Verdict, reviewed_on: Date) {
   part = verdict.part
 
   <li class="explanation is-{verdict.standing.name} kind-{kind_of(part.cause).name}" tabindex="-1">
     <h3>{kind_of(part.cause).title} <span>{words.signed(part.amount)}</span></h3>
-    <p>{words.cause(verdict, reviewed_on)}</p>
+    <p>{words.cause(finding, verdict, reviewed_on)}</p>
     if verdict.is_explained() {
       <Accepted verdict={verdict} on.withdraw={store.withdraw(holding.code, part)}/>
     } else {

@@ -150,7 +150,7 @@ pub view Findings(
         verdicts = finding.verdicts.filter(it => it.is_explained() != is_open)
         for position, verdict in verdicts key position {
           <p class.danger={verdict.standing == :reopened}>
-            {account(verdict, reviewed_on)}
+            {account(finding, verdict, reviewed_on)}
             if verdicts.size > 1 { <span>{words.signed(verdict.part.amount)}</span> }
           </p>
         }
@@ -165,8 +165,8 @@ pub view Findings(
   </ul>
 }
 
-fn account(verdict: Verdict, reviewed_on: Date) -> Text {
-  cause = words.cause(verdict, reviewed_on)
+fn account(finding: Finding, verdict: Verdict, reviewed_on: Date) -> Text {
+  cause = words.cause(finding, verdict, reviewed_on)
   match verdict.standing {
     :reopened => "Reopened. {cause}"
     :confirmed => "{cause} Confirmed as settled: {verdict.note}"

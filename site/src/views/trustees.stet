@@ -132,7 +132,7 @@ fn as_csv(summary: Summary) -> Text {
         "{verdict.part.amount}",
         verdict.standing.name,
         if is_open { "{finding.open_since else summary.date}" } else { "" },
-        words.cause(verdict, summary.reviewed_on),
+        words.cause(finding, verdict, summary.reviewed_on),
         if is_open { finding.follow_up } else { verdict.note },
       ])
     }

@@ -4,6 +4,7 @@ import time { Date }
 import ../rules/activity { Event, Movement, Trade }
 import ../rules/figures { Money, Price, Quantity, Quote }
 import ../rules/review { Verdict }
+import ../rules/summary { Finding }
 import ../store
 
 pub fn money(amount: Money) -> Text {
@@ -68,7 +69,7 @@ pub fn movement(what: Movement) -> Text {
 }
 
 // Says what one part of a difference is, in words that a trustee could follow.
-pub fn cause(verdict: Verdict, reviewed_on: Date) -> Text {
+pub fn cause(finding: Finding, verdict: Verdict, reviewed_on: Date) -> Text {
   part = verdict.part
   match part.cause {
     :unsettled(deal) => if deal.settles < reviewed_on {
@@ -78,10 +79,11 @@ pub fn cause(verdict: Verdict, reviewed_on: Date) -> Text {
     }
     :unbooked(change, party) =>
       "{event(change)} on {day(change.date)} isn't on the {party.name}'s list."
-    :missing => if part.quantity > 0 {
-      "The custodian holds {shares(part.quantity)} fewer than the manager reports."
-    } else {
-      "The custodian holds {shares(-part.quantity)} more than the manager reports."
+    :missing => {
+      way = if part.quantity > 0 { "fewer" } else { "more" }
+      has_trades = finding.verdicts.any(it => it.part.cause is :unsettled(_))
+      proviso = if has_trades { ", once unsettled trades are allowed for" } else { "" }
+      "The custodian holds {shares(part.quantity.abs())} {way} than the manager reports{proviso}."
     }
     :price(manager, custodian) =>
       "The manager's price is {price(manager)}, and the custodian's is {price(custodian)}."
