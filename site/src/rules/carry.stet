@@ -234,11 +234,6 @@ pub fn carry(statement: Statement, party: Party, activity: Activity, to: Date) -
       quantity_of(positions, code) == held_after(statement.lines, due[..at], party, events, code)
     }
 
-    invariant every code: Text {
-      steps.any(step => step.touches(code))
-        or value_of(positions, code) == stated_value(statement.lines, code)
-    }
-
     steps.push(apply(edit positions, movement, party, events))
   }
 

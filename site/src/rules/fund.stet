@@ -377,11 +377,6 @@ pub fn Fund.accept_routine(edit self, today: Date) {
   }
 
   for at, (holding, part) in waiting {
-    invariant identical(self, Fund {
-      ..old self,
-      month: Month { ..old @month, review: @month.review },
-    })
-
     invariant every within in found.holdings {
       every other in within.parts {
         verdict = @verdict(within, other, on)

@@ -144,6 +144,8 @@ pub fn reconcile(
   codes = codes_to_compare(ours.ledger, theirs.ledger, evidence.awaited())
   for at, code in codes {
     invariant holdings.map(holding => holding.code) == codes[..at]
+
+    // The lemmas below go from this to the claims about the whole fund.
     invariant every holding in holdings {
       is_true_to(holding, evidence.facts()) and has_only_suspects(holding, evidence)
     }

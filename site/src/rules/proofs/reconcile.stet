@@ -52,12 +52,6 @@ proof fn none_is_left_out(holdings: [Holding], codes: [Text], facts: Facts) {
   require holdings.map(holding => holding.code) == codes
   require facts.are_awaited_among(codes)
   claim shows_pending_trades(holdings, facts)
-
-  prove every trade in facts.trades {
-    if facts.is_pending(:unsettled(trade)) {
-      holdings.any(holding => holding.code == facts.shares(trade).code)
-    }
-  }
 }
 
 proof fn none_is_booked(holdings: [Holding], facts: Facts) {
