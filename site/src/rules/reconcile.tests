@@ -93,6 +93,12 @@ test "an overlooked split and an unsettled trade are found together" {
     == ["A late custodian 100 0.00", "A T1 20 100.00"]
 }
 
+test "if a split fits either list, it's put down to the one that has the old price" {
+  movements = [split("A", 2, 1, 60), trade("T1", "A", 300, 60, 61)]
+  expect parts([line("A", 100, 2)], [line("A", -100, 1)], movements)
+    == ["A T1 300 300.00", "A late manager -100 0.00"]
+}
+
 test "a split isn't blamed if it's old, or doesn't fit exactly" {
   expect parts([line("A", 200, 5)], [line("A", 100, 5)], [split("A", 2, 1, 15)])
     == ["A late custodian 100 500.00"]
@@ -288,8 +294,6 @@ test "whichever list overlooks a split, the interest stays with the shares" (
     reconcile(lists[0], lists[1], history.activity()).holdings[0]
   })
 
-  // No clue is looked for if the quantities happen to agree.
-  if found[0].manager.quantity == found[0].custodian.quantity { return }
   expect found[1].parts.map(part => part.cause) == found[0].parts.map(part => part.cause)
   for at, part in found[1].parts {
     shares = if part.cause is :unsettled(_) { part.quantity.to_int(:down) } else { 0 }
