@@ -235,7 +235,12 @@ fn Evidence.likeliest(self, code: Str) -> Oversight? {
     found.event.involves(code) and @facts().is_overlooked(found.event, found.party)
   }
 
-  @overlooked_by(@custodian, code) else @overlooked_by(@manager, code)
+  theirs = @overlooked_by(@custodian, code) else return @overlooked_by(@manager, code)
+  ours = @overlooked_by(@manager, code) else return theirs
+
+  // One split fits both lists if their quantities are opposite, and then the prices may tell.
+  is_same_split = ours.event == theirs.event and ours.event.is_split()
+  if is_same_split and @quote_after_split(:manager, ours.event) is not none { ours } else { theirs }
 }
 
 // Finds the latest event that would close the gap exactly if this side booked it.
