@@ -99,6 +99,11 @@ test "if a split fits either list, it's put down to the one that has the old pri
     == ["A T1 300 300.00", "A late manager -100 0.00"]
 }
 
+test "a split isn't blamed for shares that are priced at nothing" {
+  expect parts([line("A", 200, 0)], [line("A", 100, 0)], [split("A", 2, 1, 50)])
+    == ["A missing 100 0.00"]
+}
+
 test "a split isn't blamed if it's old, or doesn't fit exactly" {
   expect parts([line("A", 200, 5)], [line("A", 100, 5)], [split("A", 2, 1, 15)])
     == ["A late custodian 100 500.00"]
