@@ -19,6 +19,11 @@ pub data Side { party: Party, listed_on: Date, ledger: Ledger }
 
 fn Side.quantity(self, code: Str) -> Quantity { @ledger.positions.get(code)?.quantity else 0 }
 
+fn Side.has_worthless(self, code: Str) -> Bool {
+  position = @ledger.positions.get(code) else return false
+  position.is_priced and position.quantity != 0 and position.quote.price == 0
+}
+
 // Whether the statement should already have shown the event, in which case carrying left it out.
 fn Side.may_have_overlooked(self, event: Event) -> Bool {
   0 <= time.days_between(event.date, @listed_on) <= max_days_unbooked
@@ -264,7 +269,12 @@ fn Evidence.fits(self, side: Side, event: Event) -> Bool {
   old_shares = side.towards_gap(side.quantity(event.code))
   new_shares = event.ratio.new_quantity(old_shares)
   proof exchange_ignores_sign(event.ratio, side.quantity(event.code), -side.quantity(event.code))
-  if event.is_split() { return @left_over(event.code) == old_shares - new_shares }
+  if event.is_split() {
+    // Only the value tells a split from a loss of as many shares.
+    if @manager.has_worthless(event.code) or @custodian.has_worthless(event.code) { return false }
+    return @left_over(event.code) == old_shares - new_shares
+  }
+
   old_shares != 0
     and @left_over(event.code) == old_shares
     and @left_over(event.new_code) == -new_shares
