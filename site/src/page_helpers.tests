@@ -1,4 +1,4 @@
-import test_tabs { BrowserTab, css }
+import test_tabs { BrowserTab, css, open_tab }
 
 // Leaves the example for an empty fund in GBP, on the screen for its statements.
 pub fn start_fund(tab: BrowserTab, name: Str = "Bakers' Scheme") {
@@ -37,4 +37,53 @@ pub fn sheet_sums(tab: BrowserTab) -> List<Text> { tab.texts(css(".holding .sums
 pub fn paste_rows(tab: BrowserTab, text: Str) {
   tab.type("Or paste rows from a spreadsheet, with their headings", text)
   tab.click("Read these rows")
+}
+
+pub fn load_rows(tab: BrowserTab, button: Str, text: Str) {
+  tab.click(button)
+  paste_rows(tab, text)
+  tab.click(css("form.load button"))
+}
+
+// Loads a list of a day in 2026, such as "31/10". It also has 100 X at £1.
+pub fn load_list(tab: BrowserTab, party: Str, rows: Str, on: Str = "31/10") {
+  tab.click("Statements")
+  is_loaded = tab.count(css("#statement-{party} .total")) > 0
+  load_rows(
+    tab,
+    "{if is_loaded { "Replace" } else { "Load" }} the {party}'s statement",
+    "As at {on}/2026\nCode,Quantity,Price\nX,100,1\n{rows}",
+  )
+}
+
+pub fn load_trades(tab: BrowserTab, rows: Str) {
+  tab.click("Trades and events")
+  load_rows(tab, "Load trades", "Ref,Code,Quantity,Dealt,Settles\n{rows}")
+}
+
+pub fn load_events(tab: BrowserTab, rows: Str) {
+  tab.click("Trades and events")
+  load_rows(tab, "Load events", "Code,Date,New,Old,New code\n{rows}")
+}
+
+pub fn review_on(tab: BrowserTab, date: Str) {
+  tab.click("Differences")
+  tab.type("Review date", date)
+}
+
+// Opens the differences of a new fund, whose lists and review date are 31 October 2026.
+pub fn october(manager: Str, custodian: Str, trades: Str = "", events: Str = "") -> BrowserTab {
+  tab = open_tab("/")
+  start_fund(tab)
+  load_list(tab, "manager", manager)
+  load_list(tab, "custodian", custodian)
+  if not trades.is_empty() { load_trades(tab, trades) }
+  if not events.is_empty() { load_events(tab, events) }
+  review_on(tab, "2026-10-31")
+  tab
+}
+
+// Each part of the open holding, with its amount and what's said of it.
+pub fn explanations(tab: BrowserTab) -> List<Text> {
+  tab.texts(css(".explanation h3, .explanation h3 + p"))
 }

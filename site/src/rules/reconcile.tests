@@ -93,6 +93,17 @@ test "an overlooked split and an unsettled trade are found together" {
     == ["A late custodian 100 0.00", "A T1 20 100.00"]
 }
 
+test "an overlooked split is found when the late list has a later trade" {
+  (bought, sold) = (trade("T1", "A", 100, 51, 55), trade("T1", "A", -100, 51, 55))
+  doubled = split("A", 2, 1, 49)
+  expect parts([line("A", 2_100, 5)], [line("A", 1_100, 10)], [doubled, bought])
+    == ["A late custodian 1000 -500.00"]
+  expect parts([line("A", 2_100, 5)], [line("A", 1_099, 10)], [doubled, bought])
+    == ["A missing 1001 10010.00", "A price 0 -10500.00"]
+  expect parts([line("A", 900, 10)], [line("A", 1_900, 5)], [doubled, sold])
+    == ["A late manager -1000 -500.00"]
+}
+
 test "if a split fits either list, it's put down to the one that has the old price" {
   movements = [split("A", 2, 1, 60), trade("T1", "A", 300, 60, 61)]
   expect parts([line("A", 100, 2)], [line("A", -100, 1)], movements)
