@@ -317,6 +317,57 @@ test "whichever list overlooks a split, the interest stays with the shares" (
   }
 }
 
+// The shares that a list has booked, without those that were dealt on or after the split's day.
+fn History.old_shares(self, party: Party, on: Int) -> Int {
+  var earlier = copy self
+  for edit deal in earlier.deals {
+    if deal.on >= @split_on { deal.lots = 0 }
+  }
+
+  earlier.shares(party, on)
+}
+
+// A list that has overlooked the split has the old price, and each later trade just as it was
+// dealt.
+fn History.late_lines(self, late: Party, on: Int, interest: Int) -> List<Line> {
+  (size, unsplit) = (@gets + 1, @old_shares(late, on))
+  held = unsplit / size + @shares(late, on) - unsplit
+  gilt_lines(held * size, size, interest)
+}
+
+test "an overlooked split leaves nothing missing, whatever trades follow it" (
+  drawn: History,
+  interest: i8,
+  late: Party,
+  days_after: [Soon; 2],
+) {
+  history = History { ..drawn, gets: max(1, drawn.gets) }
+  days = days_after.map(after => history.split_on + after - 1)
+  late_on = days[Int(late)]
+
+  // Carrying delivers such a trade in new shares, though it was dealt in old ones.
+  is_straddled =
+    history.deals.any(deal => deal.on < history.split_on and late_on < deal.on + deal.takes)
+  if late == :custodian and is_straddled { return }
+  lists = Party.all.map(party => {
+    on = days[Int(party)]
+    listed(
+      on,
+      if party == late {
+        history.late_lines(party, on, interest)
+      } else {
+        gilt_lines(history.shares(party, on), 1, interest)
+      },
+    )
+  })
+
+  found = reconcile(lists[0], lists[1], history.activity()).holdings.flat_map(it => it.parts)
+  expect found.all(part => part.cause != :missing)
+  lacking = history.old_shares(late, late_on) * history.gets / (history.gets + 1)
+  expect found.filter(part => part.cause.is_split()).sum(part => part.quantity)
+    == Quantity(if late == :custodian { lacking } else { -lacking })
+}
+
 test "whatever values are stated, no money is called missing unless shares are" (
   history: History,
   extras: [i16; 2],
