@@ -2,7 +2,7 @@
 // makes suggestions. gap.stet does the accounting, and the secretary decides what to accept.
 import time { Date }
 import ./activity { Activity, Event, Movement, Trade }
-import ./carry { Ledger, cost_per_share, shares_of }
+import ./carry { Ledger, Lot, Shares, cost_per_share, shares_of }
 import ./facts { Facts }
 import ./figures { Quantity, Quote, Ratio, add_quantities, exchange_ignores_sign }
 import ./gap { Cause, Clue }
@@ -34,10 +34,15 @@ fn Side.towards_gap(self, quantity: Quantity) -> Quantity {
   if @party == :manager { quantity } else { -quantity }
 }
 
+// A trade, and what its shares have become by the common date.
+data Deal { trade: Trade, lot: Lot }
+
 pub type Evidence {
   manager: Side,
   custodian: Side,
   events: List<Event>,
+  date: Date,
+  deals: List<Deal>,
 
   // These have the trades by the code that their shares now have. An unsettled one settles after
   // the common date, and the custodian's statement should already show a past one.
@@ -50,12 +55,12 @@ pub type Evidence {
   // What closed months showed on both lists, which can't be why they differ now.
   booked: Set<Movement>,
 
-  // Only the claims need these.
+  // Only the claims need this.
   trades: ProofOnly<List<Trade>>,
-  date: ProofOnly<Date>,
 }
   claim @manager.party == :manager and @custodian.party == :custodian
   claim are_filed(@facts(), @unsettled, @past)
+  claim are_dealt(@facts(), @deals)
 
 pub spec fn Evidence.facts(self) -> Facts {
   Facts {
@@ -92,6 +97,7 @@ pub fn Evidence.new(
   events = activity.events()
   var trades = activity.trades()
   spec facts = Facts { manager, custodian, trades, events, date, booked }
+  deals = trades.map(trade => Deal { trade, lot: shares_of(trade, events, date) })
   trades.sort_by(trade => trade.dealt)
   var unsettled = Map<Text, List<Clue>>(), past = Map<Text, List<Clue>>()
   for at, trade in trades {
@@ -126,12 +132,13 @@ pub fn Evidence.new(
     manager,
     custodian,
     events,
+    date,
+    deals,
     unsettled,
     past,
     watched,
     booked,
     trades: proof_only(facts.trades),
-    date: proof_only(date),
   }
 }
 
@@ -243,9 +250,11 @@ fn Evidence.likeliest(self, code: Str) -> Oversight? {
   theirs = @overlooked_by(@custodian, code) else return @overlooked_by(@manager, code)
   ours = @overlooked_by(@manager, code) else return theirs
 
-  // One split fits both lists if their quantities are opposite, and then the prices may tell.
-  is_same_split = ours.event == theirs.event and ours.event.is_split()
-  if is_same_split and @quote_after_split(:manager, ours.event) is not none { ours } else { theirs }
+  // One split can fit both lists if one of them was short. The prices may then tell, and a list
+  // with no shares has no old price.
+  if ours.event != theirs.event or not ours.event.is_split() { return theirs }
+  has_old_price = @quote_after_split(:manager, ours.event) is not none
+  if has_old_price or @custodian.quantity(code) == 0 { ours } else { theirs }
 }
 
 // Finds the latest event that would close the gap exactly if this side booked it.
@@ -266,18 +275,39 @@ fn Evidence.overlooked_by(self, side: Side, code: Str) -> Oversight? {
 }
 
 fn Evidence.fits(self, side: Side, event: Event) -> Bool {
-  old_shares = side.towards_gap(side.quantity(event.code))
+  held = side.quantity(event.code)
+  if not event.is_split() { return held != 0 and @closes_gap(side, event, held) }
+
+  // Only the value tells a split from a loss of as many shares.
+  if @manager.has_worthless(event.code) or @custodian.has_worthless(event.code) { return false }
+  @closes_gap(side, event, held)
+    or @closes_gap(side, event, add_quantities(held, -@dealt_since(event, side.party)))
+}
+
+// Whether the lists would agree if this side exchanged so many of its shares.
+fn Evidence.closes_gap(self, side: Side, event: Event, shares: Quantity) -> Bool {
+  old_shares = side.towards_gap(shares)
   new_shares = event.ratio.new_quantity(old_shares)
-  proof exchange_ignores_sign(event.ratio, side.quantity(event.code), -side.quantity(event.code))
-  if event.is_split() {
-    // Only the value tells a split from a loss of as many shares.
-    if @manager.has_worthless(event.code) or @custodian.has_worthless(event.code) { return false }
-    return @left_over(event.code) == old_shares - new_shares
+  proof exchange_ignores_sign(event.ratio, shares, -shares)
+  if event.is_split() { return @left_over(event.code) == old_shares - new_shares }
+  @left_over(event.code) == old_shares and @left_over(event.new_code) == -new_shares
+}
+
+// The shares that a carried list has from trades on or after a split's day, which are already new.
+fn Evidence.dealt_since(self, split: Event, party: Party) -> Quantity {
+  claim if succeeds { result == @facts().already_new(@trades, split, party) }
+
+  var sum: Quantity = 0
+  for at, deal in @deals {
+    invariant sum == @facts().already_new(@trades[..at], split, party)
+
+    if deal.lot.code != split.code or deal.trade.dealt < split.date { continue }
+    if Movement.trade(deal.trade).booked_on(party) <= @date {
+      sum = add_quantities(sum, deal.lot.quantity)
+    }
   }
 
-  old_shares != 0
-    and @left_over(event.code) == old_shares
-    and @left_over(event.new_code) == -new_shares
+  sum
 }
 
 // A side that has overlooked a split may or may not have kept the old price. This returns the

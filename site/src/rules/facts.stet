@@ -25,7 +25,7 @@ pub spec fn Facts.bear_out(self, cause: Cause, quantity: Quantity, code: Str) ->
     :unsettled(trade) => @is_lacking(trade) and @shares(trade) == Shares { code, quantity }
     :unbooked(event, party) => @is_overlooked(event, party)
       and (code == event.code or code == event.new_code)
-      and quantity == @unbooked(event, party, code)
+      and quantity == @left_over(code)
     else => false
   }
 }
@@ -42,23 +42,38 @@ spec fn Facts.is_lacking(self, trade: Trade) -> Bool {
 }
 
 // The event is recent, and carrying hasn't put it on the party's list. Booking it there would leave
-// only the pending trades between the lists, in both of its companies.
+// only the pending trades between the lists, in both of its companies. A split may leave out the
+// shares that are already new.
 pub spec fn Facts.is_overlooked(self, event: Event, party: Party) -> Bool {
   late = if party == :manager { @manager } else { @custodian }
+  held = quantity_of(late.ledger.positions, event.code)
+  not_new = held - @already_new(@trades, event, party)
   @events.has(event)
     and not @booked.has(:event(event))
     and 0 <= late.listed_on.day_number() - event.date.day_number() <= 45
-    and @left_over(event.code) == @unbooked(event, party, event.code)
-    and @left_over(event.new_code) == @unbooked(event, party, event.new_code)
+    and (@is_closed_by(event, party, held)
+      or (event.code == event.new_code and @is_closed_by(event, party, not_new)))
 }
 
-// What one holding's gap would fall by if the party booked the event.
-spec fn Facts.unbooked(self, event: Event, party: Party, code: Str) -> Quantity {
-  late = if party == :manager { @manager } else { @custodian }
-  held = quantity_of(late.ledger.positions, event.code)
-  lost = if code == event.code { held } else { 0 }
-  gained = if code == event.new_code { event.ratio.exchanged(held) } else { 0 }
+spec fn Facts.is_closed_by(self, event: Event, party: Party, exchanged: Quantity) -> Bool {
+  @left_over(event.code) == unbooked(event, party, exchanged, event.code)
+    and @left_over(event.new_code) == unbooked(event, party, exchanged, event.new_code)
+}
+
+// What one holding's gap would fall by if the party booked the event for so many shares.
+spec fn unbooked(event: Event, party: Party, exchanged: Quantity, code: Str) -> Quantity {
+  lost = if code == event.code { exchanged } else { 0 }
+  gained = if code == event.new_code { event.ratio.exchanged(exchanged) } else { 0 }
   if party == :manager { lost - gained } else { gained - lost }
+}
+
+// The shares that the party has counted from trades that were dealt on or after a split's day.
+pub spec fn Facts.already_new(self, trades: [Trade], split: Event, party: Party) -> Quantity {
+  trades.sum(trade => {
+    counted_on = if party == :manager { trade.dealt } else { trade.settles }
+    is_new = split.date <= trade.dealt and counted_on <= @date and @shares(trade).code == split.code
+    if is_new { @shares(trade).quantity } else { 0 }
+  })
 }
 
 pub spec fn Facts.left_over(self, code: Str) -> Quantity {

@@ -156,9 +156,12 @@ pub fn divide(manager: Position, custodian: Position, clues: [Clue]) -> List<Par
     }
 
     proof steps_are_fair(quantity, clue.quantity, manager, custodian)
+    had_shares = quantity != 0
     quantity = add_quantities(quantity, clue.quantity)
     quote = clue.quote else quote
-    if clue.cause.is_split() {
+
+    // A split leaves the extra as it is, unless later trades have left one list with no shares.
+    if clue.cause.is_split() and had_shares and quantity != 0 {
       per_share = PerShare { amount: portion, shares: quantity }
     } else {
       portion = per_share.portion(quantity)
@@ -238,8 +241,14 @@ fn portion_held(position: Position) -> Money {
 // the way.
 fn opening_per_share(manager: Position, custodian: Position, clues: [Clue]) -> PerShare {
   if custodian.quantity != 0 { return custodian.extra_per_share() }
-  split = clues.first_where(clue => clue.cause.is_split()) else return manager.extra_per_share()
-  PerShare { amount: manager.extra(), shares: manager.quantity - split.quantity }
+  if clues.last() is some(last) and last.cause.is_split() {
+    before = manager.quantity - last.quantity
+    if before != 0 and manager.quantity != 0 {
+      return PerShare { amount: manager.extra(), shares: before }
+    }
+  }
+
+  manager.extra_per_share()
 }
 
 // Whether just one list has any shares, and the other states no value for them.

@@ -104,10 +104,32 @@ test "an overlooked split is found when the late list has a later trade" {
     == ["A late manager -1000 -500.00"]
 }
 
+test "if a later sale leaves the late list with no shares, the split has all of the interest" {
+  movements = [split("A", 2, 1, 49), trade("T1", "A", -1_000, 51, 55)]
+  gilt = Line { ..line("A", 1_000, 5), value: 5_030 }
+  expect parts([gilt], [], movements) == ["A late custodian 1000 5030.00"]
+  expect parts([], [gilt], movements) == ["A late manager -1000 -5030.00"]
+}
+
+test "a later trade is left out of the exchange only if the late list has counted it" {
+  movements = [split("A", 2, 1, 49), trade("T1", "A", 100, 49, 55), trade("T2", "A", 7, 59, 61)]
+  expect parts([line("A", 2_107, 5)], [line("A", 1_100, 10)], movements)
+    == ["A late custodian 1000 -500.00", "A T2 7 35.00"]
+  expect parts([line("A", 1_107, 10)], [line("A", 2_100, 5)], movements)
+    == ["A T2 7 35.00", "A late manager -1000 535.00"]
+}
+
 test "if a split fits either list, it's put down to the one that has the old price" {
   movements = [split("A", 2, 1, 60), trade("T1", "A", 300, 60, 61)]
   expect parts([line("A", 100, 2)], [line("A", -100, 1)], movements)
     == ["A T1 300 300.00", "A late manager -100 0.00"]
+}
+
+test "if a split fits either list, and only one has any shares, it's put down to that one" {
+  movements = [
+    split("A", 2, 1, 59), trade("T1", "A", -600, 59, 60), trade("T2", "A", -1_200, 59, 61),
+  ]
+  expect parts([line("A", -600, 2)], [], movements).last() == "A late manager 600 1200.00"
 }
 
 test "a split isn't blamed for shares that are priced at nothing" {

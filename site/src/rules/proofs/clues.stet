@@ -34,3 +34,9 @@ spec fn shares_in(by_code: Map<Text, List<Clue>>, code: Str) -> Quantity {
   clues = by_code.get(code) else return 0
   clues.sum(clue => clue.quantity)
 }
+
+spec fn are_dealt(facts: Facts, deals: [Deal]) -> Bool {
+  deals.map(deal => deal.trade) == facts.trades and every deal in deals {
+    facts.shares(deal.trade) == Shares { code: deal.lot.code, quantity: deal.lot.quantity }
+  }
+}
