@@ -1,5 +1,5 @@
 import ./helpers { day, line, listed, live_through, merger, recorded, split, trade }
-import ./figures { Quantity }
+import ./figures { Price, Quantity, Ratio }
 import ./statement { Line }
 import ./summary { kind_of }
 
@@ -73,6 +73,33 @@ test "an event that isn't booked is only routine if it leaves the value much as 
   // The manager's price should be 32.
   takeover = merger("A", "B", 1, 4, 20)
   expect open_after_routine([line("B", 25, 320)], [line("A", 100, 8)], takeover) == 7_200
+}
+
+type Small = Int where 1 <= it <= 7
+
+test "less than a share is routine for 45 days after an exchange, and a whole one never is" (
+  gets: Small,
+  gives: Small,
+  held: u8,
+  is_merger: Bool,
+  is_carried: Bool,
+) {
+  (days_ago, off) = (each(-1, 0, 45, 46), each(Quantity(-1), -0.9999, -0.0001, 0.5, 1, 1.3333))
+  (code, old_shares) = (if is_merger { "B" } else { "A" }, Quantity(10_000 + Int(held)))
+  new_shares = Ratio { gets, gives }.new_quantity(old_shares)
+  activity = recorded([merger("A", code, gets, gives, 60 - days_ago)])
+  var fund = Fund { name: "Test", currency: "GBP", activity }
+  price = Price(gives)
+  load_both(edit fund, 60, [line(code, new_shares + off, price)], [line(code, new_shares, price)])
+  if is_carried and days_ago >= 0 {
+    fund.load(:custodian, listed(59 - days_ago, [line("A", old_shares, Price(gets))]))
+  }
+
+  fund.accept_routine(day(60))
+  open = summary_on(fund, 60).verdicts().filter(verdict => not verdict.is_explained())
+  is_fraction = off.abs() < 1 and 0 <= days_ago <= 45
+  expect open.map(verdict => (kind_of(verdict.part.cause).name, verdict.part.quantity))
+    == if is_fraction { [] } else { [("missing", off)] }
 }
 
 test "an open difference keeps its age and its note from month to month" {
