@@ -45,7 +45,7 @@ test "a fraction of a share that was paid in cash is routine, and counts with th
   tab.click("Summary")
   expect rows(tab, "#kinds")[0] == "Splits and mergers | −£10.00 | – | −£10.00"
   tab.click("Download CSV")
-  expect tab.downloads()[0].text().contains("A,A,Fraction of a share,-0.3333,-10.00,explained")
+  expect tab.downloads()[0].text().contains(`"Fraction of a share","-0.3333","-10.00","explained"`)
 }
 
 test "rounding each trade across a consolidation leaves nothing missing" {

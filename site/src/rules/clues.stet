@@ -11,7 +11,7 @@ import ./statement { Party }
 part proofs/clues
 
 // An event that's older than this isn't suggested. Otherwise a two-for-one split of years ago could
-// be blamed when half of a holding had really gone.
+// be blamed when half of a holding had really gone. Nor does it excuse a fraction of a share.
 pub const max_days_unbooked = 45
 
 // A carried list, and the date of the statement that it began as.
@@ -27,6 +27,13 @@ fn Side.has_worthless(self, code: Str) -> Bool {
 // Whether the statement should already have shown the event, in which case carrying left it out.
 fn Side.may_have_overlooked(self, event: Event) -> Bool {
   0 <= time.days_between(event.date, @listed_on) <= max_days_unbooked
+}
+
+// Whether carrying found that the list had no shares for the event to exchange.
+fn Side.had_none_for(self, event: Event) -> Bool {
+  @ledger.steps.any(
+    step => step.movement == :event(event) and step.changes.all(it => it.before == it.after)
+  )
 }
 
 // What some shares on this side add to the gap.
@@ -155,6 +162,28 @@ pub fn Evidence.cost_of(self, code: Str) -> Quote {
   some(Clue { cause: :unsettled(trade), quantity, .. }) =
     @unsettled.get(code)?.last() else panic("the security is awaited")
   cost_per_share(trade, quantity)
+}
+
+// Whether a holding has lately been split, or gained shares by a merger.
+pub fn Evidence.was_exchanged(self, code: Str) -> Bool {
+  claim if result {
+    @facts().recent_events().any(event => event.new_code == code)
+  }
+
+  claim if @facts().was_split(code) { result }
+
+  @events.any(
+    event => event.new_code == code
+      and 0 <= time.days_between(event.date, @date) <= max_days_unbooked
+      and (event.is_split() or @brought_shares(event))
+  )
+}
+
+// A list that's late enough to show a merger doesn't say what it had before, so a merger is taken
+// to have brought shares unless carrying shows otherwise. They may have come by way of a trade.
+fn Evidence.brought_shares(self, merger: Event) -> Bool {
+  not (@manager.had_none_for(merger) or @custodian.had_none_for(merger))
+    or @deals.any(deal => deal.lot.code == merger.new_code and deal.trade.code != deal.lot.code)
 }
 
 pub fn Evidence.clues_for(self, code: Str) -> List<Clue> {

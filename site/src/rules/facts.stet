@@ -76,6 +76,14 @@ pub spec fn Facts.already_new(self, trades: [Trade], split: Event, party: Party)
   })
 }
 
+pub spec fn Facts.recent_events(self) -> [Event] {
+  @events.filter(event => 0 <= @date.day_number() - event.date.day_number() <= 45)
+}
+
+pub spec fn Facts.was_split(self, code: Str) -> Bool {
+  @recent_events().any(event => event.code == code and event.new_code == code)
+}
+
 pub spec fn Facts.left_over(self, code: Str) -> Quantity {
   @gap(code) - @pending_shares(@trades, code)
 }

@@ -220,6 +220,9 @@ pub fn Fund.summary(self, found: Reconciliation, today: Date) -> Summary {
   // Nothing that was missing or overdue is explained without her reason.
   claim every finding in result.findings { has_reasons(finding) }
 
+  // Nor is a whole share, unless a trade or an event accounts for it.
+  claim every finding in result.findings { excuses_no_share(finding) }
+
   // Nor is anything else that isn't routine now, whenever it was accepted.
   claim every finding in result.findings {
     found.holdings.any(
@@ -285,6 +288,14 @@ spec fn has_reasons(finding: Finding) -> Bool {
     if verdict.is_explained()
         and (verdict.part.cause == :missing or verdict.standing == :confirmed) {
       not verdict.note.is_blank()
+    }
+  }
+}
+
+spec fn excuses_no_share(finding: Finding) -> Bool {
+  every verdict in finding.verdicts {
+    if verdict.is_explained() and verdict.note.is_blank() {
+      verdict.part.cause.is_movement() or -1 < verdict.part.quantity < 1
     }
   }
 }

@@ -75,6 +75,12 @@ test "an event that isn't booked is only routine if it leaves the value much as 
   expect open_after_routine([line("B", 25, 320)], [line("A", 100, 8)], takeover) == 7_200
 }
 
+test "a fraction of a share needs a reason if it's over the tolerance" {
+  consolidation = split("A", 1, 3, 20)
+  expect open_after_routine([line("A", 100, 2)], [line("A", 100.5, 2)], consolidation) == 0
+  expect open_after_routine([line("A", 99, 2)], [line("A", 99.5, 2)], consolidation) == -1
+}
+
 type Small = Int where 1 <= it <= 7
 
 test "less than a share is routine for 45 days after an exchange, and a whole one never is" (
@@ -157,6 +163,10 @@ test "shares that go aren't blamed on what the custodian was seen to have booked
     expect last_causes(movement, [200, 100]) == ["missing"]
     expect last_causes(movement, [200, 100, 100]) == ["missing"]
   }
+}
+
+test "a fraction of a share doesn't leave a split in doubt" {
+  expect last_causes(split("A", 2, 1, 20), [200.5, 100]) == ["missing"]
 }
 
 test "they still are if the quantities have never agreed since" {
@@ -263,7 +273,7 @@ type Happening =
   | deal(company: Few, shares: i8, on: Fortnight, takes: Fortnight)
   | exchange(from: Few, to: Few, gets: Few, on: Fortnight)
 
-// One party's list is up to two weeks older than the other's, which may have half a share too many.
+// One party's list is up to two weeks older than the other's, which may have 1.5 shares too many.
 data Period { extra_months: Few, earlier: Party, weeks_earlier: Few, is_wrong: Bool }
 
 fn history_of(happenings: [Happening]) -> Activity {
@@ -284,7 +294,7 @@ fn load_period(edit fund: Fund, history: Activity, period: Period, last_day: Int
   for party in Party.all {
     on = if party == period.earlier { last_day - 7 * period.weeks_earlier } else { last_day }
     var shares = live_through(history, on, party)
-    if period.is_wrong and party != period.earlier { shares[0] += 0.5 }
+    if period.is_wrong and party != period.earlier { shares[0] += 1.5 }
     fund.load(party, listed(on, [0, 1, 2].map(company => line("{company}", shares[company], 0))))
   }
 }
@@ -306,8 +316,8 @@ test "month after month, the only thing that's left open is what a list really h
       (finding.code, open.map(verdict => verdict.part))
     })
 
-    half: Quantity = if period.earlier == :custodian { 0.5 } else { -0.5 }
-    missing = Part { cause: :missing, quantity: half, amount: 0 }
+    wrong: Quantity = if period.earlier == :custodian { 1.5 } else { -1.5 }
+    missing = Part { cause: :missing, quantity: wrong, amount: 0 }
     expect left_open == if period.is_wrong { [("0", [missing])] } else { [] }
     expect filed.cleared.size == if was_wrong and not period.is_wrong { 1 } else { 0 }
     was_wrong = period.is_wrong

@@ -57,6 +57,7 @@ pub type Cause =
   | unsettled(trade: Trade)
   | unbooked(event: Event, by: Party)
   | missing
+  | fraction
   | price(manager: Quote, custodian: Quote)
   | currency(manager: Quote, custodian: Quote)
   | valuation
@@ -64,6 +65,9 @@ pub type Cause =
 pub fn Cause.is_split(self) -> Bool { self is :unbooked(event, _) and event.is_split() }
 
 pub spec fn Cause.is_movement(self) -> Bool { self is :unsettled(_) | :unbooked(_, _) }
+
+// Whether the cause is of shares that no trade or event accounts for.
+pub spec fn Cause.is_left_over(self) -> Bool { self is :missing | :fraction }
 
 // Whether the cause is that a list of this date should show the movement, and doesn't.
 pub spec fn Cause.blames(self, movement: Movement, date: Date) -> Bool {
@@ -88,7 +92,13 @@ pub data Part { cause: Cause, quantity: Quantity, amount: Money }
 
 // The parts add up whatever the clues say, so a poor clue can't make shares or money disappear.
 // Shares take their portion of the extra with them, and only what's left of it is a part by itself.
-pub fn divide(manager: Position, custodian: Position, clues: [Clue]) -> List<Part> {
+// `was_exchanged` says that a recent split or merger may have left a fraction of a share.
+pub fn divide(
+  manager: Position,
+  custodian: Position,
+  clues: [Clue],
+  was_exchanged: Bool = false,
+) -> List<Part> {
   proved require clues.all_distinct(clue => clue.cause)
   proved require every clue in clues { clue.is_well_formed() }
 
@@ -100,13 +110,21 @@ pub fn divide(manager: Position, custodian: Position, clues: [Clue]) -> List<Par
     result.sum(part => part.quantity) == manager.quantity - custodian.quantity
   }
 
-  // Shares that no clue accounts for are called missing, and never put down to price or currency.
+  // Shares that no clue accounts for are left over, and never put down to price or currency.
   claim if succeeds { result.all(part => is_accounted_for(part, clues)) }
 
   claim if succeeds {
     every part in result {
-      part.cause != :missing
+      not part.cause.is_left_over()
         or part.quantity == manager.quantity - custodian.quantity - clues.sum(clue => clue.quantity)
+    }
+  }
+
+  // They're called missing, unless they're less than one share after an exchange.
+  claim if succeeds {
+    every part in result {
+      (part.cause == :fraction)
+        == (part.cause.is_left_over() and was_exchanged and is_fraction(part.quantity))
     }
   }
 
@@ -122,12 +140,12 @@ pub fn divide(manager: Position, custodian: Position, clues: [Clue]) -> List<Par
     result.all(part => part.cause != :valuation)
   }
 
-  // Without a clue, and at one price, the whole value of such shares is missing.
+  // Without a clue, and at one price, the whole value of such shares is left over.
   claim if succeeds
       and is_one_sided(manager, custodian)
       and clues.is_empty()
       and manager.quote == custodian.quote {
-    result.all(part => part.cause == :missing)
+    result.all(part => part.cause.is_left_over())
   }
 
   // Whatever else the holding has, each part is worth what it should be. So none of the value of
@@ -183,7 +201,9 @@ pub fn divide(manager: Position, custodian: Position, clues: [Clue]) -> List<Par
   after_price = worth(manager.quantity, repriced(quote, manager.quote)) + portion
   after_currency = worth(manager.quantity, manager.quote) + portion
   without_shares = custodian.value - at_start
-  note(edit parts, :missing, manager.quantity - quantity, after_quantity - value)
+  left_over = manager.quantity - quantity
+  cause: Cause = if was_exchanged and 0 < left_over.abs() < 1 { :fraction } else { :missing }
+  note(edit parts, cause, left_over, after_quantity - value)
   note(edit parts, :price(manager.quote, quote), 0, after_price - after_quantity)
   note(edit parts, :currency(manager.quote, quote), 0, after_currency - after_price)
   note(edit parts, :valuation, 0, manager.value - after_currency - without_shares)
@@ -257,9 +277,11 @@ spec fn is_one_sided(a: Position, b: Position) -> Bool {
     or (b.quantity != 0 and a.quantity == 0 and a.value == 0)
 }
 
+pub spec fn is_fraction(quantity: Quantity) -> Bool { quantity != 0 and -1 < quantity < 1 }
+
 spec fn is_accounted_for(part: Part, clues: [Clue]) -> Bool {
   has_clue = clues.any(clue => clue.cause == part.cause and clue.quantity == part.quantity)
-  if part.cause.is_movement() { has_clue } else { part.quantity == 0 or part.cause == :missing }
+  if part.cause.is_movement() { has_clue } else { part.quantity == 0 or part.cause.is_left_over() }
 }
 
 spec fn is_used(clue: Clue, parts: [Part]) -> Bool {

@@ -5,7 +5,7 @@ import ./carry { Ledger, Position, carry, nothing_at, quantity_of, value_of }
 import ./clues { Evidence, Side }
 import ./facts { Facts }
 import ./figures { Money }
-import ./gap { Cause, Effects, Part, is_fairly_valued }
+import ./gap { Cause, Effects, Part, is_fairly_valued, is_fraction }
 import ./statement { Line, Party, Statement }
 
 part proofs/reconcile
@@ -25,9 +25,14 @@ pub type Holding {
   claim @parts.sum(part => part.quantity) == @manager.quantity - @custodian.quantity
   claim @parts.all_distinct(part => part.cause)
 
+  // A whole share is either a trade's, an event's or missing.
+  claim every part in @parts {
+    part.cause.is_movement() or part.cause == :missing or -1 < part.quantity < 1
+  }
+
   // Any shares that are missing have their whole value in the part that says so.
   claim if @parts.any(part => part.cause.is_split()) {
-    every part in @parts { part.cause != :missing or part.quantity == 0 }
+    every part in @parts { not part.cause.is_left_over() or part.quantity == 0 }
   } else {
     every part in @parts { is_fairly_valued(part, @manager, @custodian) }
   }
@@ -171,7 +176,16 @@ spec fn is_true_to(holding: Holding, facts: Facts) -> Bool {
   // One that a list should already show is never blamed while shares are missing too.
   fit_exactly = holding.parts.all(
     part => not part.cause.is_movement() or facts.is_pending(part.cause)
-  ) or holding.parts.all(part => part.cause != :missing or part.quantity == 0)
+  ) or holding.parts.all(part => not part.cause.is_left_over() or part.quantity == 0)
+
+  // Only a recent exchange excuses a fraction of a share, and a recent split always does.
+  are_fractions_fair = every part in holding.parts {
+    if part.cause == :fraction {
+      facts.recent_events().any(event => event.new_code == holding.code)
+    } else {
+      not (part.cause == :missing and is_fraction(part.quantity) and facts.was_split(holding.code))
+    }
+  }
 
   // Every trade in it that's waiting to settle is shown.
   are_all_shown = every trade in facts.trades {
@@ -183,7 +197,7 @@ spec fn is_true_to(holding: Holding, facts: Facts) -> Bool {
     }
   }
 
-  are_true and fit_exactly and are_all_shown
+  are_true and fit_exactly and are_fractions_fair and are_all_shown
 }
 
 spec fn blames_none_of(holding: Holding, movements: Set<Movement>, date: Date) -> Bool {
@@ -287,18 +301,24 @@ fn compare(code: Str, name: Str, ours: Ledger, theirs: Ledger, evidence: Evidenc
   claim if succeeds and is_sold(ours, code) { result.manager.value == 0 }
   claim if succeeds and is_sold(theirs, code) { result.custodian.value == 0 }
 
-  // If a holding is on just one list, with nothing to suggest why, every penny of it is missing.
+  // If a holding is on just one list, with nothing to suggest why, every penny of it is missing,
+  // unless it's only a fraction of a share.
   claim if succeeds
       and ours.positions.has(code) != theirs.positions.has(code)
       and result.manager.quantity != result.custodian.quantity
       and evidence.clues_for(code).is_empty() {
-    result.parts.all(part => part.cause == :missing)
+    result.parts.all(part => part.cause.is_left_over())
   }
 
   manager = priced(ours.positions.get(code), theirs.positions.get(code))
     else nothing_at(evidence.cost_of(code), is_priced: false)
   custodian = priced(theirs.positions.get(code), ours.positions.get(code)) else manager
-  parts = gap.divide(manager, custodian, evidence.clues_for(code))
+  parts = gap.divide(
+    manager,
+    custodian,
+    evidence.clues_for(code),
+    was_exchanged: evidence.was_exchanged(code),
+  )
   Holding { code, name, manager, custodian, effects: gap.effects(manager, custodian), parts }
 }
 

@@ -24,6 +24,7 @@ fn describe(part: Part) -> Text {
     :unsettled(deal) => deal.reference
     :unbooked(_, party) => "late {party.name}"
     :missing => "missing"
+    :fraction => "fraction"
     :price(_, _) => "price"
     :currency(_, _) => "currency"
     :valuation => "valuation"
@@ -153,6 +154,24 @@ test "a split that carrying has applied isn't suggested a second time" {
     recorded([split("A", 2, 1, 12)]),
   )
   expect found.holdings[0].parts.map(describe) == ["missing 200 800.00"]
+}
+
+test "a fraction is valued as missing shares are, and only in the company that a merger made" {
+  (ours, theirs) = (line("B", 33, 30), Line { ..line("B", 33.5, 30), value: 1_072 })
+  expect parts([ours], [theirs], [merger("A", "B", 1, 3, 50)])[0] == "B fraction 0 -16.00"
+  expect parts([ours], [theirs], [merger("B", "C", 1, 3, 50)])[0] == "B missing 0 -16.00"
+}
+
+// The custodian's list is carried through a merger of A into B.
+fn causes_after_merger(manager: Quantity, trades: [Movement]) -> List<Cause> {
+  activity = recorded([merger("A", "B", 1, 3, 12)] + trades)
+  found = reconcile(listed(14, [line("B", manager, 3)]), listed(10, [line("B", 100, 3)]), activity)
+  found.holdings.flat_map(holding => holding.parts.map(part => part.cause))
+}
+
+test "a merger that's seen to bring no shares excuses no fraction" {
+  expect causes_after_merger(100.5, []) == [:missing]
+  expect causes_after_merger(133, [trade("T1", "A", 100, 11, 13)]) == [:fraction]
 }
 
 test "an overlooked merger accounts for both companies, but only if both fit" {

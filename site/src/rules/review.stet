@@ -56,7 +56,7 @@ fn always_needs_reason(part: Part, allowance: Money) -> Bool {
   match part.cause {
     :unsettled(_) => false
     :missing => true
-    :unbooked(_, _) | :price(_, _) | :currency(_, _) | :valuation =>
+    :unbooked(_, _) | :fraction | :price(_, _) | :currency(_, _) | :valuation =>
       i128(part.amount.units).abs() > allowance.units
   }
 }
@@ -65,7 +65,7 @@ fn always_needs_reason(part: Part, allowance: Money) -> Bool {
 pub fn is_routine(holding: Holding, part: Part, tolerance: Tolerance, today: Date) -> Bool {
   claim if part.cause == :missing { not result }
   claim if part.cause is :unsettled(trade) { result == (today <= trade.settles) }
-  claim if part.cause is :unbooked(_, _) | :price(_, _) | :currency(_, _) | :valuation {
+  claim if part.cause is :unbooked(_, _) | :fraction | :price(_, _) | :currency(_, _) | :valuation {
     result == is_within(part.amount, tolerance, holding.manager.value)
   }
 

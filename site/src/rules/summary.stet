@@ -7,19 +7,19 @@ import ./gap { Cause }
 import ./reconcile { Holding }
 import ./review { Review, Tolerance, Verdict, allowance_of, explained, remainder }
 
-// `label` names the whole kind, and `title` one part of that kind.
-pub table Kind | label: Str              | title: Str {
-  trades       | "Unsettled trades"      | "Unsettled trade"
-  events       | "Splits and mergers"    | "Event not booked"
-  prices       | "Prices"                | "Price"
-  rates        | "Exchange rates"        | "Exchange rate"
-  valuation    | "Accruals and rounding" | "Accrual or rounding"
-  missing      | "Missing holdings"      | "Missing"
+pub table Kind | label: Str {
+  trades       | "Unsettled trades"
+  events       | "Splits and mergers"
+  prices       | "Prices"
+  rates        | "Exchange rates"
+  valuation    | "Accruals and rounding"
+  missing      | "Missing holdings"
 }
 
 pub table kind_of(cause: Cause) -> Kind {
   :unsettled(_)   => :trades
   :unbooked(_, _) => :events
+  :fraction       => :events
   :price(_, _)    => :prices
   :currency(_, _) => :rates
   :valuation      => :valuation

@@ -11,7 +11,7 @@ pub view Explanation(holding: Holding, finding: Finding, verdict: Verdict, revie
   part = verdict.part
 
   <li class="explanation is-{verdict.standing.name} kind-{kind_of(part.cause).name}" tabindex="-1">
-    <h3>{kind_of(part.cause).title} <span>{words.signed(part.amount)}</span></h3>
+    <h3>{words.title(part.cause)} <span>{words.signed(part.amount)}</span></h3>
     <p>{words.cause(finding, verdict, reviewed_on)}</p>
     if verdict.is_explained() {
       <Accepted verdict={verdict} on.withdraw={store.withdraw(holding.code, part)}/>

@@ -107,7 +107,7 @@ view Details(is_new: Bool) {
         <label>"Tolerance, in %" <input inputmode="decimal" value={edit @tolerance}/></label>
       </div>
       <small class="muted">
-        "A difference in price, exchange rate or accrual, or an event that isn't booked, needs a written reason if it's more than the tolerance, as a share of the holding's value. The currency is fixed once the fund has started."
+        "A difference in price, exchange rate or accrual, an event that isn't booked, or a fraction of a share needs a written reason if it's more than the tolerance, as a share of the holding's value. The currency is fixed once the fund has started."
       </small>
       if not @problem.is_empty() { <p class="alert danger" role="alert">{@problem}</p> }
       <footer>

@@ -46,8 +46,10 @@ fn rows_of(found: Reconciliation, summary: Summary) -> List<Row> {
 }
 
 fn reasons(finding: Finding) -> Text {
-  kinds = Kind.all.filter(kind => finding.verdicts.any(it => kind_of(it.part.cause) == kind))
-  listed = kinds.map(kind => kind.title.lower_ascii()).join(", ")
+  firsts = Kind.all.filter_map(
+    kind => finding.verdicts.first_where(it => kind_of(it.part.cause) == kind)?.part.cause
+  )
+  listed = firsts.map(cause => words.title(cause).lower_ascii()).join(", ")
   since = finding.open_since else return listed
   if finding.is_open() { "{listed} · open since {words.day(since)}" } else { listed }
 }

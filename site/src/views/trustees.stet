@@ -5,7 +5,7 @@ import icons { Icon }
 import router
 import time { Date }
 import widgets/dialog
-import ../rules/summary { Summary, kind_of }
+import ../rules/summary { Summary }
 import ../store
 import ./layout { Layout }
 import ./parts { NothingToCompare }
@@ -127,7 +127,7 @@ fn as_csv(summary: Summary) -> Text {
       out.write_row([
         finding.code,
         finding.name,
-        kind_of(verdict.part.cause).title,
+        words.title(verdict.part.cause),
         "{verdict.part.quantity}",
         "{verdict.part.amount}",
         verdict.standing.name,

@@ -3,6 +3,7 @@ import locale
 import time { Date }
 import ../rules/activity { Event, Movement, Trade }
 import ../rules/figures { Money, Price, Quantity, Quote }
+import ../rules/gap { Cause }
 import ../rules/review { Verdict }
 import ../rules/summary { Finding }
 import ../store
@@ -68,6 +69,16 @@ pub fn movement(what: Movement) -> Text {
   }
 }
 
+pub table title(of: Cause) -> Str {
+  :unsettled(_)   => "Unsettled trade"
+  :unbooked(_, _) => "Event not booked"
+  :fraction       => "Fraction of a share"
+  :price(_, _)    => "Price"
+  :currency(_, _) => "Exchange rate"
+  :valuation      => "Accrual or rounding"
+  :missing        => "Missing"
+}
+
 // Says what one part of a difference is, in words that a trustee could follow.
 pub fn cause(finding: Finding, verdict: Verdict, reviewed_on: Date) -> Text {
   part = verdict.part
@@ -79,11 +90,16 @@ pub fn cause(finding: Finding, verdict: Verdict, reviewed_on: Date) -> Text {
     }
     :unbooked(change, party) =>
       "{event(change)} on {day(change.date)} isn't on the {party.name}'s list."
-    :missing => {
-      way = if part.quantity > 0 { "fewer" } else { "more" }
+    :missing | :fraction => {
       has_trades = finding.verdicts.any(it => it.part.cause is :unsettled(_))
       proviso = if has_trades { ", once unsettled trades are allowed for" } else { "" }
-      "The custodian holds {shares(part.quantity.abs())} {way} than the manager reports{proviso}."
+      holds = "The custodian holds {shares(part.quantity.abs())}"
+      if part.cause == :missing {
+        "{holds} {if part.quantity > 0 { "fewer" } else { "more" }} than the manager reports{proviso}."
+      } else {
+        way = if part.quantity > 0 { "less" } else { "more" }
+        "{holds} of a share {way} than the manager reports, after a split or merger{proviso}."
+      }
     }
     :price(manager, custodian) =>
       "The manager's price is {price(manager)}, and the custodian's is {price(custodian)}."
