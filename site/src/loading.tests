@@ -76,6 +76,26 @@ test "the date that's offered is the chosen column's, or else the only one in th
   }
 }
 
+test "a file with semicolons that could be read two ways isn't loaded until she has chosen" {
+  tab = replacing_custodian()
+  paste_rows(tab, "Code;Quantity;Price\nA;1000;3,125\nB;200;12,500")
+  expect tab.count(css("form.load")) == 0
+  (choice, total) = each(
+    ("3.125, with a decimal comma", "£5,625.00"),
+    ("3125, with a decimal point", "£5,625,000.00"),
+  )
+  tab.click(choice)
+  tab.type("Statement date", "2026-11-30")
+  tab.click("Load 2 lines")
+  expect tab.texts(css(".statement .total"))[1] == total
+}
+
+test "one number that settles the decimal mark saves her the question" {
+  tab = replacing_custodian()
+  paste_rows(tab, "Code;Quantity;Price\nA;1000;3,125\nB;200;12,50")
+  expect tab.texts(css("#preview-total")) == ["These come to £5,625.00."]
+}
+
 test "a workbook is turned away, and giving up changes nothing" {
   tab = replacing_custodian()
   drop(tab, "bank.xlsx", [0x50, 0x4b, 3, 4, 0, 0])
