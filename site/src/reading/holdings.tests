@@ -116,6 +116,39 @@ test "any figures give a line or a problem" (
   }
 }
 
+// A number as one country or another would write it.
+data Written { whole: u16, fraction: u8, places: Places, is_grouped: Bool }
+type Places = Int where 0 <= it <= 3
+
+fn Written.text(self, has_decimal_comma: Bool) -> Text {
+  (thousands, mark) = if has_decimal_comma { (".", ",") } else { (",", ".") }
+  whole = Int(@whole).with_commas().replace(",", if @is_grouped { thousands } else { "" })
+  if @places == 0 { return whole }
+  "{whole}{mark}{Int(@fraction).zero_pad(3).first_bytes(@places)}"
+}
+
+fn Written.thousandths(self) -> Int {
+  step = 10.pow(3 - @places)
+  1_000 * Int(@whole) + Int(@fraction) / step * step
+}
+
+test "a file with semicolons is never misread, and is held back only if it could be" (
+  quantity: Written,
+  price: Written,
+  has_decimal_comma: Bool,
+) {
+  texts = [quantity, price].map(number => number.text(has_decimal_comma))
+  sheet = Sheet("Code;Quantity;Price\n1.5;{texts[0]};{texts[1]}", fields, "GBP")
+  reading = read_lines(sheet, "GBP")
+  others = texts.filter_map(text => cells.number<Quantity>(text, not has_decimal_comma))
+  meant = [quantity, price].map(number => Quantity.units(10 * number.thousandths()))
+  is_doubtful = others.size == 2 and others != meant
+  expect reading.problems.is_empty() == not is_doubtful
+  for line in reading.items {
+    expect line.quantity == meant[0] and line.quote.price.units == 10_000 * meant[1].units
+  }
+}
+
 test "a statement's date comes from its title or a column" {
   expect stated_date(Sheet("As at 3 Nov 2026\n{headings}A,1,1", fields, "GBP"))
     == Date.of(2026, 11, 3)
