@@ -33,6 +33,17 @@ test "a file that's loaded twice is applied once" {
   expect sums(tab)[1..3] == ["£8,314,850.51", "+£142,833.20"]
 }
 
+test "a file of trades waits for the decimal mark too, and she can change her mind" {
+  tab = open_tab("/activity")
+  tab.click("Load trades")
+  paste_rows(tab, "{headings.replace(",", ";")}T-9;FENW;6.500;26.11.2026;30.11.2026")
+  expect tab.count(css("form.load")) == 0
+  tab.click("6.500, with a decimal point")
+  expect tab.is_visible("Purchase of 6.5 (T-9)")
+  tab.click("Numbers have a decimal comma, as in 1.234,56")
+  expect tab.is_visible("Purchase of 6,500 (T-9)")
+}
+
 test "a reference that comes back with other details stops the file" {
   tab = open_tab("/activity")
   tab.click("Load trades")

@@ -27,6 +27,10 @@ pub table Field | label: Str        | headings: Str {
   new_code      | "New code"        | "new code,new isin,into"
 }
 
+fn Field.is_number(self) -> Bool {
+  self is :quantity | :price | :rate | :value | :amount | :gets | :gives
+}
+
 // Why a file or a row can't be used, as a whole sentence.
 pub data Problem { message: Text }
 
@@ -36,7 +40,8 @@ pub data Row { line: Int, cells: List<Text> }
 pub data Sheet { titles: List<Text>, headings: List<Text>, rows: List<Row>, layout: Layout }
 
 // Which column holds each field. It starts as a guess, which the secretary can correct.
-pub data Layout { columns: Map<Field, Int>, has_decimal_comma: Bool = false }
+// `has_decimal_comma` is none if the file doesn't settle that, until she does.
+pub data Layout { columns: Map<Field, Int>, has_decimal_comma: Bool? = false }
 
 // `fields` are those to look for, and `currency` is the fund's.
 pub fn Sheet.new(text: Str, fields: [Field], currency: Str) -> Sheet {
@@ -63,11 +68,19 @@ pub fn Sheet.new(text: Str, fields: [Field], currency: Str) -> Sheet {
     fail Problem { message: "The rows need their headings above them." }
   }
 
+  has_decimal_comma: Bool? = if separator != ',' and has_decimal_commas(rows) {
+    true
+  } else if separator == ';' {
+    settled_mark(rows[top + 1..], columns)
+  } else {
+    false
+  }
+
   Sheet {
     titles: rows[..top].flat_map(row => row.cells),
     headings: rows[top].cells,
     rows: rows[top + 1..],
-    layout: Layout { columns, has_decimal_comma: separator != ',' and has_decimal_commas(rows) },
+    layout: Layout { columns, has_decimal_comma },
   }
 }
 
@@ -95,7 +108,45 @@ fn has_decimal_commas(rows: [Row]) -> Bool {
   )
 }
 
+// Says whether the first number that can be read only one way has a decimal comma. A code or a name
+// may look like a number, and settles nothing.
+fn settled_mark(rows: [Row], columns: Map<Field, Int>) -> Bool? {
+  for row in rows {
+    for column, cell in row.cells {
+      if columns.any((field, chosen) => chosen == column and not field.is_number()) { continue }
+      match readings(cell) {
+        (some(_), none) => return false
+        (none, some(_)) => return true
+        else => {}
+      }
+    }
+  }
+
+  none
+}
+
 type Sample = Decimal(2)
+
+// What a cell says with a decimal point, and with a decimal comma.
+fn readings(cell: Str) -> (Sample?, Sample?) {
+  (cells.number<Sample>(cell), cells.number<Sample>(cell, has_decimal_comma: true))
+}
+
+fn reads_two_ways(cell: Str) -> Bool {
+  readings(cell) is (some(first), some(second)) and first != second
+}
+
+// Returns a number that can't be read until she has chosen the decimal mark.
+pub fn Sheet.doubtful_number(self) -> Text? {
+  if @layout.has_decimal_comma is not none { return none }
+  for row in @rows {
+    for field, text in @layout.entry(row).texts {
+      if field.is_number() and reads_two_ways(text) { return text }
+    }
+  }
+
+  none
+}
 
 fn guess_columns(headings: [Text], fields: [Field], currency: Str) -> Map<Field, Int> {
   var columns = Map<Field, Int>()
@@ -129,7 +180,7 @@ fn letters(heading: Str) -> Text {
 }
 
 // One row's cells by their meaning. A form that's filled in by hand makes one of these too.
-pub data Entry { texts: Map<Field, Text>, has_decimal_comma: Bool = false }
+pub data Entry { texts: Map<Field, Text>, has_decimal_comma: Bool? = false }
 
 fn Layout.entry(self, row: Row) -> Entry {
   var texts = Map<Field, Text>()
@@ -147,11 +198,16 @@ pub fn Entry.required_code(self, field: Field) -> Text {
   @code(field)
 }
 
-// Returns none for an empty cell, and fails for one that isn't a number.
+// Returns none for an empty cell, and fails for one that isn't a number, or could be either of two.
 pub fn Entry.number<D: Decimal>(self, field: Field) -> D? {
   text = @text(field)
   if text.is_empty() { return none }
-  found = cells.number<D>(text, @has_decimal_comma) else fail unreadable(field, text, "a number")
+  if @has_decimal_comma is none and reads_two_ways(text) {
+    fail unreadable(field, text, "clear until the decimal mark is chosen")
+  }
+
+  found =
+    cells.number<D>(text, @has_decimal_comma == true) else fail unreadable(field, text, "a number")
   found
 }
 

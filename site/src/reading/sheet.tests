@@ -17,6 +17,23 @@ test "pasted rows and continental files are read" {
   expect continental.entry(continental.rows[0]).number<Sample>(:quantity) == 1_200
 }
 
+test "only a file with semicolons is in doubt, and only over the columns that are used" {
+  for (text, doubtful) in [
+    ("Code;Quantity\nA;1.200", some("1.200")),
+    ("Code;Quantity;Weight\nA;1.200;2.5", none),
+    ("Code;Quantity\nA;1.200\nB;1.200.000", none),
+    ("Code;Quantity;Kurs\n1.001;5;3,125", none),
+    ("Code\tQuantity\nA\t1,200", none),
+    ("Code,Quantity\nA,\"1,200\"", none),
+  ] {
+    expect holdings(text).doubtful_number() == doubtful
+  }
+
+  var corrected = holdings("Code;Quantity;Kurs\nA;5;3,125")
+  corrected.layout.columns[:price] = 2
+  expect corrected.doubtful_number() == "3,125"
+}
+
 test "a comma that splits a number is noticed" {
   sheet = holdings("Code,Quantity\nA,1,200\n")
   expect sheet.entry(sheet.rows[0]) fails Problem {

@@ -57,7 +57,11 @@ pub view Loader(
     </DialogHeader>
     if @sheet is some(sheet) {
       <Columns headings={sheet.headings} fields={fields} layout={edit sheet.layout}/>
-      preview(sheet, @source)
+      if sheet.doubtful_number() is some(number) {
+        <MarkQuestion number={number} layout={edit sheet.layout}/>
+      } else {
+        preview(sheet, @source)
+      }
     } else {
       <uploads.DropZone class="empty" on.files={if value.first() is some(file) { open_file(file) }}>
         <Icon name={icons.file_spreadsheet}/>
@@ -130,9 +134,25 @@ view Columns(headings: List<Text>, fields: List<Field>, edit layout: Layout) {
     }
   </fieldset>
   <label>
-    <input type="checkbox" checked={edit @layout.has_decimal_comma}/>
+    <input type="checkbox" checked={@layout.has_decimal_comma == true} on.change={@layout.has_decimal_comma = checked}/>
     "Numbers have a decimal comma, as in 1.234,56"
   </label>
+}
+
+view MarkQuestion(number: Str, edit layout: Layout) {
+  <div class="alert warning" role="alert">
+    <div class="stack">
+      <p>"This file's numbers can be read in two ways. What does {number} mean?"</p>
+      <div class="row">
+        <button on.click={@layout.has_decimal_comma = true}>
+          "{number.replace(".", "").replace(",", ".")}, with a decimal comma"
+        </button>
+        <button on.click={@layout.has_decimal_comma = false}>
+          "{number.replace(",", "")}, with a decimal point"
+        </button>
+      </div>
+    </div>
+  </div>
 }
 
 pub view Problems(problems: List<Text>) {
