@@ -70,9 +70,31 @@ fn forget_history() {
   @last_burst = ""
 }
 
-pub fn accept(holding: Holding, part: Part, note: Str) {
+// The reasons that have been typed and not accepted, by their holding's code and their part. They're
+// no part of the fund, so they explain nothing and aren't saved.
+var reasons = Map<(Text, Part), Text>()
+
+pub fn reason(code: Text, part: Part) -> Text { @reasons.get((code, part)) else "" }
+
+pub fn type_reason(code: Text, part: Part, text: Text) { @reasons[(code, part)] = text }
+
+// A reason doesn't come back if the figures that it was for do.
+task forget_stale_reasons {
+  run while not @reasons.is_empty()
+  restart on @reconciliation
+
+  found = @reconciliation else return
+  @reasons.retain(
+    ((code, part), _) => found.holdings.any(it => it.code == code and it.parts.has(part))
+  )
+}
+
+// Accepts the part with whatever reason has been typed for it.
+pub fn accept(holding: Holding, part: Part) {
   on = @summary?.reviewed_on else return
+  note = reason(holding.code, part)
   change(it => it.month.review.accept(holding, part, note, it.tolerance, on))
+  _ = @reasons.swap_remove((holding.code, part))
 }
 
 pub fn accept_routine() {

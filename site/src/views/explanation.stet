@@ -37,14 +37,14 @@ view Accepted(verdict: Verdict, on.withdraw) {
 }
 
 view AcceptForm(holding: Holding, verdict: Verdict, reviewed_on: Date) {
-  var note = ""
   var was_refused = false
 
+  live note = store.reason(holding.code, verdict.part)
   live is_late = is_overdue(verdict.part.cause, reviewed_on)
   live needs_reason = not is_routine(holding, verdict.part, store.fund.tolerance, reviewed_on)
 
   fn accept() {
-    store.accept(holding, verdict.part, @note) catch _ { @was_refused = true }
+    store.accept(holding, verdict.part) catch _ { @was_refused = true }
   }
 
   if verdict.standing == :reopened {
@@ -64,7 +64,8 @@ view AcceptForm(holding: Holding, verdict: Verdict, reviewed_on: Date) {
           "A note, if you want one"
         }
       }
-      value={edit @note}
+      value={@note}
+      on.input={store.type_reason(holding.code, verdict.part, value)}
     />
     <button>
       if @is_late { "Confirm as settled" } else { "Accept" }
