@@ -1,5 +1,5 @@
 import test_tabs { BrowserTab, css, open_tab }
-import ./page_helpers { accept, explain_november, rows, sheet_sums, sums }
+import ./page_helpers { accept, explain_november, october, review_on, rows, sheet_sums, sums }
 
 with test_tabs
 
@@ -63,4 +63,31 @@ test "a review date before the lists isn't taken" {
   tab.press("tab")
   tab.focus("A day later")
   expect tab.value("Review date") == "2026-11-30"
+}
+
+fn bought_on_29_october(settles: Str) -> BrowserTab {
+  october("A,1000,10", "", trades: "T1,A,1000,29/10/2026,{settles}/2026")
+}
+
+test "a trade that settles 30 days after it's dealt is routine" {
+  tab = bought_on_29_october("28/11")
+  tab.click("Accept 1 routine explanation")
+  expect sums(tab)[4] == "£0.00"
+}
+
+test "one that takes a day longer needs a reason, and still expires" {
+  tab = bought_on_29_october("29/11")
+  expect tab.count(css("main > header button")) == 0
+  tab.click("A")
+  accept(tab, "trades")
+  expect sheet_sums(tab)[2] == "+£10,000.00"
+  expect tab.is_visible(
+    "It settles more than 30 days after it was dealt, so it needs a reason in writing."
+  )
+  accept(tab, "trades", "A new issue.")
+  tab.click("Close")
+  review_on(tab, "2026-11-29")
+  expect sums(tab)[4] == "£0.00"
+  review_on(tab, "2026-11-30")
+  expect sums(tab)[4] == "+£10,000.00" and rows(tab, "#holdings")[0].contains("Reopened")
 }

@@ -6,7 +6,9 @@ import ./clues { max_days_unbooked }
 import ./figures { Money }
 import ./gap { Part }
 import ./reconcile { Holding, Reconciliation, reconcile }
-import ./review { Acceptance, Review, Tolerance, Verdict, allowance_of, is_routine, is_same_part }
+import ./review {
+  Acceptance, Review, Tolerance, Verdict, allowance_of, is_routine, is_same_part, is_slow,
+}
 import ./statement { Party, Statement }
 import ./summary { Finding, Summary, Totals, judge }
 
@@ -217,7 +219,7 @@ pub fn Fund.summary(self, found: Reconciliation, today: Date) -> Summary {
     found.holdings.any(holding => @has_judged(finding, holding, result.reviewed_on))
   }
 
-  // Nothing that was missing or overdue is explained without her reason.
+  // Nothing that was missing, overdue or slow to settle is explained without her reason.
   claim every finding in result.findings { has_reasons(finding) }
 
   // Nor is a whole share, unless a trade or an event accounts for it.
@@ -285,10 +287,10 @@ spec fn Fund.has_judged(self, finding: Finding, holding: Holding, on: Date) -> B
 
 spec fn has_reasons(finding: Finding) -> Bool {
   every verdict in finding.verdicts {
-    if verdict.is_explained()
-        and (verdict.part.cause == :missing or verdict.standing == :confirmed) {
-      not verdict.note.is_blank()
-    }
+    is_doubtful = verdict.part.cause == :missing
+      or verdict.standing == :confirmed
+      or (verdict.part.cause is :unsettled(trade) and is_slow(trade))
+    if verdict.standing != :open and is_doubtful { not verdict.note.is_blank() }
   }
 }
 
@@ -412,11 +414,12 @@ pub fn Fund.close(edit self, summary: Summary) {
   claim @month.review.acceptances.all(it => it.part.cause is :unsettled(_) and not it.is_confirmed)
 
   // A trade that was accepted still holds until it's due, whatever its figures become, and then
-  // reopens. One that wasn't accepted isn't accepted by closing.
+  // reopens. A slow one needs her reason for that, which any new summary has. One that wasn't
+  // accepted isn't accepted by closing.
   claim every finding in summary.findings {
     every verdict in finding.verdicts {
       if verdict.part.cause is :unsettled(trade) and verdict.standing != :open {
-        holds_until_due(@month.review, trade)
+        (is_slow(trade) and verdict.note.is_blank()) or holds_until_due(@month.review, trade)
       }
     }
   }

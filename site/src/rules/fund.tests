@@ -147,6 +147,36 @@ test "a confirmed trade reopens too, if the next statement still lacks it" {
   expect statuses(summary_on(fund, 61)) == ["A reopened"]
 }
 
+// A has a purchase of 50 that takes 31 days to settle, and that the custodian never gets.
+fn slow_march() -> Fund {
+  var fund = Fund {
+    name: "Test",
+    currency: "GBP",
+    activity: recorded([trade("T1", "A", 50, 31, 62)]),
+  }
+
+  load_both(edit fund, 31, [line("A", 150, 2)], [line("A", 100, 2)])
+  fund
+}
+
+test "a slow trade that was accepted with no reason, as it once could be, is open again" {
+  var fund = slow_march()
+  part = compared(fund).holdings[0].parts[0]
+  fund.month.review.acceptances.push(Acceptance { code: "A", part, note: "" })
+  fund.accept_routine(day(31))
+  expect statuses(summary_on(fund, 31)) == ["A open"]
+}
+
+test "a slow trade's reason goes into next month, whenever this one is closed" {
+  var fund = slow_march()
+  holding = compared(fund).holdings[0]
+  fund.month.review.accept(holding, holding.parts[0], "A new issue.", 0, day(31))
+  fund.close(summary_on(fund, each(31, 63)))
+  load_both(edit fund, 61, [line("A", 150, 3)], [line("A", 100, 3)])
+  expect statuses(summary_on(fund, 62)) == ["A explained"]
+  expect statuses(summary_on(fund, 63)) == ["A reopened"]
+}
+
 // The manager has 200 of A each month, and the custodian has each of these in turn.
 fn last_causes(movement: Movement, held: [Quantity]) -> List<Text> {
   var fund = Fund { name: "Test", currency: "GBP", activity: recorded([movement]) }
@@ -299,6 +329,18 @@ fn load_period(edit fund: Fund, history: Activity, period: Period, last_day: Int
   }
 }
 
+fn accept_slow_trades(edit fund: Fund, today: Int) {
+  for holding in compared(fund).holdings {
+    for part in holding.parts {
+      if part.cause is :unsettled(deal)
+          and day(today) <= deal.settles
+          and time.days_between(deal.dealt, deal.settles) > 30 {
+        fund.month.review.accept(holding, part, "Agreed with the broker.", 0, day(today))
+      }
+    }
+  }
+}
+
 test "month after month, the only thing that's left open is what a list really has wrong" (
   happenings: [Happening; 6],
   periods: [Period; 4],
@@ -310,6 +352,7 @@ test "month after month, the only thing that's left open is what a list really h
     today += 28 * (1 + period.extra_months)
     load_period(edit fund, history, period, today)
     fund.accept_routine(day(today))
+    accept_slow_trades(edit fund, today)
     filed = summary_on(fund, today)
     left_open = filed.open().map(finding => {
       open = finding.verdicts.filter(verdict => not verdict.is_explained())

@@ -1,5 +1,6 @@
 // The explanations that the secretary has accepted, and whether each still stands.
 import time { Date }
+import ./activity { Trade }
 import ./figures { Money }
 import ./gap { Cause, Part }
 import ./reconcile { Holding }
@@ -7,6 +8,14 @@ import ./reconcile { Holding }
 // A percentage of a holding's value.
 pub type Percent = Decimal(2)
 pub type Tolerance = Percent where 0 <= it <= 10, "Enter a percentage from 0 to 10."
+
+// A trade that takes longer than this to settle may have a mistyped date, and be hiding missing
+// shares until then.
+pub const max_days_to_settle = 30
+
+pub spec fn is_slow(trade: Trade) -> Bool {
+  trade.settles.day_number() - trade.dealt.day_number() > 30
+}
 
 // `is_confirmed` marks a trade that was accepted after its settlement date, on her word that it has
 // since settled. Any other acceptance of a trade is a timing explanation, and expires.
@@ -54,7 +63,7 @@ pub fn allowance_of(holding: Holding, tolerance: Tolerance) -> Money {
 // shares that have really gone can look just the same.
 fn always_needs_reason(part: Part, allowance: Money) -> Bool {
   match part.cause {
-    :unsettled(_) => false
+    :unsettled(trade) => time.days_between(trade.dealt, trade.settles) > max_days_to_settle
     :missing => true
     :unbooked(_, _) | :fraction | :price(_, _) | :currency(_, _) | :valuation =>
       i128(part.amount.units).abs() > allowance.units
@@ -64,7 +73,10 @@ fn always_needs_reason(part: Part, allowance: Money) -> Bool {
 // Whether a part may be accepted as it's suggested. Any other needs a reason in writing.
 pub fn is_routine(holding: Holding, part: Part, tolerance: Tolerance, today: Date) -> Bool {
   claim if part.cause == :missing { not result }
-  claim if part.cause is :unsettled(trade) { result == (today <= trade.settles) }
+  claim if part.cause is :unsettled(trade) {
+    result == (today <= trade.settles and not is_slow(trade))
+  }
+
   claim if part.cause is :unbooked(_, _) | :fraction | :price(_, _) | :currency(_, _) | :valuation {
     result == is_within(part.amount, tolerance, holding.manager.value)
   }
@@ -162,6 +174,11 @@ pub fn Review.verdict(self, code: Str, part: Part, allowance: Money, today: Date
     not result.note.is_blank()
   }
 
+  // A slow trade keeps her reason even once it has reopened, so that it can go into next month.
+  claim if part.cause is :unsettled(trade) and is_slow(trade) and result.standing != :open {
+    not result.note.is_blank()
+  }
+
   // A timing explanation holds up to its settlement date, and never after it.
   claim if part.cause is :unsettled(trade) and trade.settles < today {
     result.standing != :explained
@@ -173,12 +190,15 @@ pub fn Review.verdict(self, code: Str, part: Part, allowance: Money, today: Date
 
   found = @acceptances.last_where(it => it.covers(code, part) and not it.lacks_reason(allowance))
     else return Verdict { part, standing: :open }
-  if found.is_confirmed {
-    return Verdict { part, standing: :confirmed, note: found.note }
+  standing: Standing = if found.is_confirmed {
+    :confirmed
+  } else if is_overdue(part.cause, today) {
+    :reopened
+  } else {
+    :explained
   }
 
-  if is_overdue(part.cause, today) { return Verdict { part, standing: :reopened } }
-  Verdict { part, standing: :explained, note: found.note }
+  Verdict { part, standing, note: found.note }
 }
 
 pub fn explained(verdicts: [Verdict]) -> Money {

@@ -1,6 +1,7 @@
 // The main screen: how far apart the two lists are, and why.
 import icons { Icon }
 import router
+import ../rules/review { max_days_to_settle }
 import ../rules/summary { Summary }
 import ../store
 import ./causes { Causes }
@@ -54,7 +55,7 @@ view AcceptRoutine(count: Int) {
 
   <button
     class="primary"
-    data-tip="Unsettled trades, and other differences within {store.fund.tolerance}% of a holding's value"
+    data-tip="Trades that settle within {max_days_to_settle} days of dealing, and other differences within {store.fund.tolerance}% of a holding's value"
     on.click={store.accept_routine()}
   >
     <Icon name={icons.check_check}/>

@@ -2,7 +2,7 @@
 import icons { Icon }
 import time { Date }
 import ../rules/reconcile { Holding }
-import ../rules/review { Verdict, is_overdue, is_routine }
+import ../rules/review { Verdict, is_overdue, is_routine, max_days_to_settle }
 import ../rules/summary { Finding, kind_of }
 import ../store
 import ./words
@@ -75,6 +75,8 @@ view AcceptForm(holding: Holding, verdict: Verdict, reviewed_on: Date) {
     <p class="danger" role="alert">
       if @is_late {
         "Its settlement date has passed, so say how you know that it settled."
+      } else if verdict.part.cause is :unsettled(_) {
+        "It settles more than {max_days_to_settle} days after it was dealt, so it needs a reason in writing."
       } else if verdict.part.cause == :missing {
         "No trade or event accounts for this, so it needs a reason in writing."
       } else {
