@@ -40,8 +40,10 @@ test "next month, a trade that never settled reopens and an old difference shows
     "Brackley Foods +£94,650.00 Reopened. Purchase of 15,000 (T-2041) was due to settle on 1 Dec 2026, and isn't on the custodian's list.",
     "Fenwick Stores +£20,215.00 The custodian holds 6,500 fewer than the manager reports. Open since 30 November 2026. Asked the bank.",
   ]
-  expect tab.texts(css("#cleared li"))
-    == ["Hartley Property Trust was +£21,750.00", "Netherby Brewery was −£9,960.00"]
+  expect tab.texts(css("#cleared li")) == [
+    "Hartley Property Trust was +£21,750.00",
+    "Netherby Brewery was −£9,960.00 The custodian's list has 2,400 fewer shares than the recorded trades and events account for.",
+  ]
 }
 
 test "a statement from the closed month is refused" {

@@ -71,6 +71,12 @@ pub fn review_on(tab: BrowserTab, date: Str) {
   tab.type("Review date", date)
 }
 
+pub fn close_month(tab: BrowserTab) {
+  tab.click("Summary")
+  tab.click("Close the month")
+  tab.click("Close and carry forward")
+}
+
 // Opens the differences of a new fund, whose lists and review date are 31 October 2026.
 pub fn october(manager: Str, custodian: Str, trades: Str = "", events: Str = "") -> BrowserTab {
   tab = open_tab("/")

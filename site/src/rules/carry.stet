@@ -142,6 +142,8 @@ pub spec fn Step.touches(self, code: Str) -> Bool { @changes.any(change => chang
 // A list after it has been carried, with the steps that took it there.
 pub data Ledger { positions: Map<Text, Position>, steps: List<Step> }
 
+pub fn Ledger.quantity(self, code: Str) -> Quantity { @positions.get(code)?.quantity else 0 }
+
 pub spec fn stated_quantity(lines: [Line], code: Str) -> Quantity {
   lines.filter(line => line.code == code).sum(line => line.quantity)
 }

@@ -17,7 +17,7 @@ pub const max_days_unbooked = 45
 // A carried list, and the date of the statement that it began as.
 pub data Side { party: Party, listed_on: Date, ledger: Ledger }
 
-fn Side.quantity(self, code: Str) -> Quantity { @ledger.positions.get(code)?.quantity else 0 }
+fn Side.quantity(self, code: Str) -> Quantity { @ledger.quantity(code) }
 
 fn Side.has_worthless(self, code: Str) -> Bool {
   position = @ledger.positions.get(code) else return false

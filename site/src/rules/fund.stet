@@ -3,14 +3,15 @@ import json { Json }
 import time { Date }
 import ./activity { Activity, Event, Movement, Trade }
 import ./clues { max_days_unbooked }
+import ./drift { drifts_of }
 import ./figures { Money }
 import ./gap { Part }
 import ./reconcile { Holding, Reconciliation, reconcile }
 import ./review {
   Acceptance, Review, Tolerance, Verdict, allowance_of, is_routine, is_same_part, is_slow,
 }
-import ./statement { Party, Statement }
-import ./summary { Finding, Summary, Totals, judge }
+import ./statement { Counts, Party, Statement }
+import ./summary { Drift, Finding, Summary, Totals, judge }
 
 pub type Currency = Text where it.size == 3 and it.bytes.all(byte => byte is 'A'..='Z')
 
@@ -34,6 +35,9 @@ pub data Fund {
 
   // The working papers of the month that was closed last, in case it has to be reopened.
   last_month: Month? = none,
+
+  // What that month's lists were checked against, if the month before it left shares missing.
+  earlier_counts: Map<Party, Counts> = Map(),
 }
 
 pub Fund is Json
@@ -213,6 +217,10 @@ pub fn Fund.summary(self, found: Reconciliation, today: Date) -> Summary {
     has_history(finding, @brought_to(found), @month.follow_ups)
   }
 
+  // Each list is checked against its last statement for just what's listed as cleared.
+  claim result.drifts
+    == @drifts(:manager, result.cleared, found) + @drifts(:custodian, result.cleared, found)
+
   // Each part stands as her acceptances say, on the day that she chose.
   claim result.reviewed_on == max(found.date, @month.review_date else today)
   claim every finding in result.findings {
@@ -247,6 +255,7 @@ pub fn Fund.summary(self, found: Reconciliation, today: Date) -> Summary {
     findings.push(judge(holding, @month.review, @tolerance, reviewed_on, earlier, follow_up))
   }
 
+  cleared = brought.filter(was => not findings.any(it => it.code == was.code and it.is_open()))
   Summary {
     date: found.date,
     reviewed_on,
@@ -255,9 +264,33 @@ pub fn Fund.summary(self, found: Reconciliation, today: Date) -> Summary {
     explained: findings.sum(finding => finding.explained),
     remainder: findings.sum(finding => finding.remainder),
     holding_count: found.holdings.size,
-    cleared: brought.filter(was => not findings.any(it => it.code == was.code and it.is_open())),
     findings,
+    drifts: @drifts(:manager, cleared, found) + @drifts(:custodian, cleared, found),
+    cleared,
   }
+}
+
+fn Fund.drifts(self, party: Party, cleared: [Finding], found: Reconciliation) -> List<Drift> {
+  closed_on = @closed.last()?.date else return []
+  last = @last_counts(party) else return []
+  drifts_of(party, last, closed_on, cleared, @activity, found)
+}
+
+// What a party's statement had in the month that was closed last. That month's papers have gone if
+// the next has been reopened, and a fund that an earlier version saved then has no counts either.
+fn Fund.last_counts(self, party: Party) -> Counts? {
+  last = @last_month else return @earlier_counts.get(party)
+  if party == :manager { last.manager?.counts() } else { last.custodian?.counts() }
+}
+
+fn Fund.counts_to_keep(self) -> Map<Party, Counts> {
+  var kept = Map<Party, Counts>()
+  if not @brought_forward().any(finding => finding.has_missing()) { return kept }
+  for party in Party.all {
+    if @last_counts(party) is some(counts) { kept[party] = counts }
+  }
+
+  kept
 }
 
 // If a merger has made two differences one, the older may have no note.
@@ -437,10 +470,17 @@ pub fn Fund.close(edit self, summary: Summary) {
     }
   }
 
+  claim every movement in (old @activity).movements {
+    every party, counts in @earlier_counts {
+      if counts.date < movement.booked_on(party) { @activity.movements.has(movement) }
+    }
+  }
+
   claim every movement in @activity.movements { (old @activity).movements.has(movement) }
   claim @can_reopen() and @last_month == old @month
 
   next = Month { review: Review { acceptances: timing_explanations(summary) } }
+  @earlier_counts = @counts_to_keep()
   @last_month = replace(edit @month, next)
   @forget_old_activity(summary)
   @closed.push(summary)
@@ -481,13 +521,16 @@ spec fn is_needed(movement: Movement, summary: Summary, began: Date?, kept: Acti
 
 // An old trade is needed for as long as it's unsettled. An old event is needed to tell what a
 // trade's shares have become, and to follow what was brought forward if this month is reopened.
+// The earlier counts would then be carried again too.
 fn Fund.forget_old_activity(edit self, summary: Summary) {
+  counted_on = @earlier_counts.map((_, counts) => counts.date)
   unsettled = summary.unsettled_trades()
   earliest = min(summary.manager.listed_on, summary.custodian.listed_on)
   @activity.retain(
     movement => movement is not :trade(trade)
       or is_recent(movement, earliest)
       or unsettled.has(trade)
+      or counted_on.any(date => date < trade.settles)
   )
 
   trades = @activity.trades()
@@ -496,6 +539,7 @@ fn Fund.forget_old_activity(edit self, summary: Summary) {
     movement => movement is not :event(event)
       or is_recent(movement, earliest)
       or began < event.date
+      or counted_on.any(date => date < event.date)
       or trades.any(trade => trade.dealt < event.date)
   )
 }

@@ -241,6 +241,52 @@ test "a difference stays with the old company while a list still has its shares"
   expect ages == [("D", none), ("B", day(31))]
 }
 
+fn drifts(summary: Summary) -> List<Text> {
+  summary.drifts.map(drift => {
+    quantity = if drift.quantity is some(known) { "{known.to_int(:down)}" } else { "unknown" }
+    "{summary.cleared[drift.position].name}: {drift.party.name} {quantity} {drift.code}"
+  })
+}
+
+test "each list that has changed by itself is named, if the difference was of missing shares" {
+  expect drifts(summary_on(april([], []), 61)) == ["B plc: manager -15 B", "B plc: custodian -10 B"]
+
+  // B is still open here, and only its price was open in the month before it went.
+  var fund = april([line("B", 10, 4)], [line("B", 10, 3)])
+  expect drifts(summary_on(fund, 61)).is_empty()
+  fund.close(summary_on(fund, 61))
+  load_both(edit fund, 92, [], [])
+  expect summary_on(fund, 92).cleared.size == 1 and drifts(summary_on(fund, 92)).is_empty()
+}
+
+test "shares that are written off behind a merger are seen, though one list hasn't booked it" {
+  var fund = april([line("D", 20, 1.5)], [line("B", 10, 3)])
+  _ = fund.activity.record(merger("B", "D", 2, 1, 45))
+  holding = compared(fund).holdings[1]
+  fund.month.review.accept(holding, holding.parts[0], "The bank is booking it.", 0, day(61))
+  expect drifts(summary_on(fund, 61))
+    == ["B plc: manager -10 D", "B plc: custodian 10 B", "B plc: custodian -20 D"]
+}
+
+test "if two differences have become one, what was written off is said once" {
+  var fund = Fund {
+    name: "Test",
+    currency: "GBP",
+    activity: recorded([merger("A", "B", 1, 1, 45)]),
+  }
+
+  load_both(edit fund, 31, [line("A", 30, 1), line("B", 20, 1)], [])
+  fund.close(summary_on(fund, 31))
+  load_both(edit fund, 61, [], [])
+  expect drifts(summary_on(fund, 61)) == ["A plc: manager -50 B"]
+}
+
+test "a last statement that can't be carried doesn't pass for one that fits" {
+  var fund = april([], [])
+  for on in [40, 55] { _ = fund.activity.record(split("B", 1_000_000, 1, on)) }
+  expect drifts(summary_on(fund, 61)) == ["B plc: manager unknown B", "B plc: custodian unknown B"]
+}
+
 test "a closed month's statement can't be loaded again" {
   var fund = april([], [])
   expect fund.load(:manager, listed(31, [])) fails AlreadyClosed { .. }
@@ -295,6 +341,23 @@ test "a quarter that's reopened still follows an open difference through a merge
   expect summary_on(fund, 122) == filed and filed.cleared.is_empty()
 }
 
+test "a quarter that's reopened is still checked against the last, through its early trades" {
+  var fund = march()
+  fund.close(summary_on(fund, 31))
+  load_both(edit fund, 122, [line("B", 17, 3)], [line("B", 17, 3)])
+  _ = fund.activity.record(trade("T2", "B", 7, 40, 42))
+  for _ in 0..2 {
+    fund.close(summary_on(fund, 122))
+    fund = json.decode<Fund>(json.encode(fund))
+    fund.reopen()
+    expect drifts(summary_on(fund, 122)) == ["B plc: manager -5 B"]
+  }
+
+  // An earlier version kept nothing of the month before.
+  fund.earlier_counts = Map()
+  expect summary_on(fund, 122).cleared.size == 1 and drifts(summary_on(fund, 122)).is_empty()
+}
+
 type Few = Int where 0 <= it <= 2
 type Fortnight = Int where 1 <= it <= 12
 
@@ -347,7 +410,7 @@ test "month after month, the only thing that's left open is what a list really h
 ) {
   history = history_of(happenings)
   var fund = Fund { name: "Test", currency: "GBP", activity: history }, today = 0
-  var was_wrong = false
+  var was_wrong = false, wrong_list = Party.manager
   for period in periods {
     today += 28 * (1 + period.extra_months)
     load_period(edit fund, history, period, today)
@@ -363,7 +426,10 @@ test "month after month, the only thing that's left open is what a list really h
     missing = Part { cause: :missing, quantity: wrong, amount: 0 }
     expect left_open == if period.is_wrong { [("0", [missing])] } else { [] }
     expect filed.cleared.size == if was_wrong and not period.is_wrong { 1 } else { 0 }
+    expect filed.drifts.map(drift => drift.party)
+      == if was_wrong and not period.is_wrong { [wrong_list] } else { [] }
     was_wrong = period.is_wrong
+    wrong_list = if period.earlier == :custodian { :manager } else { :custodian }
 
     fund.close(filed)
     var reopened = copy fund

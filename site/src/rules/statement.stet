@@ -16,3 +16,19 @@ pub data Line { code: Text, name: Text, quantity: Quantity, quote: Quote, value:
 pub data Statement { source: Text, date: Date, lines: List<Line> }
 
 pub fn Statement.total(self) -> Money { @lines.sum(line => line.value) }
+
+pub type Held = Quantity where -max_quantity <= it <= max_quantity
+
+// A statement with only each line's code and quantity, which takes little room to save.
+pub data Counts { date: Date, lines: List<(Text, Held)> }
+
+pub fn Statement.counts(self) -> Counts {
+  Counts { date: @date, lines: @lines.map(line => (line.code, Held(line.quantity))) }
+}
+
+// Its shares are priced at nothing.
+pub fn Counts.statement(self) -> Statement {
+  quote = Quote { currency: "", price: 0, rate: 1 }
+  lines = @lines.map(((code, quantity)) => Line { code, name: "", quantity, quote, value: 0 })
+  Statement { source: "", date: @date, lines }
+}

@@ -2,10 +2,11 @@
 // as it stands when the month is closed.
 import time { Date }
 import ./activity { Movement, Trade }
-import ./figures { Money }
+import ./figures { Money, Quantity }
 import ./gap { Cause }
 import ./reconcile { Holding }
 import ./review { Review, Tolerance, Verdict, allowance_of, explained, remainder }
+import ./statement { Party }
 
 pub table Kind | label: Str {
   trades       | "Unsettled trades"
@@ -59,6 +60,8 @@ pub fn Finding.status(self) -> Status {
   if @verdicts.is_empty() { :agreed } else { :explained }
 }
 
+pub fn Finding.has_missing(self) -> Bool { @verdicts.any(it => it.part.cause == :missing) }
+
 // The open parts added up without their signs, so that one can't hide another.
 pub fn Finding.at_stake(self) -> Money {
   @verdicts.sum(verdict => if verdict.is_explained() { 0 } else { verdict.part.amount.abs() })
@@ -102,6 +105,11 @@ pub data Totals { listed_on: Date, stated: Money, carried: Money }
 
 pub fn Totals.movement(self) -> Money { @carried - @stated }
 
+// How many more of a security one list has than its last statement, carried, would give. `quantity`
+// is none if carrying that passes a limit. `position` is the difference's among those that have
+// cleared, and `merged_into` is the security's name if a merger has brought shares to it.
+pub data Drift { position: Int, party: Party, code: Text, merged_into: Text?, quantity: Quantity? }
+
 // `cleared` has what last month left open and this month doesn't.
 pub data Summary {
   key date: Date,
@@ -113,6 +121,7 @@ pub data Summary {
   holding_count: Int,
   findings: List<Finding>,
   cleared: List<Finding>,
+  drifts: List<Drift> = [],
 }
 
 pub fn Summary.difference(self) -> Money { @manager.carried - @custodian.carried }

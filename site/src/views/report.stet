@@ -42,7 +42,12 @@ pub view Report(summary: Summary) {
       <h3>"No longer open since last month"</h3>
       <ul class="findings" id="cleared">
         for position, finding in summary.cleared key position {
-          <li><h4>{finding.name} <span>"was {words.signed(finding.remainder)}"</span></h4></li>
+          <li>
+            <h4>{finding.name} <span>"was {words.signed(finding.remainder)}"</span></h4>
+            for at, drift in summary.drifts.filter(it => it.position == position) key at {
+              <p class="danger">{words.drift(drift)}</p>
+            }
+          </li>
         }
       </ul>
     }

@@ -5,7 +5,7 @@ import ../rules/activity { Event, Movement, Trade }
 import ../rules/figures { Money, Price, Quantity, Quote }
 import ../rules/gap { Cause }
 import ../rules/review { Verdict }
-import ../rules/summary { Finding }
+import ../rules/summary { Drift, Finding }
 import ../store
 
 pub fn money(amount: Money) -> Text {
@@ -107,4 +107,14 @@ pub fn cause(finding: Finding, verdict: Verdict, reviewed_on: Date) -> Text {
     :valuation =>
       "A stated value isn't exactly quantity × price × rate, as with accrued interest or rounding."
   }
+}
+
+pub fn drift(found: Drift) -> Text {
+  list = "The {found.party.name}'s list"
+  quantity = found.quantity
+    else return "{list} can't be checked, as carrying its last statement takes a holding past a trillion."
+  way = if quantity > 0 { "more" } else { "fewer" }
+  noun = if quantity.abs() == 1 { "share" } else { "shares" }
+  merged = if found.merged_into is some(name) { " That's in shares of {name}, after a merger." } else { "" }
+  "{list} has {shares(quantity.abs())} {way} {noun} than the recorded trades and events account for.{merged}"
 }
