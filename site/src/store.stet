@@ -70,8 +70,8 @@ fn forget_history() {
   @last_burst = ""
 }
 
-// The reasons that have been typed and not accepted, by their holding's code and their part. They're
-// no part of the fund, so they explain nothing and aren't saved.
+// The reasons that have been typed and not accepted, by their holding's code and their part.
+// They're no part of the fund, so they explain nothing and aren't saved.
 var reasons = Map<(Text, Part), Text>()
 
 pub fn reason(code: Text, part: Part) -> Text { @reasons.get((code, part)) else "" }

@@ -2,6 +2,7 @@
 import json { Json }
 import time { Date }
 import ./activity { Activity, Event, Movement, Trade }
+import ./bookings { Bookings }
 import ./clues { max_days_unbooked }
 import ./drift { drifts_of }
 import ./figures { Money }
@@ -32,6 +33,7 @@ pub data Fund {
   activity: Activity = Activity(),
   month: Month = Month {},
   closed: List<Summary> = [],
+  removed: List<Bookings> = [],
 
   // The working papers of the month that was closed last, in case it has to be reopened.
   last_month: Month? = none,
@@ -88,6 +90,7 @@ pub fn Fund.reconciliation(self) -> Reconciliation? {
         every movement in @activity.movements {
           if part.cause.blames(movement, found.date) {
             not @closed.any(summary => summary.shows_booked(movement))
+              and not @removed.any(month => month.shows_booked(movement))
           }
         }
       }
@@ -99,8 +102,11 @@ pub fn Fund.reconciliation(self) -> Reconciliation? {
 
 fn Fund.watched(self) -> List<Trade> { @closed.last()?.unsettled_trades() else [] }
 
-fn Fund.booked(self) -> Set<Movement> {
-  Set.of(@activity.movements.filter(it => @closed.any(summary => summary.shows_booked(it))))
+fn Fund.booked(self) -> Set<Movement> { Set.of(@activity.movements.filter(it => @was_booked(it))) }
+
+fn Fund.was_booked(self, movement: Movement) -> Bool {
+  @closed.any(summary => summary.shows_booked(movement))
+    or @removed.any(month => month.shows_booked(movement))
 }
 
 // Explanations can't be judged on a day before the one that the lists are carried to.
@@ -567,6 +573,24 @@ pub fn Fund.reopen(edit self) {
   if not @can_reopen() { return }
   @month = @last_month.take() else return
   _ = @closed.pop()
+}
+
+// Two months have to remain, since the last may be reopened, and then starts from the one before.
+pub fn Fund.can_remove(self, date: Date) -> Bool { @closed.size > 2 and @closed[0].date == date }
+
+// Removes the month that was closed at this date, if it's the oldest.
+pub fn Fund.remove_month(edit self, date: Date) {
+  claim if old @closed.size >= 3 and (old @closed)[0].date == date {
+    @closed == (old @closed)[1..]
+  } else {
+    identical(self, old self)
+  }
+
+  // Nothing changes that any other month's figures, standings or ages are worked out from.
+  claim identical(self, Fund { ..old self, closed: @closed, removed: @removed })
+  claim every movement: Movement { @was_booked(movement) == (old self).was_booked(movement) }
+
+  if @can_remove(date) { @removed.push(Bookings(@closed.remove(0))) }
 }
 
 // Her word that a trade has settled lasts only until the custodian's next statement can show it.

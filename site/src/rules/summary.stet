@@ -172,6 +172,10 @@ pub fn Summary.unsettled_trades(self) -> List<Trade> {
     }
   }
 
+  claim every trade in result {
+    @findings.any(finding => finding.verdicts.any(it => it.part.cause == :unsettled(trade)))
+  }
+
   @verdicts().filter_map(it => if it.part.cause is :unsettled(trade) { some(trade) } else { none })
 }
 

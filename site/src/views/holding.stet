@@ -50,7 +50,12 @@ view Parts(holding: Holding, finding: Finding, summary: Summary) {
   }
   <ul class="explanations">
     for verdict in finding.verdicts key verdict.part.cause {
-      <Explanation holding={holding} finding={finding} verdict={verdict} reviewed_on={summary.reviewed_on}/>
+      <Explanation
+        holding={holding}
+        finding={finding}
+        verdict={verdict}
+        reviewed_on={summary.reviewed_on}
+      />
     }
   </ul>
   if finding.is_open() {

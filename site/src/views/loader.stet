@@ -134,7 +134,11 @@ view Columns(headings: List<Text>, fields: List<Field>, edit layout: Layout) {
     }
   </fieldset>
   <label>
-    <input type="checkbox" checked={@layout.has_decimal_comma == true} on.change={@layout.has_decimal_comma = checked}/>
+    <input
+      type="checkbox"
+      checked={@layout.has_decimal_comma == true}
+      on.change={@layout.has_decimal_comma = checked}
+    />
     "Numbers have a decimal comma, as in 1.234,56"
   </label>
 }

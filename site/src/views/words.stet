@@ -115,6 +115,11 @@ pub fn drift(found: Drift) -> Text {
     else return "{list} can't be checked, as carrying its last statement takes a holding past a trillion."
   way = if quantity > 0 { "more" } else { "fewer" }
   noun = if quantity.abs() == 1 { "share" } else { "shares" }
-  merged = if found.merged_into is some(name) { " That's in shares of {name}, after a merger." } else { "" }
+  merged = if found.merged_into is some(name) {
+    " That's in shares of {name}, after a merger."
+  } else {
+    ""
+  }
+
   "{list} has {shares(quantity.abs())} {way} {noun} than the recorded trades and events account for.{merged}"
 }
