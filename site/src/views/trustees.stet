@@ -7,6 +7,7 @@ import time { Date }
 import widgets/dialog
 import ../rules/summary { Summary }
 import ../store
+import ./fund_menu { save_backup }
 import ./layout { Layout }
 import ./parts { NothingToCompare }
 import ./report { Report }
@@ -43,6 +44,7 @@ view ClosedSummary(date: Date) at "/summary/{date}" in Layout {
         if store.fund.can_reopen() and store.fund.closed.last()?.date == date {
           <button class="ghost" on.click={reopen_month()}>"Reopen the month"</button>
         }
+        if store.fund.can_remove(date) { <RemoveMonth key={date} date={date}/> }
         <Exports summary={summary}/>
       </div>
     </header>
@@ -106,6 +108,34 @@ action reopen_month() {
 
   store.change(it => it.reopen())
   router.replace("/summary")
+}
+
+view RemoveMonth(date: Date) {
+  var is_asking = false
+
+  live title = "Remove the month at {words.long_day(date)}?"
+
+  fn remove() {
+    oldest = date
+    store.change(it => it.remove_month(oldest))
+    next = store.fund.closed.first() else return
+    router.replace("/summary/{next.date}")
+  }
+
+  <button class="ghost" on.click={@is_asking = true}>"Remove the month"</button>
+  if @is_asking {
+    <dialog.AlertDialog aria-label={@title} on.close={@is_asking = false}>
+      <h2>{@title}</h2>
+      <p>
+        "Its summary goes from this browser, to make room. No other month changes. To keep it, save a backup first."
+      </p>
+      <footer>
+        <button on.click={save_backup()}><Icon name={icons.download}/>"Save a backup first"</button>
+        <button autofocus on.click={@is_asking = false}>"Cancel"</button>
+        <button class="danger" on.click={remove()}>"Remove it"</button>
+      </footer>
+    </dialog.AlertDialog>
+  }
 }
 
 view Exports(summary: Summary) {
