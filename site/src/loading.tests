@@ -81,8 +81,8 @@ test "a file with semicolons that could be read two ways isn't loaded until she 
   paste_rows(tab, "Code;Quantity;Price\nA;1000;3,125\nB;200;12,500")
   expect tab.count(css("form.load")) == 0
   (choice, total) = each(
-    ("3.125, with a decimal comma", "£5,625.00"),
-    ("3125, with a decimal point", "£5,625,000.00"),
+    ("Decimal comma: it's 3.125", "£5,625.00"),
+    ("No decimal comma: it's 3125", "£5,625,000.00"),
   )
   tab.click(choice)
   tab.type("Statement date", "2026-11-30")

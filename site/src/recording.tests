@@ -38,7 +38,7 @@ test "a file of trades waits for the decimal mark too, and she can change her mi
   tab.click("Load trades")
   paste_rows(tab, "{headings.replace(",", ";")}T-9;FENW;6.500;26.11.2026;30.11.2026")
   expect tab.count(css("form.load")) == 0
-  tab.click("6.500, with a decimal point")
+  tab.click("No decimal comma: it's 6.500")
   expect tab.is_visible("Purchase of 6.5 (T-9)")
   tab.click("Numbers have a decimal comma, as in 1.234,56")
   expect tab.is_visible("Purchase of 6,500 (T-9)")

@@ -149,10 +149,10 @@ view MarkQuestion(number: Str, edit layout: Layout) {
       <p>"This file's numbers can be read in two ways. What does {number} mean?"</p>
       <div class="row">
         <button on.click={@layout.has_decimal_comma = true}>
-          "{number.replace(".", "").replace(",", ".")}, with a decimal comma"
+          "Decimal comma: it's {number.replace(".", "").replace(",", ".")}"
         </button>
         <button on.click={@layout.has_decimal_comma = false}>
-          "{number.replace(",", "")}, with a decimal point"
+          "No decimal comma: it's {number.replace(",", "")}"
         </button>
       </div>
     </div>
