@@ -315,6 +315,8 @@ fn Evidence.fits(self, side: Side, event: Event) -> Bool {
 
 // Whether the lists would agree if this side exchanged so many of its shares.
 fn Evidence.closes_gap(self, side: Side, event: Event, shares: Quantity) -> Bool {
+  claim if succeeds { result == @facts().is_closed_by(event, side.party, shares) }
+
   old_shares = side.towards_gap(shares)
   new_shares = event.ratio.new_quantity(old_shares)
   proof exchange_ignores_sign(event.ratio, shares, -shares)

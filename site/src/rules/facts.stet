@@ -55,7 +55,7 @@ pub spec fn Facts.is_overlooked(self, event: Event, party: Party) -> Bool {
       or (event.code == event.new_code and @is_closed_by(event, party, not_new)))
 }
 
-spec fn Facts.is_closed_by(self, event: Event, party: Party, exchanged: Quantity) -> Bool {
+pub spec fn Facts.is_closed_by(self, event: Event, party: Party, exchanged: Quantity) -> Bool {
   @left_over(event.code) == unbooked(event, party, exchanged, event.code)
     and @left_over(event.new_code) == unbooked(event, party, exchanged, event.new_code)
 }

@@ -164,7 +164,11 @@ pub fn divide(
     invariant parts.sum(part => part.quantity) == quantity - custodian.quantity
     invariant quantity == custodian.quantity + clues[..at].sum(it => it.quantity)
     invariant parts.all(part => part.cause.is_movement() and is_accounted_for(part, clues[..at]))
+
+    // No clue so far has two parts.
     invariant parts.all_distinct(part => part.cause)
+
+    // Each has one, unless it's for no shares.
     invariant every done in clues[..at] { is_used(done, parts) }
     invariant if not clues.any(it => it.cause.is_split()) {
       quote == custodian.quote
