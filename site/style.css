@@ -276,7 +276,7 @@ form.load .alert { flex-basis: 100%; margin: 0 }
   background: var(--card);
   box-shadow: 0 1px 2px #0001, 0 10px 30px #0000000d;
 }
-.report > header { padding-bottom: 1rem; border-bottom: 3px double var(--foreground) }
+.report > header { display: block; padding-bottom: 1rem; border-bottom: 3px double var(--foreground) }
 .report > header p { margin: 0; color: var(--muted-foreground); overflow-wrap: anywhere }
 .report h2 { margin: 0.25rem 0; font-size: 1.7rem }
 .report h3 { margin: 2rem 0 0.4rem; font: 600 1.2rem var(--font-heading); break-after: avoid }

@@ -1,6 +1,6 @@
 // The trustees' summary with its print styles. A test can't divide it into sheets.
 import test_tabs { BrowserTab, css, open_tab }
-import ./page_helpers { paste_rows, start_fund }
+import ./page_helpers { load_list, paste_rows, start_fund }
 
 with test_tabs
 
@@ -63,4 +63,15 @@ test "long names and notes and the largest figures fit across the paper" {
   // Each row of figures stays on one line, and doesn't take the layout for a phone.
   cells = tab.bounding_boxes(css("#totals .total > *"))
   expect cells.size == 4 and cells.all(cell => cell.y == cells[0].y)
+}
+
+test "a short fund name has a line of its own, above the title" {
+  set_time_limit(120s)
+  tab = open_tab("/")
+  start_fund(tab, name: "Ace")
+  for party in ["manager", "custodian"] { load_list(tab, party, "") }
+  tab.click("Summary")
+  if each(false, true) { print(tab) } else { tab.resize(1_280, 900) }
+  [name, title, ..] = tab.bounding_boxes(css(".report > header > *")) else panic("it has both")
+  expect name.y + name.height <= title.y
 }
