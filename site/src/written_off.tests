@@ -1,6 +1,6 @@
-// What the trustees are told when missing shares are no longer open.
+// What the trustees are told when a list has changed since shares were missing.
 import test_tabs { BrowserTab, css, open_tab }
-import ./page_helpers { close_month, load_events, load_list, load_trades, october, sums }
+import ./page_helpers { accept, close_month, load_events, load_list, load_trades, october, sums }
 
 with test_tabs
 
@@ -56,4 +56,27 @@ test "a fund that an earlier version saved is checked against the statements tha
   load_november(tab, "")
   tab.click("Summary")
   expect cleared(tab)[1..] == ["The manager's list has 1,000,000 fewer shares {than}"]
+}
+
+test "they're told too if the holding is still open, or its missing shares had been accepted" {
+  (is_accepted, manager, price, fewer) = each(
+    (false, 600, "10.20", 400),
+    (true, 600, "10", 400),
+    (false, 700, "10.20", 300),
+    (false, 1000, "10.20", 0),
+  )
+  tab = october("A,1000,10", "A,600,10")
+  if is_accepted {
+    tab.click("A")
+    accept(tab, "missing", "Out on loan.")
+    tab.click("Close")
+  }
+
+  close_month(tab)
+  load_list(tab, "manager", "A,{manager},10", on: "30/11")
+  load_list(tab, "custodian", "A,600,{price}", on: "30/11")
+  tab.click("Summary")
+  expect cleared(tab).is_empty()
+  expect tab.texts(css("#drifts li"))
+    == if fewer == 0 { [] } else { ["A The manager's list has {fewer} fewer shares {than}"] }
 }

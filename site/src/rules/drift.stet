@@ -1,4 +1,4 @@
-// Checks each list against its own last statement, where missing shares are no longer open. The two
+// Checks each list against its own last statement, where shares were missing last month. The two
 // lists would agree just as well if the manager had written those shares off.
 import time { Date }
 import ./activity { Activity, Event }
@@ -8,18 +8,56 @@ import ./reconcile { Reconciliation }
 import ./statement { Counts, Party }
 import ./summary { Drift, Finding }
 
+// A security to check. `position` is its difference's among those that have cleared, if it has.
+pub data Suspect { code: Text, name: Text, position: Int? }
+
+// `last` has last month's findings, and `cleared` those that are no longer open.
+pub fn suspects_in(last: [Finding], cleared: [Finding]) -> List<Suspect> {
+  // Missing shares are checked whether or not they were accepted, and however they stand now.
+  claim every was in last {
+    if was.has_missing() { result.any(it => it.code == was.code) }
+  }
+
+  claim every was in cleared {
+    if was.has_missing() { result.any(it => it.code == was.code) }
+  }
+
+  // Nothing else is.
+  claim every suspect in result {
+    if suspect.position is some(at) {
+      0 <= at < cleared.size and cleared[at].has_missing() and cleared[at].code == suspect.code
+    } else {
+      last.any(was => was.has_missing() and was.code == suspect.code)
+    }
+  }
+
+  var suspects = List<Suspect>()
+  for at, was in cleared {
+    if was.has_missing() { suspects.push(Suspect { code: was.code, name: was.name, position: at }) }
+  }
+
+  for was in last {
+    if was.has_missing() {
+      suspects.push(Suspect { code: was.code, name: was.name, position: none })
+    }
+  }
+
+  suspects
+}
+
 // `last` has what one party's list had last month, which was closed on `closed_on`.
 pub fn drifts_of(
   party: Party,
   last: Counts,
   closed_on: Date,
-  cleared: [Finding],
+  suspects: [Suspect],
   activity: Activity,
   found: Reconciliation,
 ) -> List<Drift> {
   // It's said only of missing shares, and only once of each security.
   claim every drift in result {
-    drift.party == party and had_missing(cleared, drift.position)
+    drift.party == party
+      and suspects.any(it => it.position == drift.position and it.name == drift.name)
   }
 
   claim result.all_distinct(drift => drift.code)
@@ -29,19 +67,20 @@ pub fn drifts_of(
     (every drift in result {
       drift.quantity == beyond(found.ledger(party), expected, drift.code) and drift.quantity != 0
     })
-      and every was in cleared {
-        if was.has_missing() and beyond(found.ledger(party), expected, was.code) != 0 {
-          result.any(drift => drift.code == was.code)
+      and every suspect in suspects {
+        if beyond(found.ledger(party), expected, suspect.code) != 0 {
+          result.any(drift => drift.code == suspect.code)
         }
       }
   }
 
   mergers = activity.events().filter(it => not it.is_split() and closed_on < it.date <= found.date)
-  positions = to_check(cleared, mergers)
-  if positions.is_empty() { return [] }
+  checked = to_check(suspects, mergers)
+  if checked.is_empty() { return [] }
   expected: Ledger? = carry(last.statement(), party, activity, found.date) catch _ { none }
-  drifts = positions.keys().map(code => Drift {
-    position: positions[code],
+  drifts = checked.keys().map(code => Drift {
+    position: checked[code].position,
+    name: checked[code].name,
     party,
     code,
     merged_into: name_if_merged_into(code, mergers, found),
@@ -55,28 +94,23 @@ spec fn beyond(ledger: Ledger, expected: Ledger, code: Str) -> Quantity {
   quantity_of(ledger.positions, code) - quantity_of(expected.positions, code)
 }
 
-// Returns the securities to check, each with the position of the difference that it's for.
-fn to_check(cleared: [Finding], mergers: [Event]) -> Map<Text, Int> {
-  claim every _, position in result { had_missing(cleared, position) }
-  claim every was in cleared { not was.has_missing() or result.has(was.code) }
+// Returns the securities to check, each with the first suspect that it's for.
+fn to_check(suspects: [Suspect], mergers: [Event]) -> Map<Text, Suspect> {
+  claim every _, suspect in result { suspects.has(suspect) }
+  claim every suspect in suspects { result.has(suspect.code) }
 
-  var positions = Map<Text, Int>()
-  for at, finding in cleared {
-    if finding.has_missing() and not positions.has(finding.code) { positions[finding.code] = at }
+  var checked = Map<Text, Suspect>()
+  for suspect in suspects {
+    if not checked.has(suspect.code) { checked[suspect.code] = suspect }
   }
 
-  // A difference stays with the old company until both lists have booked a merger, but one list's
-  // shares may have moved on already.
+  // A list's shares may have moved on to another company.
   for merger in mergers {
-    position = copy positions.get(merger.code) else continue
-    if not positions.has(merger.new_code) { positions[merger.new_code] = position }
+    suspect = copy checked.get(merger.code) else continue
+    if not checked.has(merger.new_code) { checked[merger.new_code] = suspect }
   }
 
-  positions
-}
-
-spec fn had_missing(cleared: [Finding], position: Int) -> Bool {
-  0 <= position < cleared.size and cleared[position].has_missing()
+  checked
 }
 
 fn name_if_merged_into(code: Str, mergers: [Event], found: Reconciliation) -> Text? {

@@ -4,7 +4,7 @@ import time { Date }
 import ./activity { Activity, Event, Movement, Trade }
 import ./bookings { Bookings }
 import ./clues { max_days_unbooked }
-import ./drift { drifts_of }
+import ./drift { drifts_of, suspects_in }
 import ./figures { Money }
 import ./gap { Part }
 import ./reconcile { Holding, Reconciliation, reconcile }
@@ -38,7 +38,7 @@ pub data Fund {
   // The working papers of the month that was closed last, in case it has to be reopened.
   last_month: Month? = none,
 
-  // What that month's lists were checked against, if the month before it left shares missing.
+  // What that month's lists were checked against, if the month before it had shares missing.
   earlier_counts: Map<Party, Counts> = Map(),
 }
 
@@ -223,7 +223,7 @@ pub fn Fund.summary(self, found: Reconciliation, today: Date) -> Summary {
     has_history(finding, @brought_to(found), @month.follow_ups)
   }
 
-  // Each list is checked against its last statement for just what's listed as cleared.
+  // Each list is checked against its last statement for what had missing shares.
   claim result.drifts
     == @drifts(:manager, result.cleared, found) + @drifts(:custodian, result.cleared, found)
 
@@ -277,9 +277,9 @@ pub fn Fund.summary(self, found: Reconciliation, today: Date) -> Summary {
 }
 
 fn Fund.drifts(self, party: Party, cleared: [Finding], found: Reconciliation) -> List<Drift> {
-  closed_on = @closed.last()?.date else return []
+  filed = @closed.last() else return []
   last = @last_counts(party) else return []
-  drifts_of(party, last, closed_on, cleared, @activity, found)
+  drifts_of(party, last, filed.date, suspects_in(filed.findings, cleared), @activity, found)
 }
 
 // What a party's statement had in the month that was closed last. That month's papers have gone if
@@ -291,7 +291,8 @@ fn Fund.last_counts(self, party: Party) -> Counts? {
 
 fn Fund.counts_to_keep(self) -> Map<Party, Counts> {
   var kept = Map<Party, Counts>()
-  if not @brought_forward().any(finding => finding.has_missing()) { return kept }
+  filed = @closed.last() else return kept
+  if not filed.findings.any(finding => finding.has_missing()) { return kept }
   for party in Party.all {
     if @last_counts(party) is some(counts) { kept[party] = counts }
   }

@@ -244,7 +244,7 @@ test "a difference stays with the old company while a list still has its shares"
 fn drifts(summary: Summary) -> List<Text> {
   summary.drifts.map(drift => {
     quantity = if drift.quantity is some(known) { "{known.to_int(:down)}" } else { "unknown" }
-    "{summary.cleared[drift.position].name}: {drift.party.name} {quantity} {drift.code}"
+    "{drift.name}: {drift.party.name} {quantity} {drift.code}"
   })
 }
 
@@ -253,10 +253,24 @@ test "each list that has changed by itself is named, if the difference was of mi
 
   // B is still open here, and only its price was open in the month before it went.
   var fund = april([line("B", 10, 4)], [line("B", 10, 3)])
-  expect drifts(summary_on(fund, 61)).is_empty()
+  expect drifts(summary_on(fund, 61)) == ["B plc: manager -5 B"]
   fund.close(summary_on(fund, 61))
   load_both(edit fund, 92, [], [])
   expect summary_on(fund, 92).cleared.size == 1 and drifts(summary_on(fund, 92)).is_empty()
+}
+
+test "missing shares that were accepted are checked too, even once the month has been reopened" {
+  var fund = march()
+  holding = compared(fund).holdings[1]
+  fund.month.review.accept(holding, holding.parts[0], "Out on loan.", 0, day(31))
+  fund.close(summary_on(fund, 31))
+  load_both(edit fund, 122, [line("B", 17, 3)], [line("B", 17, 3)])
+  _ = fund.activity.record(trade("T2", "B", 7, 40, 42))
+  for _ in 0..2 {
+    expect drifts(summary_on(fund, 122)) == ["B plc: manager -5 B"]
+    fund.close(summary_on(fund, 122))
+    fund.reopen()
+  }
 }
 
 test "shares that are written off behind a merger are seen, though one list hasn't booked it" {
@@ -404,14 +418,26 @@ fn accept_slow_trades(edit fund: Fund, today: Int) {
   }
 }
 
+// The shares that a period's wrong list has too many of, once they've been through these events.
+fn surplus(period: Period?, party: Party, code: Str, events: [Event]) -> Quantity {
+  if period?.is_wrong != true or period?.earlier == party { return 0 }
+  var held: (Text, Quantity) = ("0", 1.5)
+  for event in events {
+    if event.code == held.0 { held = (event.new_code, held.1 * event.ratio.gets) }
+  }
+
+  if held.0 == code { held.1 } else { 0 }
+}
+
 test "month after month, the only thing that's left open is what a list really has wrong" (
   happenings: [Happening; 6],
   periods: [Period; 4],
 ) {
   history = history_of(happenings)
   var fund = Fund { name: "Test", currency: "GBP", activity: history }, today = 0
-  var was_wrong = false, wrong_list = Party.manager
+  var last: Period? = none
   for period in periods {
+    began = today
     today += 28 * (1 + period.extra_months)
     load_period(edit fund, history, period, today)
     fund.accept_routine(day(today))
@@ -425,11 +451,18 @@ test "month after month, the only thing that's left open is what a list really h
     wrong: Quantity = if period.earlier == :custodian { 1.5 } else { -1.5 }
     missing = Part { cause: :missing, quantity: wrong, amount: 0 }
     expect left_open == if period.is_wrong { [("0", [missing])] } else { [] }
+    was_wrong = last?.is_wrong == true
     expect filed.cleared.size == if was_wrong and not period.is_wrong { 1 } else { 0 }
-    expect filed.drifts.map(drift => drift.party)
-      == if was_wrong and not period.is_wrong { [wrong_list] } else { [] }
-    was_wrong = period.is_wrong
-    wrong_list = if period.earlier == :custodian { :manager } else { :custodian }
+    since = history.events().filter(event => day(began) < event.date <= day(today))
+    for party in Party.all {
+      for code in ["0", "1", "2"] {
+        beyond = surplus(period, party, code, []) - surplus(last, party, code, since)
+        said = filed.drifts.filter(drift => drift.party == party and drift.code == code)
+        expect said.map(it => it.quantity) == if was_wrong and beyond != 0 { [beyond] } else { [] }
+      }
+    }
+
+    last = period
 
     fund.close(filed)
     var reopened = copy fund

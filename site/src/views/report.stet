@@ -3,7 +3,7 @@
 import time { Date }
 import ../rules/figures { Money }
 import ../rules/review { Verdict, explained, remainder }
-import ../rules/summary { Finding, Kind, Summary, Totals }
+import ../rules/summary { Finding, Drift, Kind, Summary, Totals }
 import ../store
 import ./parts { Amount }
 import ./words
@@ -51,8 +51,20 @@ pub view Report(summary: Summary) {
         }
       </ul>
     }
+    <Drifts drifts={summary.drifts.filter(it => it.position is none)}/>
     <footer><span>"Secretary"</span><span>"Chair of trustees"</span><span>"Date"</span></footer>
   </article>
+}
+
+// These are of holdings that aren't listed as no longer open.
+view Drifts(drifts: List<Drift>) {
+  if drifts.is_empty() { return }
+  <h3>"Changed since shares were missing last month"</h3>
+  <ul class="findings" id="drifts">
+    for at, drift in drifts key at {
+      <li><h4>{drift.name}</h4><p class="danger">{words.drift(drift)}</p></li>
+    }
+  </ul>
 }
 
 fn has_explanation(finding: Finding) -> Bool { finding.verdicts.any(it => it.is_explained()) }
