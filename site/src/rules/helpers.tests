@@ -2,6 +2,7 @@
 import time { Date }
 import ./activity { Activity, Event, Movement, Trade }
 import ./figures { Price, Quantity, Quote, Ratio, Term, worth }
+import ./matches { Matches, Pair }
 import ./statement { Line, Party, Statement }
 
 pub fn day(number: Int) -> Date {
@@ -33,6 +34,12 @@ pub fn merger(code: Str, new_code: Str, gets: Term, gives: Term, on: Int) -> Mov
 
 pub fn recorded(movements: [Movement]) -> Activity {
   Activity.from_stand_in(movements) else panic("one of these is a repeat")
+}
+
+pub fn matched(pairs: [Pair]) -> Matches {
+  var matches = Matches()
+  for (a, b) in pairs { matches.join(a, b) }
+  matches
 }
 
 // This goes through the calendar, and keeps each unsettled trade beside the settled shares. It

@@ -1,0 +1,98 @@
+// The codes that she has said are one security.
+
+pub type Pair = (Text, Text)
+
+// Each matched code has a head, which is the one of its security's codes that stands for them all.
+pub type Matches { heads: Map<Text, Text> }
+  claim every _, head in @heads { @heads.get(head) == head }
+
+pub fn Matches.new() -> Matches {
+  claim every code: Text { result.head(code) == code }
+
+  Matches { heads: Map() }
+}
+
+pub fn Matches.has(self, code: Str) -> Bool { @heads.has(code) }
+
+pub fn Matches.head(self, code: Str) -> Str { @heads.get(code) else code }
+
+pub fn Matches.are_one(self, a: Str, b: Str) -> Bool { @head(a) == @head(b) }
+
+pub fn Matches.codes(self) -> List<Text> { @heads.keys() }
+
+// Returns each head's other codes.
+pub fn Matches.others(self) -> Map<Text, List<Text>> {
+  var others = Map<Text, List<Text>>()
+  for code, head in @heads {
+    if code != head { others.get_or_insert(head, []).push(code) }
+  }
+
+  others
+}
+
+pub fn Matches.join(edit self, a: Text, b: Text) {
+  // The two securities become one, and no other is touched.
+  claim every code: Text {
+    @head(code) == (old self).head(if (old self).are_one(code, b) { a } else { code })
+  }
+
+  (kept, lost) = (Text(@head(a)), Text(@head(b)))
+  if kept == lost { return }
+  if @has(lost) { @heads = handed_over(@heads, lost, kept) }
+  @heads[kept] = kept
+  @heads[lost] = kept
+}
+
+fn handed_over(take heads: Map<Text, Text>, from: Str, to: Str) -> Map<Text, Text> {
+  for _, edit head in heads {
+    if head == from { head = to }
+  }
+
+  heads
+}
+
+pub fn Matches.take_out(edit self, code: Text) {
+  // The code is left by itself, and all the others stay as they were.
+  claim every a: Text {
+    every b: Text {
+      @are_one(a, b) == (a == b or (a != code and b != code and (old self).are_one(a, b)))
+    }
+  }
+
+  head = Text(@head(code))
+  rest = @heads.keys().filter(other => other != code and @head(other) == head)
+  @heads.retain((other, _) => other != code and (rest.size > 1 or not rest.has(other)))
+  if head == code and rest.size > 1 { @heads = handed_over(@heads, code, rest[0]) }
+}
+
+// Returns the same matches, with each security's head being the last of its codes in `preferred`.
+pub fn Matches.headed_by(self, preferred: [Text]) -> Matches {
+  claim every a: Text {
+    every b: Text { result.are_one(a, b) == @are_one(a, b) }
+  }
+
+  claim every at in 0..preferred.size { preferred[at..].has(result.head(preferred[at])) }
+
+  var chosen = Map<Text, Text>()
+  for code in preferred {
+    if @has(code) { chosen[@head(code)] = code }
+  }
+
+  var heads = copy @heads
+  for _, edit head in heads { head = chosen.get(head) else head }
+  Matches { heads }
+}
+
+// They're saved as each security's codes, with its head first.
+pub Matches is StandIn {
+  fn stand_in(self) -> List<List<Text>> { @others().map((head, others) => [head] + others) }
+
+  fn from_stand_in(take securities: List<List<Text>>) -> Matches? {
+    var matches = Matches()
+    for codes in securities {
+      for code in codes { matches.join(codes[0], code) }
+    }
+
+    matches
+  }
+}
