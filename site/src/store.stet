@@ -8,6 +8,7 @@ import ./example/example
 import ./rules/activity { Movement }
 import ./rules/fund { Fund }
 import ./rules/gap { Part }
+import ./rules/matches { Matches }
 import ./rules/reconcile { Holding, Reconciliation, names_of }
 import ./rules/statement { Party, Statement }
 import ./rules/summary { Summary }
@@ -25,6 +26,8 @@ pub live is_unreadable = @saved.is_unreadable
 pub live is_unsaved = @saved.has_failed
 pub live can_undo = @history.can_undo()
 pub live has_both_statements = @fund.month.manager is not none and @fund.month.custodian is not none
+
+pub live matches = Matches()
 
 // This is also none if carrying the lists takes a figure past its limit.
 pub live reconciliation: Reconciliation? = @fund.reconciliation() catch _ { none }

@@ -1,6 +1,7 @@
 // The trades and company events that change a holding, and the rule that each counts only once.
 import time { Date }
 import ./figures { Money, Quantity, Ratio }
+import ./matches { Matches }
 import ./statement { Party }
 
 // The same split is often reported under different dates by different people. Two with the same
@@ -8,6 +9,7 @@ import ./statement { Party }
 pub const repeat_days = 14
 
 // A sale has a negative quantity. `amount` is the cost or the proceeds, and is 0 if it isn't known.
+// `recorded_as` is the trade's own code, if it has been put under a matched one.
 pub data Trade {
   reference: Text,
   code: Text,
@@ -15,7 +17,15 @@ pub data Trade {
   amount: Money = 0,
   dealt: Date,
   settles: Date,
+  recorded_as: Text? = none,
 } where quantity != 0 and amount >= 0 and dealt <= settles
+
+// It goes by the trade's own code, so one that was filed under old matches can follow new ones.
+pub fn Trade.under(self, matches: Matches) -> Trade {
+  own = @recorded_as else @code
+  code = matches.head(own)
+  Trade { ..self, code, recorded_as: if code == own { none } else { own } }
+}
 
 // A split turns shares into more or fewer of the same, so its `new_code` is its `code`. A merger
 // turns them into another company's. `date` is the first day of dealing in the new shares.
@@ -25,12 +35,27 @@ pub fn Event.is_split(self) -> Bool { @code == @new_code }
 
 pub fn Event.involves(self, code: Str) -> Bool { code == @code or code == @new_code }
 
+// A merger between matched codes becomes a split.
+pub fn Event.under(self, matches: Matches) -> Event {
+  claim result.is_split() == matches.are_one(@code, @new_code)
+
+  Event { ..self, code: matches.head(@code), new_code: matches.head(@new_code) }
+}
+
 pub type Movement = trade(Trade) | event(Event)
 
 pub fn Movement.code(self) -> Str {
   match self {
     :trade(trade) => trade.code
     :event(event) => event.code
+  }
+}
+
+// The movement as it would be if it had been recorded under its security's head.
+pub fn Movement.under(self, matches: Matches) -> Movement {
+  match self {
+    :trade(trade) => :trade(trade.under(matches))
+    :event(event) => :event(event.under(matches))
   }
 }
 
@@ -83,6 +108,15 @@ fn have_same_terms(a: Event, b: Event) -> Bool {
   a.new_code == b.new_code and a.ratio.gets * b.ratio.gives == b.ratio.gets * a.ratio.gives
 }
 
+// Two records of one event that disagree about its terms.
+pub data Clash { first: Event, second: Event }
+
+fn clashes(a: Event, b: Event, matches: Matches) -> Bool {
+  if a.date != b.date or not matches.are_one(a.code, b.code) { return false }
+  (first, second) = (a.under(matches), b.under(matches))
+  are_same_event(first, second) and not have_same_terms(first, second)
+}
+
 pub spec fn has_no_repeats(movements: [Movement]) -> Bool {
   every later in 0..movements.size {
     every earlier in 0..later { not are_same(movements[earlier], movements[later]) }
@@ -105,24 +139,82 @@ pub fn Activity.record(edit self, movement: Movement) -> Bool {
   true
 }
 
+// Returns what counts, with one code for each security.
+pub fn Activity.under(self, matches: Matches) -> Activity {
+  // Nothing is made up, and nothing is left out unless it's the same as something that counts.
+  claim every counted in result.movements { @movements.any(it => it.under(matches) == counted) }
+  claim every movement in @movements {
+    result.movements.any(it => are_same(it, movement.under(matches)))
+  }
+
+  // Whatever was recorded first is what counts, with its own date.
+  claim every at in 0..@movements.size {
+    renamed = @movements[at].under(matches)
+    result.movements.has(renamed)
+      or @movements[..at].any(it => are_same(it.under(matches), renamed))
+  }
+
+  var counted = List<Movement>()
+  for movement in @movements {
+    renamed = movement.under(matches)
+
+    // Matching can only have made a repeat of an event with a matched code.
+    may_repeat =
+      movement is :event(event) and (matches.has(event.code) or matches.has(event.new_code))
+    if not (may_repeat and counted.any(other => are_same(other, renamed))) { counted.push(renamed) }
+  }
+
+  Activity { movements: counted }
+}
+
+// Finds two recorded events that clash under the new matches, and didn't under the old.
+pub fn Activity.new_clash(self, before: Matches, after: Matches) -> Clash? {
+  events = @events().filter(event => after.has(event.code))
+  for at, second in events {
+    for first in events[..at] {
+      if clashes(first, second, after) and not clashes(first, second, before) {
+        return Clash { first, second }
+      }
+    }
+  }
+
+  none
+}
+
 // What recording some movements would do. A conflict is a recorded movement that one of them
 // repeats with different details, so that one of the two has to be wrong.
 pub data Tally { added: List<Movement> = [], repeats: Int = 0, conflicts: List<Movement> = [] }
 
-pub fn Activity.tally(self, offered: [Movement]) -> Tally {
-  var tally = Tally {}
+pub fn Activity.tally(self, offered: [Movement], matches: Matches) -> Tally {
+  var tally = Tally {}, counted = @under(matches).movements
   for movement in offered {
-    known = copy @movements.first_where(other => are_same(other, movement))
-      else tally.added.first_where(other => are_same(other, movement))
-    match (known, movement) {
-      (none, _) => tally.added.push(movement)
+    renamed = movement.under(matches)
+
+    // An event can't be recorded twice under one code, even if its first record doesn't count.
+    known = copy counted.first_where(other => are_same(other, renamed))
+      else same_event_in(@movements, movement)?.under(matches)
+      else same_event_in(tally.added, movement)?.under(matches)
+    match (known, renamed) {
+      (none, _) => {
+        tally.added.push(movement)
+        counted.push(renamed)
+      }
       (some(:event(a)), :event(b)) if have_same_terms(a, b) => tally.repeats += 1
-      (some(other), _) if other == movement => tally.repeats += 1
+      (some(:trade(a)), :trade(b)) if Trade { ..a, recorded_as: b.recorded_as } == b =>
+        tally.repeats += 1
       (some(other), _) => tally.conflicts.push(other)
     }
   }
 
   tally
+}
+
+fn same_event_in(movements: [Movement], movement: Movement) -> Movement? {
+  if movement is :event(_) {
+    movements.first_where(other => are_same(other, movement))
+  } else {
+    none
+  }
 }
 
 pub fn Activity.remove(edit self, movement: Movement) {

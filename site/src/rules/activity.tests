@@ -1,4 +1,4 @@
-import ./helpers { day, merger, recorded, split, trade }
+import ./helpers { day, matched, merger, recorded, split, trade }
 
 test "a trade is known by its reference" {
   var activity = recorded([trade("T1", "A", 100, 2, 4)])
@@ -48,6 +48,46 @@ test "a tally tells a harmless repeat from a conflict" {
     trade("T1", "A", 90, 2, 4),
     trade("T2", "B", 5, 2, 4),
   ]
-  expect recorded([first, split("A", 2, 1, 20)]).tally(offered)
+  expect recorded([first, split("A", 2, 1, 20)]).tally(offered, Matches())
     == Tally { added: [fresh], repeats: 3, conflicts: [first, fresh] }
+}
+
+test "an event under two matched codes counts once, on the date that was recorded first" {
+  activity = recorded([split("C", 2, 1, 30), split("M", 2, 1, 29), merger("C", "D", 1, 10, 31)])
+  expect activity.under(matched([("M", "C"), ("M", "D")])).movements
+    == [split("M", 2, 1, 30), split("M", 1, 10, 31)]
+  expect activity.under(Matches()) == activity
+}
+
+test "a merger that each party records in its own codes is one once both companies are matched" {
+  activity = recorded([merger("A", "B", 1, 2, 20), merger("a", "b", 1, 2, 20)])
+  (half, whole) = (matched([("A", "a")]), matched([("A", "a"), ("B", "b")]))
+  expect activity.under(whole).movements == activity.movements[..1]
+  expect activity.new_clash(Matches(), whole) is none
+  expect activity.new_clash(Matches(), half) is not none
+
+  // Taking a code out may have left that clash, which doesn't stop another match.
+  expect activity.new_clash(half, matched([("A", "a"), ("A", "Z")])) is none
+}
+
+test "a clash is found even if one of the two repeats a third event" {
+  activity = recorded([split("M", 2, 1, 1), split("C", 2, 1, 10), split("M", 3, 1, 10)])
+  clash = activity.new_clash(Matches(), matched([("M", "C")]))
+  expect (clash?.first.code, clash?.second.code) == ("C", "M")
+}
+
+test "what's loaded again under a matched code is a repeat, or else a conflict" {
+  activity = recorded([trade("T1", "B", 100, 2, 4), split("M", 2, 1, 20)])
+  fresh = split("C", 3, 1, 40)
+  offered = [
+    trade("T1", "M", 100, 2, 4), split("C", 2, 1, 21), merger("C", "B", 2, 1, 20), fresh,
+    split("B", 3, 1, 41), split("C", 3, 1, 20), trade("T1", "X", 100, 2, 4),
+  ]
+  tally = activity.tally(offered, matched([("M", "C"), ("C", "B")]))
+  expect (tally.added, tally.repeats, tally.conflicts.size) == ([fresh], 4, 2)
+}
+
+test "an event that couldn't be recorded is never said to be added" {
+  activity = recorded([merger("A", "B", 1, 2, 20)])
+  expect activity.tally([merger("A", "C", 1, 2, 20)], matched([("A", "B")])).conflicts.size == 1
 }

@@ -27,7 +27,7 @@ pub view MovementLoader(sort: Sort, on.close) {
 
 view Preview(sort: Sort, sheet: Sheet, on.load) {
   live reading = read_movements(sheet, sort)
-  live tally = store.fund.activity.tally(@reading.items)
+  live tally = store.fund.activity.tally(@reading.items, store.matches)
   live problems = @reading.problems + @tally.conflicts.map(known => conflict(known))
   live counted = if sort == :trades {
     @tally.added.size.with_noun("trade", "trades")
@@ -83,7 +83,7 @@ pub view MovementForm(sort: Sort, on.close) {
       return
     }
 
-    tally = store.fund.activity.tally([movement])
+    tally = store.fund.activity.tally([movement], store.matches)
     if tally.added.is_empty() {
       @problem = if tally.conflicts.first() is some(known) {
         conflict(known)
