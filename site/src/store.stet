@@ -8,7 +8,6 @@ import ./example/example
 import ./rules/activity { Movement }
 import ./rules/fund { Fund }
 import ./rules/gap { Part }
-import ./rules/matches { Matches }
 import ./rules/reconcile { Holding, Reconciliation, names_of }
 import ./rules/statement { Party, Statement }
 import ./rules/summary { Summary }
@@ -27,7 +26,8 @@ pub live is_unsaved = @saved.has_failed
 pub live can_undo = @history.can_undo()
 pub live has_both_statements = @fund.month.manager is not none and @fund.month.custodian is not none
 
-pub live matches = Matches()
+// Each security's head is the code that its holding is shown under.
+pub live matches = @fund.naming()
 
 // This is also none if carrying the lists takes a figure past its limit.
 pub live reconciliation: Reconciliation? = @fund.reconciliation() catch _ { none }
@@ -36,7 +36,7 @@ pub live summary: Summary? = @reconciliation.map(found => @fund.summary(found, @
 
 // Each security's name by its code, from whichever statements have been loaded.
 pub live names =
-  names_of((@fund.month.custodian?.lines else []) + (@fund.month.manager?.lines else []))
+  names_of(@fund.lines())
 
 fn current_date() -> Date { locale.local_date(Clock.now()) else time.date(Clock.now()) }
 

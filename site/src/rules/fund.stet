@@ -1,18 +1,21 @@
 // Everything that's saved about a fund: the month in hand, and those that have been closed.
 import json { Json }
 import time { Date }
-import ./activity { Activity, Event, Movement, Trade }
+import ./activity { Activity, Clash, Event, Movement, Trade }
 import ./bookings { Bookings }
 import ./clues { max_days_unbooked }
 import ./drift { drifts_of, suspects_in }
 import ./figures { Money }
 import ./gap { Part }
+import ./matches { Matches, Pair }
 import ./reconcile { Holding, Reconciliation, reconcile }
 import ./review {
   Acceptance, Review, Tolerance, Verdict, allowance_of, is_routine, is_same_part, is_slow,
 }
-import ./statement { Counts, Party, Statement }
+import ./statement { Counts, Line, Party, Statement }
 import ./summary { Drift, Finding, Summary, Totals, judge }
+
+part matching
 
 pub type Currency = Text where it.size == 3 and it.bytes.all(byte => byte is 'A'..='Z')
 
@@ -31,6 +34,7 @@ pub data Fund {
   tolerance: Tolerance = 0.5,
   is_example: Bool = false,
   activity: Activity = Activity(),
+  matches: Matches = Matches(),
   month: Month = Month {},
   closed: List<Summary> = [],
   removed: List<Bookings> = [],
@@ -79,15 +83,22 @@ pub fn Fund.reconciliation(self) -> Reconciliation? {
     (result is none) == (@month.manager is none or @month.custodian is none)
   }
 
+  // It's just what it would be if every file had used one code for each security.
   claim if succeeds and @month.manager is some(manager) and @month.custodian is some(custodian) {
-    result == reconcile(manager, custodian, @activity, @watched(), @booked())
+    result == reconcile(
+      manager.under(@naming()),
+      custodian.under(@naming()),
+      @counted(),
+      @watched(),
+      @booked(),
+    )
   }
 
   // A list is never said to have overlooked what a closed month showed that it had booked.
   claim if succeeds and result is some(found) {
     every holding in found.holdings {
       every part in holding.parts {
-        every movement in @activity.movements {
+        every movement in @counted().movements {
           if part.cause.blames(movement, found.date) {
             not @closed.any(summary => summary.shows_booked(movement))
               and not @removed.any(month => month.shows_booked(movement))
@@ -97,12 +108,14 @@ pub fn Fund.reconciliation(self) -> Reconciliation? {
     }
   }
 
-  reconcile(try @month.manager, try @month.custodian, @activity, @watched(), @booked())
+  naming = @naming()
+  (manager, custodian) = (try @month.manager, try @month.custodian)
+  reconcile(manager.under(naming), custodian.under(naming), @counted(), @watched(), @booked())
 }
 
 fn Fund.watched(self) -> List<Trade> { @closed.last()?.unsettled_trades() else [] }
 
-fn Fund.booked(self) -> Set<Movement> { Set.of(@activity.movements.filter(it => @was_booked(it))) }
+fn Fund.booked(self) -> Set<Movement> { Set.of(@counted().movements.filter(it => @was_booked(it))) }
 
 fn Fund.was_booked(self, movement: Movement) -> Bool {
   @closed.any(summary => summary.shows_booked(movement))

@@ -558,3 +558,106 @@ test "removing a month frees nearly all of its room, whatever its holdings diffe
   fund.remove_month(day(31))
   expect 100 * (json.encode(fund).size - without) < percent_left * room
 }
+
+fn unmatched(manager: [Line], custodian: [Line], movements: [Movement] = []) -> Fund {
+  var fund = Fund { name: "Test", currency: "GBP", activity: recorded(movements) }
+  load_both(edit fund, 31, manager, custodian)
+  fund
+}
+
+fn gaps(fund: Fund) -> List<Text> {
+  compared(fund).holdings.map(holding => {
+    gap = holding.manager.quantity - holding.custodian.quantity
+    "{holding.code} {holding.name} {gap.to_int(:down)}"
+  })
+}
+
+test "a holding has the manager's code and name, or else the custodian's" {
+  var fund = unmatched([line("M", 10, 1)], [line("C", 6, 1), line("D", 3, 1)])
+  fund.join([("C", "M"), ("Z", "D")])
+  expect gaps(fund) == ["M M plc 4", "D D plc -3"]
+}
+
+test "pairs are matched whole or not at all" {
+  var fund = unmatched([], [], [split("M", 2, 1, 29), split("C", 3, 1, 29)])
+  expect fund.join([("A", "B"), ("M", "C")]) fails Clash { .. }
+  expect fund.matches == Matches()
+}
+
+// Each of a company's three codes, such as "1b". A split may give a new code too.
+fn alias(company: Str, which: Few) -> Text { "{company}{["a", "b", "c"][which]}" }
+
+fn aliased(movement: Movement, which: Few, new: Few) -> Movement {
+  match movement {
+    :trade(deal) => :trade(Trade { ..deal, code: alias(deal.code, which) })
+    :event(event) => :event(Event {
+      ..event,
+      code: alias(event.code, which),
+      new_code: alias(event.new_code, new),
+    })
+  }
+}
+
+fn alias_pairs() -> List<Pair> {
+  ["0", "1", "2"].flat_map(it => [(alias(it, 0), alias(it, 1)), (alias(it, 2), alias(it, 1))])
+}
+
+// What a summary says, without its codes' letters.
+fn figures_of(summary: Summary) -> List<Text> {
+  findings = (summary.findings + summary.cleared).map(finding => {
+    parts = finding.verdicts.map(
+      it => "{kind_of(it.part.cause).name} {it.part.quantity} {it.part.amount} {it.standing.name}"
+    )
+    "{finding.code.first_bytes(1)} {finding.open_since else summary.date} {parts.join(", ")}"
+  })
+
+  totals = [summary.manager, summary.custodian].map(it => "{it.stated} {it.carried}")
+  totals + findings + summary.drifts.map(it => "{it.code.first_bytes(1)} {it.quantity else 0}")
+}
+
+// A party has two lines for each company, under any of its codes.
+data Listing { days_early: Fortnight, shares: [(u8, Few, Few); 3], price: Few }
+
+fn load_listing(edit fund: Fund, party: Party, listing: Listing, on: Int, has_aliases: Bool) {
+  var lines = List<Line>()
+  for company, (shares, first, second) in listing.shares {
+    for (which, quantity) in [(first, 50 * Int(shares % 4)), (second, 50)] {
+      code = if has_aliases { alias("{company}", which) } else { "{company}" }
+      lines.push(line(code, Quantity(quantity), Price(1 + listing.price)))
+    }
+  }
+
+  fund.load(party, listed(on + 1 - listing.days_early, lines))
+}
+
+// Records everything twice. A split may be recorded as a merger into another of the company's
+// codes, unless that would clash with a real merger on its day.
+fn record_aliased(edit fund: Fund, history: Activity, choices: [[Few; 3]]) {
+  for at, movement in history.movements {
+    [first, second, new] = choices[at]
+    is_alone = history.events().count(it => it.date == movement.booked_on(:manager)) <= 1
+    for which in [first, second] {
+      keeps_code = movement is :event(event) and event.is_split() and not is_alone
+      _ = fund.activity.record(aliased(movement, which, if keeps_code { which } else { new }))
+    }
+  }
+}
+
+test "matched codes give what one code would, even if everything is recorded twice" (
+  happenings: [Happening; 6],
+  choices: [[Few; 3]; 6],
+  listings: [Listing; 2],
+  fortnights: Fortnight,
+) {
+  (history, today) = (history_of(happenings), 14 * fortnights + 6)
+  var plain = Fund { name: "Test", currency: "GBP", activity: history }
+  var fund = Fund { name: "Test", currency: "GBP" }
+  record_aliased(edit fund, history, choices)
+  for at, party in Party.all {
+    load_listing(edit plain, party, listings[at], today, has_aliases: false)
+    load_listing(edit fund, party, listings[at], today, has_aliases: true)
+  }
+
+  fund.join(alias_pairs())
+  expect figures_of(summary_on(fund, today)) == figures_of(summary_on(plain, today))
+}

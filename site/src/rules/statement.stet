@@ -1,6 +1,7 @@
 // A list of investments, as the manager or the custodian sent it.
 import time { Date }
 import ./figures { Money, Quantity, Quote, max_money, max_quantity }
+import ./matches { Matches }
 
 pub table Party | label: Str {
   manager       | "Manager"
@@ -16,6 +17,16 @@ pub data Line { code: Text, name: Text, quantity: Quantity, quote: Quote, value:
 pub data Statement { source: Text, date: Date, lines: List<Line> }
 
 pub fn Statement.total(self) -> Money { @lines.sum(line => line.value) }
+
+// The statement as it would be if it had used one code for each security.
+pub fn Statement.under(self, matches: Matches) -> Statement {
+  claim result.date == @date
+  claim result.lines == @lines.map(line => Line { ..line, code: matches.head(line.code) })
+  claim result.lines.sum(line => line.value) == @lines.sum(line => line.value)
+
+  lines = @lines.map(line => Line { ..line, code: matches.head(line.code) })
+  Statement { source: @source, date: @date, lines }
+}
 
 pub type Held = Quantity where -max_quantity <= it <= max_quantity
 
