@@ -19,7 +19,8 @@ part matching
 
 pub type Currency = Text where it.size == 3 and it.bytes.all(byte => byte is 'A'..='Z')
 
-// `review_date` is the day on which explanations are judged. If it's none, that's today.
+// `review_date` is the day on which explanations are judged. If it's none, that's today. The review
+// is kept under the codes that the holdings are shown under, and follows them when they change.
 pub data Month {
   manager: Statement? = none,
   custodian: Statement? = none,
@@ -58,12 +59,19 @@ pub data AlreadyClosed { up_to: Date }
 pub fn Fund.load(edit self, party: Party, take statement: Statement) {
   claim fails == ((old @closed).last() is some(last) and statement.date <= last.date)
   claim if fails { identical(self, old self) }
+  claim if succeeds { @month.review == (old @month).review.under(@naming()) }
   claim if succeeds and party == :manager {
-    self == Fund { ..old self, month: Month { ..old @month, manager: statement } }
+    self == Fund {
+      ..old self,
+      month: Month { ..old @month, manager: statement, review: @month.review },
+    }
   }
 
   claim if succeeds and party == :custodian {
-    self == Fund { ..old self, month: Month { ..old @month, custodian: statement } }
+    self == Fund {
+      ..old self,
+      month: Month { ..old @month, custodian: statement, review: @month.review },
+    }
   }
 
   if @closed.last() is some(last) and statement.date <= last.date {
@@ -71,6 +79,7 @@ pub fn Fund.load(edit self, party: Party, take statement: Statement) {
   }
 
   if party == :manager { @month.manager = statement } else { @month.custodian = statement }
+  @month.review = @month.review.under(@naming())
 }
 
 pub fn Fund.unload(edit self, party: Party) {
@@ -232,9 +241,7 @@ pub fn Fund.summary(self, found: Reconciliation, today: Date) -> Summary {
 
   // Nothing else is listed as cleared, and what's still open never gets younger.
   claim every cleared in result.cleared { @brought_to(found).has(cleared) }
-  claim every finding in result.findings {
-    has_history(finding, @brought_to(found), @month.follow_ups)
-  }
+  claim every finding in result.findings { has_history(finding, @brought_to(found), @notes()) }
 
   // Each list is checked against its last statement for what had missing shares.
   claim result.drifts
@@ -260,17 +267,17 @@ pub fn Fund.summary(self, found: Reconciliation, today: Date) -> Summary {
   }
 
   reviewed_on = @review_date(found, today)
-  brought = @brought_to(found)
+  (brought, notes) = (@brought_to(found), @notes())
   var findings = List<Finding>()
   for at, holding in found.holdings {
     invariant findings.sum(it => it.explained) + findings.sum(it => it.remainder)
       == found.holdings[..at].sum(it => it.manager.value)
         - found.holdings[..at].sum(it => it.custodian.value)
-    invariant every finding in findings { has_history(finding, brought, @month.follow_ups) }
+    invariant every finding in findings { has_history(finding, brought, notes) }
 
     if holding.parts.is_empty() { continue }
     earlier: read Finding? = brought.first_where(finding => finding.code == holding.code)
-    follow_up: Str = @month.follow_ups.get(holding.code) else note_on(holding.code, brought)
+    follow_up: Str = notes.get(holding.code) else note_on(holding.code, brought)
     findings.push(judge(holding, @month.review, @tolerance, reviewed_on, earlier, follow_up))
   }
 
@@ -572,20 +579,24 @@ pub fn Fund.can_reopen(self) -> Bool {
 // Whether the month in hand has notes or acceptances of its own, which reopening would drop.
 pub fn Fund.has_new_work(self) -> Bool {
   last = @closed.last() else return false
-  not @month.follow_ups.is_empty() or @month.review.acceptances != timing_explanations(last)
+  brought = Review { acceptances: timing_explanations(last) }
+  not @month.follow_ups.is_empty() or @month.review.under(@matches) != brought.under(@matches)
 }
 
 pub fn Fund.reopen(edit self) {
   claim if (old self).can_reopen() {
-    old @last_month == @month and @closed == (old @closed)[..max(0, old @closed.size - 1)]
+    old @last_month is some(last)
+      and @month == Month { ..last, review: last.review.under(@naming()) }
+      and @closed == (old @closed)[..max(0, old @closed.size - 1)]
   } else {
     identical(self, old self)
   }
 
-  claim identical(@activity, old @activity)
+  claim identical(@activity, old @activity) and identical(@matches, old @matches)
 
   if not @can_reopen() { return }
   @month = @last_month.take() else return
+  @month.review = @month.review.under(@naming())
   _ = @closed.pop()
 }
 

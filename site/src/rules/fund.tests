@@ -661,3 +661,71 @@ test "matched codes give what one code would, even if everything is recorded twi
   fund.join(alias_pairs())
   expect figures_of(summary_on(fund, today)) == figures_of(summary_on(plain, today))
 }
+
+fn accept_all(edit fund: Fund, code: Str) {
+  for holding in compared(fund).holdings.filter(it => it.code == code) {
+    for part in holding.parts {
+      fund.month.review.accept(holding, part, "Agreed.", 0, day(31))
+    }
+  }
+}
+
+test "an acceptance lapses if matching or taking out changes its figures" {
+  var fund = unmatched([line("M", 1_000, 10)], [line("C", 600, 10)])
+  accept_all(edit fund, "M")
+  fund.join([("M", "C")])
+  expect statuses(summary_on(fund, 31)) == ["M open"]
+  accept_all(edit fund, "M")
+  fund.take_out(each("M", "C"))
+  expect statuses(summary_on(fund, 31)) == ["M open", "C open"]
+}
+
+test "it holds while its figures do, whichever code they're shown under" {
+  (cause, code) = (each("missing", "split"), each("A", "B"))
+  movements: List<Movement> = if cause == "split" { [split("A", 2, 1, 20)] } else { [] }
+  var fund = unmatched([line("A", 20, 1), line("B", 0, 1)], [line("A", 10, 1)], movements)
+  accept_all(edit fund, "A")
+  fund.join([("A", "B")])
+  expect statuses(summary_on(fund, 31)) == ["B explained"]
+  fund.take_out(code)
+  expect statuses(summary_on(fund, 31)) == ["A explained"]
+}
+
+test "one holding's acceptance never passes to another with the same figures" {
+  var fund = unmatched([line("A", 10, 1), line("B", 10, 1)], [])
+  accept_all(edit fund, "A")
+  fund.join([("A", "B")])
+  if each(false, true) { fund.unload(:custodian) }
+  fund.take_out("A")
+  fund.load(:custodian, listed(31, []))
+  expect statuses(summary_on(fund, 31)) == ["A open", "B open"]
+}
+
+fn trade_standings(fund: Fund, today: Int) -> List<Text> {
+  summary_on(fund, today).verdicts_of(:trades).map(verdict => Text(verdict.standing.name))
+}
+
+test "a trade stays accepted whichever holding it's in, even if it was accepted last month" {
+  var fund = unmatched([line("M", 110, 1)], [line("C", 100, 1)], [trade("T1", "B", 10, 30, 55)])
+  is_matched_first = each(false, true)
+  if is_matched_first { fund.join([("M", "C"), ("C", "B")]) }
+  fund.accept_routine(day(31))
+  if each(false, true) {
+    fund.close(summary_on(fund, 31))
+    load_both(edit fund, 50, [line(each("M", "C"), 110, 2)], [line("C", 100, 2)])
+  }
+
+  if not is_matched_first { fund.join([("M", "C"), ("C", "B")]) }
+  expect not fund.has_new_work() and trade_standings(fund, 55) == ["explained"]
+  fund.take_out(each("M", "B"))
+  expect trade_standings(fund, 55) == ["explained"] and trade_standings(fund, 56) == ["reopened"]
+}
+
+test "a note from this month goes with its holding" {
+  var fund = unmatched([line("M", 1_000, 10)], [line("C", 600, 10)])
+  fund.month.follow_ups["C"] = "Asked the bank."
+  fund.join([("M", "C")])
+  expect summary_on(fund, 31).findings[0].follow_up == "Asked the bank."
+  fund.month.follow_ups["M"] = ""
+  expect summary_on(fund, 31).findings[0].follow_up == ""
+}

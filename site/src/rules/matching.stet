@@ -51,9 +51,12 @@ pub fn Fund.join(edit self, pairs: [Pair]) fails Clash {
     every pair in pairs { @matches.are_one(pair.0, pair.1) }
   }
 
-  claim identical(self, Fund { ..old self, matches: @matches })
+  claim @has_only_rematched(old self)
 
-  @matches = @matches_with(pairs)
+  matches = @matches_with(pairs)
+  codes = pairs.flat_map(pair => [pair.0, pair.1])
+  @drop_lapsed(codes)
+  @rematch(matches, codes)
 }
 
 pub fn Fund.take_out(edit self, code: Text) {
@@ -64,7 +67,76 @@ pub fn Fund.take_out(edit self, code: Text) {
     }
   }
 
-  claim identical(self, Fund { ..old self, matches: @matches })
+  claim @has_only_rematched(old self)
 
-  @matches.take_out(code)
+  naming = @naming()
+  shown = Text(naming.head(code))
+  others = copy naming.others().get(shown) else return
+  parted = if code == shown { others[0] } else { code }
+
+  // What was accepted may turn out to be all in either of the two holdings.
+  @drop_lapsed([shown])
+  var to_parted = Matches()
+  to_parted.join(parted, shown)
+  own = @month.review.acceptances.filter(it => it.code == shown and not it.is_of_trade())
+  @month.review.acceptances += own.map(it => it.under(to_parted))
+
+  var matches = copy @matches
+  matches.take_out(code)
+  @rematch(matches, [shown, parted])
+}
+
+// No statement, trade, event, note or closed month has changed. Each trade is still accepted, and
+// nothing is accepted that wasn't for the same figures.
+spec fn Fund.has_only_rematched(self, before: Fund) -> Bool {
+  (now, then) = (@month.review.acceptances, before.month.review.acceptances)
+  month = Month { ..before.month, review: @month.review }
+  identical(self, Fund { ..before, matches: @matches, month })
+    and (every was in then {
+      not was.is_of_trade() or now.has(was) or now.has(was.under(@naming()))
+    })
+    and every it in now {
+      then.any(
+        was => was.part.quantity == it.part.quantity
+          and was.part.amount == it.part.amount
+          and was.note == it.note
+      )
+    }
+}
+
+// `codes` are those whose holdings have changed.
+fn Fund.rematch(edit self, take matches: Matches, codes: [Text]) {
+  @matches = matches
+  @month.review = @month.review.under(@naming())
+  @drop_lapsed(codes)
+}
+
+// Forgets what was accepted in these holdings for figures that they don't have, or it could come
+// back in a holding that it was never for.
+fn Fund.drop_lapsed(edit self, codes: [Text]) {
+  naming = @naming()
+  shown = Set.of(codes.map(code => Text(naming.head(code))))
+  if @month.review.acceptances.all(it => it.is_of_trade() or not shown.has(it.code)) { return }
+  found = (@reconciliation() catch _ { none }) else return
+  @month.review.acceptances.retain(
+    it => it.is_of_trade()
+      or not shown.has(it.code)
+      or found.holdings.any(holding => holding.code == it.code and holding.parts.has(it.part))
+  )
+}
+
+// This month's notes. A holding that has none under its own code has one from another of its codes.
+fn Fund.notes(self) -> Map<Text, Text> {
+  claim every code, note in @month.follow_ups { result.get(code) == note }
+  claim every code, note in @month.follow_ups {
+    note.is_blank() or result.has(@naming().head(code))
+  }
+
+  naming = @naming()
+  var notes = copy @month.follow_ups
+  for code, note in @month.follow_ups {
+    if not note.is_blank() and not notes.has(naming.head(code)) { notes[naming.head(code)] = note }
+  }
+
+  notes
 }

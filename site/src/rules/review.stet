@@ -3,6 +3,7 @@ import time { Date }
 import ./activity { Trade }
 import ./figures { Money }
 import ./gap { Cause, Part }
+import ./matches { Matches }
 import ./reconcile { Holding }
 
 // A percentage of a holding's value.
@@ -20,6 +21,19 @@ pub spec fn is_slow(trade: Trade) -> Bool {
 // `is_confirmed` marks a trade that was accepted after its settlement date, on her word that it has
 // since settled. Any other acceptance of a trade is a timing explanation, and expires.
 pub data Acceptance { code: Text, part: Part, note: Text, is_confirmed: Bool = false }
+
+// The same acceptance, for the codes that its holding and its trade or event have now.
+pub fn Acceptance.under(self, matches: Matches) -> Acceptance {
+  cause: Cause = match @part.cause {
+    :unsettled(trade) => :unsettled(trade.under(matches))
+    :unbooked(event, party) => :unbooked(event.under(matches), party)
+    else => @part.cause
+  }
+
+  Acceptance { ..self, code: matches.head(@code), part: Part { ..@part, cause } }
+}
+
+pub fn Acceptance.is_of_trade(self) -> Bool { @part.cause is :unsettled(_) }
 
 // Such an acceptance counts for nothing. The tolerance may have been narrowed since it was made, or
 // it may have come from a backup that was edited.
@@ -100,6 +114,10 @@ pub fn Verdict.is_explained(self) -> Bool { @standing is :explained | :confirmed
 pub data NeedsReason {}
 
 pub data Review { acceptances: List<Acceptance> = [] }
+
+pub fn Review.under(self, matches: Matches) -> Review {
+  Review { acceptances: @acceptances.map(acceptance => acceptance.under(matches)) }
+}
 
 pub fn Review.accept(
   edit self,
