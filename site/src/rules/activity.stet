@@ -27,6 +27,11 @@ pub fn Trade.under(self, matches: Matches) -> Trade {
   Trade { ..self, code, recorded_as: if code == own { none } else { own } }
 }
 
+// Whether two are the same in every detail, whichever matched codes they were recorded under.
+pub fn Trade.is_just(self, other: Trade) -> Bool {
+  Trade { ..self, recorded_as: other.recorded_as } == other
+}
+
 // A split turns shares into more or fewer of the same, so its `new_code` is its `code`. A merger
 // turns them into another company's. `date` is the first day of dealing in the new shares.
 pub data Event { code: Text, new_code: Text, ratio: Ratio, date: Date }
@@ -200,8 +205,7 @@ pub fn Activity.tally(self, offered: [Movement], matches: Matches) -> Tally {
         counted.push(renamed)
       }
       (some(:event(a)), :event(b)) if have_same_terms(a, b) => tally.repeats += 1
-      (some(:trade(a)), :trade(b)) if Trade { ..a, recorded_as: b.recorded_as } == b =>
-        tally.repeats += 1
+      (some(:trade(a)), :trade(b)) if a.is_just(b) => tally.repeats += 1
       (some(other), _) => tally.conflicts.push(other)
     }
   }

@@ -1,15 +1,16 @@
-// All that's kept of a closed month once it has been removed. A trade or an event can be loaded
-// again at any time, and still mustn't be blamed if that month showed it as booked.
+// What a closed month shows as booked, which is all that's kept once it has been removed. A trade
+// or an event can be loaded again at any time, and still mustn't be blamed if it was booked.
 import time { Date }
 import ./activity { Movement, Trade }
 import ./figures { Money, Quantity }
+import ./matches { Matches }
 import ./summary { Summary }
 
 // A trade without the names of its fields, which would take most of its room.
 type Brief = (Text, Text, Quantity, Money, Date, Date)
 
-fn brief(trade: Trade) -> Brief {
-  (trade.reference, trade.code, trade.quantity, trade.amount, trade.dealt, trade.settles)
+fn brief(trade: Trade, code: Text) -> Brief {
+  (trade.reference, code, trade.quantity, trade.amount, trade.dealt, trade.settles)
 }
 
 // `doubted` has the holdings with missing shares or an unbooked event, and `overdue` the trades
@@ -17,8 +18,10 @@ fn brief(trade: Trade) -> Brief {
 pub data Bookings { manager_on: Date, custodian_on: Date, doubted: Set<Text>, overdue: Set<Brief> }
 
 pub fn Bookings.new(summary: Summary) -> Bookings {
-  claim every movement: Movement {
-    result.shows_booked(movement) == summary.shows_booked(movement)
+  claim every matches: Matches {
+    every movement: Movement {
+      result.under(matches).shows_booked(movement) == summary.shows_booked(movement, matches)
+    }
   }
 
   custodian_on = summary.custodian.listed_on
@@ -26,25 +29,27 @@ pub fn Bookings.new(summary: Summary) -> Bookings {
     finding => finding.verdicts.any(it => it.part.cause is :unbooked(_, _) | :missing)
   )
   overdue = summary.unsettled_trades().filter(trade => trade.settles <= custodian_on)
-  bookings = Bookings {
+  Bookings {
     manager_on: summary.manager.listed_on,
     custodian_on,
-    doubted: Set.of(doubted.map(finding => finding.code)),
-    overdue: Set.of(overdue.map(brief)),
+    doubted: Set.of(doubted.flat_map(finding => finding.codes())),
+    overdue: Set.of(overdue.map(trade => brief(trade, trade.recorded_as else trade.code))),
   }
+}
 
-  prove every trade: Trade { bookings.overdue.has(brief(trade)) == overdue.has(trade) }
-  prove every trade in overdue { not summary.shows_booked(:trade(trade)) }
-  prove every movement: Movement {
-    if bookings.doubted.has(movement.code()) { not summary.shows_booked(movement) }
+// What was in doubt under one code is in doubt under all that are now matched with it.
+pub fn Bookings.under(self, matches: Matches) -> Bookings {
+  Bookings {
+    manager_on: @manager_on,
+    custodian_on: @custodian_on,
+    doubted: Set.of(@doubted.map(code => Text(matches.head(code)))),
+    overdue: Set.of(@overdue.map(it => (it.0, Text(matches.head(it.1)), it.2, it.3, it.4, it.5))),
   }
-
-  bookings
 }
 
 pub fn Bookings.shows_booked(self, movement: Movement) -> Bool {
   movement.booked_on(:manager) <= @manager_on
     and movement.booked_on(:custodian) <= @custodian_on
     and not @doubted.has(movement.code())
-    and not (movement is :trade(trade) and @overdue.has(brief(trade)))
+    and not (movement is :trade(trade) and @overdue.has(brief(trade, trade.code)))
 }

@@ -4,6 +4,7 @@ import time { Date }
 import ./activity { Activity, Event }
 import ./carry { Ledger, carry, quantity_of }
 import ./figures { Quantity }
+import ./matches { Matches }
 import ./reconcile { Reconciliation }
 import ./statement { Counts, Party }
 import ./summary { Drift, Finding }
@@ -11,11 +12,14 @@ import ./summary { Drift, Finding }
 // A security to check. `position` is its difference's among those that have cleared, if it has.
 pub data Suspect { code: Text, name: Text, position: Int? }
 
-// `last` has last month's findings, and `cleared` those that are no longer open.
-pub fn suspects_in(last: [Finding], cleared: [Finding]) -> List<Suspect> {
+// `last` has last month's findings, and `cleared` those that are no longer open, under today's
+// codes. A code that has been taken out of a holding since is checked by itself.
+pub fn suspects_in(last: [Finding], cleared: [Finding], matches: Matches) -> List<Suspect> {
   // Missing shares are checked whether or not they were accepted, and however they stand now.
   claim every was in last {
-    if was.has_missing() { result.any(it => it.code == was.code) }
+    every code in was.codes() {
+      if was.has_missing() { result.any(it => it.code == matches.head(code)) }
+    }
   }
 
   claim every was in cleared {
@@ -27,7 +31,7 @@ pub fn suspects_in(last: [Finding], cleared: [Finding]) -> List<Suspect> {
     if suspect.position is some(at) {
       0 <= at < cleared.size and cleared[at].has_missing() and cleared[at].code == suspect.code
     } else {
-      last.any(was => was.has_missing() and was.code == suspect.code)
+      last.any(was => was.has_missing() and was.codes().any(it => matches.head(it) == suspect.code))
     }
   }
 
@@ -37,8 +41,10 @@ pub fn suspects_in(last: [Finding], cleared: [Finding]) -> List<Suspect> {
   }
 
   for was in last {
-    if was.has_missing() {
-      suspects.push(Suspect { code: was.code, name: was.name, position: none })
+    if not was.has_missing() { continue }
+    for code in was.codes() {
+      name = if matches.are_one(code, was.code) { was.name } else { "{code}, once matched with {was.name}" }
+      suspects.push(Suspect { code: matches.head(code), name, position: none })
     }
   }
 

@@ -1,7 +1,7 @@
 // Everything that's saved about a fund: the month in hand, and those that have been closed.
 import json { Json }
 import time { Date }
-import ./activity { Activity, Clash, Event, Movement, Trade }
+import ./activity { Activity, Clash, Event, Movement, Trade, are_same }
 import ./bookings { Bookings }
 import ./clues { max_days_unbooked }
 import ./drift { drifts_of, suspects_in }
@@ -108,10 +108,7 @@ pub fn Fund.reconciliation(self) -> Reconciliation? {
     every holding in found.holdings {
       every part in holding.parts {
         every movement in @counted().movements {
-          if part.cause.blames(movement, found.date) {
-            not @closed.any(summary => summary.shows_booked(movement))
-              and not @removed.any(month => month.shows_booked(movement))
-          }
+          if part.cause.blames(movement, found.date) { not @was_booked(movement, @naming()) }
         }
       }
     }
@@ -122,13 +119,25 @@ pub fn Fund.reconciliation(self) -> Reconciliation? {
   reconcile(manager.under(naming), custodian.under(naming), @counted(), @watched(), @booked())
 }
 
-fn Fund.watched(self) -> List<Trade> { @closed.last()?.unsettled_trades() else [] }
+fn Fund.watched(self) -> List<Trade> {
+  naming = @naming()
+  (@closed.last()?.unsettled_trades() else []).map(trade => trade.under(naming))
+}
 
-fn Fund.booked(self) -> Set<Movement> { Set.of(@counted().movements.filter(it => @was_booked(it))) }
+fn Fund.booked(self) -> Set<Movement> {
+  claim every movement: Movement {
+    result.has(movement)
+      == (@counted().movements.has(movement) and @was_booked(movement, @naming()))
+  }
 
-fn Fund.was_booked(self, movement: Movement) -> Bool {
-  @closed.any(summary => summary.shows_booked(movement))
-    or @removed.any(month => month.shows_booked(movement))
+  naming = @naming()
+  months = (@removed + @closed.map(summary => Bookings(summary))).map(month => month.under(naming))
+  Set.of(@counted().movements.filter(it => months.any(month => month.shows_booked(it))))
+}
+
+spec fn Fund.was_booked(self, movement: Movement, matches: Matches) -> Bool {
+  @closed.any(summary => summary.shows_booked(movement, matches))
+    or @removed.any(month => month.under(matches).shows_booked(movement))
 }
 
 // Explanations can't be judged on a day before the one that the lists are carried to.
@@ -159,11 +168,11 @@ spec fn code_after(code: Text, events: [Event], closed_on: Date, found: Reconcil
 spec fn Fund.follows(self, was: Finding, now: Finding, found: Reconciliation) -> Bool {
   @closed.last() is some(last)
     and now == Finding { ..was, code: now.code }
-    and now.code == code_after(was.code, @activity.events(), last.date, found)
+    and now.code == code_after(@naming().head(was.code), @counted().events(), last.date, found)
 }
 
-// Returns what was brought forward under the codes that its shares have now, so that a merger can't
-// make an open difference look cleared.
+// Returns what was brought forward under the codes that its shares have now, so that neither a
+// match nor a merger can make an open difference look cleared.
 fn Fund.brought_to(self, found: Reconciliation) -> List<Finding> {
   claim result.size == @brought_forward().size
   claim every was in @brought_forward() { result.any(now => @follows(was, now, found)) }
@@ -174,9 +183,10 @@ fn Fund.brought_to(self, found: Reconciliation) -> List<Finding> {
   }
 
   closed_on = @closed.last()?.date else return []
-  var brought = @brought_forward()
+  naming = @naming()
+  var brought = @brought_forward().map(was => Finding { ..was, code: naming.head(was.code) })
   spec before = brought
-  events = @activity.events()
+  events = @counted().events()
   for at, event in events {
     invariant every i in 0..brought.size {
       brought[i] == Finding { ..before[i], code: brought[i].code }
@@ -267,7 +277,7 @@ pub fn Fund.summary(self, found: Reconciliation, today: Date) -> Summary {
   }
 
   reviewed_on = @review_date(found, today)
-  (brought, notes) = (@brought_to(found), @notes())
+  (brought, notes, others) = (@brought_to(found), @notes(), @naming().others())
   var findings = List<Finding>()
   for at, holding in found.holdings {
     invariant findings.sum(it => it.explained) + findings.sum(it => it.remainder)
@@ -278,7 +288,8 @@ pub fn Fund.summary(self, found: Reconciliation, today: Date) -> Summary {
     if holding.parts.is_empty() { continue }
     earlier: read Finding? = brought.first_where(finding => finding.code == holding.code)
     follow_up: Str = notes.get(holding.code) else note_on(holding.code, brought)
-    findings.push(judge(holding, @month.review, @tolerance, reviewed_on, earlier, follow_up))
+    codes: [Text] = others.get(holding.code) else []
+    findings.push(judge(holding, @month.review, @tolerance, reviewed_on, earlier, follow_up, codes))
   }
 
   cleared = brought.filter(was => not findings.any(it => it.code == was.code and it.is_open()))
@@ -299,7 +310,9 @@ pub fn Fund.summary(self, found: Reconciliation, today: Date) -> Summary {
 fn Fund.drifts(self, party: Party, cleared: [Finding], found: Reconciliation) -> List<Drift> {
   filed = @closed.last() else return []
   last = @last_counts(party) else return []
-  drifts_of(party, last, filed.date, suspects_in(filed.findings, cleared), @activity, found)
+  naming = @naming()
+  suspects = suspects_in(filed.findings, cleared, naming)
+  drifts_of(party, last.under(naming), filed.date, suspects, @counted(), found)
 }
 
 // What a party's statement had in the month that was closed last. That month's papers have gone if
@@ -320,7 +333,7 @@ fn Fund.counts_to_keep(self) -> Map<Party, Counts> {
   kept
 }
 
-// If a merger has made two differences one, the older may have no note.
+// If a match or a merger has made two differences one, the older may have no note.
 fn note_on(code: Str, brought: [Finding]) -> Str {
   brought.first_where(was => was.code == code and not was.follow_up.is_blank())?.follow_up else ""
 }
@@ -539,7 +552,9 @@ spec fn is_needed(movement: Movement, summary: Summary, began: Date?, kept: Acti
 
   is_new or match movement {
     :trade(trade) => summary.findings.any(
-      finding => finding.verdicts.any(it => it.part.cause == :unsettled(trade))
+      finding => finding.verdicts.any(
+        it => it.part.cause is :unsettled(shown) and shown.reference == trade.reference
+      )
     )
     :event(event) => (began is some(date) and date < event.date)
       or kept.movements.any(it => it is :trade(trade) and trade.dealt < event.date)
@@ -551,23 +566,34 @@ spec fn is_needed(movement: Movement, summary: Summary, began: Date?, kept: Acti
 // The earlier counts would then be carried again too.
 fn Fund.forget_old_activity(edit self, summary: Summary) {
   counted_on = @earlier_counts.map((_, counts) => counts.date)
-  unsettled = summary.unsettled_trades()
+  unsettled = summary.unsettled_trades().map(trade => trade.reference)
   earliest = min(summary.manager.listed_on, summary.custodian.listed_on)
   @activity.retain(
     movement => movement is not :trade(trade)
       or is_recent(movement, earliest)
-      or unsettled.has(trade)
+      or unsettled.has(trade.reference)
       or counted_on.any(date => date < trade.settles)
   )
 
   trades = @activity.trades()
   began = @closed.last()?.date else earliest
+  needed = Set.of(
+    @activity.movements.filter(
+      movement => movement is :event(event)
+        and (is_recent(movement, earliest)
+          or began < event.date
+          or counted_on.any(date => date < event.date)
+          or trades.any(trade => trade.dealt < event.date))
+    )
+  )
+
+  // An event's first record stays as long as any repeat does, which would count in its place.
+  (matches, counted) = (copy @matches, @activity.under(@matches))
   @activity.retain(
-    movement => movement is not :event(event)
-      or is_recent(movement, earliest)
-      or began < event.date
-      or counted_on.any(date => date < event.date)
-      or trades.any(trade => trade.dealt < event.date)
+    movement => movement is not :event(_)
+      or needed.has(movement)
+      or (counted.movements.has(movement.under(matches))
+        and needed.any(other => are_same(movement.under(matches), other.under(matches))))
   )
 }
 
@@ -613,7 +639,11 @@ pub fn Fund.remove_month(edit self, date: Date) {
 
   // Nothing changes that any other month's figures, standings or ages are worked out from.
   claim identical(self, Fund { ..old self, closed: @closed, removed: @removed })
-  claim every movement: Movement { @was_booked(movement) == (old self).was_booked(movement) }
+  claim every matches: Matches {
+    every movement: Movement {
+      @was_booked(movement, matches) == (old self).was_booked(movement, matches)
+    }
+  }
 
   if @can_remove(date) { @removed.push(Bookings(@closed.remove(0))) }
 }

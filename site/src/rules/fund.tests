@@ -643,23 +643,30 @@ fn record_aliased(edit fund: Fund, history: Activity, choices: [[Few; 3]]) {
   }
 }
 
-test "matched codes give what one code would, even if everything is recorded twice" (
+test "matched codes give what one code would, month after month, though all is recorded twice" (
   happenings: [Happening; 6],
   choices: [[Few; 3]; 6],
-  listings: [Listing; 2],
-  fortnights: Fortnight,
+  months: [[Listing; 2]; 5],
 ) {
-  (history, today) = (history_of(happenings), 14 * fortnights + 6)
+  history = history_of(happenings)
   var plain = Fund { name: "Test", currency: "GBP", activity: history }
   var fund = Fund { name: "Test", currency: "GBP" }
   record_aliased(edit fund, history, choices)
-  for at, party in Party.all {
-    load_listing(edit plain, party, listings[at], today, has_aliases: false)
-    load_listing(edit fund, party, listings[at], today, has_aliases: true)
-  }
+  for month, listings in months {
+    today = 34 + 28 * month
+    for at, party in Party.all {
+      load_listing(edit plain, party, listings[at], today, has_aliases: false)
+      load_listing(edit fund, party, listings[at], today, has_aliases: true)
+    }
 
-  fund.join(alias_pairs())
-  expect figures_of(summary_on(fund, today)) == figures_of(summary_on(plain, today))
+    if month == 0 { fund.join(alias_pairs()) }
+    plain.accept_routine(day(today))
+    fund.accept_routine(day(today))
+    expect figures_of(summary_on(fund, today)) == figures_of(summary_on(plain, today))
+    plain.close(summary_on(plain, today))
+    fund.close(summary_on(fund, today))
+    fund = json.decode<Fund>(json.encode(fund))
+  }
 }
 
 fn accept_all(edit fund: Fund, code: Str) {
@@ -728,4 +735,80 @@ test "a note from this month goes with its holding" {
   expect summary_on(fund, 31).findings[0].follow_up == "Asked the bank."
   fund.month.follow_ups["M"] = ""
   expect summary_on(fund, 31).findings[0].follow_up == ""
+}
+
+// March was closed with 1,000 of M on the manager's list, and this many of C on the custodian's.
+fn after_march(held: Quantity, pairs: [Pair], movements: [Movement] = []) -> Fund {
+  var fund = unmatched([line("M", 1_000, 10)], [line("C", held, 10)], movements)
+  fund.join(pairs)
+  fund.month.follow_ups["C"] = "Asked the bank."
+  fund.close(summary_on(fund, 31))
+  load_both(edit fund, 61, [line("M", 1_000, 10)], [line("C", held, 10)])
+  fund
+}
+
+fn ages(summary: Summary) -> List<(Text, Date?)> {
+  summary.open().map(finding => (finding.code, finding.open_since))
+}
+
+test "differences under codes since matched have the oldest date, and one of their notes" {
+  var fund = after_march(600, [])
+  load_both(edit fund, 61, [line("N", 1_000, 10)], [line("C", 600, 10)])
+  fund.close(summary_on(fund, 61))
+  load_both(edit fund, 92, [line("N", 1_000, 10)], [line("C", 600, 10)])
+  fund.join([("N", "C")])
+  summary = summary_on(fund, 92)
+  expect ages(summary) == [("N", day(31))] and summary.open()[0].follow_up == "Asked the bank."
+  expect summary.cleared.is_empty() and summary.drifts.is_empty()
+}
+
+test "a difference stays with the code that it was shown under, whichever is taken out" {
+  var fund = after_march(600, [("C", "M")])
+  fund.take_out(each("M", "C"))
+  expect ages(summary_on(fund, 61)) == [("M", day(31)), ("C", none)]
+}
+
+test "taking a code out doesn't hide what its list has written off" {
+  var fund = after_march(600, [("M", "C")])
+  fund.load(:custodian, listed(61, [line("C", 500, 10)]))
+  fund.take_out("C")
+  expect drifts(summary_on(fund, 61)) == ["C, once matched with M plc: custodian -100 C"]
+}
+
+test "what was in doubt under one code is in doubt under all, even once its month is removed" {
+  (was_matched, is_removed) = (each(false, true), each(false, true))
+  var fund = after_march(890, if was_matched { [("M", "C"), ("M", "B")] } else { [] })
+  for on in [92, 122] {
+    fund.close(summary_on(fund, 0))
+    load_both(edit fund, on, [line("M", 1_000, 10)], [line("C", 890, 10)])
+  }
+
+  fund.close(summary_on(fund, 0))
+  if is_removed { fund.remove_month(day(31)) }
+  _ = fund.activity.record(trade("T1", "B", 100, 13, 15))
+  if was_matched { fund.take_out("B") } else { fund.join([("M", "B")]) }
+  code = if was_matched { "B" } else { "M" }
+  load_both(edit fund, 153, [line(code, 1_000, 10)], [line(code, 900, 10)])
+  expect trade_standings(fund, 153) == ["open"]
+}
+
+test "closing doesn't let an event's second record count in place of its first" {
+  // The trade is in the new shares. It would be split again if the later record counted.
+  movements = [split("M", 2, 1, 1), split("C", 2, 1, 10), trade("T1", "C", 100, 5, 200)]
+  var fund = after_march(900, [("M", "C")], movements)
+  for on in [92, 122] {
+    fund.close(summary_on(fund, 0))
+    load_both(edit fund, on, [line("M", 1_000, 10)], [line("C", 900, 10)])
+    expect summary_on(fund, on).verdicts().map(verdict => verdict.part.quantity) == [100]
+  }
+}
+
+test "a closed month stays as it was filed, until it's reopened under today's matches" {
+  var fund = unmatched([line("M", 1_000, 10)], [line("C", 600, 10)])
+  filed = summary_on(fund, 31)
+  fund.close(filed)
+  fund.join([("M", "C")])
+  expect fund.closed == [filed]
+  fund.reopen()
+  expect gaps(fund) == ["M M plc 400"]
 }

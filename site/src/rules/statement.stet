@@ -37,6 +37,10 @@ pub fn Statement.counts(self) -> Counts {
   Counts { date: @date, lines: @lines.map(line => (line.code, Held(line.quantity))) }
 }
 
+pub fn Counts.under(self, matches: Matches) -> Counts {
+  Counts { date: @date, lines: @lines.map(((code, held)) => (Text(matches.head(code)), held)) }
+}
+
 // Its shares are priced at nothing.
 pub fn Counts.statement(self) -> Statement {
   quote = Quote { currency: "", price: 0, rate: 1 }

@@ -4,6 +4,7 @@ import time { Date }
 import ./activity { Movement, Trade }
 import ./figures { Money, Quantity }
 import ./gap { Cause }
+import ./matches { Matches }
 import ./reconcile { Holding }
 import ./review { Review, Tolerance, Verdict, allowance_of, explained, remainder }
 import ./statement { Party }
@@ -36,6 +37,7 @@ pub table Status | label: Str {
 
 // What has been decided about one holding. `open_since` is the date of the month in which it was
 // first left open, if that was an earlier one. `follow_up` says what's being done about it.
+// `other_codes` are those that were matched with its own.
 pub data Finding {
   key code: Text,
   name: Text,
@@ -45,7 +47,10 @@ pub data Finding {
   verdicts: List<Verdict>,
   open_since: Date? = none,
   follow_up: Text = "",
+  other_codes: List<Text> = [],
 }
+
+pub fn Finding.codes(self) -> List<Text> { [@code] + @other_codes }
 
 // A holding stays open while any part does, even if its open parts cancel out in money.
 pub fn Finding.is_open(self) -> Bool {
@@ -75,6 +80,7 @@ pub fn judge(
   today: Date,
   brought: read Finding?,
   follow_up: Str,
+  other_codes: [Text],
 ) -> Finding {
   claim result.code == holding.code
   claim result.difference == holding.manager.value - holding.custodian.value
@@ -85,7 +91,7 @@ pub fn judge(
     == result.verdicts.filter(it => it.is_explained()).sum(it => it.part.amount)
   claim result.explained + result.remainder == result.difference
   claim result.open_since == brought?.open_since
-  claim result.follow_up == follow_up
+  claim result.follow_up == follow_up and result.other_codes == other_codes
 
   verdicts = review.verdicts(holding, tolerance, today)
   Finding {
@@ -97,6 +103,7 @@ pub fn judge(
     verdicts,
     open_since: brought?.open_since,
     follow_up,
+    other_codes,
   }
 }
 
@@ -181,17 +188,18 @@ pub fn Summary.unsettled_trades(self) -> List<Trade> {
 }
 
 // Whether both statements were late enough to have the movement, and nothing casts doubt on that.
-pub fn Summary.shows_booked(self, movement: Movement) -> Bool {
+// The movement is under today's matches, and doubt under one code is doubt under all.
+pub spec fn Summary.shows_booked(self, movement: Movement, matches: Matches) -> Bool {
   movement.booked_on(:manager) <= @manager.listed_on
     and movement.booked_on(:custodian) <= @custodian.listed_on
-    and not @findings.any(finding => finding.casts_doubt_on(movement))
+    and not @findings.any(finding => finding.casts_doubt_on(movement, matches))
 }
 
 // A merger may have taken a trade's shares to another holding.
-fn Finding.casts_doubt_on(self, movement: Movement) -> Bool {
+spec fn Finding.casts_doubt_on(self, movement: Movement, matches: Matches) -> Bool {
   @verdicts.any(verdict => match verdict.part.cause {
-    :unsettled(trade) => movement == :trade(trade)
-    :unbooked(_, _) | :missing => @code == movement.code()
+    :unsettled(trade) => movement is :trade(other) and trade.under(matches).is_just(other)
+    :unbooked(_, _) | :missing => @codes().any(code => matches.head(code) == movement.code())
     else => false
   })
 }
