@@ -265,6 +265,25 @@ form.load .alert { flex-basis: 100%; margin: 0 }
 .pairs label { min-width: 0; margin: 0 }
 .pairs :is(input, select) { width: 100%; min-width: 0 }
 
+/* Matching codes. */
+.codes { display: flex; flex-wrap: wrap; gap: 0.35rem; margin: 0; padding: 0; list-style: none }
+.codes li {
+  display: flex;
+  align-items: center;
+  gap: 0.4rem;
+  margin: 0;
+  padding-inline-start: 0.6rem;
+  border: 1px solid var(--border);
+  border-radius: var(--radius);
+  overflow-wrap: anywhere;
+}
+.codes small { color: var(--muted-foreground) }
+form.match { display: flex; flex-flow: row wrap; align-items: end; gap: 0.5rem }
+form.match label { flex: 1 1 10rem; min-width: 0; margin: 0 }
+form.match input { width: 100%; min-width: 0 }
+form.match button { align-self: end }
+form.match .alert { flex-basis: 100%; margin: 0 }
+
 /* The trustees' summary, which is laid out as a sheet of paper. */
 .report {
   box-sizing: border-box;

@@ -93,3 +93,17 @@ pub fn october(manager: Str, custodian: Str, trades: Str = "", events: Str = "")
 pub fn explanations(tab: BrowserTab) -> List<Text> {
   tab.texts(css(".explanation h3, .explanation h3 + p"))
 }
+
+// Opens a holding on the differences, and matches it with a code.
+pub fn match_with(tab: BrowserTab, holding: Str, code: Str) {
+  tab.click("Differences")
+  tab.click(css("#holdings .row-link", text: holding))
+  tab.type("Other code", code)
+  tab.press_in("Other code", "enter")
+}
+
+// Each holding's name, code and reasons, and its difference.
+pub fn holdings(tab: BrowserTab) -> List<Text> {
+  tab.click("Differences")
+  tab.texts(css("#holdings tbody tr > *")).chunks(8).map(row => "{row[0]} | {row[6]}")
+}

@@ -8,8 +8,10 @@ import ./example/example
 import ./rules/activity { Movement }
 import ./rules/fund { Fund }
 import ./rules/gap { Part }
+import ./rules/matches { Pair }
 import ./rules/reconcile { Holding, Reconciliation, names_of }
-import ./rules/statement { Party, Statement }
+import ./rules/review { Acceptance }
+import ./rules/statement { Line, Party, Statement }
 import ./rules/summary { Summary }
 
 var history = undo.History<Fund>.new(max_steps: 50)
@@ -28,15 +30,24 @@ pub live has_both_statements = @fund.month.manager is not none and @fund.month.c
 
 // Each security's head is the code that its holding is shown under.
 pub live matches = @fund.naming()
+pub live other_codes = @matches.others()
 
 // This is also none if carrying the lists takes a figure past its limit.
 pub live reconciliation: Reconciliation? = @fund.reconciliation() catch _ { none }
 
 pub live summary: Summary? = @reconciliation.map(found => @fund.summary(found, @today))
 
-// Each security's name by its code, from whichever statements have been loaded.
+// Each code's name, from whichever statements have been loaded.
 pub live names =
   names_of(@fund.lines())
+
+live holding_names =
+  names_of(@fund.lines().map(line => Line { ..line, code: @matches.head(line.code) }))
+
+// The name of the holding that a code belongs to, or else the code that it's shown under.
+pub fn holding_name(code: Str) -> Text {
+  @holding_names.get(@matches.head(code)) else @matches.head(code)
+}
 
 fn current_date() -> Date { locale.local_date(Clock.now()) else time.date(Clock.now()) }
 
@@ -81,12 +92,17 @@ pub fn reason(code: Text, part: Part) -> Text { @reasons.get((code, part)) else 
 
 pub fn type_reason(code: Text, part: Part, text: Text) { @reasons[(code, part)] = text }
 
-// A reason doesn't come back if the figures that it was for do.
+// A reason follows its part to a matched code, and doesn't come back if the figures that it was for
+// do.
 task forget_stale_reasons {
   run while not @reasons.is_empty()
   restart on @reconciliation
 
   found = @reconciliation else return
+  @reasons = Map.of_pairs(@reasons.map(((code, part), note) => {
+    moved = Acceptance { code, part, note }.under(@matches)
+    ((moved.code, moved.part), note)
+  }))
   @reasons.retain(
     ((code, part), _) => found.holdings.any(it => it.code == code and it.parts.has(part))
   )
@@ -147,6 +163,10 @@ pub fn record(movements: [Movement]) {
 }
 
 pub fn remove(movement: Movement) { change(it => it.activity.remove(movement)) }
+
+pub fn join(pairs: [Pair]) { change(it => it.join(pairs)) }
+
+pub fn take_out(code: Text) { change(it => it.take_out(code)) }
 
 // Does nothing if that month has gone, as when another tab has just closed it.
 pub fn close_month(date: Date) {

@@ -25,6 +25,7 @@ pub table Field | label: Str        | headings: Str {
   gets          | "New shares"      | "new shares,new,receive"
   gives         | "Old shares"      | "old shares,old,for every,for"
   new_code      | "New code"        | "new code,new isin,into"
+  other_code    | "Other code"      | "other code"
 }
 
 fn Field.is_number(self) -> Bool {

@@ -116,7 +116,7 @@ fn have_same_terms(a: Event, b: Event) -> Bool {
 // Two records of one event that disagree about its terms.
 pub data Clash { first: Event, second: Event }
 
-fn clashes(a: Event, b: Event, matches: Matches) -> Bool {
+pub fn clashes(a: Event, b: Event, matches: Matches) -> Bool {
   if a.date != b.date or not matches.are_one(a.code, b.code) { return false }
   (first, second) = (a.under(matches), b.under(matches))
   are_same_event(first, second) and not have_same_terms(first, second)
@@ -170,6 +170,16 @@ pub fn Activity.under(self, matches: Matches) -> Activity {
   }
 
   Activity { movements: counted }
+}
+
+// Returns the records that don't count, because an earlier one under a matched code does.
+pub fn Activity.uncounted(self, matches: Matches) -> Set<Movement> {
+  var counted = Set.of(@under(matches).movements), uncounted = Set<Movement>()
+  for movement in @movements {
+    if not counted.swap_remove(movement.under(matches)) { uncounted.add(movement) }
+  }
+
+  uncounted
 }
 
 // Finds two recorded events that clash under the new matches, and didn't under the old.

@@ -7,6 +7,21 @@ pub fn Fund.lines(self) -> List<Line> {
   (@month.custodian?.lines else []) + (@month.manager?.lines else [])
 }
 
+// Every code in the statements, trades and events, with the manager's first.
+pub fn Fund.codes(self) -> Set<Text> {
+  var codes = Set<Text>()
+  for party in Party.all {
+    for line in @statement(party)?.lines else [] { codes.add(line.code) }
+  }
+
+  for movement in @activity.movements {
+    codes.add(movement.code())
+    if movement is :event(event) { codes.add(event.new_code) }
+  }
+
+  codes
+}
+
 // The matches, each headed by the code that its holding is shown under.
 pub fn Fund.naming(self) -> Matches {
   claim every a: Text {

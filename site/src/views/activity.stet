@@ -5,7 +5,7 @@ import time { Date }
 import extra/data_table
 import widgets/menus
 import ../reading/movements { Sort }
-import ../rules/activity { Movement }
+import ../rules/activity { Movement, clashes }
 import ../rules/gap { Cause }
 import ../rules/statement { Party }
 import ../store
@@ -55,9 +55,19 @@ table Treatment | label: Str {
   unsettled     | "Not yet settled"
   overlooked    | "Should be on it"
   later         | "Too recent"
+  repeated      | "Counted once"
+  clashing      | "Clashes with another"
 }
 
-fn treatment(movement: Movement, party: Party) -> Treatment {
+live uncounted = store.fund.activity.uncounted(store.matches)
+live events = store.fund.activity.events()
+
+fn treatment(recorded: Movement, party: Party) -> Treatment {
+  if recorded is :event(event) and @uncounted.has(recorded) {
+    return if @events.any(it => clashes(it, event, store.matches)) { :clashing } else { :repeated }
+  }
+
+  movement = recorded.under(store.matches)
   found = store.reconciliation else return :unknown
   listed_on = store.fund.statement(party)?.date else return :unknown
   if movement.booked_on(party) <= listed_on {
@@ -102,7 +112,7 @@ fn row_of(position: Int, movement: Movement) -> Row {
   Row {
     position,
     date: movement.booked_on(:manager),
-    name: store.names.get(code) else code,
+    name: store.holding_name(code),
     code,
     what: words.movement(movement),
     settles: if movement is :trade(trade) { trade.settles } else { none },
@@ -156,7 +166,7 @@ view TreatmentBadge(treatment: Treatment) {
   match treatment {
     :applied => <span class="badge primary">{treatment.label}</span>
     :unsettled | :not_held => <span class="badge warning">{treatment.label}</span>
-    :overlooked => <span class="badge danger">{treatment.label}</span>
+    :overlooked | :clashing => <span class="badge danger">{treatment.label}</span>
     else => <span class="muted">{treatment.label}</span>
   }
 }

@@ -8,6 +8,7 @@ import ../rules/statement { Party }
 import ../rules/summary { Finding, Summary }
 import ../store
 import ./explanation { Explanation }
+import ./matching { Codes, MatchForm }
 import ./parts { Amount, DialogHeader, StatusBadge }
 import ./words
 
@@ -33,6 +34,15 @@ pub view HoldingSheet(holding: Holding, found: Reconciliation, summary: Summary,
       for party in Party.all {
         <Trail party={party} code={holding.code} found={found}/>
       }
+    </section>
+    <section>
+      <h3>"Other codes"</h3>
+      if store.other_codes.get(holding.code) is some(codes) {
+        <Codes codes={codes}/>
+      } else {
+        <p class="muted">"If this security goes by another code too, match the two here."</p>
+      }
+      <MatchForm holding={holding.code}/>
     </section>
   </dialog.Sheet>
 }
@@ -150,7 +160,7 @@ view Figure(label: Str, manager: Str, custodian: Str, effect: Money, ...tr) {
 // The quantity on one party's statement, and after each step that was applied to it.
 view Trail(party: Party, code: Str, found: Reconciliation) {
   statement = store.fund.statement(party) else return
-  listed = statement.lines.filter(line => line.code == code).sum(line => line.quantity)
+  listed = statement.lines.filter(line => store.matches.are_one(line.code, code)).sum(line => line.quantity)
 
   <ol class="trail" id="trail-{party.name}">
     <li>

@@ -4,11 +4,13 @@ import extra/data_table { DataTable }
 import ../rules/figures { Money }
 import ../rules/reconcile { Reconciliation }
 import ../rules/summary { Finding, Kind, Status, Summary, kind_of }
+import ../store
 import ./parts { Amount, StatusBadge }
 import ./words
 
 data Row {
   code: Text,
+  other_codes: Text,
   name: Text,
   status: Status,
   reasons: Text,
@@ -29,6 +31,7 @@ fn rows_of(found: Reconciliation, summary: Summary) -> List<Row> {
     finding: read Finding? = findings.get(holding.code)
     Row {
       code: holding.code,
+      other_codes: (store.other_codes.get(holding.code) else []).join(" "),
       name: holding.name,
       status: finding?.status() else :agreed,
       reasons: if finding is some(known) { reasons(known) } else { "" },
@@ -57,7 +60,7 @@ fn reasons(finding: Finding) -> Text {
 pub view HoldingsTable(found: Reconciliation, summary: Summary) {
   live statuses = Status.all.map(it => data_table.FilterOption { value: it.name, label: it.label })
   live columns = [
-    data_table.column("name", "Holding", cell_class: "wrap", also_shows: ["code", "reasons"]),
+    data_table.column("name", "Holding", cell_class: "wrap", also_shows: ["code", "other_codes", "reasons"]),
     data_table.column("status", "Status", options: @statuses, cell_class: "card-top"),
     data_table.column("quantity", "Quantity effect", cell_class: "wide-only"),
     data_table.column("price", "Price effect", cell_class: "wide-only"),

@@ -102,7 +102,7 @@ pub view MovementForm(sort: Sort, on.close) {
     <DialogHeader on.close={on.close()}><h2>{@title}</h2></DialogHeader>
     <form on.submit={add()} on.input={@problem = ""}>
       <div class="pairs">
-        <CodeField field={:code} texts={edit @texts}/>
+        <CodeField field={:code} codes={store.names.keys()} texts={edit @texts}/>
         if sort == :trades {
           <TextField field={:reference} texts={edit @texts}/>
           <Choice field={:side} options={["Buy", "Sell"]} texts={edit @texts}/>
@@ -120,7 +120,7 @@ pub view MovementForm(sort: Sort, on.close) {
           <TextField field={:gets} inputmode="decimal" placeholder="2" texts={edit @texts}/>
           <TextField field={:gives} inputmode="decimal" placeholder="1" texts={edit @texts}/>
           <TextField field={:date} type="date" texts={edit @texts}/>
-          if @is_merger { <CodeField field={:new_code} texts={edit @texts}/> }
+          if @is_merger { <CodeField field={:new_code} codes={store.names.keys()} texts={edit @texts}/> }
         }
       </div>
       if sort == :events {
@@ -147,11 +147,11 @@ view Choice(field: Field, options: List<Text>, edit texts: Map<Field, Text>) {
   </label>
 }
 
-// Suggests the holdings on the statements, but takes any code, since a purchase may be a new one.
-view CodeField(field: Field, edit texts: Map<Field, Text>) {
+// Suggests some codes, but takes any code, since a purchase may be a new one.
+pub view CodeField(field: Field, codes: List<Text>, edit texts: Map<Field, Text>) {
   live typed = Text(@texts.get(field) else "")
   live matches =
-    store.names.keys().filter(code => text_search.contains("{code} {name_of(code)}", @typed))
+    codes.filter(code => text_search.contains("{code} {name_of(code)}", @typed))
 
   <label>
     {field.label}
@@ -163,7 +163,7 @@ view CodeField(field: Field, edit texts: Map<Field, Text>) {
       on.input={@texts[field] = value}
       on.pick={@texts[field] = value}
     >
-      view row(code) { "{code} · {name_of(code)}" }
+      view row(code) { if store.names.has(code) { "{code} · {name_of(code)}" } else { {code} } }
     </combobox.Combobox>
   </label>
 }

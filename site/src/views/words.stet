@@ -1,7 +1,7 @@
 // How figures, dates and movements are written on the page.
 import locale
 import time { Date }
-import ../rules/activity { Event, Movement, Trade }
+import ../rules/activity { Clash, Event, Movement, Trade }
 import ../rules/figures { Money, Price, Quantity, Quote }
 import ../rules/gap { Cause }
 import ../rules/review { Verdict }
@@ -55,6 +55,8 @@ pub fn event(change: Event) -> Text {
     return "Merger of {change.code} into {change.new_code}, {terms}"
   }
 
+  // That's a merger between matched codes.
+  if change.ratio.gets == change.ratio.gives { return "Change of code, {terms}" }
   if change.ratio.gets > change.ratio.gives {
     "Split of {terms}"
   } else {
@@ -67,6 +69,11 @@ pub fn movement(what: Movement) -> Text {
     :trade(deal) => trade(deal)
     :event(change) => event(change)
   }
+}
+
+pub fn clash(found: Clash) -> Text {
+  both = [found.first, found.second].map(it => "{it.code}: {event(it)}, on {day(it.date)}")
+  "These codes can't be matched, as two events would clash. {both.join(". ")}. Remove whichever is wrong."
 }
 
 pub table title(of: Cause) -> Str {
