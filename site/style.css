@@ -278,6 +278,7 @@ form.load .alert { flex-basis: 100%; margin: 0 }
   overflow-wrap: anywhere;
 }
 .codes small { color: var(--muted-foreground) }
+.new-pairs { margin: 0; padding: 0; overflow: auto; overflow-wrap: anywhere; list-style: none }
 form.match { display: flex; flex-flow: row wrap; align-items: end; gap: 0.5rem }
 form.match label { flex: 1 1 10rem; min-width: 0; margin: 0 }
 form.match input { width: 100%; min-width: 0 }

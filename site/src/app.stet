@@ -4,6 +4,7 @@ import calls { CallError }
 import ./views/activity
 import ./views/differences
 import ./views/layout { Layout }
+import ./views/matches
 import ./views/statements
 import ./views/trustees
 

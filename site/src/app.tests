@@ -30,7 +30,7 @@ test "an unknown address leads back" {
 
 test "nothing that's clicked or typed makes the page panic" {
   set_time_limit(5m)
-  for address in ["/", "/?holding=ELSW", "/statements", "/activity", "/summary"] {
+  for address in ["/", "/?holding=ELSW", "/statements", "/activity", "/matches", "/summary"] {
     tab = open_tab(address, browser: address)
     tab.run_random_steps(60)
     tab.close()
@@ -41,7 +41,7 @@ test "every screen fits a phone" {
   set_time_limit(120s)
   tab = open_tab("/")
   tab.resize(390, 800)
-  for address in ["/", "/statements", "/activity", "/summary"] {
+  for address in ["/", "/statements", "/activity", "/matches", "/summary"] {
     tab.visit(address)
     expect not tab.overflows_horizontally(css("html"))
   }

@@ -1,8 +1,8 @@
 // Matching a holding's codes, and taking them out again.
 import test_tabs { BrowserTab, css, open_tab }
 import ./page_helpers {
-  accept, close_month, explanations, holdings, load_events, load_list, match_with, october,
-  review_on, rows, sums,
+  accept, close_month, explanations, holdings, load_list, load_pairs, paste_rows, match_with,
+  october, review_on, rows, sums,
 }
 
 with test_tabs
@@ -187,4 +187,69 @@ test "they're seen too if they had been accepted, and the prices agree" {
   expect tab.texts(css("#drifts li")) == [
     "M The manager's list has 400 fewer shares than the recorded trades and events account for.",
   ]
+}
+
+fn listed_matches(tab: BrowserTab) -> List<Text> {
+  tab.click("Matches")
+  rows(tab, "#matches")
+}
+
+test "loaded pairs bring in a trade under a third code, which expires and isn't loaded twice" {
+  trade = "100,30/10/2026,03/11/2026"
+  tab = october("M,1100,10", "C,1000,10", trades: "T1,B,{trade}")
+  load_pairs(tab, "M,C\nC,B")
+  expect listed_matches(tab) == ["M | M C B"]
+  expect holdings(tab) == ["M M · unsettled trade | +£1,000.00", agreed]
+  tab.click("Accept 1 routine explanation")
+  review_on(tab, "2026-11-03")
+  expect sums(tab)[3..] == ["+£1,000.00", "£0.00"]
+  review_on(tab, "2026-11-04")
+  expect sums(tab)[4] == "+£1,000.00" and rows(tab, "#holdings")[0].contains("Reopened")
+  tab.click("Trades and events")
+  tab.click("Load trades")
+  paste_rows(tab, "Ref,Code,Quantity,Dealt,Settles\nT1,M,{trade}")
+  expect tab.is_visible("1 row repeats what has been recorded, and won't be counted again.")
+  expect tab.count(css(".problems")) == 0 and tab.is_disabled("Add 0 trades")
+}
+
+test "a file of pairs loads none if one clashes or can't be read" {
+  (row, problem) = each(("M,C", "C: Split of 3 for 1, on 29 Oct 2026"), ("M,", "Line 3"))
+  tab = carried("M,2000,5", "M,29/10/2026,2,1,\nC,29/10/2026,3,1,")
+  tab.click("Matches")
+  tab.click("Load pairs")
+  paste_rows(tab, "Code,Other code\nA,B\n{row}")
+  expect tab.has_text(css(".problems"), problem) and tab.count(css("form.load")) == 0
+}
+
+test "any code can be taken out, which leaves the others together" {
+  tab = october("M,1000,10", "C,600,10")
+  tab.click("Matches")
+  tab.click("Enter a match")
+  tab.type("Code", "b")
+  tab.type("Other code", "m")
+  tab.press_in("Other code", "enter")
+  load_pairs(tab, "M,C\nC,B")
+  tab.click("Take out M")
+  expect listed_matches(tab) == ["C | C B"]
+}
+
+test "a merger that clashes once a code has been taken out is marked, and isn't applied" {
+  tab = carried("B,500,20", "M,29/10/2026,1,2,B\nC,29/10/2026,1,2,D")
+  load_pairs(tab, "M,C\nB,D")
+  tab.click("Take out D")
+  expect holdings(tab) == [agreed, "B B | –"]
+  tab.click("Trades and events")
+  expect rows(tab, "#movements")[1].contains("C into D, 1 for 2 |  | Clashes with another")
+}
+
+test "two tabs' matches are both kept, and a backup has them" {
+  first = october("M,1000,10", "C,600,10")
+  second = open_tab("/")
+  load_pairs(first, "M,C")
+  load_pairs(second, "C,B")
+  first.click("Fund")
+  first.click("Save a backup")
+  other = open_tab("/", browser: "another")
+  other.store(:local, "fund", first.downloads()[0].text())
+  expect listed_matches(other) == ["M | M C B"]
 }

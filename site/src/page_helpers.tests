@@ -107,3 +107,8 @@ pub fn holdings(tab: BrowserTab) -> List<Text> {
   tab.click("Differences")
   tab.texts(css("#holdings tbody tr > *")).chunks(8).map(row => "{row[0]} | {row[6]}")
 }
+
+pub fn load_pairs(tab: BrowserTab, rows: Str) {
+  tab.click("Matches")
+  load_rows(tab, "Load pairs", rows)
+}

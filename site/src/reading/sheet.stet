@@ -25,10 +25,10 @@ pub table Field | label: Str        | headings: Str {
   gets          | "New shares"      | "new shares,new,receive"
   gives         | "Old shares"      | "old shares,old,for every,for"
   new_code      | "New code"        | "new code,new isin,into"
-  other_code    | "Other code"      | "other code"
+  other_code    | "Other code"      | "isin,sedol,cusip,ticker,identifier,id,alias,manager,custodian,from"
 }
 
-fn Field.is_number(self) -> Bool {
+pub fn Field.is_number(self) -> Bool {
   self is :quantity | :price | :rate | :value | :amount | :gets | :gives
 }
 
@@ -51,12 +51,13 @@ pub fn Sheet.new(text: Str, fields: [Field], currency: Str) -> Sheet {
     fail Problem { message: "That isn't a CSV file: {e}." }
   }
 
-  if rows.size < 2 {
-    fail Problem { message: "There has to be a row of headings, and at least one row under it." }
-  }
-
   if rows.size > max_rows {
     fail Problem { message: "There are more than {max_rows.with_commas()} rows." }
+  }
+
+  if fields.has(:other_code) { return of_pairs(rows) }
+  if rows.size < 2 {
+    fail Problem { message: "There has to be a row of headings, and at least one row under it." }
   }
 
   // Statements often begin with a title, so the headings are the row that looks most like headings.
@@ -83,6 +84,31 @@ pub fn Sheet.new(text: Str, fields: [Field], currency: Str) -> Sheet {
     rows: rows[top + 1..],
     layout: Layout { columns, has_decimal_comma },
   }
+}
+
+// Pairs of codes may have any headings or none, and a first pair mustn't be lost as if it were
+// headings. So a row counts as headings only if it names a kind of code, or whose it is.
+fn of_pairs(rows: [Row]) -> Sheet {
+  top = rows.find_where(row => filled(row) >= 2)
+    else fail Problem { message: "Each row needs two codes." }
+  cells = rows[top].cells
+  has_headings = cells.any(is_code_heading)
+  columns = List.filled_by(cells.size, at => at).filter(at => not cells[at].is_empty())
+  named = columns.filter(at => is_code_heading(cells[at]))
+  chosen = if named.size >= 2 { named } else { columns }
+  layout = Layout { columns: Map.of_pairs([(:code, chosen[0]), (:other_code, chosen[1])]) }
+  if not has_headings {
+    return Sheet { titles: [], headings: cells.map(_ => ""), rows, layout }
+  }
+
+  titles = rows[..top].flat_map(row => row.cells)
+  Sheet { titles, headings: cells, rows: rows[top + 1..], layout }
+}
+
+fn is_code_heading(cell: Str) -> Bool {
+  words = cell.lower_ascii().replace("'", " ").replace("_", " ").words().list().map(letters)
+  kinds = Field.other_code.headings.split(',').list()
+  not words.has("name") and words.any(word => word.ends_with("code") or kinds.has(word))
 }
 
 fn rows_of(text: Str, separator: csv.Separator) -> List<Row> {

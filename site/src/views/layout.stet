@@ -18,6 +18,7 @@ pub view Layout(children: view()) {
         <a href="/activity" aria-current={current("activity")}>
           <Icon name={icons.arrow_left_right}/>"Trades and events"
         </a>
+        <a href="/matches" aria-current={current("matches")}><Icon name={icons.link}/>"Matches"</a>
         <a href="/" aria-current={current("")}><Icon name={icons.diff}/>"Differences"</a>
         <a href="/summary" aria-current={current("summary")}>
           <Icon name={icons.scroll_text}/>"Summary"

@@ -117,8 +117,10 @@ view Columns(headings: List<Text>, fields: List<Field>, edit layout: Layout) {
     }
   }
 
+  has_figures = fields.any(field => field.is_number())
+
   <fieldset class="column-choices">
-    <legend>"Which column is which. Dates are read with the day first."</legend>
+    <legend>"Which column is which." if has_figures { " Dates are read with the day first." }</legend>
     for field in fields {
       <label>
         {field.label}
@@ -133,6 +135,7 @@ view Columns(headings: List<Text>, fields: List<Field>, edit layout: Layout) {
       </label>
     }
   </fieldset>
+  if not has_figures { return }
   <label>
     <input
       type="checkbox"

@@ -1,5 +1,6 @@
 // The controls that match codes and take them out, which several screens use.
 import icons { Icon }
+import ../reading/pairs { read_pair }
 import ../reading/sheet { Entry, Field }
 import ../store
 import ./recording { CodeField }
@@ -34,8 +35,9 @@ pub view MatchForm(holding: Text? = none, on.join) {
   live others = @codes.filter(code => store.matches.head(code) != holding)
 
   fn join() {
-    entry = Entry { texts: @texts }
-    pair = (holding else entry.required_code(:code), entry.required_code(:other_code)) catch e {
+    var entry = Entry { texts: @texts }
+    if holding is some(code) { entry.texts[:code] = code }
+    pair = read_pair(entry) catch e {
       @problem = e.message
       return
     }

@@ -1,0 +1,27 @@
+fn read(text: Str) -> Reading<Pair> { read_pairs(Sheet(text, fields, "GBP")) }
+
+test "pairs may have any of the usual headings, or none" {
+  headings = each(
+    "",
+    "Code,Other code\n",
+    "SEDOL,ISIN\n",
+    "Manager,Custodian\n",
+    "Code1,Code2\n",
+    "From,To\n",
+    "Our codes\nManager's code,Custodian's code\n",
+    "Code,Matches\n",
+  )
+  expect read("{headings}0263494,gb 0002634946\nC,B")
+    == Reading { items: [("0263494", "GB0002634946"), ("C", "B")] }
+}
+
+test "one pair is enough, and names beside the codes are passed over" {
+  expect read("M;C").items == [("M", "C")]
+  expect read("Manager name,Manager code,Custodian name,ISIN\nAcme,M,ACME,C").items == [("M", "C")]
+}
+
+test "a row with one code is a problem, even the first" {
+  expect read("M,\nA,B\n,C").problems
+    == ["Line 1: “Other code” is empty.", "Line 3: “Code” is empty."]
+  expect read("M\nC") fails sheet.Problem { .. }
+}
