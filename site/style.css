@@ -278,6 +278,10 @@ form.load .alert { flex-basis: 100%; margin: 0 }
   overflow-wrap: anywhere;
 }
 .codes small { color: var(--muted-foreground) }
+.suggested { display: grid; grid-template-columns: minmax(0, 1fr); gap: 0.6rem; margin-top: 1rem }
+.suggested > header { display: flex; flex-wrap: wrap; align-items: center; justify-content: space-between; gap: 0.5rem 1rem }
+.suggested h2 { margin: 0; font-size: 1.15rem }
+.suggested .titled { overflow-wrap: anywhere }
 .new-pairs { margin: 0; padding: 0; overflow: auto; overflow-wrap: anywhere; list-style: none }
 form.match { display: flex; flex-flow: row wrap; align-items: end; gap: 0.5rem }
 form.match label { flex: 1 1 10rem; min-width: 0; margin: 0 }

@@ -52,7 +52,7 @@ pub fn load_list(tab: BrowserTab, party: Str, rows: Str, on: Str = "31/10") {
   load_rows(
     tab,
     "{if is_loaded { "Replace" } else { "Load" }} the {party}'s statement",
-    "As at {on}/2026\nCode,Quantity,Price\nX,100,1\n{rows}",
+    "As at {on}/2026\nCode,Quantity,Price,Name\nX,100,1\n{rows}",
   )
 }
 

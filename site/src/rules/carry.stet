@@ -275,7 +275,7 @@ fn opening_positions(lines: [Line]) -> Map<Text, Position> {
 }
 
 // A line with no shares, no value and no price says nothing, and mustn't price what's bought later.
-fn is_blank(line: Line) -> Bool {
+pub fn is_blank(line: Line) -> Bool {
   line.quantity == 0 and line.value == 0 and (line.quote.price == 0 or line.quote.rate == 0)
 }
 

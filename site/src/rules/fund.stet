@@ -13,6 +13,7 @@ import ./review {
   Acceptance, Review, Tolerance, Verdict, allowance_of, is_routine, is_same_part, is_slow,
 }
 import ./statement { Counts, Line, Party, Statement }
+import ./suggestions { Suggestions, suggest }
 import ./summary { Drift, Finding, Summary, Totals, judge }
 
 part matching

@@ -43,6 +43,23 @@ pub fn Matches.join(edit self, a: Text, b: Text) {
   @heads[lost] = kept
 }
 
+// Joins each code to the first that has the same key, and returns the pairs that weren't one already.
+pub fn Matches.join_alike<K: Key + Copy + Owned>(
+  edit self,
+  codes: [Text],
+  key_of: fn(Text) -> K?,
+) -> List<Pair> {
+  var firsts = Map<K, Text>(), pairs = List<Pair>()
+  for code in codes {
+    first = copy firsts.get_or_insert(key_of(code) else continue, code)
+    if @are_one(first, code) { continue }
+    @join(first, code)
+    pairs.push((first, code))
+  }
+
+  pairs
+}
+
 fn handed_over(take heads: Map<Text, Text>, from: Str, to: Str) -> Map<Text, Text> {
   for _, edit head in heads {
     if head == from { head = to }

@@ -8,7 +8,7 @@ pub fn Fund.lines(self) -> List<Line> {
 }
 
 // Every code in the statements, trades and events, with the manager's first.
-pub fn Fund.codes(self) -> Set<Text> {
+pub fn Fund.codes(self) -> List<Text> {
   var codes = Set<Text>()
   for party in Party.all {
     for line in @statement(party)?.lines else [] { codes.add(line.code) }
@@ -19,7 +19,12 @@ pub fn Fund.codes(self) -> Set<Text> {
     if movement is :event(event) { codes.add(event.new_code) }
   }
 
-  codes
+  codes.map(code => code)
+}
+
+pub fn Fund.suggestions(self) -> Suggestions {
+  (manager, custodian) = (@month.manager?.lines else [], @month.custodian?.lines else [])
+  suggest(@codes(), manager, custodian, @matches, @tolerance)
 }
 
 // The matches, each headed by the code that its holding is shown under.

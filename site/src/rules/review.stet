@@ -70,7 +70,11 @@ spec fn is_within(amount: Money, percent: Percent, value: Money) -> Bool {
 
 // The most that a holding's tolerance allows, in whole pennies.
 pub fn allowance_of(holding: Holding, tolerance: Tolerance) -> Money {
-  Money.units(Int(i128(holding.manager.value.units).abs() * tolerance.units / 10_000))
+  allowance_on(holding.manager.value, tolerance)
+}
+
+pub fn allowance_on(value: Money, tolerance: Tolerance) -> Money {
+  Money.units(Int(i128(value.units).abs() * tolerance.units / 10_000))
 }
 
 // Whether a part needs a reason whatever the date. An event that isn't booked is only a guess, and

@@ -10,6 +10,7 @@ import ./holding { HoldingSheet }
 import ./holdings_table { HoldingsTable }
 import ./layout { Layout }
 import ./parts { NothingToCompare }
+import ./suggested { Suggested }
 import ./words
 
 view Differences(holding: Text = "") at "/" in Layout {
@@ -28,6 +29,7 @@ view Differences(holding: Text = "") at "/" in Layout {
     <AcceptRoutine count={store.fund.routine_parts(found, store.today).size}/>
   </header>
   <Sums summary={summary}/>
+  <Suggested/>
   <div class="overview">
     <div class="card"><h2>"What the difference is made of"</h2><Causes summary={summary}/></div>
     <div class="card"><h2>"Dates"</h2><Dates summary={summary}/></div>

@@ -31,7 +31,7 @@ pub view MatchForm(holding: Text? = none, on.join) {
   var texts = Map<Field, Text>()
   var problem = ""
 
-  live codes = store.fund.codes().map(code => code)
+  live codes = store.fund.codes()
   live others = @codes.filter(code => store.matches.head(code) != holding)
 
   fn join() {
