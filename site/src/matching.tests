@@ -1,8 +1,8 @@
 // Matching a holding's codes, and taking them out again.
 import test_tabs { BrowserTab, css, open_tab }
 import ./page_helpers {
-  accept, close_month, explanations, holdings, load_list, load_pairs, paste_rows, match_with,
-  october, review_on, rows, sums,
+  accept, close_month, explanations, holdings, load_list, load_pairs, paste_rows, match_news,
+  match_with, october, review_on, rows, sums,
 }
 
 with test_tabs
@@ -156,6 +156,7 @@ test "a code that's taken out next month leaves the difference's age behind" {
   tab = closed_with_400_missing()
   load_november(tab, "M,1000,10", "C,600,10")
   take_out(tab, "M", "C")
+  expect match_news(tab) == ["C was taken out of its match with M."]
   close_month(tab)
   expect tab.texts(css("#brought li")) == [
     "M +£10,000.00 The custodian holds 1,000 fewer than the manager reports. Open since 31 October 2026.",

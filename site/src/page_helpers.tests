@@ -112,3 +112,9 @@ pub fn load_pairs(tab: BrowserTab, rows: Str) {
   tab.click("Matches")
   load_rows(tab, "Load pairs", rows)
 }
+
+// What the trustees are told of the matches.
+pub fn match_news(tab: BrowserTab) -> List<Text> {
+  tab.click("Summary")
+  tab.texts(css("#matched li"))
+}

@@ -1,6 +1,8 @@
 // The matches that the differences suggest.
 import test_tabs { BrowserTab, css }
-import ./page_helpers { explanations, holdings, october, rows, sums }
+import ./page_helpers {
+  close_month, explanations, holdings, load_list, match_news, october, rows, sums,
+}
 
 with test_tabs
 
@@ -25,6 +27,15 @@ test "one button matches SEDOLs with their ISINs, and leaves just the real short
   expect holdings(tab) == [short]
   tab.click("0798059")
   expect explanations(tab)[1] == "The custodian holds 1,000 fewer than the manager reports."
+  tab.click("Close")
+  counted: List<Text> = ["2 new matches fit by code, as a SEDOL fits its ISIN."]
+  expect match_news(tab) == counted
+  close_month(tab)
+  load_list(tab, "manager", sedols(first), on: "30/11")
+  load_list(tab, "custodian", isins, on: "30/11")
+  expect holdings(tab).size == 3 and suggested(tab).is_empty() and match_news(tab).is_empty()
+  tab.click("31 Oct 2026")
+  expect tab.texts(css("#matched li")) == counted
 }
 
 test "the button passes over a code that fits two ISINs" {
@@ -40,6 +51,7 @@ test "holdings with one name are suggested, and accepted singly" {
   expect tab.count(css(".suggested header button")) == 0
   tab.click("Match M with C")
   expect holdings(tab)[0] == "Acme plc. M · missing | +£4,000.00"
+  expect match_news(tab) == ["M (Acme plc.) was matched with C (ACME PLC)."]
 }
 
 test "without names, it takes the same quantity, a value within the tolerance and no rival" {

@@ -8,7 +8,8 @@ import ./drift { drifts_of, suspects_in }
 import ./figures { Money }
 import ./gap { Part }
 import ./matches { Matches, Pair }
-import ./reconcile { Holding, Reconciliation, reconcile }
+import ./news { Link, News, link, news_of }
+import ./reconcile { Holding, Reconciliation, names_of, reconcile }
 import ./review {
   Acceptance, Review, Tolerance, Verdict, allowance_of, is_routine, is_same_part, is_slow,
 }
@@ -28,6 +29,10 @@ pub data Month {
   review: Review = Review {},
   follow_ups: Map<Text, Text> = Map(),
   review_date: Date? = none,
+
+  // The matches that the month began with, and the codes that have been taken out since.
+  opening_matches: Matches = Matches(),
+  taken_out: List<Link> = [],
 }
 
 pub data Fund {
@@ -258,6 +263,9 @@ pub fn Fund.summary(self, found: Reconciliation, today: Date) -> Summary {
   claim result.drifts
     == @drifts(:manager, result.cleared, found) + @drifts(:custodian, result.cleared, found)
 
+  // The trustees hear of what has been matched and taken out.
+  claim result.news == @news()
+
   // Each part stands as her acceptances say, on the day that she chose.
   claim result.reviewed_on == max(found.date, @month.review_date else today)
   claim every finding in result.findings {
@@ -305,6 +313,7 @@ pub fn Fund.summary(self, found: Reconciliation, today: Date) -> Summary {
     findings,
     drifts: @drifts(:manager, cleared, found) + @drifts(:custodian, cleared, found),
     cleared,
+    news: @news(),
   }
 }
 
@@ -520,7 +529,14 @@ pub fn Fund.close(edit self, summary: Summary) {
   claim every movement in @activity.movements { (old @activity).movements.has(movement) }
   claim @can_reopen() and @last_month == old @month
 
-  next = Month { review: Review { acceptances: timing_explanations(summary) } }
+  // The matches go on into next month, where they aren't new.
+  claim @matches == old @matches and @month.opening_matches == @matches
+
+  next = Month {
+    review: Review { acceptances: timing_explanations(summary) },
+    opening_matches: @matches,
+  }
+
   @earlier_counts = @counts_to_keep()
   @last_month = replace(edit @month, next)
   @forget_old_activity(summary)
@@ -613,7 +629,11 @@ pub fn Fund.has_new_work(self) -> Bool {
 pub fn Fund.reopen(edit self) {
   claim if (old self).can_reopen() {
     old @last_month is some(last)
-      and @month == Month { ..last, review: last.review.under(@naming()) }
+      and @month == Month {
+        ..last,
+        review: last.review.under(@naming()),
+        taken_out: last.taken_out + old @month.taken_out,
+      }
       and @closed == (old @closed)[..max(0, old @closed.size - 1)]
   } else {
     identical(self, old self)
@@ -622,7 +642,9 @@ pub fn Fund.reopen(edit self) {
   claim identical(@activity, old @activity) and identical(@matches, old @matches)
 
   if not @can_reopen() { return }
+  taken_out = copy @month.taken_out
   @month = @last_month.take() else return
+  @month.taken_out += taken_out
   @month.review = @month.review.under(@naming())
   _ = @closed.pop()
 }

@@ -812,3 +812,62 @@ test "a closed month stays as it was filed, until it's reopened under today's ma
   fund.reopen()
   expect gaps(fund) == ["M M plc 400"]
 }
+
+fn news(summary: Summary) -> List<Text> {
+  summary.news.made.map(it => "{it.first.name} with {it.second.name}")
+    + summary.news.taken_out.map(it => "{it.first.name} from {it.second.name}")
+}
+
+test "a reopened month reports what was done to the matches in it, and since" {
+  var fund = after_march(600, [("M", "C")])
+  expect news(fund.closed[0]) == ["M plc with C plc"] and news(summary_on(fund, 61)).is_empty()
+  load_both(
+    edit fund,
+    61,
+    [line("M", 1_000, 10), line("N", 1, 1)],
+    [line("C", 600, 10), line("D", 1, 1)],
+  )
+  fund.join([("D", "N")])
+  fund.close(summary_on(fund, 61))
+  fund.take_out("C")
+  fund.reopen()
+  expect news(summary_on(fund, 61)) == ["N plc with D plc", "C plc from M plc"]
+  fund.join([("C", "M")])
+  expect news(summary_on(fund, 61)) == ["N plc with D plc"]
+}
+
+type Letter = Int where 0 <= it <= 4
+type Rematch = join(Letter, Letter) | take_out(Letter)
+
+fn rematch_all(edit fund: Fund, acts: [Rematch]) {
+  for act in acts {
+    match act {
+      :join(a, b) => fund.join([("{a}", "{b}")])
+      :take_out(code) => fund.take_out("{code}")
+    }
+  }
+}
+
+test "whatever is matched or taken out, no total moves and no open difference is lost" (
+  in_march: [Rematch; 3],
+  in_april: [Rematch; 4],
+  shares: [Few; 6],
+) {
+  lists = [0, 2].map(
+    from => List.filled_by(3, at => line("{from + at}", Quantity(shares[from / 2 * 3 + at]), 1))
+  )
+  var fund = unmatched(lists[0], lists[1])
+  stated = summary_on(fund, 31)
+  rematch_all(edit fund, in_march)
+  fund.close(summary_on(fund, 31))
+  load_both(edit fund, 61, lists[0], lists[1])
+  rematch_all(edit fund, in_april)
+  summary = summary_on(fund, 61)
+  expect (summary.manager.carried, summary.custodian.carried)
+    == (stated.manager.stated, stated.custodian.stated)
+  expect summary.drifts.is_empty()
+  for was in fund.closed[0].open() {
+    is_open = summary.open().any(it => it.codes().has(was.code) and it.open_since == day(31))
+    expect is_open != summary.cleared.any(it => it.name == was.name)
+  }
+}

@@ -94,6 +94,9 @@ pub fn Fund.take_out(edit self, code: Text) {
   others = copy naming.others().get(shown) else return
   parted = if code == shown { others[0] } else { code }
 
+  parting = link((code, if code == shown { parted } else { shown }), @known_names())
+  if not @month.taken_out.has(parting) { @month.taken_out.push(parting) }
+
   // What was accepted may turn out to be all in either of the two holdings.
   @drop_lapsed([shown])
   var to_parted = Matches()
@@ -110,7 +113,7 @@ pub fn Fund.take_out(edit self, code: Text) {
 // nothing is accepted that wasn't for the same figures.
 spec fn Fund.has_only_rematched(self, before: Fund) -> Bool {
   (now, then) = (@month.review.acceptances, before.month.review.acceptances)
-  month = Month { ..before.month, review: @month.review }
+  month = Month { ..before.month, review: @month.review, taken_out: @month.taken_out }
   identical(self, Fund { ..before, matches: @matches, month })
     and (every was in then {
       not was.is_of_trade() or now.has(was) or now.has(was.under(@naming()))
@@ -159,4 +162,14 @@ fn Fund.notes(self) -> Map<Text, Text> {
   }
 
   notes
+}
+
+// A code that has gone from the statements may have had a name last month.
+fn Fund.known_names(self) -> Map<Text, Text> {
+  last = @last_month else return names_of(@lines())
+  names_of((last.custodian?.lines else []) + (last.manager?.lines else []) + @lines())
+}
+
+fn Fund.news(self) -> News {
+  news_of(@month.opening_matches, @naming(), @month.taken_out, @codes(), names_of(@lines()))
 }

@@ -5,6 +5,7 @@ import ./activity { Movement, Trade }
 import ./figures { Money, Quantity }
 import ./gap { Cause }
 import ./matches { Matches }
+import ./news { News }
 import ./reconcile { Holding }
 import ./review { Review, Tolerance, Verdict, allowance_of, explained, remainder }
 import ./statement { Party }
@@ -130,6 +131,7 @@ pub data Summary {
   findings: List<Finding>,
   cleared: List<Finding>,
   drifts: List<Drift> = [],
+  news: News = News {},
 }
 
 pub fn Summary.difference(self) -> Money { @manager.carried - @custodian.carried }

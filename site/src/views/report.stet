@@ -2,6 +2,7 @@
 // reads as it did on the day.
 import time { Date }
 import ../rules/figures { Money }
+import ../rules/news { Named, News }
 import ../rules/review { Verdict, explained, remainder }
 import ../rules/summary { Finding, Drift, Kind, Summary, Totals }
 import ../store
@@ -52,6 +53,7 @@ pub view Report(summary: Summary) {
       </ul>
     }
     <Drifts drifts={summary.drifts.filter(it => it.position is none)}/>
+    <MatchNews news={summary.news}/>
     <footer><span>"Secretary"</span><span>"Chair of trustees"</span><span>"Date"</span></footer>
   </article>
 }
@@ -66,6 +68,26 @@ view Drifts(drifts: List<Drift>) {
     }
   </ul>
 }
+
+view MatchNews(news: News) {
+  if news == News {} { return }
+  <h3>"Codes matched since last month"</h3>
+  <ul class="findings" id="matched">
+    if news.by_code > 0 {
+      <li>
+        <p>"{news.by_code.with_noun("new match fits", "new matches fit")} by code, as a SEDOL fits its ISIN."</p>
+      </li>
+    }
+    for at, link in news.made key at {
+      <li><p>"{named(link.first)} was matched with {named(link.second)}."</p></li>
+    }
+    for at, link in news.taken_out key at {
+      <li><p>"{named(link.first)} was taken out of its match with {named(link.second)}."</p></li>
+    }
+  </ul>
+}
+
+fn named(it: Named) -> Text { words.code(it.code, it.name) }
 
 fn has_explanation(finding: Finding) -> Bool { finding.verdicts.any(it => it.is_explained()) }
 

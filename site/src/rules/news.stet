@@ -1,0 +1,54 @@
+// What the trustees are told of the matches, since a wrong one could hide missing shares.
+import ./matches { Matches, Pair }
+import ./suggestions { fitting_keys }
+
+// `name` is empty if no statement gives one.
+pub data Named { code: Text, name: Text }
+
+pub data Link { first: Named, second: Named }
+
+// `by_code` counts the new matches that fit by code, and `made` has every other. In `taken_out`,
+// the first code was taken out of the second's holding.
+pub data News { by_code: Int = 0, made: List<Link> = [], taken_out: List<Link> = [] }
+
+pub fn link(pair: Pair, names: Map<Text, Text>) -> Link {
+  Link {
+    first: Named { code: pair.0, name: names.get(pair.0) else "" },
+    second: Named { code: pair.1, name: names.get(pair.1) else "" },
+  }
+}
+
+// `before` has the matches as they were when last month was closed, and `codes` those that are in
+// the statements, trades and events.
+pub fn news_of(
+  before: Matches,
+  now: Matches,
+  taken_out: [Link],
+  codes: [Text],
+  names: Map<Text, Text>,
+) -> News {
+  // Each code that's taken out is reported, unless it has been put back.
+  claim result.taken_out == taken_out.filter(it => not now.are_one(it.first.code, it.second.code))
+
+  (fitting, others) = new_pairs(before, now, codes)
+  News {
+    by_code: fitting.size,
+    made: others.map(pair => link(pair, names)),
+    taken_out: taken_out.filter(it => not now.are_one(it.first.code, it.second.code)),
+  }
+}
+
+// Returns enough pairs to get from last month's matches to today's: first those that fit by code,
+// and then the others. They aren't the pairs that she entered, since the code in the middle of two
+// may have been taken out.
+fn new_pairs(before: Matches, now: Matches, codes: [Text]) -> (List<Pair>, List<Pair>) {
+  keys = fitting_keys(codes + now.codes())
+
+  // A pair is named by its holding's code, and by another that's in use if there is one.
+  matched = now.others().keys() + codes.filter(code => now.has(code)) + now.codes()
+  var told = Matches()
+  _ = told.join_alike(matched, code => (Text(now.head(code)), Text(before.head(code))))
+  fitting = told.join_alike(matched, code => (Text(now.head(code)), Text(try keys.get(code))))
+  others = told.join_alike(matched, code => Text(now.head(code)))
+  (fitting, others)
+}
