@@ -1,13 +1,15 @@
 import test_tabs { css, open_tab }
-import ./page_helpers { rows, sums }
+import ./page_helpers { accept_example_matches, match_news, rows, sums }
 
 with test_tabs
 
 test "a first visit shows the example, with each gap divided into effects" {
   tab = open_tab("/")
   expect tab.is_visible("Differences at 30 November 2026")
-  expect tab.is_visible("Agreed: 6 of 15 holdings. Explained: 0. Open: 9.")
-  expect sums(tab) == ["£8,457,683.71", "£8,293,660.51", "+£164,023.20", "£0.00", "+£164,023.20"]
+  expect tab.is_visible("Agreed: 6 of 19 holdings. Explained: 0. Open: 13.")
+  accept_example_matches(tab)
+  expect tab.is_visible("Agreed: 8 of 17 holdings. Explained: 0. Open: 9.")
+  expect sums(tab) == ["£8,509,683.71", "£8,345,660.51", "+£164,023.20", "£0.00", "+£164,023.20"]
   expect rows(tab, "#holdings")[..10] == [
     "Brackley Foods BRCK · unsettled trade | Open | +£92,700.00 | – | – | – | +£92,700.00 | +£92,700.00",
     "Ingleby Mining INGL · unsettled trade | Open | −£57,400.00 | – | – | – | −£57,400.00 | −£57,400.00",
@@ -19,6 +21,20 @@ test "a first visit shows the example, with each gap divided into effects" {
     "Treasury 4.25% 2032 TR32 · accrual or rounding | Open | – | – | – | +£4,762.50 | +£4,762.50 | +£4,762.50",
     "Graubach Maschinen GRAU · exchange rate | Open | – | – | +£1,424.24 | – | +£1,424.24 | +£1,424.24",
     "Aldwick Water ALDW | Agreed | – | – | – | – | – | –",
+  ]
+}
+
+test "the example has one match already, and suggests one of each kind" {
+  tab = open_tab("/")
+  expect rows(tab, "#suggested") == [
+    "0731562 (Pennant Shipping) Manager: 8,000, worth £30,000.00 | GB0007315624 (Pennant Shipping Ord 25p) Custodian: 8,000, worth £30,000.00 | By code | Match",
+    "QRLY (Quarley Mills plc) Manager: 5,000, worth £22,000.00 | 44817 (QUARLEY MILLS PLC) Custodian: 5,000, worth £22,000.00 | By likeness | Match",
+  ]
+  accept_example_matches(tab)
+  expect match_news(tab) == [
+    "1 new match fits by code, as a SEDOL fits its ISIN.",
+    "MORI (Morioka Robotics) was matched with JP3900000005 (Morioka Robotics).",
+    "QRLY (Quarley Mills plc) was matched with 44817 (QUARLEY MILLS PLC).",
   ]
 }
 

@@ -59,7 +59,7 @@ test "the routine explanations are accepted together, and undone together" {
   expect tab.is_disabled("Undo")
   tab.click("Accept 7 routine explanations")
   expect sums(tab)[2..] == ["+£164,023.20", "+£74,643.20", "+£89,380.00"]
-  expect tab.is_visible("Agreed: 6 of 15 holdings. Explained: 5. Open: 4.")
+  expect tab.is_visible("Agreed: 6 of 19 holdings. Explained: 5. Open: 8.")
   tab.click("Undo")
   expect sums(tab)[3] == "£0.00" and tab.is_disabled("Undo")
 }

@@ -16,11 +16,11 @@ fn drop(tab: BrowserTab, name: Str, bytes: [u8]) {
 
 test "each statement is shown as it was sent" {
   tab = open_tab("/statements")
-  expect tab.texts(css(".statement .total")) == ["£8,457,683.71", "£8,230,210.51"]
+  expect tab.texts(css(".statement .total")) == ["£8,509,683.71", "£8,282,210.51"]
   expect rows(tab, "#lines")[4]
     == "ELSW | Elsworth Software | 5,200 | 184.60 USD | 0.7874 | £755,841.01"
   tab.click("Custodian's list")
-  expect rows(tab, "#lines")[15]
+  expect rows(tab, "#lines")[17]
     == "TR32 | Treasury 4.25% 2032 | 1,500,000 | 0.9912 GBP | 1 | £1,486,800.00"
 }
 
@@ -104,7 +104,7 @@ test "a workbook is turned away, and giving up changes nothing" {
   )
   paste_rows(tab, "Code,Quantity,Price\nA,10,3")
   tab.press("escape")
-  expect tab.texts(css(".statement .total"))[1] == "£8,230,210.51" and tab.is_disabled("Undo")
+  expect tab.texts(css(".statement .total"))[1] == "£8,282,210.51" and tab.is_disabled("Undo")
 }
 
 test "with a statement removed there's nothing to compare, until that's undone" {
@@ -113,5 +113,5 @@ test "with a statement removed there's nothing to compare, until that's undone" 
   tab.click("Differences")
   expect tab.is_visible("There's nothing to compare yet")
   tab.click("Undo")
-  expect sums(tab)[0] == "£8,457,683.71"
+  expect sums(tab)[0] == "£8,509,683.71"
 }

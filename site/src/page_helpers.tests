@@ -24,8 +24,15 @@ pub fn accept(tab: BrowserTab, kind: Str, reason: Str = "") {
   tab.click(css(".kind-{kind} form button"))
 }
 
-// Accepts the example's routine explanations, and Dunmere's split, which needs a reason.
+pub fn accept_example_matches(tab: BrowserTab) {
+  tab.click("Accept 1 match by code")
+  tab.click("Match QRLY with 44817")
+}
+
+// Accepts the example's matches, its routine explanations, and Dunmere's split, which needs a
+// reason.
 pub fn explain_november(tab: BrowserTab) {
+  accept_example_matches(tab)
   tab.click("Accept 7 routine explanations")
   tab.click("Dunmere Pharmaceuticals")
   accept(tab, "events", "The bank is booking it.")

@@ -30,7 +30,7 @@ test "a file that's loaded twice is applied once" {
   expect tab.is_disabled("Add 0 trades")
   tab.click("Close")
   tab.click("Differences")
-  expect sums(tab)[1..3] == ["£8,314,850.51", "+£142,833.20"]
+  expect sums(tab)[1..3] == ["£8,366,850.51", "+£142,833.20"]
 }
 
 test "a file of trades waits for the decimal mark too, and she can change her mind" {

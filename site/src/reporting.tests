@@ -19,11 +19,11 @@ fn reviewed() -> BrowserTab {
 test "the summary's figures lead from the two statements to what's unexplained" {
   tab = reviewed()
   expect tab.texts(css(".conclusion")) == [
-    "The manager's total is £164,023.20 above the custodian's. Of 15 holdings, 2 have a difference that isn't explained, worth £31,150.00 in all, or £11,230.00 when those that go opposite ways are set off.",
+    "The manager's total is £164,023.20 above the custodian's. Of 17 holdings, 2 have a difference that isn't explained, worth £31,150.00 in all, or £11,230.00 when those that go opposite ways are set off.",
   ]
   expect rows(tab, "#totals") == [
-    "Manager, 30 Nov 2026 | £8,457,683.71 | – | £8,457,683.71",
-    "Custodian, 27 Nov 2026 | £8,230,210.51 | +£63,450.00 | £8,293,660.51",
+    "Manager, 30 Nov 2026 | £8,509,683.71 | – | £8,509,683.71",
+    "Custodian, 27 Nov 2026 | £8,282,210.51 | +£63,450.00 | £8,345,660.51",
     "Difference | +£227,473.20 | −£63,450.00 | +£164,023.20",
   ]
   expect rows(tab, "#kinds") == [

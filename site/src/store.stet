@@ -38,8 +38,7 @@ pub live reconciliation: Reconciliation? = @fund.reconciliation() catch _ { none
 pub live summary: Summary? = @reconciliation.map(found => @fund.summary(found, @today))
 
 // Each code's name, from whichever statements have been loaded.
-pub live names =
-  names_of(@fund.lines())
+pub live names = names_of(@fund.lines())
 
 live holding_names =
   names_of(@fund.lines().map(line => Line { ..line, code: @matches.head(line.code) }))
@@ -103,6 +102,7 @@ task forget_stale_reasons {
     moved = Acceptance { code, part, note }.under(@matches)
     ((moved.code, moved.part), note)
   }))
+
   @reasons.retain(
     ((code, part), _) => found.holdings.any(it => it.code == code and it.parts.has(part))
   )

@@ -1,5 +1,7 @@
 import test_tabs { BrowserTab, css, open_tab }
-import ./page_helpers { accept, explain_november, october, review_on, rows, sheet_sums, sums }
+import ./page_helpers {
+  accept, accept_example_matches, explain_november, october, review_on, rows, sheet_sums, sums,
+}
 
 with test_tabs
 
@@ -7,6 +9,7 @@ fn blocks(tab: BrowserTab, standing: Str) -> Int { tab.count(css(".block.is-{sta
 
 test "the chart has each kind's total, and draws each part to scale" {
   tab = open_tab("/")
+  accept_example_matches(tab)
   expect tab.texts(css(".cause .net"))
     == ["+£64,207.38", "+£56,400.00", "+£23,791.26", "+£3,632.06", "+£4,762.50", "+£11,230.00"]
 

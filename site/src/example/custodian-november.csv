@@ -11,7 +11,9 @@ As at,Security ID,Security description,Settled units,Ccy,Local price,FX rate,Val
 27/11/2026,JURA,Jura Telecom,"40,000",GBP,3.05,1,"122,000.00"
 27/11/2026,KEST,Kestrel Networks,"25,000",GBP,12.20,1,"305,000.00"
 27/11/2026,LOWT,Lowther Insurance,"51,000",GBP,7.05,1,"359,550.00"
-27/11/2026,MORI,Morioka Robotics,"30,000",JPY,4120,0.005138,"635,056.80"
+27/11/2026,JP3900000005,Morioka Robotics,"30,000",JPY,4120,0.005138,"635,056.80"
 27/11/2026,NETH,Netherby Brewery,"2,400",GBP,4.15,1,"9,960.00"
 27/11/2026,OSPR,Osprey Global Bond Fund,"900,000",GBP,1.0432,1,"938,880.00"
+27/11/2026,GB0007315624,Pennant Shipping Ord 25p,"8,000",GBP,3.75,1,"30,000.00"
+27/11/2026,44817,QUARLEY MILLS PLC,"5,000",GBP,4.40,1,"22,000.00"
 27/11/2026,TR32,Treasury 4.25% 2032,"1,500,000",GBP,99.12,1,"1,486,800.00"

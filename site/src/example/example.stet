@@ -21,6 +21,9 @@ pub fn november() -> Fund {
     load(edit fund, :custodian, "custodian-november.csv", custodian_november)
     record(edit fund, :trades, trades_november)
     record(edit fund, :events, events)
+
+    // Pennant and Quarley go by two codes as well, and are left to be suggested.
+    fund.join([("MORI", "JP3900000005")])
   } catch _ {
     panic("the example's files can be read")
   }

@@ -15,4 +15,6 @@ KEST,Kestrel Networks,35000,12.48,GBP,1,436800.00
 LOWT,Lowther Insurance,60000,7.12,GBP,1,427200.00
 MORI,Morioka Robotics,30000,4205,JPY,0.005102,643617.30
 OSPR,Osprey Global Bond Fund,900000,1.0467,GBP,1,942030.00
+0731562,Pennant Shipping,8000,3.80,GBP,1,30400.00
+QRLY,Quarley Mills plc,5000,4.32,GBP,1,21600.00
 TR32,Treasury 4.25% 2032,1500000,99.30,GBP,1,1493687.50

@@ -15,4 +15,6 @@ KEST,Kestrel Networks,35000,12.20,GBP,1,427000.00
 LOWT,Lowther Insurance,60000,7.05,GBP,1,423000.00
 MORI,Morioka Robotics,30000,4120,JPY,0.005138,635056.80
 OSPR,Osprey Global Bond Fund,900000,1.0432,GBP,1,938880.00
+0731562,Pennant Shipping,8000,3.75,GBP,1,30000.00
+QRLY,Quarley Mills plc,5000,4.40,GBP,1,22000.00
 TR32,Treasury 4.25% 2032,1500000,99.12,GBP,1,1491562.50

@@ -37,13 +37,20 @@ pub fn suspects_in(last: [Finding], cleared: [Finding], matches: Matches) -> Lis
 
   var suspects = List<Suspect>()
   for at, was in cleared {
-    if was.has_missing() { suspects.push(Suspect { code: was.code, name: was.name, position: at }) }
+    if was.has_missing() {
+      suspects.push(Suspect { code: was.code, name: was.name, position: at })
+    }
   }
 
   for was in last {
     if not was.has_missing() { continue }
     for code in was.codes() {
-      name = if matches.are_one(code, was.code) { was.name } else { "{code}, once matched with {was.name}" }
+      name = if matches.are_one(code, was.code) {
+        was.name
+      } else {
+        "{code}, once matched with {was.name}"
+      }
+
       suspects.push(Suspect { code: matches.head(code), name, position: none })
     }
   }

@@ -43,7 +43,8 @@ pub fn Matches.join(edit self, a: Text, b: Text) {
   @heads[lost] = kept
 }
 
-// Joins each code to the first that has the same key, and returns the pairs that weren't one already.
+// Joins each code to the first that has the same key, and returns the pairs that weren't one
+// already.
 pub fn Matches.join_alike<K: Key + Copy + Owned>(
   edit self,
   codes: [Text],

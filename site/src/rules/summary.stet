@@ -117,7 +117,14 @@ pub fn Totals.movement(self) -> Money { @carried - @stated }
 // is none if carrying that passes a limit. `name` is that of the holding that had missing shares,
 // and `position` is its place among the differences that have cleared, if it's one of them.
 // `merged_into` is the security's name if a merger has brought shares to it.
-pub data Drift { position: Int?, name: Text = "", party: Party, code: Text, merged_into: Text?, quantity: Quantity? }
+pub data Drift {
+  position: Int?,
+  name: Text = "",
+  party: Party,
+  code: Text,
+  merged_into: Text?,
+  quantity: Quantity?,
+}
 
 // `cleared` has what last month left open and this month doesn't.
 pub data Summary {

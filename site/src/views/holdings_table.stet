@@ -60,7 +60,9 @@ fn reasons(finding: Finding) -> Text {
 pub view HoldingsTable(found: Reconciliation, summary: Summary) {
   live statuses = Status.all.map(it => data_table.FilterOption { value: it.name, label: it.label })
   live columns = [
-    data_table.column("name", "Holding", cell_class: "wrap", also_shows: ["code", "other_codes", "reasons"]),
+    data_table.column("name", "Holding", cell_class: "wrap", also_shows: [
+      "code", "other_codes", "reasons",
+    ]),
     data_table.column("status", "Status", options: @statuses, cell_class: "card-top"),
     data_table.column("quantity", "Quantity effect", cell_class: "wide-only"),
     data_table.column("price", "Price effect", cell_class: "wide-only"),

@@ -120,7 +120,9 @@ view Columns(headings: List<Text>, fields: List<Field>, edit layout: Layout) {
   has_figures = fields.any(field => field.is_number())
 
   <fieldset class="column-choices">
-    <legend>"Which column is which." if has_figures { " Dates are read with the day first." }</legend>
+    <legend>
+      "Which column is which." if has_figures { " Dates are read with the day first." }
+    </legend>
     for field in fields {
       <label>
         {field.label}

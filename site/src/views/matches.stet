@@ -59,9 +59,8 @@ Row is fields.Fields
 fn codes_of(head: Text) -> List<Text> { [head] + (store.other_codes.get(head) else []) }
 
 view MatchesTable() {
-  live rows = store.other_codes.keys().map(
-    code => Row { code, name: store.holding_name(code), codes: codes_of(code).join(" ") }
-  )
+  live rows = store.other_codes.keys()
+    .map(code => Row { code, name: store.holding_name(code), codes: codes_of(code).join(" ") })
   live columns = [
     data_table.column("name", "Holding", cell_class: "wrap"),
     data_table.column("codes", "Codes", cell_class: "wrap"),

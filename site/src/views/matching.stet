@@ -57,7 +57,9 @@ pub view MatchForm(holding: Text? = none, on.join) {
   }
 
   <form class="match" on.submit={join()} on.input={@problem = ""}>
-    if holding is none { <CodeField field={:code} codes={@codes} texts={edit @texts}/> }
+    if holding is none {
+      <CodeField field={:code} codes={@codes} texts={edit @texts}/>
+    }
     <CodeField field={:other_code} codes={@others} texts={edit @texts}/>
     <button class.primary={holding is none}>"Match"</button>
     if not @problem.is_empty() { <p class="alert danger" role="alert">{@problem}</p> }

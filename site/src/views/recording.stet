@@ -120,7 +120,9 @@ pub view MovementForm(sort: Sort, on.close) {
           <TextField field={:gets} inputmode="decimal" placeholder="2" texts={edit @texts}/>
           <TextField field={:gives} inputmode="decimal" placeholder="1" texts={edit @texts}/>
           <TextField field={:date} type="date" texts={edit @texts}/>
-          if @is_merger { <CodeField field={:new_code} codes={store.names.keys()} texts={edit @texts}/> }
+          if @is_merger {
+            <CodeField field={:new_code} codes={store.names.keys()} texts={edit @texts}/>
+          }
         }
       </div>
       if sort == :events {
@@ -150,8 +152,7 @@ view Choice(field: Field, options: List<Text>, edit texts: Map<Field, Text>) {
 // Suggests some codes, but takes any code, since a purchase may be a new one.
 pub view CodeField(field: Field, codes: List<Text>, edit texts: Map<Field, Text>) {
   live typed = Text(@texts.get(field) else "")
-  live matches =
-    codes.filter(code => text_search.contains("{code} {name_of(code)}", @typed))
+  live matches = codes.filter(code => text_search.contains("{code} {name_of(code)}", @typed))
 
   <label>
     {field.label}
@@ -163,7 +164,9 @@ pub view CodeField(field: Field, codes: List<Text>, edit texts: Map<Field, Text>
       on.input={@texts[field] = value}
       on.pick={@texts[field] = value}
     >
-      view row(code) { if store.names.has(code) { "{code} · {name_of(code)}" } else { {code} } }
+      view row(code) {
+        if store.names.has(code) { "{code} · {name_of(code)}" } else { {code} }
+      }
     </combobox.Combobox>
   </label>
 }

@@ -75,7 +75,9 @@ view MatchNews(news: News) {
   <ul class="findings" id="matched">
     if news.by_code > 0 {
       <li>
-        <p>"{news.by_code.with_noun("new match fits", "new matches fit")} by code, as a SEDOL fits its ISIN."</p>
+        <p>
+          "{news.by_code.with_noun("new match fits", "new matches fit")} by code, as a SEDOL fits its ISIN."
+        </p>
       </li>
     }
     for at, link in news.made key at {

@@ -71,7 +71,9 @@ pub fn movement(what: Movement) -> Text {
   }
 }
 
-pub fn code(text: Str, name: Str) -> Text { if name.is_empty() { text } else { "{text} ({name})" } }
+pub fn code(text: Str, name: Str) -> Text {
+  if name.is_empty() { text } else { "{text} ({name})" }
+}
 
 pub fn clash(found: Clash) -> Text {
   both = [found.first, found.second].map(it => "{it.code}: {event(it)}, on {day(it.date)}")
