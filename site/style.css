@@ -16,6 +16,12 @@
 h1, h2 { font-family: var(--font-heading); letter-spacing: 0 }
 .brand span { overflow: hidden; text-overflow: ellipsis; white-space: nowrap }
 
+/* On a tablet, the five links need a row of their own. */
+@media screen and (48rem <= width < 68rem) {
+  .shell > header { height: auto; flex-wrap: wrap; padding-block: 0.5rem }
+  .shell > header nav { order: 1; flex-basis: 100% }
+}
+
 /* A name, with its details in small type under it. */
 .titled { display: grid; justify-items: start }
 .titled small { color: var(--muted-foreground); font-weight: normal }
@@ -286,7 +292,7 @@ form.load .alert { flex-basis: 100%; margin: 0 }
 form.match { display: flex; flex-flow: row wrap; align-items: end; gap: 0.5rem }
 form.match label { flex: 1 1 10rem; min-width: 0; margin: 0 }
 form.match input { width: 100%; min-width: 0 }
-form.match button { align-self: end }
+form.match button { align-self: end; margin-bottom: 0.25rem }
 form.match .alert { flex-basis: 100%; margin: 0 }
 
 /* The trustees' summary, which is laid out as a sheet of paper. */

@@ -53,10 +53,10 @@ test "nothing that's clicked or typed makes the page panic" {
   }
 }
 
-test "every screen fits a phone" {
+test "every screen fits a phone and a tablet" {
   set_time_limit(120s)
   tab = open_tab("/")
-  tab.resize(390, 800)
+  tab.resize(each(390, 800), 800)
   for address in ["/", "/statements", "/activity", "/matches", "/summary"] {
     tab.visit(address)
     expect not tab.overflows_horizontally(css("html"))

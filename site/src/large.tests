@@ -33,3 +33,15 @@ test "a fund with a thousand holdings and as many trades is reconciled" {
   expect sums(tab) == ["£5,060,100.00", "£5,000,000.00", "+£60,100.00", "+£60,100.00", "£0.00"]
   expect tab.count(css("#cause-trades .block")) == 6 and tab.is_visible("995 others, +£49,750.00")
 }
+
+test "a thousand SEDOLs are matched with their ISINs at once" {
+  set_time_limit(5m)
+  tab = open_tab("/")
+  start_fund(tab)
+  columns = "Date,Code,Quantity,Price"
+  load(tab, "Load the manager's statement", columns, n => "30/11/2026,{n},1000,5")
+  load(tab, "Load the custodian's statement", columns, n => "30/11/2026,GB{n.zero_pad(9)}1,1000,5")
+  tab.click("Differences")
+  tab.click("Accept 1,000 matches by code")
+  expect tab.is_visible("Agreed: 1,000 of 1,000 holdings. Explained: 0. Open: 0.")
+}

@@ -71,7 +71,7 @@ view Drifts(drifts: List<Drift>) {
 
 view MatchNews(news: News) {
   if news == News {} { return }
-  <h3>"Codes matched since last month"</h3>
+  <h3>"Changes to the matched codes"</h3>
   <ul class="findings" id="matched">
     if news.by_code > 0 {
       <li>

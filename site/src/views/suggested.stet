@@ -24,7 +24,7 @@ pub view Suggested() {
     data_table.column("code", "This code", cell_class: "wrap"),
     data_table.column("other_code", "May be", cell_class: "wrap"),
     data_table.column("is_by_code", "Suggested"),
-    data_table.actions_column("Accept"),
+    data_table.actions_column("Accept", width: 88),
   ]
   live table = data_table.table(@rows, row => "{row.code} {row.other_code}", @columns)
 
