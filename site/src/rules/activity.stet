@@ -160,7 +160,10 @@ pub fn Activity.under(self, matches: Matches) -> Activity {
   }
 
   var counted = List<Movement>()
-  for movement in @movements {
+  for at, movement in @movements {
+    invariant has_no_repeats(counted)
+    invariant every it in counted { @movements[..at].any(done => done.under(matches) == it) }
+
     renamed = movement.under(matches)
 
     // Matching can only have made a repeat of an event with a matched code.
@@ -184,8 +187,26 @@ pub fn Activity.uncounted(self, matches: Matches) -> Set<Movement> {
 
 // Finds two recorded events that clash under the new matches, and didn't under the old.
 pub fn Activity.new_clash(self, before: Matches, after: Matches) -> Clash? {
-  events = @events().filter(event => after.has(event.code))
+  claim if result is some(clash) {
+    @movements.has(:event(clash.first))
+      and @movements.has(:event(clash.second))
+      and clashes(clash.first, clash.second, after)
+  }
+
+  claim if result is none {
+    every first in @events() {
+      every second in @events() {
+        not clashes(first, second, after) or clashes(first, second, before)
+      }
+    }
+  }
+
+  events = @events()
   for at, second in events {
+    invariant every a in events[..at] {
+      every b in events[..at] { not clashes(a, b, after) or clashes(a, b, before) }
+    }
+
     for first in events[..at] {
       if clashes(first, second, after) and not clashes(first, second, before) {
         return Clash { first, second }

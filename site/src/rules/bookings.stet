@@ -20,7 +20,7 @@ pub data Bookings { manager_on: Date, custodian_on: Date, doubted: Set<Text>, ov
 pub fn Bookings.new(summary: Summary) -> Bookings {
   claim every matches: Matches {
     every movement: Movement {
-      result.under(matches).shows_booked(movement) == summary.shows_booked(movement, matches)
+      result.vouches_for(movement, matches) == summary.shows_booked(movement, matches)
     }
   }
 
@@ -29,22 +29,77 @@ pub fn Bookings.new(summary: Summary) -> Bookings {
     finding => finding.verdicts.any(it => it.part.cause is :unbooked(_, _) | :missing)
   )
   overdue = summary.unsettled_trades().filter(trade => trade.settles <= custodian_on)
-  Bookings {
+  bookings = Bookings {
     manager_on: summary.manager.listed_on,
     custodian_on,
     doubted: Set.of(doubted.flat_map(finding => finding.codes())),
     overdue: Set.of(overdue.map(trade => brief(trade, trade.recorded_as else trade.code))),
   }
+
+  prove every matches: Matches {
+    every code: Text {
+      bookings.doubts(code, matches)
+        == doubted.any(finding => finding.codes().any(it => matches.head(it) == code))
+    }
+  }
+
+  prove every matches: Matches {
+    every trade: Trade {
+      bookings.lacks(trade, matches) == overdue.any(it => it.under(matches).is_just(trade))
+    }
+  }
+
+  prove every matches: Matches {
+    every trade: Trade {
+      if bookings.lacks(trade, matches) { not summary.shows_booked(:trade(trade), matches) }
+    }
+  }
+
+  prove every matches: Matches {
+    every movement: Movement {
+      if bookings.doubts(movement.code(), matches) { not summary.shows_booked(movement, matches) }
+    }
+  }
+
+  bookings
 }
 
-// What was in doubt under one code is in doubt under all that are now matched with it.
-pub fn Bookings.under(self, matches: Matches) -> Bookings {
-  Bookings {
-    manager_on: @manager_on,
-    custodian_on: @custodian_on,
-    doubted: Set.of(@doubted.map(code => Text(matches.head(code)))),
-    overdue: Set.of(@overdue.map(it => (it.0, Text(matches.head(it.1)), it.2, it.3, it.4, it.5))),
+// Whether the month shows a movement as booked. Doubt under one code is doubt under all.
+pub spec fn Bookings.vouches_for(self, movement: Movement, matches: Matches) -> Bool {
+  movement.booked_on(:manager) <= @manager_on
+    and movement.booked_on(:custodian) <= @custodian_on
+    and not @doubts(movement.code(), matches)
+    and not (movement is :trade(trade) and @lacks(trade, matches))
+}
+
+spec fn Bookings.doubts(self, code: Str, matches: Matches) -> Bool {
+  opaque
+
+  any own in @doubted { matches.head(own) == code }
+}
+
+spec fn Bookings.lacks(self, trade: Trade, matches: Matches) -> Bool {
+  opaque
+
+  any it in @overdue {
+    it == brief(trade, it.1) and matches.head(it.1) == trade.code
   }
+}
+
+// Returns the same under today's codes.
+pub fn Bookings.under(self, matches: Matches) -> Bookings {
+  claim every movement: Movement {
+    result.shows_booked(movement) == @vouches_for(movement, matches)
+  }
+
+  doubted = Set.of(@doubted.map(code => Text(matches.head(code))))
+  overdue = Set.of(@overdue.map(it => (it.0, Text(matches.head(it.1)), it.2, it.3, it.4, it.5)))
+  prove every code: Text { doubted.has(code) == @doubts(code, matches) }
+  prove every trade: Trade {
+    overdue.has(brief(trade, trade.code)) == @lacks(trade, matches)
+  }
+
+  Bookings { manager_on: @manager_on, custodian_on: @custodian_on, doubted, overdue }
 }
 
 pub fn Bookings.shows_booked(self, movement: Movement) -> Bool {

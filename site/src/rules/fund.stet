@@ -137,13 +137,29 @@ fn Fund.booked(self) -> Set<Movement> {
   }
 
   naming = @naming()
-  months = (@removed + @closed.map(summary => Bookings(summary))).map(month => month.under(naming))
-  Set.of(@counted().movements.filter(it => months.any(month => month.shows_booked(it))))
+  closed = @closed.map(summary => Bookings(summary).under(naming))
+  removed = @removed.map(month => month.under(naming))
+  prove every movement: Movement {
+    closed.any(month => month.shows_booked(movement))
+      == @closed.any(it => it.shows_booked(movement, naming))
+  }
+
+  prove every movement: Movement {
+    removed.any(month => month.shows_booked(movement))
+      == @removed.any(it => it.vouches_for(movement, naming))
+  }
+
+  Set.of(
+    @counted().movements.filter(
+      it => closed.any(month => month.shows_booked(it))
+        or removed.any(month => month.shows_booked(it))
+    )
+  )
 }
 
 spec fn Fund.was_booked(self, movement: Movement, matches: Matches) -> Bool {
   @closed.any(summary => summary.shows_booked(movement, matches))
-    or @removed.any(month => month.under(matches).shows_booked(movement))
+    or @removed.any(month => month.vouches_for(movement, matches))
 }
 
 // Explanations can't be judged on a day before the one that the lists are carried to.
@@ -263,6 +279,9 @@ pub fn Fund.summary(self, found: Reconciliation, today: Date) -> Summary {
   claim result.drifts
     == @drifts(:manager, result.cleared, found) + @drifts(:custodian, result.cleared, found)
 
+  // Each finding has all of its holding's codes, for the months that will look back at it.
+  claim every finding in result.findings { has_all_codes(finding, @naming()) }
+
   // The trustees hear of what has been matched and taken out.
   claim result.news == @news()
 
@@ -293,6 +312,7 @@ pub fn Fund.summary(self, found: Reconciliation, today: Date) -> Summary {
       == found.holdings[..at].sum(it => it.manager.value)
         - found.holdings[..at].sum(it => it.custodian.value)
     invariant every finding in findings { has_history(finding, brought, notes) }
+    invariant every finding in findings { has_all_codes(finding, @naming()) }
 
     if holding.parts.is_empty() { continue }
     earlier: read Finding? = brought.first_where(finding => finding.code == holding.code)
@@ -361,6 +381,12 @@ spec fn has_history(finding: Finding, brought: [Finding], follow_ups: Map<Text, 
       (noted.is_empty() and finding.follow_up.is_empty())
         or noted.any(was => was.follow_up == finding.follow_up)
     }
+}
+
+spec fn has_all_codes(finding: Finding, naming: Matches) -> Bool {
+  every code: Text {
+    naming.head(code) != finding.code or code == finding.code or finding.other_codes.has(code)
+  }
 }
 
 spec fn Fund.has_judged(self, finding: Finding, holding: Holding, on: Date) -> Bool {

@@ -58,8 +58,29 @@ pub fn Fund.matches_with(self, pairs: [Pair]) -> Matches {
     }
   }
 
+  // They're refused if they would make two events clash.
+  claim if succeeds { @activity.new_clash(@matches, result) is none }
+
+  // No codes become one but by those pairs.
+  claim if succeeds {
+    every other: Matches {
+      if @matches.is_within(other) and pairs.all(pair => other.are_one(pair.0, pair.1)) {
+        result.is_within(other)
+      }
+    }
+  }
+
   var matches = copy @matches
-  for (a, b) in pairs { matches.join(a, b) }
+  for at, (a, b) in pairs {
+    invariant every other: Matches {
+      if @matches.is_within(other) and pairs[..at].all(pair => other.are_one(pair.0, pair.1)) {
+        matches.is_within(other)
+      }
+    }
+
+    matches.join(a, b)
+  }
+
   if @activity.new_clash(@matches, matches) is some(clash) { fail clash }
   matches
 }
@@ -68,7 +89,7 @@ pub fn Fund.join(edit self, pairs: [Pair]) fails Clash {
   // The pairs are matched whole or not at all, and nothing that's been loaded or filed is touched.
   claim if fails { identical(self, old self) }
   claim if succeeds {
-    every pair in pairs { @matches.are_one(pair.0, pair.1) }
+    (old self).matches_with(pairs) returns matches and @matches == matches
   }
 
   claim @has_only_rematched(old self)
@@ -89,12 +110,17 @@ pub fn Fund.take_out(edit self, code: Text) {
 
   claim @has_only_rematched(old self)
 
-  naming = @naming()
-  shown = Text(naming.head(code))
-  others = copy naming.others().get(shown) else return
-  parted = if code == shown { others[0] } else { code }
+  // It's noted for the trustees.
+  claim every other: Text {
+    if other != code and (old @matches).are_one(other, code) {
+      @month.taken_out.any(it => it.first.code == code)
+    }
+  }
 
-  parting = link((code, if code == shown { parted } else { shown }), @known_names())
+  naming = @naming()
+  partner = naming.partner(code) else return
+  (shown, parted) = if naming.head(code) == code { (code, partner) } else { (partner, code) }
+  parting = link((code, partner), @known_names())
   if not @month.taken_out.has(parting) { @month.taken_out.push(parting) }
 
   // What was accepted may turn out to be all in either of the two holdings.
@@ -129,6 +155,20 @@ spec fn Fund.has_only_rematched(self, before: Fund) -> Bool {
 
 // `codes` are those whose holdings have changed.
 fn Fund.rematch(edit self, take matches: Matches, codes: [Text]) {
+  claim identical(self, Fund {
+    ..old self,
+    matches,
+    month: Month { ..old @month, review: @month.review },
+  })
+
+  claim every it in @month.review.acceptances {
+    (old @month).review.acceptances.any(was => it == was.under(@naming()))
+  }
+
+  claim every was in (old @month).review.acceptances {
+    not was.is_of_trade() or @month.review.acceptances.has(was.under(@naming()))
+  }
+
   @matches = matches
   @month.review = @month.review.under(@naming())
   @drop_lapsed(codes)
@@ -137,6 +177,12 @@ fn Fund.rematch(edit self, take matches: Matches, codes: [Text]) {
 // Forgets what was accepted in these holdings for figures that they don't have, or it could come
 // back in a holding that it was never for.
 fn Fund.drop_lapsed(edit self, codes: [Text]) {
+  claim identical(self, Fund { ..old self, month: Month { ..old @month, review: @month.review } })
+  claim every it in @month.review.acceptances { (old @month).review.acceptances.has(it) }
+  claim every it in (old @month).review.acceptances {
+    not it.is_of_trade() or @month.review.acceptances.has(it)
+  }
+
   naming = @naming()
   shown = Set.of(codes.map(code => Text(naming.head(code))))
   if @month.review.acceptances.all(it => it.is_of_trade() or not shown.has(it.code)) { return }

@@ -42,13 +42,37 @@ pub fn news_of(
 // and then the others. They aren't the pairs that she entered, since the code in the middle of two
 // may have been taken out.
 fn new_pairs(before: Matches, now: Matches, codes: [Text]) -> (List<Pair>, List<Pair>) {
+  // No match goes untold. Each follows from those that have stood since last month, and these
+  // pairs.
+  claim every known: Matches {
+    if knows_both(known, before, now)
+        and result.0.all(pair => known.are_one(pair.0, pair.1))
+        and result.1.all(pair => known.are_one(pair.0, pair.1)) {
+      now.is_within(known)
+    }
+  }
+
   keys = fitting_keys(codes + now.codes())
 
   // A pair is named by its holding's code, and by another that's in use if there is one.
   matched = now.others().keys() + codes.filter(code => now.has(code)) + now.codes()
   var told = Matches()
   _ = told.join_alike(matched, code => (Text(now.head(code)), Text(before.head(code))))
+  prove every known: Matches { not knows_both(known, before, now) or told.is_within(known) }
   fitting = told.join_alike(matched, code => (Text(now.head(code)), Text(try keys.get(code))))
   others = told.join_alike(matched, code => Text(now.head(code)))
+  prove every code: Text {
+    now.head(code) == code or (matched.has(code) and matched.has(now.head(code)))
+  }
+
+  prove every code: Text { told.are_one(code, now.head(code)) }
   (fitting, others)
+}
+
+spec fn knows_both(known: Matches, before: Matches, now: Matches) -> Bool {
+  every a: Text {
+    every b: Text {
+      known.are_one(a, b) or not (before.are_one(a, b) and now.are_one(a, b))
+    }
+  }
 }
