@@ -71,15 +71,7 @@ pub fn Fund.matches_with(self, pairs: [Pair]) -> Matches {
   }
 
   var matches = copy @matches
-  for at, (a, b) in pairs {
-    invariant every other: Matches {
-      if @matches.is_within(other) and pairs[..at].all(pair => other.are_one(pair.0, pair.1)) {
-        matches.is_within(other)
-      }
-    }
-
-    matches.join(a, b)
-  }
+  for (a, b) in pairs { matches.join(a, b) }
 
   if @activity.new_clash(@matches, matches) is some(clash) { fail clash }
   matches
