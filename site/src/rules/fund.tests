@@ -836,6 +836,13 @@ test "a reopened month reports what was done to the matches in it, and since" {
   expect news(summary_on(fund, 61)) == ["N plc with D plc"]
 }
 
+test "a code that has gone from the statements is reported with the name that its difference had" {
+  var fund = after_march(600, [])
+  fund.load(:manager, listed(61, [line("N", 1_000, 10)]))
+  fund.join([("M", "N")])
+  expect news(summary_on(fund, 61)) == ["N plc with M plc"]
+}
+
 type Letter = Int where 0 <= it <= 4
 type Rematch = join(Letter, Letter) | take_out(Letter)
 

@@ -208,6 +208,12 @@ fn Fund.known_names(self) -> Map<Text, Text> {
   names_of((last.custodian?.lines else []) + (last.manager?.lines else []) + @lines())
 }
 
+// Last month's statements have gone once this month has been reopened, but its summary hasn't.
 fn Fund.news(self) -> News {
-  news_of(@month.opening_matches, @naming(), @month.taken_out, @codes(), names_of(@lines()))
+  var names = names_of(@lines())
+  for was in @closed.last()?.findings else [] {
+    if was.name != was.code and not names.has(was.code) { names[was.code] = was.name }
+  }
+
+  news_of(@month.opening_matches, @naming(), @month.taken_out, @codes(), names)
 }
