@@ -608,6 +608,12 @@ spec fn is_needed(movement: Movement, summary: Summary, began: Date?, kept: Acti
 // trade's shares have become, and to follow what was brought forward if this month is reopened.
 // The earlier counts would then be carried again too.
 fn Fund.forget_old_activity(edit self, summary: Summary) {
+  claim every movement in (old @activity).movements {
+    if movement is :trade(_) and is_needed(movement, summary, none, @activity) {
+      @activity.movements.has(movement)
+    }
+  }
+
   counted_on = @earlier_counts.map((_, counts) => counts.date)
   unsettled = summary.unsettled_trades().map(trade => trade.reference)
   earliest = min(summary.manager.listed_on, summary.custodian.listed_on)

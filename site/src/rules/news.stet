@@ -27,6 +27,10 @@ pub fn news_of(
   codes: [Text],
   names: Map<Text, Text>,
 ) -> News {
+  // Each new pair is either counted or listed.
+  claim result.by_code == new_pairs(before, now, codes).0.size
+  claim result.made.map(it => (it.first.code, it.second.code)) == new_pairs(before, now, codes).1
+
   // Each code that's taken out is reported, unless it has been put back.
   claim result.taken_out == taken_out.filter(it => not now.are_one(it.first.code, it.second.code))
 
