@@ -616,6 +616,14 @@ fn Fund.forget_old_activity(edit self, summary: Summary) {
 
   counted_on = @earlier_counts.map((_, counts) => counts.date)
   unsettled = summary.unsettled_trades().map(trade => trade.reference)
+
+  // This step only makes the proof of what's kept quicker.
+  prove every finding in summary.findings {
+    every verdict in finding.verdicts {
+      if verdict.part.cause is :unsettled(trade) { unsettled.has(trade.reference) }
+    }
+  }
+
   earliest = min(summary.manager.listed_on, summary.custodian.listed_on)
   @activity.retain(
     movement => movement is not :trade(trade)
