@@ -9,7 +9,8 @@ import ./statement { Party }
 pub const repeat_days = 14
 
 // A sale has a negative quantity. `amount` is the cost or the proceeds, and is 0 if it isn't known.
-// `recorded_as` is the trade's own code, if it has been put under a matched one.
+// `recorded_as` is the trade's own code, if it has been put under a matched one. `first_due` is
+// the settlement date that was first recorded, if it has been moved from there.
 pub data Trade {
   reference: Text,
   code: Text,
@@ -18,7 +19,19 @@ pub data Trade {
   dealt: Date,
   settles: Date,
   recorded_as: Text? = none,
-} where quantity != 0 and amount >= 0 and dealt <= settles
+  first_due: Date? = none,
+} where quantity != 0 and amount >= 0 and dealt <= settles and first_due != settles
+
+// New settlement dates, by their trades' references.
+pub type NewDates = Map<Text, Date>
+
+// Returns the trade with its new date, if it has one that it could settle on.
+pub fn Trade.moved(self, dates: NewDates) -> Trade {
+  settles = dates.get(@reference) else return self
+  if settles < @dealt { return self }
+  first = @first_due else @settles
+  Trade { ..self, settles, first_due: if settles == first { none } else { first } }
+}
 
 // It goes by the trade's own code, so one that was filed under old matches can follow new ones.
 pub fn Trade.under(self, matches: Matches) -> Trade {
@@ -250,6 +263,19 @@ fn same_event_in(movements: [Movement], movement: Movement) -> Movement? {
   } else {
     none
   }
+}
+
+pub data BeforeDealing { dealt: Date }
+
+pub fn Activity.move_trades(edit self, dates: NewDates) fails BeforeDealing {
+  for trade in @trades() {
+    if dates.get(trade.reference) is some(date) and date < trade.dealt {
+      fail BeforeDealing { dealt: trade.dealt }
+    }
+  }
+
+  @movements =
+    @movements.map(it => if it is :trade(trade) { :trade(trade.moved(dates)) } else { it })
 }
 
 pub fn Activity.remove(edit self, movement: Movement) {

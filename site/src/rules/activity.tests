@@ -1,4 +1,4 @@
-import ./helpers { day, matched, merger, recorded, split, trade }
+import ./helpers { day, matched, merger, new_dates, recorded, split, trade }
 
 test "a trade is known by its reference" {
   var activity = recorded([trade("T1", "A", 100, 2, 4)])
@@ -90,4 +90,25 @@ test "what's loaded again under a matched code is a repeat, or else a conflict" 
 test "an event that couldn't be recorded is never said to be added" {
   activity = recorded([merger("A", "B", 1, 2, 20)])
   expect activity.tally([merger("A", "C", 1, 2, 20)], matched([("A", "B")])).conflicts.size == 1
+}
+
+test "a moved trade remembers its first date, until it's back there" {
+  start = recorded([trade("T1", "A", 100, 2, 4), split("A", 2, 1, 3), trade("T2", "A", 5, 2, 4)])
+  var activity = copy start
+  for to in [9, 2, 40] {
+    activity.move_trades(new_dates([("T1", to)]))
+    expect activity.trades()[0]
+      == Trade { ..start.trades()[0], settles: day(to), first_due: day(4) }
+    expect activity.movements[1..] == start.movements[1..]
+  }
+
+  activity.move_trades(new_dates([("T1", 4)]))
+  expect activity == start
+}
+
+test "no trade is moved if one would settle before it's dealt" {
+  start = recorded([trade("T1", "A", 100, 2, 4), trade("T2", "A", 5, 3, 4)])
+  var activity = copy start
+  expect activity.move_trades(new_dates([("T1", 9), ("T2", 2)])) fails BeforeDealing { .. }
+  expect activity == start
 }

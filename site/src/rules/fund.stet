@@ -1,7 +1,7 @@
 // Everything that's saved about a fund: the month in hand, and those that have been closed.
 import json { Json }
 import time { Date }
-import ./activity { Activity, Clash, Event, Movement, Trade, are_same }
+import ./activity { Activity, BeforeDealing, Clash, Event, Movement, NewDates, Trade, are_same }
 import ./bookings { Bookings }
 import ./clues { max_days_unbooked }
 import ./drift { drifts_of, suspects_in }
@@ -18,6 +18,7 @@ import ./suggestions { Suggestions, suggest }
 import ./summary { Drift, Finding, Summary, Totals, judge }
 
 part matching
+part moving
 
 pub type Currency = Text where it.size == 3 and it.bytes.all(byte => byte is 'A'..='Z')
 

@@ -1,4 +1,4 @@
-import ./helpers { day, line, listed, live_through, merger, recorded, split, trade }
+import ./helpers { day, line, listed, live_through, merger, new_dates, recorded, split, trade }
 import ./figures { Price, Quantity, Ratio }
 import ./statement { Line }
 import ./summary { kind_of }
@@ -877,4 +877,72 @@ test "whatever is matched or taken out, no total moves and no open difference is
     is_open = summary.open().any(it => it.codes().has(was.code) and it.open_since == day(31))
     expect is_open != summary.cleared.any(it => it.name == was.name)
   }
+}
+
+fn move(edit fund: Fund, reference: Str, to: Int, today: Int = 31) {
+  fund.move_trades(new_dates([(reference, to)]), day(today))
+}
+
+// The custodian lacks T1, which was dealt on March 27 and is recorded under B, a code of A's.
+fn lacking_t1(settles: Int) -> Fund {
+  movements = [trade("T1", "B", 100, 27, settles)]
+  var fund = unmatched([line("A", 1_100, 10)], [line("A", 1_000, 10)], movements)
+  fund.join([("A", "B")])
+  fund
+}
+
+fn trade_notes(fund: Fund) -> List<Text> {
+  summary_on(fund, 0).verdicts_of(:trades).map(verdict => verdict.note)
+}
+
+test "an acceptance goes with its trade, and expires by the new date" {
+  var fund = lacking_t1(34)
+  accept_all(edit fund, "A")
+  to = each(32, 37, 90)
+  move(edit fund, "T1", to)
+  expect trade_standings(fund, to) == ["explained"] and trade_notes(fund) == ["Agreed."]
+  expect trade_standings(fund, to + 1) == ["reopened"]
+}
+
+test "a move accepts nothing, and leaves other acceptances as they were" {
+  var fund = march()
+  accept_all(edit fund, "B")
+  _ = fund.activity.record(trade("T2", "C", 5, 31, 33))
+  before = copy fund.month.review
+  move(edit fund, "T2", 35)
+  expect fund.month.review == before and trade_standings(fund, 31) == ["explained", "open"]
+}
+
+test "a confirmation goes with its trade, but expires if that's put off past the review date" {
+  (to, on_the_day, after) = each(
+    (28, "confirmed", "confirmed"),
+    (31, "confirmed", "confirmed"),
+    (32, "explained", "reopened"),
+  )
+  var fund = lacking_t1(29)
+  accept_all(edit fund, "A")
+
+  // The review date is March 31, whether that's today, her choice or the lists' date.
+  (chosen, today) = each((none, 31), (some(day(31)), 90), (none, 2))
+  fund.month.review_date = chosen
+  move(edit fund, "T1", to, today: today)
+  fund.month.review_date = none
+  expect trade_standings(fund, to) == [on_the_day] and trade_standings(fund, 33) == [after]
+  expect trade_notes(fund) == ["Agreed."]
+}
+
+test "a trade that's moved after closing is still accepted, next month or if this is reopened" {
+  var fund = lacking_t1(34)
+  accept_all(edit fund, "A")
+  filed = summary_on(fund, 31)
+  fund.close(filed)
+  move(edit fund, "T1", 65)
+  expect fund.closed == [filed]
+  if each(false, true) {
+    fund.reopen()
+  } else {
+    load_both(edit fund, 61, [line("A", 1_100, 11)], [line("A", 1_000, 11)])
+  }
+
+  expect trade_standings(fund, 65) == ["explained"] and trade_notes(fund) == ["Agreed."]
 }

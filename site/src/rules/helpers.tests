@@ -1,6 +1,6 @@
 // Short ways to write the rules' data. Days count from the start of March 2026.
 import time { Date }
-import ./activity { Activity, Event, Movement, Trade }
+import ./activity { Activity, Event, Movement, NewDates, Trade }
 import ./figures { Price, Quantity, Quote, Ratio, Term, worth }
 import ./matches { Matches, Pair }
 import ./statement { Line, Party, Statement }
@@ -34,6 +34,10 @@ pub fn merger(code: Str, new_code: Str, gets: Term, gives: Term, on: Int) -> Mov
 
 pub fn recorded(movements: [Movement]) -> Activity {
   Activity.from_stand_in(movements) else panic("one of these is a repeat")
+}
+
+pub fn new_dates(days: [(Str, Int)]) -> NewDates {
+  Map.of(days, ((reference, number)) => (Text(reference), day(number)))
 }
 
 pub fn matched(pairs: [Pair]) -> Matches {

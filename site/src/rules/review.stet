@@ -1,6 +1,6 @@
 // The explanations that the secretary has accepted, and whether each still stands.
 import time { Date }
-import ./activity { Trade }
+import ./activity { NewDates, Trade }
 import ./figures { Money }
 import ./gap { Cause, Part }
 import ./matches { Matches }
@@ -31,6 +31,19 @@ pub fn Acceptance.under(self, matches: Matches) -> Acceptance {
   }
 
   Acceptance { ..self, code: matches.head(@code), part: Part { ..@part, cause } }
+}
+
+// The same acceptance, for its trade's new date. A trade that's put off until after today can't have
+// settled, so her word that it has becomes a timing explanation.
+fn Acceptance.moved(self, dates: NewDates, today: Date) -> Acceptance {
+  :unsettled(was) = @part.cause else return self
+  trade = was.moved(dates)
+  is_put_off = trade.settles > max(was.settles, today)
+  Acceptance {
+    ..self,
+    part: Part { ..@part, cause: :unsettled(trade) },
+    is_confirmed: @is_confirmed and not is_put_off,
+  }
 }
 
 pub fn Acceptance.is_of_trade(self) -> Bool { @part.cause is :unsettled(_) }
@@ -121,6 +134,10 @@ pub data Review { acceptances: List<Acceptance> = [] }
 
 pub fn Review.under(self, matches: Matches) -> Review {
   Review { acceptances: @acceptances.map(acceptance => acceptance.under(matches)) }
+}
+
+pub fn Review.moved(self, dates: NewDates, today: Date) -> Review {
+  Review { acceptances: @acceptances.map(acceptance => acceptance.moved(dates, today)) }
 }
 
 pub fn Review.accept(
