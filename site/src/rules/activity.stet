@@ -40,9 +40,12 @@ pub fn Trade.under(self, matches: Matches) -> Trade {
   Trade { ..self, code, recorded_as: if code == own { none } else { own } }
 }
 
-// Whether two are the same in every detail, whichever matched codes they were recorded under.
-pub fn Trade.is_just(self, other: Trade) -> Bool {
-  Trade { ..self, recorded_as: other.recorded_as } == other
+// Whether two differ in nothing but when they settle, and the matched codes that they were recorded
+// under.
+pub fn Trade.is_same_deal(self, other: Trade) -> Bool {
+  @reference == other.reference
+    and @code == other.code
+    and (@quantity, @amount, @dealt) == (other.quantity, other.amount, other.dealt)
 }
 
 // A split turns shares into more or fewer of the same, so its `new_code` is its `code`. A merger
@@ -249,7 +252,8 @@ pub fn Activity.tally(self, offered: [Movement], matches: Matches) -> Tally {
         counted.push(renamed)
       }
       (some(:event(a)), :event(b)) if have_same_terms(a, b) => tally.repeats += 1
-      (some(:trade(a)), :trade(b)) if a.is_just(b) => tally.repeats += 1
+      (some(:trade(a)), :trade(b)) if a.is_same_deal(b) and a.settles == b.settles =>
+        tally.repeats += 1
       (some(other), _) => tally.conflicts.push(other)
     }
   }

@@ -660,10 +660,12 @@ pub fn Fund.can_reopen(self) -> Bool {
   @last_month is not none and @month.manager is none and @month.custodian is none
 }
 
-// Whether the month in hand has notes or acceptances of its own, which reopening would drop.
+// Whether the month in hand has notes or acceptances of its own, which reopening would drop. A
+// move isn't one, since last month's acceptances have moved too.
 pub fn Fund.has_new_work(self) -> Bool {
   last = @closed.last() else return false
-  brought = Review { acceptances: timing_explanations(last) }
+  dates = @month.review.settlement_dates()
+  brought = Review { acceptances: timing_explanations(last) }.moved(dates, last.reviewed_on)
   not @month.follow_ups.is_empty() or @month.review.under(@matches) != brought.under(@matches)
 }
 

@@ -539,7 +539,7 @@ test "whichever months are removed, and whenever, the others come out the same" 
 }
 
 test "removing a month frees nearly all of its room, whatever its holdings differ by" {
-  (settles, percent_left) = each((none, 5), (some(33), 1), (some(31), 20))
+  (settles, percent_left) = each((none, 5), (some(33), 3), (some(31), 3))
   codes = List.filled_by(200, number => "S{number}")
   trades = codes.filter_map(code => trade("T{code}", code, 10, 30, try settles))
   var fund = Fund { name: "Test", currency: "GBP", activity: recorded(trades) }
@@ -945,4 +945,61 @@ test "a trade that's moved after closing is still accepted, next month or if thi
   }
 
   expect trade_standings(fund, 65) == ["explained"] and trade_notes(fund) == ["Agreed."]
+}
+
+test "a move isn't work that reopening would drop" {
+  var fund = lacking_t1(34)
+  accept_all(edit fund, "A")
+  move(edit fund, "T1", 36)
+  fund.close(summary_on(fund, 31))
+  move(edit fund, "T1", each(34, 38))
+  expect not fund.has_new_work()
+}
+
+// Closes April and May with the custodian still 100 short, and loads June.
+fn short_until_june(edit fund: Fund, removes_march: Bool) {
+  for on in [61, 92, 122] {
+    fund.close(summary_on(fund, 0))
+    load_both(edit fund, on, [line("A", 1_100, 10)], [line("A", 1_000, 10)])
+  }
+
+  if removes_march { fund.remove_month(day(31)) }
+}
+
+test "a month that lacked a trade never shows it as booked, wherever it's moved to" {
+  var fund = lacking_t1(each(29, 34))
+  accept_all(edit fund, "A")
+  short_until_june(edit fund, each(false, true))
+  move(edit fund, "T1", each(28, 31, 40, 100))
+  expect trade_standings(fund, 122) == ["reopened"] and trade_notes(fund) == ["Agreed."]
+}
+
+test "a month that had a trade still shows it as booked, whether it's moved before or after" {
+  var fund = lacking_t1(34)
+  fund.load(:custodian, listed(31, [line("A", 1_100, 10)]))
+  move(edit fund, "T1", 30)
+  short_until_june(edit fund, each(false, true))
+  move(edit fund, "T1", each(30, 28, 31))
+  expect summary_on(fund, 122).verdicts().map(verdict => verdict.part.cause) == [:missing]
+}
+
+test "trades that were unsettled last month are still found together once one is moved" {
+  trades = [trade("T1", "A", 60, 27, 34), trade("T2", "A", 40, 27, 34)]
+  var fund = unmatched([line("A", 1_100, 10)], [line("A", 1_000, 10)], trades)
+  fund.accept_routine(day(31))
+  fund.close(summary_on(fund, 31))
+  load_both(edit fund, 61, [line("A", 1_100, 10)], [line("A", 1_000, 10)])
+  move(edit fund, "T1", 37)
+  expect trade_standings(fund, 61) == ["reopened", "reopened"]
+}
+
+// T1 has been overdue since March, which has been removed. She has confirmed it in June.
+const earlier_version: Str = embed "../saved_funds/overdue-trade.json"
+
+test "a trade can be moved in a fund that an earlier version saved" {
+  var fund = json.decode<Fund>(earlier_version)
+  expect trade_standings(fund, 122) == ["confirmed"]
+  move(edit fund, "T1", 20)
+  expect trade_standings(fund, 122) == ["confirmed"]
+  expect json.decode<Fund>(json.encode(fund)) == fund
 }

@@ -33,8 +33,8 @@ pub fn Acceptance.under(self, matches: Matches) -> Acceptance {
   Acceptance { ..self, code: matches.head(@code), part: Part { ..@part, cause } }
 }
 
-// The same acceptance, for its trade's new date. A trade that's put off until after today can't have
-// settled, so her word that it has becomes a timing explanation.
+// The same acceptance, for its trade's new date. A trade that's put off until after today can't
+// have settled, so her word that it has becomes a timing explanation.
 fn Acceptance.moved(self, dates: NewDates, today: Date) -> Acceptance {
   :unsettled(was) = @part.cause else return self
   trade = was.moved(dates)
@@ -138,6 +138,15 @@ pub fn Review.under(self, matches: Matches) -> Review {
 
 pub fn Review.moved(self, dates: NewDates, today: Date) -> Review {
   Review { acceptances: @acceptances.map(acceptance => acceptance.moved(dates, today)) }
+}
+
+pub fn Review.settlement_dates(self) -> NewDates {
+  var dates = NewDates()
+  for acceptance in @acceptances {
+    if acceptance.part.cause is :unsettled(trade) { dates[trade.reference] = trade.settles }
+  }
+
+  dates
 }
 
 pub fn Review.accept(

@@ -204,10 +204,10 @@ pub spec fn Summary.shows_booked(self, movement: Movement, matches: Matches) -> 
     and not @findings.any(finding => finding.casts_doubt_on(movement, matches))
 }
 
-// A merger may have taken a trade's shares to another holding.
+// A merger may have taken a trade's shares to another holding, and its date may have been moved.
 spec fn Finding.casts_doubt_on(self, movement: Movement, matches: Matches) -> Bool {
   @verdicts.any(verdict => match verdict.part.cause {
-    :unsettled(trade) => movement is :trade(other) and trade.under(matches).is_just(other)
+    :unsettled(trade) => movement is :trade(other) and other.reference == trade.reference
     :unbooked(_, _) | :missing => @codes().any(code => matches.head(code) == movement.code())
     else => false
   })
