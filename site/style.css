@@ -266,6 +266,8 @@ form.load button { align-self: end }
 form.load #preview-total { flex: 1 1 14rem; margin: 0 0 0.45rem; text-align: end }
 form.load .alert { flex-basis: 100%; margin: 0 }
 
+.settles { display: inline-flex; align-items: center; gap: 0.25rem }
+
 .loader .trail { overflow: auto }
 .pairs { display: grid; align-items: start; grid-template-columns: 1fr 1fr; gap: 0.85rem }
 .pairs label { min-width: 0; margin: 0 }

@@ -91,21 +91,19 @@ pub fn reason(code: Text, part: Part) -> Text { @reasons.get((code, part)) else 
 
 pub fn type_reason(code: Text, part: Part, text: Text) { @reasons[(code, part)] = text }
 
-// A reason follows its part to a matched code, and doesn't come back if the figures that it was for
-// do.
+// A reason follows its part to a matched code or a new date, and doesn't come back if the figures
+// that it was for do.
 task forget_stale_reasons {
   run while not @reasons.is_empty()
   restart on @reconciliation
 
   found = @reconciliation else return
-  @reasons = Map.of_pairs(@reasons.map(((code, part), note) => {
-    moved = Acceptance { code, part, note }.under(@matches)
-    ((moved.code, moved.part), note)
-  }))
-
-  @reasons.retain(
-    ((code, part), _) => found.holdings.any(it => it.code == code and it.parts.has(part))
-  )
+  for (code, part), note in replace(edit @reasons, Map()) {
+    typed = Acceptance { code, part, note }.under(@matches)
+    holding = found.holdings.first_where(it => it.code == typed.code) else continue
+    same = holding.parts.first_where(it => it.is_same_but_for_date(typed.part)) else continue
+    @reasons[(holding.code, same)] = note
+  }
 }
 
 // Accepts the part with whatever reason has been typed for it.
@@ -160,6 +158,11 @@ pub fn load(party: Party, statement: Statement) { change(it => it.load(party, st
 
 pub fn record(movements: [Movement]) {
   change(it => for movement in movements { _ = it.activity.record(movement) })
+}
+
+pub fn move_trade(reference: Text, date: Date) {
+  (dates, now) = (Map.of_pairs([(reference, date)]), @today)
+  change(it => it.move_trades(dates, now))
 }
 
 pub fn remove(movement: Movement) { change(it => it.activity.remove(movement)) }

@@ -90,6 +90,11 @@ pub spec fn Clue.is_well_formed(self) -> Bool {
 // How much of the gap, in shares and in money, has one cause.
 pub data Part { cause: Cause, quantity: Quantity, amount: Money }
 
+pub fn Part.is_same_but_for_date(self, other: Part) -> Bool {
+  (:unsettled(ours), :unsettled(theirs)) = (@cause, other.cause) else return self == other
+  ours.is_same_deal(theirs) and (@quantity, @amount) == (other.quantity, other.amount)
+}
+
 // The parts add up whatever the clues say, so a poor clue can't make shares or money disappear.
 // Shares take their portion of the extra with them, and only what's left of it is a part by itself.
 // `was_exchanged` says that a recent split or merger may have left a fraction of a share.

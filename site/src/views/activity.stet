@@ -5,12 +5,12 @@ import time { Date }
 import extra/data_table
 import widgets/menus
 import ../reading/movements { Sort }
-import ../rules/activity { Movement, clashes }
+import ../rules/activity { Movement, Trade, clashes }
 import ../rules/gap { Cause }
 import ../rules/statement { Party }
 import ../store
 import ./layout { Layout }
-import ./recording { MovementForm, MovementLoader }
+import ./recording { MoveForm, MovementForm, MovementLoader }
 import ./words
 
 type Adding = form(Sort) | file(Sort)
@@ -122,6 +122,9 @@ fn row_of(position: Int, movement: Movement) -> Row {
 }
 
 view MovementsTable() {
+  // The reference of the trade whose date is being moved.
+  var moving: Text? = none
+
   live rows = List.filled_by(@movements.size, position => row_of(position, @movements[position]))
   live columns = [
     data_table.column("date", "Date"),
@@ -147,7 +150,9 @@ view MovementsTable() {
           {row.name} if row.name != row.code { <small>{row.code}</small> }
         </div>
         "what" => "{row.what}"
-        "settles" => if row.settles is some(date) { {words.day(date)} }
+        "settles" => if @movements.get(row.position) is some(:trade(trade)) {
+          <Settles trade={trade} on.move={@moving = trade.reference}/>
+        }
         "manager" => <TreatmentBadge treatment={row.manager}/>
         "custodian" => <TreatmentBadge treatment={row.custodian}/>
         else => <button
@@ -160,6 +165,23 @@ view MovementsTable() {
       }
     }
   </data_table.DataTable>
+  if @moving is some(reference) and store.fund.activity.trades().first_where(it => it.reference == reference) is some(trade) {
+    <MoveForm key={reference} trade={trade} on.close={@moving = none}/>
+  }
+}
+
+view Settles(trade: Trade, on.move) {
+  <span class="settles">
+    {words.day(trade.settles)}
+    <button
+      class="ghost icon small"
+      aria-label="Move {trade.reference}'s settlement date"
+      data-tip="Move this date"
+      on.click={on.move()}
+    >
+      <Icon name={icons.pencil}/>
+    </button>
+  </span>
 }
 
 view TreatmentBadge(treatment: Treatment) {

@@ -28,7 +28,7 @@ view Accepted(verdict: Verdict, on.withdraw) {
       <Icon name={icons.check}/>
       match verdict.part.cause {
         :unsettled(_) if verdict.standing == :confirmed => "Confirmed as settled"
-        :unsettled(trade) => "Accepted until {words.day(trade.settles)}"
+        :unsettled(trade) => "Accepted until {words.settlement(trade)}"
         else => "Accepted"
       }
     </span>

@@ -174,7 +174,12 @@ view Trail(party: Party, code: Str, found: Reconciliation) {
       change = step.changes.first_where(it => it.code == code) else continue
       <li>
         <time>{words.day(step.movement.booked_on(party))}</time>
-        <span>{words.movement(step.movement)}</span>
+        <span>
+          {words.movement(step.movement)}
+          if party == :custodian and step.movement is :trade(trade) and trade.first_due is some(date) {
+            ", {words.first_due(date)}"
+          }
+        </span>
         <span>{words.shares(change.after)}</span>
       </li>
     }

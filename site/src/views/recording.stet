@@ -1,12 +1,13 @@
-// The dialogs that add trades and events, from a file or by hand.
+// The dialogs that add trades and events, and move settlement dates, from a file or by hand.
 import text_search
+import time { Date }
 import widgets/combobox
 import widgets/dialog
 import widgets/toasts
 import ../example/example
 import ../reading/movements { Sort, read_movement, read_movements }
 import ../reading/sheet { Entry, Field, Sheet }
-import ../rules/activity { Movement }
+import ../rules/activity { Movement, Trade }
 import ../store
 import ./loader { Loader, Problems }
 import ./parts { DialogHeader }
@@ -130,6 +131,39 @@ pub view MovementForm(sort: Sort, on.close) {
       }
       if not @problem.is_empty() { <p class="alert danger" role="alert">{@problem}</p> }
       <footer><button class="primary">"Add"</button></footer>
+    </form>
+  </dialog.AlertDialog>
+}
+
+pub view MoveForm(trade: Trade, on.close) {
+  var date: Date? = trade.settles
+  var problem = ""
+
+  live title = "Move {trade.reference}'s settlement date"
+
+  fn move() {
+    chosen = @date else {
+      @problem = "Enter the new date."
+      return
+    }
+
+    store.move_trade(trade.reference, chosen) catch _ {
+      @problem = "A trade can't settle before it's dealt."
+      return
+    }
+
+    on.close()
+  }
+
+  <dialog.AlertDialog aria-label={@title} on.close={on.close()}>
+    <DialogHeader on.close={on.close()}>
+      <h2>{@title}</h2>
+      <p>{words.dates(trade)}</p>
+    </DialogHeader>
+    <form on.submit={move()} on.input={@problem = ""}>
+      <label>"Settlement date" <input type="date" autofocus value={edit @date}/></label>
+      if not @problem.is_empty() { <p class="alert danger" role="alert">{@problem}</p> }
+      <footer><button class="primary">"Move"</button></footer>
     </form>
   </dialog.AlertDialog>
 }

@@ -49,6 +49,17 @@ pub fn trade(deal: Trade) -> Text {
   "{if deal.quantity > 0 { "Purchase" } else { "Sale" }} of {shares(deal.quantity.abs())} ({deal.reference})"
 }
 
+pub fn first_due(date: Date) -> Text { "first due on {day(date)}" }
+
+pub fn settlement(deal: Trade) -> Text {
+  first = deal.first_due else return day(deal.settles)
+  "{day(deal.settles)} ({first_due(first)})"
+}
+
+pub fn dates(deal: Trade) -> Text {
+  "{trade(deal)} was dealt on {day(deal.dealt)}, and settles on {settlement(deal)}."
+}
+
 pub fn event(change: Event) -> Text {
   terms = "{change.ratio.gets.with_commas()} for {change.ratio.gives.with_commas()}"
   if not change.is_split() {
@@ -95,9 +106,9 @@ pub fn cause(finding: Finding, verdict: Verdict, reviewed_on: Date) -> Text {
   part = verdict.part
   match part.cause {
     :unsettled(deal) => if deal.settles < reviewed_on {
-      "{trade(deal)} was due to settle on {day(deal.settles)}, and isn't on the custodian's list."
+      "{trade(deal)} was due to settle on {settlement(deal)}, and isn't on the custodian's list."
     } else {
-      "{trade(deal)} was dealt on {day(deal.dealt)}, and settles on {day(deal.settles)}."
+      dates(deal)
     }
     :unbooked(change, party) =>
       "{event(change)} on {day(change.date)} isn't on the {party.name}'s list."

@@ -1,0 +1,193 @@
+// Moving a trade's settlement date.
+import test_tabs { BrowserTab, css, open_tab }
+import ./page_helpers {
+  accept, close_month, explanations, holdings, load_list, load_rows, october, review_on, rows, sums,
+}
+
+with test_tabs
+
+const headings = "Ref,Code,Quantity,Amount,Dealt,Settles"
+const dealt = "Purchase of 100 (T1) was dealt on 27 Oct 2026"
+const slipped = "{dealt}, and settles on 6 Nov 2026 (first due on 3 Nov 2026)."
+
+// The manager has 1,100 of A, of which T1 bought 100 on 27 October.
+fn bought(settles: Str = "03/11", custodian: Int = 1_000) -> BrowserTab {
+  tab = october("A,1100,10", "A,{custodian},10")
+  tab.click("Trades and events")
+  load_rows(tab, "Load trades", "{headings}\nT1,A,100,1000,27/10/2026,{settles}/2026")
+  tab
+}
+
+// Moves T1 to a day in 2026, such as "11-06".
+fn move(tab: BrowserTab, to: Str) {
+  tab.click("Trades and events")
+  tab.click("Move T1's settlement date")
+  tab.type("Settlement date", "2026-{to}")
+  tab.click("Move")
+}
+
+fn open_a(tab: BrowserTab) {
+  tab.click("Differences")
+  tab.click(css("#holdings .row-link", text: "A"))
+}
+
+fn accept_t1(tab: BrowserTab, note: Str) {
+  open_a(tab)
+  accept(tab, "trades", note)
+  tab.click("Close")
+}
+
+// What the summary lists as "open", "explained" or "cleared".
+fn reported(tab: BrowserTab, list: Str) -> List<Text> {
+  tab.click("Summary")
+  tab.texts(css("#{list} h4, #{list} p"))
+}
+
+test "a trade that's moved is still explained, with its note and its first date" {
+  tab = bought()
+  accept_t1(tab, "Broker chased")
+  move(tab, "11-06")
+  expect rows(tab, "#movements")[0].contains("(T1) | 6 Nov 2026 |")
+  explained: List<Text> = ["A +£1,000.00", "{slipped} Broker chased"]
+  expect reported(tab, "explained") == explained
+  tab.reload()
+  expect reported(tab, "explained") == explained
+  review_on(tab, "2026-11-05")
+  expect reported(tab, "explained") == explained
+  tab.click("Download CSV")
+  expect tab.downloads()[0].text().contains(slipped)
+  open_a(tab)
+  expect explanations(tab) == ["Unsettled trade +£1,000.00", slipped]
+  expect tab.is_visible("Accepted until 6 Nov 2026 (first due on 3 Nov 2026)")
+  tab.click("Close")
+  review_on(tab, "2026-11-07")
+  expect reported(tab, "open")[1]
+    == "Reopened. Purchase of 100 (T1) was due to settle on 6 Nov 2026 (first due on 3 Nov 2026), and isn't on the custodian's list."
+}
+
+test "Undo puts a moved trade back, still accepted" {
+  tab = bought()
+  accept_t1(tab, "Broker chased")
+  move(tab, "11-06")
+  tab.click("Undo")
+  expect reported(tab, "explained")[1] == "{dealt}, and settles on 3 Nov 2026. Broker chased"
+}
+
+test "a backup has the move" {
+  tab = bought()
+  accept_t1(tab, "Broker chased")
+  move(tab, "11-06")
+  tab.click("Fund")
+  tab.click("Save a backup")
+  other = open_tab("/", browser: "another")
+  other.click("Fund")
+  other.click("Restore a backup")
+  other.add_file("backup.json", "application/json", tab.downloads()[0].body)
+  other.drop_files(css(".drop-zone p"), ["backup.json"])
+  expect reported(other, "explained")[1] == "{slipped} Broker chased"
+}
+
+test "the first date outlasts a second move, and isn't given once the trade is back there" {
+  tab = bought()
+  move(tab, "11-06")
+  move(tab, "11-10")
+  expect reported(tab, "open")[1]
+    == "{dealt}, and settles on 10 Nov 2026 (first due on 3 Nov 2026)."
+  move(tab, "11-03")
+  expect reported(tab, "open")[1] == "{dealt}, and settles on 3 Nov 2026."
+}
+
+test "a move to before the dealing, or to no date, is refused" {
+  tab = bought()
+  saved = tab.stored(:local, "fund")
+  move(tab, "10-26")
+  expect tab.is_visible("A trade can't settle before it's dealt.")
+  tab.type("Settlement date", "")
+  tab.click("Move")
+  expect tab.is_visible("Enter the new date.") and tab.stored(:local, "fund") == saved
+  tab.type("Settlement date", "2026-10-27")
+  tab.click("Move")
+  expect rows(tab, "#movements")[0].contains("(T1) | 27 Oct 2026 |")
+}
+
+test "the custodian's list is carried by the new date" {
+  tab = bought(settles: "30/10")
+  load_list(tab, "custodian", "A,1000,10", on: "28/10")
+  expect holdings(tab) == ["X X | –", "A A | –"]
+  move(tab, "10-29")
+  open_a(tab)
+  expect tab.texts(css("#trail-custodian li"))[1]
+    == "29 Oct 2026 Purchase of 100 (T1), first due on 30 Oct 2026 1,100"
+  tab.click("Close")
+  move(tab, "11-03")
+  open_a(tab)
+  expect rows(tab, "#side-by-side")[0] == "Quantity | 1,100 | 1,000 | +£1,000.00"
+  expect tab.texts(css(".explanation.is-open h3")) == ["Unsettled trade +£1,000.00"]
+  expect tab.count(css(".explanation")) == 1
+  tab.click("Close")
+  expect tab.is_visible("Accept 1 routine explanation")
+}
+
+test "the manager's trail gives the day of dealing, so it says nothing of a first date" {
+  tab = bought()
+  load_list(tab, "manager", "A,1000,10", on: "26/10")
+  move(tab, "11-06")
+  open_a(tab)
+  expect tab.texts(css("#trail-manager li"))[1] == "27 Oct 2026 Purchase of 100 (T1) 1,100"
+}
+
+test "a trade that had already settled stops showing as missing shares" {
+  tab = bought(custodian: 1_100)
+  open_a(tab)
+  expect tab.texts(css(".explanation h3")) == ["Unsettled trade +£1,000.00", "Missing −£1,000.00"]
+  tab.click("Close")
+  move(tab, "10-30")
+  tab.click("Summary")
+  expect tab.is_visible("The manager and the custodian agree about every holding.")
+}
+
+test "the 30 days still count from the dealing" {
+  tab = bought()
+  accept_t1(tab, "")
+  move(tab, "11-26")
+  expect reported(tab, "explained")[0] == "A +£1,000.00"
+  move(tab, "11-27")
+  expect reported(tab, "open")[0] == "A +£1,000.00"
+  open_a(tab)
+  accept(tab, "trades")
+  expect tab.is_visible(
+    "It settles more than 30 days after it was dealt, so it needs a reason in writing."
+  )
+}
+
+test "a closed summary stays as it was filed" {
+  tab = bought()
+  close_month(tab)
+  move(tab, "11-06")
+  tab.visit("/summary/2026-10-31")
+  expect tab.texts(css("#open p")) == ["{dealt}, and settles on 3 Nov 2026."]
+  for party in ["manager", "custodian"] { load_list(tab, party, "A,1100,10", on: "30/11") }
+  expect reported(tab, "cleared") == ["A was +£1,000.00"]
+  expect tab.is_visible("The manager and the custodian agree about every holding.")
+}
+
+test "a reason that's typed goes with the trade too, and explains nothing" {
+  tab = bought()
+  open_a(tab)
+  tab.type("Reason", "Asking the broker")
+  tab.click("Close")
+  move(tab, "11-06")
+  open_a(tab)
+  expect tab.value("Reason") == "Asking the broker" and sums(tab)[4] == "+£1,000.00"
+}
+
+test "a move keeps what another tab has done meanwhile" {
+  tab = bought()
+  tab.click("Move T1's settlement date")
+  tab.type("Settlement date", "2026-11-06")
+  other = open_tab("/")
+  accept_t1(other, "Broker chased")
+  move(other, "11-10")
+  tab.click("Move")
+  expect reported(other, "explained")[1] == "{slipped} Broker chased"
+}
