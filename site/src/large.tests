@@ -32,6 +32,18 @@ test "a fund with a thousand holdings and as many trades is reconciled" {
   tab.click("Accept 2,000 routine explanations")
   expect sums(tab) == ["£5,060,100.00", "£5,000,000.00", "+£60,100.00", "+£60,100.00", "£0.00"]
   expect tab.count(css("#cause-trades .block")) == 6 and tab.is_visible("995 others, +£49,750.00")
+
+  // They're all still explained after the day that they were first due.
+  tab.click("Trades and events")
+  load(
+    tab,
+    "Load trades",
+    "Ref,Code,Quantity,Dealt,Settles",
+    n => "R{n},S{n},10,30/11/2026,4/12/2026",
+  )
+  tab.click("Differences")
+  tab.type("Review date", "2026-12-04")
+  expect sums(tab)[3..] == ["+£60,100.00", "£0.00"]
 }
 
 test "a thousand SEDOLs are matched with their ISINs at once" {

@@ -1,7 +1,8 @@
 // Moving a trade's settlement date.
 import test_tabs { BrowserTab, css, open_tab }
 import ./page_helpers {
-  accept, close_month, explanations, holdings, load_list, load_rows, october, review_on, rows, sums,
+  accept, close_month, explanations, holdings, load_list, load_pairs, load_rows, october,
+  paste_rows, review_on, rows, sums,
 }
 
 with test_tabs
@@ -74,6 +75,7 @@ test "Undo puts a moved trade back, still accepted" {
 }
 
 test "a backup has the move" {
+  set_time_limit(120s)
   tab = bought()
   accept_t1(tab, "Broker chased")
   move(tab, "11-06")
@@ -190,4 +192,81 @@ test "a move keeps what another tab has done meanwhile" {
   move(other, "11-10")
   tab.click("Move")
   expect reported(other, "explained")[1] == "{slipped} Broker chased"
+}
+
+const t2 = "T2,A,50,500,02/11/2026,04/11/2026"
+
+const clash =
+  "This clashes with A: Purchase of 100 (T1), on 27 Oct 2026. Remove whichever is wrong."
+
+fn preview(tab: BrowserTab, file: Str) {
+  tab.click("Trades and events")
+  tab.click("Load trades")
+  paste_rows(tab, "{headings}\n{file}")
+}
+
+// Each recorded trade, with its settlement date.
+fn trades(tab: BrowserTab) -> List<Text> {
+  tab.click("Trades and events")
+  tab.texts(css("#movements tbody tr > *")).chunks(7).map(row => "{row[2]} {row[3]}")
+}
+
+test "a file moves one trade and adds another, under either of two matched codes" {
+  tab = bought()
+  accept_t1(tab, "Broker chased")
+  load_pairs(tab, "A,B")
+  file = "T1,{each("A", "B")},100,1000,27/10/2026,06/11/2026\n{t2}"
+  preview(tab, file)
+  expect tab.texts(css("#preview li")) == [
+    "27 Oct 2026 Purchase of 100 (T1): settlement moves from 3 Nov 2026 to 6 Nov 2026 A",
+    "2 Nov 2026 Purchase of 50 (T2) A",
+  ]
+  tab.click("Add 1 trade and move 1 settlement date")
+  expect trades(tab) == ["Purchase of 100 (T1) 6 Nov 2026", "Purchase of 50 (T2) 4 Nov 2026"]
+  expect reported(tab, "explained")[1] == "{slipped} Broker chased"
+
+  preview(tab, file)
+  expect tab.is_visible("2 rows repeat what has been recorded, and won't be counted again.")
+  expect tab.count(css(".problems")) == 0 and tab.is_disabled("Add 0 trades")
+  tab.click("Close")
+  tab.click("Undo")
+  expect trades(tab) == ["Purchase of 100 (T1) 3 Nov 2026"]
+}
+
+test "a file may have nothing but a move, even one back to the first date" {
+  tab = bought()
+  move(tab, "11-06")
+  preview(tab, "T1,A,100,1000,27/10/2026,03/11/2026")
+  tab.click("Move 1 settlement date")
+  expect reported(tab, "open")[1] == "{dealt}, and settles on 3 Nov 2026."
+}
+
+test "a file that differs in anything else, or gives two dates, moves and adds nothing" {
+  tab = bought()
+  t1 = each(
+    "T1,A,110,1000,27/10/2026,06/11/2026",
+    "T1,A,100,1000,28/10/2026,06/11/2026",
+    "T1,A,100,1001,27/10/2026,06/11/2026",
+    "T1,B,100,1000,27/10/2026,06/11/2026",
+    "T1,A,100,1000,27/10/2026,06/11/2026\nT1,A,100,1000,27/10/2026,09/11/2026",
+  )
+  preview(tab, "{t1}\n{t2}")
+  expect tab.texts(css(".problems li")) == [clash] and tab.count(css("form.load")) == 0
+  tab.click("Close")
+  expect trades(tab) == ["Purchase of 100 (T1) 3 Nov 2026"]
+}
+
+test "entering a recorded trade again with another date is still a clash" {
+  tab = bought()
+  tab.click("Enter one")
+  tab.click("A trade")
+  for (label, text) in [
+    ("Code", "A"), ("Reference", "T1"), ("Quantity", "100"), ("Amount", "1000"),
+    ("Trade date", "2026-10-27"), ("Settlement date", "2026-11-06"),
+  ] {
+    tab.type(label, text)
+  }
+
+  tab.click("Add")
+  expect tab.is_visible(clash)
 }

@@ -5,7 +5,7 @@ import storage
 import time { Date }
 import extra/undo
 import ./example/example
-import ./rules/activity { Movement }
+import ./rules/activity { Movement, Tally }
 import ./rules/fund { Fund }
 import ./rules/gap { Part }
 import ./rules/matches { Pair }
@@ -156,8 +156,13 @@ pub fn review_on(date: Date?) {
 
 pub fn load(party: Party, statement: Statement) { change(it => it.load(party, statement)) }
 
-pub fn record(movements: [Movement]) {
-  change(it => for movement in movements { _ = it.activity.record(movement) })
+// It's one change, so it's saved and undone as a whole.
+pub fn record(tally: Tally) {
+  now = @today
+  change(it => {
+    it.move_trades(tally.new_dates(), now)
+    for movement in tally.added { _ = it.activity.record(movement) }
+  }) catch _ { panic("a row can't settle before it's dealt") }
 }
 
 pub fn move_trade(reference: Text, date: Date) {

@@ -233,12 +233,23 @@ pub fn Activity.new_clash(self, before: Matches, after: Matches) -> Clash? {
   none
 }
 
-// What recording some movements would do. A conflict is a recorded movement that one of them
-// repeats with different details, so that one of the two has to be wrong.
-pub data Tally { added: List<Movement> = [], repeats: Int = 0, conflicts: List<Movement> = [] }
+// A recorded trade, and the date that a file gives for it.
+pub data Move { trade: Trade, to: Date }
+
+// What recording some movements would do. A conflict is a movement that one of them repeats with
+// different details, so that one of the two has to be wrong. Only a recorded trade's settlement
+// date may differ, and only if they all agree on it.
+pub data Tally {
+  added: List<Movement> = [],
+  moves: List<Move> = [],
+  repeats: Int = 0,
+  conflicts: List<Movement> = [],
+}
+
+pub fn Tally.new_dates(self) -> NewDates { Map.of(@moves, it => (it.trade.reference, it.to)) }
 
 pub fn Activity.tally(self, offered: [Movement], matches: Matches) -> Tally {
-  var tally = Tally {}, counted = @under(matches).movements
+  var tally = Tally {}, counted = @under(matches).movements, given = NewDates()
   for movement in offered {
     renamed = movement.under(matches)
 
@@ -252,10 +263,15 @@ pub fn Activity.tally(self, offered: [Movement], matches: Matches) -> Tally {
         counted.push(renamed)
       }
       (some(:event(a)), :event(b)) if have_same_terms(a, b) => tally.repeats += 1
-      (some(:trade(a)), :trade(b)) if a.is_same_deal(b) and a.settles == b.settles =>
-        tally.repeats += 1
+      (some(:trade(a)), :trade(b)) if a.is_same_deal(b) => match given.get(b.reference) {
+        some(date) if date != b.settles => tally.conflicts.push(:trade(a))
+        none if a.settles != b.settles => tally.moves.push(Move { trade: a, to: b.settles })
+        else => tally.repeats += 1
+      }
       (some(other), _) => tally.conflicts.push(other)
     }
+
+    if movement is :trade(trade) { given[trade.reference] = trade.settles }
   }
 
   tally

@@ -112,3 +112,57 @@ test "no trade is moved if one would settle before it's dealt" {
   expect activity.move_trades(new_dates([("T1", 9), ("T2", 2)])) fails BeforeDealing { .. }
   expect activity == start
 }
+
+type Pick = Int where 0 <= it <= 2
+
+// Each of a row's details is one of three, and the recorded trades have the first.
+data Row { reference: Pick, code: Pick, shares: Pick, amount: Pick, dealt: Pick, settles: Pick }
+
+// A and B are matched. Only one row in three has another quantity, amount or day of dealing.
+fn Row.movement(self) -> Movement {
+  :trade(Trade {
+    reference: "T{@reference}",
+    code: ["A", "B", "X"][@code],
+    quantity: Quantity(100 + @shares / 2),
+    amount: Money(@amount / 2),
+    dealt: day(1 + @dealt / 2),
+    settles: day(4 + @settles),
+  })
+}
+
+fn Row.details(self) -> List<Int> { [@code / 2, @shares / 2, @amount / 2, @dealt / 2] }
+
+test "rows move a trade if they agree on its date, and differ in nothing else" (
+  rows: [Row; 3],
+  count: Pick,
+) {
+  file = rows[..=count]
+  var activity = recorded([trade("T0", "A", 100, 1, 9), trade("T1", "B", 100, 1, 4)])
+  activity.move_trades(new_dates([("T0", 4)]))
+  matches = matched([("A", "B")])
+  tally = activity.tally(file.map(row => row.movement()), matches)
+  is_refused = file.any(
+    row => (row.reference < 2 and row.details() != [0, 0, 0, 0])
+      or file.any(
+        it => it.reference == row.reference
+          and (it.details(), it.settles) != (row.details(), row.settles)
+      )
+  )
+  expect tally.conflicts.is_empty() == not is_refused
+  if is_refused { return }
+
+  moving = file.filter(row => row.reference < 2 and row.settles != 0)
+  expect tally.new_dates() == Map.of(moving, row => ("T{row.reference}", day(4 + row.settles)))
+  expect tally.added.size == min(1, file.count(row => row.reference == 2))
+  expect tally.added.size + tally.moves.size + tally.repeats == file.size
+  activity.move_trades(tally.new_dates())
+  for movement in tally.added { expect activity.record(movement) }
+  expect activity.tally(file.map(row => row.movement()), matches) == Tally { repeats: file.size }
+}
+
+test "two rows for one trade with different dates clash, whichever is the recorded one" {
+  (reference, first, second) = (each("T1", "T2"), each(4, 5, 6), each(4, 5, 6))
+  rows = [first, second].map(settles => trade(reference, "A", 100, 2, settles))
+  tally = recorded([trade("T1", "A", 100, 2, 4)]).tally(rows, Matches())
+  expect tally.conflicts.is_empty() == (first == second)
+}

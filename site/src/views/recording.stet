@@ -7,7 +7,7 @@ import widgets/toasts
 import ../example/example
 import ../reading/movements { Sort, read_movement, read_movements }
 import ../reading/sheet { Entry, Field, Sheet }
-import ../rules/activity { Movement, Trade }
+import ../rules/activity { Move, Movement, Trade }
 import ../store
 import ./loader { Loader, Problems }
 import ./parts { DialogHeader }
@@ -35,10 +35,20 @@ view Preview(sort: Sort, sheet: Sheet, on.load) {
   } else {
     @tally.added.size.with_noun("event", "events")
   }
+  live moved = @tally.moves.size.with_noun("settlement date", "settlement dates")
+
+  // What the button says, and what's said once it has been pressed.
+  live wording = if @tally.moves.is_empty() {
+    ("Add {@counted}", "Added {@counted}.")
+  } else if @tally.added.is_empty() {
+    ("Move {@moved}", "Moved {@moved}.")
+  } else {
+    ("Add {@counted} and move {@moved}", "Added {@counted} and moved {@moved}.")
+  }
 
   fn load() {
-    toasts.show("Added {@counted}.", kind: :success)
-    store.record(copy @tally.added)
+    toasts.show(@wording.1, kind: :success)
+    store.record(copy @tally)
     on.load()
   }
 
@@ -50,6 +60,15 @@ view Preview(sort: Sort, sheet: Sheet, on.load) {
     </p>
   }
   <ul class="trail" id="preview">
+    for Move { trade, to } in @tally.moves key trade.reference {
+      <li>
+        <time>{words.day(trade.dealt)}</time>
+        <strong>
+          "{words.trade(trade)}: settlement moves from {words.day(trade.settles)} to {words.day(to)}"
+        </strong>
+        <span>{trade.code}</span>
+      </li>
+    }
     for position, movement in @tally.added key position {
       <li>
         <time>{words.day(movement.booked_on(:manager))}</time>
@@ -59,7 +78,7 @@ view Preview(sort: Sort, sheet: Sheet, on.load) {
     }
   </ul>
   <form class="load" on.submit={load()}>
-    <button class="primary" disabled={@tally.added.is_empty()}>"Add {@counted}"</button>
+    <button class="primary" disabled={@tally.added.is_empty() and @tally.moves.is_empty()}>{@wording.0}</button>
   </form>
 }
 
@@ -88,6 +107,8 @@ pub view MovementForm(sort: Sort, on.close) {
     if tally.added.is_empty() {
       @problem = if tally.conflicts.first() is some(known) {
         conflict(known)
+      } else if tally.moves.first() is some(move) {
+        conflict(:trade(move.trade))
       } else {
         "That has been recorded already."
       }
@@ -95,7 +116,7 @@ pub view MovementForm(sort: Sort, on.close) {
       return
     }
 
-    store.record([movement])
+    store.record(tally)
     on.close()
   }
 
