@@ -221,7 +221,7 @@ test "a file moves one trade and adds another, under either of two matched codes
     "27 Oct 2026 Purchase of 100 (T1): settlement moves from 3 Nov 2026 to 6 Nov 2026 A",
     "2 Nov 2026 Purchase of 50 (T2) A",
   ]
-  tab.click("Add 1 trade and move 1 settlement date")
+  tab.click("Add 1 trade and move 1 date")
   expect trades(tab) == ["Purchase of 100 (T1) 6 Nov 2026", "Purchase of 50 (T2) 4 Nov 2026"]
   expect reported(tab, "explained")[1] == "{slipped} Broker chased"
 
@@ -237,7 +237,7 @@ test "a file may have nothing but a move, even one back to the first date" {
   tab = bought()
   move(tab, "11-06")
   preview(tab, "T1,A,100,1000,27/10/2026,03/11/2026")
-  tab.click("Move 1 settlement date")
+  tab.click("Move 1 date")
   expect reported(tab, "open")[1] == "{dealt}, and settles on 3 Nov 2026."
 }
 

@@ -35,7 +35,7 @@ view Preview(sort: Sort, sheet: Sheet, on.load) {
   } else {
     @tally.added.size.with_noun("event", "events")
   }
-  live moved = @tally.moves.size.with_noun("settlement date", "settlement dates")
+  live moved = @tally.moves.size.with_noun("date", "dates")
 
   // What the button says, and what's said once it has been pressed.
   live wording = if @tally.moves.is_empty() {
@@ -160,8 +160,6 @@ pub view MoveForm(trade: Trade, on.close) {
   var date: Date? = trade.settles
   var problem = ""
 
-  live title = "Move {trade.reference}'s settlement date"
-
   fn move() {
     chosen = @date else {
       @problem = "Enter the new date."
@@ -176,12 +174,10 @@ pub view MoveForm(trade: Trade, on.close) {
     on.close()
   }
 
-  <dialog.AlertDialog aria-label={@title} on.close={on.close()}>
-    <DialogHeader on.close={on.close()}>
-      <h2>{@title}</h2>
-      <p>{words.dates(trade)}</p>
-    </DialogHeader>
+  <dialog.AlertDialog aria-label="Move a settlement date" on.close={on.close()}>
+    <DialogHeader on.close={on.close()}><h2>"Move a settlement date"</h2></DialogHeader>
     <form on.submit={move()} on.input={@problem = ""}>
+      <p>{words.dates(trade)}</p>
       <label>"Settlement date" <input type="date" autofocus value={edit @date}/></label>
       if not @problem.is_empty() { <p class="alert danger" role="alert">{@problem}</p> }
       <footer><button class="primary">"Move"</button></footer>
