@@ -162,7 +162,9 @@ pub fn record(tally: Tally) {
   change(it => {
     it.move_trades(tally.new_dates(), now)
     for movement in tally.added { _ = it.activity.record(movement) }
-  }) catch _ { panic("a row can't settle before it's dealt") }
+  }) catch _ {
+    panic("a row can't settle before it's dealt")
+  }
 }
 
 pub fn move_trade(reference: Text, date: Date) {

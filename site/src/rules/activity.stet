@@ -25,8 +25,19 @@ pub data Trade {
 // New settlement dates, by their trades' references.
 pub type NewDates = Map<Text, Date>
 
-// Returns the trade with its new date, if it has one that it could settle on.
+// Returns the trade with its new date, if it has one that it could settle on. An acceptance can
+// outlive its trade, and the reference may now be that of one that was dealt earlier.
 pub fn Trade.moved(self, dates: NewDates) -> Trade {
+  claim result == Trade { ..self, settles: result.settles, first_due: result.first_due }
+  claim if dates.get(@reference) is some(date) and @dealt <= date {
+    result.settles == date
+  } else {
+    result == self
+  }
+
+  // However often it's moved, the date that was first recorded isn't lost.
+  claim (result.first_due else result.settles) == (@first_due else @settles)
+
   settles = dates.get(@reference) else return self
   if settles < @dealt { return self }
   first = @first_due else @settles
@@ -249,8 +260,27 @@ pub data Tally {
 pub fn Tally.new_dates(self) -> NewDates { Map.of(@moves, it => (it.trade.reference, it.to)) }
 
 pub fn Activity.tally(self, offered: [Movement], matches: Matches) -> Tally {
+  // A trade is only moved by a row that has all of its other details.
+  claim every move in result.moves { is_offered(move, offered, matches) }
+
+  // Rows that give one trade two dates are never loaded.
+  claim not result.conflicts.is_empty() or every first in offered {
+    every second in offered {
+      if first is :trade(a) and second is :trade(b) and a.reference == b.reference {
+        a.settles == b.settles
+      }
+    }
+  }
+
   var tally = Tally {}, counted = @under(matches).movements, given = NewDates()
-  for movement in offered {
+  for at, movement in offered {
+    invariant every done in offered[..at] {
+      if done is :trade(trade) {
+        counted.any(it => it is :trade(known) and known.reference == trade.reference)
+          and (not tally.conflicts.is_empty() or given.get(trade.reference) == trade.settles)
+      }
+    }
+
     renamed = movement.under(matches)
 
     // An event can't be recorded twice under one code, even if its first record doesn't count.
@@ -277,6 +307,18 @@ pub fn Activity.tally(self, offered: [Movement], matches: Matches) -> Tally {
   tally
 }
 
+spec fn is_offered(move: Move, offered: [Movement], matches: Matches) -> Bool {
+  was = move.trade
+  move.to != was.settles
+    and offered.any(
+      it => it is :trade(row)
+        and (row.reference, row.quantity, row.amount, row.dealt)
+          == (was.reference, was.quantity, was.amount, was.dealt)
+        and matches.head(row.recorded_as else row.code) == was.code
+        and row.settles == move.to
+    )
+}
+
 fn same_event_in(movements: [Movement], movement: Movement) -> Movement? {
   if movement is :event(_) {
     movements.first_where(other => are_same(other, movement))
@@ -285,17 +327,33 @@ fn same_event_in(movements: [Movement], movement: Movement) -> Movement? {
   }
 }
 
-pub data BeforeDealing { dealt: Date }
+pub data BeforeDealing {}
 
 pub fn Activity.move_trades(edit self, dates: NewDates) fails BeforeDealing {
+  claim fails
+    == (old self).trades().any(it => dates.get(it.reference) is some(date) and date < it.dealt)
+  claim if fails { identical(self, old self) } else { @is_moved_from(old self, dates) }
+
   for trade in @trades() {
-    if dates.get(trade.reference) is some(date) and date < trade.dealt {
-      fail BeforeDealing { dealt: trade.dealt }
-    }
+    if dates.get(trade.reference) is some(date) and date < trade.dealt { fail BeforeDealing {} }
   }
 
   @movements =
     @movements.map(it => if it is :trade(trade) { :trade(trade.moved(dates)) } else { it })
+}
+
+// Each trade that has a new date settles on it. Nothing else has changed, not even the order.
+pub spec fn Activity.is_moved_from(self, before: Activity, dates: NewDates) -> Bool {
+  @movements.size == before.movements.size and every at in 0..@movements.size {
+    if before.movements[at] is :trade(was) and dates.get(was.reference) is some(date) {
+      @movements[at] is :trade(now)
+        and now.settles == date
+        and (now.first_due else date) == (was.first_due else was.settles)
+        and was == Trade { ..now, settles: was.settles, first_due: was.first_due }
+    } else {
+      @movements[at] == before.movements[at]
+    }
+  }
 }
 
 pub fn Activity.remove(edit self, movement: Movement) {

@@ -109,7 +109,7 @@ test "a moved trade remembers its first date, until it's back there" {
 test "no trade is moved if one would settle before it's dealt" {
   start = recorded([trade("T1", "A", 100, 2, 4), trade("T2", "A", 5, 3, 4)])
   var activity = copy start
-  expect activity.move_trades(new_dates([("T1", 9), ("T2", 2)])) fails BeforeDealing { .. }
+  expect activity.move_trades(new_dates([("T1", 9), ("T2", 2)])) fails BeforeDealing {}
   expect activity == start
 }
 

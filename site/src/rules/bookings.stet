@@ -1,14 +1,14 @@
 // What a closed month shows as booked, which is all that's kept once it has been removed. A trade
 // or an event can be loaded again at any time, and still mustn't be blamed if it was booked.
 import time { Date }
-import ./activity { Movement }
+import ./activity { Movement, NewDates }
 import ./figures { Money, Quantity }
 import ./matches { Matches }
 import ./summary { Summary }
 
-// `doubted` has the holdings with missing shares or an unbooked event. `unsettled` has the references
-// of the trades that the custodian's list lacked, even if they weren't yet due, since their dates
-// can be moved back.
+// `doubted` has the holdings with missing shares or an unbooked event. `unsettled` has the
+// references of the trades that the custodian's list lacked, even if they weren't yet due, since
+// their dates can be moved back.
 pub data Bookings {
   manager_on: Date,
   custodian_on: Date,
@@ -23,6 +23,15 @@ pub fn Bookings.new(summary: Summary) -> Bookings {
   claim every matches: Matches {
     every movement: Movement {
       result.vouches_for(movement, matches) == summary.shows_booked(movement, matches)
+    }
+  }
+
+  // A trade that the month showed as unsettled is never taken as booked, wherever it's moved to.
+  claim every matches: Matches {
+    every dates: NewDates {
+      every trade in summary.unsettled_trades() {
+        not result.vouches_for(:trade(trade.moved(dates).under(matches)), matches)
+      }
     }
   }
 

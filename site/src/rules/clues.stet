@@ -360,7 +360,9 @@ fn distance(a: Quote, b: Quote) -> F64 {
 fn Evidence.failed_trades(self, code: Str) -> List<Clue> {
   past = @past.get(code) else return []
   lacking = @left_over(code)
-  watched = past.filter(clue => clue.cause is :unsettled(trade) and @watched.any(it => it.is_same_deal(trade)))
+  watched = past.filter(
+    clue => clue.cause is :unsettled(trade) and @watched.any(it => it.is_same_deal(trade))
+  )
   if total(watched) == lacking { return watched }
   likeliest = watched.last_where(clue => clue.quantity == lacking)
     else past.last_where(clue => clue.quantity == lacking)

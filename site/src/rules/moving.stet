@@ -2,11 +2,61 @@
 part of fund
 
 pub fn Fund.move_trades(edit self, dates: NewDates, today: Date) fails BeforeDealing {
+  claim fails
+    == (old @activity).trades().any(it => dates.get(it.reference) is some(date) and date < it.dealt)
+  claim if fails { identical(self, old self) }
+  claim if succeeds { @activity.is_moved_from(old @activity, dates) }
+
+  // No closed summary, statement, match or note is touched.
+  claim identical(self, Fund {
+    ..old self,
+    activity: @activity,
+    month: @month,
+    last_month: @last_month,
+  })
+
+  // Her acceptances go with their trades, in this month and in one that may be reopened.
+  claim if succeeds { @month.has_followed(old @month, dates) }
+  claim if succeeds and old @last_month is some(was) {
+    @last_month is some(last) and last.has_followed(was, dates)
+  }
+
+  // So a recorded trade that was accepted still is, whichever code it's shown under.
+  claim every at in 0..@activity.movements.size {
+    if (old @activity).movements[at] is :trade(was) and @activity.movements[at] is :trade(now) {
+      every matches: Matches {
+        every it in (old @month).review.acceptances {
+          it.part.cause != :unsettled(was.under(matches))
+            or @month.review.acceptances.any(
+              kept => kept.part.cause == :unsettled(now.under(matches)) and kept.note == it.note
+            )
+        }
+      }
+    }
+  }
+
   @activity.move_trades(dates)
   @month.move_acceptances(dates, today)
 
   // Last month may be reopened, and would then have the new dates.
   if edit @last_month is some(last) { last.move_acceptances(dates, today) }
+}
+
+// Only its trades' acceptances have changed, and only in their dates. None has been added, lost or
+// turned into a confirmation, which wouldn't expire.
+spec fn Month.has_followed(self, before: Month, dates: NewDates) -> Bool {
+  (now, then) = (@review.acceptances, before.review.acceptances)
+  identical(self, Month { ..before, review: @review })
+    and now.size == then.size
+    and every at in 0..now.size {
+      (it, was) = (now[at], then[at])
+      if was.part.cause is :unsettled(trade) and dates.has(trade.reference) {
+        part = Part { ..was.part, cause: :unsettled(trade.moved(dates)) }
+        it == Acceptance { ..was, part, is_confirmed: was.is_confirmed and it.is_confirmed }
+      } else {
+        it == was
+      }
+    }
 }
 
 fn Month.move_acceptances(edit self, dates: NewDates, today: Date) {

@@ -165,7 +165,8 @@ view MovementsTable() {
       }
     }
   </data_table.DataTable>
-  if @moving is some(reference) and store.fund.activity.trades().first_where(it => it.reference == reference) is some(trade) {
+  if @moving is some(reference)
+      and store.fund.activity.trades().first_where(it => it.reference == reference) is some(trade) {
     <MoveForm key={reference} trade={trade} on.close={@moving = none}/>
   }
 }

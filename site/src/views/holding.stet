@@ -176,7 +176,9 @@ view Trail(party: Party, code: Str, found: Reconciliation) {
         <time>{words.day(step.movement.booked_on(party))}</time>
         <span>
           {words.movement(step.movement)}
-          if party == :custodian and step.movement is :trade(trade) and trade.first_due is some(date) {
+          if party == :custodian
+              and step.movement is :trade(trade)
+              and trade.first_due is some(date) {
             ", {words.first_due(date)}"
           }
         </span>

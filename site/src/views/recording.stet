@@ -35,6 +35,7 @@ view Preview(sort: Sort, sheet: Sheet, on.load) {
   } else {
     @tally.added.size.with_noun("event", "events")
   }
+
   live moved = @tally.moves.size.with_noun("date", "dates")
 
   // What the button says, and what's said once it has been pressed.
@@ -78,7 +79,9 @@ view Preview(sort: Sort, sheet: Sheet, on.load) {
     }
   </ul>
   <form class="load" on.submit={load()}>
-    <button class="primary" disabled={@tally.added.is_empty() and @tally.moves.is_empty()}>{@wording.0}</button>
+    <button class="primary" disabled={@tally.added.is_empty() and @tally.moves.is_empty()}>
+      {@wording.0}
+    </button>
   </form>
 }
 
