@@ -1,6 +1,6 @@
 // Files and forms that would lose a holding, or make two into one.
 import test_tabs { BrowserTab, css, open_tab }
-import ./page_helpers { load_events, paste_rows, rows, start_fund }
+import ./page_helpers { holdings, load_events, load_pairs, october, paste_rows, rows, start_fund }
 
 with test_tabs
 
@@ -44,4 +44,13 @@ test "an event with a dash for its new code is a split" {
   start_fund(tab)
   load_events(tab, "Q,10/11/2026,2,1,-")
   expect rows(tab, "#movements")[0].contains("| Q | Split of 2 for 1 |")
+}
+
+test "a fund that was saved with such a code still opens, and the code can be taken out" {
+  tab = october("GONE,1000,10", "C,600,10")
+  load_pairs(tab, "GONE,C")
+  tab.store(:local, "fund", (tab.stored(:local, "fund") else "").replace("GONE", "N/A"))
+  tab.reload()
+  tab.click("Take out N/A")
+  expect holdings(tab)[..2] == ["N/A N/A · missing | +£10,000.00", "C C · missing | −£6,000.00"]
 }

@@ -112,9 +112,9 @@ fn written_quote(entry: Entry, quantity: Quantity, value: Money?, fund_currency:
   }
 
   if given < 0 { fail Problem { message: "The price can't be negative." } }
-  is_in_pence = entry.text(:currency) == "GBp" or entry.code(:currency) == "GBX"
+  is_in_pence = entry.text(:currency) == "GBp" or entry.word(:currency) == "GBX"
   price = if is_in_pence { given.div(100, :half_up) } else { given }
-  currency: Text = if is_in_pence { "GBP" } else { entry.code(:currency) }
+  currency: Text = if is_in_pence { "GBP" } else { entry.word(:currency) }
   rate = entry.number<Rate>(:rate)
   if currency == fund_currency or (currency.is_empty() and (rate else 1) == 1) {
     return Quote { currency: fund_currency, price, rate: 1 }

@@ -28,7 +28,8 @@ pub fn read_movement(entry: Entry, sort: Sort) -> Movement {
 }
 
 fn read_trade(entry: Entry) -> Trade {
-  reference = entry.required_code(:reference)
+  reference = entry.word(:reference)
+  if reference.is_empty() { fail missing(:reference) }
   code = entry.required_code(:code)
   quantity = signed_quantity(entry)
   amount = (entry.number<Money>(:amount) else 0).abs()
@@ -48,7 +49,7 @@ fn read_trade(entry: Entry) -> Trade {
 // If nothing says whether it's a purchase or a sale, the quantity's sign does.
 fn signed_quantity(entry: Entry) -> Quantity {
   quantity = entry.number<Quantity>(:quantity) else fail missing(:quantity)
-  match entry.code(:side) {
+  match entry.word(:side) {
     "" => quantity
     "SELL" | "SALE" | "SOLD" | "S" => -quantity.abs()
     "BUY" | "PURCHASE" | "BOUGHT" | "B" | "P" => {
@@ -64,9 +65,9 @@ fn signed_quantity(entry: Entry) -> Quantity {
 
 fn read_event(entry: Entry) -> Event {
   code = entry.required_code(:code)
-  new_code = if entry.text(:new_code).is_empty() { code } else { entry.code(:new_code) }
+  new_code = if entry.code(:new_code).is_empty() { code } else { entry.code(:new_code) }
   event = Event { code, new_code, ratio: read_ratio(entry), date: entry.date(:date) }
-  says_split = match entry.code(:event) {
+  says_split = match entry.word(:event) {
     "" => event.is_split()
     "SPLIT" | "STOCKSPLIT" | "SHARESPLIT" | "REVERSESPLIT" | "CONSOLIDATION" => true
     "MERGER" | "TAKEOVER" | "EXCHANGE" | "RENAME" => false

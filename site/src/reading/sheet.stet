@@ -217,12 +217,22 @@ fn Layout.entry(self, row: Row) -> Entry {
 
 pub fn Entry.text(self, field: Field) -> Text { unicode.trim(@texts.get(field) else "") }
 
-// Codes are compared between files, so their case and spacing mustn't matter.
-pub fn Entry.code(self, field: Field) -> Text { @text(field).replace(" ", "").upper_ascii() }
+// Codes and references are compared between files, so their case and spacing mustn't matter.
+pub fn Entry.word(self, field: Field) -> Text { @text(field).replace(" ", "").upper_ascii() }
+
+// A stand-in for a security's code counts as empty, or all that had it would be one holding.
+pub fn Entry.code(self, field: Field) -> Text {
+  word = @word(field)
+  is_stand_in = word is "N/A" | "#N/A"
+    or word.bytes.all(byte => byte == '0')
+    or not word.char_list().any(c => unicode.is_letter(c) or unicode.is_digit(c))
+  if is_stand_in { "" } else { word }
+}
 
 pub fn Entry.required_code(self, field: Field) -> Text {
-  if @text(field).is_empty() { fail missing(field) }
-  @code(field)
+  code = @code(field)
+  if code.is_empty() { fail missing(field) }
+  code
 }
 
 // Returns none for an empty cell, and fails for one that isn't a number, or could be either of two.
