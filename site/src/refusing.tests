@@ -54,3 +54,61 @@ test "a fund that was saved with such a code still opens, and the code can be ta
   tab.click("Take out N/A")
   expect holdings(tab)[..2] == ["N/A N/A · missing | +£10,000.00", "C C · missing | −£6,000.00"]
 }
+
+fn second_headings(line: Int) -> List<Text> {
+  ["Line {line}: It's a second, different row of headings. Put all of the rows under one."]
+}
+
+test "a statement with a second, different row of headings is refused" {
+  uk = "As at 31/10/2026\nCode,Quantity,Price\nA,1000,10"
+  tab = pasted("Statements", statement, "{uk}\nCode,Quantity,Price,Currency,Rate\nC,100,50,USD,0.8")
+  expect refusals(tab) == second_headings(4)
+}
+
+const trade_headings = "Ref,Code,Quantity,Dealt,Settles"
+const t1 = "T1,A,100,27/10/2026,29/10/2026"
+const t2 = "T2,A,50,27/10/2026,29/10/2026"
+
+test "so is a file of trades" {
+  file = "{trade_headings}\n{t1}\n{trade_headings},Amount\n{t2},500"
+  expect refusals(pasted("Trades and events", "Load trades", file)) == second_headings(3)
+}
+
+test "repeated headings are left out, and she's told" {
+  file = "Code,Quantity,Price\nA,1000,10\nCode,Quantity,Price\nB,500,10"
+  tab = pasted("Statements", statement, file)
+  expect tab.is_visible("Load 2 lines") and tab.is_visible("These come to £15,000.00.")
+  expect tab.is_visible("Left out as repeated headings: line 3.")
+
+  tab.click("Close")
+  tab.click("Trades and events")
+  tab.click("Load trades")
+  paste_rows(tab, "{trade_headings}\n{t1}\n{trade_headings}\n{t2}")
+  expect tab.is_visible("Add 2 trades") and tab.is_visible("Left out as repeated headings: line 3.")
+
+  tab.click("Close")
+  tab.click("Matches")
+  tab.click("Load pairs")
+  paste_rows(tab, "SEDOL,ISIN\nA,B\nSEDOL,ISIN\nC,D")
+  expect tab.is_visible("Make 2 matches")
+  expect tab.is_visible("Left out as repeated headings: line 3.")
+}
+
+test "quotation marks that take in another row are refused" {
+  (file, line) = each(
+    (`Code|Quantity|Price|Sector;A|1000|10|Banks;B|500|10|";C|700|10|"`, 3),
+    (`Code|Name|Quantity|Price;A|"B shares|1000|10;B|Pipes 12"|500|10`, 2),
+  )
+  tab = pasted("Statements", statement, file.replace("|", "\t").replace(";", "\n"))
+  expect refusals(tab) == [
+    "Line {line}: A quotation mark here takes in what could be another row. Remove it, or write out what a ditto mark stands for.",
+  ]
+}
+
+test "a title with a number, and a name that's quoted over two lines, still load" {
+  file = "Account,12345\nCode,Name,Quantity,Price\nNA,\"National Bank,\nCanada\",1000,10"
+  tab = pasted("Statements", statement, file)
+  expect rows(tab, "#preview")
+    == ["NA | National Bank, Canada | 1,000 | 10.00 GBP | 1 | £10,000.00"]
+  expect tab.count(css(".loader .alert")) == 0
+}
