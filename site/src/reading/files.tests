@@ -64,3 +64,117 @@ test "one more letter or digit makes it a code" (stand_in: StandIn) {
   expect with_code(cell).flat_map(reading => reading.items)
     == [code, code, code, "Q {code}", "{code} Q", "Q {code}"]
 }
+
+// `unknown` has headings that the page has never heard of. `#` in a row is its number.
+table Kind  | headings: Str                     | unknown: Str          | row: Str {
+  statement | "Code|Quantity|Price"             | "Stock|Held|Px"       | "S#|1000|10"
+  trades    | "Ref|Code|Quantity|Dealt|Settles" | "No|Stock|Lot|On|Due" | "T#|S#|10|2/3/26|4/3/26"
+  events    | "Code|Date|New|Old"               | "Stock|On|Gets|Gives" | "S#|2/3/26|2|1"
+}
+
+type Separator = Int where 0 <= it <= 2
+
+// A file that's refused outright has just that one problem.
+fn Kind.read(self, lines: [Text], separator: Separator) -> Reading<Text> {
+  text = lines.join("\n").replace("|", [",", "\t", ";"][separator])
+  match self {
+    :statement => read_statement(text)
+    :trades => read_activity(text, :trades)
+    :events => read_activity(text, :events)
+  } catch problem {
+    Reading { problems: [problem.message] }
+  }
+}
+
+// Whether the row on this line was loaded, or was named as left out, or the file was refused.
+fn is_accounted_for(line: Int, reading: Reading<Text>) -> Bool {
+  named = reading.notes.join(" ").replace(",", " ").replace(".", " ")
+  reading.items.has("S{line}") or named.contains(" {line} ") or not reading.problems.is_empty()
+}
+
+type Headings = usual | shouted | wider | backwards | unknown
+data Section { headings: Headings?, rows: Few }
+
+fn Kind.laid_out(self, text: Str, headings: Headings?, extra: Str) -> Text {
+  match headings {
+    some(:wider) => "{text}|{extra}"
+    some(:backwards) => text.split('|').list().reversed().join("|")
+    else => text
+  }
+}
+
+test "whatever headings a file has, each row is loaded or she's told which line isn't" (
+  kind: Kind,
+  separator: Separator,
+  title: Few,
+  sections: [Section; 3],
+) {
+  titles: List<Text> = ["Account|12345", "Name|Bakers|Date|31/10/2026", "Account|12345|Page|1"]
+  var lines = titles[..min(title, 3)].map(it => it), rows = List<Int>(), used = Set<Headings>()
+  var current: Headings? = none
+  for section in sections {
+    if section.headings is some(headings) {
+      current = headings
+      used.add(if headings == :shouted { :usual } else { headings })
+      lines.push(match headings {
+        :shouted => kind.headings.upper_ascii()
+        :unknown => kind.unknown
+        else => kind.laid_out(kind.headings, headings, "Value")
+      })
+    }
+
+    for _ in 0..=section.rows {
+      rows.push(lines.size + 1)
+      lines.push(kind.laid_out(kind.row.replace("#", "{lines.size + 1}"), current, "10000"))
+    }
+  }
+
+  reading = kind.read(lines, separator)
+  if used.is_empty() or used.size > 1 {
+    expect not reading.problems.is_empty()
+  } else if sections[0].headings is not none and not used.has(:unknown) {
+    expect reading.problems.is_empty() and reading.items == rows.map(line => "S{line}")
+  }
+
+  expect rows.all(line => is_accounted_for(line, reading))
+}
+
+table Remark | cell: Str {
+  plain      | "Banks"
+  two_lines  | "\"National Bank|\nCanada\""
+  ditto      | `"`
+  opening    | `"B shares`
+  closing    | `Pipes 12"`
+}
+
+fn with_cells(row: Str, columns: [Few; 2], added: [Str; 2]) -> Text {
+  var cells = row.split('|').list()
+  for at, column in columns { cells.insert(min(column, cells.size), added[at]) }
+  cells.join("|")
+}
+
+test "whatever quotation marks a file has, each row is loaded or she's told which line isn't" (
+  kind: Kind,
+  separator: Separator,
+  columns: [Few; 2],
+  remarks: [[Remark; 2]; 3],
+  plain_column: Few,
+) {
+  var lines: List<Text> = [with_cells(kind.headings, columns, ["Sector", "Notes"])]
+  var rows = List<Int>(), is_sound = true
+  for drawn in remarks {
+    // Most files have quotation marks in only one column.
+    pair = [0, 1].map(at => if at == plain_column % 3 { Remark.plain } else { drawn[at] })
+    is_sound = is_sound and pair.all(it => it is :plain | :two_lines)
+    line = lines.join("\n").lines().size + 1
+    rows.push(line)
+    lines.push(with_cells(kind.row.replace("#", "{line}"), columns, [pair[0].cell, pair[1].cell]))
+  }
+
+  reading = kind.read(lines, separator)
+  if is_sound {
+    expect reading.problems.is_empty() and reading.items.size == 3
+  }
+
+  expect rows.all(line => is_accounted_for(line, reading))
+}
