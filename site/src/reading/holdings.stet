@@ -5,7 +5,7 @@ import ../rules/figures {
 }
 import ../rules/statement { Line }
 import ./cells
-import ./sheet { Entry, Field, Problem, Reading, Sheet, filled, missing }
+import ./sheet { Entry, Field, Problem, Reading, Sheet, filled, left_out, missing }
 
 pub const fields: List<Field> = [:code, :name, :quantity, :price, :currency, :rate, :value, :date]
 
@@ -30,12 +30,12 @@ pub fn read_lines(sheet: Sheet, currency: Str) -> Reading<Line> {
     }
   }
 
-  var reading = Reading<Line> {}, remarks = Map<Text, List<Text>>()
+  var reading = Reading<Line> {}, remarks = Map<Text, List<Text>>(), captions = List<Int>()
   for row in sheet.rows {
     {
       entry = sheet.entry(row)
       if is_caption(entry, filled(row)) or is_total(entry, reading.items) {
-        remarks.get_or_insert("Left out as a heading or a total", []).push("{row.line}")
+        captions.push(row.line)
         continue
       }
 
@@ -52,7 +52,9 @@ pub fn read_lines(sheet: Sheet, currency: Str) -> Reading<Line> {
     }
   }
 
-  reading.notes = remarks.map((remark, lines) => "{remark}: {line_numbers(lines)}.")
+  reading.notes = sheet.notes
+    + left_out("a heading or a total", captions)
+    + remarks.map((remark, lines) => "{remark}: {line_numbers(lines)}.")
   reading
 }
 

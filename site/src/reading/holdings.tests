@@ -57,6 +57,11 @@ test "headings and totals are left out, and it says so" {
   expect reading.notes == ["Left out as a heading or a total: lines 2, 4."]
 }
 
+test "however many are left out, each line is named" {
+  expect read_rows("Shares\n".repeat(7)).notes
+    == ["Left out as a heading or a total: lines 2, 3, 4, 5, 6, 7, 8."]
+}
+
 test "a total is left out even if it adds up the quantities too" {
   reading = read_rows("A,10,5,,,50\nB,20,5,,,100\nTotal,30,,,,150")
   expect reading.items.map(line => line.code) == ["A", "B"]

@@ -13,7 +13,7 @@ pub fn Sort.fields(self) -> List<Field> {
 }
 
 pub fn read_movements(sheet: Sheet, sort: Sort) -> Reading<Movement> {
-  var reading = Reading<Movement> {}
+  var reading = Reading<Movement> { notes: sheet.notes }
   for row in sheet.rows {
     reading.items.push(read_movement(sheet.entry(row), sort)) catch problem {
       reading.refuse(row, problem)

@@ -5,7 +5,7 @@ import ./sheet { Entry, Field, Reading, Sheet }
 pub const fields: List<Field> = [:code, :other_code]
 
 pub fn read_pairs(sheet: Sheet) -> Reading<Pair> {
-  var reading = Reading<Pair> {}
+  var reading = Reading<Pair> { notes: sheet.notes }
   for row in sheet.rows {
     reading.items.push(read_pair(sheet.entry(row))) catch problem { reading.refuse(row, problem) }
   }

@@ -25,3 +25,18 @@ test "a row with one code is a problem, even the first" {
     == ["Line 1: “Other code” is empty.", "Line 3: “Code” is empty."]
   expect read("M\nC") fails sheet.Problem { .. }
 }
+
+test "an ISIN that begins with ID isn't a heading" {
+  expect read("ID1000129000,BD4T6W7\nID1000129000,ID1000129001").items.size == 2
+}
+
+test "other headings further down, or quotation marks that take in a pair, are refused" {
+  for text in [
+    "SEDOL,ISIN\nA,B\nTicker,ISIN\nC,D",
+    "A,B\nSEDOL,ISIN\nC,D",
+    "A,B,\"\nC,D,\"",
+    "A,B,\"B shares\nC,D,Pipes 12\"",
+  ] {
+    expect read(text) fails sheet.Problem { .. }
+  }
+}

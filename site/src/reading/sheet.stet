@@ -4,6 +4,8 @@ import time { Date }
 import unicode
 import ./cells
 
+part whole
+
 pub const max_rows = 5_000
 
 // `headings` lists what the column may be called, with the likeliest first.
@@ -35,10 +37,17 @@ pub fn Field.is_number(self) -> Bool {
 // Why a file or a row can't be used, as a whole sentence.
 pub data Problem { message: Text }
 
-pub data Row { line: Int, cells: List<Text> }
+// `quoted` has the lines of any cell that runs over several and could be split, by its column.
+pub data Row { line: Int, cells: List<Text>, quoted: Map<Int, List<List<Text>>> }
 
-// `titles` has the cells above the headings.
-pub data Sheet { titles: List<Text>, headings: List<Text>, rows: List<Row>, layout: Layout }
+// `titles` has the cells above the headings, and `notes` says which other lines aren't in `rows`.
+pub data Sheet {
+  titles: List<Text>,
+  headings: List<Text>,
+  rows: List<Row>,
+  layout: Layout,
+  notes: List<Text> = [],
+}
 
 // Which column holds each field. It starts as a guess, which the secretary can correct.
 // `has_decimal_comma` is none if the file doesn't settle that, until she does.
@@ -47,7 +56,7 @@ pub data Layout { columns: Map<Field, Int>, has_decimal_comma: Bool? = false }
 // `fields` are those to look for, and `currency` is the fund's.
 pub fn Sheet.new(text: Str, fields: [Field], currency: Str) -> Sheet {
   separator = csv.guess_separator(text)
-  rows = rows_of(text, separator) catch e {
+  rows = rows_of(text, separator) catch csv.ParseError(e) {
     fail Problem { message: "That isn't a CSV file: {e}." }
   }
 
@@ -66,7 +75,8 @@ pub fn Sheet.new(text: Str, fields: [Field], currency: Str) -> Sheet {
   )
   top = scores.find(scores.max() else panic("there's a row")) else panic("it's one of them")
   columns = guess_columns(rows[top].cells, fields, currency)
-  if columns.is_empty() and rows[top].cells.any(cell => cells.number<Sample>(cell) is not none) {
+  if (columns.is_empty() and rows[top].cells.any(cell => cells.number<Sample>(cell) is not none))
+      or (not columns.has(:code) and has_figures(rows[top].cells, fields)) {
     fail Problem { message: "The rows need their headings above them." }
   }
 
@@ -78,12 +88,10 @@ pub fn Sheet.new(text: Str, fields: [Field], currency: Str) -> Sheet {
     false
   }
 
-  Sheet {
-    titles: rows[..top].flat_map(row => row.cells),
-    headings: rows[top].cells,
-    rows: rows[top + 1..],
-    layout: Layout { columns, has_decimal_comma },
-  }
+  check_quotes(rows, cells => fits_columns(cells, columns) else has_figures(cells, fields))
+  check_titles(rows, top, fields)
+  layout = Layout { columns, has_decimal_comma }
+  under_headings(rows, top, layout, cells => are_headings(cells, fields, currency))
 }
 
 // Pairs of codes may have any headings or none, and a first pair mustn't be lost as if it were
@@ -97,16 +105,27 @@ fn of_pairs(rows: [Row]) -> Sheet {
   named = columns.filter(at => is_code_heading(cells[at]))
   chosen = if named.size >= 2 { named } else { columns }
   layout = Layout { columns: Map.of_pairs([(:code, chosen[0]), (:other_code, chosen[1])]) }
-  if not has_headings {
-    return Sheet { titles: [], headings: cells.map(_ => ""), rows, layout }
+  check_quotes(rows, line => chosen[..2].all(at => at < line.size and not line[at].is_empty()))
+  if has_headings { return under_headings(rows, top, layout, are_code_headings) }
+  if rows.first_where(row => are_code_headings(row.cells)) is some(row) {
+    fail at_line(row, "It's a row of headings, which has to come before the pairs.")
   }
 
-  titles = rows[..top].flat_map(row => row.cells)
-  Sheet { titles, headings: cells, rows: rows[top + 1..], layout }
+  Sheet { titles: [], headings: cells.map(_ => ""), rows, layout }
 }
 
+// One cell isn't enough further down, where a ticker may be a word such as ID.
+fn are_code_headings(cells: [Text]) -> Bool { cells.count(is_code_heading) >= 2 }
+
+// A heading may have a digit, as Code2 does, but an ISIN that begins with ID has many.
 fn is_code_heading(cell: Str) -> Bool {
-  words = cell.lower_ascii().replace("'", " ").replace("_", " ").words().list().map(letters)
+  words = cell.lower_ascii()
+    .replace("'", " ")
+    .replace("_", " ")
+    .words()
+    .list()
+    .filter(word => word.bytes.count(byte => byte.is_digit()) <= 1)
+    .map(letters)
   kinds = Field.other_code.headings.split(',').list()
   not words.has("name") and words.any(word => word.ends_with("code") or kinds.has(word))
 }
@@ -115,7 +134,13 @@ fn rows_of(text: Str, separator: csv.Separator) -> List<Row> {
   repaired = csv.repair(text, separator, csv.Leniency { quotes: :allow_bare })
   var reader = csv.reader(repaired, separator), rows = List<Row>()
   while rows.size <= max_rows and reader.next() {
-    row = Row { line: reader.line, cells: reader.row.map(cell => Text(unicode.trim(cell))) }
+    row = Row {
+      line: reader.line,
+      cells: reader.row.map(cell => Text(unicode.trim(cell))),
+      quoted: quoted_in(reader.row, separator),
+    }
+
+    if reader.row.any(cell => is_between_dittos(cell, separator)) { fail stray_quote(row) }
     if filled(row) > 0 { rows.push(row) }
   }
 
@@ -265,7 +290,16 @@ pub fn unreadable(field: Field, text: Str, wanted: Str) -> Problem {
 pub data Reading<T> { items: List<T> = [], problems: List<Text> = [], notes: List<Text> = [] }
 
 pub fn Reading.refuse(edit self, row: Row, problem: Problem) {
-  @problems.push("Line {row.line}: {problem.message}")
+  @problems.push(at_line(row, problem.message).message)
+}
+
+fn at_line(row: Row, message: Str) -> Problem { Problem { message: "Line {row.line}: {message}" } }
+
+// Every line is named, however many there are, since any of them may be a holding.
+pub fn left_out(what: Str, lines: [Int]) -> List<Text> {
+  if lines.is_empty() { return [] }
+  numbers = lines.map(line => "{line}").join(", ")
+  ["Left out as {what}: {if lines.size == 1 { "line" } else { "lines" }} {numbers}."]
 }
 
 // A row with more cells than headings usually has a number whose comma wasn't quoted.

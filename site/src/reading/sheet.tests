@@ -57,3 +57,36 @@ test "a file that's empty, broken or too long is refused" {
     expect holdings(text) fails Problem { .. }
   }
 }
+
+test "nor is one whose code is a word for a column" {
+  expect holdings("UNITS,100,2\nB,50,3") fails Problem {
+    message: "The rows need their headings above them.",
+  }
+}
+
+test "a line above the headings that could be a holding is named" {
+  sheet = holdings("Account,12345\nA,1000,10\nCode,Quantity,Price\nB,50,3")
+  expect sheet.rows.size == 1 and sheet.notes == ["Left out as a title: line 2."]
+}
+
+test "a name may be quoted over two lines even with figures on both sides of it" {
+  text = "Code,Quantity,Name,Price,Value\n0263494,1000,\"National Bank,\nCanada\",10,10000"
+  expect holdings(text).rows.size == 1
+}
+
+test "a stray quotation mark is found whatever the columns are called, or lines end in" {
+  text = each(
+    "Stock,Title,Held,Px\nA,\"B shares,1000,10\nB,Pipes 12\",500,10",
+    "Code,Name,Quantity,Price\rA,\"B shares,1000,10\rB,Pipes 12\",500,10",
+    "Code,Name,Quantity,Price\r\nA,\"B shares,1000,10\r\nB,Pipes 12\",500,10",
+    "Code,Quantity,Price,Name\n\"UK shares\nB,500,10,Pipes 12\"",
+    "Code,Name,Sector,Quantity,Price\nA,\"Bank,\nCanada\",\"B shares,1000,10\nB,,\",500,10",
+    "Name,Sector,Code,Quantity,Price,Value\n\",\",B,500,10,5000",
+  )
+  _ = holdings(text) catch problem {
+    expect problem.message.starts_with("Line 2: A quotation mark")
+    return
+  }
+
+  panic("it was read")
+}

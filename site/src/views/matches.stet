@@ -111,6 +111,7 @@ view Preview(sheet: Sheet, on.load) {
 
   <Problems problems={@problems}/>
   if not @problems.is_empty() { return }
+  for note in @reading.notes { <p class="alert">{note}</p> }
   if @repeats > 0 {
     <p class="alert">"{@repeats.with_noun("pair is", "pairs are")} one holding already."</p>
   }

@@ -55,6 +55,7 @@ view Preview(sort: Sort, sheet: Sheet, on.load) {
 
   <Problems problems={@problems}/>
   if not @problems.is_empty() { return }
+  for note in @reading.notes { <p class="alert">{note}</p> }
   if @tally.repeats > 0 {
     <p class="alert">
       "{@tally.repeats.with_noun("row repeats", "rows repeat")} what has been recorded, and won't be counted again."
