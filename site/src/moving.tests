@@ -270,3 +270,38 @@ test "entering a recorded trade again with another date is still a clash" {
   tab.click("Add")
   expect tab.is_visible(clash)
 }
+
+// T1 was due on 29 October, and the custodian has 1,000 of A at 27 November.
+fn short_in_november(in_october: Int) -> BrowserTab {
+  tab = bought(settles: "29/10", custodian: in_october)
+  close_month(tab)
+  load_list(tab, "manager", "A,1100,10", on: "30/11")
+  load_list(tab, "custodian", "A,1000,10", on: "27/11")
+  tab
+}
+
+test "a trade that a closed month showed as booked can't be moved to after its statement" {
+  set_time_limit(120s)
+  tab = short_in_november(1_100)
+  saved = tab.stored(:local, "fund")
+  refusal = "October 2026 was closed with Purchase of 100 (T1) on the custodian's list, so it can't settle after 31 Oct 2026."
+  move(tab, "11-29")
+  expect tab.is_visible(refusal)
+  tab.click("Close")
+  preview(tab, "T1,A,100,1000,27/10/2026,29/11/2026\n{t2}")
+  expect tab.texts(css(".problems li")) == [refusal] and tab.count(css("form.load")) == 0
+  tab.click("Close")
+  expect tab.stored(:local, "fund") == saved
+
+  move(tab, "10-30")
+  expect trades(tab) == ["Purchase of 100 (T1) 30 Oct 2026"]
+  expect reported(tab, "open")
+    == ["A +£1,000.00", "The custodian holds 100 fewer than the manager reports."]
+}
+
+test "one that the month showed as overdue can" {
+  tab = short_in_november(1_000)
+  move(tab, "11-29")
+  tab.click("Summary")
+  expect tab.is_visible("The manager and the custodian agree about every holding.")
+}
