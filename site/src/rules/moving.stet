@@ -15,6 +15,14 @@ pub fn Fund.move_trades(edit self, dates: NewDates, today: Date) fails BeforeDea
     last_month: @last_month,
   })
 
+  // What a closed or removed month showed as booked stays booked, so it can't count again.
+  claim every at in 0..@activity.movements.size {
+    naming = (old self).naming()
+    if (old self).was_booked((old @activity).movements[at].under(naming), naming) {
+      @was_booked(@activity.movements[at].under(naming), naming)
+    }
+  }
+
   // Her acceptances go with their trades, in this month and in one that may be reopened.
   claim if succeeds { @month.has_followed(old @month, dates) }
   claim if succeeds and old @last_month is some(was) {
