@@ -163,7 +163,7 @@ pub fn record(tally: Tally) {
     it.move_trades(tally.new_dates(), now)
     for movement in tally.added { _ = it.activity.record(movement) }
   }) catch _ {
-    panic("a row can't settle before it's dealt")
+    panic("the preview has checked each move")
   }
 }
 

@@ -20,6 +20,7 @@ pub data Bookings {
 }
 
 pub fn Bookings.new(summary: Summary) -> Bookings {
+  claim result.custodian_on == summary.custodian.listed_on
   claim every matches: Matches {
     every movement: Movement {
       result.vouches_for(movement, matches) == summary.shows_booked(movement, matches)
@@ -81,6 +82,7 @@ spec fn Bookings.lacks(self, reference: Text) -> Bool {
 
 // Returns the same under today's codes, with all of its trades in `unsettled`.
 pub fn Bookings.under(self, matches: Matches) -> Bookings {
+  claim result.custodian_on == @custodian_on
   claim every movement: Movement {
     result.shows_booked(movement) == @vouches_for(movement, matches)
   }

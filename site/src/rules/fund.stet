@@ -137,30 +137,36 @@ fn Fund.booked(self) -> Set<Movement> {
       == (@counted().movements.has(movement) and @was_booked(movement, @naming()))
   }
 
+  months = @bookings()
+  Set.of(@counted().movements.filter(it => months.any(month => month.shows_booked(it))))
+}
+
+// What each removed or closed month shows as booked, under today's codes, with the oldest first.
+fn Fund.bookings(self) -> List<Bookings> {
+  claim every movement: Movement {
+    result.any(month => month.shows_booked(movement)) == @was_booked(movement, @naming())
+  }
+
+  claim every movement: Movement {
+    every date: Date {
+      result.any(month => month.shows_booked(movement) and month.custodian_on < date)
+        == @was_booked_before(date, movement, @naming())
+    }
+  }
+
   naming = @naming()
-  closed = @closed.map(summary => Bookings(summary).under(naming))
-  removed = @removed.map(month => month.under(naming))
-  prove every movement: Movement {
-    closed.any(month => month.shows_booked(movement))
-      == @closed.any(it => it.shows_booked(movement, naming))
-  }
-
-  prove every movement: Movement {
-    removed.any(month => month.shows_booked(movement))
-      == @removed.any(it => it.vouches_for(movement, naming))
-  }
-
-  Set.of(
-    @counted().movements.filter(
-      it => closed.any(month => month.shows_booked(it))
-        or removed.any(month => month.shows_booked(it))
-    )
-  )
+  @removed.map(month => month.under(naming)) + @closed.map(it => Bookings(it).under(naming))
 }
 
 spec fn Fund.was_booked(self, movement: Movement, matches: Matches) -> Bool {
   @closed.any(summary => summary.shows_booked(movement, matches))
     or @removed.any(month => month.vouches_for(movement, matches))
+}
+
+// Whether it was shown as booked on a custodian's statement that's earlier than the date.
+spec fn Fund.was_booked_before(self, date: Date, movement: Movement, matches: Matches) -> Bool {
+  @closed.any(it => it.shows_booked(movement, matches) and it.custodian.listed_on < date)
+    or @removed.any(it => it.vouches_for(movement, matches) and it.custodian_on < date)
 }
 
 // Explanations can't be judged on a day before the one that the lists are carried to.

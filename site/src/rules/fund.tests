@@ -983,6 +983,21 @@ test "a month that had a trade still shows it as booked, whether it's moved befo
   expect summary_on(fund, 122).verdicts().map(verdict => verdict.part.cause) == [:missing]
 }
 
+test "it can't be moved to after the first such month's statement, even if that's been removed" {
+  var fund = lacking_t1(29)
+  fund.load(:custodian, listed(30, [line("A", 1_100, 10)]))
+  short_until_june(edit fund, each(false, true))
+  _ = fund.activity.record(trade("T1", "B", 100, 27, 29))
+  before = copy fund
+  (closed_on, listed_on) = (day(31), day(30))
+  booked = AlreadyBooked { trade: fund.activity.trades()[0], closed_on, listed_on }
+  to = each(31, 45, 130)
+  expect fund.already_booked(new_dates([("T1", to)])) == [booked]
+  expect move(edit fund, "T1", to) fails AlreadyBooked { .. }
+  expect fund == before
+  move(edit fund, "T1", 30)
+}
+
 test "trades that were unsettled last month are still found together once one is moved" {
   trades = [trade("T1", "A", 60, 27, 34), trade("T2", "A", 40, 27, 34)]
   var fund = unmatched([line("A", 1_100, 10)], [line("A", 1_000, 10)], trades)

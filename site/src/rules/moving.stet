@@ -1,9 +1,34 @@
 // Moves trades' settlement dates. An acceptance has its own copy of its trade, which moves too.
 part of fund
 
-pub fn Fund.move_trades(edit self, dates: NewDates, today: Date) fails BeforeDealing {
-  claim fails
-    == (old @activity).trades().any(it => dates.get(it.reference) is some(date) and date < it.dealt)
+// The month that was closed on this date showed the trade on the custodian's list of `listed_on`.
+pub data AlreadyBooked { trade: Trade, closed_on: Date, listed_on: Date }
+
+// Returns the moves that would deliver a trade again, each with the first month that rules it out.
+pub fn Fund.already_booked(self, dates: NewDates) -> List<AlreadyBooked> {
+  claim result.is_empty() == not @activity.trades().any(it => @is_unbooked_by(dates, it))
+
+  (naming, months) = (@naming(), @bookings())
+  @activity.trades().filter_map(trade => {
+    date = try dates.get(trade.reference)
+    movement = Movement.trade(trade).under(naming)
+    month = try months.first_where(it => it.shows_booked(movement) and it.custodian_on < date)
+    closed_on = max(month.manager_on, month.custodian_on)
+    some(AlreadyBooked { trade, closed_on, listed_on: month.custodian_on })
+  })
+}
+
+spec fn Fund.is_unbooked_by(self, dates: NewDates, trade: Trade) -> Bool {
+  dates.get(trade.reference) is some(date)
+    and @was_booked_before(date, Movement.trade(trade).under(@naming()), @naming())
+}
+
+pub fn Fund.move_trades(edit self, dates: NewDates, today: Date)
+    fails BeforeDealing | AlreadyBooked {
+  claim fails == (old @activity).trades().any(
+    it => (dates.get(it.reference) is some(date) and date < it.dealt)
+      or (old self).is_unbooked_by(dates, it)
+  )
   claim if fails { identical(self, old self) }
   claim if succeeds { @activity.is_moved_from(old @activity, dates) }
 
@@ -43,6 +68,7 @@ pub fn Fund.move_trades(edit self, dates: NewDates, today: Date) fails BeforeDea
     }
   }
 
+  if @already_booked(dates).first() is some(booked) { fail booked }
   @activity.move_trades(dates)
   @month.move_acceptances(dates, today)
 

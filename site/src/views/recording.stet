@@ -7,7 +7,8 @@ import widgets/toasts
 import ../example/example
 import ../reading/movements { Sort, read_movement, read_movements }
 import ../reading/sheet { Entry, Field, Sheet }
-import ../rules/activity { Move, Movement, Trade }
+import ../rules/activity { BeforeDealing, Move, Movement, Trade }
+import ../rules/fund { AlreadyBooked }
 import ../store
 import ./loader { Loader, Problems }
 import ./parts { DialogHeader }
@@ -30,6 +31,7 @@ view Preview(sort: Sort, sheet: Sheet, on.load) {
   live reading = read_movements(sheet, sort)
   live tally = store.fund.activity.tally(@reading.items, store.matches)
   live problems = @reading.problems + @tally.conflicts.map(known => conflict(known))
+    + store.fund.already_booked(@tally.new_dates()).map(found => words.already_booked(found))
   live counted = if sort == :trades {
     @tally.added.size.with_noun("trade", "trades")
   } else {
@@ -170,8 +172,12 @@ pub view MoveForm(trade: Trade, on.close) {
       return
     }
 
-    store.move_trade(trade.reference, chosen) catch _ {
-      @problem = "A trade can't settle before it's dealt."
+    store.move_trade(trade.reference, chosen) catch e {
+      @problem = match e {
+        BeforeDealing(_) => "A trade can't settle before it's dealt."
+        AlreadyBooked(found) => words.already_booked(found)
+      }
+
       return
     }
 

@@ -3,6 +3,7 @@ import locale
 import time { Date }
 import ../rules/activity { Clash, Event, Movement, Trade }
 import ../rules/figures { Money, Price, Quantity, Quote }
+import ../rules/fund { AlreadyBooked }
 import ../rules/gap { Cause }
 import ../rules/review { Verdict }
 import ../rules/summary { Drift, Finding }
@@ -89,6 +90,10 @@ pub fn code(text: Str, name: Str) -> Text {
 pub fn clash(found: Clash) -> Text {
   both = [found.first, found.second].map(it => "{it.code}: {event(it)}, on {day(it.date)}")
   "These codes can't be matched, as two events would clash. {both.join(". ")}. Remove whichever is wrong."
+}
+
+pub fn already_booked(found: AlreadyBooked) -> Text {
+  "{month(found.closed_on)} was closed with {trade(found.trade)} on the custodian's list, so it can't settle after {day(found.listed_on)}."
 }
 
 pub table title(of: Cause) -> Str {
