@@ -305,3 +305,29 @@ test "one that the month showed as overdue can" {
   tab.click("Summary")
   expect tab.is_visible("The manager and the custodian agree about every holding.")
 }
+
+test "an explanation that has expired stays so when its trade is moved, until it's accepted again" {
+  set_time_limit(120s)
+  tab = bought()
+  accept_t1(tab, "Broker chased")
+  review_on(tab, "2026-11-04")
+  if each(false, true) {
+    move(tab, "11-06")
+  } else {
+    preview(tab, "T1,A,100,1000,27/10/2026,06/11/2026")
+    tab.click("Move 1 date")
+  }
+
+  tab.reload()
+  expect reported(tab, "open") == ["A +£1,000.00", "Reopened. {slipped}"]
+  accept_t1(tab, "Due on Friday")
+  expect reported(tab, "explained") == ["A +£1,000.00", "{slipped} Due on Friday"]
+}
+
+test "on its settlement day it hasn't expired, and goes with the trade" {
+  tab = bought()
+  accept_t1(tab, "Broker chased")
+  review_on(tab, "2026-11-03")
+  move(tab, "11-06")
+  expect reported(tab, "explained") == ["A +£1,000.00", "{slipped} Broker chased"]
+}
