@@ -1008,6 +1008,46 @@ test "trades that were unsettled last month are still found together once one is
   expect trade_standings(fund, 61) == ["reopened", "reopened"]
 }
 
+type Chore = wait(days: Fortnight) | put_off(days: Fortnight) | accept | close | reopen | reload
+
+// T1 never arrives, and the review date follows the calendar.
+test "whatever is moved, closed or reopened, only accepting it again ends an expiry" (
+  chores: [Chore; 10],
+) {
+  var fund = lacking_t1(34), today = 31, due = 34, has_expired = false
+  accept_all(edit fund, "A")
+  for chore in chores {
+    // If no statement has been loaded since closing, it's judged as if one had.
+    var loaded = copy fund
+    if fund.month.manager is none {
+      today += 1
+      load_both(edit loaded, today, [line("A", 1_100, 10)], [line("A", 1_000, 10)])
+    }
+
+    has_expired = has_expired or due < today
+    expect trade_standings(loaded, today) == [if has_expired { "reopened" } else { "explained" }]
+    match chore {
+      :wait(days) => today += days
+      :put_off(days) => {
+        due = max(due, today) + days
+        move(edit fund, "T1", due, today: today)
+      }
+      :accept => if today <= due {
+        fund = loaded
+        holding = compared(fund).holdings[0]
+        fund.month.review.accept(holding, holding.parts[0], "Agreed.", 0, day(today))
+        has_expired = false
+      }
+      :close => {
+        fund = loaded
+        fund.close(summary_on(fund, today))
+      }
+      :reopen => fund.reopen()
+      :reload => fund = json.decode<Fund>(json.encode(fund))
+    }
+  }
+}
+
 // T1 has been overdue since March, which has been removed. She has confirmed it in June.
 const earlier_version: Str = embed "../saved_funds/overdue-trade.json"
 
