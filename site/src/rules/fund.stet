@@ -6,7 +6,7 @@ import ./bookings { Bookings }
 import ./clues { max_days_unbooked }
 import ./drift { drifts_of, suspects_in }
 import ./figures { Money }
-import ./gap { Part }
+import ./gap { Cause, Part }
 import ./matches { Matches, Pair }
 import ./news { Link, News, link, news_of }
 import ./reconcile { Holding, Reconciliation, names_of, reconcile }
@@ -531,11 +531,13 @@ pub fn Fund.close(edit self, summary: Summary) {
 
   // A trade that was accepted still holds until it's due, whatever its figures become, and then
   // reopens. A slow one needs her reason for that, which any new summary has. One that wasn't
-  // accepted isn't accepted by closing.
+  // accepted isn't accepted by closing, and one that's marked as expired stays reopened.
   claim every finding in summary.findings {
     every verdict in finding.verdicts {
       if verdict.part.cause is :unsettled(trade) and verdict.standing != :open {
-        (is_slow(trade) and verdict.note.is_blank()) or holds_until_due(@month.review, trade)
+        has_expired = (old @month).review.expired().has(verdict.part.cause)
+        (is_slow(trade) and verdict.note.is_blank())
+          or holds_until_due(@month.review, trade, has_expired)
       }
     }
   }
@@ -566,7 +568,7 @@ pub fn Fund.close(edit self, summary: Summary) {
   claim @matches == old @matches and @month.opening_matches == @matches
 
   next = Month {
-    review: Review { acceptances: timing_explanations(summary) },
+    review: Review { acceptances: timing_explanations(summary, @month.review.expired()) },
     opening_matches: @matches,
   }
 
@@ -576,14 +578,14 @@ pub fn Fund.close(edit self, summary: Summary) {
   @closed.push(summary)
 }
 
-spec fn holds_until_due(review: Review, trade: Trade) -> Bool {
+spec fn holds_until_due(review: Review, trade: Trade, has_expired: Bool) -> Bool {
   every code: Text {
     every part: Part {
       every allowance: Money {
         every day: Date {
           if part.cause == :unsettled(trade) {
             review.verdict(code, part, allowance, day).standing
-              == if day <= trade.settles { :explained } else { :reopened }
+              == if day <= trade.settles and not has_expired { :explained } else { :reopened }
           }
         }
       }
@@ -671,8 +673,12 @@ pub fn Fund.can_reopen(self) -> Bool {
 pub fn Fund.has_new_work(self) -> Bool {
   last = @closed.last() else return false
   dates = @month.review.settlement_dates()
-  brought = Review { acceptances: timing_explanations(last) }.moved(dates, last.reviewed_on)
-  not @month.follow_ups.is_empty() or @month.review.under(@matches) != brought.under(@matches)
+  brought = Review { acceptances: timing_explanations(last, Set()) }.moved(dates, last.reviewed_on)
+  own = @month.review.under(@matches).acceptances
+  expired = (@last_month?.review else Review {}).under(@matches).expired()
+  not @month.follow_ups.is_empty()
+    or own.map(it => Acceptance { ..it, has_expired: false }) != brought.under(@matches).acceptances
+    or own.any(it => not it.has_expired and expired.has(it.part.cause))
 }
 
 pub fn Fund.reopen(edit self) {
@@ -721,11 +727,16 @@ pub fn Fund.remove_month(edit self, date: Date) {
 }
 
 // Her word that a trade has settled lasts only until the custodian's next statement can show it.
-fn timing_explanations(summary: Summary) -> List<Acceptance> {
+fn timing_explanations(summary: Summary, expired: Set<Cause>) -> List<Acceptance> {
   summary.findings.flat_map(
     finding => finding.verdicts
       .filter(verdict => verdict.part.cause is :unsettled(_) and verdict.standing != :open)
-      .map(verdict => Acceptance { code: finding.code, part: verdict.part, note: verdict.note })
+      .map(verdict => Acceptance {
+        code: finding.code,
+        part: verdict.part,
+        note: verdict.note,
+        has_expired: expired.has(verdict.part.cause),
+      })
   )
 }
 

@@ -956,6 +956,30 @@ test "a move isn't work that reopening would drop" {
   expect not fund.has_new_work()
 }
 
+test "nor is one that leaves an explanation expired, though accepting it again is" {
+  var fund = lacking_t1(34)
+  accept_all(edit fund, "A")
+  fund.close(summary_on(fund, 31))
+  move(edit fund, "T1", 65, today: 35)
+  expect not fund.has_new_work()
+  load_both(edit fund, 61, [line("A", 1_100, 10)], [line("A", 1_000, 10)])
+  accept_all(edit fund, "A")
+  expect fund.has_new_work()
+}
+
+test "an expiry outlasts an earlier review date, here or in the month before" {
+  var fund = lacking_t1(34)
+  accept_all(edit fund, "A")
+  fund.month.review_date = day(31)
+  fund.close(summary_on(fund, 31))
+  to = each(32, 34, 37)
+  move(edit fund, "T1", to, today: 35)
+  fund.reopen()
+
+  // To keep its date isn't to move it.
+  expect trade_standings(fund, 35) == if to == 34 { ["explained"] } else { ["reopened"] }
+}
+
 // Closes April and May with the custodian still 100 short, and loads June.
 fn short_until_june(edit fund: Fund, removes_march: Bool) {
   for on in [61, 92, 122] {

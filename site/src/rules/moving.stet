@@ -49,9 +49,12 @@ pub fn Fund.move_trades(edit self, dates: NewDates, today: Date)
   }
 
   // Her acceptances go with their trades, in this month and in one that may be reopened.
-  claim if succeeds { @month.has_followed(old @month, dates) }
+  // One that has expired by this month's review date is marked in both, so neither revives it.
+  spec reviewed_on = (old @month).reviewed_on(today)
+  claim if succeeds { @month.has_followed(old @month, dates, reviewed_on) }
   claim if succeeds and old @last_month is some(was) {
-    @last_month is some(last) and last.has_followed(was, dates)
+    @last_month is some(last)
+      and last.has_followed(was, dates, max(reviewed_on, was.reviewed_on(today)))
   }
 
   // So a recorded trade that was accepted still is, whichever code it's shown under.
@@ -70,31 +73,41 @@ pub fn Fund.move_trades(edit self, dates: NewDates, today: Date)
 
   if @already_booked(dates).first() is some(booked) { fail booked }
   @activity.move_trades(dates)
-  @month.move_acceptances(dates, today)
+  on = @month.reviewed_on(today)
+  @month.move_acceptances(dates, today, on)
 
   // Last month may be reopened, and would then have the new dates.
-  if edit @last_month is some(last) { last.move_acceptances(dates, today) }
+  if edit @last_month is some(last) {
+    last.move_acceptances(dates, today, max(on, last.reviewed_on(today)))
+  }
 }
 
-// Only its trades' acceptances have changed, and only in their dates. None has been added, lost or
-// turned into a confirmation, which wouldn't expire.
-spec fn Month.has_followed(self, before: Month, dates: NewDates) -> Bool {
+// Only its trades' acceptances have changed, and only in their dates and in being marked if they
+// had expired. None has been added, lost or turned into a confirmation, which wouldn't expire.
+spec fn Month.has_followed(self, before: Month, dates: NewDates, expired_by: Date) -> Bool {
   (now, then) = (@review.acceptances, before.review.acceptances)
   identical(self, Month { ..before, review: @review })
     and now.size == then.size
     and every at in 0..now.size {
       (it, was) = (now[at], then[at])
-      if was.part.cause is :unsettled(trade) and dates.has(trade.reference) {
-        part = Part { ..was.part, cause: :unsettled(trade.moved(dates)) }
-        it == Acceptance { ..was, part, is_confirmed: was.is_confirmed and it.is_confirmed }
+      if was.part.cause is :unsettled(trade) and trade.moved(dates) != trade {
+        it == Acceptance {
+          ..was,
+          part: Part { ..was.part, cause: :unsettled(trade.moved(dates)) },
+          is_confirmed: was.is_confirmed and it.is_confirmed,
+          has_expired: was.has_expired or (not was.is_confirmed and trade.settles < expired_by),
+        }
       } else {
         it == was
       }
     }
 }
 
-fn Month.move_acceptances(edit self, dates: NewDates, today: Date) {
+fn Month.reviewed_on(self, today: Date) -> Date {
   chosen = @review_date else today
-  reviewed_on = max(chosen, max(@manager?.date else chosen, @custodian?.date else chosen))
-  @review = @review.moved(dates, reviewed_on)
+  max(chosen, max(@manager?.date else chosen, @custodian?.date else chosen))
+}
+
+fn Month.move_acceptances(edit self, dates: NewDates, today: Date, expired_by: Date) {
+  @review = @review.expired_before(dates, expired_by).moved(dates, @reviewed_on(today))
 }

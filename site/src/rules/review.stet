@@ -20,7 +20,14 @@ pub spec fn is_slow(trade: Trade) -> Bool {
 
 // `is_confirmed` marks a trade that was accepted after its settlement date, on her word that it has
 // since settled. Any other acceptance of a trade is a timing explanation, and expires.
-pub data Acceptance { code: Text, part: Part, note: Text, is_confirmed: Bool = false }
+// `has_expired` marks one that had expired when its trade was moved, which no date can undo.
+pub data Acceptance {
+  code: Text,
+  part: Part,
+  note: Text,
+  is_confirmed: Bool = false,
+  has_expired: Bool = false,
+}
 
 // The same acceptance, for the codes that its holding and its trade or event have now.
 pub fn Acceptance.under(self, matches: Matches) -> Acceptance {
@@ -140,6 +147,22 @@ pub fn Review.moved(self, dates: NewDates, today: Date) -> Review {
   Review { acceptances: @acceptances.map(acceptance => acceptance.moved(dates, today)) }
 }
 
+// Marks each timing explanation that has expired by today, if its trade is about to be moved.
+pub fn Review.expired_before(self, dates: NewDates, today: Date) -> Review {
+  acceptances = @acceptances.map(it => {
+    :unsettled(trade) = it.part.cause else return it
+    is_late = not it.is_confirmed and trade.settles < today and trade.moved(dates) != trade
+    Acceptance { ..it, has_expired: it.has_expired or is_late }
+  })
+
+  Review { acceptances }
+}
+
+// The causes whose explanations no date can bring back.
+pub fn Review.expired(self) -> Set<Cause> {
+  Set.of(@acceptances.filter(it => it.has_expired).map(it => it.part.cause))
+}
+
 pub fn Review.settlement_dates(self) -> NewDates {
   var dates = NewDates()
   for acceptance in @acceptances {
@@ -233,14 +256,20 @@ pub fn Review.verdict(self, code: Str, part: Part, allowance: Money, today: Date
   }
 
   claim if result.standing == :reopened {
-    part.cause is :unsettled(trade) and trade.settles < today
+    part.cause is :unsettled(trade)
+      and (trade.settles < today or @acceptances.any(it => it.covers(code, part) and it.has_expired))
+  }
+
+  // Once it has been marked as expired, it holds on no day at all.
+  claim if part.cause is :unsettled(_) and result.standing == :explained {
+    @acceptances.any(it => it.covers(code, part) and not it.has_expired)
   }
 
   found = @acceptances.last_where(it => it.covers(code, part) and not it.lacks_reason(allowance))
     else return Verdict { part, standing: :open }
   standing: Standing = if found.is_confirmed {
     :confirmed
-  } else if is_overdue(part.cause, today) {
+  } else if is_overdue(part.cause, today) or (found.is_of_trade() and found.has_expired) {
     :reopened
   } else {
     :explained
