@@ -471,6 +471,49 @@ test "month after month, the only thing that's left open is what a list really h
   }
 }
 
+// Trades are in round lots, so that one, two or a split often fit the missing shares exactly.
+test "shares that stay missing are called so month after month, whatever else both lists book" (
+  drawn: [Happening; 6],
+  periods: [Period; 4],
+  lots: Few,
+) {
+  happenings = drawn.map(it => match it {
+    :deal(company, shares, on, takes) => Happening.deal(company, 50 * (shares % 3), on, takes)
+    else => it
+  })
+
+  history = history_of(happenings)
+  lost = trade("Unrecorded", "0", [Quantity(-50), -100, 100][lots], 1, 1)
+  true_of_custodian = recorded(history.movements + [lost])
+  var fund = Fund { name: "Test", currency: "GBP", activity: history }, today = 7
+  for month, period in periods {
+    for party in Party.all {
+      on = if month > 0 and party == period.earlier {
+        today - 7 * period.weeks_earlier
+      } else {
+        today
+      }
+
+      shares = live_through(if party == :manager { history } else { true_of_custodian }, on, party)
+      fund.load(party, listed(on, [0, 1, 2].map(company => line("{company}", shares[company], 1))))
+    }
+
+    filed = summary_on(fund, today)
+    (owed, held) =
+      (live_through(history, today, :custodian), live_through(true_of_custodian, today, :custodian))
+    for company in 0..3 {
+      verdicts = filed.findings.filter(it => it.code == "{company}").flat_map(it => it.verdicts)
+      missing = verdicts.filter(it => it.part.cause == :missing).sum(it => it.part.quantity)
+      expect missing == owed[company] - held[company]
+    }
+
+    fund.close(filed)
+    fund.remove_month(copy fund.closed[0].date)
+    fund = json.decode<Fund>(json.encode(fund))
+    today += 28 * (1 + period.extra_months)
+  }
+}
+
 // Closes a month for each of the custodian's quantities, and loads the trade again before each.
 fn closed_months(manager: Quantity, custodian: [Quantity], removes: Bool) -> Fund {
   var fund = Fund { name: "Test", currency: "GBP" }
