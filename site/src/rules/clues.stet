@@ -6,6 +6,7 @@ import ./carry { Ledger, Lot, Shares, cost_per_share, shares_of }
 import ./facts { Facts }
 import ./figures { Quantity, Quote, Ratio, add_quantities, exchange_ignores_sign }
 import ./gap { Cause, Clue }
+import ./shortfalls { Onset, Shortfalls }
 import ./statement { Party }
 
 part proofs/clues
@@ -56,11 +57,12 @@ pub type Evidence {
   unsettled: Map<Text, List<Clue>>,
   past: Map<Text, List<Clue>>,
 
-  // The trades that were accepted as unsettled last month.
+  // The trades that were shown as unsettled last month.
   watched: List<Trade>,
 
   // What closed months showed on both lists, which can't be why they differ now.
   booked: Set<Movement>,
+  shortfalls: Shortfalls,
 
   // Only the claims need this.
   trades: ProofOnly<List<Trade>>,
@@ -77,6 +79,7 @@ pub spec fn Evidence.facts(self) -> Facts {
     events: @events,
     date: @date,
     booked: @booked,
+    shortfalls: @shortfalls,
   }
 }
 
@@ -87,6 +90,7 @@ pub fn Evidence.new(
   date: Date,
   watched: [Trade],
   booked: Set<Movement>,
+  shortfalls: Shortfalls,
 ) -> Evidence {
   proved require manager.party == :manager and custodian.party == :custodian
   proved require custodian.listed_on <= date
@@ -98,12 +102,13 @@ pub fn Evidence.new(
       events: activity.events(),
       date,
       booked,
+      shortfalls,
     })
   }
 
   events = activity.events()
   var trades = activity.trades()
-  spec facts = Facts { manager, custodian, trades, events, date, booked }
+  spec facts = Facts { manager, custodian, trades, events, date, booked, shortfalls }
   deals = trades.map(trade => Deal { trade, lot: shares_of(trade, events, date) })
   trades.sort_by(trade => trade.dealt)
   var unsettled = Map<Text, List<Clue>>(), past = Map<Text, List<Clue>>()
@@ -145,6 +150,7 @@ pub fn Evidence.new(
     past,
     watched,
     booked,
+    shortfalls,
     trades: proof_only(facts.trades),
   }
 }
@@ -204,6 +210,13 @@ pub fn Evidence.clues_for(self, code: Str) -> List<Clue> {
       or result.sum(clue => clue.quantity) == facts.gap(code)
   }
 
+  // Last month's missing shares give way to nothing later, but a split that accounts for a price.
+  claim if succeeds {
+    every clue in result {
+      clue.quote is not none or not facts.hides_shortfall(clue.cause, code)
+    }
+  }
+
   // No company's shares are put down to two events.
   claim if succeeds {
     every clue in result {
@@ -239,6 +252,16 @@ fn Evidence.left_over(self, code: Str) -> Quantity {
 
   unsettled = total(@unsettled.get(code) else [])
   add_quantities(@manager.quantity(code) - @custodian.quantity(code), -unsettled)
+}
+
+// If the gap is just last month's missing shares, this returns when they first showed.
+pub fn Evidence.onset(self, code: Str) -> Onset? {
+  claim if succeeds {
+    result == if @facts().is_unchanged(code) { @shortfalls.get(code)?.onset } else { none }
+  }
+
+  was = try @shortfalls.get(code)
+  if was.quantity == @left_over(code) { was.onset } else { none }
 }
 
 fn total(clues: [Clue]) -> Quantity {
@@ -282,8 +305,7 @@ fn Evidence.likeliest(self, code: Str) -> Oversight? {
   // One split can fit both lists if one of them was short. The prices may then tell, and a list
   // with no shares has no old price.
   if ours.event != theirs.event or not ours.event.is_split() { return theirs }
-  has_old_price = @quote_after_split(:manager, ours.event) is not none
-  if has_old_price or @custodian.quantity(code) == 0 { ours } else { theirs }
+  if @has_old_price(ours) or @custodian.quantity(code) == 0 { ours } else { theirs }
 }
 
 // Finds the latest event that would close the gap exactly if this side booked it.
@@ -295,12 +317,21 @@ fn Evidence.overlooked_by(self, side: Side, code: Str) -> Oversight? {
 
   for event in reverse @events {
     if not event.involves(code) or @booked.has(:event(event)) { continue }
-    if side.may_have_overlooked(event) and @fits(side, event) {
-      return Oversight { event, party: side.party }
-    }
+    if not side.may_have_overlooked(event) or not @fits(side, event) { continue }
+    found = Oversight { event, party: side.party }
+    if @has_old_price(found) or not @is_outranked(found, code) { return found }
   }
 
   none
+}
+
+// Whether something that's already known of a holding is a likelier reason for its gap.
+fn Evidence.is_outranked(self, found: Oversight, code: Str) -> Bool {
+  @onset(code) is some(onset) and not onset.should_show_event(found.event, found.party)
+}
+
+fn Evidence.has_old_price(self, found: Oversight) -> Bool {
+  found.event.is_split() and @quote_after_split(found.party, found.event) is not none
 }
 
 fn Evidence.fits(self, side: Side, event: Event) -> Bool {
@@ -356,9 +387,16 @@ fn distance(a: Quote, b: Quote) -> F64 {
   (F64(a.price) * F64(a.rate) - F64(b.price) * F64(b.rate)).abs()
 }
 
+// The trades that should have settled, but for any that are later than the gap.
+fn Evidence.overdue(self, code: Str) -> List<Clue> {
+  past = @past.get(code) else return []
+  onset = @onset(code) else return past
+  past.filter(clue => clue.cause is :unsettled(trade) and onset.should_show_trade(trade))
+}
+
 // Finds trades that should have settled, and whose shares are exactly the ones that are lacking.
 fn Evidence.failed_trades(self, code: Str) -> List<Clue> {
-  past = @past.get(code) else return []
+  past = @overdue(code)
   lacking = @left_over(code)
   watched = past.filter(
     clue => clue.cause is :unsettled(trade) and @watched.any(it => it.is_same_deal(trade))

@@ -6,10 +6,11 @@ import ./carry { Shares, delivered, quantity_of }
 import ./clues { Side }
 import ./figures { Quantity }
 import ./gap { Cause }
+import ./shortfalls { Shortfalls }
 import ./statement { Party }
 
 // `date` is the day that both lists have been carried to. `booked` has what closed months showed
-// on both.
+// on both, and `shortfalls` what was missing last month.
 pub spec data Facts {
   manager: Side,
   custodian: Side,
@@ -17,6 +18,7 @@ pub spec data Facts {
   events: [Event],
   date: Date,
   booked: Set<Movement>,
+  shortfalls: Shortfalls,
 }
 
 // Whether a cause really accounts for this many of one holding's shares.
@@ -26,6 +28,22 @@ pub spec fn Facts.bear_out(self, cause: Cause, quantity: Quantity, code: Str) ->
     :unbooked(event, party) => @is_overlooked(event, party)
       and (code == event.code or code == event.new_code)
       and quantity == @left_over(code)
+    else => false
+  }
+}
+
+// Whether a holding's gap is just last month's missing shares, once pending trades are allowed for.
+pub spec fn Facts.is_unchanged(self, code: Str) -> Bool {
+  @shortfalls.get(code) is some(was) and was.quantity == @left_over(code)
+}
+
+// Whether a cause would take the place of such shares, though they were missing before it arose.
+pub spec fn Facts.hides_shortfall(self, cause: Cause, code: Str) -> Bool {
+  @is_unchanged(code) and @shortfalls.get(code) is some(was) and match cause {
+    :unsettled(trade) => was.onset.custodian_on < trade.settles <= @date
+    :unbooked(event, :manager) => was.onset.manager_on < event.date
+    :unbooked(event, :custodian) => was.onset.custodian_on < event.date
+    :fraction => true
     else => false
   }
 }

@@ -9,10 +9,11 @@ import ./figures { Money }
 import ./gap { Cause, Part }
 import ./matches { Matches, Pair }
 import ./news { Link, News, link, news_of }
-import ./reconcile { Holding, Reconciliation, names_of, reconcile }
+import ./reconcile { Holding, Reconciliation, common_date, names_of, reconcile }
 import ./review {
   Acceptance, Review, Tolerance, Verdict, allowance_of, is_routine, is_same_part, is_slow,
 }
+import ./shortfalls { Shortfalls }
 import ./statement { Counts, Line, Party, Statement }
 import ./suggestions { Suggestions, suggest }
 import ./summary { Drift, Finding, Summary, Totals, judge }
@@ -107,6 +108,7 @@ pub fn Fund.reconciliation(self) -> Reconciliation? {
       @counted(),
       @watched(),
       @booked(),
+      @shortfalls(max(manager.date, custodian.date)),
     )
   }
 
@@ -123,7 +125,19 @@ pub fn Fund.reconciliation(self) -> Reconciliation? {
 
   naming = @naming()
   (manager, custodian) = (try @month.manager, try @month.custodian)
-  reconcile(manager.under(naming), custodian.under(naming), @counted(), @watched(), @booked())
+  reconcile(
+    manager.under(naming),
+    custodian.under(naming),
+    @counted(),
+    @watched(),
+    @booked(),
+    @shortfalls(common_date(manager, custodian)),
+  )
+}
+
+fn Fund.shortfalls(self, by: Date) -> Shortfalls {
+  last = @closed.last() else return Map()
+  last.shortfalls(@naming(), @counted().events(), by)
 }
 
 fn Fund.watched(self) -> List<Trade> {

@@ -206,6 +206,73 @@ test "they still are if the quantities have never agreed since" {
   }
 }
 
+// Each part that has shares, by its trade's reference or else its kind.
+fn blamed(fund: Fund) -> List<Text> {
+  verdicts = summary_on(fund, 0).verdicts().filter(verdict => verdict.part.quantity != 0)
+  verdicts.map(verdict => match verdict.part.cause {
+    :unsettled(deal) => deal.reference
+    else => kind_of(verdict.part.cause).name
+  })
+}
+
+// Closes the month, records some more, and loads the next.
+fn go_on(edit fund: Fund, movements: [Movement], manager: [Line], custodian: [Line]) {
+  filed = summary_on(fund, 0)
+  fund.close(filed)
+  for movement in movements { _ = fund.activity.record(movement) }
+  load_both(edit fund, time.days_between(day(0), filed.date) + 30, manager, custodian)
+}
+
+test "missing shares give way only to what their first statement should have shown" {
+  (movement, cause) = each(
+    (trade("T1", "A", 100, 27, 30), "T1"),
+    (trade("T1", "A", 100, 27, 31), "missing"),
+    (split("A", 2, 1, 30), "events"),
+    (split("A", 2, 1, 31), "missing"),
+  )
+  (ours, theirs) = ([line("A", 200, 5)], [line("A", 100, 5)])
+  var fund = unmatched(ours, theirs)
+  fund.load(:custodian, listed(30, theirs))
+  if each(false, true) { accept_all(edit fund, "A") }
+  go_on(edit fund, [movement], ours, theirs)
+  expect blamed(fund) == [cause]
+}
+
+test "nor do they to a later trade, however many months go by, until the gap changes" {
+  var fund = unmatched([line("A", 1_100, 10)], [line("A", 1_000, 10)])
+  later = [trade("T2", "A", 100, 41, 43), trade("T3", "A", 30, 41, 43)]
+  for _ in 0..3 {
+    go_on(edit fund, later, [line("A", 1_230, 10)], [line("A", 1_130, 10)])
+    expect blamed(fund) == ["missing"]
+  }
+
+  fund.load(:custodian, listed(121, [line("A", 1_200, 10)]))
+  expect blamed(fund) == ["T3"]
+}
+
+test "nor to a trade that was shown beside them, even if that's moved back" {
+  var fund = lacking_t1(34)
+  fund.load(:manager, listed(31, [line("A", 1_200, 10)]))
+  for _ in 0..2 {
+    go_on(edit fund, [], [line("A", 1_200, 10)], [line("A", 1_100, 10)])
+    move(edit fund, "T1", 30)
+    expect blamed(fund) == ["missing"]
+  }
+}
+
+test "they do to a later split, if the late list still has the old price" {
+  var fund = unmatched([line("A", 2_000, 10)], [line("A", 1_000, 10)])
+  go_on(edit fund, [split("A", 2, 1, 41)], [line("A", 4_000, 5)], [line("A", 2_000, 10)])
+  expect blamed(fund) == ["events"]
+}
+
+test "they're still missing under matched codes, or once they're less than a share" {
+  var fund = unmatched([line("M", 1_005, 10)], [line("C", 1_000, 10)])
+  go_on(edit fund, [split("C", 1, 10, 41)], [line("M", 100.5, 100)], [line("C", 100, 100)])
+  fund.join([("M", "C")])
+  expect blamed(fund) == ["missing"]
+}
+
 test "an open difference follows its shares through a merger" {
   var fund = april([line("D", 30, 2)], [line("D", 20, 2)])
   _ = fund.activity.record(merger("B", "D", 2, 1, 45))

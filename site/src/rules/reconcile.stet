@@ -6,11 +6,13 @@ import ./clues { Evidence, Side }
 import ./facts { Facts }
 import ./figures { Money }
 import ./gap { Cause, Effects, Part, is_fairly_valued, is_fraction }
+import ./shortfalls { Onset, Shortfalls }
 import ./statement { Line, Party, Statement }
 
 part proofs/reconcile
 
-// One security, as each carried list has it. It has no parts if they agree.
+// One security, as each carried list has it. It has no parts if they agree. `onset` is there if it
+// has the same shares missing as last month.
 pub type Holding {
   pub readonly code: Text,
   pub readonly name: Text,
@@ -18,6 +20,7 @@ pub type Holding {
   pub readonly custodian: Position,
   pub readonly effects: Effects,
   pub readonly parts: List<Part>,
+  pub readonly onset: Onset?,
 }
   claim @effects.quantity + @effects.price + @effects.currency + @effects.other
     == @manager.value - @custodian.value
@@ -57,14 +60,15 @@ pub fn common_date(manager: Statement, custodian: Statement) -> Date {
   if manager.date < custodian.date { custodian.date } else { manager.date }
 }
 
-// `watched` has the trades that were accepted as unsettled last month, and `booked` whatever closed
-// months showed on both lists.
+// `watched` has the trades that were shown as unsettled last month, `booked` whatever closed months
+// showed on both lists, and `shortfalls` the shares that were missing.
 pub fn reconcile(
   manager: Statement,
   custodian: Statement,
   activity: Activity,
   watched: [Trade] = [],
   booked: Set<Movement> = Set(),
+  shortfalls: Shortfalls = Map(),
 ) -> Reconciliation {
   claim if succeeds { result.date == max(manager.date, custodian.date) }
 
@@ -102,6 +106,7 @@ pub fn reconcile(
     events: activity.events(),
     date: result.date,
     booked,
+    shortfalls,
   }
 
   claim if succeeds {
@@ -143,7 +148,7 @@ pub fn reconcile(
     ledger: carry(custodian, :custodian, activity, date),
   }
 
-  evidence = Evidence(ours, theirs, activity, date, watched, booked)
+  evidence = Evidence(ours, theirs, activity, date, watched, booked, shortfalls)
   names = names_of(custodian.lines + manager.lines)
   var holdings = List<Holding>()
   codes = codes_to_compare(ours.ledger, theirs.ledger, evidence.awaited())
@@ -178,12 +183,19 @@ spec fn is_true_to(holding: Holding, facts: Facts) -> Bool {
     part => not part.cause.is_movement() or facts.is_pending(part.cause)
   ) or holding.parts.all(part => not part.cause.is_left_over() or part.quantity == 0)
 
-  // Only a recent exchange excuses a fraction of a share, and a recent split always does.
+  // Last month's missing shares aren't put down to anything later, unless it's a split.
+  are_still_missing = every part in holding.parts {
+    part.cause.is_split() or not facts.hides_shortfall(part.cause, holding.code)
+  }
+
+  // Only a recent exchange excuses a fraction of a share, and a recent split always does, unless
+  // that's what has become of last month's missing shares.
   are_fractions_fair = every part in holding.parts {
     if part.cause == :fraction {
       facts.recent_events().any(event => event.new_code == holding.code)
     } else {
       not (part.cause == :missing and is_fraction(part.quantity) and facts.was_split(holding.code))
+        or facts.is_unchanged(holding.code)
     }
   }
 
@@ -197,7 +209,7 @@ spec fn is_true_to(holding: Holding, facts: Facts) -> Bool {
     }
   }
 
-  are_true and fit_exactly and are_fractions_fair and are_all_shown
+  are_true and fit_exactly and are_still_missing and are_fractions_fair and are_all_shown
 }
 
 spec fn blames_none_of(holding: Holding, movements: Set<Movement>, date: Date) -> Bool {
@@ -313,13 +325,15 @@ fn compare(code: Str, name: Str, ours: Ledger, theirs: Ledger, evidence: Evidenc
   manager = priced(ours.positions.get(code), theirs.positions.get(code))
     else nothing_at(evidence.cost_of(code), is_priced: false)
   custodian = priced(theirs.positions.get(code), ours.positions.get(code)) else manager
+  since = evidence.onset(code)
   parts = gap.divide(
     manager,
     custodian,
     evidence.clues_for(code),
-    was_exchanged: evidence.was_exchanged(code),
+    was_exchanged: since is none and evidence.was_exchanged(code),
   )
-  Holding { code, name, manager, custodian, effects: gap.effects(manager, custodian), parts }
+  onset = if parts.any(part => part.cause == :missing) { since } else { none }
+  Holding { code, name, manager, custodian, effects: gap.effects(manager, custodian), parts, onset }
 }
 
 spec fn priced_shares(ledger: Ledger, code: Str) -> Position? {

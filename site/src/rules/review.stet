@@ -257,7 +257,8 @@ pub fn Review.verdict(self, code: Str, part: Part, allowance: Money, today: Date
 
   claim if result.standing == :reopened {
     part.cause is :unsettled(trade)
-      and (trade.settles < today or @acceptances.any(it => it.covers(code, part) and it.has_expired))
+      and (trade.settles < today
+        or @acceptances.any(it => it.covers(code, part) and it.has_expired))
   }
 
   // Once it has been marked as expired, it holds on no day at all.

@@ -1,13 +1,14 @@
 // What the trustees are told about one month. The page's totals come from here too, and it's kept
 // as it stands when the month is closed.
 import time { Date }
-import ./activity { Movement, Trade }
+import ./activity { Event, Movement, Trade }
 import ./figures { Money, Quantity }
 import ./gap { Cause }
 import ./matches { Matches }
 import ./news { News }
 import ./reconcile { Holding }
 import ./review { Review, Tolerance, Verdict, allowance_of, explained, remainder }
+import ./shortfalls { Onset, Shortfall, Shortfalls, carried_through }
 import ./statement { Party }
 
 pub table Kind | label: Str {
@@ -38,7 +39,8 @@ pub table Status | label: Str {
 
 // What has been decided about one holding. `open_since` is the date of the month in which it was
 // first left open, if that was an earlier one. `follow_up` says what's being done about it.
-// `other_codes` are those that were matched with its own.
+// `other_codes` are those that were matched with its own. `onset` is there if the same shares were
+// missing in an earlier month.
 pub data Finding {
   key code: Text,
   name: Text,
@@ -49,6 +51,7 @@ pub data Finding {
   open_since: Date? = none,
   follow_up: Text = "",
   other_codes: List<Text> = [],
+  onset: Onset? = none,
 }
 
 pub fn Finding.codes(self) -> List<Text> { [@code] + @other_codes }
@@ -105,6 +108,7 @@ pub fn judge(
     open_since: brought?.open_since,
     follow_up,
     other_codes,
+    onset: holding.onset,
   }
 }
 
@@ -194,6 +198,26 @@ pub fn Summary.unsettled_trades(self) -> List<Trade> {
   }
 
   @verdicts().filter_map(it => if it.part.cause is :unsettled(trade) { some(trade) } else { none })
+}
+
+// Returns the missing shares, accepted or not, as the events up to a later date have changed them.
+pub fn Summary.shortfalls(self, matches: Matches, events: [Event], by: Date) -> Shortfalls {
+  listed = @findings.filter_map(finding => {
+    missing = try finding.verdicts.first_where(it => it.part.cause == :missing)
+    onset = finding.onset else Onset {
+      manager_on: @manager.listed_on,
+      custodian_on: @custodian.listed_on,
+      beside: finding.verdicts.filter_map(it => if it.part.cause is :unsettled(trade) {
+        some(trade.reference)
+      } else {
+        none
+      }),
+    }
+
+    some((Text(matches.head(finding.code)), Shortfall { quantity: missing.part.quantity, onset }))
+  })
+
+  carried_through(listed, events.filter(event => @date < event.date <= by))
 }
 
 // Whether both statements were late enough to have the movement, and nothing casts doubt on that.
