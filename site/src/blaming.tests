@@ -44,3 +44,42 @@ test "they aren't blamed on a split that both lists booked" {
   expect reported(tab)
     == ["A +£10,000.00", "The custodian holds 2,000 fewer than the manager reports.", since_october]
 }
+
+test "two overdue trades are shown as overdue, and each needs a reason" {
+  trades = "T1,A,100,27/10/2026,29/10/2026\nT2,A,50,27/10/2026,29/10/2026"
+  tab = october("A,1150,10", "A,1000,10", trades: trades)
+  expect tab.count(css("main > header button")) == 0
+  overdue = "was due to settle on 29 Oct 2026, and isn't on the custodian's list."
+  expect reported(tab) == [
+    "A +£1,500.00",
+    "Purchase of 100 (T1) {overdue} +£1,000.00",
+    "Purchase of 50 (T2) {overdue} +£500.00",
+  ]
+}
+
+const expired = "was due to settle on 3 Nov 2026, and isn't on the custodian's list."
+
+test "two of three accepted trades reopen" {
+  trades =
+    [(1, 100), (2, 50), (3, 30)].map(((n, shares)) => "T{n},A,{shares},27/10/2026,03/11/2026")
+  tab = october("A,1180,10", "A,1000,10", trades: trades.join("\n"))
+  tab.click("Accept 3 routine explanations")
+  next_month(tab, "A,1180,10", "A,1030,10")
+  expect reported(tab) == [
+    "A +£1,500.00",
+    "Reopened. Purchase of 100 (T1) {expired} +£1,000.00",
+    "Reopened. Purchase of 50 (T2) {expired} +£500.00",
+  ]
+}
+
+test "an accepted trade reopens though a split fits too, unless the late list has the old price" {
+  set_time_limit(120s)
+  tab = october("A,2000,10", "A,1000,10", trades: "T1,A,1000,29/10/2026,03/11/2026")
+  tab.click("Accept 1 routine explanation")
+  next_month(tab, "A,4000,5", "A,2000,5")
+  load_events(tab, "A,10/11/2026,2,1,")
+  expect reported(tab) == ["A +£10,000.00", "Reopened. Purchase of 1,000 (T1) {expired}"]
+  load_list(tab, "custodian", "A,2000,10", on: "30/11")
+  expect reported(tab)
+    == ["A £0.00", "Split of 2 for 1 on 10 Nov 2026 isn't on the custodian's list."]
+}
