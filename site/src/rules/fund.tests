@@ -1,5 +1,6 @@
 import ./helpers { day, line, listed, live_through, merger, new_dates, recorded, split, trade }
 import ./figures { Price, Quantity, Ratio }
+import ./review { Standing }
 import ./statement { Line }
 import ./summary { kind_of }
 
@@ -271,6 +272,50 @@ test "they're still missing under matched codes, or once they're less than a sha
   go_on(edit fund, [split("C", 1, 10, 41)], [line("M", 100.5, 100)], [line("C", 100, 100)])
   fund.join([("M", "C")])
   expect blamed(fund) == ["missing"]
+}
+
+data Bargain { lots: Small, is_sale: Bool, has_failed: Bool }
+
+fn Bargain.shares(self) -> Quantity {
+  Quantity(if @is_sale { -10 * @lots } else { 10 * @lots })
+}
+
+// They're all dealt on March 27.
+fn bargains_due(bargains: [Bargain], settles: Int) -> List<Movement> {
+  List.filled_by(bargains.size, at => trade("T{at}", "A", bargains[at].shares(), 27, settles))
+}
+
+fn shares_by_standing(fund: Fund, standing: Standing) -> Quantity {
+  trades = summary_on(fund, 62).verdicts_of(:trades)
+  trades.filter(it => it.standing == standing).sum(it => it.part.quantity)
+}
+
+test "whichever accepted trades fail, their shares reopen, though a split may fit them too" (
+  bargains: [Bargain; 12],
+  has_split: Bool,
+) {
+  dealt = bargains.sum(it => it.shares())
+  lacking = bargains.filter(it => it.has_failed).sum(it => it.shares())
+
+  // The custodian is left with half of the manager's shares, as if it had overlooked the split.
+  (ours, size) = (2 * lacking, if has_split { 2 } else { 1 })
+  var fund =
+    unmatched([line("A", ours, 10)], [line("A", ours - dealt, 10)], bargains_due(bargains, 34))
+  fund.accept_routine(day(31))
+  splits: List<Movement> = if has_split { [split("A", 2, 1, 41)] } else { [] }
+  go_on(edit fund, splits, [line("A", ours * size, 5)], [line("A", lacking * size, 5)])
+  expect shares_by_standing(fund, :reopened) == lacking * size
+  expect blamed(fund).all(cause => cause.starts_with("T"))
+}
+
+test "whichever two trades are overdue, nothing is missing" (
+  bargains: [Bargain; 7],
+  first: Small,
+  second: Small,
+) {
+  lacking = Set.of([first, second]).map(at => bargains[at - 1].shares()).sum()
+  fund = unmatched([line("A", 900 + lacking, 10)], [line("A", 900, 10)], bargains_due(bargains, 29))
+  expect shares_by_standing(fund, :open) == lacking and blamed(fund).size <= 2
 }
 
 test "an open difference follows its shares through a merger" {
