@@ -3,6 +3,7 @@
 import time { Date }
 import ./activity { Activity, Event, Movement, Trade }
 import ./carry { Ledger, Lot, Shares, cost_per_share, shares_of }
+import ./combining { fewest_of, two_of }
 import ./facts { Facts }
 import ./figures { Quantity, Quote, Ratio, add_quantities, exchange_ignores_sign }
 import ./gap { Cause, Clue }
@@ -60,6 +61,9 @@ pub type Evidence {
   // The trades that were shown as unsettled last month.
   watched: List<Trade>,
 
+  // The trades that have had a timing explanation, by their references.
+  timed: Map<Text, Trade>,
+
   // What closed months showed on both lists, which can't be why they differ now.
   booked: Set<Movement>,
   shortfalls: Shortfalls,
@@ -91,6 +95,7 @@ pub fn Evidence.new(
   watched: [Trade],
   booked: Set<Movement>,
   shortfalls: Shortfalls,
+  timed: [Trade],
 ) -> Evidence {
   proved require manager.party == :manager and custodian.party == :custodian
   proved require custodian.listed_on <= date
@@ -149,6 +154,7 @@ pub fn Evidence.new(
     unsettled,
     past,
     watched,
+    timed: Map.of(timed, trade => (trade.reference, trade)),
     booked,
     shortfalls,
     trades: proof_only(facts.trades),
@@ -327,7 +333,8 @@ fn Evidence.overlooked_by(self, side: Side, code: Str) -> Oversight? {
 
 // Whether something that's already known of a holding is a likelier reason for its gap.
 fn Evidence.is_outranked(self, found: Oversight, code: Str) -> Bool {
-  @onset(code) is some(onset) and not onset.should_show_event(found.event, found.party)
+  (@onset(code) is some(onset) and not onset.should_show_event(found.event, found.party))
+    or not @expired_trades(code).is_empty()
 }
 
 fn Evidence.has_old_price(self, found: Oversight) -> Bool {
@@ -396,14 +403,37 @@ fn Evidence.overdue(self, code: Str) -> List<Clue> {
 
 // Finds trades that should have settled, and whose shares are exactly the ones that are lacking.
 fn Evidence.failed_trades(self, code: Str) -> List<Clue> {
-  past = @overdue(code)
-  lacking = @left_over(code)
-  watched = past.filter(
-    clue => clue.cause is :unsettled(trade) and @watched.any(it => it.is_same_deal(trade))
-  )
+  expired = @expired_trades(code)
+  if not expired.is_empty() { return expired }
+  (past, lacking) = (@overdue(code), @left_over(code))
+  watched = past.filter(clue => @is_watched(clue))
   if total(watched) == lacking { return watched }
-  likeliest = watched.last_where(clue => clue.quantity == lacking)
-    else past.last_where(clue => clue.quantity == lacking)
-    else return []
-  [likeliest]
+
+  // What was unsettled last month is suspected first, and then the latest.
+  suspects = past.filter(clue => not @is_watched(clue)) + watched
+  if suspects.last_where(clue => clue.quantity == lacking) is some(clue) { return [clue] }
+  if_exact(past, two_of(suspects, lacking), lacking)
+}
+
+// The same, among those whose explanations have expired.
+fn Evidence.expired_trades(self, code: Str) -> List<Clue> {
+  (expired, lacking) = (@overdue(code).filter(clue => @was_timed(clue)), @left_over(code))
+  if total(expired) == lacking { return expired }
+  if_exact(expired, fewest_of(expired, lacking), lacking)
+}
+
+fn Evidence.is_watched(self, clue: Clue) -> Bool {
+  clue.cause is :unsettled(trade) and @watched.any(it => it.is_same_deal(trade))
+}
+
+fn Evidence.was_timed(self, clue: Clue) -> Bool {
+  clue.cause is :unsettled(trade)
+    and @timed.get(trade.reference) is some(accepted)
+    and accepted.is_same_deal(trade)
+}
+
+// Returns the chosen trades in the order of their dealing. No claim has to trust the search.
+fn if_exact(clues: [Clue], chosen: [Clue], lacking: Quantity) -> List<Clue> {
+  found = clues.filter(clue => chosen.has(clue))
+  if total(found) == lacking { found } else { [] }
 }

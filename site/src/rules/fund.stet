@@ -109,6 +109,7 @@ pub fn Fund.reconciliation(self) -> Reconciliation? {
       @watched(),
       @booked(),
       @shortfalls(max(manager.date, custodian.date)),
+      @timed(),
     )
   }
 
@@ -132,6 +133,7 @@ pub fn Fund.reconciliation(self) -> Reconciliation? {
     @watched(),
     @booked(),
     @shortfalls(common_date(manager, custodian)),
+    @timed(),
   )
 }
 
@@ -143,6 +145,19 @@ fn Fund.shortfalls(self, by: Date) -> Shortfalls {
 fn Fund.watched(self) -> List<Trade> {
   naming = @naming()
   (@closed.last()?.unsettled_trades() else []).map(trade => trade.under(naming))
+}
+
+// The trades that she accepted last month, or in time in this one. Confirming one leaves it here,
+// or the holding's other parts could change.
+fn Fund.timed(self) -> List<Trade> {
+  brought = if @closed.last() is some(last) { timing_explanations(last, Set()) } else { [] }
+  own = @month.review.acceptances.filter(it => it.was_in_time())
+  naming = @naming()
+  (brought + own).filter_map(it => if it.part.cause is :unsettled(trade) {
+    some(trade.under(naming))
+  } else {
+    none
+  })
 }
 
 fn Fund.booked(self) -> Set<Movement> {

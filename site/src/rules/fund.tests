@@ -318,6 +318,80 @@ test "whichever two trades are overdue, nothing is missing" (
   expect shares_by_standing(fund, :open) == lacking and blamed(fund).size <= 2
 }
 
+fn sized(shares: [Quantity], settles: Int) -> List<Movement> {
+  List.filled_by(shares.size, at => trade("T{at + 1}", "A", shares[at], 27, settles))
+}
+
+// March was closed with these purchases unsettled, and the custodian has 1,000 of A throughout.
+fn bought_in_march(shares: [Quantity], are_accepted: Bool = true) -> Fund {
+  ours = [line("A", 1_000 + shares.sum(), 10)]
+  var fund = unmatched(ours, [line("A", 1_000, 10)], sized(shares, 34))
+  if are_accepted { fund.accept_routine(day(31)) }
+  fund
+}
+
+fn blamed_for(take fund: Fund, lacking: Quantity, later: [Movement] = []) -> List<Text> {
+  go_on(edit fund, later, [line("A", 2 * lacking, 10)], [line("A", lacking, 10)])
+  blamed(fund)
+}
+
+test "expired explanations go before an event or one trade, and those before two trades" {
+  (one, doubled) = (trade("L1", "A", 150, 41, 43), split("A", 2, 1, 41))
+  expect blamed_for(bought_in_march([50, 25, 15]), 150, [one, doubled]) == ["T1", "T2"]
+  expect blamed_for(bought_in_march([50, 25, 15], are_accepted: false), 150, [one, doubled])
+    == ["events"]
+  unaccepted = bought_in_march([100, 50, 30], are_accepted: false)
+  expect blamed_for(unaccepted, 150, [one]) == ["L1"]
+  expect blamed_for(unaccepted, 150, [trade("L2", "A", 50, 41, 43)]) == ["T1", "T2"]
+}
+
+test "last month's missing shares go before them all" {
+  var fund = bought_in_march([100, 50])
+  fund.load(:custodian, listed(31, [line("A", 900, 10)]))
+  expect blamed_for(fund, 100) == ["missing"]
+}
+
+test "of the expired ones, all are suspected first, and then the fewest and latest" {
+  expect blamed_for(bought_in_march([100, -100, 50]), 50) == ["T1", "T2", "T3"]
+  expect blamed_for(bought_in_march([60, 60, 20, 40]), 60) == ["T2"]
+}
+
+test "beyond twelve, an earlier one is found only with all the rest, or with one other" {
+  fund = bought_in_march(List.filled_by(13, at => Quantity(2.pow(at))))
+  expect blamed_for(fund, 8_191).size == 13 and blamed_for(fund, 8_190).size == 12
+  expect blamed_for(fund, 3) == ["T1", "T2"] and blamed_for(fund, 7) == ["missing"]
+}
+
+test "a merger isn't suggested for one company if the other's gap has a likelier cause" {
+  var fund = bought_in_march([100])
+  ours = [line("A", 1_100, 10)]
+  go_on(edit fund, [merger("B", "A", 1, 1, 41)], ours, [line("A", 1_000, 10), line("B", 100, 10)])
+  expect blamed(fund) == ["T1", "missing"]
+}
+
+test "confirming one of several expired trades leaves the others as they were" {
+  var fund = bought_in_march([100, 50, 30, 7])
+  if each(false, true) { fund.close(summary_on(fund, 31)) }
+  load_both(edit fund, 61, [line("A", 1_187, 10)], [line("A", 1_007, 10)])
+  holding = compared(fund).holdings[0]
+  for _ in 0..2 {
+    fund.month.review.accept(holding, holding.parts[0], "Settled.", 0, day(61))
+  }
+
+  expect trade_standings(fund, 61) == ["confirmed", "reopened", "reopened"]
+
+  // It's a confirmation like any other if it's then put off.
+  move(edit fund, "T1", 63, today: 61)
+  expect trade_standings(fund, 61) == ["reopened", "reopened", "explained"]
+}
+
+test "a trade that was only ever confirmed doesn't keep out a likelier cause" {
+  var fund = unmatched([line("A", 1_100, 10)], [line("A", 1_000, 10)], sized([100], 29))
+  accept_all(edit fund, "A")
+  _ = fund.activity.record(trade("T2", "A", 100, 28, 30))
+  expect blamed(fund) == ["T2"]
+}
+
 test "an open difference follows its shares through a merger" {
   var fund = april([line("D", 30, 2)], [line("D", 20, 2)])
   _ = fund.activity.record(merger("B", "D", 2, 1, 45))

@@ -95,7 +95,11 @@ spec fn Month.has_followed(self, before: Month, dates: NewDates, expired_by: Dat
           ..was,
           part: Part { ..was.part, cause: :unsettled(trade.moved(dates)) },
           is_confirmed: was.is_confirmed and it.is_confirmed,
-          has_expired: was.has_expired or (not was.is_confirmed and trade.settles < expired_by),
+          has_expired: if was.is_confirmed {
+            was.has_expired and it.is_confirmed
+          } else {
+            was.has_expired or trade.settles < expired_by
+          },
         }
       } else {
         it == was

@@ -61,7 +61,8 @@ pub fn common_date(manager: Statement, custodian: Statement) -> Date {
 }
 
 // `watched` has the trades that were shown as unsettled last month, `booked` whatever closed months
-// showed on both lists, and `shortfalls` the shares that were missing.
+// showed on both lists, and `shortfalls` the shares that were missing. `timed` has the trades that
+// have had a timing explanation.
 pub fn reconcile(
   manager: Statement,
   custodian: Statement,
@@ -69,6 +70,7 @@ pub fn reconcile(
   watched: [Trade] = [],
   booked: Set<Movement> = Set(),
   shortfalls: Shortfalls = Map(),
+  timed: [Trade] = [],
 ) -> Reconciliation {
   claim if succeeds { result.date == max(manager.date, custodian.date) }
 
@@ -148,7 +150,7 @@ pub fn reconcile(
     ledger: carry(custodian, :custodian, activity, date),
   }
 
-  evidence = Evidence(ours, theirs, activity, date, watched, booked, shortfalls)
+  evidence = Evidence(ours, theirs, activity, date, watched, booked, shortfalls, timed)
   names = names_of(custodian.lines + manager.lines)
   var holdings = List<Holding>()
   codes = codes_to_compare(ours.ledger, theirs.ledger, evidence.awaited())

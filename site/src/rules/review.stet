@@ -20,7 +20,8 @@ pub spec fn is_slow(trade: Trade) -> Bool {
 
 // `is_confirmed` marks a trade that was accepted after its settlement date, on her word that it has
 // since settled. Any other acceptance of a trade is a timing explanation, and expires.
-// `has_expired` marks one that had expired when its trade was moved, which no date can undo.
+// `has_expired` marks one that had expired when its trade was moved, which no date can undo, or a
+// confirmation that took the place of one.
 pub data Acceptance {
   code: Text,
   part: Part,
@@ -50,10 +51,13 @@ fn Acceptance.moved(self, dates: NewDates, today: Date) -> Acceptance {
     ..self,
     part: Part { ..@part, cause: :unsettled(trade) },
     is_confirmed: @is_confirmed and not is_put_off,
+    has_expired: @has_expired and not (@is_confirmed and is_put_off),
   }
 }
 
 pub fn Acceptance.is_of_trade(self) -> Bool { @part.cause is :unsettled(_) }
+
+pub fn Acceptance.was_in_time(self) -> Bool { not @is_confirmed or @has_expired }
 
 // Such an acceptance counts for nothing. The tolerance may have been narrowed since it was made, or
 // it may have come from a backup that was edited.
@@ -160,7 +164,7 @@ pub fn Review.expired_before(self, dates: NewDates, today: Date) -> Review {
 
 // The causes whose explanations no date can bring back.
 pub fn Review.expired(self) -> Set<Cause> {
-  Set.of(@acceptances.filter(it => it.has_expired).map(it => it.part.cause))
+  Set.of(@acceptances.filter(it => it.has_expired and not it.is_confirmed).map(it => it.part.cause))
 }
 
 pub fn Review.settlement_dates(self) -> NewDates {
@@ -220,9 +224,17 @@ pub fn Review.accept(
   }
 
   if note.is_blank() and not is_routine(holding, part, tolerance, today) { fail NeedsReason {} }
-  @withdraw(holding.code, part)
   is_confirmed = is_overdue(part.cause, today)
-  @acceptances.push(Acceptance { code: holding.code, part, note: note.trim(), is_confirmed })
+  has_expired =
+    is_confirmed and @acceptances.any(it => it.covers(holding.code, part) and it.was_in_time())
+  @withdraw(holding.code, part)
+  @acceptances.push(Acceptance {
+    code: holding.code,
+    part,
+    note: note.trim(),
+    is_confirmed,
+    has_expired,
+  })
 }
 
 pub fn Review.withdraw(edit self, code: Str, part: Part) {
