@@ -302,7 +302,9 @@ pub spec fn Evidence.suspect(self, code: Str) -> Cause? {
 
 fn Evidence.likeliest(self, code: Str) -> Oversight? {
   claim if succeeds and result is some(found) {
-    found.event.involves(code) and @facts().is_overlooked(found.event, found.party)
+    found.event.involves(code)
+      and @facts().is_overlooked(found.event, found.party)
+      and @spares_shortfall(found, code)
   }
 
   theirs = @overlooked_by(@custodian, code) else return @overlooked_by(@manager, code)
@@ -318,7 +320,9 @@ fn Evidence.likeliest(self, code: Str) -> Oversight? {
 fn Evidence.overlooked_by(self, side: Side, code: Str) -> Oversight? {
   proved require identical(side, @manager) or identical(side, @custodian)
   claim if succeeds and result is some(found) {
-    found.event.involves(code) and @facts().is_overlooked(found.event, found.party)
+    found.event.involves(code)
+      and @facts().is_overlooked(found.event, found.party)
+      and @spares_shortfall(found, code)
   }
 
   for event in reverse @events {
@@ -396,6 +400,8 @@ fn distance(a: Quote, b: Quote) -> F64 {
 
 // The trades that should have settled, but for any that are later than the gap.
 fn Evidence.overdue(self, code: Str) -> List<Clue> {
+  claim if succeeds { are_overdue_in(@facts(), result, code) }
+
   past = @past.get(code) else return []
   onset = @onset(code) else return past
   past.filter(clue => clue.cause is :unsettled(trade) and onset.should_show_trade(trade))
@@ -403,6 +409,11 @@ fn Evidence.overdue(self, code: Str) -> List<Clue> {
 
 // Finds trades that should have settled, and whose shares are exactly the ones that are lacking.
 fn Evidence.failed_trades(self, code: Str) -> List<Clue> {
+  claim if succeeds { are_overdue_in(@facts(), result, code) }
+  claim if succeeds {
+    result.is_empty() or result.sum(it => it.quantity) == @facts().left_over(code)
+  }
+
   expired = @expired_trades(code)
   if not expired.is_empty() { return expired }
   (past, lacking) = (@overdue(code), @left_over(code))
@@ -417,6 +428,11 @@ fn Evidence.failed_trades(self, code: Str) -> List<Clue> {
 
 // The same, among those whose explanations have expired.
 fn Evidence.expired_trades(self, code: Str) -> List<Clue> {
+  claim if succeeds { are_overdue_in(@facts(), result, code) }
+  claim if succeeds {
+    result.is_empty() or result.sum(it => it.quantity) == @facts().left_over(code)
+  }
+
   (expired, lacking) = (@overdue(code).filter(clue => @was_timed(clue)), @left_over(code))
   if total(expired) == lacking { return expired }
   if_exact(expired, fewest_of(expired, lacking), lacking)
@@ -434,6 +450,15 @@ fn Evidence.was_timed(self, clue: Clue) -> Bool {
 
 // Returns the chosen trades in the order of their dealing. No claim has to trust the search.
 fn if_exact(clues: [Clue], chosen: [Clue], lacking: Quantity) -> List<Clue> {
+  proved require clues.all_distinct(clue => clue.cause)
+  claim if succeeds {
+    result.all_distinct(clue => clue.cause) and result.all(it => clues.has(it))
+  }
+
+  claim if succeeds {
+    result.is_empty() or result.sum(it => it.quantity) == lacking
+  }
+
   found = clues.filter(clue => chosen.has(clue))
   if total(found) == lacking { found } else { [] }
 }

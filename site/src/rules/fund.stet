@@ -20,6 +20,7 @@ import ./summary { Drift, Finding, Summary, Totals, judge }
 
 part matching
 part moving
+part proofs/fund
 
 pub type Currency = Text where it.size == 3 and it.bytes.all(byte => byte is 'A'..='Z')
 
@@ -112,6 +113,8 @@ pub fn Fund.reconciliation(self) -> Reconciliation? {
       @timed(),
     )
   }
+
+  claim if succeeds and result is some(found) { found.holdings.all_distinct(it => it.code) }
 
   // A list is never said to have overlooked what a closed month showed that it had booked.
   claim if succeeds and result is some(found) {
@@ -527,6 +530,19 @@ pub fn Fund.accept_routine(edit self, today: Date) {
   found = @reconciliation() else return
   on = @review_date(found, today)
   waiting = @routine_parts(found, today)
+  prove every first in found.holdings {
+    every second in found.holdings {
+      every ours: Part {
+        every theirs: Part {
+          not is_same_part(first.code, ours, second.code, theirs)
+            or @is_waiting(first, ours, on) == @is_waiting(second, theirs, on)
+        }
+      }
+    }
+  } by {
+    same_parts_wait_alike(self, first, ours, second, theirs, on)
+  }
+
   prove every holding in found.holdings {
     every part in holding.parts {
       @is_waiting(holding, part, on)
@@ -757,6 +773,26 @@ pub fn Fund.remove_month(edit self, date: Date) {
 
 // Her word that a trade has settled lasts only until the custodian's next statement can show it.
 fn timing_explanations(summary: Summary, expired: Set<Cause>) -> List<Acceptance> {
+  claim every it in result {
+    it.part.cause is :unsettled(_)
+      and not it.is_confirmed
+      and it.has_expired == expired.has(it.part.cause)
+  }
+
+  claim every it in result {
+    summary.findings.any(
+      finding => finding.verdicts.any(shown => shown.part == it.part and shown.standing != :open)
+    )
+  }
+
+  claim every finding in summary.findings {
+    every verdict in finding.verdicts {
+      if verdict.part.cause is :unsettled(_) and verdict.standing != :open {
+        result.any(it => it.part == verdict.part and it.note == verdict.note)
+      }
+    }
+  }
+
   summary.findings.flat_map(
     finding => finding.verdicts
       .filter(verdict => verdict.part.cause is :unsettled(_) and verdict.standing != :open)

@@ -9,13 +9,22 @@ pub fn Fund.already_booked(self, dates: NewDates) -> List<AlreadyBooked> {
   claim result.is_empty() == not @activity.trades().any(it => @is_unbooked_by(dates, it))
 
   (naming, months) = (@naming(), @bookings())
-  @activity.trades().filter_map(trade => {
-    date = try dates.get(trade.reference)
+  var found = List<AlreadyBooked>()
+  trades = @activity.trades()
+  for at, trade in trades {
+    invariant found.is_empty() == not trades[..at].any(it => @is_unbooked_by(dates, it))
+
+    date = dates.get(trade.reference) else continue
     movement = Movement.trade(trade).under(naming)
-    month = try months.first_where(it => it.shows_booked(movement) and it.custodian_on < date)
+    prove @is_unbooked_by(dates, trade)
+      == months.any(it => it.shows_booked(movement) and it.custodian_on < date)
+    month =
+      months.first_where(it => it.shows_booked(movement) and it.custodian_on < date) else continue
     closed_on = max(month.manager_on, month.custodian_on)
-    some(AlreadyBooked { trade, closed_on, listed_on: month.custodian_on })
-  })
+    found.push(AlreadyBooked { trade, closed_on, listed_on: month.custodian_on })
+  }
+
+  found
 }
 
 spec fn Fund.is_unbooked_by(self, dates: NewDates, trade: Trade) -> Bool {

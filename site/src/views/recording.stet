@@ -30,7 +30,8 @@ pub view MovementLoader(sort: Sort, on.close) {
 view Preview(sort: Sort, sheet: Sheet, on.load) {
   live reading = read_movements(sheet, sort)
   live tally = store.fund.activity.tally(@reading.items, store.matches)
-  live problems = @reading.problems + @tally.conflicts.map(known => conflict(known))
+  live problems = @reading.problems
+    + @tally.conflicts.map(known => conflict(known))
     + store.fund.already_booked(@tally.new_dates()).map(found => words.already_booked(found))
   live counted = if sort == :trades {
     @tally.added.size.with_noun("trade", "trades")

@@ -11,6 +11,16 @@ spec fn are_trades_in(facts: Facts, clues: [Clue], code: Str, are_pending: Bool)
   }
 }
 
+spec fn are_overdue_in(facts: Facts, clues: [Clue], code: Str) -> Bool {
+  are_trades_in(facts, clues, code, false)
+    and every clue in clues { not facts.hides_shortfall(clue.cause, code) }
+}
+
+spec fn Evidence.spares_shortfall(self, found: Oversight, code: Str) -> Bool {
+  not @facts().hides_shortfall(:unbooked(found.event, found.party), code)
+    or (found.event.is_split() and @quote_after_split(found.party, found.event) returns some(_))
+}
+
 spec fn is_listed(facts: Facts, trade: Trade, by_code: Map<Text, List<Clue>>) -> Bool {
   not facts.is_pending(:unsettled(trade)) or any code, clues in by_code {
     facts.shares(trade).code == code and clues.any(clue => clue.cause == :unsettled(trade))
