@@ -58,10 +58,9 @@ pub type Evidence {
   unsettled: Map<Text, List<Clue>>,
   past: Map<Text, List<Clue>>,
 
-  // The trades that were shown as unsettled last month.
-  watched: List<Trade>,
-
-  // The trades that have had a timing explanation, by their references.
+  // The trades that were shown as unsettled last month, and those that have had a timing
+  // explanation, by their references.
+  watched: Map<Text, Trade>,
   timed: Map<Text, Trade>,
 
   // What closed months showed on both lists, which can't be why they differ now.
@@ -153,7 +152,7 @@ pub fn Evidence.new(
     deals,
     unsettled,
     past,
-    watched,
+    watched: Map.of(watched, trade => (trade.reference, trade)),
     timed: Map.of(timed, trade => (trade.reference, trade)),
     booked,
     shortfalls,
@@ -417,11 +416,11 @@ fn Evidence.failed_trades(self, code: Str) -> List<Clue> {
   expired = @expired_trades(code)
   if not expired.is_empty() { return expired }
   (past, lacking) = (@overdue(code), @left_over(code))
-  watched = past.filter(clue => @is_watched(clue))
+  watched = past.filter(clue => is_among(clue, @watched))
   if total(watched) == lacking { return watched }
 
   // What was unsettled last month is suspected first, and then the latest.
-  suspects = past.filter(clue => not @is_watched(clue)) + watched
+  suspects = past.filter(clue => not is_among(clue, @watched)) + watched
   if suspects.last_where(clue => clue.quantity == lacking) is some(clue) { return [clue] }
   if_exact(past, two_of(suspects, lacking), lacking)
 }
@@ -433,19 +432,15 @@ fn Evidence.expired_trades(self, code: Str) -> List<Clue> {
     result.is_empty() or result.sum(it => it.quantity) == @facts().left_over(code)
   }
 
-  (expired, lacking) = (@overdue(code).filter(clue => @was_timed(clue)), @left_over(code))
+  (expired, lacking) = (@overdue(code).filter(clue => is_among(clue, @timed)), @left_over(code))
   if total(expired) == lacking { return expired }
   if_exact(expired, fewest_of(expired, lacking), lacking)
 }
 
-fn Evidence.is_watched(self, clue: Clue) -> Bool {
-  clue.cause is :unsettled(trade) and @watched.any(it => it.is_same_deal(trade))
-}
-
-fn Evidence.was_timed(self, clue: Clue) -> Bool {
+fn is_among(clue: Clue, trades: Map<Text, Trade>) -> Bool {
   clue.cause is :unsettled(trade)
-    and @timed.get(trade.reference) is some(accepted)
-    and accepted.is_same_deal(trade)
+    and trades.get(trade.reference) is some(known)
+    and known.is_same_deal(trade)
 }
 
 // Returns the chosen trades in the order of their dealing. No claim has to trust the search.
