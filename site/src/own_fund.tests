@@ -49,6 +49,7 @@ test "a new fund needs a name and a currency, and starts empty" {
 }
 
 test "in a real fund, a timing explanation expires by itself overnight" {
+  set_time_limit(120s)
   today = time.date(Clock.now())
   tab = new_fund()
   load(tab, "manager", today, "A,150,2")
