@@ -166,6 +166,8 @@ pub fn divide(
   var value = at_start
   for at, clue in clues {
     invariant parts.sum(part => part.amount) == value - at_start
+
+    // The parts so far add up in shares, as they do in money.
     invariant parts.sum(part => part.quantity) == quantity - custodian.quantity
     invariant quantity == custodian.quantity + clues[..at].sum(it => it.quantity)
     invariant parts.all(part => part.cause.is_movement() and is_accounted_for(part, clues[..at]))
