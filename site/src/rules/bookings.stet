@@ -46,6 +46,11 @@ pub fn Bookings.new(summary: Summary) -> Bookings {
     unsettled: Set.of(summary.unsettled_trades().map(trade => trade.reference)),
   }
 
+  // This step only makes the next one quicker.
+  prove every finding in doubted {
+    every code in finding.codes() { bookings.doubted.has(code) }
+  }
+
   prove every matches: Matches {
     every code: Text {
       bookings.doubts(code, matches)
