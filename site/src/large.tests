@@ -51,8 +51,13 @@ test "a thousand SEDOLs are matched with their ISINs at once" {
   tab = open_tab("/")
   start_fund(tab)
   columns = "Date,Code,Quantity,Price"
-  load(tab, "Load the manager's statement", columns, n => "30/11/2026,{n},1000,5")
-  load(tab, "Load the custodian's statement", columns, n => "30/11/2026,GB{n.zero_pad(9)}1,1000,5")
+  load(tab, "Load the manager's statement", columns, n => "30/11/2026,{n + 1},1000,5")
+  load(
+    tab,
+    "Load the custodian's statement",
+    columns,
+    n => "30/11/2026,GB{(n + 1).zero_pad(9)}1,1000,5",
+  )
   tab.click("Differences")
   tab.click("Accept 1,000 matches by code")
   expect tab.is_visible("Agreed: 1,000 of 1,000 holdings. Explained: 0. Open: 0.")
