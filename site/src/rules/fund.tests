@@ -267,6 +267,14 @@ test "they do to a later split, if the late list still has the old price" {
   expect blamed(fund) == ["events"]
 }
 
+test "that goes for the manager's list too, beside one that's carried through the split" {
+  var fund = unmatched([line("A", 100, 10)], [line("A", 200, 10)])
+  (price, cause) = each((Price(10), "events"), (5, "missing"))
+  go_on(edit fund, [split("A", 2, 1, 56)], [line("A", 200, price)], [])
+  fund.load(:custodian, listed(49, [line("A", 200, 10)]))
+  expect blamed(fund) == [cause]
+}
+
 test "they're still missing under matched codes, or once they're less than a share" {
   var fund = unmatched([line("M", 1_005, 10)], [line("C", 1_000, 10)])
   go_on(edit fund, [split("C", 1, 10, 41)], [line("M", 100.5, 100)], [line("C", 100, 100)])
@@ -657,6 +665,18 @@ test "month after month, the only thing that's left open is what a list really h
   }
 }
 
+// A list that has booked a split has the new price.
+fn price_on(on: Int, code: Str, history: Activity) -> Price {
+  var price = 6.pow(6)
+  for event in history.events() {
+    if event.is_split() and event.code == code and event.date <= day(on) {
+      price /= event.ratio.gets
+    }
+  }
+
+  Price(price)
+}
+
 // Trades are in round lots, so that one, two or a split often fit the missing shares exactly.
 test "shares that stay missing are called so month after month, whatever else both lists book" (
   drawn: [Happening; 6],
@@ -681,7 +701,8 @@ test "shares that stay missing are called so month after month, whatever else bo
       }
 
       shares = live_through(if party == :manager { history } else { true_of_custodian }, on, party)
-      fund.load(party, listed(on, [0, 1, 2].map(company => line("{company}", shares[company], 1))))
+      lines = [0, 1, 2].map(at => line("{at}", shares[at], price_on(on, "{at}", history)))
+      fund.load(party, listed(on, lines))
     }
 
     filed = summary_on(fund, today)
