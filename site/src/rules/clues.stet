@@ -21,6 +21,8 @@ pub data Side { party: Party, listed_on: Date, ledger: Ledger }
 
 fn Side.quantity(self, code: Str) -> Quantity { @ledger.quantity(code) }
 
+fn Side.has_price(self, code: Str) -> Bool { @ledger.positions.get(code)?.is_priced == true }
+
 fn Side.has_worthless(self, code: Str) -> Bool {
   position = @ledger.positions.get(code) else return false
   position.is_priced and position.quantity != 0 and position.quote.price == 0
@@ -312,7 +314,8 @@ fn Evidence.likeliest(self, code: Str) -> Oversight? {
   // One split can fit both lists if one of them was short. The prices may then tell, and a list
   // with no shares has no old price.
   if ours.event != theirs.event or not ours.event.is_split() { return theirs }
-  if @has_old_price(ours) or @custodian.quantity(code) == 0 { ours } else { theirs }
+  has_old_price = @quote_after_split(:manager, ours.event) is not none
+  if has_old_price or @custodian.quantity(code) == 0 { ours } else { theirs }
 }
 
 // Finds the latest event that would close the gap exactly if this side booked it.
@@ -328,7 +331,7 @@ fn Evidence.overlooked_by(self, side: Side, code: Str) -> Oversight? {
     if not event.involves(code) or @booked.has(:event(event)) { continue }
     if not side.may_have_overlooked(event) or not @fits(side, event) { continue }
     found = Oversight { event, party: side.party }
-    if @has_old_price(found) or not @is_outranked(found, code) { return found }
+    if @is_borne_out_by_price(found) or not @is_outranked(found, code) { return found }
   }
 
   none
@@ -340,8 +343,12 @@ fn Evidence.is_outranked(self, found: Oversight, code: Str) -> Bool {
     or not @expired_trades(code).is_empty()
 }
 
-fn Evidence.has_old_price(self, found: Oversight) -> Bool {
-  found.event.is_split() and @quote_after_split(found.party, found.event) is not none
+// What a trade cost says too little for this, so both statements have to give a price.
+fn Evidence.is_borne_out_by_price(self, found: Oversight) -> Bool {
+  found.event.is_split()
+    and @manager.has_price(found.event.code)
+    and @custodian.has_price(found.event.code)
+    and @quote_after_split(found.party, found.event) is not none
 }
 
 fn Evidence.fits(self, side: Side, event: Event) -> Bool {

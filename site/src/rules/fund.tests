@@ -275,6 +275,14 @@ test "that goes for the manager's list too, beside one that's carried through th
   expect blamed(fund) == [cause]
 }
 
+test "a list with no price for its shares doesn't make the other's an old one" {
+  var fund = unmatched([line("A", 100, 10)], [])
+  later = [trade("T1", "A", -100, 35, 37), split("A", 2, 1, 41), trade("T2", "A", 400, 55, 57)]
+  go_on(edit fund, later, [], [line("A", 200, 5)])
+  fund.load(:manager, listed(50, []))
+  expect blamed(fund) == ["missing"]
+}
+
 test "they're still missing under matched codes, or once they're less than a share" {
   var fund = unmatched([line("M", 1_005, 10)], [line("C", 1_000, 10)])
   go_on(edit fund, [split("C", 1, 10, 41)], [line("M", 100.5, 100)], [line("C", 100, 100)])
