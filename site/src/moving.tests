@@ -1,8 +1,8 @@
 // Moving a trade's settlement date.
 import test_tabs { BrowserTab, css, open_tab }
 import ./page_helpers {
-  accept, close_month, explanations, holdings, load_list, load_pairs, load_rows, october,
-  paste_rows, review_on, rows, sums,
+  accept, close_month, explanations, holdings, load_list, load_pairs, load_rows, load_trades,
+  october, paste_rows, review_on, rows, sums,
 }
 
 with test_tabs
@@ -299,6 +299,24 @@ test "a trade that a closed month showed as booked can't be moved to after its s
     == ["A +£1,000.00", "The custodian holds 100 fewer than the manager reports."]
 }
 
+test "a booked trade can be moved past its statement once the month has been reopened" {
+  set_time_limit(120s)
+  tab = october("A,1100,10", "")
+  load_list(tab, "custodian", "B,1100,10", on: "30/10")
+  load_pairs(tab, "A,B")
+  load_trades(tab, "T1,B,100,27/10/2026,29/10/2026")
+  close_month(tab)
+  move(tab, "10-31")
+  expect tab.is_visible(
+    "October 2026 was closed with Purchase of 100 (T1) on the custodian's list, so it can't settle after 30 Oct 2026."
+  )
+  tab.visit("/summary/2026-10-31")
+  tab.click("Reopen the month")
+  move(tab, "10-31")
+  expect reported(tab, "open")
+    == ["A −£1,000.00", "The custodian holds 100 more than the manager reports."]
+}
+
 test "one that the month showed as overdue can" {
   tab = short_in_november(1_000)
   move(tab, "11-29")
@@ -330,4 +348,34 @@ test "on its settlement day it hasn't expired, and goes with the trade" {
   review_on(tab, "2026-11-03")
   move(tab, "11-06")
   expect reported(tab, "explained") == ["A +£1,000.00", "{slipped} Broker chased"]
+}
+
+// T1 was accepted, and was moved to 6 November on the day after it was due.
+fn moved_once_expired() -> BrowserTab {
+  tab = bought()
+  accept_t1(tab, "")
+  review_on(tab, "2026-11-04")
+  move(tab, "11-06")
+  tab
+}
+
+test "an earlier review date doesn't revive an explanation that a move found expired, but Undo does" {
+  set_time_limit(120s)
+  tab = moved_once_expired()
+  review_on(tab, "2026-11-02")
+  expect reported(tab, "open") == ["A +£1,000.00", "Reopened. {slipped}"]
+  for _ in 0..2 { tab.click("Undo") }
+  review_on(tab, "2026-11-02")
+  expect reported(tab, "explained") == ["A +£1,000.00", "{dealt}, and settles on 3 Nov 2026."]
+}
+
+// An earlier version saved this just after the steps in `moved_once_expired`.
+const moved_fund: Str = embed "saved_funds/moved-after-expiry.json"
+
+test "an explanation that an earlier version marked as expired is still reopened" {
+  tab = open_tab("/")
+  tab.store(:local, "fund", moved_fund)
+  tab.reload()
+  review_on(tab, each("2026-11-04", "2026-11-02"))
+  expect reported(tab, "open") == ["A +£1,000.00", "Reopened. {slipped}"]
 }

@@ -112,3 +112,30 @@ test "a title with a number, and a name that's quoted over two lines, still load
     == ["NA | National Bank, Canada | 1,000 | 10.00 GBP | 1 | £10,000.00"]
   expect tab.count(css(".loader .alert")) == 0
 }
+
+test "every subheading's line is named, but only the first few that are priced in pence" {
+  sectors = List.filled_by(7, at => "Sector {at + 1}\nS{at + 1},100,250,250")
+  tab = pasted("Statements", statement, "Code,Quantity,Price,Value\n{sectors.join("\n")}")
+  expect tab.is_visible("Load 7 lines") and tab.is_visible("These come to £1,750.00.")
+  expect tab.texts(css(".loader .alert")) == [
+    "Left out as a heading or a total: lines 2, 4, 6, 8, 10, 12, 14.",
+    "The price is read as in pence or per 100, to fit the value: lines 3, 5, 7, 9, 11 and 2 more.",
+  ]
+}
+
+test "a file of events may repeat its headings in capitals" {
+  file = "Code,Date,New,Old\nA,10/11/2026,2,1\nCODE,DATE,NEW,OLD\nB,11/11/2026,1,10"
+  tab = pasted("Trades and events", "Load events", file)
+  expect tab.is_visible("Add 2 events")
+  expect tab.texts(css(".loader .alert")) == ["Left out as repeated headings: line 3."]
+}
+
+test "a pair whose code is ID isn't taken for headings" {
+  tab = pasted("Matches", "Load pairs", "Manager,Custodian\nA,B\nID,C")
+  expect tab.is_visible("Make 2 matches") and tab.count(css(".loader .alert")) == 0
+}
+
+test "a file of pairs whose headings come after a pair is refused" {
+  expect refusals(pasted("Matches", "Load pairs", "A,B\nSEDOL,ISIN\nC,D"))
+    == ["Line 2: It's a row of headings, which has to come before the pairs."]
+}
