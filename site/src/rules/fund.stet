@@ -572,7 +572,9 @@ pub fn Fund.close(edit self, summary: Summary) {
   claim @brought_forward() == summary.carried_forward()
 
   // Only timing explanations go into the next month, where they can still expire.
-  claim @month.review.acceptances.all(it => it.part.cause is :unsettled(_) and not it.is_confirmed)
+  claim @month.review.acceptances.all(
+    it => it.part.cause is :unsettled(_) and not it.is_confirmed()
+  )
 
   // A trade that was accepted still holds until it's due, whatever its figures become, and then
   // reopens. A slow one needs her reason for that, which any new summary has. One that wasn't
@@ -718,12 +720,16 @@ pub fn Fund.can_reopen(self) -> Bool {
 pub fn Fund.has_new_work(self) -> Bool {
   last = @closed.last() else return false
   dates = @month.review.settlement_dates()
-  brought = Review { acceptances: timing_explanations(last, Set()) }.moved(dates, last.reviewed_on)
+  brought = timing_explanations(last, Set()).map(it => it.redated(dates).under(@matches))
   own = @month.review.under(@matches).acceptances
   expired = (@last_month?.review else Review {}).under(@matches).expired()
+  has_accepted_or_withdrawn =
+    own.map(it => (it.code, it.part, it.note)) != brought.map(it => (it.code, it.part, it.note))
+  has_accepted_again = own.any(it => it.basis == :accepted and expired.has(it.part.cause))
   not @month.follow_ups.is_empty()
-    or own.map(it => Acceptance { ..it, has_expired: false }) != brought.under(@matches).acceptances
-    or own.any(it => not it.has_expired and expired.has(it.part.cause))
+    or has_accepted_or_withdrawn
+    or has_accepted_again
+    or own.any(it => it.is_confirmed())
 }
 
 pub fn Fund.reopen(edit self) {
@@ -775,8 +781,7 @@ pub fn Fund.remove_month(edit self, date: Date) {
 fn timing_explanations(summary: Summary, expired: Set<Cause>) -> List<Acceptance> {
   claim every it in result {
     it.part.cause is :unsettled(_)
-      and not it.is_confirmed
-      and it.has_expired == expired.has(it.part.cause)
+      and it.basis == if expired.has(it.part.cause) { :expired } else { :accepted }
   }
 
   claim every it in result {
@@ -800,7 +805,7 @@ fn timing_explanations(summary: Summary, expired: Set<Cause>) -> List<Acceptance
         code: finding.code,
         part: verdict.part,
         note: verdict.note,
-        has_expired: expired.has(verdict.part.cause),
+        basis: if expired.has(verdict.part.cause) { :expired } else { :accepted },
       })
   )
 }

@@ -1,6 +1,6 @@
 import ./helpers { day, line, listed, live_through, merger, new_dates, recorded, split, trade }
 import ./figures { Price, Quantity, Ratio }
-import ./review { Standing }
+import ./review { Basis, Standing }
 import ./statement { Line }
 import ./summary { kind_of }
 
@@ -1339,4 +1339,20 @@ test "a trade can be moved in a fund that an earlier version saved" {
   move(edit fund, "T1", 20)
   expect trade_standings(fund, 122) == ["confirmed"]
   expect json.decode<Fund>(json.encode(fund)) == fund
+}
+
+// This fund has one acceptance, which an earlier version marked as expired.
+const moved_after_expiry: Str = embed "../saved_funds/moved-after-expiry.json"
+
+test "each basis of an acceptance is read and saved as the two flags that earlier versions had" {
+  (flags, basis) = each(
+    (`"is_confirmed":false,"has_expired":false`, Basis.accepted),
+    (`"is_confirmed":false,"has_expired":true`, :expired),
+    (`"is_confirmed":true,"has_expired":false`, :confirmed),
+    (`"is_confirmed":true,"has_expired":true`, :confirmed_after_timing),
+  )
+  saved = moved_after_expiry.trim().replace(`"is_confirmed":false,"has_expired":true`, flags)
+  fund = json.decode<Fund>(saved)
+  expect fund.month.review.acceptances.map(it => it.basis) == [basis]
+  expect json.encode(fund) == saved
 }

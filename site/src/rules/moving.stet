@@ -103,11 +103,10 @@ spec fn Month.has_followed(self, before: Month, dates: NewDates, expired_by: Dat
         it == Acceptance {
           ..was,
           part: Part { ..was.part, cause: :unsettled(trade.moved(dates)) },
-          is_confirmed: was.is_confirmed and it.is_confirmed,
-          has_expired: if was.is_confirmed {
-            was.has_expired and it.is_confirmed
-          } else {
-            was.has_expired or trade.settles < expired_by
+          basis: match was.basis {
+            :accepted => if trade.settles < expired_by { :expired } else { :accepted }
+            :expired => :expired
+            else => if it.basis == :accepted { :accepted } else { was.basis }
           },
         }
       } else {
@@ -122,5 +121,5 @@ fn Month.reviewed_on(self, today: Date) -> Date {
 }
 
 fn Month.move_acceptances(edit self, dates: NewDates, today: Date, expired_by: Date) {
-  @review = @review.expired_before(dates, expired_by).moved(dates, @reviewed_on(today))
+  @review = @review.moved(dates, @reviewed_on(today), expired_by)
 }

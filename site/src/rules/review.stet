@@ -18,16 +18,22 @@ pub spec fn is_slow(trade: Trade) -> Bool {
   trade.settles.day_number() - trade.dealt.day_number() > 30
 }
 
-// `is_confirmed` marks a trade that was accepted after its settlement date, on her word that it has
-// since settled. Any other acceptance of a trade is a timing explanation, and expires.
-// `has_expired` marks one that had expired when its trade was moved, which no date can undo, or a
-// confirmation that took the place of one.
-pub data Acceptance {
-  code: Text,
-  part: Part,
-  note: Text,
-  is_confirmed: Bool = false,
-  has_expired: Bool = false,
+// What an acceptance rests on. Any part but a trade is simply `accepted`.
+// - A trade that's `accepted` has a timing explanation, which holds until its settlement date.
+// - It's `expired` if that had passed when the trade was moved, which no date can undo.
+// - It's `confirmed` if she accepted it after its date, on her word that it has since settled.
+// - It's `confirmed_after_timing` if that confirmation took the place of a timing explanation.
+pub type Basis = accepted | expired | confirmed | confirmed_after_timing
+
+pub data Acceptance { code: Text, part: Part, note: Text, basis: Basis = :accepted }
+
+pub fn Acceptance.is_of_trade(self) -> Bool { @part.cause is :unsettled(_) }
+
+pub fn Acceptance.is_confirmed(self) -> Bool { @basis is :confirmed | :confirmed_after_timing }
+
+// Whether she accepted it by its settlement date, whatever has become of it since.
+pub fn Acceptance.was_in_time(self) -> Bool {
+  @basis is :accepted | :expired | :confirmed_after_timing
 }
 
 // The same acceptance, for the codes that its holding and its trade or event have now.
@@ -41,28 +47,31 @@ pub fn Acceptance.under(self, matches: Matches) -> Acceptance {
   Acceptance { ..self, code: matches.head(@code), part: Part { ..@part, cause } }
 }
 
-// The same acceptance, for its trade's new date. A trade that's put off until after today can't
-// have settled, so her word that it has becomes a timing explanation.
-fn Acceptance.moved(self, dates: NewDates, today: Date) -> Acceptance {
-  :unsettled(was) = @part.cause else return self
-  trade = was.moved(dates)
-  is_put_off = trade.settles > max(was.settles, today)
-  Acceptance {
-    ..self,
-    part: Part { ..@part, cause: :unsettled(trade) },
-    is_confirmed: @is_confirmed and not is_put_off,
-    has_expired: @has_expired and not (@is_confirmed and is_put_off),
-  }
+// The same acceptance, with its trade's new date and nothing else changed.
+pub fn Acceptance.redated(self, dates: NewDates) -> Acceptance {
+  :unsettled(trade) = @part.cause else return self
+  Acceptance { ..self, part: Part { ..@part, cause: :unsettled(trade.moved(dates)) } }
 }
 
-pub fn Acceptance.is_of_trade(self) -> Bool { @part.cause is :unsettled(_) }
+// What a move makes of the acceptance. A timing explanation that has expired by `expired_by` stays
+// so. A trade that's put off until after today can't have settled, so her word that it has becomes
+// a timing explanation.
+fn Acceptance.moved(self, dates: NewDates, today: Date, expired_by: Date) -> Acceptance {
+  :unsettled(was) = @part.cause else return self
+  now = was.moved(dates)
+  basis: Basis = match @basis {
+    :accepted if now != was and was.settles < expired_by => :expired
+    :confirmed | :confirmed_after_timing if now.settles > max(was.settles, today) => :accepted
+    else => @basis
+  }
 
-pub fn Acceptance.was_in_time(self) -> Bool { not @is_confirmed or @has_expired }
+  Acceptance { ..@redated(dates), basis }
+}
 
 // Such an acceptance counts for nothing. The tolerance may have been narrowed since it was made, or
 // it may have come from a backup that was edited.
 fn Acceptance.lacks_reason(self, allowance: Money) -> Bool {
-  @note.is_blank() and (@is_confirmed or always_needs_reason(@part, allowance))
+  @note.is_blank() and (@is_confirmed() or always_needs_reason(@part, allowance))
 }
 
 // A trade stays the same trade as its price moves. Anything else was accepted for exactly the
@@ -147,24 +156,13 @@ pub fn Review.under(self, matches: Matches) -> Review {
   Review { acceptances: @acceptances.map(acceptance => acceptance.under(matches)) }
 }
 
-pub fn Review.moved(self, dates: NewDates, today: Date) -> Review {
-  Review { acceptances: @acceptances.map(acceptance => acceptance.moved(dates, today)) }
-}
-
-// Marks each timing explanation that has expired by today, if its trade is about to be moved.
-pub fn Review.expired_before(self, dates: NewDates, today: Date) -> Review {
-  acceptances = @acceptances.map(it => {
-    :unsettled(trade) = it.part.cause else return it
-    is_late = not it.is_confirmed and trade.settles < today and trade.moved(dates) != trade
-    Acceptance { ..it, has_expired: it.has_expired or is_late }
-  })
-
-  Review { acceptances }
+pub fn Review.moved(self, dates: NewDates, today: Date, expired_by: Date) -> Review {
+  Review { acceptances: @acceptances.map(acceptance => acceptance.moved(dates, today, expired_by)) }
 }
 
 // The causes whose explanations no date can bring back.
 pub fn Review.expired(self) -> Set<Cause> {
-  Set.of(@acceptances.filter(it => it.has_expired and not it.is_confirmed).map(it => it.part.cause))
+  Set.of(@acceptances.filter(it => it.basis == :expired).map(it => it.part.cause))
 }
 
 pub fn Review.settlement_dates(self) -> NewDates {
@@ -224,17 +222,16 @@ pub fn Review.accept(
   }
 
   if note.is_blank() and not is_routine(holding, part, tolerance, today) { fail NeedsReason {} }
-  is_confirmed = is_overdue(part.cause, today)
-  has_expired =
-    is_confirmed and @acceptances.any(it => it.covers(holding.code, part) and it.was_in_time())
+  basis: Basis = if not is_overdue(part.cause, today) {
+    :accepted
+  } else if @acceptances.any(it => it.covers(holding.code, part) and it.was_in_time()) {
+    :confirmed_after_timing
+  } else {
+    :confirmed
+  }
+
   @withdraw(holding.code, part)
-  @acceptances.push(Acceptance {
-    code: holding.code,
-    part,
-    note: note.trim(),
-    is_confirmed,
-    has_expired,
-  })
+  @acceptances.push(Acceptance { code: holding.code, part, note: note.trim(), basis })
 }
 
 pub fn Review.withdraw(edit self, code: Str, part: Part) {
@@ -270,22 +267,20 @@ pub fn Review.verdict(self, code: Str, part: Part, allowance: Money, today: Date
   claim if result.standing == :reopened {
     part.cause is :unsettled(trade)
       and (trade.settles < today
-        or @acceptances.any(it => it.covers(code, part) and it.has_expired))
+        or @acceptances.any(it => it.covers(code, part) and it.basis == :expired))
   }
 
   // Once it has been marked as expired, it holds on no day at all.
   claim if part.cause is :unsettled(_) and result.standing == :explained {
-    @acceptances.any(it => it.covers(code, part) and not it.has_expired)
+    @acceptances.any(it => it.covers(code, part) and it.basis == :accepted)
   }
 
   found = @acceptances.last_where(it => it.covers(code, part) and not it.lacks_reason(allowance))
     else return Verdict { part, standing: :open }
-  standing: Standing = if found.is_confirmed {
-    :confirmed
-  } else if is_overdue(part.cause, today) or (found.is_of_trade() and found.has_expired) {
-    :reopened
-  } else {
-    :explained
+  standing: Standing = match found.basis {
+    :confirmed | :confirmed_after_timing => :confirmed
+    :expired if found.is_of_trade() => :reopened
+    else => if is_overdue(part.cause, today) { :reopened } else { :explained }
   }
 
   Verdict { part, standing, note: found.note }
@@ -301,4 +296,39 @@ pub fn remainder(verdicts: [Verdict]) -> Money {
 
 pub fn Review.verdicts(self, holding: Holding, tolerance: Tolerance, today: Date) -> List<Verdict> {
   holding.parts.map(part => @verdict(holding.code, part, allowance_of(holding, tolerance), today))
+}
+
+// An acceptance is saved with its basis as two flags, as every fund and backup so far has it.
+pub data SavedAcceptance {
+  code: Text,
+  part: Part,
+  note: Text,
+  is_confirmed: Bool = false,
+  has_expired: Bool = false,
+}
+
+table basis_saved_as(is_confirmed: Bool, has_expired: Bool) -> Basis {
+  false | false => :accepted
+  false | true  => :expired
+  true  | false => :confirmed
+  true  | true  => :confirmed_after_timing
+}
+
+pub Acceptance is StandIn {
+  fn stand_in(self) -> SavedAcceptance {
+    claim basis_saved_as(result.is_confirmed, result.has_expired) == @basis
+
+    SavedAcceptance {
+      code: @code,
+      part: @part,
+      note: @note,
+      is_confirmed: @is_confirmed(),
+      has_expired: @basis is :expired | :confirmed_after_timing,
+    }
+  }
+
+  fn from_stand_in(take saved: SavedAcceptance) -> Acceptance? {
+    basis = basis_saved_as(saved.is_confirmed, saved.has_expired)
+    Acceptance { code: saved.code, part: saved.part, note: saved.note, basis }
+  }
 }

@@ -67,7 +67,7 @@ test "a backup can't have anything but a routine part accepted without a reason"
     ("Seen.", [:confirmed, :explained, :explained]),
   ] {
     acceptances = [
-      Acceptance { code: "A", part: holding.parts[0], note, is_confirmed: true },
+      Acceptance { code: "A", part: holding.parts[0], note, basis: :confirmed },
       Acceptance { code: "A", part: holding.parts[1], note },
       Acceptance { code: "A", part: holding.parts[2], note },
     ]
