@@ -24,7 +24,7 @@ part proofs/fund
 
 pub type Currency = Text where it.size == 3 and it.bytes.all(byte => byte is 'A'..='Z')
 
-// `review_date` is the day on which explanations are judged. If it's none, that's today. The review
+// `review_date` is the day that she chose for judging explanations, in place of today. The review
 // is kept under the codes that the holdings are shown under, and follows them when they change.
 pub data Month {
   manager: Statement? = none,
@@ -36,6 +36,12 @@ pub data Month {
   // The matches that the month began with, and the codes that have been taken out since.
   opening_matches: Matches = Matches(),
   taken_out: List<Link> = [],
+}
+
+// Explanations can't be judged on a day before the one that the lists are carried to.
+fn Month.reviewed_on(self, today: Date) -> Date {
+  chosen = @review_date else today
+  max(chosen, max(@manager?.date else chosen, @custodian?.date else chosen))
 }
 
 pub data Fund {
@@ -201,12 +207,6 @@ spec fn Fund.was_booked_before(self, date: Date, movement: Movement, matches: Ma
     or @removed.any(it => it.vouches_for(movement, matches) and it.custodian_on < date)
 }
 
-// Explanations can't be judged on a day before the one that the lists are carried to.
-pub fn Fund.review_date(self, found: Reconciliation, today: Date) -> Date {
-  chosen = @month.review_date else today
-  if chosen < found.date { found.date } else { chosen }
-}
-
 pub fn Fund.brought_forward(self) -> List<Finding> { @closed.last()?.carried_forward() else [] }
 
 // A security's code after each event since the last month that has taken it off both lists.
@@ -325,7 +325,8 @@ pub fn Fund.summary(self, found: Reconciliation, today: Date) -> Summary {
   claim result.news == @news()
 
   // Each part stands as her acceptances say, on the day that she chose.
-  claim result.reviewed_on == max(found.date, @month.review_date else today)
+  spec carried_to = max(result.manager.listed_on, result.custodian.listed_on)
+  claim result.reviewed_on == max(carried_to, @month.review_date else today)
   claim every finding in result.findings {
     found.holdings.any(holding => @has_judged(finding, holding, result.reviewed_on))
   }
@@ -343,7 +344,7 @@ pub fn Fund.summary(self, found: Reconciliation, today: Date) -> Summary {
     )
   }
 
-  reviewed_on = @review_date(found, today)
+  reviewed_on = @month.reviewed_on(today)
   (brought, notes, others) = (@brought_to(found), @notes(), @naming().others())
   var findings = List<Finding>()
   for at, holding in found.holdings {
@@ -486,7 +487,7 @@ spec fn Fund.is_waiting(self, holding: Holding, part: Part, on: Date) -> Bool {
 
 // Returns the parts that are waiting to be accepted and need no written reason.
 pub fn Fund.routine_parts(self, found: Reconciliation, today: Date) -> List<(Holding, Part)> {
-  spec day = @review_date(found, today)
+  spec day = @month.reviewed_on(today)
   claim every pair in result {
     found.holdings.has(pair.0) and pair.0.parts.has(pair.1) and @is_waiting(pair.0, pair.1, day)
   }
@@ -497,7 +498,7 @@ pub fn Fund.routine_parts(self, found: Reconciliation, today: Date) -> List<(Hol
     }
   }
 
-  on = @review_date(found, today)
+  on = @month.reviewed_on(today)
   var waiting = List<(Holding, Part)>()
   for holding in found.holdings {
     for part in holding.parts {
@@ -512,7 +513,7 @@ pub fn Fund.routine_parts(self, found: Reconciliation, today: Date) -> List<(Hol
 pub fn Fund.accept_routine(edit self, today: Date) {
   // Every routine part ends up explained, and every other stands just as it did.
   claim if (old self).reconciliation() returns some(found) {
-    on = (old self).review_date(found, today)
+    on = (old @month).reviewed_on(today)
     every holding in found.holdings {
       every part in holding.parts {
         verdict = @verdict(holding, part, on)
@@ -528,7 +529,7 @@ pub fn Fund.accept_routine(edit self, today: Date) {
   claim identical(self, Fund { ..old self, month: Month { ..old @month, review: @month.review } })
 
   found = @reconciliation() else return
-  on = @review_date(found, today)
+  on = @month.reviewed_on(today)
   waiting = @routine_parts(found, today)
   prove every first in found.holdings {
     every second in found.holdings {

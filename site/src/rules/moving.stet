@@ -115,11 +115,6 @@ spec fn Month.has_followed(self, before: Month, dates: NewDates, expired_by: Dat
     }
 }
 
-fn Month.reviewed_on(self, today: Date) -> Date {
-  chosen = @review_date else today
-  max(chosen, max(@manager?.date else chosen, @custodian?.date else chosen))
-}
-
 fn Month.move_acceptances(edit self, dates: NewDates, today: Date, expired_by: Date) {
   @review = @review.moved(dates, @reviewed_on(today), expired_by)
 }
