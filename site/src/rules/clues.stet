@@ -2,6 +2,7 @@
 // makes suggestions. gap.stet does the accounting, and the secretary decides what to accept.
 import time { Date }
 import ./activity { Activity, Event, Movement, Trade }
+import ./background { Background }
 import ./carry { Ledger, Lot, Shares, cost_per_share, shares_of }
 import ./combining { fewest_of, two_of }
 import ./facts { Facts }
@@ -55,25 +56,22 @@ pub type Evidence {
   date: Date,
   deals: List<Deal>,
 
-  // These have the trades by the code that their shares now have. An unsettled one settles after
-  // the common date, and the custodian's statement should already show a past one.
-  unsettled: Map<Text, List<Clue>>,
-  past: Map<Text, List<Clue>>,
+  // These have the trades by the code that their shares now have. A pending one settles after the
+  // common date, and the custodian's statement should show one that's already due.
+  pending: Map<Text, List<Clue>>,
+  already_due: Map<Text, List<Clue>>,
 
-  // The trades that were shown as unsettled last month, and those that have had a timing
-  // explanation, by their references.
-  watched: Map<Text, Trade>,
-  timed: Map<Text, Trade>,
-
-  // What closed months showed on both lists, which can't be why they differ now.
+  // These are the background's, with its trades by their references.
   booked: Set<Movement>,
   shortfalls: Shortfalls,
+  unsettled_last_month: Map<Text, Trade>,
+  once_explained: Map<Text, Trade>,
 
   // Only the claims need this.
   trades: ProofOnly<List<Trade>>,
 }
   claim @manager.party == :manager and @custodian.party == :custodian
-  claim are_filed(@facts(), @unsettled, @past)
+  claim are_filed(@facts(), @pending, @already_due)
   claim are_dealt(@facts(), @deals)
 
 pub spec fn Evidence.facts(self) -> Facts {
@@ -93,10 +91,7 @@ pub fn Evidence.new(
   custodian: Side,
   activity: Activity,
   date: Date,
-  watched: [Trade],
-  booked: Set<Movement>,
-  shortfalls: Shortfalls,
-  timed: [Trade],
+  background: Background,
 ) -> Evidence {
   proved require manager.party == :manager and custodian.party == :custodian
   proved require custodian.listed_on <= date
@@ -107,42 +102,42 @@ pub fn Evidence.new(
       trades: activity.trades(),
       events: activity.events(),
       date,
-      booked,
-      shortfalls,
+      booked: background.booked,
+      shortfalls: background.shortfalls,
     })
   }
 
-  events = activity.events()
+  (events, booked, shortfalls) = (activity.events(), background.booked, background.shortfalls)
   var trades = activity.trades()
   spec facts = Facts { manager, custodian, trades, events, date, booked, shortfalls }
   deals = trades.map(trade => Deal { trade, lot: shares_of(trade, events, date) })
   trades.sort_by(trade => trade.dealt)
-  var unsettled = Map<Text, List<Clue>>(), past = Map<Text, List<Clue>>()
+  var pending = Map<Text, List<Clue>>(), already_due = Map<Text, List<Clue>>()
   for at, trade in trades {
-    invariant every code, clues in unsettled { are_trades_in(facts, clues, code, true) }
-    invariant every code, clues in past { are_trades_in(facts, clues, code, false) }
-    invariant every _, clues in unsettled {
+    invariant every code, clues in pending { are_trades_in(facts, clues, code, true) }
+    invariant every code, clues in already_due { are_trades_in(facts, clues, code, false) }
+    invariant every _, clues in pending {
       every clue in clues {
         every later in trades[at..] { clue.cause != :unsettled(later) }
       }
     }
 
-    invariant every _, clues in past {
+    invariant every _, clues in already_due {
       every clue in clues {
         every later in trades[at..] { clue.cause != :unsettled(later) }
       }
     }
 
-    invariant every done in trades[..at] { is_listed(facts, done, unsettled) }
+    invariant every done in trades[..at] { is_listed(facts, done, pending) }
     invariant every code: Text {
-      shares_in(unsettled, code) == facts.pending_shares(trades[..at], code)
+      shares_in(pending, code) == facts.pending_shares(trades[..at], code)
     }
 
     lot = shares_of(trade, events, date)
     clue = Clue { cause: :unsettled(trade), quantity: lot.quantity }
-    if trade.dealt <= date < trade.settles { unsettled.get_or_insert(lot.code, []).push(clue) }
+    if trade.dealt <= date < trade.settles { pending.get_or_insert(lot.code, []).push(clue) }
     if trade.settles <= custodian.listed_on and not booked.has(:trade(trade)) {
-      past.get_or_insert(lot.code, []).push(clue)
+      already_due.get_or_insert(lot.code, []).push(clue)
     }
   }
 
@@ -152,12 +147,12 @@ pub fn Evidence.new(
     events,
     date,
     deals,
-    unsettled,
-    past,
-    watched: Map.of(watched, trade => (trade.reference, trade)),
-    timed: Map.of(timed, trade => (trade.reference, trade)),
+    pending,
+    already_due,
     booked,
     shortfalls,
+    unsettled_last_month: Map.of(background.unsettled_last_month, it => (it.reference, it)),
+    once_explained: Map.of(background.once_explained, it => (it.reference, it)),
     trades: proof_only(facts.trades),
   }
 }
@@ -167,13 +162,13 @@ pub fn Evidence.awaited(self) -> List<Text> {
   claim @facts().are_awaited_among(result)
   claim result.all_distinct(code => code)
 
-  @unsettled.keys()
+  @pending.keys()
 }
 
 // What an awaited security's shares cost in the latest of those trades.
 pub fn Evidence.cost_of(self, code: Str) -> Quote {
   some(Clue { cause: :unsettled(trade), quantity, .. }) =
-    @unsettled.get(code)?.last() else panic("the security is awaited")
+    @pending.get(code)?.last() else panic("the security is awaited")
   cost_per_share(trade, quantity)
 }
 
@@ -242,23 +237,23 @@ pub fn Evidence.clues_for(self, code: Str) -> List<Clue> {
     }
   }
 
-  unsettled = copy @unsettled.get(code) else []
-  if @left_over(code) == 0 { return unsettled }
+  pending = copy @pending.get(code) else []
+  if @left_over(code) == 0 { return pending }
 
-  Oversight { event, party } = @oversight(code) else return @failed_trades(code) + unsettled
+  Oversight { event, party } = @oversight(code) else return @failed_trades(code) + pending
   quote = if event.is_split() { @quote_after_split(party, event) } else { none }
   clue = Clue { cause: :unbooked(event, party), quantity: @left_over(code), quote }
 
   // The order keeps each trade valued at the price of the shares that it's counted in.
-  if party == :custodian { [clue] + unsettled } else { unsettled + [clue] }
+  if party == :custodian { [clue] + pending } else { pending + [clue] }
 }
 
-// The gap in quantity that unsettled trades don't account for.
+// The gap in quantity that pending trades don't account for.
 fn Evidence.left_over(self, code: Str) -> Quantity {
   claim if succeeds { result == @facts().left_over(code) }
 
-  unsettled = total(@unsettled.get(code) else [])
-  add_quantities(@manager.quantity(code) - @custodian.quantity(code), -unsettled)
+  pending = total(@pending.get(code) else [])
+  add_quantities(@manager.quantity(code) - @custodian.quantity(code), -pending)
 }
 
 // If the gap is just last month's missing shares, this returns when they first showed.
@@ -408,9 +403,9 @@ fn distance(a: Quote, b: Quote) -> F64 {
 fn Evidence.overdue(self, code: Str) -> List<Clue> {
   claim if succeeds { are_overdue_in(@facts(), result, code) }
 
-  past = @past.get(code) else return []
-  onset = @onset(code) else return past
-  past.filter(clue => clue.cause is :unsettled(trade) and onset.should_show_trade(trade))
+  already_due = @already_due.get(code) else return []
+  onset = @onset(code) else return already_due
+  already_due.filter(clue => clue.cause is :unsettled(trade) and onset.should_show_trade(trade))
 }
 
 // Finds trades that should have settled, and whose shares are exactly the ones that are lacking.
@@ -422,14 +417,14 @@ fn Evidence.failed_trades(self, code: Str) -> List<Clue> {
 
   expired = @expired_trades(code)
   if not expired.is_empty() { return expired }
-  (past, lacking) = (@overdue(code), @left_over(code))
-  watched = past.filter(clue => is_among(clue, @watched))
-  if total(watched) == lacking { return watched }
+  (already_due, lacking) = (@overdue(code), @left_over(code))
+  last_months = already_due.filter(clue => is_among(clue, @unsettled_last_month))
+  if total(last_months) == lacking { return last_months }
 
   // What was unsettled last month is suspected first, and then the latest.
-  suspects = past.filter(clue => not is_among(clue, @watched)) + watched
+  suspects = already_due.filter(clue => not is_among(clue, @unsettled_last_month)) + last_months
   if suspects.last_where(clue => clue.quantity == lacking) is some(clue) { return [clue] }
-  if_exact(past, two_of(suspects, lacking), lacking)
+  if_exact(already_due, two_of(suspects, lacking), lacking)
 }
 
 // The same, among those whose explanations have expired.
@@ -439,7 +434,7 @@ fn Evidence.expired_trades(self, code: Str) -> List<Clue> {
     result.is_empty() or result.sum(it => it.quantity) == @facts().left_over(code)
   }
 
-  (expired, lacking) = (@overdue(code).filter(clue => is_among(clue, @timed)), @left_over(code))
+  (expired, lacking) = (@overdue(code).filter(clue => is_among(clue, @once_explained)), @left_over(code))
   if total(expired) == lacking { return expired }
   if_exact(expired, fewest_of(expired, lacking), lacking)
 }

@@ -2,6 +2,7 @@
 import json { Json }
 import time { Date }
 import ./activity { Activity, BeforeDealing, Clash, Event, Movement, NewDates, Trade, are_same }
+import ./background { Background }
 import ./bookings { Bookings }
 import ./clues { max_days_unbooked }
 import ./drift { drifts_of, suspects_in }
@@ -113,10 +114,7 @@ pub fn Fund.reconciliation(self) -> Reconciliation? {
       manager.under(@naming()),
       custodian.under(@naming()),
       @counted(),
-      @watched(),
-      @booked(),
-      @shortfalls(max(manager.date, custodian.date)),
-      @timed(),
+      @background(max(manager.date, custodian.date)),
     )
   }
 
@@ -135,15 +133,18 @@ pub fn Fund.reconciliation(self) -> Reconciliation? {
 
   naming = @naming()
   (manager, custodian) = (try @month.manager, try @month.custodian)
-  reconcile(
-    manager.under(naming),
-    custodian.under(naming),
-    @counted(),
-    @watched(),
-    @booked(),
-    @shortfalls(common_date(manager, custodian)),
-    @timed(),
-  )
+  background = @background(common_date(manager, custodian))
+  reconcile(manager.under(naming), custodian.under(naming), @counted(), background)
+}
+
+// `by` is the day that the lists are carried to.
+fn Fund.background(self, by: Date) -> Background {
+  Background {
+    booked: @booked(),
+    shortfalls: @shortfalls(by),
+    unsettled_last_month: @unsettled_last_month(),
+    once_explained: @once_explained(),
+  }
 }
 
 fn Fund.shortfalls(self, by: Date) -> Shortfalls {
@@ -151,14 +152,14 @@ fn Fund.shortfalls(self, by: Date) -> Shortfalls {
   last.shortfalls(@naming(), @counted().events(), by)
 }
 
-fn Fund.watched(self) -> List<Trade> {
+fn Fund.unsettled_last_month(self) -> List<Trade> {
   naming = @naming()
   (@closed.last()?.unsettled_trades() else []).map(trade => trade.under(naming))
 }
 
 // The trades that she accepted last month, or in time in this one. Confirming one leaves it here,
 // or the holding's other parts could change.
-fn Fund.timed(self) -> List<Trade> {
+fn Fund.once_explained(self) -> List<Trade> {
   brought = if @closed.last() is some(last) { timing_explanations(last, Set()) } else { [] }
   own = @month.review.acceptances.filter(it => it.was_in_time())
   naming = @naming()

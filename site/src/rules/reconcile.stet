@@ -1,12 +1,13 @@
 // Brings the two statements to one date, and compares them holding by holding.
 import time { Date }
-import ./activity { Activity, Movement, Trade }
+import ./activity { Activity, Movement }
+import ./background { Background }
 import ./carry { Ledger, Position, carry, nothing_at, quantity_of, value_of }
 import ./clues { Evidence, Side }
 import ./facts { Facts }
 import ./figures { Money }
 import ./gap { Cause, Effects, Part, is_fairly_valued, is_fraction }
-import ./shortfalls { Onset, Shortfalls }
+import ./shortfalls { Onset }
 import ./statement { Line, Party, Statement }
 
 part proofs/reconcile
@@ -60,17 +61,11 @@ pub fn common_date(manager: Statement, custodian: Statement) -> Date {
   if manager.date < custodian.date { custodian.date } else { manager.date }
 }
 
-// `watched` has the trades that were shown as unsettled last month, `booked` whatever closed months
-// showed on both lists, and `shortfalls` the shares that were missing. `timed` has the trades that
-// have had a timing explanation.
 pub fn reconcile(
   manager: Statement,
   custodian: Statement,
   activity: Activity,
-  watched: [Trade] = [],
-  booked: Set<Movement> = Set(),
-  shortfalls: Shortfalls = Map(),
-  timed: [Trade] = [],
+  background: Background = Background {},
 ) -> Reconciliation {
   claim if succeeds { result.date == max(manager.date, custodian.date) }
 
@@ -107,8 +102,8 @@ pub fn reconcile(
     trades: activity.trades(),
     events: activity.events(),
     date: result.date,
-    booked,
-    shortfalls,
+    booked: background.booked,
+    shortfalls: background.shortfalls,
   }
 
   claim if succeeds {
@@ -117,7 +112,7 @@ pub fn reconcile(
 
   // Nothing is blamed that a closed month showed as booked.
   claim if succeeds {
-    every holding in result.holdings { blames_none_of(holding, booked, result.date) }
+    every holding in result.holdings { blames_none_of(holding, background.booked, result.date) }
   }
 
   // Every trade that's waiting to settle is shown, so that none can cancel out missing shares.
@@ -150,7 +145,7 @@ pub fn reconcile(
     ledger: carry(custodian, :custodian, activity, date),
   }
 
-  evidence = Evidence(ours, theirs, activity, date, watched, booked, shortfalls, timed)
+  evidence = Evidence(ours, theirs, activity, date, background)
   names = names_of(custodian.lines + manager.lines)
   var holdings = List<Holding>()
   codes = codes_to_compare(ours.ledger, theirs.ledger, evidence.awaited())

@@ -1,4 +1,4 @@
-import ./activity { Movement }
+import ./activity { Movement, Trade }
 import ./figures { Price, Quantity }
 import ./helpers { day, line, listed, merger, recorded, split, trade }
 import ./statement { Line }
@@ -8,14 +8,12 @@ fn parts(
   manager: [Line],
   custodian: [Line],
   movements: [Movement],
-  watched: [Movement] = [],
+  last_months: [Movement] = [],
 ) -> List<Text> {
-  found = reconcile(
-    listed(60, manager),
-    listed(60, custodian),
-    recorded(movements),
-    recorded(watched).trades(),
-  )
+  found = reconcile(listed(60, manager), listed(60, custodian), recorded(movements), Background {
+    unsettled_last_month: recorded(last_months).trades(),
+  })
+
   found.holdings.flat_map(holding => holding.parts.map(part => "{holding.code} {describe(part)}"))
 }
 
@@ -219,9 +217,9 @@ test "a trade that failed to settle is recognised, and last month's are suspecte
     trade("T1", "A", 30, 30, 32), trade("T2", "A", 20, 31, 33), trade("T3", "A", 30, 40, 42),
   ]
   expect parts([line("A", 130, 1)], [line("A", 100, 1)], trades) == ["A T3 30 30.00"]
-  expect parts([line("A", 130, 1)], [line("A", 100, 1)], trades, watched: trades[..2])
+  expect parts([line("A", 130, 1)], [line("A", 100, 1)], trades, last_months: trades[..2])
     == ["A T1 30 30.00"]
-  expect parts([line("A", 150, 1)], [line("A", 100, 1)], trades, watched: trades[..2])
+  expect parts([line("A", 150, 1)], [line("A", 100, 1)], trades, last_months: trades[..2])
     == ["A T1 30 30.00", "A T2 20 20.00"]
 }
 

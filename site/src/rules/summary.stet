@@ -185,7 +185,7 @@ pub fn Summary.carried_forward(self) -> List<Finding> {
   @open().map(finding => Finding { ..finding, open_since: finding.open_since else @date })
 }
 
-// The trades that the custodian's list lacked.
+// The trades that the custodian's list lacked, whether they were pending or overdue.
 pub fn Summary.unsettled_trades(self) -> List<Trade> {
   claim every finding in @findings {
     every verdict in finding.verdicts {

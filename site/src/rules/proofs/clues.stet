@@ -1,7 +1,7 @@
 // How Evidence files its trades, which the claims about its clues rest on.
 part of clues
 
-// Each clue is a different trade in the holding, and they're all pending or all past.
+// Each clue is a different trade in the holding, and they're all pending or all already due.
 spec fn are_trades_in(facts: Facts, clues: [Clue], code: Str, are_pending: Bool) -> Bool {
   clues.all_distinct(clue => clue.cause) and every clue in clues {
     clue.cause is :unsettled(_)
@@ -29,14 +29,14 @@ spec fn is_listed(facts: Facts, trade: Trade, by_code: Map<Text, List<Clue>>) ->
 
 spec fn are_filed(
   facts: Facts,
-  unsettled: Map<Text, List<Clue>>,
-  past: Map<Text, List<Clue>>,
+  pending: Map<Text, List<Clue>>,
+  already_due: Map<Text, List<Clue>>,
 ) -> Bool {
-  (every code, clues in unsettled { are_trades_in(facts, clues, code, true) })
-    and (every code, clues in past { are_trades_in(facts, clues, code, false) })
-    and (every trade in facts.trades { is_listed(facts, trade, unsettled) })
+  (every code, clues in pending { are_trades_in(facts, clues, code, true) })
+    and (every code, clues in already_due { are_trades_in(facts, clues, code, false) })
+    and (every trade in facts.trades { is_listed(facts, trade, pending) })
     and every code: Text {
-      shares_in(unsettled, code) == facts.pending_shares(facts.trades, code)
+      shares_in(pending, code) == facts.pending_shares(facts.trades, code)
     }
 }
 
