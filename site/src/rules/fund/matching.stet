@@ -186,34 +186,8 @@ fn Fund.drop_lapsed(edit self, codes: [Text]) {
   )
 }
 
-// This month's notes. A holding that has none under its own code has one from another of its codes.
-fn Fund.notes(self) -> Map<Text, Text> {
-  claim every code, note in @month.follow_ups { result.get(code) == note }
-  claim every code, note in @month.follow_ups {
-    note.is_blank() or result.has(@naming().head(code))
-  }
-
-  naming = @naming()
-  var notes = copy @month.follow_ups
-  for code, note in @month.follow_ups {
-    if not note.is_blank() and not notes.has(naming.head(code)) { notes[naming.head(code)] = note }
-  }
-
-  notes
-}
-
 // A code that has gone from the statements may have had a name last month.
 fn Fund.known_names(self) -> Map<Text, Text> {
   last = @last_month else return names_of(@lines())
   names_of((last.custodian?.lines else []) + (last.manager?.lines else []) + @lines())
-}
-
-// Last month's statements have gone once this month has been reopened, but its summary hasn't.
-fn Fund.news(self) -> News {
-  var names = names_of(@lines())
-  for was in @closed.last()?.findings else [] {
-    if was.name != was.code and not names.has(was.code) { names[was.code] = was.name }
-  }
-
-  news_of(@month.opening_matches, @naming(), @month.taken_out, @codes(), names)
 }
