@@ -29,8 +29,8 @@ pub live can_undo = @history.can_undo()
 pub live has_both_statements = @fund.month.manager is not none and @fund.month.custodian is not none
 
 // Each security's head is the code that its holding is shown under.
-pub live matches = @fund.naming()
-pub live other_codes = @matches.others()
+pub live naming = @fund.naming()
+pub live other_codes = @naming.others()
 
 // This is also none if carrying the lists takes a figure past its limit.
 pub live reconciliation: Reconciliation? = @fund.reconciliation() catch _ { none }
@@ -41,11 +41,11 @@ pub live summary: Summary? = @reconciliation.map(found => @fund.summary(found, @
 pub live names = names_of(@fund.lines())
 
 live holding_names =
-  names_of(@fund.lines().map(line => Line { ..line, code: @matches.head(line.code) }))
+  names_of(@fund.lines().map(line => Line { ..line, code: @naming.head(line.code) }))
 
 // The name of the holding that a code belongs to, or else the code that it's shown under.
 pub fn holding_name(code: Str) -> Text {
-  @holding_names.get(@matches.head(code)) else @matches.head(code)
+  @holding_names.get(@naming.head(code)) else @naming.head(code)
 }
 
 fn current_date() -> Date { locale.local_date(Clock.now()) else time.date(Clock.now()) }
@@ -99,7 +99,7 @@ task forget_stale_reasons {
 
   found = @reconciliation else return
   for (code, part), note in replace(edit @reasons, Map()) {
-    typed = Acceptance { code, part, note }.under(@matches)
+    typed = Acceptance { code, part, note }.under(@naming)
     holding = found.holdings.first_where(it => it.code == typed.code) else continue
     same = holding.parts.first_where(it => it.is_same_but_for_date(typed.part)) else continue
     @reasons[(holding.code, same)] = note

@@ -1,5 +1,5 @@
 // The numbers on a statement, and the few sums that are done with them. All of them are exact
-// decimals, and this is the only file that rounds.
+// decimals, and each sum that rounds says how.
 part proofs/figures
 
 // An amount in the fund's own currency.

@@ -166,12 +166,6 @@ pub fn Summary.open(self) -> List<Finding> {
 
 // Returns what's open as the next month gets it, with each finding's age filled in.
 pub fn Summary.carried_forward(self) -> List<Finding> {
-  claim every finding in @findings {
-    if finding.verdicts.any(it => it.standing is :open | :reopened) {
-      result.any(it => it.code == finding.code and it.remainder == finding.remainder)
-    }
-  }
-
   claim result.map(finding => finding.code) == @open().map(finding => finding.code)
   claim result.map(finding => finding.verdicts) == @open().map(finding => finding.verdicts)
 

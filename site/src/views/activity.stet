@@ -59,15 +59,15 @@ table Treatment | label: Str {
   clashing      | "Clashes with another"
 }
 
-live uncounted = store.fund.activity.uncounted(store.matches)
+live uncounted = store.fund.activity.uncounted(store.naming)
 live events = store.fund.activity.events()
 
 fn treatment(recorded: Movement, party: Party) -> Treatment {
   if recorded is :event(event) and @uncounted.has(recorded) {
-    return if @events.any(it => clashes(it, event, store.matches)) { :clashing } else { :repeated }
+    return if @events.any(it => clashes(it, event, store.naming)) { :clashing } else { :repeated }
   }
 
-  movement = recorded.under(store.matches)
+  movement = recorded.under(store.naming)
   found = store.reconciliation else return :unknown
   listed_on = store.fund.statement(party)?.date else return :unknown
   if movement.booked_on(party) <= listed_on {

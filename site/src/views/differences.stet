@@ -35,7 +35,7 @@ view Differences(holding: Text = "") at "/" in Layout {
     <div class="card"><h2>"Dates"</h2><Dates summary={summary}/></div>
   </div>
   <HoldingsTable found={found} summary={summary}/>
-  if found.holdings.first_where(it => it.code == store.matches.head(holding)) is some(chosen) {
+  if found.holdings.first_where(it => it.code == store.naming.head(holding)) is some(chosen) {
     <HoldingSheet
       key={holding}
       holding={chosen}

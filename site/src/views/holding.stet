@@ -160,9 +160,8 @@ view Figure(label: Str, manager: Str, custodian: Str, effect: Money, ...tr) {
 // The quantity on one party's statement, and after each step that was applied to it.
 view Trail(party: Party, code: Str, found: Reconciliation) {
   statement = store.fund.statement(party) else return
-  listed = statement.lines
-    .filter(line => store.matches.are_one(line.code, code))
-    .sum(line => line.quantity)
+  listed =
+    statement.lines.filter(line => store.naming.are_one(line.code, code)).sum(line => line.quantity)
 
   <ol class="trail" id="trail-{party.name}">
     <li>

@@ -81,7 +81,7 @@ view MatchesTable() {
 
 // Returns the pairs that join codes which aren't one yet.
 fn new_among(offered: [Pair]) -> List<Pair> {
-  var matches = copy store.matches, added = List<Pair>()
+  var matches = copy store.naming, added = List<Pair>()
   for (a, b) in offered {
     if not matches.are_one(a, b) { added.push((a, b)) }
     matches.join(a, b)

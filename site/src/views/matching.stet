@@ -32,7 +32,7 @@ pub view MatchForm(holding: Text? = none, on.join) {
   var problem = ""
 
   live codes = store.fund.codes()
-  live others = @codes.filter(code => store.matches.head(code) != holding)
+  live others = @codes.filter(code => store.naming.head(code) != holding)
 
   fn join() {
     var entry = Entry { texts: @texts }
@@ -42,7 +42,7 @@ pub view MatchForm(holding: Text? = none, on.join) {
       return
     }
 
-    if store.matches.are_one(pair.0, pair.1) {
+    if store.naming.are_one(pair.0, pair.1) {
       @problem = "Those are one holding already."
       return
     }

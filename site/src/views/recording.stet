@@ -29,7 +29,7 @@ pub view MovementLoader(sort: Sort, on.close) {
 
 view Preview(sort: Sort, sheet: Sheet, on.load) {
   live reading = read_movements(sheet, sort)
-  live tally = store.fund.activity.tally(@reading.items, store.matches)
+  live tally = store.fund.activity.tally(@reading.items, store.naming)
   live problems = @reading.problems
     + @tally.conflicts.map(known => conflict(known))
     + store.fund.already_booked(@tally.new_dates()).map(found => words.already_booked(found))
@@ -110,7 +110,7 @@ pub view MovementForm(sort: Sort, on.close) {
       return
     }
 
-    tally = store.fund.activity.tally([movement], store.matches)
+    tally = store.fund.activity.tally([movement], store.naming)
     if tally.added.is_empty() {
       @problem = if tally.conflicts.first() is some(known) {
         conflict(known)
