@@ -2,7 +2,8 @@
 import ./holdings
 import ./movements { Sort, read_movements }
 import ./pairs
-import ./sheet { Reading, Sheet }
+import ./reading { Reading }
+import ./sheet { Sheet }
 
 fn read_statement(text: Str) -> Reading<Text> {
   reading = holdings.read_lines(Sheet(text, holdings.fields, "GBP"), "GBP")

@@ -5,7 +5,11 @@ import ../rules/figures {
 }
 import ../rules/statement { Line }
 import ./cells
-import ./sheet { Entry, Field, Problem, Reading, Sheet, filled, left_out, missing }
+import ./columns { Field }
+import ./entry { Entry, missing }
+import ./reading { Problem, Reading, left_out, line_numbers }
+import ./rows { filled }
+import ./sheet { Sheet }
 
 pub const fields: List<Field> = [:code, :name, :quantity, :price, :currency, :rate, :value, :date]
 
@@ -30,7 +34,7 @@ pub fn read_lines(sheet: Sheet, currency: Str) -> Reading<Line> {
     }
   }
 
-  var reading = Reading<Line> {}, remarks = Map<Text, List<Text>>(), captions = List<Int>()
+  var reading = Reading<Line> {}, remarks = Map<Text, List<Int>>(), captions = List<Int>()
   for row in sheet.rows {
     {
       entry = sheet.entry(row)
@@ -41,9 +45,7 @@ pub fn read_lines(sheet: Sheet, currency: Str) -> Reading<Line> {
 
       (line, convention) = read_line(entry, currency)
       reading.items.push(line)
-      if convention != :plain {
-        remarks.get_or_insert(convention.remark, []).push("{row.line}")
-      }
+      if convention != :plain { remarks.get_or_insert(convention.remark, []).push(row.line) }
     } catch e {
       match e {
         Problem(problem) => reading.refuse(row, problem)
@@ -54,14 +56,14 @@ pub fn read_lines(sheet: Sheet, currency: Str) -> Reading<Line> {
 
   reading.notes = sheet.notes
     + left_out("a heading or a total", captions)
-    + remarks.map((remark, lines) => "{remark}: {line_numbers(lines)}.")
+    + remarks.map((remark, lines) => "{remark}: {first_few(lines)}.")
   reading
 }
 
-fn line_numbers(lines: [Text]) -> Text {
-  if lines.size == 1 { return "line {lines[0]}" }
-  if lines.size <= 6 { return "lines {lines.join(", ")}" }
-  "lines {lines[..5].join(", ")} and {lines.size - 5} more"
+// These lines are loaded, so a long list of them can be cut short.
+fn first_few(lines: [Int]) -> Text {
+  if lines.size <= 6 { return line_numbers(lines) }
+  "{line_numbers(lines[..5])} and {lines.size - 5} more"
 }
 
 fn is_caption(entry: Entry, filled_cells: Int) -> Bool {

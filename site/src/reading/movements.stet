@@ -1,7 +1,10 @@
 // Reads trades and company events, from a sheet or from a form.
 import ../rules/activity { Event, Movement, Trade }
 import ../rules/figures { Money, Quantity, Ratio, Term, max_money, max_quantity }
-import ./sheet { Entry, Field, Problem, Reading, Sheet, missing, unreadable }
+import ./columns { Field }
+import ./entry { Entry, missing, unreadable }
+import ./reading { Problem, Reading }
+import ./sheet { Sheet }
 
 pub type Sort = trades | events
 

@@ -1,6 +1,9 @@
 // Reads pairs of codes that are one security, from a sheet or from a form.
 import ../rules/matches { Pair }
-import ./sheet { Entry, Field, Reading, Sheet }
+import ./columns { Field }
+import ./entry { Entry }
+import ./reading { Reading }
+import ./sheet { Sheet }
 
 pub const fields: List<Field> = [:code, :other_code]
 

@@ -1,3 +1,5 @@
+import ./rows { max_rows }
+
 fn holdings(text: Str) -> Sheet { Sheet(text, [:code, :quantity, :price, :value], "GBP") }
 
 test "the headings are found under a title, whatever they're called" {

@@ -4,7 +4,8 @@ import browser
 import icons { Icon }
 import uploads
 import widgets/dialog
-import ../reading/sheet { Field, Layout, Sheet }
+import ../reading/columns { Field }
+import ../reading/sheet { Layout, Sheet }
 import ../store
 import ./parts { DialogHeader }
 

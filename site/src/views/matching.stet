@@ -1,7 +1,8 @@
 // The controls that match codes and take them out, which several screens use.
 import icons { Icon }
+import ../reading/columns { Field }
+import ../reading/entry { Entry }
 import ../reading/pairs { read_pair }
-import ../reading/sheet { Entry, Field }
 import ../store
 import ./recording { CodeField }
 import ./words

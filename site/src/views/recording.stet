@@ -5,8 +5,10 @@ import widgets/combobox
 import widgets/dialog
 import widgets/toasts
 import ../example/example
+import ../reading/columns { Field }
+import ../reading/entry { Entry }
 import ../reading/movements { Sort, read_movement, read_movements }
-import ../reading/sheet { Entry, Field, Sheet }
+import ../reading/sheet { Sheet }
 import ../rules/activity { BeforeDealing, Move, Movement, Trade }
 import ../rules/fund { AlreadyBooked }
 import ../store

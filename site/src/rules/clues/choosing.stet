@@ -73,9 +73,7 @@ pub spec fn Evidence.suspect(self, code: Str) -> Cause? {
 
 // The trades that should have settled, but for any that are later than last month's missing shares.
 fn Evidence.overdue_by(self, onset: Onset?, code: Str) -> List<Clue> {
-  claim if @onset(code) returns known and known == onset {
-    are_overdue_in(@facts(), result, code)
-  }
+  claim if @onset(code) returns known and known == onset { are_overdue_in(@facts(), result, code) }
 
   due = @already_due.get(code) else return []
   first_shown = onset else return due
