@@ -54,7 +54,7 @@ pub fn load_december(edit fund: Fund) {
 
 // The example is reviewed on its own dates, so that it looks the same whenever it's opened.
 fn load(edit fund: Fund, party: Party, source: Str, text: Str) {
-  table = Sheet(text, holdings.fields, fund.currency)
+  table = Sheet(text, holdings.shape, fund.currency)
   date = holdings.stated_date(table) else panic("the example's files are dated")
   fund.load(party, Statement {
     source,
@@ -66,7 +66,7 @@ fn load(edit fund: Fund, party: Party, source: Str, text: Str) {
 }
 
 fn record(edit fund: Fund, sort: Sort, text: Str) {
-  for movement in movements.read_movements(Sheet(text, sort.fields(), fund.currency), sort).items {
+  for movement in movements.read_movements(Sheet(text, sort.shape(), fund.currency), sort).items {
     _ = fund.activity.record(movement)
   }
 }

@@ -1,6 +1,7 @@
 // What a file's columns may mean, and how that's guessed from their headings.
 
-// `headings` lists what the column may be called, with the likeliest first.
+// `headings` lists what the column may be called, with the likeliest first. A file of pairs has its
+// own way to find its columns, so the other code has none.
 pub table Field | label: Str        | headings: Str {
   code          | "Code"            | "isin,code,security code,sedol,cusip,ticker,security id,identifier"
   name          | "Name"            | "name,security name,security description,description,security,investment,asset"
@@ -19,7 +20,7 @@ pub table Field | label: Str        | headings: Str {
   gets          | "New shares"      | "new shares,new,receive"
   gives         | "Old shares"      | "old shares,old,for every,for"
   new_code      | "New code"        | "new code,new isin,into"
-  other_code    | "Other code"      | "isin,sedol,cusip,ticker,identifier,id,alias,manager,custodian,from"
+  other_code    | "Other code"      | ""
 }
 
 pub fn Field.is_number(self) -> Bool {

@@ -1,12 +1,9 @@
 // What holds for every kind of file.
-import ./holdings
-import ./movements { Sort, read_movements }
-import ./pairs
+import ./movements { read_movements }
 import ./reading { Reading }
-import ./sheet { Sheet }
 
 fn read_statement(text: Str) -> Reading<Text> {
-  reading = holdings.read_lines(Sheet(text, holdings.fields, "GBP"), "GBP")
+  reading = holdings.read_lines(FileKind.statement.sheet(text, "GBP"), "GBP")
   Reading {
     items: reading.items.map(it => it.code),
     problems: reading.problems,
@@ -15,7 +12,7 @@ fn read_statement(text: Str) -> Reading<Text> {
 }
 
 fn read_activity(text: Str, sort: Sort) -> Reading<Text> {
-  reading = read_movements(Sheet(text, sort.fields(), "GBP"), sort)
+  reading = read_movements(FileKind.movements(sort).sheet(text, "GBP"), sort)
   items = reading.items.map(movement => match movement {
     :trade(trade) => trade.code
     :event(event) => if event.is_split() { event.code } else { "{event.code} {event.new_code}" }
@@ -25,7 +22,7 @@ fn read_activity(text: Str, sort: Sort) -> Reading<Text> {
 }
 
 fn read_pairs(text: Str) -> Reading<Text> {
-  reading = pairs.read_pairs(Sheet(text, pairs.fields, "GBP"))
+  reading = pairs.read_pairs(FileKind.pairs.sheet(text, "GBP"))
   items = reading.items.map(pair => "{pair.0} {pair.1}")
   Reading { items, problems: reading.problems, notes: reading.notes }
 }

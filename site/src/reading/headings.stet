@@ -3,7 +3,12 @@ part of sheet
 
 // `top` is the row that looks most like headings. Repeats of it are left out, and any other
 // headings are refused, since the rows under them may have other columns.
-fn under_headings(rows: [Row], top: Int, layout: Layout, are_more: fn([Text]) -> Bool) -> Sheet {
+pub fn under_headings(
+  rows: [Row],
+  top: Int,
+  layout: Layout,
+  are_more: fn([Text]) -> Bool,
+) -> Sheet {
   first = rows[..top].find_where(row => are_more(row.cells)) else top
   headings = spelling(rows[first])
   var kept = List<Row>(), repeats = List<Int>()
@@ -37,19 +42,18 @@ fn spelling(row: Row) -> List<Text> {
 }
 
 // A title may name a currency or a date, but only headings name both a code and a number of shares.
-fn are_headings(texts: [Text], fields: [Field], currency: Str) -> Bool {
-  shares: Field = if fields.has(:quantity) { :quantity } else { :gets }
-  not has_figures(texts, fields)
-    and [Field.code, shares].all(field => guess_column(texts, field, currency) is not none)
+fn Shape.are_headings(self, texts: [Text], currency: Str) -> Bool {
+  not @has_figures(texts)
+    and [Field.code, @shares].all(field => guess_column(texts, field, currency) is not none)
 }
 
 // Headings that aren't known by their names are still known by the rows of figures under them.
-fn check_titles(rows: [Row], top: Int, fields: [Field]) {
+fn check_titles(rows: [Row], top: Int, shape: Shape) {
   wide = rows[..top].filter(row => filled(row) >= 3)
   for at in 1..wide.size {
     (above, row) = (wide[at - 1], wide[at])
     if above.cells.any(cell => is_figure(cell) or is_date(cell)) { continue }
-    if has_figures(row.cells, fields)
+    if shape.has_figures(row.cells)
         and filled(row) <= filled(above)
         and spelling(above) != spelling(rows[top]) {
       fail second_headings(rows[top])

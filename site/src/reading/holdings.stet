@@ -9,9 +9,14 @@ import ./columns { Field }
 import ./entry { Entry, missing }
 import ./reading { Problem, Reading, left_out, line_numbers }
 import ./rows { filled }
-import ./sheet { Sheet }
+import ./sheet { Shape, Sheet }
 
-pub const fields: List<Field> = [:code, :name, :quantity, :price, :currency, :rate, :value, :date]
+pub const shape = Shape {
+  fields: [:code, :name, :quantity, :price, :currency, :rate, :value, :date],
+  shares: :quantity,
+  min_cells: 3,
+  min_numbers: 2,
+}
 
 // A stated value may be this far from quantity × price × rate without comment, which leaves room
 // for a bond's accrued interest.

@@ -1,7 +1,7 @@
 const headings = "Code,Quantity,Price,Currency,Rate,Value\n"
 
 fn read_rows(rows: Str) -> Reading<Line> {
-  read_lines(Sheet("{headings}{rows}", fields, "GBP"), "GBP")
+  read_lines(Sheet("{headings}{rows}", shape, "GBP"), "GBP")
 }
 
 fn quote_of(row: Str) -> Quote { read_rows(row).items[0].quote }
@@ -143,7 +143,7 @@ test "a file with semicolons is never misread, and is held back only if it could
   has_decimal_comma: Bool,
 ) {
   texts = [quantity, price].map(number => number.text(has_decimal_comma))
-  sheet = Sheet("Code;Quantity;Price\n1.5;{texts[0]};{texts[1]}", fields, "GBP")
+  sheet = Sheet("Code;Quantity;Price\n1.5;{texts[0]};{texts[1]}", shape, "GBP")
   reading = read_lines(sheet, "GBP")
   others = texts.filter_map(text => cells.number<Quantity>(text, not has_decimal_comma))
   meant = [quantity, price].map(number => Quantity.units(10 * number.thousandths()))
@@ -155,14 +155,13 @@ test "a file with semicolons is never misread, and is held back only if it could
 }
 
 test "a statement's date comes from its title or a column" {
-  expect stated_date(Sheet("As at 3 Nov 2026\n{headings}A,1,1", fields, "GBP"))
+  expect stated_date(Sheet("As at 3 Nov 2026\n{headings}A,1,1", shape, "GBP"))
     == Date.of(2026, 11, 3)
-  expect stated_date(Sheet("Date,Code\n4/11/26,A\n4/11/26,B", fields, "GBP"))
-    == Date.of(2026, 11, 4)
-  expect stated_date(Sheet("Date,Code\n4/11/26,A\n5/11/26,B", fields, "GBP")) is none
+  expect stated_date(Sheet("Date,Code\n4/11/26,A\n4/11/26,B", shape, "GBP")) == Date.of(2026, 11, 4)
+  expect stated_date(Sheet("Date,Code\n4/11/26,A\n5/11/26,B", shape, "GBP")) is none
 }
 
 test "a title with two dates doesn't say which is the statement's" {
   titles = "Printed 3 Dec 2026\nAs at 30 Nov 2026\n"
-  expect stated_date(Sheet("{titles}{headings}A,1,1", fields, "GBP")) is none
+  expect stated_date(Sheet("{titles}{headings}A,1,1", shape, "GBP")) is none
 }

@@ -1,17 +1,27 @@
 // Reads trades and company events, from a sheet or from a form.
 import ../rules/activity { Event, Movement, Trade }
 import ../rules/figures { Money, Quantity, Ratio, Term, max_money, max_quantity }
-import ./columns { Field }
 import ./entry { Entry, missing, unreadable }
 import ./reading { Problem, Reading }
-import ./sheet { Sheet }
+import ./sheet { Shape, Sheet }
 
 pub type Sort = trades | events
 
-pub fn Sort.fields(self) -> List<Field> {
+pub fn Sort.shape(self) -> Shape {
   match self {
-    :trades => [:reference, :code, :side, :quantity, :amount, :dealt, :settles]
-    :events => [:event, :code, :date, :gets, :gives, :new_code]
+    :trades => Shape {
+      fields: [:reference, :code, :side, :quantity, :amount, :dealt, :settles],
+      shares: :quantity,
+      min_cells: 5,
+      min_numbers: 1,
+      min_dates: 2,
+    }
+    :events => Shape {
+      fields: [:event, :code, :date, :gets, :gives, :new_code],
+      shares: :gets,
+      min_cells: 3,
+      min_numbers: 2,
+    }
   }
 }
 

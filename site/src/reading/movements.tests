@@ -2,12 +2,12 @@ import ../rules/helpers { merger, split, trade }
 
 fn trades(rows: Str) -> Reading<Movement> {
   text = "Ref,ISIN,Buy/Sell,Quantity,Trade date,Settlement date\n{rows}"
-  read_movements(Sheet(text, Sort.trades.fields(), "GBP"), :trades)
+  read_movements(Sheet(text, Sort.trades.shape(), "GBP"), :trades)
 }
 
 fn events(rows: Str) -> Reading<Movement> {
   text = "Type,Code,Ex date,New shares,Old shares,New code\n{rows}"
-  read_movements(Sheet(text, Sort.events.fields(), "GBP"), :events)
+  read_movements(Sheet(text, Sort.events.shape(), "GBP"), :events)
 }
 
 test "a sale is negative, whether a word or a sign says so" {

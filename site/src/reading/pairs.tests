@@ -1,4 +1,4 @@
-fn read(text: Str) -> Reading<Pair> { read_pairs(Sheet(text, fields, "GBP")) }
+fn read(text: Str) -> Reading<Pair> { read_pairs(sheet_of(text)) }
 
 test "pairs may have any of the usual headings, or none" {
   headings = each(
@@ -23,7 +23,7 @@ test "one pair is enough, and names beside the codes are passed over" {
 test "a row with one code is a problem, even the first" {
   expect read("M,\nA,B\n,C").problems
     == ["Line 1: “Other code” is empty.", "Line 3: “Code” is empty."]
-  expect read("M\nC") fails reading.Problem { .. }
+  expect read("M\nC") fails Problem { .. }
 }
 
 test "an ISIN that begins with ID isn't a heading" {
@@ -37,6 +37,6 @@ test "other headings further down, or quotation marks that take in a pair, are r
     "A,B,\"\nC,D,\"",
     "A,B,\"B shares\nC,D,Pipes 12\"",
   ] {
-    expect read(text) fails reading.Problem { .. }
+    expect read(text) fails Problem { .. }
   }
 }

@@ -1,9 +1,12 @@
+import ./holdings
 import ./rows { max_rows }
 
-fn holdings(text: Str) -> Sheet { Sheet(text, [:code, :quantity, :price, :value], "GBP") }
+fn statement(text: Str) -> Sheet {
+  Sheet(text, Shape { ..holdings.shape, fields: [:code, :quantity, :price, :value] }, "GBP")
+}
 
 test "the headings are found under a title, whatever they're called" {
-  sheet = holdings(
+  sheet = statement(
     "Bank plc\nAs at 30/11/2026\n\nUnits,ISIN,Price (local),Value (local),Value (GBP)\n5, gb 01 ,2,10,8\n"
   )
   expect sheet.titles == ["Bank plc", "As at 30/11/2026"] and sheet.rows[0].line == 5
@@ -13,9 +16,9 @@ test "the headings are found under a title, whatever they're called" {
 }
 
 test "pasted rows and continental files are read" {
-  pasted = holdings("Code\tQuantity\nA\t1,200\n")
+  pasted = statement("Code\tQuantity\nA\t1,200\n")
   expect pasted.entry(pasted.rows[0]).number<Sample>(:quantity) == 1_200
-  continental = holdings("Code;Quantity;Price\nA;1.200;3,5\n")
+  continental = statement("Code;Quantity;Price\nA;1.200;3,5\n")
   expect continental.entry(continental.rows[0]).number<Sample>(:quantity) == 1_200
 }
 
@@ -28,23 +31,23 @@ test "only a file with semicolons is in doubt, and only over the columns that ar
     ("Code\tQuantity\nA\t1,200", none),
     ("Code,Quantity\nA,\"1,200\"", none),
   ] {
-    expect holdings(text).doubtful_number() == doubtful
+    expect statement(text).doubtful_number() == doubtful
   }
 
-  var corrected = holdings("Code;Quantity;Kurs\nA;5;3,125")
+  var corrected = statement("Code;Quantity;Kurs\nA;5;3,125")
   corrected.layout.columns[:price] = 2
   expect corrected.doubtful_number() == "3,125"
 }
 
 test "a comma that splits a number is noticed" {
-  sheet = holdings("Code,Quantity\nA,1,200\n")
+  sheet = statement("Code,Quantity\nA,1,200\n")
   expect sheet.entry(sheet.rows[0]) fails Problem {
     message: "It has more cells than there are headings.",
   }
 }
 
 test "a first holding isn't mistaken for the headings" {
-  expect holdings("A,100,2\nB,50,3") fails Problem {
+  expect statement("A,100,2\nB,50,3") fails Problem {
     message: "The rows need their headings above them.",
   }
 }
@@ -56,24 +59,24 @@ test "a file that's empty, broken or too long is refused" {
     "Code,Quantity\n\"A,1\n",
     "Code,Quantity\n{"A,1\n".repeat(max_rows)}",
   ] {
-    expect holdings(text) fails Problem { .. }
+    expect statement(text) fails Problem { .. }
   }
 }
 
 test "nor is one whose code is a word for a column" {
-  expect holdings("UNITS,100,2\nB,50,3") fails Problem {
+  expect statement("UNITS,100,2\nB,50,3") fails Problem {
     message: "The rows need their headings above them.",
   }
 }
 
 test "a line above the headings that could be a holding is named" {
-  sheet = holdings("Account,12345\nA,1000,10\nCode,Quantity,Price\nB,50,3")
+  sheet = statement("Account,12345\nA,1000,10\nCode,Quantity,Price\nB,50,3")
   expect sheet.rows.size == 1 and sheet.notes == ["Left out as a title: line 2."]
 }
 
 test "a name may be quoted over two lines even with figures on both sides of it" {
   text = "Code,Quantity,Name,Price,Value\n0263494,1000,\"National Bank,\nCanada\",10,10000"
-  expect holdings(text).rows.size == 1
+  expect statement(text).rows.size == 1
 }
 
 test "a stray quotation mark is found whatever the columns are called, or lines end in" {
@@ -85,7 +88,7 @@ test "a stray quotation mark is found whatever the columns are called, or lines 
     "Code,Name,Sector,Quantity,Price\nA,\"Bank,\nCanada\",\"B shares,1000,10\nB,,\",500,10",
     "Name,Sector,Code,Quantity,Price,Value\n\",\",B,500,10,5000",
   )
-  _ = holdings(text) catch problem {
+  _ = statement(text) catch problem {
     expect problem.message.starts_with("Line 2: A quotation mark")
     return
   }

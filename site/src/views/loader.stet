@@ -5,6 +5,7 @@ import icons { Icon }
 import uploads
 import widgets/dialog
 import ../reading/columns { Field }
+import ../reading/files { FileKind }
 import ../reading/sheet { Layout, Sheet }
 import ../store
 import ./parts { DialogHeader }
@@ -12,13 +13,7 @@ import ./parts { DialogHeader }
 const max_file_bytes = 5_000_000
 
 // `sample` is a file that shows the form that's wanted.
-pub view Loader(
-  title: Str,
-  fields: List<Field>,
-  sample: Str,
-  preview: view(Sheet, Text),
-  on.close,
-) {
+pub view Loader(title: Str, kind: FileKind, sample: Str, preview: view(Sheet, Text), on.close) {
   var sheet: Sheet? = none
   var source = ""
   var pasted = ""
@@ -26,7 +21,7 @@ pub view Loader(
 
   fn open_text(text: Str, name: Str) {
     @problem = ""
-    @sheet = Sheet(text, fields, store.fund.currency) catch e {
+    @sheet = kind.sheet(text, store.fund.currency) catch e {
       @problem = e.message
       return
     }
@@ -57,7 +52,7 @@ pub view Loader(
       }
     </DialogHeader>
     if @sheet is some(sheet) {
-      <Columns headings={sheet.headings} fields={fields} layout={edit sheet.layout}/>
+      <Columns headings={sheet.headings} fields={kind.fields()} layout={edit sheet.layout}/>
       if sheet.doubtful_number() is some(number) {
         <MarkQuestion number={number} layout={edit sheet.layout}/>
       } else {
@@ -82,7 +77,7 @@ pub view Loader(
           "Or paste rows from a spreadsheet, with their headings"
           <textarea
             class="pasted"
-            placeholder={fields.map(field => field.label).join(", ")}
+            placeholder={kind.fields().map(field => field.label).join(", ")}
             value={edit @pasted}
           ></textarea>
         </label>

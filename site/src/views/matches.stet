@@ -42,7 +42,7 @@ view MatchedCodes() at "/matches" in Layout {
     </dialog.AlertDialog>
     some(:file) => <Loader
       title="Pairs of codes"
-      fields={pairs.fields}
+      kind={:pairs}
       sample={sample}
       on.close={@adding = none}
     >

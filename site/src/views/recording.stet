@@ -19,7 +19,7 @@ import ./words
 pub view MovementLoader(sort: Sort, on.close) {
   <Loader
     title={if sort == :trades { "Trades" } else { "Splits and mergers" }}
-    fields={sort.fields()}
+    kind={:movements(sort)}
     sample={if sort == :trades { example.trades_november } else { example.events }}
     on.close={on.close()}
   >

@@ -123,7 +123,7 @@ view StatementCard(party: Party, on.load) {
     sample = if party == :manager { example.manager_november } else { example.custodian_november }
     <Loader
       title="{party.label}'s statement"
-      fields={holdings.fields}
+      kind={:statement}
       sample={sample}
       on.close={@is_loading = false}
     >
