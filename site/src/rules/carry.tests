@@ -1,4 +1,7 @@
-import ./helpers { day, line, listed, live_through, merger, pounds, recorded, split, trade }
+import ./helpers {
+  Dozen, Few, Happening, activity_of, day, line, listed, live_through, merger, pounds, recorded,
+  split, trade,
+}
 
 fn carried(lines: [Line], party: Party, movements: [Movement]) -> Map<Text, Position> {
   var positions = carry(listed(10, lines), party, recorded(movements), day(20)).positions
@@ -101,32 +104,11 @@ test "a value that's stated for no shares isn't multiplied by purchases, and goe
   expect carried(lines, :manager, trades).get("A") == held(0, 8, 0)
 }
 
-type Few = Int where 0 <= it <= 2
-type Soon = Int where 1 <= it <= 12
-
-type Happening =
-  | buy(company: Few, shares: i8, on: Soon, takes: Few)
-  | exchange(from: Few, to: Few, gets: Few, on: Soon)
-
-fn activity_of(happenings: [Happening]) -> Activity {
-  var activity = Activity()
-  for number, happening in happenings {
-    _ = activity.record(match happening {
-      :buy(_, 0, _, _) => continue
-      :buy(company, shares, on, takes) =>
-        trade("T{number}", "{company}", Quantity(shares), on, on + takes)
-      :exchange(from, to, gets, on) => merger("{from}", "{to}", gets + 1, 1, on)
-    })
-  }
-
-  activity
-}
-
 test "carrying a true list gives the true list of the later day" (
   happenings: [Happening; 8],
   party: Party,
-  from: Soon,
-  days: Soon,
+  from: Dozen,
+  days: Dozen,
 ) {
   activity = activity_of(happenings)
   opening = live_through(activity, from, party)

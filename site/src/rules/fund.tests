@@ -1,8 +1,23 @@
-import ./helpers { day, line, listed, live_through, merger, new_dates, recorded, split, trade }
+import ./helpers {
+  Dozen, Few, Happening, activity_of, day, line, listed, live_through, merger, new_dates, recorded,
+  split, trade,
+}
 import ./figures { Price, Quantity, Ratio }
 import ./review { Basis, Standing }
 import ./statement { Line }
 import ./summary { kind_of }
+
+// A fund with no statements yet.
+fn new_fund(movements: [Movement] = []) -> Fund {
+  Fund { name: "Test", currency: "GBP", activity: recorded(movements) }
+}
+
+// A fund whose two statements are at the end of March.
+fn fund_with(manager: [Line], custodian: [Line], movements: [Movement] = []) -> Fund {
+  var fund = new_fund(movements)
+  load_both(edit fund, 31, manager, custodian)
+  fund
+}
 
 fn load_both(edit fund: Fund, on: Int, manager: [Line], custodian: [Line]) {
   fund.load(:manager, listed(on, manager))
@@ -19,14 +34,9 @@ fn statuses(summary: Summary) -> List<Text> {
 
 // At the end of March, A has a trade that settles on April 2, B is 5 short, and C agrees.
 fn march() -> Fund {
-  var fund = Fund {
-    name: "Test",
-    currency: "GBP",
-    activity: recorded([trade("T1", "A", 50, 31, 33)]),
-  }
-
   manager = [line("A", 150, 2), line("B", 15, 3), line("C", 1, 1)]
-  load_both(edit fund, 31, manager, [line("A", 100, 2), line("B", 10, 3), line("C", 1, 1)])
+  custodian = [line("A", 100, 2), line("B", 10, 3), line("C", 1, 1)]
+  var fund = fund_with(manager, custodian, [trade("T1", "A", 50, 31, 33)])
   fund.accept_routine(day(31))
   fund.month.follow_ups["B"] = "Asked the bank."
   fund
@@ -53,15 +63,13 @@ test "a chosen review date is used in place of today, but never one before the l
 }
 
 test "differences that cancel out are still open" {
-  var fund = Fund { name: "Test", currency: "GBP" }
-  load_both(edit fund, 31, [line("A", 200, 5)], [line("A", 100, 10)])
+  fund = fund_with([line("A", 200, 5)], [line("A", 100, 10)])
   summary = summary_on(fund, 31)
   expect (summary.remainder, summary.at_stake(), summary.open().size) == (0, 2_000, 1)
 }
 
 fn open_after_routine(manager: [Line], custodian: [Line], event: Movement) -> Money {
-  var fund = Fund { name: "Test", currency: "GBP", activity: recorded([event]) }
-  load_both(edit fund, 31, manager, custodian)
+  var fund = fund_with(manager, custodian, [event])
   fund.accept_routine(day(31))
   summary_on(fund, 31).remainder
 }
@@ -94,8 +102,7 @@ test "less than a share is routine for 45 days after an exchange, and a whole on
   (days_ago, off) = (each(-1, 0, 45, 46), each(Quantity(-1), -0.9999, -0.0001, 0.5, 1, 1.3333))
   (code, old_shares) = (if is_merger { "B" } else { "A" }, Quantity(10_000 + Int(held)))
   new_shares = Ratio { gets, gives }.new_quantity(old_shares)
-  activity = recorded([merger("A", code, gets, gives, 60 - days_ago)])
-  var fund = Fund { name: "Test", currency: "GBP", activity }
+  var fund = new_fund([merger("A", code, gets, gives, 60 - days_ago)])
   price = Price(gives)
   load_both(edit fund, 60, [line(code, new_shares + off, price)], [line(code, new_shares, price)])
   if is_carried and days_ago >= 0 {
@@ -150,14 +157,7 @@ test "a confirmed trade reopens too, if the next statement still lacks it" {
 
 // A has a purchase of 50 that takes 31 days to settle, and that the custodian never gets.
 fn slow_march() -> Fund {
-  var fund = Fund {
-    name: "Test",
-    currency: "GBP",
-    activity: recorded([trade("T1", "A", 50, 31, 62)]),
-  }
-
-  load_both(edit fund, 31, [line("A", 150, 2)], [line("A", 100, 2)])
-  fund
+  fund_with([line("A", 150, 2)], [line("A", 100, 2)], [trade("T1", "A", 50, 31, 62)])
 }
 
 test "a slow trade that was accepted with no reason, as it once could be, is open again" {
@@ -180,7 +180,7 @@ test "a slow trade's reason goes into next month, whenever this one is closed" {
 
 // The manager has 200 of A each month, and the custodian has each of these in turn.
 fn last_causes(movement: Movement, held: [Quantity]) -> List<Text> {
-  var fund = Fund { name: "Test", currency: "GBP", activity: recorded([movement]) }
+  var fund = new_fund([movement])
   for month, shares in held {
     load_both(edit fund, 31 + 30 * month, [line("A", 200, 5)], [line("A", shares, 5)])
     fund.close(summary_on(fund, 0))
@@ -232,7 +232,7 @@ test "missing shares give way only to what their first statement should have sho
     (split("A", 2, 1, 31), "missing"),
   )
   (ours, theirs) = ([line("A", 200, 5)], [line("A", 100, 5)])
-  var fund = unmatched(ours, theirs)
+  var fund = fund_with(ours, theirs)
   fund.load(:custodian, listed(30, theirs))
   if each(false, true) { accept_all(edit fund, "A") }
   go_on(edit fund, [movement], ours, theirs)
@@ -240,7 +240,7 @@ test "missing shares give way only to what their first statement should have sho
 }
 
 test "nor do they to a later trade, however many months go by, until the gap changes" {
-  var fund = unmatched([line("A", 1_100, 10)], [line("A", 1_000, 10)])
+  var fund = fund_with([line("A", 1_100, 10)], [line("A", 1_000, 10)])
   later = [trade("T2", "A", 100, 41, 43), trade("T3", "A", 30, 41, 43)]
   for _ in 0..3 {
     go_on(edit fund, later, [line("A", 1_230, 10)], [line("A", 1_130, 10)])
@@ -262,13 +262,13 @@ test "nor to a trade that was shown beside them, even if that's moved back" {
 }
 
 test "they do to a later split, if the late list still has the old price" {
-  var fund = unmatched([line("A", 2_000, 10)], [line("A", 1_000, 10)])
+  var fund = fund_with([line("A", 2_000, 10)], [line("A", 1_000, 10)])
   go_on(edit fund, [split("A", 2, 1, 41)], [line("A", 4_000, 5)], [line("A", 2_000, 10)])
   expect blamed(fund) == ["events"]
 }
 
 test "that goes for the manager's list too, beside one that's carried through the split" {
-  var fund = unmatched([line("A", 100, 10)], [line("A", 200, 10)])
+  var fund = fund_with([line("A", 100, 10)], [line("A", 200, 10)])
   (price, cause) = each((Price(10), "events"), (5, "missing"))
   go_on(edit fund, [split("A", 2, 1, 56)], [line("A", 200, price)], [])
   fund.load(:custodian, listed(49, [line("A", 200, 10)]))
@@ -276,7 +276,7 @@ test "that goes for the manager's list too, beside one that's carried through th
 }
 
 test "a list with no price for its shares doesn't make the other's an old one" {
-  var fund = unmatched([line("A", 100, 10)], [])
+  var fund = fund_with([line("A", 100, 10)], [])
   later = [trade("T1", "A", -100, 35, 37), split("A", 2, 1, 41), trade("T2", "A", 400, 55, 57)]
   go_on(edit fund, later, [], [line("A", 200, 5)])
   fund.load(:manager, listed(50, []))
@@ -284,7 +284,7 @@ test "a list with no price for its shares doesn't make the other's an old one" {
 }
 
 test "they're still missing under matched codes, or once they're less than a share" {
-  var fund = unmatched([line("M", 1_005, 10)], [line("C", 1_000, 10)])
+  var fund = fund_with([line("M", 1_005, 10)], [line("C", 1_000, 10)])
   go_on(edit fund, [split("C", 1, 10, 41)], [line("M", 100.5, 100)], [line("C", 100, 100)])
   fund.join([("M", "C")])
   expect blamed(fund) == ["missing"]
@@ -316,7 +316,7 @@ test "whichever accepted trades fail, their shares reopen, though a split may fi
   // The custodian is left with half of the manager's shares, as if it had overlooked the split.
   (ours, size) = (2 * lacking, if has_split { 2 } else { 1 })
   var fund =
-    unmatched([line("A", ours, 10)], [line("A", ours - dealt, 10)], bargains_due(bargains, 34))
+    fund_with([line("A", ours, 10)], [line("A", ours - dealt, 10)], bargains_due(bargains, 34))
   fund.accept_routine(day(31))
   splits: List<Movement> = if has_split { [split("A", 2, 1, 41)] } else { [] }
   go_on(edit fund, splits, [line("A", ours * size, 5)], [line("A", lacking * size, 5)])
@@ -330,7 +330,7 @@ test "whichever two trades are overdue, nothing is missing" (
   second: Small,
 ) {
   lacking = Set.of([first, second]).map(at => bargains[at - 1].shares()).sum()
-  fund = unmatched([line("A", 900 + lacking, 10)], [line("A", 900, 10)], bargains_due(bargains, 29))
+  fund = fund_with([line("A", 900 + lacking, 10)], [line("A", 900, 10)], bargains_due(bargains, 29))
   expect shares_by_standing(fund, :open) == lacking and blamed(fund).size <= 2
 }
 
@@ -341,7 +341,7 @@ fn sized(shares: [Quantity], settles: Int) -> List<Movement> {
 // March was closed with these purchases unsettled, and the custodian has 1,000 of A throughout.
 fn bought_in_march(shares: [Quantity], are_accepted: Bool = true) -> Fund {
   ours = [line("A", 1_000 + shares.sum(), 10)]
-  var fund = unmatched(ours, [line("A", 1_000, 10)], sized(shares, 34))
+  var fund = fund_with(ours, [line("A", 1_000, 10)], sized(shares, 34))
   if are_accepted { fund.accept_routine(day(31)) }
   fund
 }
@@ -402,7 +402,7 @@ test "confirming one of several expired trades leaves the others as they were" {
 }
 
 test "a trade that was only ever confirmed doesn't keep out a likelier cause" {
-  var fund = unmatched([line("A", 1_100, 10)], [line("A", 1_000, 10)], sized([100], 29))
+  var fund = fund_with([line("A", 1_100, 10)], [line("A", 1_000, 10)], sized([100], 29))
   accept_all(edit fund, "A")
   _ = fund.activity.record(trade("T2", "A", 100, 28, 30))
   expect blamed(fund) == ["T2"]
@@ -423,13 +423,7 @@ test "it follows them even if a list still has an empty line for the old company
 }
 
 test "when two differences become one, a note isn't lost to the one that has none" {
-  var fund = Fund {
-    name: "Test",
-    currency: "GBP",
-    activity: recorded([merger("A", "B", 1, 1, 45)]),
-  }
-
-  load_both(edit fund, 31, [line("A", 30, 1), line("B", 20, 1)], [])
+  var fund = fund_with([line("A", 30, 1), line("B", 20, 1)], [], [merger("A", "B", 1, 1, 45)])
   fund.month.follow_ups[each("A", "B")] = "Asked the bank."
   fund.close(summary_on(fund, 31))
   load_both(edit fund, 61, [line("B", 50, 1)], [])
@@ -485,13 +479,7 @@ test "shares that are written off behind a merger are seen, though one list hasn
 }
 
 test "if two differences have become one, what was written off is said once" {
-  var fund = Fund {
-    name: "Test",
-    currency: "GBP",
-    activity: recorded([merger("A", "B", 1, 1, 45)]),
-  }
-
-  load_both(edit fund, 31, [line("A", 30, 1), line("B", 20, 1)], [])
+  var fund = fund_with([line("A", 30, 1), line("B", 20, 1)], [], [merger("A", "B", 1, 1, 45)])
   fund.close(summary_on(fund, 31))
   load_both(edit fund, 61, [], [])
   expect drifts(summary_on(fund, 61)) == ["A plc: manager -50 B"]
@@ -574,30 +562,8 @@ test "a quarter that's reopened is still checked against the last, through its e
   expect summary_on(fund, 122).cleared.size == 1 and drifts(summary_on(fund, 122)).is_empty()
 }
 
-type Few = Int where 0 <= it <= 2
-type Fortnight = Int where 1 <= it <= 12
-
-// A trade may take months to settle, so that closing has to remember it and what it goes through.
-type Happening =
-  | deal(company: Few, shares: i8, on: Fortnight, takes: Fortnight)
-  | exchange(from: Few, to: Few, gets: Few, on: Fortnight)
-
 // One party's list is up to two weeks older than the other's, which may have 1.5 shares too many.
 data Period { extra_months: Few, earlier: Party, weeks_earlier: Few, is_wrong: Bool }
-
-fn history_of(happenings: [Happening]) -> Activity {
-  var activity = Activity()
-  for number, happening in happenings {
-    _ = activity.record(match happening {
-      :deal(_, 0, _, _) => continue
-      :deal(company, shares, on, takes) =>
-        trade("T{number}", "{company}", Quantity(shares), 14 * on, 14 * (on + takes - 1))
-      :exchange(from, to, gets, on) => merger("{from}", "{to}", gets + 1, 1, 14 * on)
-    })
-  }
-
-  activity
-}
 
 fn load_period(edit fund: Fund, history: Activity, period: Period, last_day: Int) {
   for party in Party.all {
@@ -635,8 +601,8 @@ test "month after month, the only thing that's left open is what a list really h
   happenings: [Happening; 6],
   periods: [Period; 4],
 ) {
-  history = history_of(happenings)
-  var fund = Fund { name: "Test", currency: "GBP", activity: history }, today = 0
+  history = activity_of(happenings, days_a_turn: 14)
+  var fund = new_fund(history.movements), today = 0
   var last: Period? = none
   for period in periods {
     began = today
@@ -696,10 +662,10 @@ test "shares that stay missing are called so month after month, whatever else bo
     else => it
   })
 
-  history = history_of(happenings)
+  history = activity_of(happenings, days_a_turn: 14)
   lost = trade("Unrecorded", "0", [Quantity(-50), -100, 100][lots], 1, 1)
   true_of_custodian = recorded(history.movements + [lost])
-  var fund = Fund { name: "Test", currency: "GBP", activity: history }, today = 7
+  var fund = new_fund(history.movements), today = 7
   for month, period in periods {
     for party in Party.all {
       on = if month > 0 and party == period.earlier {
@@ -731,7 +697,7 @@ test "shares that stay missing are called so month after month, whatever else bo
 
 // Closes a month for each of the custodian's quantities, and loads the trade again before each.
 fn closed_months(manager: Quantity, custodian: [Quantity], removes: Bool) -> Fund {
-  var fund = Fund { name: "Test", currency: "GBP" }
+  var fund = new_fund()
   for month, shares in custodian {
     if removes { fund.remove_month(day(31)) }
     _ = fund.activity.record(trade("T1", "A", 100, 13, 15))
@@ -764,8 +730,8 @@ test "whichever months are removed, and whenever, the others come out the same" 
   happenings: [Happening; 3],
   months: [Slips; 6],
 ) {
-  history = history_of(happenings)
-  var funds = List.filled(2, Fund { name: "Test", currency: "GBP" })
+  history = activity_of(happenings, days_a_turn: 14)
+  var funds = List.filled(2, new_fund())
   for month, slips in months {
     today = 28 * (month + 1)
     var booked = copy history
@@ -800,7 +766,7 @@ test "removing a month frees nearly all of its room, whatever its holdings diffe
   (settles, percent_left) = each((none, 5), (some(33), 3), (some(31), 3))
   codes = List.filled_by(200, number => "S{number}")
   trades = codes.filter_map(code => trade("T{code}", code, 10, 30, try settles))
-  var fund = Fund { name: "Test", currency: "GBP", activity: recorded(trades) }
+  var fund = new_fund(trades)
   for on in [31, 61, 91] {
     load_both(
       edit fund,
@@ -817,12 +783,6 @@ test "removing a month frees nearly all of its room, whatever its holdings diffe
   expect 100 * (json.encode(fund).size - without) < percent_left * room
 }
 
-fn unmatched(manager: [Line], custodian: [Line], movements: [Movement] = []) -> Fund {
-  var fund = Fund { name: "Test", currency: "GBP", activity: recorded(movements) }
-  load_both(edit fund, 31, manager, custodian)
-  fund
-}
-
 fn gaps(fund: Fund) -> List<Text> {
   compared(fund).holdings.map(holding => {
     gap = holding.manager.quantity - holding.custodian.quantity
@@ -831,13 +791,13 @@ fn gaps(fund: Fund) -> List<Text> {
 }
 
 test "a holding has the manager's code and name, or else the custodian's" {
-  var fund = unmatched([line("M", 10, 1)], [line("C", 6, 1), line("D", 3, 1)])
+  var fund = fund_with([line("M", 10, 1)], [line("C", 6, 1), line("D", 3, 1)])
   fund.join([("C", "M"), ("Z", "D")])
   expect gaps(fund) == ["M M plc 4", "D D plc -3"]
 }
 
 test "pairs are matched whole or not at all" {
-  var fund = unmatched([], [], [split("M", 2, 1, 29), split("C", 3, 1, 29)])
+  var fund = fund_with([], [], [split("M", 2, 1, 29), split("C", 3, 1, 29)])
   expect fund.join([("A", "B"), ("M", "C")]) fails Clash { .. }
   expect fund.matches == Matches()
 }
@@ -874,7 +834,7 @@ fn figures_of(summary: Summary) -> List<Text> {
 }
 
 // A party has two lines for each company, under any of its codes.
-data Listing { days_early: Fortnight, shares: [(u8, Few, Few); 3], price: Few }
+data Listing { days_early: Dozen, shares: [(u8, Few, Few); 3], price: Few }
 
 fn load_listing(edit fund: Fund, party: Party, listing: Listing, on: Int, has_aliases: Bool) {
   var lines = List<Line>()
@@ -906,9 +866,9 @@ test "matched codes give what one code would, month after month, though all is r
   choices: [[Few; 3]; 6],
   months: [[Listing; 2]; 5],
 ) {
-  history = history_of(happenings)
-  var plain = Fund { name: "Test", currency: "GBP", activity: history }
-  var fund = Fund { name: "Test", currency: "GBP" }
+  history = activity_of(happenings, days_a_turn: 14)
+  var plain = new_fund(history.movements)
+  var fund = new_fund()
   record_aliased(edit fund, history, choices)
   for month, listings in months {
     today = 34 + 28 * month
@@ -936,7 +896,7 @@ fn accept_all(edit fund: Fund, code: Str) {
 }
 
 test "an acceptance lapses if matching or taking out changes its figures" {
-  var fund = unmatched([line("M", 1_000, 10)], [line("C", 600, 10)])
+  var fund = fund_with([line("M", 1_000, 10)], [line("C", 600, 10)])
   accept_all(edit fund, "M")
   fund.join([("M", "C")])
   expect statuses(summary_on(fund, 31)) == ["M open"]
@@ -948,7 +908,7 @@ test "an acceptance lapses if matching or taking out changes its figures" {
 test "it holds while its figures do, whichever code they're shown under" {
   (cause, code) = (each("missing", "split"), each("A", "B"))
   movements: List<Movement> = if cause == "split" { [split("A", 2, 1, 20)] } else { [] }
-  var fund = unmatched([line("A", 20, 1), line("B", 0, 1)], [line("A", 10, 1)], movements)
+  var fund = fund_with([line("A", 20, 1), line("B", 0, 1)], [line("A", 10, 1)], movements)
   accept_all(edit fund, "A")
   fund.join([("A", "B")])
   expect statuses(summary_on(fund, 31)) == ["B explained"]
@@ -957,7 +917,7 @@ test "it holds while its figures do, whichever code they're shown under" {
 }
 
 test "one holding's acceptance never passes to another with the same figures" {
-  var fund = unmatched([line("A", 10, 1), line("B", 10, 1)], [])
+  var fund = fund_with([line("A", 10, 1), line("B", 10, 1)], [])
   accept_all(edit fund, "A")
   fund.join([("A", "B")])
   if each(false, true) { fund.unload(:custodian) }
@@ -971,7 +931,7 @@ fn trade_standings(fund: Fund, today: Int) -> List<Text> {
 }
 
 test "a trade stays accepted whichever holding it's in, even if it was accepted last month" {
-  var fund = unmatched([line("M", 110, 1)], [line("C", 100, 1)], [trade("T1", "B", 10, 30, 55)])
+  var fund = fund_with([line("M", 110, 1)], [line("C", 100, 1)], [trade("T1", "B", 10, 30, 55)])
   is_matched_first = each(false, true)
   if is_matched_first { fund.join([("M", "C"), ("C", "B")]) }
   fund.accept_routine(day(31))
@@ -987,7 +947,7 @@ test "a trade stays accepted whichever holding it's in, even if it was accepted 
 }
 
 test "a note from this month goes with its holding" {
-  var fund = unmatched([line("M", 1_000, 10)], [line("C", 600, 10)])
+  var fund = fund_with([line("M", 1_000, 10)], [line("C", 600, 10)])
   fund.month.follow_ups["C"] = "Asked the bank."
   fund.join([("M", "C")])
   expect summary_on(fund, 31).findings[0].follow_up == "Asked the bank."
@@ -997,7 +957,7 @@ test "a note from this month goes with its holding" {
 
 // March was closed with 1,000 of M on the manager's list, and this many of C on the custodian's.
 fn after_march(held: Quantity, pairs: [Pair], movements: [Movement] = []) -> Fund {
-  var fund = unmatched([line("M", 1_000, 10)], [line("C", held, 10)], movements)
+  var fund = fund_with([line("M", 1_000, 10)], [line("C", held, 10)], movements)
   fund.join(pairs)
   fund.month.follow_ups["C"] = "Asked the bank."
   fund.close(summary_on(fund, 31))
@@ -1062,7 +1022,7 @@ test "closing doesn't let an event's second record count in place of its first" 
 }
 
 test "a closed month stays as it was filed, until it's reopened under today's matches" {
-  var fund = unmatched([line("M", 1_000, 10)], [line("C", 600, 10)])
+  var fund = fund_with([line("M", 1_000, 10)], [line("C", 600, 10)])
   filed = summary_on(fund, 31)
   fund.close(filed)
   fund.join([("M", "C")])
@@ -1121,7 +1081,7 @@ test "whatever is matched or taken out, no total moves and no open difference is
   lists = [0, 2].map(
     from => List.filled_by(3, at => line("{from + at}", Quantity(shares[from / 2 * 3 + at]), 1))
   )
-  var fund = unmatched(lists[0], lists[1])
+  var fund = fund_with(lists[0], lists[1])
   stated = summary_on(fund, 31)
   rematch_all(edit fund, in_march)
   fund.close(summary_on(fund, 31))
@@ -1144,7 +1104,7 @@ fn move(edit fund: Fund, reference: Str, to: Int, today: Int = 31) {
 // The custodian lacks T1, which was dealt on March 27 and is recorded under B, a code of A's.
 fn lacking_t1(settles: Int) -> Fund {
   movements = [trade("T1", "B", 100, 27, settles)]
-  var fund = unmatched([line("A", 1_100, 10)], [line("A", 1_000, 10)], movements)
+  var fund = fund_with([line("A", 1_100, 10)], [line("A", 1_000, 10)], movements)
   fund.join([("A", "B")])
   fund
 }
@@ -1282,7 +1242,7 @@ test "it can't be moved to after the first such month's statement, even if that'
 
 test "trades that were unsettled last month are still found together once one is moved" {
   trades = [trade("T1", "A", 60, 27, 34), trade("T2", "A", 40, 27, 34)]
-  var fund = unmatched([line("A", 1_100, 10)], [line("A", 1_000, 10)], trades)
+  var fund = fund_with([line("A", 1_100, 10)], [line("A", 1_000, 10)], trades)
   fund.accept_routine(day(31))
   fund.close(summary_on(fund, 31))
   load_both(edit fund, 61, [line("A", 1_100, 10)], [line("A", 1_000, 10)])
@@ -1290,7 +1250,7 @@ test "trades that were unsettled last month are still found together once one is
   expect trade_standings(fund, 61) == ["reopened", "reopened"]
 }
 
-type Chore = wait(days: Fortnight) | put_off(days: Fortnight) | accept | close | reopen | reload
+type Chore = wait(days: Dozen) | put_off(days: Dozen) | accept | close | reopen | reload
 
 // T1 never arrives, and the review date follows the calendar.
 test "whatever is moved, closed or reopened, only accepting it again ends an expiry" (

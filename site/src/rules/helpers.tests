@@ -46,6 +46,31 @@ pub fn matched(pairs: [Pair]) -> Matches {
   matches
 }
 
+pub type Few = Int where 0 <= it <= 2
+pub type Dozen = Int where 1 <= it <= 12
+
+// A trade or an event in companies "0", "1" and "2", on one of twelve turns. A trade that `takes`
+// one turn settles on its own day. It may take many, and go through several events meanwhile.
+pub type Happening =
+  | deal(company: Few, shares: i8, on: Dozen, takes: Dozen)
+  | exchange(from: Few, to: Few, gets: Few, on: Dozen)
+
+pub fn activity_of(happenings: [Happening], days_a_turn: Int = 1) -> Activity {
+  var activity = Activity()
+  for number, happening in happenings {
+    _ = activity.record(match happening {
+      :deal(_, 0, _, _) => continue
+      :deal(company, shares, on, takes) => {
+        (dealt, settles) = (days_a_turn * on, days_a_turn * (on + takes - 1))
+        trade("T{number}", "{company}", Quantity(shares), dealt, settles)
+      }
+      :exchange(from, to, gets, on) => merger("{from}", "{to}", gets + 1, 1, days_a_turn * on)
+    })
+  }
+
+  activity
+}
+
 // This goes through the calendar, and keeps each unsettled trade beside the settled shares. It
 // returns the party's shares in companies "0", "1" and "2".
 pub fn live_through(activity: Activity, last_day: Int, party: Party) -> List<Quantity> {
