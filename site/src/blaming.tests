@@ -29,7 +29,7 @@ test "last month's missing shares aren't blamed on a trade that settled, or writ
     == "The manager's list has 100 fewer shares than the recorded trades and events account for."
 }
 
-test "a trade that last month's statement should have shown replaces them" {
+test "a trade that last month's statement should have shown replaces its missing shares" {
   tab = october("A,1100,10", "A,1000,10")
   next_month(tab, "A,1100,10", "A,1000,10")
   load_trades(tab, "T1,A,100,27/10/2026,29/10/2026")
@@ -37,7 +37,7 @@ test "a trade that last month's statement should have shown replaces them" {
     == "Purchase of 100 (T1) was due to settle on 29 Oct 2026, and isn't on the custodian's list."
 }
 
-test "they aren't blamed on a split that both lists booked" {
+test "last month's missing shares aren't blamed on a split that both lists booked" {
   tab = october("A,2000,10", "A,1000,10")
   next_month(tab, "A,4000,5", "A,2000,5")
   load_events(tab, "A,10/11/2026,2,1,")

@@ -177,7 +177,7 @@ test "shares that are written off under matched codes are seen, though the price
   expect tab.texts(css("#drifts li")) == if said.is_empty() { [] } else { [told] }
 }
 
-test "they're seen too if they had been accepted, and the prices agree" {
+test "accepted missing shares that are written off under matched codes are seen, though all agrees" {
   tab = october("M,1000,10", "C,600,10")
   match_with(tab, "M", "C")
   accept(tab, "missing", "Out on loan.")

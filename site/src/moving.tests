@@ -74,7 +74,7 @@ test "Undo puts a moved trade back, still accepted" {
   expect reported(tab, "explained")[1] == "{dealt}, and settles on 3 Nov 2026. Broker chased"
 }
 
-test "a backup has the move" {
+test "a backup has a trade's new date" {
   set_time_limit(120s)
   tab = bought()
   accept_t1(tab, "Broker chased")
@@ -112,7 +112,7 @@ test "a move to before the dealing, or to no date, is refused" {
   expect rows(tab, "#movements")[0].contains("(T1) | 27 Oct 2026 |")
 }
 
-test "the custodian's list is carried by the new date" {
+test "the custodian's list is carried by a moved trade's new date" {
   tab = bought(settles: "30/10")
   load_list(tab, "custodian", "A,1000,10", on: "28/10")
   expect holdings(tab) == ["X X | –", "A A | –"]
@@ -138,7 +138,7 @@ test "the manager's trail gives the day of dealing, so it says nothing of a firs
   expect tab.texts(css("#trail-manager li"))[1] == "27 Oct 2026 Purchase of 100 (T1) 1,100"
 }
 
-test "a trade that had already settled stops showing as missing shares" {
+test "moving a trade back to the day that it settled clears its missing shares" {
   tab = bought(custodian: 1_100)
   open_a(tab)
   expect tab.texts(css(".explanation h3")) == ["Unsettled trade +£1,000.00", "Missing −£1,000.00"]
@@ -148,7 +148,7 @@ test "a trade that had already settled stops showing as missing shares" {
   expect tab.is_visible("The manager and the custodian agree about every holding.")
 }
 
-test "the 30 days still count from the dealing" {
+test "a moved trade needs a reason if it settles more than 30 days after its dealing" {
   tab = bought()
   accept_t1(tab, "")
   move(tab, "11-26")
@@ -162,7 +162,7 @@ test "the 30 days still count from the dealing" {
   )
 }
 
-test "a closed summary stays as it was filed" {
+test "a closed summary stays as it was filed when its trade is moved" {
   tab = bought()
   close_month(tab)
   move(tab, "11-06")
@@ -173,7 +173,7 @@ test "a closed summary stays as it was filed" {
   expect tab.is_visible("The manager and the custodian agree about every holding.")
 }
 
-test "a reason that's typed goes with the trade too, and explains nothing" {
+test "a reason that's typed goes with a moved trade, and explains nothing" {
   tab = bought()
   open_a(tab)
   tab.type("Reason", "Asking the broker")
@@ -241,7 +241,7 @@ test "a file may have nothing but a move, even one back to the first date" {
   expect reported(tab, "open")[1] == "{dealt}, and settles on 3 Nov 2026."
 }
 
-test "a file that differs in anything else, or gives two dates, moves and adds nothing" {
+test "a file that changes more than a trade's date, or gives it two, moves and adds nothing" {
   tab = bought()
   t1 = each(
     "T1,A,110,1000,27/10/2026,06/11/2026",
@@ -317,7 +317,7 @@ test "a booked trade can be moved past its statement once the month has been reo
     == ["A −£1,000.00", "The custodian holds 100 more than the manager reports."]
 }
 
-test "one that the month showed as overdue can" {
+test "a trade that a closed month showed as overdue can be moved to after its statement" {
   tab = short_in_november(1_000)
   move(tab, "11-29")
   tab.click("Summary")
@@ -342,7 +342,7 @@ test "an explanation that has expired stays so when its trade is moved, until it
   expect reported(tab, "explained") == ["A +£1,000.00", "{slipped} Due on Friday"]
 }
 
-test "on its settlement day it hasn't expired, and goes with the trade" {
+test "an explanation hasn't expired on its settlement day, so it goes with a trade that's moved then" {
   tab = bought()
   accept_t1(tab, "Broker chased")
   review_on(tab, "2026-11-03")

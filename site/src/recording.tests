@@ -33,7 +33,7 @@ test "a file that's loaded twice is applied once" {
   expect sums(tab)[1..3] == ["£8,366,850.51", "+£142,833.20"]
 }
 
-test "a file of trades waits for the decimal mark too, and she can change her mind" {
+test "a file of trades waits for the decimal mark, and she can change her mind" {
   tab = open_tab("/activity")
   tab.click("Load trades")
   paste_rows(tab, "{headings.replace(",", ";")}T-9;FENW;6.500;26.11.2026;30.11.2026")

@@ -46,7 +46,7 @@ test "an event with a dash for its new code is a split" {
   expect rows(tab, "#movements")[0].contains("| Q | Split of 2 for 1 |")
 }
 
-test "a fund that was saved with such a code still opens, and the code can be taken out" {
+test "a fund that was saved with a stand-in for a code still opens, and the code can be taken out" {
   tab = october("GONE,1000,10", "C,600,10")
   load_pairs(tab, "GONE,C")
   tab.store(:local, "fund", (tab.stored(:local, "fund") else "").replace("GONE", "N/A"))
@@ -69,7 +69,7 @@ const trade_headings = "Ref,Code,Quantity,Dealt,Settles"
 const t1 = "T1,A,100,27/10/2026,29/10/2026"
 const t2 = "T2,A,50,27/10/2026,29/10/2026"
 
-test "so is a file of trades" {
+test "a file of trades with a second, different row of headings is refused" {
   file = "{trade_headings}\n{t1}\n{trade_headings},Amount\n{t2},500"
   expect refusals(pasted("Trades and events", "Load trades", file)) == second_headings(3)
 }

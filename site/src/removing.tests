@@ -37,7 +37,7 @@ fn removable(tab: BrowserTab) -> List<Text> {
   })
 }
 
-test "only July can be removed, and October is then just as if it had been kept" {
+test "only the oldest month can be removed, and a later one is then just as if it had been kept" {
   set_time_limit(120s)
   tab = three_closed()
   expect removable(tab) == ["31 Jul 2026"]
@@ -53,7 +53,7 @@ test "only July can be removed, and October is then just as if it had been kept"
   ]
 }
 
-test "the page asks first and offers a backup, and Undo brings the month back" {
+test "removing a month asks first and offers a backup, and Undo brings the month back" {
   set_time_limit(120s)
   tab = three_closed()
   (filed, saved) = (tab.texts(css(".report")), tab.stored(:local, "fund"))

@@ -38,7 +38,7 @@ test "one button matches SEDOLs with their ISINs, and leaves just the real short
   expect tab.texts(css("#matched li")) == counted
 }
 
-test "the button passes over a code that fits two ISINs" {
+test "accepting the matches by code passes over a code that fits two ISINs" {
   tab = october(sedols(), "{isins}\nCH0002634944,5,1")
   tab.click("Accept 1 match by code")
   expect suggested(tab) == [
@@ -54,7 +54,7 @@ test "holdings with one name are suggested, and accepted singly" {
   expect match_news(tab) == ["M (Acme plc.) was matched with C (ACME PLC)."]
 }
 
-test "without names, it takes the same quantity, a value within the tolerance and no rival" {
+test "a match without names needs the same quantity, a value within the tolerance and no rival" {
   (custodian, count) =
     each(("C,600,10", 0), ("C,1000,10.05", 1), ("C,1000,10.06", 0), ("C,1000,10.05\nD,1000,10", 0))
   expect suggested(october("M,1000,10", custodian)).size == count

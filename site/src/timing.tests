@@ -78,7 +78,7 @@ test "a trade that settles 30 days after it's dealt is routine" {
   expect sums(tab)[4] == "£0.00"
 }
 
-test "one that takes a day longer needs a reason, and still expires" {
+test "a trade that settles 31 days after it's dealt needs a reason, and still expires" {
   tab = bought_on_29_october("29/11")
   expect tab.count(css("main > header button")) == 0
   tab.click("A")

@@ -34,7 +34,7 @@ test "the trustees are told if the manager just drops missing shares, and that's
   expect cleared(tab) == told
 }
 
-test "if the shares turn up, it's the custodian's list that has more, whatever was bought" {
+test "if missing shares turn up, it's the custodian's list that has more, whatever was bought" {
   has_bought = each(false, true)
   tab = november(if has_bought { "A,1100,10" } else { "A,1000,10" })
   if has_bought { load_trades(tab, "T1,A,100,10/11/2026,12/11/2026") }
@@ -42,7 +42,7 @@ test "if the shares turn up, it's the custodian's list that has more, whatever w
   expect cleared(tab) == ["A was +£4,000.00", "The custodian's list has 400 more shares {than}"]
 }
 
-test "after a merger, it's said in the new company's shares" {
+test "what's written off after a merger is given in the new company's shares" {
   tab = november("B,300,20")
   load_events(tab, "A,10/11/2026,1,2,B")
   tab.click("Summary")
@@ -58,7 +58,7 @@ test "a fund that an earlier version saved is checked against the statements tha
   expect cleared(tab)[1..] == ["The manager's list has 1,000,000 fewer shares {than}"]
 }
 
-test "they're told too if the holding is still open, or its missing shares had been accepted" {
+test "the trustees are told of a write-off even if the holding is still open, or had been accepted" {
   (is_accepted, manager, price, fewer) = each(
     (false, 600, "10.20", 400),
     (true, 600, "10", 400),

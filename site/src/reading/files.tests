@@ -56,7 +56,7 @@ test "whatever stands in for a code is read just as an empty cell is" (stand_in:
   expect with_code(stand_in.cell()) == with_code("")
 }
 
-test "one more letter or digit makes it a code" (stand_in: StandIn) {
+test "one more letter or digit makes a stand-in a code" (stand_in: StandIn) {
   cell = "{stand_in.cell()}{each("X", "7", "株")}"
   code = cell.replace(" ", "").upper_ascii()
   expect with_code(cell).flat_map(reading => reading.items)

@@ -57,7 +57,7 @@ test "headings and totals are left out, and it says so" {
   expect reading.notes == ["Left out as a heading or a total: lines 2, 4."]
 }
 
-test "however many are left out, each line is named" {
+test "however many headings are left out, each line is named" {
   expect read_rows("Shares\n".repeat(7)).notes
     == ["Left out as a heading or a total: lines 2, 3, 4, 5, 6, 7, 8."]
 }

@@ -30,7 +30,7 @@ test "an ISIN that begins with ID isn't a heading" {
   expect read("ID1000129000,BD4T6W7\nID1000129000,ID1000129001").items.size == 2
 }
 
-test "other headings further down, or quotation marks that take in a pair, are refused" {
+test "headings further down a file of pairs, or quotation marks that take in a pair, are refused" {
   for text in [
     "SEDOL,ISIN\nA,B\nTicker,ISIN\nC,D",
     "A,B\nSEDOL,ISIN\nC,D",

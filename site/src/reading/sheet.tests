@@ -52,6 +52,12 @@ test "a first holding isn't mistaken for the headings" {
   }
 }
 
+test "a first holding isn't mistaken for the headings even if its code is a word for a column" {
+  expect statement("UNITS,100,2\nB,50,3") fails Problem {
+    message: "The rows need their headings above them.",
+  }
+}
+
 test "a file that's empty, broken or too long is refused" {
   for text in [
     "",
@@ -60,12 +66,6 @@ test "a file that's empty, broken or too long is refused" {
     "Code,Quantity\n{"A,1\n".repeat(max_rows)}",
   ] {
     expect statement(text) fails Problem { .. }
-  }
-}
-
-test "nor is one whose code is a word for a column" {
-  expect statement("UNITS,100,2\nB,50,3") fails Problem {
-    message: "The rows need their headings above them.",
   }
 }
 

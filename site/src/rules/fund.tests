@@ -146,7 +146,7 @@ test "a trade that never settled reopens in the next month, and the one after" {
   }
 }
 
-test "a confirmed trade reopens too, if the next statement still lacks it" {
+test "a confirmed trade reopens if the next statement still lacks it" {
   var fund = march()
   holding = compared(fund).holdings[0]
   fund.month.review.accept(holding, holding.parts[0], "They say it settled.", 0, day(40))
@@ -200,7 +200,7 @@ test "a fraction of a share doesn't leave a split in doubt" {
   expect last_causes(split("A", 2, 1, 20), [200.5, 100]) == ["missing"]
 }
 
-test "they still are if the quantities have never agreed since" {
+test "an old trade or split may still be blamed if the quantities have never agreed since" {
   for first in [Quantity(100), 90] {
     expect last_causes(trade("T1", "A", 100, 18, 20), [first, 100]) == ["trades"]
     expect last_causes(split("A", 2, 1, 20), [first, 100]) == ["events"]
@@ -239,7 +239,7 @@ test "missing shares give way only to what their first statement should have sho
   expect blamed(fund) == [cause]
 }
 
-test "nor do they to a later trade, however many months go by, until the gap changes" {
+test "missing shares don't give way to a later trade in any month, until the gap changes" {
   var fund = fund_with([line("A", 1_100, 10)], [line("A", 1_000, 10)])
   later = [trade("T2", "A", 100, 41, 43), trade("T3", "A", 30, 41, 43)]
   for _ in 0..3 {
@@ -251,7 +251,7 @@ test "nor do they to a later trade, however many months go by, until the gap cha
   expect blamed(fund) == ["T3"]
 }
 
-test "nor to a trade that was shown beside them, even if that's moved back" {
+test "missing shares don't give way to a trade that was shown beside them, even if it's moved back" {
   var fund = lacking_t1(34)
   fund.load(:manager, listed(31, [line("A", 1_200, 10)]))
   for _ in 0..2 {
@@ -261,13 +261,13 @@ test "nor to a trade that was shown beside them, even if that's moved back" {
   }
 }
 
-test "they do to a later split, if the late list still has the old price" {
+test "missing shares give way to a later split if the late list still has the old price" {
   var fund = fund_with([line("A", 2_000, 10)], [line("A", 1_000, 10)])
   go_on(edit fund, [split("A", 2, 1, 41)], [line("A", 4_000, 5)], [line("A", 2_000, 10)])
   expect blamed(fund) == ["events"]
 }
 
-test "that goes for the manager's list too, beside one that's carried through the split" {
+test "missing shares give way to a split if the manager has the old price, beside a carried list" {
   var fund = fund_with([line("A", 100, 10)], [line("A", 200, 10)])
   (price, cause) = each((Price(10), "events"), (5, "missing"))
   go_on(edit fund, [split("A", 2, 1, 56)], [line("A", 200, price)], [])
@@ -283,7 +283,7 @@ test "a list with no price for its shares doesn't make the other's an old one" {
   expect blamed(fund) == ["missing"]
 }
 
-test "they're still missing under matched codes, or once they're less than a share" {
+test "missing shares stay missing under matched codes, or once they're less than a share" {
   var fund = fund_with([line("M", 1_005, 10)], [line("C", 1_000, 10)])
   go_on(edit fund, [split("C", 1, 10, 41)], [line("M", 100.5, 100)], [line("C", 100, 100)])
   fund.join([("M", "C")])
@@ -361,18 +361,18 @@ test "expired explanations go before an event or one trade, and those before two
   expect blamed_for(unaccepted, 150, [trade("L2", "A", 50, 41, 43)]) == ["T1", "T2"]
 }
 
-test "last month's missing shares go before them all" {
+test "last month's missing shares go before trades whose explanations have expired" {
   var fund = bought_in_march([100, 50])
   fund.load(:custodian, listed(31, [line("A", 900, 10)]))
   expect blamed_for(fund, 100) == ["missing"]
 }
 
-test "of the expired ones, all are suspected first, and then the fewest and latest" {
+test "all of the expired trades are suspected first, and then the fewest and latest" {
   expect blamed_for(bought_in_march([100, -100, 50]), 50) == ["T1", "T2", "T3"]
   expect blamed_for(bought_in_march([60, 60, 20, 40]), 60) == ["T2"]
 }
 
-test "beyond twelve, an earlier one is found only with all the rest, or with one other" {
+test "an expired trade before the last twelve is found only with all the rest, or with one other" {
   fund = bought_in_march(List.filled_by(13, at => Quantity(2.pow(at))))
   expect blamed_for(fund, 8_191).size == 13 and blamed_for(fund, 8_190).size == 12
   expect blamed_for(fund, 3) == ["T1", "T2"] and blamed_for(fund, 7) == ["missing"]
@@ -415,7 +415,7 @@ test "an open difference follows its shares through a merger" {
   expect summary.cleared.is_empty() and summary.open()[0].open_since == day(31)
 }
 
-test "it follows them even if a list still has an empty line for the old company" {
+test "an open difference follows a merger even if a list has an empty line for the old company" {
   var fund = april([line("D", 30, 2)], [line("B", 0, 3), line("D", 20, 2)])
   _ = fund.activity.record(merger("B", "D", 2, 1, 45))
   summary = summary_on(fund, 61)
@@ -455,7 +455,7 @@ test "each list that has changed by itself is named, if the difference was of mi
   expect summary_on(fund, 92).cleared.size == 1 and drifts(summary_on(fund, 92)).is_empty()
 }
 
-test "missing shares that were accepted are checked too, even once the month has been reopened" {
+test "the lists are checked for missing shares that were accepted, even in a reopened month" {
   var fund = march()
   holding = compared(fund).holdings[1]
   fund.month.review.accept(holding, holding.parts[0], "Out on loan.", 0, day(31))
@@ -905,7 +905,7 @@ test "an acceptance lapses if matching or taking out changes its figures" {
   expect statuses(summary_on(fund, 31)) == ["M open", "C open"]
 }
 
-test "it holds while its figures do, whichever code they're shown under" {
+test "an acceptance holds while its figures do, whichever code they're shown under" {
   (cause, code) = (each("missing", "split"), each("A", "B"))
   movements: List<Movement> = if cause == "split" { [split("A", 2, 1, 20)] } else { [] }
   var fund = fund_with([line("A", 20, 1), line("B", 0, 1)], [line("A", 10, 1)], movements)
@@ -1174,7 +1174,7 @@ test "a move isn't work that reopening would drop" {
   expect not fund.has_new_work()
 }
 
-test "nor is one that leaves an explanation expired, though accepting it again is" {
+test "a move that leaves an explanation expired isn't new work, though accepting it again is" {
   var fund = lacking_t1(34)
   accept_all(edit fund, "A")
   fund.close(summary_on(fund, 31))
@@ -1225,7 +1225,7 @@ test "a month that had a trade still shows it as booked, whether it's moved befo
   expect summary_on(fund, 122).verdicts().map(verdict => verdict.part.cause) == [:missing]
 }
 
-test "it can't be moved to after the first such month's statement, even if that's been removed" {
+test "a trade can't be moved past the first month that showed it as booked, even a removed one" {
   var fund = lacking_t1(29)
   fund.load(:custodian, listed(30, [line("A", 1_100, 10)]))
   short_until_june(edit fund, each(false, true))
@@ -1253,7 +1253,7 @@ test "trades that were unsettled last month are still found together once one is
 type Chore = wait(days: Dozen) | put_off(days: Dozen) | accept | close | reopen | reload
 
 // T1 never arrives, and the review date follows the calendar.
-test "whatever is moved, closed or reopened, only accepting it again ends an expiry" (
+test "whatever is moved, closed or reopened, only accepting a trade again ends its expiry" (
   chores: [Chore; 10],
 ) {
   var fund = lacking_t1(34), today = 31, due = 34, has_expired = false

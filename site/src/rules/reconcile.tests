@@ -110,7 +110,7 @@ test "if a later sale leaves the late list with no shares, the split has all of 
   expect parts([], [gilt], movements) == ["A late manager -1000 -5030.00"]
 }
 
-test "a later trade is left out of the exchange only if the late list has counted it" {
+test "a later trade is left out of an overlooked split only if the late list has counted it" {
   movements = [split("A", 2, 1, 49), trade("T1", "A", 100, 49, 55), trade("T2", "A", 7, 59, 61)]
   expect parts([line("A", 2_107, 5)], [line("A", 1_100, 10)], movements)
     == ["A late custodian 1000 -500.00", "A T2 7 35.00"]

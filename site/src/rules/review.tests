@@ -22,7 +22,7 @@ test "a timing explanation holds on its settlement date, and has expired the day
   expect remainder(review.verdicts(holding, 0, day(13))) == 140
 }
 
-test "after that, only a written confirmation closes it" {
+test "after its settlement date, only a written confirmation explains a trade" {
   var review = Review {}
   holding = disputed()
   expect review.accept(holding, holding.parts[0], " ", 0, day(13)) fails NeedsReason {}

@@ -23,7 +23,7 @@ test "a code that fits two ISINs gets no suggestion, even if it has been matched
   expect by_code(["0263494", "CH0002634944"], [("0263494", "GB0002634946")]).is_empty()
 }
 
-test "what's one already isn't suggested again" {
+test "codes that are matched already aren't suggested again" {
   codes: List<Text> = ["0263494", "263494", "GB0002634946"]
   expect by_code(codes).size == 2
   expect by_code(codes, [("263494", "GB0002634946")]) == [("0263494", "263494")]
@@ -54,7 +54,7 @@ test "figures are alike up to the tolerance of the manager's value, over all of 
   }
 }
 
-test "neither may have a second partner, by name or by figures" {
+test "holdings aren't suggested as alike if either has a second partner, by name or by figures" {
   (one, two) = ([line("M", 10, 1)], [line("C", 10, 1), named("D", "M plc", 3, 1)])
   expect alike(one, two).is_empty() and alike(two, one).is_empty()
 }
