@@ -1,44 +1,18 @@
 // What a stated value has beyond quantity × price × rate goes with the shares.
 import test_tabs { BrowserTab, css, open_tab }
-import ./page_helpers { paste_rows, rows, start_fund, sums }
+import ./page_helpers { load_rows, october, rows, sums }
 
 with test_tabs
 
 // This fund's October was filed with a missing gilt's interest as an explained accrual.
 const filed_fund: Str = embed "saved_funds/missing-gilt.json"
 
-// A list of a day in October 2026. Each also has 100 X at £1, which agrees.
-data Listed { on: Int = 31, row: Text = "" }
+fn gilt(quantity: Int, value: Int) -> Text { "G,{quantity},99,,GBP,1,{value}" }
 
-fn gilt(quantity: Int, value: Int) -> Text { "G,{quantity},99,GBP,1,{value}" }
-
-fn dollar_shares() -> Text { "U,10000,184.10,USD,0.7851,1445430" }
+const dollar_shares = "U,10000,184.10,,USD,0.7851,1445430"
 
 fn trade(code: Str, quantity: Int, dealt: Str, settles: Str) -> Text {
-  "Ref,Code,Quantity,Dealt,Settles\nT1,{code},{quantity},{dealt}/2026,{settles}/2026"
-}
-
-fn load(tab: BrowserTab, button: Str, text: Str) {
-  tab.click(button)
-  paste_rows(tab, text)
-  tab.click(css("form.load button"))
-}
-
-// Opens the differences of a new fund in GBP, with a review date of 31 October.
-fn compared(manager: Listed, custodian: Listed, trades: Str = "", events: Str = "") -> BrowserTab {
-  tab = open_tab("/")
-  start_fund(tab)
-  for (party, list) in [("manager", manager), ("custodian", custodian)] {
-    top = "As at {list.on}/10/2026\nCode,Quantity,Price,Currency,Exchange rate,Value"
-    load(tab, "Load the {party}'s statement", "{top}\nX,100,1,GBP,1,100\n{list.row}")
-  }
-
-  tab.click("Trades and events")
-  if not trades.is_empty() { load(tab, "Load trades", trades) }
-  if not events.is_empty() { load(tab, "Load events", events) }
-  tab.click("Differences")
-  tab.type("Review date", "2026-10-31")
-  tab
+  "T1,{code},{quantity},{dealt}/2026,{settles}/2026"
 }
 
 fn expect_agreed_at(tab: BrowserTab, total: Str) {
@@ -54,8 +28,8 @@ fn parts(tab: BrowserTab, code: Str) -> List<Text> {
 }
 
 test "a gilt that has been sold in full is worth nothing" {
-  custodian = Listed { on: 28, row: gilt(1_000_000, 1_005_000) }
-  tab = compared(Listed {}, custodian, trade("G", -1_000_000, "27/10", "29/10"))
+  sale = trade("G", -1_000_000, "27/10", "29/10")
+  tab = october("", gilt(1_000_000, 1_005_000), sale, custodian_on: "28/10")
   expect_agreed_at(tab, "£100.00")
   tab.click("Summary")
   expect rows(tab, "#totals")[1]
@@ -63,37 +37,35 @@ test "a gilt that has been sold in full is worth nothing" {
 }
 
 test "selling part of a gilt takes that part of its interest" {
-  manager = Listed { row: gilt(100_000, 100_500) }
-  custodian = Listed { on: 28, row: gilt(1_000_000, 1_005_000) }
-  tab = compared(manager, custodian, trade("G", -900_000, "27/10", "29/10"))
+  sale = trade("G", -900_000, "27/10", "29/10")
+  tab = october(gilt(100_000, 100_500), gilt(1_000_000, 1_005_000), sale, custodian_on: "28/10")
   expect_agreed_at(tab, "£100,600.00")
 }
 
 test "a list that borrows a gilt's price borrows its interest too" {
-  manager = Listed { row: gilt(1_000_000, 1_005_000) }
-  tab = compared(manager, Listed { on: 28 }, trade("G", 1_000_000, "27/10", "29/10"))
+  purchase = trade("G", 1_000_000, "27/10", "29/10")
+  tab = october(gilt(1_000_000, 1_005_000), "", purchase, custodian_on: "28/10")
   expect_agreed_at(tab, "£1,005,100.00")
 }
 
 test "foreign shares that have been sold leave nothing of their rounded rate behind" {
-  custodian = Listed { on: 28, row: dollar_shares() }
-  tab = compared(Listed {}, custodian, trade("U", -10_000, "27/10", "29/10"))
+  tab = october("", dollar_shares, trade("U", -10_000, "27/10", "29/10"), custodian_on: "28/10")
   expect_agreed_at(tab, "£100.00")
 }
 
 test "an unsettled sale of a gilt is one part, with its interest" {
   row = gilt(1_000_000, 1_005_000)
-  tab = compared(Listed { on: 28, row }, Listed { row }, trade("G", -1_000_000, "30/10", "2/11"))
+  tab = october(row, row, trade("G", -1_000_000, "30/10", "2/11"), manager_on: "28/10")
   expect sums(tab)[0] == "£100.00"
   expect parts(tab, "G") == ["Unsettled trade −£1,005,000.00"]
 }
 
 test "a gilt that has gone before its sale settles is missing, though neither list has it" {
-  tab = compared(
-    Listed {},
-    Listed {},
-    "Ref,Code,Quantity,Amount,Dealt,Settles\nT1,G,-1000,994,30/10/2026,2/11/2026",
-  )
+  tab = october("", "")
+  tab.click("Trades and events")
+  sale = "Ref,Code,Quantity,Amount,Dealt,Settles\nT1,G,-1000,994,30/10/2026,2/11/2026"
+  load_rows(tab, "Load trades", sale)
+  tab.click("Differences")
   expect parts(tab, "G") == ["Unsettled trade −£994.00", "Missing +£994.00"]
   tab.click("Accept 1 routine explanation")
   tab.click("Summary")
@@ -103,7 +75,7 @@ test "a gilt that has gone before its sale settles is missing, though neither li
 }
 
 test "all of a missing gilt is missing, and none of it is routine" {
-  tab = compared(Listed { row: gilt(1_000_000, 994_000) }, Listed {})
+  tab = october(gilt(1_000_000, 994_000), "")
   expect parts(tab, "G") == ["Missing +£994,000.00"]
   expect tab.count(css("main > header button")) == 0
   expect rows(tab, "#holdings")[0]
@@ -113,9 +85,8 @@ test "all of a missing gilt is missing, and none of it is routine" {
 }
 
 test "a trade's interest expires with it, and only the accrual on the rest stays explained" {
-  manager = Listed { row: gilt(500_000, 502_600) }
-  custodian = Listed { row: gilt(1_000_000, 1_005_000) }
-  tab = compared(manager, custodian, trade("G", -500_000, "30/10", "2/11"))
+  sale = trade("G", -500_000, "30/10", "2/11")
+  tab = october(gilt(500_000, 502_600), gilt(1_000_000, 1_005_000), sale)
   expect parts(tab, "G") == ["Unsettled trade −£502,500.00", "Accrual or rounding +£100.00"]
   tab.click("Accept 2 routine explanations")
   tab.type("Review date", "2026-11-03")
@@ -123,18 +94,14 @@ test "a trade's interest expires with it, and only the accrual on the rest stays
 }
 
 test "an unsettled sale of foreign shares takes the rounding of their rate with it" {
-  tab = compared(Listed {}, Listed { row: dollar_shares() }, trade("U", -10_000, "30/10", "2/11"))
+  tab = october("", dollar_shares, trade("U", -10_000, "30/10", "2/11"))
   expect parts(tab, "U") == ["Unsettled trade −£1,445,430.00"]
   tab.click("Accept 1 routine explanation")
   expect sums(tab)[4] == "£0.00"
 }
 
 test "a split that isn't booked leaves the interest as it is" {
-  tab = compared(
-    Listed { row: "A,2000,5,GBP,1,10030" },
-    Listed { row: "A,1000,10,GBP,1,10030" },
-    events: "Code,Date,New,Old\nA,20/10/2026,2,1",
-  )
+  tab = october("A,2000,5,,GBP,1,10030", "A,1000,10,,GBP,1,10030", events: "A,20/10/2026,2,1")
   expect parts(tab, "A") == ["Event not booked £0.00"]
   tab.click("A")
   expect tab.is_visible("Split of 2 for 1 on 20 Oct 2026 isn't on the custodian's list.")

@@ -1,8 +1,8 @@
 // Matching a holding's codes, and taking them out again.
 import test_tabs { BrowserTab, css, open_tab }
 import ./page_helpers {
-  accept, close_month, explanations, holdings, load_list, load_pairs, paste_rows, match_news,
-  match_with, october, review_on, rows, sums,
+  accept, close_month, explanations, holdings, load_list, load_month, load_pairs, match_news,
+  match_with, october, open_holding, paste_rows, review_on, rows, sums,
 }
 
 with test_tabs
@@ -15,16 +15,9 @@ fn join(tab: BrowserTab, holding: Str, code: Str) {
 }
 
 fn take_out(tab: BrowserTab, holding: Str, code: Str) {
-  tab.click("Differences")
-  tab.click(css("#holdings .row-link", text: holding))
+  open_holding(tab, holding)
   tab.click("Take out {code}")
   tab.click("Close")
-}
-
-fn load_november(tab: BrowserTab, manager: Str, custodian: Str) {
-  load_list(tab, "manager", manager, on: "30/11")
-  load_list(tab, "custodian", custodian, on: "30/11")
-  review_on(tab, "2026-11-30")
 }
 
 test "a code can be chosen, and the open holding becomes the manager's" {
@@ -110,7 +103,8 @@ test "a merger between matched codes is a split, and next month needs no more ma
   tab.click("Close")
   expect holdings(tab) == [agreed, "M M | –"]
   close_month(tab)
-  load_november(tab, "M,100,100", "D,100,100")
+  load_month(tab, "M,100,100", "D,100,100")
+  review_on(tab, "2026-11-30")
   expect holdings(tab) == [agreed, "M M | –"]
 }
 
@@ -123,7 +117,8 @@ test "last month's two differences become one, with their age and a note" {
   tab.click("Summary")
   filed = tab.texts(css(".report"))
   close_month(tab)
-  load_november(tab, "M,1000,10", "C,{held},10")
+  load_month(tab, "M,1000,10", "C,{held},10")
+  review_on(tab, "2026-11-30")
   join(tab, "M", "C")
   tab.click("Summary")
   expect tab.count(css(".report p.danger")) == 0
@@ -154,7 +149,8 @@ fn closed_with_400_missing() -> BrowserTab {
 
 test "a code that's taken out next month leaves the difference's age behind" {
   tab = closed_with_400_missing()
-  load_november(tab, "M,1000,10", "C,600,10")
+  load_month(tab, "M,1000,10", "C,600,10")
+  review_on(tab, "2026-11-30")
   take_out(tab, "M", "C")
   expect match_news(tab) == ["C was taken out of its match with M."]
   close_month(tab)
@@ -167,7 +163,8 @@ test "a code that's taken out next month leaves the difference's age behind" {
 test "shares that are written off under matched codes are seen, though the price differs" {
   (held, said) = each((600, "400 fewer"), (700, "300 fewer"), (1000, ""))
   tab = closed_with_400_missing()
-  load_november(tab, "M,{held},10", "C,600,10.20")
+  load_month(tab, "M,{held},10", "C,600,10.20")
+  review_on(tab, "2026-11-30")
   if held == 600 {
     expect holdings(tab)[0] == "M M · price · open since 31 Oct 2026 | −£120.00"
   }
@@ -183,7 +180,8 @@ test "accepted missing shares that are written off under matched codes are seen,
   accept(tab, "missing", "Out on loan.")
   tab.click("Close")
   close_month(tab)
-  load_november(tab, "M,600,10", "C,600,10")
+  load_month(tab, "M,600,10", "C,600,10")
+  review_on(tab, "2026-11-30")
   tab.click("Summary")
   expect tab.texts(css("#drifts li")) == [
     "M The manager's list has 400 fewer shares than the recorded trades and events account for.",

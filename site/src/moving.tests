@@ -1,8 +1,8 @@
 // Moving a trade's settlement date.
 import test_tabs { BrowserTab, css, open_tab }
 import ./page_helpers {
-  accept, close_month, explanations, holdings, load_list, load_pairs, load_rows, load_trades,
-  october, paste_rows, review_on, rows, sums,
+  accept, close_month, explanations, holdings, load_list, load_month, load_pairs, load_rows,
+  load_trades, october, open_holding, paste_rows, reported, review_on, rows, sums,
 }
 
 with test_tabs
@@ -27,21 +27,10 @@ fn move(tab: BrowserTab, to: Str) {
   tab.click("Move")
 }
 
-fn open_a(tab: BrowserTab) {
-  tab.click("Differences")
-  tab.click(css("#holdings .row-link", text: "A"))
-}
-
 fn accept_t1(tab: BrowserTab, note: Str) {
-  open_a(tab)
+  open_holding(tab, "A")
   accept(tab, "trades", note)
   tab.click("Close")
-}
-
-// What the summary lists as "open", "explained" or "cleared".
-fn reported(tab: BrowserTab, list: Str) -> List<Text> {
-  tab.click("Summary")
-  tab.texts(css("#{list} h4, #{list} p"))
 }
 
 test "a trade that's moved is still explained, with its note and its first date" {
@@ -57,7 +46,7 @@ test "a trade that's moved is still explained, with its note and its first date"
   expect reported(tab, "explained") == explained
   tab.click("Download CSV")
   expect tab.downloads()[0].text().contains(slipped)
-  open_a(tab)
+  open_holding(tab, "A")
   expect explanations(tab) == ["Unsettled trade +£1,000.00", slipped]
   expect tab.is_visible("Accepted until 6 Nov 2026 (first due on 3 Nov 2026)")
   tab.click("Close")
@@ -117,12 +106,12 @@ test "the custodian's list is carried by a moved trade's new date" {
   load_list(tab, "custodian", "A,1000,10", on: "28/10")
   expect holdings(tab) == ["X X | –", "A A | –"]
   move(tab, "10-29")
-  open_a(tab)
+  open_holding(tab, "A")
   expect tab.texts(css("#trail-custodian li"))[1]
     == "29 Oct 2026 Purchase of 100 (T1), first due on 30 Oct 2026 1,100"
   tab.click("Close")
   move(tab, "11-03")
-  open_a(tab)
+  open_holding(tab, "A")
   expect rows(tab, "#side-by-side")[0] == "Quantity | 1,100 | 1,000 | +£1,000.00"
   expect tab.texts(css(".explanation.is-open h3")) == ["Unsettled trade +£1,000.00"]
   expect tab.count(css(".explanation")) == 1
@@ -134,13 +123,13 @@ test "the manager's trail gives the day of dealing, so it says nothing of a firs
   tab = bought()
   load_list(tab, "manager", "A,1000,10", on: "26/10")
   move(tab, "11-06")
-  open_a(tab)
+  open_holding(tab, "A")
   expect tab.texts(css("#trail-manager li"))[1] == "27 Oct 2026 Purchase of 100 (T1) 1,100"
 }
 
 test "moving a trade back to the day that it settled clears its missing shares" {
   tab = bought(custodian: 1_100)
-  open_a(tab)
+  open_holding(tab, "A")
   expect tab.texts(css(".explanation h3")) == ["Unsettled trade +£1,000.00", "Missing −£1,000.00"]
   tab.click("Close")
   move(tab, "10-30")
@@ -155,7 +144,7 @@ test "a moved trade needs a reason if it settles more than 30 days after its dea
   expect reported(tab, "explained")[0] == "A +£1,000.00"
   move(tab, "11-27")
   expect reported(tab, "open")[0] == "A +£1,000.00"
-  open_a(tab)
+  open_holding(tab, "A")
   accept(tab, "trades")
   expect tab.is_visible(
     "It settles more than 30 days after it was dealt, so it needs a reason in writing."
@@ -168,18 +157,18 @@ test "a closed summary stays as it was filed when its trade is moved" {
   move(tab, "11-06")
   tab.visit("/summary/2026-10-31")
   expect tab.texts(css("#open p")) == ["{dealt}, and settles on 3 Nov 2026."]
-  for party in ["manager", "custodian"] { load_list(tab, party, "A,1100,10", on: "30/11") }
+  load_month(tab, "A,1100,10", "A,1100,10")
   expect reported(tab, "cleared") == ["A was +£1,000.00"]
   expect tab.is_visible("The manager and the custodian agree about every holding.")
 }
 
 test "a reason that's typed goes with a moved trade, and explains nothing" {
   tab = bought()
-  open_a(tab)
+  open_holding(tab, "A")
   tab.type("Reason", "Asking the broker")
   tab.click("Close")
   move(tab, "11-06")
-  open_a(tab)
+  open_holding(tab, "A")
   expect tab.value("Reason") == "Asking the broker" and sums(tab)[4] == "+£1,000.00"
 }
 
@@ -301,8 +290,7 @@ test "a trade that a closed month showed as booked can't be moved to after its s
 
 test "a booked trade can be moved past its statement once the month has been reopened" {
   set_time_limit(120s)
-  tab = october("A,1100,10", "")
-  load_list(tab, "custodian", "B,1100,10", on: "30/10")
+  tab = october("A,1100,10", "B,1100,10", custodian_on: "30/10")
   load_pairs(tab, "A,B")
   load_trades(tab, "T1,B,100,27/10/2026,29/10/2026")
   close_month(tab)

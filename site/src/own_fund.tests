@@ -1,6 +1,6 @@
 import test_tabs { BrowserTab, css, open_tab, wait }
 import time { Date }
-import ./page_helpers { accept, paste_rows, sums }
+import ./page_helpers { accept, load_events, load_trades, paste_rows, sums }
 
 with test_tabs
 
@@ -22,14 +22,6 @@ fn load(tab: BrowserTab, party: Str, date: Date, row: Str) {
   tab.click("Load the {party}'s statement")
   paste_rows(tab, "As at {date}\nCode,Quantity,Price\n{row}")
   tab.click("Load 1 line")
-}
-
-fn record(tab: BrowserTab, button: Str, rows: Str) {
-  tab.click("Trades and events")
-  tab.click(button)
-  paste_rows(tab, rows)
-  tab.click(css("form.load button"))
-  tab.click("Differences")
 }
 
 test "a new fund needs a name and a currency, and starts empty" {
@@ -54,11 +46,8 @@ test "in a real fund, a timing explanation expires by itself overnight" {
   tab = new_fund()
   load(tab, "manager", today, "A,150,2")
   load(tab, "custodian", today, "A,100,2")
-  record(
-    tab,
-    "Load trades",
-    "Ref,Code,Quantity,Dealt,Settles\nT1,A,50,{today},{time.date(Clock.now() + 24h)}",
-  )
+  load_trades(tab, "T1,A,50,{today},{time.date(Clock.now() + 24h)}")
+  tab.click("Differences")
   tab.click("Accept 1 routine explanation")
   wait(24h)
   expect sums(tab) == ["€300.00", "€200.00", "+€100.00", "+€100.00", "€0.00"]
@@ -70,7 +59,8 @@ test "a split that takes a holding past the limits is reported, and can be taken
   tab = new_fund()
   load(tab, "manager", Date { year: 2026, month: 3, day: 31 }, "A,5000000,2")
   load(tab, "custodian", Date { year: 2026, month: 3, day: 20 }, "A,5000000,2")
-  record(tab, "Load events", "Code,Date,New,Old\nA,25/3/26,1000000,1")
+  load_events(tab, "A,25/3/26,1000000,1")
+  tab.click("Differences")
   expect tab.is_visible("These lists can't be compared")
   tab.click("Undo")
   tab.click("Summary")

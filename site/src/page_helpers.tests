@@ -52,6 +52,9 @@ pub fn load_rows(tab: BrowserTab, button: Str, text: Str) {
   tab.click(css("form.load button"))
 }
 
+// A row may stop after its price.
+const list_headings = "Code,Quantity,Price,Name,Currency,Exchange rate,Value"
+
 // Loads a list of a day in 2026, such as "31/10". It also has 100 X at £1.
 pub fn load_list(tab: BrowserTab, party: Str, rows: Str, on: Str = "31/10") {
   tab.click("Statements")
@@ -59,8 +62,13 @@ pub fn load_list(tab: BrowserTab, party: Str, rows: Str, on: Str = "31/10") {
   load_rows(
     tab,
     "{if is_loaded { "Replace" } else { "Load" }} the {party}'s statement",
-    "As at {on}/2026\nCode,Quantity,Price,Name\nX,100,1\n{rows}",
+    "As at {on}/2026\n{list_headings}\nX,100,1\n{rows}",
   )
+}
+
+pub fn load_month(tab: BrowserTab, manager: Str, custodian: Str, on: Str = "30/11") {
+  load_list(tab, "manager", manager, on: on)
+  load_list(tab, "custodian", custodian, on: on)
 }
 
 pub fn load_trades(tab: BrowserTab, rows: Str) {
@@ -84,16 +92,28 @@ pub fn close_month(tab: BrowserTab) {
   tab.click("Close and carry forward")
 }
 
-// Opens the differences of a new fund, whose lists and review date are 31 October 2026.
-pub fn october(manager: Str, custodian: Str, trades: Str = "", events: Str = "") -> BrowserTab {
+// Opens the differences of a new fund, with a review date of 31 October 2026.
+pub fn october(
+  manager: Str,
+  custodian: Str,
+  trades: Str = "",
+  events: Str = "",
+  manager_on: Str = "31/10",
+  custodian_on: Str = "31/10",
+) -> BrowserTab {
   tab = open_tab("/")
   start_fund(tab)
-  load_list(tab, "manager", manager)
-  load_list(tab, "custodian", custodian)
+  load_list(tab, "manager", manager, on: manager_on)
+  load_list(tab, "custodian", custodian, on: custodian_on)
   if not trades.is_empty() { load_trades(tab, trades) }
   if not events.is_empty() { load_events(tab, events) }
   review_on(tab, "2026-10-31")
   tab
+}
+
+pub fn open_holding(tab: BrowserTab, holding: Str) {
+  tab.click("Differences")
+  tab.click(css("#holdings .row-link", text: holding))
 }
 
 // Each part of the open holding, with its amount and what's said of it.
@@ -101,10 +121,9 @@ pub fn explanations(tab: BrowserTab) -> List<Text> {
   tab.texts(css(".explanation h3, .explanation h3 + p"))
 }
 
-// Opens a holding on the differences, and matches it with a code.
+// Opens a holding, and matches it with a code.
 pub fn match_with(tab: BrowserTab, holding: Str, code: Str) {
-  tab.click("Differences")
-  tab.click(css("#holdings .row-link", text: holding))
+  open_holding(tab, holding)
   tab.type("Other code", code)
   tab.press_in("Other code", "enter")
 }
@@ -118,6 +137,12 @@ pub fn holdings(tab: BrowserTab) -> List<Text> {
 pub fn load_pairs(tab: BrowserTab, rows: Str) {
   tab.click("Matches")
   load_rows(tab, "Load pairs", rows)
+}
+
+// What the summary lists as "open", "explained" or "cleared".
+pub fn reported(tab: BrowserTab, list: Str) -> List<Text> {
+  tab.click("Summary")
+  tab.texts(css("#{list} h4, #{list} p"))
 }
 
 // What the trustees are told of the matches.

@@ -1,6 +1,6 @@
 // The trustees' summary with its print styles. A test can't divide it into sheets.
 import test_tabs { BrowserTab, css, open_tab }
-import ./page_helpers { load_list, paste_rows, start_fund }
+import ./page_helpers { load_month, load_rows, start_fund }
 
 with test_tabs
 
@@ -46,9 +46,8 @@ test "long names and notes and the largest figures fit across the paper" {
   long_word = "W".repeat(120)
   start_fund(tab, name: long_word)
   for (party, quantity) in [("manager", 999_999_999), ("custodian", -999_999_999)] {
-    tab.click("Load the {party}'s statement")
-    paste_rows(tab, "As at 30/11/2026\nCode,Name,Quantity,Price\nA,{long_word},{quantity},999.99")
-    tab.click(css("form.load button"))
+    list = "As at 30/11/2026\nCode,Name,Quantity,Price\nA,{long_word},{quantity},999.99"
+    load_rows(tab, "Load the {party}'s statement", list)
   }
 
   tab.visit("/?holding=A")
@@ -69,7 +68,7 @@ test "a short fund name has a line of its own, above the title" {
   set_time_limit(120s)
   tab = open_tab("/")
   start_fund(tab, name: "Ace")
-  for party in ["manager", "custodian"] { load_list(tab, party, "") }
+  load_month(tab, "", "", on: "31/10")
   tab.click("Summary")
   if each(false, true) { print(tab) } else { tab.resize(1_280, 900) }
   [name, title, ..] = tab.bounding_boxes(css(".report > header > *")) else panic("it has both")

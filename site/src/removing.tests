@@ -1,14 +1,14 @@
 // Making room by removing the oldest closed month.
 import test_tabs { BrowserTab, css, open_tab }
-import ./page_helpers { close_month, load_list, load_trades, start_fund }
+import ./page_helpers { close_month, load_month, load_trades, start_fund }
 
 with test_tabs
 
 const july = "/summary/2026-07-31"
 
-fn load_month(tab: BrowserTab, on: Str, custodian: Int, others: Str = "") {
-  load_list(tab, "manager", "A,1100,10\n{others}", on: on)
-  load_list(tab, "custodian", "A,{custodian},10", on: on)
+// Closing forgets the purchase, so it's loaded again if it has gone.
+fn load_with_july_purchase(tab: BrowserTab, on: Str, custodian: Int, others: Str = "") {
+  load_month(tab, "A,1100,10\n{others}", "A,{custodian},10", on: on)
   tab.click("Trades and events")
   if tab.is_visible("Purchase of 100 (T1)") { return }
   load_trades(tab, "T1,A,100,13/07/2026,15/07/2026")
@@ -20,7 +20,7 @@ fn three_closed(others: Str = "") -> BrowserTab {
   tab = open_tab("/")
   start_fund(tab)
   for (on, custodian) in [("31/07", 1_100), ("31/08", 1_000), ("30/09", 1_000)] {
-    load_month(tab, on, custodian, others)
+    load_with_july_purchase(tab, on, custodian, others)
     close_month(tab)
   }
 
@@ -46,7 +46,7 @@ test "only the oldest month can be removed, and a later one is then just as if i
   expect tab.address() == "/summary/2026-08-31"
   tab.reload()
   expect months(tab) == ["30 Sept 2026", "31 Aug 2026"] and removable(tab).is_empty()
-  load_month(tab, "31/10", 1_000)
+  load_with_july_purchase(tab, "31/10", 1_000)
   tab.click("Summary")
   expect tab.texts(css("#open li")) == [
     "A +£1,000.00 The custodian holds 100 fewer than the manager reports. Open since 31 August 2026.",
@@ -73,7 +73,7 @@ test "removing a month asks first and offers a backup, and Undo brings the month
 test "two tabs that remove the same month remove it once" {
   set_time_limit(120s)
   first = three_closed()
-  load_month(first, "31/10", 1_000)
+  load_with_july_purchase(first, "31/10", 1_000)
   close_month(first)
   first.visit(july)
   second = open_tab(july)

@@ -1,7 +1,7 @@
 // The matches that the differences suggest.
 import test_tabs { BrowserTab, css }
 import ./page_helpers {
-  close_month, explanations, holdings, load_list, match_news, october, rows, sums,
+  close_month, explanations, holdings, load_month, match_news, october, rows, sums,
 }
 
 with test_tabs
@@ -31,8 +31,7 @@ test "one button matches SEDOLs with their ISINs, and leaves just the real short
   counted: List<Text> = ["2 new matches fit by code, as a SEDOL fits its ISIN."]
   expect match_news(tab) == counted
   close_month(tab)
-  load_list(tab, "manager", sedols(first), on: "30/11")
-  load_list(tab, "custodian", isins, on: "30/11")
+  load_month(tab, sedols(first), isins)
   expect holdings(tab).size == 3 and suggested(tab).is_empty() and match_news(tab).is_empty()
   tab.click("31 Oct 2026")
   expect tab.texts(css("#matched li")) == counted

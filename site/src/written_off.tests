@@ -1,21 +1,17 @@
 // What the trustees are told when a list has changed since shares were missing.
 import test_tabs { BrowserTab, css, open_tab }
-import ./page_helpers { accept, close_month, load_events, load_list, load_trades, october, sums }
+import ./page_helpers { accept, close_month, load_events, load_month, load_trades, october, sums }
 
 with test_tabs
 
 const filed_fund: Str = embed "saved_funds/missing-gilt.json"
 const than = "than the recorded trades and events account for."
 
-fn load_november(tab: BrowserTab, rows: Str) {
-  for party in ["manager", "custodian"] { load_list(tab, party, rows, on: "30/11") }
-}
-
 // October was closed with 400 of A missing, and the lists now agree.
 fn november(rows: Str) -> BrowserTab {
   tab = october("A,1000,10", "A,600,10")
   close_month(tab)
-  load_november(tab, rows)
+  load_month(tab, rows, rows)
   tab
 }
 
@@ -53,7 +49,7 @@ test "what's written off after a merger is given in the new company's shares" {
 test "a fund that an earlier version saved is checked against the statements that it kept" {
   tab = open_tab("/")
   tab.store(:local, "fund", filed_fund)
-  load_november(tab, "")
+  load_month(tab, "", "")
   tab.click("Summary")
   expect cleared(tab)[1..] == ["The manager's list has 1,000,000 fewer shares {than}"]
 }
@@ -73,8 +69,7 @@ test "the trustees are told of a write-off even if the holding is still open, or
   }
 
   close_month(tab)
-  load_list(tab, "manager", "A,{manager},10", on: "30/11")
-  load_list(tab, "custodian", "A,600,{price}", on: "30/11")
+  load_month(tab, "A,{manager},10", "A,600,{price}")
   tab.click("Summary")
   expect cleared(tab).is_empty()
   expect tab.texts(css("#drifts li"))
