@@ -1,5 +1,6 @@
 // Looks through the trades and events for reasons why two carried lists differ in quantity. It only
-// makes suggestions. gap.stet does the accounting, and the secretary decides what to accept.
+// makes suggestions, in the order that clues/choosing.stet gives. gap.stet does the accounting, and
+// the secretary decides what to accept.
 import time { Date }
 import ./activity { Activity, Event, Movement, Trade }
 import ./background { Background }

@@ -4,6 +4,7 @@ part of clues
 // What's blamed for the gap that pending trades leave. The trades are overdue ones.
 type Choice = missing | trades(List<Clue>) | event(Oversight)
 
+// Returns the first cause that fits. If none does, the shares are missing.
 fn Evidence.likeliest(self, code: Str, may_be_event: Bool = true) -> Choice {
   claim if succeeds and result is :trades(clues) {
     are_overdue_in(@facts(), clues, code)
